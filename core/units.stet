@@ -14,3 +14,5 @@ pub type MilliDm = Int where 0 <= it <= 100_000_000
 
 // One band, for one slice's time. A slice is what a single antenna recorded of a cell.
 pub data Cell { first_sample: Int, band: Size } where 0 <= first_sample <= 1 << 62
+
+pub type Antenna = Int where 0 <= it <= 1 << 32

@@ -1,0 +1,163 @@
+// One disk, which copies one slice at a time for its own antennas. It knows what's wanted and what
+// it has copied, and chooses what to copy next.
+
+import ./timing { Timing }
+import ./units { Antenna, Cell, Sample }
+
+// Cells that one capture wants from every antenna, all with the same strength, oldest first.
+pub data Request { capture: Int, strength: Int, cells: Frozen<List<Cell>> }
+
+// Tells the daemon to copy one slice.
+pub data Order {
+  disk: Int,
+  // Counts the disk's orders, so that a retry differs from the order that it repeats.
+  serial: Int,
+  antenna: Int,
+  band: Int,
+  // The samples from `first_sample` up to `end_sample`, which isn't included.
+  first_sample: Int,
+  end_sample: Int,
+  ordered_at: Int,
+  // The copy is whole if it ends at this time or before.
+  deadline: Int,
+}
+
+// How a copy ended.
+pub type Outcome =
+  // It's on the disk.
+  | copied
+  // Nothing was kept, and the slice may be ordered again.
+  | try_again
+  // Nothing was kept, and there's no point in trying again.
+  | failed
+
+// What became of a slice.
+pub type Fate =
+  | saved
+  // It's being copied, or hasn't been overwritten yet.
+  | pending
+  // It was overwritten with no copy made.
+  | lost_overwritten
+  // It was overwritten while it was being copied, so the copy can't be trusted.
+  | lost_copied_late
+  | lost_copy_failed
+
+// How far a disk has got with a request. There's nothing more to do for the cells before `next`.
+type Queue { request: Request, next: Size = 0 }
+
+// The cell that a queue would have copied next.
+type Head { cell: Cell, strength: Int }
+
+type Copying { cell: Cell, order: Order }
+
+pub type Disk {
+  number: Size,
+  timing: Timing,
+  first_antenna: Antenna,
+  end_antenna: Antenna,
+  queues: List<Queue> = [],
+  // The fates of each cell's finished copies. A cell's antennas are copied in order, so the list's
+  // size says whose turn it is. That's also what merges requests: whichever asks second finds the
+  // cell done.
+  finished: Map<Cell, List<Fate>> = Map(),
+  copying: Copying? = none,
+  orders_given: Size = 0,
+}
+
+// Makes a disk for the antennas from `first_antenna` up to `end_antenna`, which isn't included.
+pub fn Disk.new(
+  number: Size,
+  timing: Timing,
+  first_antenna: Antenna,
+  end_antenna: Antenna,
+) -> Disk {
+  Disk { number, timing, first_antenna, end_antenna }
+}
+
+// Replaces all that a capture has asked for.
+pub fn Disk.set_requests(edit self, capture: Int, requests: [Request]) {
+  @queues.retain(queue => queue.request.capture != capture)
+  for request in requests { @queues.push(Queue { request }) }
+}
+
+// Orders the oldest slice of the strongest request. Returns none if the disk is busy, or should
+// wait.
+pub fn Disk.next_order(edit self, now: Sample) -> Order? {
+  if @copying is not none { return none }
+  @skip_finished(now)
+
+  // A slice that will be recorded before a copy could end has its say too. If it wins, the disk
+  // waits for it, since a weaker copy would hold it up.
+  cell = (try @strongest_recorded_by(now + @timing.copy_samples - 1)).cell
+  if @timing.recorded_at(cell) > now { return none }
+
+  @orders_given += 1
+  order = Order {
+    disk: @number,
+    serial: @orders_given,
+    antenna: @first_antenna + finished_count(@finished, cell),
+    band: cell.band,
+    first_sample: cell.first_sample,
+    end_sample: @timing.recorded_at(cell),
+    ordered_at: now,
+    deadline: @timing.deadline(cell),
+  }
+
+  @copying = Copying { cell, order }
+  order
+}
+
+pub fn Disk.is_carrying_out(self, order: Order) -> Bool {
+  @copying is some(current) and current.order == order
+}
+
+// Records how the copy that's under way ended, and returns its slice's fate.
+pub fn Disk.finish(edit self, outcome: Outcome, ended_at: Sample) -> Fate {
+  require @copying is not none
+
+  cell = (@copying.take() else panic("a copy is under way")).cell
+  is_in_time = ended_at <= @timing.deadline(cell)
+  fate: Fate = match outcome {
+    :copied => if is_in_time { :saved } else { :lost_copied_late }
+    :failed => :lost_copy_failed
+    :try_again => return if is_in_time { :pending } else { :lost_overwritten }
+  }
+
+  @finished.get_or_insert(cell, []).push(fate)
+  fate
+}
+
+fn finished_count(finished: Map<Cell, List<Fate>>, cell: Cell) -> Size {
+  if finished.get(cell) is some(fates) { fates.size } else { 0 }
+}
+
+// Moves each queue past the cells that are done or beyond saving, and drops those that run out.
+fn Disk.skip_finished(edit self, now: Sample) {
+  antennas = @end_antenna - @first_antenna
+  for edit queue in @queues {
+    while queue.request.cells.get(queue.next) is some(cell) {
+      if not @timing.is_too_late(cell, now) and finished_count(@finished, cell) < antennas { break }
+      queue.next += 1
+    }
+  }
+
+  @queues.retain(queue => queue.next < queue.request.cells.size)
+}
+
+// Returns the strongest head that will have been recorded at `time`, and of those the oldest.
+fn Disk.strongest_recorded_by(self, time: Int) -> Head? {
+  var best: Head? = none
+  for queue in @queues {
+    head = Head { cell: queue.request.cells[queue.next], strength: queue.request.strength }
+    if @timing.recorded_at(head.cell) > time { continue }
+    if best is some(rival) and not head.goes_before(rival) { continue }
+    best = head
+  }
+
+  best
+}
+
+fn Head.goes_before(self, other: Head) -> Bool {
+  if @strength != other.strength { return @strength > other.strength }
+  (@cell.first_sample, @cell.band) < (other.cell.first_sample, other.cell.band)
+}

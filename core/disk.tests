@@ -1,0 +1,98 @@
+const quick = Timing { buffer_samples: 100, slice_samples: 10, copy_samples: 5 }
+
+fn one_antenna() -> Disk { Disk.new(0, quick, 0, 1) }
+
+// Asks for the cells of band 0 that begin at these samples. The strength names the capture too.
+fn Disk.ask(edit self, strength: Int, starts: [Int]) {
+  cells = Frozen.of(starts.map(first_sample => Cell { first_sample, band: 0 }))
+  @set_requests(strength, [Request { capture: strength, strength, cells }])
+}
+
+// Copies until there's no order, and returns each slice's first sample and antenna.
+fn Disk.run(edit self, from: Sample) -> List<(Int, Int)> {
+  var now = from, slices = List<(Int, Int)>()
+  while @next_order(now) is some(order) {
+    now += quick.copy_samples
+    expect @finish(:copied, now) == :saved
+    slices.push((order.first_sample, order.antenna))
+  }
+
+  slices
+}
+
+test "a disk copies each of its antennas, oldest cell first" {
+  var disk = Disk.new(0, quick, 4, 6)
+  disk.ask(1, [0, 10])
+  expect disk.run(20) == [(0, 4), (0, 5), (10, 4), (10, 5)]
+}
+
+test "a slice is ordered once it's recorded, and while there's time to copy it" {
+  var disk = one_antenna()
+  disk.ask(1, [20])
+  now = each(29, 30, 115, 116)
+  expect (disk.next_order(now) is not none) == (now is 30 | 115)
+}
+
+test "a disk does one copy at a time" {
+  var disk = one_antenna()
+  disk.ask(1, [0, 10])
+  expect disk.next_order(20) is not none and disk.next_order(90) is none
+}
+
+test "overlapping requests share their copies" {
+  var disk = one_antenna()
+  disk.ask(2, [10, 20])
+  disk.ask(1, [0, 10, 20, 30])
+  expect disk.run(40) == [(10, 0), (20, 0), (0, 0), (30, 0)]
+
+  disk.ask(3, [30, 40])
+  expect disk.run(60) == [(40, 0)]
+}
+
+test "a stronger request goes first, even if a weaker slice is lost by it" {
+  var disk = one_antenna()
+  disk.ask(1, [0])
+  disk.ask(2, [80])
+  expect disk.run(95) == [(80, 0)]
+}
+
+test "of equal requests, the slice that would be overwritten first goes first" {
+  var disk = one_antenna()
+  disk.ask(1, [20])
+  cells = Frozen.of([Cell { first_sample: 10, band: 1 }].map(cell => cell))
+  disk.set_requests(7, [Request { capture: 7, strength: 1, cells }])
+  expect disk.run(50) == [(10, 0), (20, 0)]
+}
+
+test "a weaker copy only begins if it will end before a stronger slice is recorded" {
+  var disk = one_antenna()
+  disk.ask(1, [0])
+  disk.ask(2, [40])
+  now = each(45, 46)
+  expect disk.next_order(now)?.first_sample == if now == 45 { some(0) } else { none }
+}
+
+test "a capture's new requests replace its old ones" {
+  var disk = one_antenna()
+  disk.ask(1, [0])
+  disk.ask(1, [10])
+  expect disk.run(20) == [(10, 0)]
+}
+
+// Returns a slice's fate, and whether it's then ordered again.
+fn after_copy(outcome: Outcome, ended_at: Sample) -> (Fate, Bool) {
+  var disk = one_antenna()
+  disk.ask(1, [0])
+  _ = disk.next_order(10)
+  fate = disk.finish(outcome, ended_at)
+  (fate, disk.next_order(ended_at) is not none)
+}
+
+test after_copy {
+  :copied, 15     => (:saved, false)
+  :copied, 100    => (:saved, false)
+  :copied, 101    => (:lost_copied_late, false)
+  :failed, 15     => (:lost_copy_failed, false)
+  :try_again, 15  => (:pending, true)
+  :try_again, 101 => (:lost_overwritten, false)
+}
