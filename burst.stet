@@ -1,5 +1,130 @@
-// Decides which slices of a radio array's recording memory to save when a burst is detected.
+// Decides which slices of a radio array's recording memory to save when a burst is detected. The
+// daemon that calls it owns the buffers, the disks and the clock.
+//
+// All times are in samples. `now` is how many each band has recorded so far, and never goes back.
 
-import ./core/dispersion
+import ./core/capture { Capture, Detection }
+import ./core/disk { Disk, Fate, Order, Outcome }
+import ./core/dispersion { Pulse, Receiver }
+import ./core/timing { Timing }
+import ./core/units { Antenna, Length, MilliDm, MilliSnr, PositiveLength, Sample }
 
-pub type Receiver = dispersion.Receiver
+pub type AntennaCount = Int where 1 <= it <= 1 << 16
+
+// The candidates that the director accepts. These bound its memory, and the work of one call.
+pub data Limits {
+  max_milli_dm: MilliDm,
+  max_width: PositiveLength,
+  // How long after its `sample` a candidate may be reported. Allow for the longest sweep.
+  max_age: Length,
+}
+
+pub data Settings {
+  receiver: Receiver,
+  timing: Timing,
+  // How many antennas each disk serves. Antennas are numbered from 0, starting with disk 0's.
+  antennas_per_disk: List<AntennaCount>,
+  // Extra samples to save before and after a burst, in each band.
+  padding: Length,
+  limits: Limits,
+} where 1 <= antennas_per_disk.size <= 1 << 16, "an array has from 1 to 65,536 disks"
+
+// One detection of a possible burst. Any numbers may be passed, and bad ones are refused.
+pub data Candidate {
+  // When the burst began, at the top of the highest band.
+  sample: Int,
+  width: Int,
+  // Its dispersion measure, in thousandths of a parsec per cubic centimeter.
+  milli_dm: Int,
+  // Its signal-to-noise ratio, in thousandths.
+  milli_snr: Int,
+  // Any number that identifies the beam that saw it.
+  beam: Int,
+}
+
+// Why a call was refused. Nothing has changed.
+pub type Refusal =
+  // The time is earlier than one that was given before, or out of range.
+  | bad_time
+  | bad_width
+  | bad_dm
+  | bad_snr
+  // The candidate's sample hasn't been recorded.
+  | not_recorded
+  // The candidate is older than `max_age`.
+  | too_old
+  | unknown_disk
+  // No disk is carrying out that order. It may have been reported already.
+  | unknown_order
+
+pub type Director {
+  settings: Settings,
+  disks: List<Disk>,
+  captures: List<Capture> = [],
+  captures_opened: Size = 0,
+  now: Sample = 0,
+}
+
+export fn Director.new(settings: Settings) -> Director {
+  var disks = List<Disk>(), first: Antenna = 0
+  for number, count in settings.antennas_per_disk {
+    disks.push(Disk.new(number, settings.timing, first, first + count))
+    first += count
+  }
+
+  Director { settings, disks }
+}
+
+// Takes in a candidate, and returns the id of its capture.
+export fn Director.add_candidate(edit self, candidate: Candidate, now: Int) -> Int fails Refusal {
+  time = @checked_time(now)
+  detection = checked_detection(candidate, @settings.limits, time)
+  @now = time
+
+  slice = @settings.timing.slice_samples
+  cells = @settings.receiver.sweep(detection.pulse, @settings.padding, slice)
+  @captures_opened += 1
+  opened = Capture.new(@captures_opened, detection, cells)
+  requests = opened.requests()
+  for edit each_disk in @disks { each_disk.set_requests(opened.id, requests) }
+  @captures.push(opened)
+  @captures_opened
+}
+
+// Returns the slice that a disk should begin to copy at once, or none if it's busy or should wait.
+// Ask again when it ends a copy, after a candidate, and at each multiple of `slice_samples`.
+export fn Director.next_order(edit self, disk_number: Int, now: Int) -> Order? fails Refusal {
+  time = @checked_time(now)
+  if not 0 <= disk_number < @disks.size { fail :unknown_disk }
+  @now = time
+  @disks[disk_number].next_order(time)
+}
+
+// Records how an order's copy ended, frees its disk, and returns the slice's fate. Every order has
+// to be passed back, unchanged. `ended_at` may be earlier than the last `now`, so a copy that ended
+// in time counts even if the news of it is slow.
+export fn Director.finish_copy(edit self, order: Order, outcome: Outcome, ended_at: Int) -> Fate
+    fails Refusal {
+  is_known = @disks.get(order.disk) is some(its_disk) and its_disk.is_carrying_out(order)
+  if not is_known { fail :unknown_order }
+  time = Sample.of(ended_at) else fail :bad_time
+  if time < order.ordered_at { fail :bad_time }
+
+  @now = max(@now, time)
+  @disks[order.disk].finish(outcome, time)
+}
+
+fn Director.checked_time(self, now: Int) -> Sample fails Refusal {
+  if now < @now { fail :bad_time }
+  Sample.of(now) else fail :bad_time
+}
+
+fn checked_detection(candidate: Candidate, limits: Limits, now: Sample) -> Detection fails Refusal {
+  Candidate { sample, width, milli_dm, beam, .. } = candidate
+  if not 0 <= sample < now { fail :not_recorded }
+  if now - sample > limits.max_age { fail :too_old }
+  if not 1 <= width <= limits.max_width { fail :bad_width }
+  if not 0 <= milli_dm <= limits.max_milli_dm { fail :bad_dm }
+  milli_snr = MilliSnr.of(candidate.milli_snr) else fail :bad_snr
+  Detection { pulse: Pulse { sample, width, milli_dm }, milli_snr, beam }
+}

@@ -16,3 +16,6 @@ pub type MilliDm = Int where 0 <= it <= 100_000_000
 pub data Cell { first_sample: Int, band: Size } where 0 <= first_sample <= 1 << 62
 
 pub type Antenna = Int where 0 <= it <= 1 << 32
+
+// A signal-to-noise ratio, in thousandths.
+pub type MilliSnr = Int where 0 <= it <= 1 << 48

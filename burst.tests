@@ -1,0 +1,103 @@
+import ./core/dispersion { Band }
+
+// Three antennas on two disks. A sample is a millisecond, and at a DM of 100, a burst takes 504 ms
+// to cross band 0, and 1441 ms more to cross band 1.
+const small_array = Settings {
+  receiver: Receiver {
+    bands: [
+      Band { low_hertz: 600_000_000, high_hertz: 800_000_000 },
+      Band { low_hertz: 400_000_000, high_hertz: 600_000_000 },
+    ],
+    sample_picoseconds: 1_000_000_000,
+  },
+  timing: Timing { buffer_samples: 4000, slice_samples: 500, copy_samples: 100 },
+  antennas_per_disk: [2, 1],
+  padding: 0,
+  limits: Limits { max_milli_dm: 500_000, max_width: 100, max_age: 10_000 },
+}
+
+const typical = Candidate {
+  sample: 10_000,
+  width: 2,
+  milli_dm: 100_000,
+  milli_snr: 20_000,
+  beam: 0,
+}
+
+// Copies until a disk has no order, and returns each slice's antenna, band and first sample.
+fn Director.run(edit self, disk_number: Int, from: Int) -> List<(Int, Int, Int)> {
+  var now = from, slices = List<(Int, Int, Int)>()
+  while @next_order(disk_number, now) is some(order) {
+    now += 100
+    expect @finish_copy(order, :copied, now) == :saved
+    slices.push((order.antenna, order.band, order.first_sample))
+  }
+
+  slices
+}
+
+test "a candidate's slices are ordered as the burst sweeps through them" {
+  var director = Director.new(small_array)
+  expect director.add_candidate(typical, 10_100) == 1
+  expect director.run(1, 10_100) == []
+  expect director.run(1, 11_000) == [(2, 0, 10_000), (2, 0, 10_500), (2, 1, 10_500)]
+  expect director.run(1, 12_000) == [(2, 1, 11_000), (2, 1, 11_500)]
+  expect director.run(0, 13_000)[..3] == [(0, 0, 10_000), (1, 0, 10_000), (0, 0, 10_500)]
+}
+
+test "a bad candidate is refused, and changes nothing" {
+  var director = Director.new(small_array)
+  (candidate, refusal) = each(
+    (Candidate { ..typical, sample: 20_000 }, Refusal.not_recorded),
+    (Candidate { ..typical, sample: Int.min_value() }, Refusal.not_recorded),
+    (Candidate { ..typical, sample: 9999 }, Refusal.too_old),
+    (Candidate { ..typical, width: 0 }, Refusal.bad_width),
+    (Candidate { ..typical, width: 101 }, Refusal.bad_width),
+    (Candidate { ..typical, milli_dm: -1 }, Refusal.bad_dm),
+    (Candidate { ..typical, milli_dm: 500_001 }, Refusal.bad_dm),
+    (Candidate { ..typical, milli_snr: -1 }, Refusal.bad_snr),
+  )
+
+  _ = director.add_candidate(candidate, 20_000) catch e {
+    expect e == refusal and director == Director.new(small_array)
+    return
+  }
+
+  panic("it was accepted")
+}
+
+test "a candidate at each limit is accepted" {
+  var director = Director.new(small_array)
+  expect director.add_candidate(Candidate { ..typical, width: 100, milli_dm: 500_000 }, 20_000) == 1
+}
+
+test "the clock can't go back, and a disk has to exist" {
+  var director = Director.new(small_array)
+  _ = director.next_order(0, 11_000)
+  expect director.next_order(0, 10_999) fails :bad_time
+  expect director.add_candidate(typical, 10_999) fails :bad_time
+  expect director.next_order(0, Int.max_value()) fails :bad_time
+  expect director.next_order(each(-1, 2), 11_000) fails :unknown_disk
+}
+
+test "an order is finished once, even if its slice is tried again at the same time" {
+  var director = Director.new(small_array)
+  _ = director.add_candidate(typical, 11_000)
+  first = director.next_order(0, 11_000) else panic("no order")
+  expect director.finish_copy(Order { ..first, antenna: 1 }, :copied, 11_000) fails :unknown_order
+  expect director.finish_copy(Order { ..first, disk: 9 }, :copied, 11_000) fails :unknown_order
+  expect director.finish_copy(first, :copied, 10_999) fails :bad_time
+  expect director.finish_copy(first, :try_again, 11_000) == :pending
+
+  expect director.next_order(0, 11_000) == Order { ..first, serial: 2 }
+  expect director.finish_copy(first, :copied, 11_000) fails :unknown_order
+}
+
+test "a copy that ended in time is saved, however late the news" {
+  var director = Director.new(small_array)
+  _ = director.add_candidate(typical, 11_000)
+  order = director.next_order(0, 11_000) else panic("no order")
+  _ = director.next_order(1, 50_000)
+  expect director.finish_copy(order, :copied, 11_100) == :saved
+  expect director.next_order(1, 49_999) fails :bad_time
+}
