@@ -6,6 +6,7 @@
 import ./core/capture { Capture, Detection }
 import ./core/disk { Disk, Fate, Order, Outcome }
 import ./core/dispersion { Pulse, Receiver }
+import ./core/ranges { Range }
 import ./core/timing { Timing }
 import ./core/units { Antenna, Length, MilliDm, MilliSnr, PositiveLength, Sample }
 
@@ -42,6 +43,14 @@ pub data Candidate {
   beam: Int,
 }
 
+pub data Report {
+  capture: Int,
+  // The capture's brightest candidate.
+  lead: Candidate,
+  // Every slice that the capture needs, by antenna, then band, then time.
+  ranges: List<Range>,
+}
+
 // Why a call was refused. Nothing has changed.
 pub type Refusal =
   // The time is earlier than one that was given before, or out of range.
@@ -56,6 +65,7 @@ pub type Refusal =
   | unknown_disk
   // No disk is carrying out that order. It may have been reported already.
   | unknown_order
+  | unknown_capture
 
 pub type Director {
   settings: Settings,
@@ -112,6 +122,21 @@ export fn Director.finish_copy(edit self, order: Order, outcome: Outcome, ended_
 
   @now = max(@now, time)
   @disks[order.disk].finish(outcome, time)
+}
+
+// Returns a capture's report, as it stood at the latest time that the director was given.
+export fn Director.report(self, capture_id: Int) -> Report fails Refusal {
+  @report_on(@captures.first_where(open => open.id == capture_id) else fail :unknown_capture)
+}
+
+fn Director.report_on(self, subject: Capture) -> Report {
+  Detection { pulse, milli_snr, beam } = subject.lead
+  Pulse { sample, width, milli_dm } = pulse
+  Report {
+    capture: subject.id,
+    lead: Candidate { sample, width, milli_dm, milli_snr, beam },
+    ranges: ranges.of_cells(subject.cells(), @disks, @settings.timing, @now),
+  }
 }
 
 fn Director.checked_time(self, now: Int) -> Sample fails Refusal {

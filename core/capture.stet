@@ -9,12 +9,13 @@ pub data Detection { pulse: Pulse, milli_snr: MilliSnr, beam: Int }
 
 pub type Capture {
   pub readonly id: Int,
+  pub readonly lead: Detection,
   // For each cell, the brightest detection that needs it.
   needs: Map<Cell, MilliSnr>,
 }
 
 pub fn Capture.new(id: Int, detection: Detection, cells: [Cell]) -> Capture {
-  Capture { id, needs: Map.of(cells, cell => (cell, detection.milli_snr)) }
+  Capture { id, lead: detection, needs: Map.of(cells, cell => (cell, detection.milli_snr)) }
 }
 
 // Returns what the capture asks of every disk.
@@ -27,4 +28,9 @@ pub fn Capture.requests(self) -> List<Request> {
     strength,
     cells: Frozen.of(cells.sorted_by(cell => (cell.first_sample, cell.band))),
   })
+}
+
+// Returns the cells that it needs, by band and then by time.
+pub fn Capture.cells(self) -> List<Cell> {
+  @needs.keys().sorted_by(cell => (cell.band, cell.first_sample))
 }

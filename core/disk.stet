@@ -53,8 +53,8 @@ type Copying { cell: Cell, order: Order }
 pub type Disk {
   number: Size,
   timing: Timing,
-  first_antenna: Antenna,
-  end_antenna: Antenna,
+  pub readonly first_antenna: Antenna,
+  pub readonly end_antenna: Antenna,
   queues: List<Queue> = [],
   // The fates of each cell's finished copies. A cell's antennas are copied in order, so the list's
   // size says whose turn it is. That's also what merges requests: whichever asks second finds the
@@ -125,6 +125,20 @@ pub fn Disk.finish(edit self, outcome: Outcome, ended_at: Sample) -> Fate {
 
   @finished.get_or_insert(cell, []).push(fate)
   fate
+}
+
+// Returns what has become of a slice, for one of this disk's antennas.
+pub fn Disk.fate(self, antenna: Int, cell: Cell, now: Sample) -> Fate {
+  if @finished.get(cell) is some(fates) and fates.get(antenna - @first_antenna) is some(fate) {
+    return fate
+  }
+
+  // Even past the deadline, the daemon may yet say that the copy ended in time.
+  if @copying is some(current) and current.cell == cell and current.order.antenna == antenna {
+    return :pending
+  }
+
+  if now > @timing.deadline(cell) { :lost_overwritten } else { :pending }
 }
 
 fn finished_count(finished: Map<Cell, List<Fate>>, cell: Cell) -> Size {
