@@ -3,7 +3,7 @@
 //
 // All times are in samples. `now` is how many each band has recorded so far, and never goes back.
 
-import ./core/capture { Capture, Detection }
+import ./core/capture { Capture, Detection, Grouping }
 import ./core/disk { Disk, Fate, Order, Outcome }
 import ./core/dispersion { Pulse, Receiver }
 import ./core/ranges { Range }
@@ -27,6 +27,7 @@ pub data Settings {
   antennas_per_disk: List<AntennaCount>,
   // Extra samples to save before and after a burst, in each band.
   padding: Length,
+  grouping: Grouping,
   limits: Limits,
 } where 1 <= antennas_per_disk.size <= 1 << 16, "an array has from 1 to 65,536 disks"
 
@@ -47,6 +48,7 @@ pub data Report {
   capture: Int,
   // The capture's brightest candidate.
   lead: Candidate,
+  candidate_count: Int,
   // Every slice that the capture needs, by antenna, then band, then time.
   ranges: List<Range>,
 }
@@ -85,7 +87,7 @@ export fn Director.new(settings: Settings) -> Director {
   Director { settings, disks }
 }
 
-// Takes in a candidate, and returns the id of its capture.
+// Takes in a candidate, and returns the id of the capture that it joined or opened.
 export fn Director.add_candidate(edit self, candidate: Candidate, now: Int) -> Int fails Refusal {
   time = @checked_time(now)
   detection = checked_detection(candidate, @settings.limits, time)
@@ -93,12 +95,21 @@ export fn Director.add_candidate(edit self, candidate: Candidate, now: Int) -> I
 
   slice = @settings.timing.slice_samples
   cells = @settings.receiver.sweep(detection.pulse, @settings.padding, slice)
+  at = capture.find_event(@captures, detection.pulse, @settings.grouping) else @open(detection)
+  edit joined = @captures[at]
+  if joined.add(detection, cells) {
+    requests = joined.requests()
+    for edit each_disk in @disks { each_disk.set_requests(joined.id, requests) }
+  }
+
+  joined.id
+}
+
+// Opens a capture, and returns its position.
+fn Director.open(edit self, lead: Detection) -> Int {
   @captures_opened += 1
-  opened = Capture.new(@captures_opened, detection, cells)
-  requests = opened.requests()
-  for edit each_disk in @disks { each_disk.set_requests(opened.id, requests) }
-  @captures.push(opened)
-  @captures_opened
+  @captures.push(Capture.new(@captures_opened, lead))
+  @captures.size - 1
 }
 
 // Returns the slice that a disk should begin to copy at once, or none if it's busy or should wait.
@@ -135,6 +146,7 @@ fn Director.report_on(self, subject: Capture) -> Report {
   Report {
     capture: subject.id,
     lead: Candidate { sample, width, milli_dm, milli_snr, beam },
+    candidate_count: subject.detections,
     ranges: ranges.of_cells(subject.cells(), @disks, @settings.timing, @now),
   }
 }

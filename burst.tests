@@ -13,6 +13,7 @@ const small_array = Settings {
   timing: Timing { buffer_samples: 4000, slice_samples: 500, copy_samples: 100 },
   antennas_per_disk: [2, 1],
   padding: 0,
+  grouping: Grouping { max_sample_gap: 50, max_milli_dm_gap: 30_000 },
   limits: Limits { max_milli_dm: 500_000, max_width: 100, max_age: 10_000 },
 }
 
@@ -153,4 +154,44 @@ test "a slice that was saved for one capture is in a later one's report too" {
   late = director.add_candidate(Candidate { ..typical, sample: 10_600, milli_dm: 0 }, 20_000)
   expect director.report(late).of_antenna(2)
     == [(0, 10_500, 11_000, :saved), (1, 10_500, 11_000, :saved)]
+}
+
+// Returns whether a candidate this far from the typical one joins its capture.
+fn is_grouped(sample_gap: Int, milli_dm_gap: Int) -> Bool {
+  var director = Director.new(small_array)
+  other = Candidate { ..typical, sample: 10_000 + sample_gap, milli_dm: 100_000 + milli_dm_gap }
+  director.add_candidate(typical, 11_000) == director.add_candidate(other, 11_000)
+}
+
+test is_grouped {
+  0, 0         => true
+  50, 30_000   => true
+  -50, -30_000 => true
+  51, 0        => false
+  -51, 0       => false
+  0, 30_001    => false
+  0, -30_001   => false
+}
+
+test "a candidate between two captures joins the nearer, or in a tie the first" {
+  var director = Director.new(small_array)
+  _ = director.add_candidate(typical, 11_000)
+  _ = director.add_candidate(Candidate { ..typical, sample: 10_060 }, 11_000)
+  expect director.add_candidate(Candidate { ..typical, sample: 10_031 }, 11_000) == 2
+  expect director.add_candidate(Candidate { ..typical, sample: 10_030 }, 11_000) == 1
+}
+
+test "a capture needs the slices of all its candidates, and the brightest one's go first" {
+  var director = Director.new(small_array)
+  faint = Candidate { ..typical, sample: 9990, milli_snr: 9000 }
+  for candidate in each([faint, typical], [typical, faint]) {
+    _ = director.add_candidate(candidate, 12_000)
+  }
+
+  slices = director.run(1, 12_000)
+  expect slices[0] == (2, 0, 10_000) and slices[5..] == [(2, 0, 9500), (2, 1, 10_000)]
+
+  report = director.report(1)
+  expect report.lead == typical and report.candidate_count == 2
+  expect report.of_antenna(2) == [(0, 9500, 11_000, :saved), (1, 10_000, 12_000, :saved)]
 }
