@@ -6,6 +6,7 @@
 import ./core/capture { Capture, Detection, Grouping }
 import ./core/disk { Disk, Fate, Order, Outcome }
 import ./core/dispersion { Pulse, Receiver }
+import ./core/interference { Screening, Verdict }
 import ./core/ranges { Range }
 import ./core/timing { Timing }
 import ./core/units { Antenna, Length, MilliDm, MilliSnr, PositiveLength, Sample }
@@ -28,6 +29,7 @@ pub data Settings {
   // Extra samples to save before and after a burst, in each band.
   padding: Length,
   grouping: Grouping,
+  screening: Screening,
   limits: Limits,
 } where 1 <= antennas_per_disk.size <= 1 << 16, "an array has from 1 to 65,536 disks"
 
@@ -49,6 +51,11 @@ pub data Report {
   // The capture's brightest candidate.
   lead: Candidate,
   candidate_count: Int,
+  verdict: Verdict,
+  // The lead's `milli_snr`, after any discount.
+  strength: Int,
+  // Whether it's below `min_strength`, so that no slices are ordered for its sake.
+  is_dismissed: Bool,
   // Every slice that the capture needs, by antenna, then band, then time.
   ranges: List<Range>,
 }
@@ -97,8 +104,8 @@ export fn Director.add_candidate(edit self, candidate: Candidate, now: Int) -> I
   cells = @settings.receiver.sweep(detection.pulse, @settings.padding, slice)
   at = capture.find_event(@captures, detection.pulse, @settings.grouping) else @open(detection)
   edit joined = @captures[at]
-  if joined.add(detection, cells) {
-    requests = joined.requests()
+  if joined.add(detection, cells, @settings.screening) {
+    requests = joined.requests(@settings.screening)
     for edit each_disk in @disks { each_disk.set_requests(joined.id, requests) }
   }
 
@@ -147,6 +154,9 @@ fn Director.report_on(self, subject: Capture) -> Report {
     capture: subject.id,
     lead: Candidate { sample, width, milli_dm, milli_snr, beam },
     candidate_count: subject.detections,
+    verdict: subject.verdict,
+    strength: subject.strength(@settings.screening),
+    is_dismissed: subject.is_dismissed(@settings.screening),
     ranges: ranges.of_cells(subject.cells(), @disks, @settings.timing, @now),
   }
 }

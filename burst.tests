@@ -14,6 +14,12 @@ const small_array = Settings {
   antennas_per_disk: [2, 1],
   padding: 0,
   grouping: Grouping { max_sample_gap: 50, max_milli_dm_gap: 30_000 },
+  screening: Screening {
+    min_milli_dm: 10_000,
+    max_beams: 2,
+    local_percent: 25,
+    min_strength: 6000,
+  },
   limits: Limits { max_milli_dm: 500_000, max_width: 100, max_age: 10_000 },
 }
 
@@ -194,4 +200,40 @@ test "a capture needs the slices of all its candidates, and the brightest one's 
   report = director.report(1)
   expect report.lead == typical and report.candidate_count == 2
   expect report.of_antenna(2) == [(0, 9500, 11_000, :saved), (1, 10_000, 12_000, :saved)]
+}
+
+test "bright interference waits for a fainter burst" {
+  var director = Director.new(small_array)
+  radar = director.add_candidate(
+    Candidate { ..typical, sample: 9100, milli_dm: 0, milli_snr: 60_000 },
+    12_000,
+  )
+  _ = director.add_candidate(typical, 12_000)
+  expect director.run(1, 12_000)[5..] == [(2, 0, 9000), (2, 1, 9000)]
+
+  report = director.report(radar)
+  expect report.verdict == :local_low_dm and report.strength == 15_000 and not report.is_dismissed
+}
+
+test "a capture is dismissed when more beams see it, and revived by a much brighter one" {
+  var director = Director.new(small_array)
+  for beam in [0, 1, 1] {
+    _ = director.add_candidate(Candidate { ..typical, beam }, 10_500)
+  }
+
+  expect director.run(1, 10_500) == [(2, 0, 10_000)]
+
+  _ = director.add_candidate(Candidate { ..typical, beam: 2 }, 12_000)
+  expect director.report(1).verdict == :local_many_beams and director.report(1).is_dismissed
+  expect director.run(1, 12_000) == []
+
+  _ = director.add_candidate(Candidate { ..typical, beam: 3, milli_snr: 40_001 }, 12_000)
+  expect director.report(1).verdict == :sky and director.run(1, 12_000).size == 4
+}
+
+test "a candidate needs the least strength to be saved" {
+  var director = Director.new(small_array)
+  milli_snr = each(5999, 6000)
+  _ = director.add_candidate(Candidate { ..typical, milli_snr }, 12_000)
+  expect director.run(1, 12_000).is_empty() == (milli_snr == 5999)
 }

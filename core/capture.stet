@@ -2,6 +2,7 @@
 
 import ./disk { Request }
 import ./dispersion { Pulse }
+import ./interference { Screening, Verdict }
 import ./units { Cell, Length, MilliDm, MilliSnr }
 
 // A candidate whose numbers have been checked.
@@ -15,6 +16,9 @@ pub type Capture {
   // The brightest detection, or the first of those that tie.
   pub readonly lead: Detection,
   pub readonly detections: Size = 0,
+  pub readonly verdict: Verdict = :sky,
+  // The brightest detection in each beam.
+  beams: Map<Int, MilliSnr> = Map(),
   // For each cell, the brightest detection that needs it. A faint detection's cells stay faint, so
   // that joining a bright one doesn't let it compete with that one's own.
   needs: Map<Cell, MilliSnr> = Map(),
@@ -38,25 +42,49 @@ pub fn find_event(captures: [Capture], pulse: Pulse, grouping: Grouping) -> Int?
   nearest
 }
 
-// Adds a detection and the cells that it needs. Returns whether that changes the requests.
-pub fn Capture.add(edit self, detection: Detection, cells: [Cell]) -> Bool {
+// Adds a detection and the cells that it needs. Returns whether the requests may have changed.
+pub fn Capture.add(edit self, detection: Detection, cells: [Cell], screening: Screening) -> Bool {
+  before = (@verdict, @lead.milli_snr)
   @detections += 1
   if detection.milli_snr > @lead.milli_snr { @lead = detection }
+  _ = raise(edit @beams, detection.beam, detection.milli_snr)
+  @verdict = screening.judge(@lead.pulse.milli_dm, @lead.milli_snr, @beams)
 
-  var needs_more = false
+  var has_changed = (@verdict, @lead.milli_snr) != before
   for cell in cells {
-    if @needs.get(cell) is some(known) and known >= detection.milli_snr { continue }
-    @needs[cell] = detection.milli_snr
-    needs_more = true
+    if raise(edit @needs, cell, detection.milli_snr) { has_changed = true }
   }
 
-  needs_more
+  has_changed
+}
+
+// Keeps the brightest value for a key, and returns whether that's the new one.
+fn raise<K: Key + Copy + Owned>(
+  edit brightest: Map<K, MilliSnr>,
+  key: K,
+  milli_snr: MilliSnr,
+) -> Bool {
+  if brightest.get(key) is some(known) and known >= milli_snr { return false }
+  brightest[key] = milli_snr
+  true
+}
+
+pub fn Capture.strength(self, screening: Screening) -> Int {
+  screening.strength(@verdict, @lead.milli_snr)
+}
+
+pub fn Capture.is_dismissed(self, screening: Screening) -> Bool {
+  @strength(screening) < screening.min_strength
 }
 
 // Returns what the capture asks of every disk.
-pub fn Capture.requests(self) -> List<Request> {
+pub fn Capture.requests(self, screening: Screening) -> List<Request> {
+  if @is_dismissed(screening) { return [] }
+
   var by_strength = Map<Int, List<Cell>>()
-  for cell, milli_snr in @needs { by_strength.get_or_insert(milli_snr, []).push(cell) }
+  for cell, milli_snr in @needs {
+    by_strength.get_or_insert(screening.strength(@verdict, milli_snr), []).push(cell)
+  }
 
   by_strength.map((strength, cells) => Request {
     capture: @id,
