@@ -147,6 +147,42 @@ export fn Director.report(self, capture_id: Int) -> Report fails Refusal {
   @report_on(@captures.first_where(open => open.id == capture_id) else fail :unknown_capture)
 }
 
+// Returns the ids of the captures whose final reports haven't been taken, oldest first.
+export fn Director.open_captures(self) -> List<Int> { @captures.map(open => open.id) }
+
+// Returns a report that can no longer change, if there is one, and forgets its capture. Call this
+// regularly until it returns none, since it's what frees the director's memory.
+export fn Director.take_final_report(edit self, now: Int) -> Report? fails Refusal {
+  @now = @checked_time(now)
+  ended = @captures.remove(try @captures.find_where(open => @is_final(open)))
+  report = @report_on(ended)
+
+  horizon = @oldest_sample_of_interest()
+  for edit each_disk in @disks {
+    each_disk.set_requests(ended.id, [])
+    each_disk.forget(horizon, @now)
+  }
+
+  report
+}
+
+// A capture is final once no candidate can join it, and none of its slices can still be saved.
+fn Director.is_final(self, subject: Capture) -> Bool {
+  last_sample_to_join = subject.lead.pulse.sample + @settings.grouping.max_sample_gap
+  @now - @settings.limits.max_age > last_sample_to_join
+    and @now - @settings.timing.buffer_samples > subject.newest_start
+    and not @disks.any(
+      owner => owner.cell_being_copied() is some(cell) and subject.needs_cell(cell)
+    )
+}
+
+// Returns the first sample that an open capture, or one that's yet to open, could report on.
+fn Director.oldest_sample_of_interest(self) -> Int {
+  var oldest = @now - @settings.limits.max_age - @settings.padding
+  for open in @captures { oldest = min(oldest, open.oldest_start) }
+  oldest
+}
+
 fn Director.report_on(self, subject: Capture) -> Report {
   Detection { pulse, milli_snr, beam } = subject.lead
   Pulse { sample, width, milli_dm } = pulse

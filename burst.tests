@@ -237,3 +237,44 @@ test "a candidate needs the least strength to be saved" {
   _ = director.add_candidate(Candidate { ..typical, milli_snr }, 12_000)
   expect director.run(1, 12_000).is_empty() == (milli_snr == 5999)
 }
+
+test "a report isn't final while a candidate could still join" {
+  var director = Director.new(small_array)
+  _ = director.add_candidate(typical, 12_000)
+  expect director.take_final_report(20_050) is none
+  expect director.add_candidate(Candidate { ..typical, sample: 10_050 }, 20_050) == 1
+  expect director.open_captures() == [1]
+
+  expect director.take_final_report(20_051)?.candidate_count == 2
+  expect director.take_final_report(20_051) is none and director.open_captures() == []
+  expect director.report(1) fails :unknown_capture
+  expect director.take_final_report(20_050) fails :bad_time
+}
+
+test "a report isn't final while a slice is in memory" {
+  var director =
+    Director.new(Settings { ..small_array, limits: Limits { ..small_array.limits, max_age: 1 } })
+  _ = director.add_candidate(typical, 10_001)
+  expect director.take_final_report(15_500) is none
+  report = director.take_final_report(15_501) else panic("no report")
+  expect report.ranges.all(range => range.fate == :lost_overwritten)
+}
+
+test "a report isn't final while a slice is being copied" {
+  var director = Director.new(small_array)
+  _ = director.add_candidate(typical, 11_000)
+  order = director.next_order(0, 11_000) else panic("no order")
+  expect director.take_final_report(90_000) is none
+  _ = director.finish_copy(order, :copied, 11_100)
+  expect director.take_final_report(90_000)?.ranges.first()?.fate == :saved
+}
+
+test "what was saved is remembered for the latest candidate that could need it" {
+  var director = Director.new(Settings { ..small_array, padding: 100 })
+  _ = director.add_candidate(Candidate { ..typical, sample: 10_200, milli_dm: 10_000 }, 11_000)
+  _ = director.run(1, 11_000)
+  expect director.take_final_report(20_599) is not none
+
+  late = director.add_candidate(Candidate { ..typical, sample: 10_599 }, 20_599)
+  expect director.report(late).of_antenna(2)[0] == (0, 10_000, 10_500, :saved)
+}

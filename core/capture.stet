@@ -22,6 +22,9 @@ pub type Capture {
   // For each cell, the brightest detection that needs it. A faint detection's cells stay faint, so
   // that joining a bright one doesn't let it compete with that one's own.
   needs: Map<Cell, MilliSnr> = Map(),
+  // Where its oldest and its newest cells begin.
+  pub readonly oldest_start: Int = Int.max_value(),
+  pub readonly newest_start: Int = 0,
 }
 
 // Makes an empty capture, for a detection that's about to be added.
@@ -53,6 +56,8 @@ pub fn Capture.add(edit self, detection: Detection, cells: [Cell], screening: Sc
   var has_changed = (@verdict, @lead.milli_snr) != before
   for cell in cells {
     if raise(edit @needs, cell, detection.milli_snr) { has_changed = true }
+    @oldest_start = min(@oldest_start, cell.first_sample)
+    @newest_start = max(@newest_start, cell.first_sample)
   }
 
   has_changed
@@ -92,6 +97,8 @@ pub fn Capture.requests(self, screening: Screening) -> List<Request> {
     cells: Frozen.of(cells.sorted_by(cell => (cell.first_sample, cell.band))),
   })
 }
+
+pub fn Capture.needs_cell(self, cell: Cell) -> Bool { @needs.has(cell) }
 
 // Returns the cells that it needs, by band and then by time.
 pub fn Capture.cells(self) -> List<Cell> {

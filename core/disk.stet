@@ -111,6 +111,8 @@ pub fn Disk.is_carrying_out(self, order: Order) -> Bool {
   @copying is some(current) and current.order == order
 }
 
+pub fn Disk.cell_being_copied(self) -> Cell? { @copying?.cell }
+
 // Records how the copy that's under way ended, and returns its slice's fate.
 pub fn Disk.finish(edit self, outcome: Outcome, ended_at: Sample) -> Fate {
   require @copying is not none
@@ -139,6 +141,15 @@ pub fn Disk.fate(self, antenna: Int, cell: Cell, now: Sample) -> Fate {
   }
 
   if now > @timing.deadline(cell) { :lost_overwritten } else { :pending }
+}
+
+// Forgets the fates of the cells that end by `horizon`. It keeps any that could still be ordered,
+// or else they might be saved again.
+pub fn Disk.forget(edit self, horizon: Int, now: Sample) {
+  current = @cell_being_copied()
+  @finished.retain((cell, _) => {
+    @timing.recorded_at(cell) > horizon or not @timing.is_too_late(cell, now) or current == cell
+  })
 }
 
 fn finished_count(finished: Map<Cell, List<Fate>>, cell: Cell) -> Size {

@@ -96,3 +96,24 @@ test after_copy {
   :try_again, 15  => (:pending, true)
   :try_again, 101 => (:lost_overwritten, false)
 }
+
+test "a disk only forgets a cell that's before the horizon, and can't be ordered again" {
+  var disk = one_antenna()
+  disk.ask(1, [0])
+  _ = disk.run(10)
+
+  (horizon, now) = each((9, 96), (10, 95), (10, 96))
+  disk.forget(horizon, now)
+  expect disk.finished.is_empty() == (horizon == 10 and now == 96)
+}
+
+test "a disk doesn't forget the cell that it's copying" {
+  var disk = Disk.new(0, quick, 0, 2)
+  disk.ask(1, [0])
+  _ = disk.next_order(10)
+  _ = disk.finish(:failed, 10)
+  _ = disk.next_order(10)
+  disk.forget(500, 500)
+  _ = disk.finish(:copied, 15)
+  expect disk.fate(1, Cell { first_sample: 0, band: 0 }, 500) == :saved
+}
