@@ -122,10 +122,27 @@ fn Director.open(edit self, lead: Detection) -> Int {
 // Returns the slice that a disk should begin to copy at once, or none if it's busy or should wait.
 // Ask again when it ends a copy, after a candidate, and at each multiple of `slice_samples`.
 export fn Director.next_order(edit self, disk_number: Int, now: Int) -> Order? fails Refusal {
+  @check_in(disk_number, now)
+  @disks[disk_number].next_order(@now)
+}
+
+// Returns whether a disk's copy is holding up a stronger candidate, as it may if that one was
+// reported after the copy began. A daemon that can stop the copy should, and finish it with
+// `try_again`. Ask after a candidate, and at each multiple of `slice_samples`.
+export fn Director.should_interrupt(edit self, disk_number: Int, now: Int) -> Bool fails Refusal {
+  @check_in(disk_number, now)
+  cell = @disks[disk_number].cell_being_copied() else return false
+  waiting = @disks[disk_number].strongest_waiting(@now) else return false
+  not @captures.any(open => {
+    open.strength_of(cell, @settings.screening) is some(strength) and strength >= waiting
+  })
+}
+
+// Moves the clock on, for a question about a disk.
+fn Director.check_in(edit self, disk_number: Int, now: Int) fails Refusal {
   time = @checked_time(now)
   if not 0 <= disk_number < @disks.size { fail :unknown_disk }
   @now = time
-  @disks[disk_number].next_order(time)
 }
 
 // Records how an order's copy ended, frees its disk, and returns the slice's fate. Every order has

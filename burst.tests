@@ -278,3 +278,26 @@ test "what was saved is remembered for the latest candidate that could need it" 
   late = director.add_candidate(Candidate { ..typical, sample: 10_599 }, 20_599)
   expect director.report(late).of_antenna(2)[0] == (0, 10_000, 10_500, :saved)
 }
+
+test "a copy is interrupted for a stronger candidate, and tried again afterward" {
+  var director = Director.new(small_array)
+  _ = director.add_candidate(typical, 12_000)
+  expect not director.should_interrupt(1, 12_000)
+  order = director.next_order(1, 12_000) else panic("no order")
+
+  _ = director.add_candidate(Candidate { ..typical, sample: 12_000, milli_snr: 20_001 }, 12_010)
+  expect not director.should_interrupt(1, 12_499)
+  expect director.should_interrupt(1, 12_500)
+  _ = director.finish_copy(order, :try_again, 12_500)
+  expect director.run(1, 12_500)[..2] == [(2, 0, 12_000), (2, 0, 10_000)]
+}
+
+test "a copy isn't interrupted for an equal, or if the stronger candidate needs it too" {
+  var director = Director.new(small_array)
+  _ = director.add_candidate(typical, 12_000)
+  _ = director.next_order(1, 12_000)
+
+  (sample, milli_snr) = each((9000, 20_000), (9900, 50_000))
+  _ = director.add_candidate(Candidate { ..typical, sample, milli_snr }, 12_000)
+  expect not director.should_interrupt(1, 12_000)
+}

@@ -100,6 +100,12 @@ pub fn Capture.requests(self, screening: Screening) -> List<Request> {
 
 pub fn Capture.needs_cell(self, cell: Cell) -> Bool { @needs.has(cell) }
 
+// Returns the strength with which it asks for a cell, or none if it doesn't.
+pub fn Capture.strength_of(self, cell: Cell, screening: Screening) -> Int? {
+  if @is_dismissed(screening) { return none }
+  screening.strength(@verdict, try @needs.get(cell))
+}
+
 // Returns the cells that it needs, by band and then by time.
 pub fn Capture.cells(self) -> List<Cell> {
   @needs.keys().sorted_by(cell => (cell.band, cell.first_sample))

@@ -107,6 +107,12 @@ pub fn Disk.next_order(edit self, now: Sample) -> Order? {
   order
 }
 
+// Returns the greatest strength of a slice that's recorded and can still be saved.
+pub fn Disk.strongest_waiting(edit self, now: Sample) -> Int? {
+  @skip_finished(now)
+  @strongest_recorded_by(now)?.strength
+}
+
 pub fn Disk.is_carrying_out(self, order: Order) -> Bool {
   @copying is some(current) and current.order == order
 }
