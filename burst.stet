@@ -126,16 +126,14 @@ export fn Director.next_order(edit self, disk_number: Int, now: Int) -> Order? f
   @disks[disk_number].next_order(@now)
 }
 
-// Returns whether a disk's copy is holding up a stronger candidate, as it may if that one was
-// reported after the copy began. A daemon that can stop the copy should, and finish it with
+// Returns whether a disk's copy is holding up a more urgent slice, as it may if a stronger
+// candidate came after it began. A daemon that can stop the copy should, and finish it with
 // `try_again`. Ask after a candidate, and at each multiple of `slice_samples`.
 export fn Director.should_interrupt(edit self, disk_number: Int, now: Int) -> Bool fails Refusal {
   @check_in(disk_number, now)
   cell = @disks[disk_number].cell_being_copied() else return false
-  waiting = @disks[disk_number].strongest_waiting(@now) else return false
-  not @captures.any(open => {
-    open.strength_of(cell, @settings.screening) is some(strength) and strength >= waiting
-  })
+  strength = @captures.filter_map(open => open.strength_of(cell, @settings.screening)).max()
+  @disks[disk_number].has_more_urgent(cell, strength, @now)
 }
 
 // Moves the clock on, for a question about a disk.

@@ -292,12 +292,27 @@ test "a copy is interrupted for a stronger candidate, and tried again afterward"
   expect director.run(1, 12_500)[..2] == [(2, 0, 12_000), (2, 0, 10_000)]
 }
 
-test "a copy isn't interrupted for an equal, or if the stronger candidate needs it too" {
+// Returns whether a second candidate interrupts the copy of the typical one's first slice.
+fn is_interrupted_by(sample: Int, milli_snr: Int) -> Bool {
   var director = Director.new(small_array)
   _ = director.add_candidate(typical, 12_000)
   _ = director.next_order(1, 12_000)
-
-  (sample, milli_snr) = each((9000, 20_000), (9900, 50_000))
   _ = director.add_candidate(Candidate { ..typical, sample, milli_snr }, 12_000)
-  expect not director.should_interrupt(1, 12_000)
+  director.should_interrupt(1, 12_000)
+}
+
+test is_interrupted_by {
+  9000, 19_999   => false
+  11_000, 20_000 => false
+  9000, 20_000   => true
+  // These two need the slice that's being copied, but the second needs an older one first.
+  10_100, 50_000 => false
+  9900, 50_000   => true
+}
+
+test "a copy that began just in time isn't interrupted for its own capture's next slice" {
+  var director = Director.new(small_array)
+  _ = director.add_candidate(typical, 13_900)
+  expect director.next_order(1, 13_900)?.deadline == 14_000
+  expect not director.should_interrupt(1, 13_950)
 }

@@ -107,10 +107,14 @@ pub fn Disk.next_order(edit self, now: Sample) -> Order? {
   order
 }
 
-// Returns the greatest strength of a slice that's recorded and can still be saved.
-pub fn Disk.strongest_waiting(edit self, now: Sample) -> Int? {
+// Returns whether a slice could be saved now that's stronger than a cell, or as strong and older.
+// The cell's strength is none if nothing wants it any more.
+pub fn Disk.has_more_urgent(edit self, cell: Cell, strength: Int?, now: Sample) -> Bool {
   @skip_finished(now)
-  @strongest_recorded_by(now)?.strength
+  waiting = @strongest_recorded_by(now) else return false
+  own = strength else return true
+  waiting.strength > own
+    or waiting.strength == own and waiting.cell.first_sample < cell.first_sample
 }
 
 pub fn Disk.is_carrying_out(self, order: Order) -> Bool {
