@@ -154,7 +154,7 @@ export fn Director.finish_copy(edit self, order: Order, outcome: Outcome, ended_
   if time < order.ordered_at { fail :bad_time }
 
   @now = max(@now, time)
-  @disks[order.disk].finish(outcome, time)
+  @disks[order.disk].finish(outcome, time, @now)
 }
 
 // Returns a capture's report, as it stood at the latest time that the director was given.

@@ -93,7 +93,7 @@ test "an order is finished once, even if its slice is tried again at the same ti
   first = director.next_order(0, 11_000) else panic("no order")
   expect director.finish_copy(Order { ..first, antenna: 1 }, :copied, 11_000) fails :unknown_order
   expect director.finish_copy(Order { ..first, disk: 9 }, :copied, 11_000) fails :unknown_order
-  expect director.finish_copy(first, :copied, 10_999) fails :bad_time
+  expect director.finish_copy(first, :copied, each(-1, 10_999)) fails :bad_time
   expect director.finish_copy(first, :try_again, 11_000) == :pending
 
   expect director.next_order(0, 11_000) == Order { ..first, serial: 2 }
@@ -107,6 +107,14 @@ test "a copy that ended in time is saved, however late the news" {
   _ = director.next_order(1, 50_000)
   expect director.finish_copy(order, :copied, 11_100) == :saved
   expect director.next_order(1, 49_999) fails :bad_time
+}
+
+test "a copy that was given up in time is lost if the news comes after the deadline" {
+  var director = Director.new(small_array)
+  _ = director.add_candidate(typical, 11_000)
+  order = director.next_order(0, 11_000) else panic("no order")
+  _ = director.next_order(1, 50_000)
+  expect director.finish_copy(order, :try_again, 11_100) == :lost_overwritten
 }
 
 // Returns one antenna's part of a report, as each range's band, samples and fate.

@@ -124,15 +124,12 @@ pub fn Disk.is_carrying_out(self, order: Order) -> Bool {
 pub fn Disk.cell_being_copied(self) -> Cell? { @copying?.cell }
 
 // Records how the copy that's under way ended, and returns its slice's fate.
-pub fn Disk.finish(edit self, outcome: Outcome, ended_at: Sample) -> Fate {
-  require @copying is not none
-
-  cell = (@copying.take() else panic("a copy is under way")).cell
-  is_in_time = ended_at <= @timing.deadline(cell)
+pub fn Disk.finish(edit self, outcome: Outcome, ended_at: Sample, now: Sample) -> Fate {
+  Copying { cell, order } = @copying.take() else panic("no copy is under way")
   fate: Fate = match outcome {
-    :copied => if is_in_time { :saved } else { :lost_copied_late }
+    :copied => if ended_at <= @timing.deadline(cell) { :saved } else { :lost_copied_late }
     :failed => :lost_copy_failed
-    :try_again => return if is_in_time { :pending } else { :lost_overwritten }
+    :try_again => return @fate(order.antenna, cell, now)
   }
 
   @finished.get_or_insert(cell, []).push(fate)

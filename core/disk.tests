@@ -13,7 +13,7 @@ fn Disk.run(edit self, from: Sample) -> List<(Int, Int)> {
   var now = from, slices = List<(Int, Int)>()
   while @next_order(now) is some(order) {
     now += quick.copy_samples
-    expect @finish(:copied, now) == :saved
+    expect @finish(:copied, now, now) == :saved
     slices.push((order.first_sample, order.antenna))
   }
 
@@ -84,7 +84,7 @@ fn after_copy(outcome: Outcome, ended_at: Sample) -> (Fate, Bool) {
   var disk = one_antenna()
   disk.ask(1, [0])
   _ = disk.next_order(10)
-  fate = disk.finish(outcome, ended_at)
+  fate = disk.finish(outcome, ended_at, ended_at)
   (fate, disk.next_order(ended_at) is not none)
 }
 
@@ -111,9 +111,9 @@ test "a disk doesn't forget the cell that it's copying" {
   var disk = Disk.new(0, quick, 0, 2)
   disk.ask(1, [0])
   _ = disk.next_order(10)
-  _ = disk.finish(:failed, 10)
+  _ = disk.finish(:failed, 10, 10)
   _ = disk.next_order(10)
   disk.forget(500, 500)
-  _ = disk.finish(:copied, 15)
+  _ = disk.finish(:copied, 15, 500)
   expect disk.fate(1, Cell { first_sample: 0, band: 0 }, 500) == :saved
 }
