@@ -1,0 +1,19 @@
+// A stand-in for the observatory's daemon, with a simulated clock and disks.
+#ifndef DAEMON_H
+#define DAEMON_H
+#include "burst.h"
+
+typedef struct {
+  int64_t reported_at;
+  burst_Candidate candidate;
+} Arrival;
+
+typedef struct {
+  void (*on_copy)(const burst_Order *order, int64_t ended_at);
+  void (*on_report)(const burst_Report *report);
+} Listener;
+
+// Runs until every capture has its final report. The arrivals have to be in order of time.
+void run_daemon(const burst_Settings *settings, const Arrival *arrivals, size_t count, Listener listener);
+
+#endif

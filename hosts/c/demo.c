@@ -1,0 +1,66 @@
+// Radar, a faint burst and a bright one compete for two slow disks.
+#include <inttypes.h>
+#include <stdio.h>
+#include "daemon.h"
+
+#define COUNT(array) (sizeof(array) / sizeof *(array))
+
+static const char *const verdicts[] = {
+  [burst_Verdict_sky] = "from the sky",
+  [burst_Verdict_local_low_dm] = "local, by its low dispersion",
+  [burst_Verdict_local_many_beams] = "local, by its many beams",
+};
+
+static const char *const fates[] = {
+  [burst_Fate_saved] = "saved",
+  [burst_Fate_pending] = "pending",
+  [burst_Fate_lost_overwritten] = "lost: overwritten",
+  [burst_Fate_lost_copied_late] = "lost: copied too late",
+  [burst_Fate_lost_copy_failed] = "lost: the copy failed",
+};
+
+static int copies;
+
+static void count_copy(const burst_Order *order, int64_t ended_at) {
+  (void)order, (void)ended_at;
+  copies++;
+}
+
+static void print_report(const burst_Report *report) {
+  printf("Capture %" PRId64 ": DM %.1f, S/N %.1f, candidates %" PRId64 ", %s%s\n", report->capture,
+         report->lead.milli_dm / 1000.0, report->lead.milli_snr / 1000.0, report->candidate_count,
+         verdicts[report->verdict], report->is_dismissed ? ", dismissed" : "");
+  for (size_t i = 0; i < report->ranges.size; i++) {
+    burst_Range range = report->ranges.data[i];
+    printf("  antenna %" PRId64 "  band %" PRId64 "  %5" PRId64 "..%-5" PRId64 "  %s\n", range.antenna,
+           range.band, range.first_sample, range.end_sample, fates[range.fate]);
+  }
+}
+
+int main(void) {
+  burst_Band bands[] = {
+    {.low_hertz = 600000000, .high_hertz = 800000000},
+    {.low_hertz = 400000000, .high_hertz = 600000000},
+  };
+  int64_t antennas_per_disk[] = {2, 1};
+  burst_Settings settings = {
+    // A sample is a millisecond here, to keep the numbers readable.
+    .receiver = {.bands = {bands, COUNT(bands), 0}, .sample_picoseconds = 1000000000},
+    .timing = {.buffer_samples = 4000, .slice_samples = 250, .copy_samples = 150},
+    .antennas_per_disk = {antennas_per_disk, COUNT(antennas_per_disk), 0},
+    .padding = 20,
+    .grouping = {.max_sample_gap = 50, .max_milli_dm_gap = 10000},
+    .screening = {.min_milli_dm = 20000, .max_beams = 3, .local_percent = 10, .min_strength = 7000},
+    .limits = {.max_milli_dm = 2000000, .max_width = 200, .max_age = 60000},
+  };
+
+  Arrival arrivals[] = {
+    {8300, {.sample = 8100, .width = 5, .milli_dm = 400, .milli_snr = 55000, .beam = 1}},
+    {11200, {.sample = 9100, .width = 3, .milli_dm = 90000, .milli_snr = 9000, .beam = 2}},
+    {11500, {.sample = 10100, .width = 2, .milli_dm = 121000, .milli_snr = 12000, .beam = 6}},
+    {11520, {.sample = 10104, .width = 2, .milli_dm = 120000, .milli_snr = 31000, .beam = 7}},
+  };
+
+  run_daemon(&settings, arrivals, COUNT(arrivals), (Listener){count_copy, print_report});
+  printf("%d slices were copied.\n", copies);
+}
