@@ -55,6 +55,7 @@ pub type Disk {
   timing: Timing,
   pub readonly first_antenna: Antenna,
   pub readonly end_antenna: Antenna,
+  // Strongest first.
   queues: List<Queue> = [],
   // The fates of each cell's finished copies. A cell's antennas are copied in order, so the list's
   // size says whose turn it is. That's also what merges requests: whichever asks second finds the
@@ -78,17 +79,17 @@ pub fn Disk.new(
 pub fn Disk.set_requests(edit self, capture: Int, requests: [Request]) {
   @queues.retain(queue => queue.request.capture != capture)
   for request in requests { @queues.push(Queue { request }) }
+  @queues.sort_with((a, b) => a.request.strength > b.request.strength)
 }
 
 // Orders the oldest slice of the strongest request. Returns none if the disk is busy, or should
 // wait.
 pub fn Disk.next_order(edit self, now: Sample) -> Order? {
   if @copying is not none { return none }
-  @skip_finished(now)
 
   // A slice that will be recorded before a copy could end has its say too. If it wins, the disk
   // waits for it, since a weaker copy would hold it up.
-  cell = (try @strongest_recorded_by(now + @timing.copy_samples - 1)).cell
+  cell = (try @most_urgent(now, now + @timing.copy_samples - 1)).cell
   if @timing.recorded_at(cell) > now { return none }
 
   @orders_given += 1
@@ -110,8 +111,7 @@ pub fn Disk.next_order(edit self, now: Sample) -> Order? {
 // Returns whether a slice could be saved now that's stronger than a cell, or as strong and older.
 // The cell's strength is none if nothing wants it any more.
 pub fn Disk.has_more_urgent(edit self, cell: Cell, strength: Int?, now: Sample) -> Bool {
-  @skip_finished(now)
-  waiting = @strongest_recorded_by(now) else return false
+  waiting = @most_urgent(now, now) else return false
   own = strength else return true
   waiting.strength > own
     or waiting.strength == own and waiting.cell.first_sample < cell.first_sample
@@ -163,27 +163,24 @@ fn finished_count(finished: Map<Cell, List<Fate>>, cell: Cell) -> Size {
   if finished.get(cell) is some(fates) { fates.size } else { 0 }
 }
 
-// Moves each queue past the cells that are done or beyond saving, and drops those that run out.
-fn Disk.skip_finished(edit self, now: Sample) {
+// Returns the strongest and then the oldest cell that can still be saved, of those that will have
+// been recorded at the time `recorded_by`.
+fn Disk.most_urgent(edit self, now: Sample, recorded_by: Int) -> Head? {
   antennas = @end_antenna - @first_antenna
+  var best: Head? = none
   for edit queue in @queues {
+    if best is some(rival) and rival.strength > queue.request.strength { break }
+
     while queue.request.cells.get(queue.next) is some(cell) {
-      if not @timing.is_too_late(cell, now) and finished_count(@finished, cell) < antennas { break }
+      if @timing.recorded_at(cell) > recorded_by { break }
+      if not @timing.is_too_late(cell, now) and finished_count(@finished, cell) < antennas {
+        head = Head { cell, strength: queue.request.strength }
+        if best is none or best is some(rival) and head.goes_before(rival) { best = head }
+        break
+      }
+
       queue.next += 1
     }
-  }
-
-  @queues.retain(queue => queue.next < queue.request.cells.size)
-}
-
-// Returns the strongest head that will have been recorded at `time`, and of those the oldest.
-fn Disk.strongest_recorded_by(self, time: Int) -> Head? {
-  var best: Head? = none
-  for queue in @queues {
-    head = Head { cell: queue.request.cells[queue.next], strength: queue.request.strength }
-    if @timing.recorded_at(head.cell) > time { continue }
-    if best is some(rival) and not head.goes_before(rival) { continue }
-    best = head
   }
 
   best
