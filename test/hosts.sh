@@ -11,3 +11,6 @@ compile() {
 
 compile demo
 dist/demo | diff hosts/c/demo.txt -
+
+compile tests
+dist/tests

@@ -1,0 +1,154 @@
+// Tests what only shows from C: bad input at the boundary, and an array of a real size.
+#include <stdio.h>
+#include <stdlib.h>
+#include <string.h>
+#include <time.h>
+#include "daemon.h"
+
+#define EXPECT(condition) do { \
+  if (!(condition)) { \
+    fprintf(stderr, "tests.c:%d: failed: %s\n", __LINE__, #condition); \
+    exit(1); \
+  } \
+} while (0)
+
+// 256 antennas from 400 to 800 MHz, with 8 seconds of memory in slices of 10 ms.
+enum { DISKS = 32, ANTENNAS = 8 * DISKS, BANDS = 1024, SECOND = 390625, SLICE = 4096, BUFFER = 8 * SECOND };
+
+static burst_Settings large_array(void) {
+  static burst_Band bands[BANDS];
+  static int64_t antennas_per_disk[DISKS];
+  for (int i = 0; i < BANDS; i++) {
+    bands[i] = (burst_Band){.low_hertz = 400000000 + i * SECOND, .high_hertz = 400000000 + (i + 1) * SECOND};
+  }
+  for (int i = 0; i < DISKS; i++) antennas_per_disk[i] = ANTENNAS / DISKS;
+
+  return (burst_Settings){
+    .receiver = {.bands = {bands, BANDS, 0}, .sample_picoseconds = 2560000},
+    .timing = {.buffer_samples = BUFFER, .slice_samples = SLICE, .copy_samples = 100},
+    .antennas_per_disk = {antennas_per_disk, DISKS, 0},
+    .padding = 2000,
+    .grouping = {.max_sample_gap = 4000, .max_milli_dm_gap = 10000},
+    .screening = {.min_milli_dm = 20000, .max_beams = 20, .local_percent = 10, .min_strength = 7000},
+    .limits = {.max_milli_dm = 3000000, .max_width = 40000, .max_age = 20 * SECOND},
+  };
+}
+
+static void test_bad_settings_stop_only_the_call(void) {
+  burst_Settings settings = large_array();
+  settings.timing.copy_samples = BUFFER;
+  burst_Director director;
+  EXPECT(burst_TRY(NULL, burst_Director_new(&settings, &director)) != burst_RETURNED);
+  EXPECT(strstr(burst_stopped(), "slice_samples + copy_samples <= buffer_samples"));
+}
+
+// None of these calls is inside burst_TRY, so one that stopped would end the test.
+static void test_wild_numbers_are_refused(void) {
+  burst_Settings settings = large_array();
+  burst_Director director;
+  burst_Director_new(&settings, &director);
+
+  int64_t wild[] = {INT64_MIN, -1, INT64_MAX};
+  for (int i = 0; i < 3; i++) {
+    burst_Candidate good = {.sample = 0, .width = 1, .milli_dm = 0, .milli_snr = 0, .beam = wild[i]};
+    burst_Candidate bad[] = {good, good, good, good};
+    bad[0].sample = bad[1].width = bad[2].milli_dm = bad[3].milli_snr = wild[i];
+    for (int j = 0; j < 4; j++) {
+      EXPECT(burst_Director_add_candidate(&director, &bad[j], 1).kind == burst_IntOrRefusal_failed);
+    }
+
+    burst_Order order = {.disk = wild[i]};
+    EXPECT(burst_Director_add_candidate(&director, &good, wild[i]).kind == burst_IntOrRefusal_failed);
+    EXPECT(burst_Director_next_order(&director, wild[i], 1).kind == burst_OrderOrNoneOrRefusal_failed);
+    EXPECT(burst_Director_should_interrupt(&director, 0, wild[i]).kind == burst_BoolOrRefusal_failed);
+    EXPECT(burst_Director_finish_copy(&director, &order, burst_Outcome_copied, 1).kind == burst_FateOrRefusal_failed);
+    EXPECT(burst_Director_report(&director, wild[i]).kind == burst_ReportOrRefusal_failed);
+    EXPECT(burst_Director_add_candidate(&director, &good, 1).kind == burst_IntOrRefusal_ok);
+  }
+  burst_drop_Director(&director);
+}
+
+// A bit for each slice that has reached a disk.
+enum { MAX_SLICES = 8192 };
+static uint8_t archive[ANTENNAS][BANDS][MAX_SLICES / 8];
+static long copies, reports, lost;
+static burst_Candidate strongest;
+
+static bool is_archived(int64_t antenna, int64_t band, int64_t slice) {
+  EXPECT(slice < MAX_SLICES);
+  return archive[antenna][band][slice / 8] >> slice % 8 & 1;
+}
+
+static void check_copy(const burst_Order *order, int64_t ended_at) {
+  int64_t slice = order->first_sample / SLICE;
+  EXPECT(order->first_sample == slice * SLICE && order->end_sample == (slice + 1) * SLICE);
+  EXPECT(order->antenna / 8 == order->disk);
+  EXPECT(order->end_sample <= order->ordered_at && order->first_sample >= ended_at - BUFFER);
+  EXPECT(!is_archived(order->antenna, order->band, slice));
+  archive[order->antenna][order->band][slice / 8] |= 1 << slice % 8;
+  copies++;
+}
+
+static void check_report(const burst_Report *report) {
+  reports++;
+  if (report->lead.milli_snr > strongest.milli_snr) strongest = report->lead;
+  for (size_t i = 0; i < report->ranges.size; i++) {
+    burst_Range range = report->ranges.data[i];
+    bool is_saved = range.fate == burst_Fate_saved;
+    EXPECT(is_saved || range.fate == burst_Fate_lost_overwritten);
+    for (int64_t slice = range.first_sample / SLICE; slice < range.end_sample / SLICE; slice++) {
+      EXPECT(is_archived(range.antenna, range.band, slice) == is_saved);
+      lost += !is_saved && !report->is_dismissed;
+    }
+  }
+}
+
+// Returns the sample at which a burst reaches a frequency, by the textbook formula.
+static int64_t arrival_at(burst_Candidate burst, int64_t hertz) {
+  double megahertz = hertz / 1e6, per_dm = 4148.808 * (1 / (megahertz * megahertz) - 1 / (800.0 * 800.0));
+  return burst.sample + (int64_t)(burst.milli_dm / 1000.0 * per_dm * SECOND);
+}
+
+static void expect_whole(burst_Candidate burst, const burst_Band *bands) {
+  for (int band = 0; band < BANDS; band++) {
+    int64_t last = arrival_at(burst, bands[band].low_hertz) + burst.width;
+    for (int64_t slice = arrival_at(burst, bands[band].high_hertz) / SLICE; slice <= last / SLICE; slice++) {
+      for (int antenna = 0; antenna < ANTENNAS; antenna++) EXPECT(is_archived(antenna, band, slice));
+    }
+  }
+}
+
+// For 20 seconds, an event every 100 ms. Most are interference in 30 beams, and every tenth is a
+// burst, which is more than the disks can save.
+static void test_a_storm(void) {
+  static Arrival arrivals[200 * 30];
+  size_t count = 0;
+  for (int event = 0; event < 200; event++) {
+    bool is_burst = event % 10 == 5;
+    int64_t peak = !is_burst ? 30000 : event == 105 ? 60000 : 20000 + 100 * event;
+    for (int beam = 0; beam < 30; beam++) {
+      int64_t sample = SECOND + event * (SECOND / 10) + beam * 37 % 400;
+      arrivals[count++] = (Arrival){2 * SECOND + event * (SECOND / 10) + beam, {
+        .sample = sample,
+        .width = 400,
+        .milli_dm = (is_burst ? 300000 + 1000 * event : 100000) + 100 * beam,
+        .milli_snr = is_burst ? peak / (30 - beam) : peak + beam,
+        .beam = beam,
+      }};
+    }
+  }
+
+  burst_Settings settings = large_array();
+  clock_t start = clock();
+  run_daemon(&settings, arrivals, count, (Listener){check_copy, check_report});
+  printf("%zu candidates, %ld reports and %ld copies took %.1f s.\n", count, reports, copies,
+         (double)(clock() - start) / CLOCKS_PER_SEC);
+  EXPECT(reports == 200 && lost > 0 && strongest.milli_snr == 60000);
+  expect_whole(strongest, settings.receiver.bands.data);
+}
+
+int main(void) {
+  test_bad_settings_stop_only_the_call();
+  test_wild_numbers_are_refused();
+  test_a_storm();
+}
