@@ -56,7 +56,7 @@ pub data Report {
   strength: Int,
   // Whether it's below `min_strength`, so that no slices are ordered for its sake.
   is_dismissed: Bool,
-  // Every slice that the capture needs, by antenna, then band, then time.
+  // Every slice that the capture needs, by band and then by time.
   ranges: List<Range>,
 }
 

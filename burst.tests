@@ -119,14 +119,13 @@ test "a copy that was given up in time is lost if the news comes after the deadl
 
 // Returns one antenna's part of a report, as each range's band, samples and fate.
 fn Report.of_antenna(self, antenna: Int) -> List<(Int, Int, Int, Fate)> {
-  own = @ranges.filter(range => range.antenna == antenna)
-  own.map(range => (range.band, range.first_sample, range.end_sample, range.fate))
+  @ranges.map(range => (range.band, range.first_sample, range.end_sample, range.fates[antenna]))
 }
 
-test "a new capture's report has one pending range for each antenna and band" {
+test "a new capture's report has one pending range for each band" {
   var director = Director.new(small_array)
   report = director.report(director.add_candidate(typical, 10_100))
-  expect report.lead == typical and report.ranges.size == 6
+  expect report.lead == typical and report.ranges.all(range => range.fates.size == 3)
   expect report.of_antenna(each(0..3))
     == [(0, 10_000, 11_000, :pending), (1, 10_500, 12_000, :pending)]
   expect director.report(2) fails :unknown_capture
@@ -158,7 +157,8 @@ test "a slice isn't called lost while its copy may have ended in time" {
   _ = director.next_order(0, 11_000)
   _ = director.next_order(0, 20_000)
   expect director.report(id).of_antenna(0)[0] == (0, 10_000, 10_500, :pending)
-  expect director.report(id).of_antenna(1)[0] == (0, 10_000, 11_000, :lost_overwritten)
+  expect director.report(id).of_antenna(1)[..2]
+    == [(0, 10_000, 10_500, :lost_overwritten), (0, 10_500, 11_000, :lost_overwritten)]
 }
 
 test "a slice that was saved for one capture is in a later one's report too" {
@@ -265,7 +265,7 @@ test "a report isn't final while a slice is in memory" {
   _ = director.add_candidate(typical, 10_001)
   expect director.take_final_report(15_500) is none
   report = director.take_final_report(15_501) else panic("no report")
-  expect report.ranges.all(range => range.fate == :lost_overwritten)
+  expect report.ranges.all(range => range.fates.all(fate => fate == :lost_overwritten))
 }
 
 test "a report isn't final while a slice is being copied" {
@@ -274,7 +274,7 @@ test "a report isn't final while a slice is being copied" {
   order = director.next_order(0, 11_000) else panic("no order")
   expect director.take_final_report(90_000) is none
   _ = director.finish_copy(order, :copied, 11_100)
-  expect director.take_final_report(90_000)?.ranges.first()?.fate == :saved
+  expect director.take_final_report(90_000)?.ranges.first()?.fates.first() == :saved
 }
 
 test "what was saved is remembered for the latest candidate that could need it" {

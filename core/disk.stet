@@ -125,29 +125,29 @@ pub fn Disk.cell_being_copied(self) -> Cell? { @copying?.cell }
 
 // Records how the copy that's under way ended, and returns its slice's fate.
 pub fn Disk.finish(edit self, outcome: Outcome, ended_at: Sample, now: Sample) -> Fate {
-  Copying { cell, order } = @copying.take() else panic("no copy is under way")
+  cell = (@copying.take() else panic("no copy is under way")).cell
   fate: Fate = match outcome {
     :copied => if ended_at <= @timing.deadline(cell) { :saved } else { :lost_copied_late }
     :failed => :lost_copy_failed
-    :try_again => return @fate(order.antenna, cell, now)
+    :try_again => return unsaved_fate(@timing, cell, now)
   }
 
   @finished.get_or_insert(cell, []).push(fate)
   fate
 }
 
-// Returns what has become of a slice, for one of this disk's antennas.
-pub fn Disk.fate(self, antenna: Int, cell: Cell, now: Sample) -> Fate {
-  if @finished.get(cell) is some(fates) and fates.get(antenna - @first_antenna) is some(fate) {
-    return fate
-  }
+// Appends what has become of a cell at each of this disk's antennas.
+pub fn Disk.append_fates(self, edit fates: List<Fate>, cell: Cell, now: Sample) {
+  end = fates.size + @end_antenna - @first_antenna
+  if @finished.get(cell) is some(known) { fates.extend(known) }
 
   // Even past the deadline, the daemon may yet say that the copy ended in time.
-  if @copying is some(current) and current.cell == cell and current.order.antenna == antenna {
-    return :pending
-  }
+  if @cell_being_copied() == cell { fates.push(:pending) }
+  fates.grow_to(end, unsaved_fate(@timing, cell, now))
+}
 
-  if now > @timing.deadline(cell) { :lost_overwritten } else { :pending }
+fn unsaved_fate(timing: Timing, cell: Cell, now: Sample) -> Fate {
+  if now > timing.deadline(cell) { :lost_overwritten } else { :pending }
 }
 
 // Forgets the fates of the cells that end by `horizon`. It keeps any that could still be ordered,

@@ -115,5 +115,8 @@ test "a disk doesn't forget the cell that it's copying" {
   _ = disk.next_order(10)
   disk.forget(500, 500)
   _ = disk.finish(:copied, 15, 500)
-  expect disk.fate(1, Cell { first_sample: 0, band: 0 }, 500) == :saved
+
+  var fates = List<Fate>()
+  disk.append_fates(edit fates, Cell { first_sample: 0, band: 0 }, 500)
+  expect fates == [:lost_copy_failed, :saved]
 }

@@ -46,11 +46,9 @@ fn race(arrivals: [Arrival], copy_time: CopyTime) -> Set<(Int, Int, Int)> {
 
 fn is_needed(slice: (Int, Int, Int), arrival: Arrival) -> Bool {
   var director = Director.new(toy.settings)
-  (antenna, band, start) = slice
+  (_, band, start) = slice
   director.report(director.add_candidate(arrival.candidate, arrival.at)).ranges.any(range => {
-    range.antenna == antenna
-      and range.band == band
-      and range.first_sample <= start < range.end_sample
+    range.band == band and range.first_sample <= start < range.end_sample
   })
 }
 

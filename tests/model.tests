@@ -49,7 +49,7 @@ fn pieces_of(candidate: Candidate) -> List<Piece> {
 
 fn Event.pieces(self) -> List<Piece> {
   var pieces =
-    @members.flat_map(pieces_of).sorted_by(piece => (piece.antenna, piece.band, piece.start))
+    @members.flat_map(pieces_of).sorted_by(piece => (piece.band, piece.start, piece.antenna))
   pieces.dedup()
   pieces
 }
@@ -138,7 +138,9 @@ fn Model.expect_report(self, report: Report) {
   for range in report.ranges {
     expect range.first_sample < range.end_sample and range.end_sample % 50 == 0
     for start in range.first_sample..range.end_sample by 50 {
-      listed.push((Piece { antenna: range.antenna, band: range.band, start }, range.fate))
+      for antenna, fate in range.fates {
+        listed.push((Piece { antenna, band: range.band, start }, fate))
+      }
     }
   }
 

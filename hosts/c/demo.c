@@ -14,9 +14,9 @@ static const char *const verdicts[] = {
 static const char *const fates[] = {
   [burst_Fate_saved] = "saved",
   [burst_Fate_pending] = "pending",
-  [burst_Fate_lost_overwritten] = "lost: overwritten",
-  [burst_Fate_lost_copied_late] = "lost: copied too late",
-  [burst_Fate_lost_copy_failed] = "lost: the copy failed",
+  [burst_Fate_lost_overwritten] = "overwritten",
+  [burst_Fate_lost_copied_late] = "late",
+  [burst_Fate_lost_copy_failed] = "failed",
 };
 
 static int copies;
@@ -32,8 +32,11 @@ static void print_report(const burst_Report *report) {
          verdicts[report->verdict], report->is_dismissed ? ", dismissed" : "");
   for (size_t i = 0; i < report->ranges.size; i++) {
     burst_Range range = report->ranges.data[i];
-    printf("  antenna %" PRId64 "  band %" PRId64 "  %5" PRId64 "..%-5" PRId64 "  %s\n", range.antenna,
-           range.band, range.first_sample, range.end_sample, fates[range.fate]);
+    printf("  band %" PRId64 "  %5" PRId64 "..%-5" PRId64, range.band, range.first_sample, range.end_sample);
+    for (size_t antenna = 0; antenna < range.fates.size; antenna++) {
+      printf("  %zu:%s", antenna, fates[range.fates.data[antenna]]);
+    }
+    putchar('\n');
   }
 }
 

@@ -70,13 +70,13 @@ static void test_wild_numbers_are_refused(void) {
 
 // A bit for each slice that has reached a disk.
 enum { MAX_SLICES = 8192 };
-static uint8_t archive[ANTENNAS][BANDS][MAX_SLICES / 8];
+static uint8_t archive[BANDS][MAX_SLICES][ANTENNAS / 8];
 static long copies, reports, lost;
 static burst_Candidate strongest;
 
 static bool is_archived(int64_t antenna, int64_t band, int64_t slice) {
   EXPECT(slice < MAX_SLICES);
-  return archive[antenna][band][slice / 8] >> slice % 8 & 1;
+  return archive[band][slice][antenna / 8] >> antenna % 8 & 1;
 }
 
 static void check_copy(const burst_Order *order, int64_t ended_at) {
@@ -85,7 +85,7 @@ static void check_copy(const burst_Order *order, int64_t ended_at) {
   EXPECT(order->antenna / 8 == order->disk);
   EXPECT(order->end_sample <= order->ordered_at && order->first_sample >= ended_at - BUFFER);
   EXPECT(!is_archived(order->antenna, order->band, slice));
-  archive[order->antenna][order->band][slice / 8] |= 1 << slice % 8;
+  archive[order->band][slice][order->antenna / 8] |= 1 << order->antenna % 8;
   copies++;
 }
 
@@ -94,11 +94,14 @@ static void check_report(const burst_Report *report) {
   if (report->lead.milli_snr > strongest.milli_snr) strongest = report->lead;
   for (size_t i = 0; i < report->ranges.size; i++) {
     burst_Range range = report->ranges.data[i];
-    bool is_saved = range.fate == burst_Fate_saved;
-    EXPECT(is_saved || range.fate == burst_Fate_lost_overwritten);
-    for (int64_t slice = range.first_sample / SLICE; slice < range.end_sample / SLICE; slice++) {
-      EXPECT(is_archived(range.antenna, range.band, slice) == is_saved);
-      lost += !is_saved && !report->is_dismissed;
+    EXPECT(range.fates.size == ANTENNAS);
+    for (int antenna = 0; antenna < ANTENNAS; antenna++) {
+      bool is_saved = range.fates.data[antenna] == burst_Fate_saved;
+      EXPECT(is_saved || range.fates.data[antenna] == burst_Fate_lost_overwritten);
+      for (int64_t slice = range.first_sample / SLICE; slice < range.end_sample / SLICE; slice++) {
+        EXPECT(is_archived(antenna, range.band, slice) == is_saved);
+        lost += !is_saved && !report->is_dismissed;
+      }
     }
   }
 }
