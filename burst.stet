@@ -3,6 +3,9 @@
 //
 // All times are in samples. `now` is how many each band has recorded so far, and never goes back.
 
+// A panic would take the daemon down with it.
+must only panic explicitly
+
 import ./core/capture { Capture, Detection, Grouping }
 import ./core/disk { Disk, Fate, Order, Outcome }
 import ./core/dispersion { Pulse, Receiver }

@@ -32,6 +32,9 @@ fn Receiver.delay(self, milli_dm: MilliDm, frequency: Hertz) -> Delay {
 }
 
 fn Receiver.top(self) -> Hertz {
+  claim every band in @bands { band.high_hertz <= result }
+  claim any band in @bands { band.high_hertz == result }
+
   var top: Hertz = @bands[0].high_hertz
   for band in @bands { top = max(top, band.high_hertz) }
   top
@@ -41,6 +44,9 @@ fn Receiver.top(self) -> Hertz {
 // `pulse.sample`, with `padding` more on each side.
 fn Receiver.span(self, pulse: Pulse, top: Hertz, band: Band, padding: Length) -> Span {
   require band.high_hertz <= top
+
+  proof delay_falls(self, pulse.milli_dm, band.low_hertz, band.high_hertz)
+  proof delay_falls(self, pulse.milli_dm, band.high_hertz, top)
 
   // The difference of two rounded delays can be off by a sample, so each end allows for one.
   at_top = @delay(pulse.milli_dm, top)
@@ -54,16 +60,90 @@ fn Receiver.span(self, pulse: Pulse, top: Hertz, band: Band, padding: Length) ->
 
 // Returns the cells that hold some of a pulse or its padding.
 pub fn Receiver.sweep(self, pulse: Pulse, padding: Length, slice: PositiveLength) -> List<Cell> {
-  top = @top()
-  var cells = List<Cell>()
-  for number, band in @bands {
-    span = @span(pulse, top, band, padding)
-    var first_sample = span.first - span.first % slice
-    while first_sample < span.end {
-      cells.push(Cell { first_sample, band: number })
-      first_sample += slice
+  claim every cell in result { cell.first_sample % slice == 0 and cell.band < @bands.size }
+
+  // No part of the burst is left out, at any frequency of any band.
+  claim every number, band in @bands {
+    every hertz in band.low_hertz..=band.high_hertz {
+      covers(
+        result,
+        number,
+        @crossing(pulse, hertz) - padding,
+        @crossing(pulse, hertz) + pulse.width + padding,
+        slice,
+      )
     }
   }
 
+  top = @top()
+  var cells = List<Cell>()
+  for number, band in @bands {
+    invariant every cell in cells { cell.first_sample % slice == 0 and cell.band < @bands.size }
+    invariant every done, other in @bands[..number] {
+      every hertz in other.low_hertz..=other.high_hertz {
+        covers(
+          cells,
+          done,
+          @crossing(pulse, hertz) - padding,
+          @crossing(pulse, hertz) + pulse.width + padding,
+          slice,
+        )
+      }
+    }
+
+    span = @span(pulse, top, band, padding)
+    prove every hertz in band.low_hertz..=band.high_hertz {
+      span.first <= max(@crossing(pulse, hertz) - padding, 0)
+        and @crossing(pulse, hertz) + pulse.width + padding <= span.end
+    } by {
+      delay_falls(self, pulse.milli_dm, band.low_hertz, hertz)
+      delay_falls(self, pulse.milli_dm, hertz, band.high_hertz)
+      delay_falls(self, pulse.milli_dm, hertz, top)
+    }
+
+    add_cells(edit cells, number, span, slice)
+  }
+
   cells
+}
+
+fn add_cells(edit cells: List<Cell>, band: Size, span: Span, slice: PositiveLength) {
+  claim (old cells).is_prefix_of(cells)
+  claim every cell in cells[(old cells).size..] {
+    cell.first_sample % slice == 0 and cell.band == band
+  }
+
+  claim covers(cells, band, span.first, span.end, slice)
+
+  var first_sample = span.first - span.first % slice
+  while first_sample < span.end {
+    invariant first_sample % slice == 0 and (old cells).is_prefix_of(cells)
+    invariant every cell in cells[(old cells).size..] {
+      cell.first_sample % slice == 0 and cell.band == band
+    }
+
+    invariant covers(cells, band, span.first, first_sample, slice)
+
+    cells.push(Cell { first_sample, band })
+    first_sample += slice
+  }
+}
+
+// Whether each of a band's samples from `first` up to `end` is in one of the cells.
+spec fn covers(cells: [Cell], band: Int, first: Int, end: Int, slice: Int) -> Bool {
+  every sample in max(first, 0)..end {
+    any cell in cells {
+      cell.band == band and cell.first_sample <= sample < cell.first_sample + slice
+    }
+  }
+}
+
+// The sample at which a pulse reaches a frequency.
+spec fn Receiver.crossing(self, pulse: Pulse, hertz: Hertz) -> Int {
+  pulse.sample + @delay(pulse.milli_dm, hertz) - @delay(pulse.milli_dm, @top())
+}
+
+proof fn delay_falls(receiver: Receiver, milli_dm: MilliDm, low: Hertz, high: Hertz) {
+  require low <= high
+  claim receiver.delay(milli_dm, high) <= receiver.delay(milli_dm, low)
 }
