@@ -86,6 +86,18 @@ pub type Director {
   captures_opened: Size = 0,
   now: Sample = 0,
 }
+  claim every owner in @disks { owner.clock <= @now and owner.timing == @settings.timing }
+
+  // Nothing that was saved is ever struck off.
+  claim every method {
+    @disks.size == (old @disks).size
+      and every i in 0..@disks.size { (old @disks)[i].saved.is_prefix_of(@disks[i].saved) }
+  }
+
+  // Each antenna has one disk.
+  claim every i in 0..@disks.size {
+    every j in 0..i { @disks[j].end_antenna <= @disks[i].first_antenna }
+  }
 
 export fn Director.new(settings: Settings) -> Director {
   var disks = List<Disk>(), first: Antenna = 0
@@ -99,6 +111,14 @@ export fn Director.new(settings: Settings) -> Director {
 
 // Takes in a candidate, and returns the id of the capture that it joined or opened.
 export fn Director.add_candidate(edit self, candidate: Candidate, now: Int) -> Int fails Refusal {
+  claim if fails { identical(self, old self) }
+  claim succeeds
+    == (old @now <= now <= 1 << 60
+      and max(now - @settings.limits.max_age, 0) <= candidate.sample < now
+      and 1 <= candidate.width <= @settings.limits.max_width
+      and 0 <= candidate.milli_dm <= @settings.limits.max_milli_dm
+      and 0 <= candidate.milli_snr <= 1 << 48)
+
   time = @checked_time(now)
   detection = checked_detection(candidate, @settings.limits, time)
   @now = time
@@ -125,6 +145,21 @@ fn Director.open(edit self, lead: Detection) -> Int {
 // Returns the slice that a disk should begin to copy at once, or none if it's busy or should wait.
 // Ask again when it ends a copy, after a candidate, and at each multiple of `slice_samples`.
 export fn Director.next_order(edit self, disk_number: Int, now: Int) -> Order? fails Refusal {
+  claim if fails { identical(self, old self) }
+  claim succeeds == (old @now <= now <= 1 << 60 and 0 <= disk_number < @disks.size)
+
+  // The slice is all recorded, will stay in memory for as long as a copy takes, and has never been
+  // saved by any disk.
+  claim if succeeds and result is some(order) {
+    order.end_sample == order.first_sample + @settings.timing.slice_samples
+      and order.end_sample <= now
+      and order.first_sample
+        >= now + @settings.timing.copy_samples - @settings.timing.buffer_samples
+      and every owner in @disks {
+        every piece in owner.saved { not order.is_for(piece) }
+      }
+  }
+
   @check_in(disk_number, now)
   @disks[disk_number].next_order(@now)
 }
@@ -133,6 +168,8 @@ export fn Director.next_order(edit self, disk_number: Int, now: Int) -> Order? f
 // candidate came after it began. A daemon that can stop the copy should, and finish it with
 // `try_again`. Ask after a candidate, and at each multiple of `slice_samples`.
 export fn Director.should_interrupt(edit self, disk_number: Int, now: Int) -> Bool fails Refusal {
+  claim if fails { identical(self, old self) }
+
   @check_in(disk_number, now)
   cell = @disks[disk_number].cell_being_copied() else return false
   strength = @captures.filter_map(open => open.strength_of(cell, @settings.screening)).max()
@@ -151,13 +188,25 @@ fn Director.check_in(edit self, disk_number: Int, now: Int) fails Refusal {
 // in time counts even if the news of it is slow.
 export fn Director.finish_copy(edit self, order: Order, outcome: Outcome, ended_at: Int) -> Fate
     fails Refusal {
+  claim if fails { identical(self, old self) }
+
+  // A slice is called saved exactly when it was copied before it was overwritten.
+  claim if succeeds {
+    (result == :saved)
+      == (outcome == :copied and order.first_sample >= ended_at - @settings.timing.buffer_samples)
+  }
+
+  claim if succeeds and result == :saved {
+    any piece in @disks[order.disk].saved { order.is_for(piece) }
+  }
+
   is_known = @disks.get(order.disk) is some(its_disk) and its_disk.is_carrying_out(order)
   if not is_known { fail :unknown_order }
   time = Sample.of(ended_at) else fail :bad_time
   if time < order.ordered_at { fail :bad_time }
 
   @now = max(@now, time)
-  @disks[order.disk].finish(outcome, time, @now)
+  @disks[order.disk].finish(order, outcome, time, @now)
 }
 
 // Returns a capture's report, as it stood at the latest time that the director was given.
@@ -171,6 +220,8 @@ export fn Director.open_captures(self) -> List<Int> { @captures.map(open => open
 // Returns a report that can no longer change, if there is one, and forgets its capture. Call this
 // regularly until it returns none, since it's what frees the director's memory.
 export fn Director.take_final_report(edit self, now: Int) -> Report? fails Refusal {
+  claim if fails { identical(self, old self) }
+
   @now = @checked_time(now)
   ended = @captures.remove(try @captures.find_where(open => @is_final(open)))
   report = @report_on(ended)

@@ -66,7 +66,9 @@ test "a bad candidate is refused, and changes nothing" {
   )
 
   _ = director.add_candidate(candidate, 20_000) catch e {
-    expect e == refusal and director == Director.new(small_array)
+    expect e == refusal
+    expect director.now == 0 and director.captures_opened == 0 and director.captures.is_empty()
+    expect director.next_order(0, 12_000) is none
     return
   }
 

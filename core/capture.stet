@@ -91,11 +91,7 @@ pub fn Capture.requests(self, screening: Screening) -> List<Request> {
     by_strength.get_or_insert(screening.strength(@verdict, milli_snr), []).push(cell)
   }
 
-  by_strength.map((strength, cells) => Request {
-    capture: @id,
-    strength,
-    cells: Frozen.of(cells.sorted_by(cell => (cell.first_sample, cell.band))),
-  })
+  by_strength.map((strength, cells) => Request.new(@id, strength, cells))
 }
 
 pub fn Capture.needs_cell(self, cell: Cell) -> Bool { @needs.has(cell) }

@@ -4,8 +4,16 @@
 import ./timing { Timing }
 import ./units { Antenna, Cell, Sample }
 
-// Cells that one capture wants from every antenna, all with the same strength, oldest first.
-pub data Request { capture: Int, strength: Int, cells: Frozen<List<Cell>> }
+// Cells that one capture wants from every antenna, all with the same strength.
+pub type Request { capture: Int, strength: Int, cells: Frozen<List<Cell>> }
+  claim every i in 0..@cells.size {
+    every j in i..@cells.size { @cells[i].first_sample <= @cells[j].first_sample }
+  }
+
+pub fn Request.new(capture: Int, strength: Int, cells: [Cell]) -> Request {
+  oldest_first = cells.sorted_by(cell => (cell.first_sample, cell.band))
+  Request { capture, strength, cells: Frozen.of(oldest_first) }
+}
 
 // Tells the daemon to copy one slice.
 pub data Order {
@@ -52,7 +60,7 @@ type Copying { cell: Cell, order: Order }
 
 pub type Disk {
   number: Size,
-  timing: Timing,
+  pub readonly timing: Timing,
   pub readonly first_antenna: Antenna,
   pub readonly end_antenna: Antenna,
   // Strongest first.
@@ -63,6 +71,71 @@ pub type Disk {
   finished: Map<Cell, List<Fate>> = Map(),
   copying: Copying? = none,
   orders_given: Size = 0,
+  // The latest time that it was given.
+  pub readonly clock: ProofOnly<Int> = proof_only(0),
+  // Every slice that it has ever saved, even those that it has forgotten.
+  pub readonly saved: ProofOnly<List<Piece>> = proof_only([]),
+}
+  // No slice is saved twice.
+  claim every i in 0..@saved.size {
+    every j in 0..i { @saved[i] != @saved[j] }
+  }
+
+  // That's because a saved slice has had its turn, or else it's too late for it to have another.
+  claim every piece in @saved {
+    @first_antenna <= piece.antenna < @end_antenna
+      and (piece.antenna < @first_antenna + finished_count(@finished, piece.cell)
+        or is_past_saving(@timing, piece.cell, @clock) and @copying?.cell != piece.cell)
+  }
+
+  claim @first_antenna < @end_antenna
+  claim every _, fates in @finished { @first_antenna + fates.size <= @end_antenna }
+  claim if @copying is some(current) {
+    current.order.antenna == @first_antenna + finished_count(@finished, current.cell)
+      and current.order.antenna < @end_antenna
+      and current.order.first_sample == current.cell.first_sample
+      and current.order.band == current.cell.band
+  }
+
+  claim every i in 0..@queues.size {
+    every j in i..@queues.size { @queues[i].request.strength >= @queues[j].request.strength }
+  }
+
+  claim every queue in @queues {
+    queue.next <= queue.request.cells.size and every i in 0..queue.next {
+      not is_open(@timing, @finished, @end_antenna - @first_antenna, queue.request.cells[i], @clock)
+    }
+  }
+
+  claim every method {
+    @timing == old @timing
+      and @first_antenna == old @first_antenna
+      and @end_antenna == old @end_antenna
+  }
+
+  claim every method except [finish] { @saved == old @saved }
+
+// A slice, as claims name it.
+pub data Piece { antenna: Int, cell: Cell }
+
+pub spec fn Order.is_for(self, piece: Piece) -> Bool {
+  @antenna == piece.antenna
+    and @band == piece.cell.band
+    and @first_sample == piece.cell.first_sample
+}
+
+spec fn is_past_saving(timing: Timing, cell: Cell, now: Int) -> Bool {
+  cell.first_sample < now + timing.copy_samples - timing.buffer_samples
+}
+
+spec fn is_open(
+  timing: Timing,
+  finished: Map<Cell, List<Fate>>,
+  antennas: Int,
+  cell: Cell,
+  now: Int,
+) -> Bool {
+  finished_count(finished, cell) < antennas and not is_past_saving(timing, cell, now)
 }
 
 // Makes a disk for the antennas from `first_antenna` up to `end_antenna`, which isn't included.
@@ -72,6 +145,8 @@ pub fn Disk.new(
   first_antenna: Antenna,
   end_antenna: Antenna,
 ) -> Disk {
+  require first_antenna < end_antenna
+
   Disk { number, timing, first_antenna, end_antenna }
 }
 
@@ -85,6 +160,18 @@ pub fn Disk.set_requests(edit self, capture: Int, requests: [Request]) {
 // Orders the oldest slice of the strongest request. Returns none if the disk is busy, or should
 // wait.
 pub fn Disk.next_order(edit self, now: Sample) -> Order? {
+  proved require now >= @clock
+  claim @clock <= now
+
+  // The slice is all recorded, will outlast the copy, and has never been saved.
+  claim if result is some(order) {
+    order.end_sample == order.first_sample + @timing.slice_samples
+      and order.end_sample <= now
+      and order.first_sample >= now + @timing.copy_samples - @timing.buffer_samples
+      and @first_antenna <= order.antenna < @end_antenna
+      and every piece in @saved { not order.is_for(piece) }
+  }
+
   if @copying is not none { return none }
 
   // A slice that will be recorded before a copy could end has its say too. If it wins, the disk
@@ -111,6 +198,9 @@ pub fn Disk.next_order(edit self, now: Sample) -> Order? {
 // Returns whether a slice could be saved now that's stronger than a cell, or as strong and older.
 // The cell's strength is none if nothing wants it any more.
 pub fn Disk.has_more_urgent(edit self, cell: Cell, strength: Int?, now: Sample) -> Bool {
+  proved require now >= @clock
+  claim @clock <= now
+
   waiting = @most_urgent(now, now) else return false
   own = strength else return true
   waiting.strength > own
@@ -123,8 +213,28 @@ pub fn Disk.is_carrying_out(self, order: Order) -> Bool {
 
 pub fn Disk.cell_being_copied(self) -> Cell? { @copying?.cell }
 
-// Records how the copy that's under way ended, and returns its slice's fate.
-pub fn Disk.finish(edit self, outcome: Outcome, ended_at: Sample, now: Sample) -> Fate {
+// Records how an order's copy ended, and returns its slice's fate.
+pub fn Disk.finish(
+  edit self,
+  order: Order,
+  outcome: Outcome,
+  ended_at: Sample,
+  now: Sample,
+) -> Fate {
+  proved require @is_carrying_out(order)
+  claim @clock == old @clock
+
+  // A slice is saved exactly when its copy ended before it was overwritten.
+  claim (result == :saved)
+    == (outcome == :copied and order.first_sample >= ended_at - @timing.buffer_samples)
+  claim if result == :saved {
+    @saved.size == (old @saved).size + 1
+      and (old @saved).is_prefix_of(@saved)
+      and order.is_for(@saved[@saved.size - 1])
+  } else {
+    @saved == old @saved
+  }
+
   cell = (@copying.take() else panic("no copy is under way")).cell
   fate: Fate = match outcome {
     :copied => if ended_at <= @timing.deadline(cell) { :saved } else { :lost_copied_late }
@@ -133,6 +243,9 @@ pub fn Disk.finish(edit self, outcome: Outcome, ended_at: Sample, now: Sample) -
   }
 
   @finished.get_or_insert(cell, []).push(fate)
+  @saved = proof_only(
+    if fate == :saved { @saved + [Piece { antenna: order.antenna, cell }] } else { @saved }
+  )
   fate
 }
 
@@ -153,7 +266,11 @@ fn unsaved_fate(timing: Timing, cell: Cell, now: Sample) -> Fate {
 // Forgets the fates of the cells that end by `horizon`. It keeps any that could still be ordered,
 // or else they might be saved again.
 pub fn Disk.forget(edit self, horizon: Int, now: Sample) {
+  proved require now >= @clock
+  claim @clock == now
+
   current = @cell_being_copied()
+  @clock = proof_only(now)
   @finished.retain((cell, _) => {
     @timing.recorded_at(cell) > horizon or not @timing.is_too_late(cell, now) or current == cell
   })
@@ -166,6 +283,13 @@ fn finished_count(finished: Map<Cell, List<Fate>>, cell: Cell) -> Size {
 // Returns the strongest and then the oldest cell that can still be saved, of those that will have
 // been recorded at the time `recorded_by`.
 fn Disk.most_urgent(edit self, now: Sample, recorded_by: Int) -> Head? {
+  proved require now >= @clock
+  claim @clock == now and @copying == old @copying and identical(@finished, old @finished)
+  claim if result is some(head) {
+    is_open(@timing, @finished, @end_antenna - @first_antenna, head.cell, now)
+  }
+
+  @clock = proof_only(now)
   antennas = @end_antenna - @first_antenna
   var best: Head? = none
   for edit queue in @queues {

@@ -4,8 +4,8 @@ fn one_antenna() -> Disk { Disk.new(0, quick, 0, 1) }
 
 // Asks for the cells of band 0 that begin at these samples. The strength names the capture too.
 fn Disk.ask(edit self, strength: Int, starts: [Int]) {
-  cells = Frozen.of(starts.map(first_sample => Cell { first_sample, band: 0 }))
-  @set_requests(strength, [Request { capture: strength, strength, cells }])
+  cells = starts.map(first_sample => Cell { first_sample, band: 0 })
+  @set_requests(strength, [Request.new(strength, strength, cells)])
 }
 
 // Copies until there's no order, and returns each slice's first sample and antenna.
@@ -13,7 +13,7 @@ fn Disk.run(edit self, from: Sample) -> List<(Int, Int)> {
   var now = from, slices = List<(Int, Int)>()
   while @next_order(now) is some(order) {
     now += quick.copy_samples
-    expect @finish(:copied, now, now) == :saved
+    expect @finish(order, :copied, now, now) == :saved
     slices.push((order.first_sample, order.antenna))
   }
 
@@ -59,8 +59,7 @@ test "a stronger request goes first, even if a weaker slice is lost by it" {
 test "of equal requests, the slice that would be overwritten first goes first" {
   var disk = one_antenna()
   disk.ask(1, [20])
-  cells = Frozen.of([Cell { first_sample: 10, band: 1 }].map(cell => cell))
-  disk.set_requests(7, [Request { capture: 7, strength: 1, cells }])
+  disk.set_requests(7, [Request.new(7, 1, [Cell { first_sample: 10, band: 1 }])])
   expect disk.run(50) == [(10, 0), (20, 0)]
 }
 
@@ -83,8 +82,8 @@ test "a capture's new requests replace its old ones" {
 fn after_copy(outcome: Outcome, ended_at: Sample) -> (Fate, Bool) {
   var disk = one_antenna()
   disk.ask(1, [0])
-  _ = disk.next_order(10)
-  fate = disk.finish(outcome, ended_at, ended_at)
+  order = disk.next_order(10) else panic("no order")
+  fate = disk.finish(order, outcome, ended_at, ended_at)
   (fate, disk.next_order(ended_at) is not none)
 }
 
@@ -110,11 +109,11 @@ test "a disk only forgets a cell that's before the horizon, and can't be ordered
 test "a disk doesn't forget the cell that it's copying" {
   var disk = Disk.new(0, quick, 0, 2)
   disk.ask(1, [0])
-  _ = disk.next_order(10)
-  _ = disk.finish(:failed, 10, 10)
-  _ = disk.next_order(10)
+  first = disk.next_order(10) else panic("no order")
+  _ = disk.finish(first, :failed, 10, 10)
+  second = disk.next_order(10) else panic("no order")
   disk.forget(500, 500)
-  _ = disk.finish(:copied, 15, 500)
+  _ = disk.finish(second, :copied, 15, 500)
 
   var fates = List<Fate>()
   disk.append_fates(edit fates, Cell { first_sample: 0, band: 0 }, 500)
