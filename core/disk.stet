@@ -124,6 +124,28 @@ pub spec fn Order.is_for(self, piece: Piece) -> Bool {
     and @first_sample == piece.cell.first_sample
 }
 
+// Whether some request asks for a cell with this strength.
+pub spec fn Disk.is_asked(self, cell: Cell, strength: Int) -> Bool {
+  any queue in @queues {
+    queue.request.strength == strength and queue.request.cells.has(cell)
+  }
+}
+
+// Whether a cell has a slice left to copy that could still be saved, and is recorded by `time`.
+pub spec fn Disk.is_waiting(self, cell: Cell, now: Int, time: Int) -> Bool {
+  is_open(@timing, @finished, @end_antenna - @first_antenna, cell, now)
+    and cell.first_sample + @timing.slice_samples <= time
+}
+
+// Whether no slice that's recorded by `time` is waiting with more than this strength.
+pub spec fn Disk.is_strongest(self, strength: Int, now: Int, time: Int) -> Bool {
+  every queue in @queues {
+    every cell in queue.request.cells {
+      if @is_waiting(cell, now, time) { queue.request.strength <= strength }
+    }
+  }
+}
+
 spec fn is_past_saving(timing: Timing, cell: Cell, now: Int) -> Bool {
   cell.first_sample < now + timing.copy_samples - timing.buffer_samples
 }
@@ -170,6 +192,25 @@ pub fn Disk.next_order(edit self, now: Sample) -> Order? {
       and order.first_sample >= now + @timing.copy_samples - @timing.buffer_samples
       and @first_antenna <= order.antenna < @end_antenna
       and every piece in @saved { not order.is_for(piece) }
+  }
+
+  // It was asked for, and nothing stronger wants the disk before the copy is due to end.
+  claim if result is some(order) {
+    any queue in @queues {
+      (any cell in queue.request.cells { order.is_for(Piece { antenna: order.antenna, cell }) })
+        and @is_strongest(queue.request.strength, now, now + @timing.copy_samples - 1)
+    }
+  }
+
+  // A free disk only leaves a slice waiting for a stronger one that's about to be recorded.
+  claim if result is none and old @copying is none {
+    every queue in @queues {
+      every cell in queue.request.cells {
+        if @is_waiting(cell, now, now) {
+          not @is_strongest(queue.request.strength, now, now + @timing.copy_samples - 1)
+        }
+      }
+    }
   }
 
   if @copying is not none { return none }
@@ -286,28 +327,104 @@ fn Disk.most_urgent(edit self, now: Sample, recorded_by: Int) -> Head? {
   proved require now >= @clock
   claim @clock == now and @copying == old @copying and identical(@finished, old @finished)
   claim if result is some(head) {
-    is_open(@timing, @finished, @end_antenna - @first_antenna, head.cell, now)
+    @is_asked(head.cell, head.strength) and @is_waiting(head.cell, now, recorded_by)
+  }
+
+  claim every queue in @queues {
+    every cell in queue.request.cells {
+      if @is_waiting(cell, now, recorded_by) { is_beaten(cell, queue.request.strength, result) }
+    }
   }
 
   @clock = proof_only(now)
   antennas = @end_antenna - @first_antenna
   var best: Head? = none
-  for edit queue in @queues {
+  for at, edit queue in @queues {
+    invariant @queues.size == (old @queues).size
+    invariant every i in 0..@queues.size { @queues[i].request == (old @queues)[i].request }
+    invariant every other in @queues {
+      other.next <= other.request.cells.size and every i in 0..other.next {
+        not is_open(@timing, @finished, antennas, other.request.cells[i], now)
+      }
+    }
+
+    invariant if best is some(head) {
+      (any other in old @queues {
+        other.request.strength == head.strength and other.request.cells.has(head.cell)
+      })
+        and is_open(@timing, @finished, antennas, head.cell, now)
+        and head.cell.first_sample + @timing.slice_samples <= recorded_by
+    }
+
+    invariant every i in 0..at {
+      every cell in (old @queues)[i].request.cells {
+        if is_open(@timing, @finished, antennas, cell, now)
+            and cell.first_sample + @timing.slice_samples <= recorded_by {
+          is_beaten(cell, (old @queues)[i].request.strength, best)
+        }
+      }
+    }
+
     if best is some(rival) and rival.strength > queue.request.strength { break }
 
-    while queue.request.cells.get(queue.next) is some(cell) {
-      if @timing.recorded_at(cell) > recorded_by { break }
-      if not @timing.is_too_late(cell, now) and finished_count(@finished, cell) < antennas {
-        head = Head { cell, strength: queue.request.strength }
-        if best is none or best is some(rival) and head.goes_before(rival) { best = head }
-        break
-      }
-
-      queue.next += 1
-    }
+    cell = queue.first_waiting(@timing, @finished, antennas, now, recorded_by) else continue
+    head = Head { cell, strength: queue.request.strength }
+    if best is some(rival) and not head.goes_before(rival) { continue }
+    best = head
   }
 
   best
+}
+
+// Moves past the cells that are done or beyond saving, and returns the next if it's recorded in
+// time.
+fn Queue.first_waiting(
+  edit self,
+  timing: Timing,
+  finished: Map<Cell, List<Fate>>,
+  antennas: Int,
+  now: Sample,
+  recorded_by: Int,
+) -> Cell? {
+  proved require @next <= @request.cells.size
+  proved require every i in 0..@next {
+    not is_open(timing, finished, antennas, @request.cells[i], now)
+  }
+
+  claim @request == old @request and @next <= @request.cells.size
+  claim every i in 0..@next {
+    not is_open(timing, finished, antennas, @request.cells[i], now)
+  }
+
+  claim if result is some(cell) {
+    @request.cells.has(cell)
+      and is_open(timing, finished, antennas, cell, now)
+      and cell.first_sample + timing.slice_samples <= recorded_by
+  }
+
+  claim every cell in @request.cells {
+    if is_open(timing, finished, antennas, cell, now)
+        and cell.first_sample + timing.slice_samples <= recorded_by {
+      result is some(first) and first.first_sample <= cell.first_sample
+    }
+  }
+
+  while @request.cells.get(@next) is some(cell) and timing.recorded_at(cell) <= recorded_by {
+    if not timing.is_too_late(cell, now) and finished_count(finished, cell) < antennas {
+      return cell
+    }
+
+    @next += 1
+  }
+
+  none
+}
+
+// Whether the best head is stronger than a cell, or as strong and no newer.
+spec fn is_beaten(cell: Cell, strength: Int, best: Head?) -> Bool {
+  best is some(head)
+    and (head.strength > strength
+      or head.strength == strength and head.cell.first_sample <= cell.first_sample)
 }
 
 fn Head.goes_before(self, other: Head) -> Bool {
