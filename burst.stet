@@ -94,7 +94,10 @@ pub type Director {
       and every i in 0..@disks.size { (old @disks)[i].saved.is_prefix_of(@disks[i].saved) }
   }
 
+  claim every open in @captures { open.is_aligned(@settings.timing.slice_samples) }
+
   // Each antenna has one disk.
+  claim ranges.are_in_antenna_order(@disks)
   claim every i in 0..@disks.size {
     every j in 0..i { @disks[j].end_antenna <= @disks[i].first_antenna }
   }
@@ -211,6 +214,11 @@ export fn Director.finish_copy(edit self, order: Order, outcome: Outcome, ended_
 
 // Returns a capture's report, as it stood at the latest time that the director was given.
 export fn Director.report(self, capture_id: Int) -> Report fails Refusal {
+  claim succeeds == @captures.any(open => open.id == capture_id)
+  claim if succeeds {
+    any open in @captures { open.id == capture_id and @is_report_on(result, open) }
+  }
+
   @report_on(@captures.first_where(open => open.id == capture_id) else fail :unknown_capture)
 }
 
@@ -221,6 +229,9 @@ export fn Director.open_captures(self) -> List<Int> { @captures.map(open => open
 // regularly until it returns none, since it's what frees the director's memory.
 export fn Director.take_final_report(edit self, now: Int) -> Report? fails Refusal {
   claim if fails { identical(self, old self) }
+  claim if succeeds and result is some(report) {
+    any ended in old @captures { @is_report_on(report, ended) }
+  }
 
   @now = @checked_time(now)
   ended = @captures.remove(try @captures.find_where(open => @is_final(open)))
@@ -240,9 +251,7 @@ fn Director.is_final(self, subject: Capture) -> Bool {
   last_sample_to_join = subject.lead.pulse.sample + @settings.grouping.max_sample_gap
   @now - @settings.limits.max_age > last_sample_to_join
     and @now - @settings.timing.buffer_samples > subject.newest_start
-    and not @disks.any(
-      owner => owner.cell_being_copied() is some(cell) and subject.needs_cell(cell)
-    )
+    and not @disks.any(owner => owner.cell_being_copied() is some(cell) and subject.needs.has(cell))
 }
 
 // Returns the first sample that an open capture, or one that's yet to open, could report on.
@@ -253,6 +262,9 @@ fn Director.oldest_sample_of_interest(self) -> Int {
 }
 
 fn Director.report_on(self, subject: Capture) -> Report {
+  proved require subject.is_aligned(@settings.timing.slice_samples)
+  claim @is_report_on(result, subject)
+
   Detection { pulse, milli_snr, beam } = subject.lead
   Pulse { sample, width, milli_dm } = pulse
   Report {
@@ -264,6 +276,16 @@ fn Director.report_on(self, subject: Capture) -> Report {
     is_dismissed: subject.is_dismissed(@settings.screening),
     ranges: ranges.of_cells(subject.cells(), @disks, @settings.timing, @now),
   }
+}
+
+spec fn Director.is_report_on(self, report: Report, subject: Capture) -> Bool {
+  report.capture == subject.id
+    and ranges.lists_exactly(
+      report.ranges,
+      subject.needs.keys(),
+      @disks,
+      @settings.timing.slice_samples,
+    )
 }
 
 fn Director.checked_time(self, now: Int) -> Sample fails Refusal {

@@ -3,7 +3,7 @@
 import ./disk { Request }
 import ./dispersion { Pulse }
 import ./interference { Screening, Verdict }
-import ./units { Cell, Length, MilliDm, MilliSnr }
+import ./units { Cell, Length, MilliDm, MilliSnr, PositiveLength }
 
 // A candidate whose numbers have been checked.
 pub data Detection { pulse: Pulse, milli_snr: MilliSnr, beam: Int }
@@ -21,7 +21,7 @@ pub type Capture {
   beams: Map<Int, MilliSnr> = Map(),
   // For each cell, the brightest detection that needs it. A faint detection's cells stay faint, so
   // that joining a bright one doesn't let it compete with that one's own.
-  needs: Map<Cell, MilliSnr> = Map(),
+  pub readonly needs: Map<Cell, MilliSnr> = Map(),
   // Where its oldest and its newest cells begin.
   pub readonly oldest_start: Int = Int.max_value(),
   pub readonly newest_start: Int = 0,
@@ -47,6 +47,10 @@ pub fn find_event(captures: [Capture], pulse: Pulse, grouping: Grouping) -> Int?
 
 // Adds a detection and the cells that it needs. Returns whether the requests may have changed.
 pub fn Capture.add(edit self, detection: Detection, cells: [Cell], screening: Screening) -> Bool {
+  claim every cell: Cell {
+    @needs.has(cell) == ((old @needs).has(cell) or cells.has(cell))
+  }
+
   before = (@verdict, @lead.milli_snr)
   @detections += 1
   if detection.milli_snr > @lead.milli_snr { @lead = detection }
@@ -94,8 +98,6 @@ pub fn Capture.requests(self, screening: Screening) -> List<Request> {
   by_strength.map((strength, cells) => Request.new(@id, strength, cells))
 }
 
-pub fn Capture.needs_cell(self, cell: Cell) -> Bool { @needs.has(cell) }
-
 // Returns the strength with which it asks for a cell, or none if it doesn't.
 pub fn Capture.strength_of(self, cell: Cell, screening: Screening) -> Int? {
   if @is_dismissed(screening) { return none }
@@ -104,5 +106,18 @@ pub fn Capture.strength_of(self, cell: Cell, screening: Screening) -> Int? {
 
 // Returns the cells that it needs, by band and then by time.
 pub fn Capture.cells(self) -> List<Cell> {
+  claim every cell: Cell { result.has(cell) == @needs.has(cell) }
+  claim every i in 0..result.size {
+    every j in 0..i {
+      result[j].band < result[i].band
+        or result[j].band == result[i].band and result[j].first_sample < result[i].first_sample
+    }
+  }
+
   @needs.keys().sorted_by(cell => (cell.band, cell.first_sample))
+}
+
+// Whether each of its cells begins at a multiple of the slice's length.
+pub spec fn Capture.is_aligned(self, slice: PositiveLength) -> Bool {
+  every cell, _ in @needs { cell.first_sample % slice == 0 }
 }

@@ -88,6 +88,13 @@ pub type Disk {
         or is_past_saving(@timing, piece.cell, @clock) and @copying?.cell != piece.cell)
   }
 
+  // It only remembers a slice as saved if it was.
+  claim every cell, fates in @finished {
+    every turn, fate in fates {
+      if fate == :saved { @has_saved(@first_antenna + turn, cell) }
+    }
+  }
+
   claim @first_antenna < @end_antenna
   claim every _, fates in @finished { @first_antenna + fates.size <= @end_antenna }
   claim if @copying is some(current) {
@@ -122,6 +129,10 @@ pub spec fn Order.is_for(self, piece: Piece) -> Bool {
   @antenna == piece.antenna
     and @band == piece.cell.band
     and @first_sample == piece.cell.first_sample
+}
+
+pub spec fn Disk.has_saved(self, antenna: Int, cell: Cell) -> Bool {
+  any piece in @saved { piece.antenna == antenna and piece.cell == cell }
 }
 
 // Whether some request asks for a cell with this strength.
@@ -292,6 +303,12 @@ pub fn Disk.finish(
 
 // Appends what has become of a cell at each of this disk's antennas.
 pub fn Disk.append_fates(self, edit fates: List<Fate>, cell: Cell, now: Sample) {
+  proved require fates.size == @first_antenna
+  claim fates.size == @end_antenna and (old fates).is_prefix_of(fates)
+  claim every antenna in @first_antenna..@end_antenna {
+    if fates[antenna] == :saved { @has_saved(antenna, cell) }
+  }
+
   end = fates.size + @end_antenna - @first_antenna
   if @finished.get(cell) is some(known) { fates.extend(known) }
 

@@ -1,7 +1,7 @@
 // Works out when a burst crosses each band. Plasma along the way delays it by an amount that's
 // proportional to its dispersion measure, and to one over the square of the frequency.
 
-import ./units { Cell, Length, MilliDm, PositiveLength, Sample }
+import ./units { Cell, Length, MilliDm, PositiveLength, Sample, covers }
 
 pub type Hertz = Int where 1_000_000 <= it <= 1_000_000_000_000
 pub type Picoseconds = Int where 1_000 <= it <= 1_000_000_000_000
@@ -126,15 +126,6 @@ fn add_cells(edit cells: List<Cell>, band: Size, span: Span, slice: PositiveLeng
 
     cells.push(Cell { first_sample, band })
     first_sample += slice
-  }
-}
-
-// Whether each of a band's samples from `first` up to `end` is in one of the cells.
-spec fn covers(cells: [Cell], band: Int, first: Int, end: Int, slice: Int) -> Bool {
-  every sample in max(first, 0)..end {
-    any cell in cells {
-      cell.band == band and cell.first_sample <= sample < cell.first_sample + slice
-    }
   }
 }
 

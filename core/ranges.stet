@@ -2,7 +2,7 @@
 
 import ./disk { Disk, Fate }
 import ./timing { Timing }
-import ./units { Cell, Sample }
+import ./units { Cell, Sample, covers }
 
 // One band's samples from `first_sample` up to `end_sample`, which isn't included.
 pub data Range {
@@ -15,16 +15,56 @@ pub data Range {
 
 // Returns the fate of these cells at every antenna. Neighbors with the same fates share a range.
 pub fn of_cells(cells: [Cell], disks: [Disk], timing: Timing, now: Sample) -> List<Range> {
+  proved require are_in_antenna_order(disks)
+  proved require every i in 0..cells.size {
+    every j in 0..i {
+      is_before(
+        cells[j].band,
+        cells[j].first_sample + timing.slice_samples,
+        cells[i].band,
+        cells[i].first_sample,
+      )
+    }
+  }
+
+  claim lists_exactly(result, cells, disks, timing.slice_samples)
+
   var ranges = List<Range>()
-  for cell in cells {
-    var fates = List<Fate>()
-    for owner in disks { owner.append_fates(edit fates, cell, now) }
+  for at, cell in cells {
+    invariant lists_exactly(ranges, cells[..at], disks, timing.slice_samples)
+    invariant if at == 0 {
+      ranges.is_empty()
+    } else {
+      ranges.last() is some(last)
+        and last.band == cells[at - 1].band
+        and last.end_sample == cells[at - 1].first_sample + timing.slice_samples
+    }
 
     Cell { band, first_sample } = cell
+    fates = fates_of(cell, disks, now)
     add(edit ranges, Range { band, first_sample, end_sample: timing.recorded_at(cell), fates })
   }
 
   ranges
+}
+
+fn fates_of(cell: Cell, disks: [Disk], now: Sample) -> List<Fate> {
+  proved require are_in_antenna_order(disks)
+  claim are_truthful(result, cell, disks)
+
+  var fates = List<Fate>()
+  for at, owner in disks {
+    invariant fates.size == if at == 0 { 0 } else { disks[at - 1].end_antenna }
+    invariant every antenna, fate in fates {
+      if fate == :saved {
+        any other in disks { other.has_saved(antenna, cell) }
+      }
+    }
+
+    owner.append_fates(edit fates, cell, now)
+  }
+
+  fates
 }
 
 // Adds a range, as part of the last one if it carries on from there.
@@ -38,4 +78,45 @@ fn add(edit ranges: List<Range>, take next: Range) {
 
 fn Range.is_continued_by(self, next: Range) -> Bool {
   @band == next.band and @end_sample == next.first_sample and @fates == next.fates
+}
+
+// Whether the ranges have each sample of the cells once, and no others.
+pub spec fn lists_exactly(ranges: [Range], cells: [Cell], disks: [Disk], slice: Int) -> Bool {
+  (every cell in cells {
+    any range in ranges {
+      range.band == cell.band
+        and range.first_sample <= cell.first_sample
+        and cell.first_sample + slice <= range.end_sample
+        and are_truthful(range.fates, cell, disks)
+    }
+  })
+    and (every range in ranges {
+      range.first_sample < range.end_sample
+        and covers(cells, range.band, range.first_sample, range.end_sample, slice)
+    })
+    and every i in 0..ranges.size {
+      every j in 0..i {
+        is_before(ranges[j].band, ranges[j].end_sample, ranges[i].band, ranges[i].first_sample)
+      }
+    }
+}
+
+// Whether every antenna has a fate, and each slice that's called saved really was.
+spec fn are_truthful(fates: [Fate], cell: Cell, disks: [Disk]) -> Bool {
+  disks.last() is some(last) and fates.size == last.end_antenna and every antenna, fate in fates {
+    if fate == :saved {
+      any owner in disks { owner.has_saved(antenna, cell) }
+    }
+  }
+}
+
+pub spec fn is_before(band: Int, end: Int, other_band: Int, other_first: Int) -> Bool {
+  band < other_band or band == other_band and end <= other_first
+}
+
+// Whether the disks share out the antennas from 0, with no gaps.
+pub spec fn are_in_antenna_order(disks: [Disk]) -> Bool {
+  disks.size > 0
+    and disks[0].first_antenna == 0
+    and every i in 1..disks.size { disks[i].first_antenna == disks[i - 1].end_antenna }
 }

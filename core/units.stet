@@ -19,3 +19,12 @@ pub type Antenna = Int where 0 <= it <= 1 << 32
 
 // A signal-to-noise ratio, in thousandths.
 pub type MilliSnr = Int where 0 <= it <= 1 << 48
+
+// Whether each of a band's samples from `first` up to `end` is in one of the cells.
+pub spec fn covers(cells: [Cell], band: Int, first: Int, end: Int, slice: Int) -> Bool {
+  every sample in max(first, 0)..end {
+    any cell in cells {
+      cell.band == band and cell.first_sample <= sample < cell.first_sample + slice
+    }
+  }
+}
