@@ -7,7 +7,7 @@
 must only panic explicitly
 
 import ./core/capture { Capture, Detection, Grouping }
-import ./core/disk { Disk, Fate, Order, Outcome }
+import ./core/disk { Ask, Disk, Fate, Order, Outcome, Piece }
 import ./core/dispersion { Pulse, Receiver }
 import ./core/interference { Screening, Verdict }
 import ./core/ranges { Range }
@@ -96,6 +96,15 @@ pub type Director {
 
   claim every open in @captures { open.is_aligned(@settings.timing.slice_samples) }
 
+  // Every disk is asked for just what the open captures want.
+  claim every owner in @disks {
+    every ask: Ask { owner.is_asked(ask) == @wants(ask) }
+  }
+
+  claim every i in 0..@captures.size {
+    @captures[i].id <= @captures_opened and every j in 0..i { @captures[j].id < @captures[i].id }
+  }
+
   // Each antenna has one disk.
   claim ranges.are_in_antenna_order(@disks)
   claim every i in 0..@disks.size {
@@ -150,6 +159,7 @@ fn Director.open(edit self, lead: Detection) -> Int {
 export fn Director.next_order(edit self, disk_number: Int, now: Int) -> Order? fails Refusal {
   claim if fails { identical(self, old self) }
   claim succeeds == (old @now <= now <= 1 << 60 and 0 <= disk_number < @disks.size)
+  claim if succeeds { @now == now }
 
   // The slice is all recorded, will stay in memory for as long as a copy takes, and has never been
   // saved by any disk.
@@ -163,8 +173,38 @@ export fn Director.next_order(edit self, disk_number: Int, now: Int) -> Order? f
       }
   }
 
+  // A capture wants it, and no stronger slice needs the disk before the copy is due to end.
+  claim if succeeds and result is some(order) {
+    any ask: Ask {
+      @wants(ask)
+        and order.is_for(Piece { antenna: order.antenna, cell: ask.cell })
+        and not @has_stronger(@disks[disk_number], ask.strength)
+    }
+  }
+
+  // A free disk only leaves a wanted slice waiting for the sake of a stronger one.
+  claim if succeeds and result is none and @disks[disk_number].cell_being_copied() is none {
+    every ask: Ask {
+      if @wants(ask) and @disks[disk_number].is_waiting(ask.cell, now, now) {
+        @has_stronger(@disks[disk_number], ask.strength)
+      }
+    }
+  }
+
   @check_in(disk_number, now)
   @disks[disk_number].next_order(@now)
+}
+
+// Whether a stronger slice could be saved, and will be recorded before a copy begun now would end.
+spec fn Director.has_stronger(self, owner: Disk, strength: Int) -> Bool {
+  copy_ends = @now + @settings.timing.copy_samples
+  any ask: Ask {
+    @wants(ask) and ask.strength > strength and owner.is_waiting(ask.cell, @now, copy_ends - 1)
+  }
+}
+
+spec fn Director.wants(self, ask: Ask) -> Bool {
+  any open in @captures { open.wants(ask, @settings.screening) }
 }
 
 // Returns whether a disk's copy is holding up a more urgent slice, as it may if a stronger
@@ -234,16 +274,21 @@ export fn Director.take_final_report(edit self, now: Int) -> Report? fails Refus
   }
 
   @now = @checked_time(now)
-  ended = @captures.remove(try @captures.find_where(open => @is_final(open)))
-  report = @report_on(ended)
+  at = try @captures.find_where(open => @is_final(open))
+  report = @report_on(@captures[at])
+  @close(at)
+  report
+}
+
+// Forgets a capture, and the fates that no other can need.
+fn Director.close(edit self, at: Size) {
+  require at < @captures.size
+
+  ended = @captures.remove(at)
+  for edit each_disk in @disks { each_disk.set_requests(ended.id, []) }
 
   horizon = @oldest_sample_of_interest()
-  for edit each_disk in @disks {
-    each_disk.set_requests(ended.id, [])
-    each_disk.forget(horizon, @now)
-  }
-
-  report
+  for edit each_disk in @disks { each_disk.forget(horizon, @now) }
 }
 
 // A capture is final once no candidate can join it, and none of its slices can still be saved.

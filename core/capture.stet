@@ -1,6 +1,6 @@
 // One event, and the cells that it needs saved.
 
-import ./disk { Request }
+import ./disk { Ask, Request }
 import ./dispersion { Pulse }
 import ./interference { Screening, Verdict }
 import ./units { Cell, Length, MilliDm, MilliSnr, PositiveLength }
@@ -51,6 +51,9 @@ pub fn Capture.add(edit self, detection: Detection, cells: [Cell], screening: Sc
     @needs.has(cell) == ((old @needs).has(cell) or cells.has(cell))
   }
 
+  claim @id == old @id
+  claim result or every ask: Ask { @wants(ask, screening) == (old self).wants(ask, screening) }
+
   before = (@verdict, @lead.milli_snr)
   @detections += 1
   if detection.milli_snr > @lead.milli_snr { @lead = detection }
@@ -88,10 +91,24 @@ pub fn Capture.is_dismissed(self, screening: Screening) -> Bool {
 
 // Returns what the capture asks of every disk.
 pub fn Capture.requests(self, screening: Screening) -> List<Request> {
+  claim every request in result { request.capture == @id }
+  claim every ask: Ask {
+    (any request in result { request.has(ask) }) == @wants(ask, screening)
+  }
+
   if @is_dismissed(screening) { return [] }
 
   var by_strength = Map<Int, List<Cell>>()
   for cell, milli_snr in @needs {
+    invariant every strength, cells in by_strength {
+      every listed in cells { @strength_of(listed, screening) == strength }
+    }
+
+    invariant every done, its_snr in @needs {
+      _rest.has(done)
+        or by_strength.get(screening.strength(@verdict, its_snr)) is some(cells) and cells.has(done)
+    }
+
     by_strength.get_or_insert(screening.strength(@verdict, milli_snr), []).push(cell)
   }
 
@@ -120,4 +137,8 @@ pub fn Capture.cells(self) -> List<Cell> {
 // Whether each of its cells begins at a multiple of the slice's length.
 pub spec fn Capture.is_aligned(self, slice: PositiveLength) -> Bool {
   every cell, _ in @needs { cell.first_sample % slice == 0 }
+}
+
+pub spec fn Capture.wants(self, ask: Ask, screening: Screening) -> Bool {
+  ask.capture == @id and @strength_of(ask.cell, screening) == ask.strength
 }

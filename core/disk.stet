@@ -5,14 +5,26 @@ import ./timing { Timing }
 import ./units { Antenna, Cell, Sample }
 
 // Cells that one capture wants from every antenna, all with the same strength.
-pub type Request { capture: Int, strength: Int, cells: Frozen<List<Cell>> }
+pub type Request { pub readonly capture: Int, strength: Int, cells: Frozen<List<Cell>> }
   claim every i in 0..@cells.size {
     every j in i..@cells.size { @cells[i].first_sample <= @cells[j].first_sample }
   }
 
 pub fn Request.new(capture: Int, strength: Int, cells: [Cell]) -> Request {
+  claim result.capture == capture
+  claim every ask: Ask {
+    result.has(ask) == (ask.capture == capture and ask.strength == strength and cells.has(ask.cell))
+  }
+
   oldest_first = cells.sorted_by(cell => (cell.first_sample, cell.band))
   Request { capture, strength, cells: Frozen.of(oldest_first) }
+}
+
+// One cell of a request.
+pub data Ask { capture: Int, cell: Cell, strength: Int }
+
+pub spec fn Request.has(self, ask: Ask) -> Bool {
+  @capture == ask.capture and @strength == ask.strength and @cells.has(ask.cell)
 }
 
 // Tells the daemon to copy one slice.
@@ -52,9 +64,6 @@ pub type Fate =
 
 // How far a disk has got with a request. There's nothing more to do for the cells before `next`.
 type Queue { request: Request, next: Size = 0 }
-
-// The cell that a queue would have copied next.
-type Head { cell: Cell, strength: Int }
 
 type Copying { cell: Cell, order: Order }
 
@@ -120,6 +129,11 @@ pub type Disk {
       and @end_antenna == old @end_antenna
   }
 
+  claim every method except [set_requests] {
+    @queues.size == (old @queues).size
+      and every i in 0..@queues.size { @queues[i].request == (old @queues)[i].request }
+  }
+
   claim every method except [finish] { @saved == old @saved }
 
 // A slice, as claims name it.
@@ -135,11 +149,8 @@ pub spec fn Disk.has_saved(self, antenna: Int, cell: Cell) -> Bool {
   any piece in @saved { piece.antenna == antenna and piece.cell == cell }
 }
 
-// Whether some request asks for a cell with this strength.
-pub spec fn Disk.is_asked(self, cell: Cell, strength: Int) -> Bool {
-  any queue in @queues {
-    queue.request.strength == strength and queue.request.cells.has(cell)
-  }
+pub spec fn Disk.is_asked(self, ask: Ask) -> Bool {
+  any queue in @queues { queue.request.has(ask) }
 }
 
 // Whether a cell has a slice left to copy that could still be saved, and is recorded by `time`.
@@ -148,12 +159,12 @@ pub spec fn Disk.is_waiting(self, cell: Cell, now: Int, time: Int) -> Bool {
     and cell.first_sample + @timing.slice_samples <= time
 }
 
-// Whether no slice that's recorded by `time` is waiting with more than this strength.
-pub spec fn Disk.is_strongest(self, strength: Int, now: Int, time: Int) -> Bool {
-  every queue in @queues {
-    every cell in queue.request.cells {
-      if @is_waiting(cell, now, time) { queue.request.strength <= strength }
-    }
+// Whether a stronger slice could be saved, and will be recorded before a copy begun now would end.
+pub spec fn Disk.has_stronger(self, strength: Int, now: Int) -> Bool {
+  any ask: Ask {
+    @is_asked(ask)
+      and ask.strength > strength
+      and @is_waiting(ask.cell, now, now + @timing.copy_samples - 1)
   }
 }
 
@@ -179,12 +190,23 @@ pub fn Disk.new(
   end_antenna: Antenna,
 ) -> Disk {
   require first_antenna < end_antenna
+  claim every ask: Ask { not result.is_asked(ask) }
 
   Disk { number, timing, first_antenna, end_antenna }
 }
 
 // Replaces all that a capture has asked for.
 pub fn Disk.set_requests(edit self, capture: Int, requests: [Request]) {
+  proved require every request in requests { request.capture == capture }
+  claim @clock == old @clock
+  claim every ask: Ask {
+    if ask.capture == capture {
+      @is_asked(ask) == any request in requests { request.has(ask) }
+    } else {
+      @is_asked(ask) == (old self).is_asked(ask)
+    }
+  }
+
   @queues.retain(queue => queue.request.capture != capture)
   for request in requests { @queues.push(Queue { request }) }
   @queues.sort_with((a, b) => a.request.strength > b.request.strength)
@@ -207,20 +229,17 @@ pub fn Disk.next_order(edit self, now: Sample) -> Order? {
 
   // It was asked for, and nothing stronger wants the disk before the copy is due to end.
   claim if result is some(order) {
-    any queue in @queues {
-      (any cell in queue.request.cells { order.is_for(Piece { antenna: order.antenna, cell }) })
-        and @is_strongest(queue.request.strength, now, now + @timing.copy_samples - 1)
+    any ask: Ask {
+      @is_asked(ask)
+        and order.is_for(Piece { antenna: order.antenna, cell: ask.cell })
+        and not @has_stronger(ask.strength, now)
     }
   }
 
   // A free disk only leaves a slice waiting for a stronger one that's about to be recorded.
-  claim if result is none and old @copying is none {
-    every queue in @queues {
-      every cell in queue.request.cells {
-        if @is_waiting(cell, now, now) {
-          not @is_strongest(queue.request.strength, now, now + @timing.copy_samples - 1)
-        }
-      }
+  claim if result is none and @copying is none {
+    every ask: Ask {
+      if @is_asked(ask) and @is_waiting(ask.cell, now, now) { @has_stronger(ask.strength, now) }
     }
   }
 
@@ -340,22 +359,19 @@ fn finished_count(finished: Map<Cell, List<Fate>>, cell: Cell) -> Size {
 
 // Returns the strongest and then the oldest cell that can still be saved, of those that will have
 // been recorded at the time `recorded_by`.
-fn Disk.most_urgent(edit self, now: Sample, recorded_by: Int) -> Head? {
+fn Disk.most_urgent(edit self, now: Sample, recorded_by: Int) -> Ask? {
   proved require now >= @clock
   claim @clock == now and @copying == old @copying and identical(@finished, old @finished)
-  claim if result is some(head) {
-    @is_asked(head.cell, head.strength) and @is_waiting(head.cell, now, recorded_by)
-  }
-
-  claim every queue in @queues {
-    every cell in queue.request.cells {
-      if @is_waiting(cell, now, recorded_by) { is_beaten(cell, queue.request.strength, result) }
+  claim if result is some(head) { @is_asked(head) and @is_waiting(head.cell, now, recorded_by) }
+  claim every ask: Ask {
+    if @is_asked(ask) and @is_waiting(ask.cell, now, recorded_by) {
+      is_beaten(ask.cell, ask.strength, result)
     }
   }
 
   @clock = proof_only(now)
   antennas = @end_antenna - @first_antenna
-  var best: Head? = none
+  var best: Ask? = none
   for at, edit queue in @queues {
     invariant @queues.size == (old @queues).size
     invariant every i in 0..@queues.size { @queues[i].request == (old @queues)[i].request }
@@ -366,9 +382,7 @@ fn Disk.most_urgent(edit self, now: Sample, recorded_by: Int) -> Head? {
     }
 
     invariant if best is some(head) {
-      (any other in old @queues {
-        other.request.strength == head.strength and other.request.cells.has(head.cell)
-      })
+      (any other in old @queues { other.request.has(head) })
         and is_open(@timing, @finished, antennas, head.cell, now)
         and head.cell.first_sample + @timing.slice_samples <= recorded_by
     }
@@ -385,7 +399,7 @@ fn Disk.most_urgent(edit self, now: Sample, recorded_by: Int) -> Head? {
     if best is some(rival) and rival.strength > queue.request.strength { break }
 
     cell = queue.first_waiting(@timing, @finished, antennas, now, recorded_by) else continue
-    head = Head { cell, strength: queue.request.strength }
+    head = Ask { capture: queue.request.capture, cell, strength: queue.request.strength }
     if best is some(rival) and not head.goes_before(rival) { continue }
     best = head
   }
@@ -438,13 +452,13 @@ fn Queue.first_waiting(
 }
 
 // Whether the best head is stronger than a cell, or as strong and no newer.
-spec fn is_beaten(cell: Cell, strength: Int, best: Head?) -> Bool {
+spec fn is_beaten(cell: Cell, strength: Int, best: Ask?) -> Bool {
   best is some(head)
     and (head.strength > strength
       or head.strength == strength and head.cell.first_sample <= cell.first_sample)
 }
 
-fn Head.goes_before(self, other: Head) -> Bool {
+fn Ask.goes_before(self, other: Ask) -> Bool {
   if @strength != other.strength { return @strength > other.strength }
   (@cell.first_sample, @cell.band) < (other.cell.first_sample, other.cell.band)
 }
