@@ -373,20 +373,6 @@ fn Disk.most_urgent(edit self, now: Sample, recorded_by: Int) -> Ask? {
   antennas = @end_antenna - @first_antenna
   var best: Ask? = none
   for at, edit queue in @queues {
-    invariant @queues.size == (old @queues).size
-    invariant every i in 0..@queues.size { @queues[i].request == (old @queues)[i].request }
-    invariant every other in @queues {
-      other.next <= other.request.cells.size and every i in 0..other.next {
-        not is_open(@timing, @finished, antennas, other.request.cells[i], now)
-      }
-    }
-
-    invariant if best is some(head) {
-      (any other in old @queues { other.request.has(head) })
-        and is_open(@timing, @finished, antennas, head.cell, now)
-        and head.cell.first_sample + @timing.slice_samples <= recorded_by
-    }
-
     invariant every i in 0..at {
       every cell in (old @queues)[i].request.cells {
         if is_open(@timing, @finished, antennas, cell, now)

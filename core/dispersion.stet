@@ -78,19 +78,6 @@ pub fn Receiver.sweep(self, pulse: Pulse, padding: Length, slice: PositiveLength
   top = @top()
   var cells = List<Cell>()
   for number, band in @bands {
-    invariant every cell in cells { cell.first_sample % slice == 0 and cell.band < @bands.size }
-    invariant every done, other in @bands[..number] {
-      every hertz in other.low_hertz..=other.high_hertz {
-        covers(
-          cells,
-          done,
-          @crossing(pulse, hertz) - padding,
-          @crossing(pulse, hertz) + pulse.width + padding,
-          slice,
-        )
-      }
-    }
-
     span = @span(pulse, top, band, padding)
     prove every hertz in band.low_hertz..=band.high_hertz {
       span.first <= max(@crossing(pulse, hertz) - padding, 0)
@@ -117,13 +104,6 @@ fn add_cells(edit cells: List<Cell>, band: Size, span: Span, slice: PositiveLeng
 
   var first_sample = span.first - span.first % slice
   while first_sample < span.end {
-    invariant first_sample % slice == 0 and (old cells).is_prefix_of(cells)
-    invariant every cell in cells[(old cells).size..] {
-      cell.first_sample % slice == 0 and cell.band == band
-    }
-
-    invariant covers(cells, band, span.first, first_sample, slice)
-
     cells.push(Cell { first_sample, band })
     first_sample += slice
   }

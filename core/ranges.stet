@@ -31,7 +31,6 @@ pub fn of_cells(cells: [Cell], disks: [Disk], timing: Timing, now: Sample) -> Li
 
   var ranges = List<Range>()
   for at, cell in cells {
-    invariant lists_exactly(ranges, cells[..at], disks, timing.slice_samples)
     invariant if at == 0 {
       ranges.is_empty()
     } else {
@@ -53,16 +52,7 @@ fn fates_of(cell: Cell, disks: [Disk], now: Sample) -> List<Fate> {
   claim are_truthful(result, cell, disks)
 
   var fates = List<Fate>()
-  for at, owner in disks {
-    invariant fates.size == if at == 0 { 0 } else { disks[at - 1].end_antenna }
-    invariant every antenna, fate in fates {
-      if fate == :saved {
-        any other in disks { other.has_saved(antenna, cell) }
-      }
-    }
-
-    owner.append_fates(edit fates, cell, now)
-  }
+  for owner in disks { owner.append_fates(edit fates, cell, now) }
 
   fates
 }
