@@ -7,9 +7,10 @@
 must only panic explicitly
 
 import ./core/capture { Capture, Detection, Grouping }
-import ./core/disk { Ask, Disk, Fate, Order, Outcome, Piece }
+import ./core/disk { Ask, Disk }
 import ./core/dispersion { Pulse, Receiver }
 import ./core/interference { Screening, Verdict }
+import ./core/protocol { Fate, Order, Outcome, Piece }
 import ./core/ranges { Range }
 import ./core/timing { Timing }
 import ./core/units { Antenna, Length, MilliDm, MilliSnr, PositiveLength, Sample }

@@ -1,10 +1,12 @@
 // One disk, which copies one slice at a time for its own antennas. It knows what's wanted and what
 // it has copied, and chooses what to copy next.
 
+import ./protocol { Fate, Order, Outcome, Piece }
 import ./timing { Timing }
 import ./units { Antenna, Cell, Sample }
 
-// Cells that one capture wants from every antenna, all with the same strength.
+// Cells that one capture wants from every antenna, all with the same strength. They're in order
+// of time, and every disk shares the one list.
 pub type Request { pub readonly capture: Int, strength: Int, cells: Frozen<List<Cell>> }
   claim every i in 0..@cells.size {
     every j in i..@cells.size { @cells[i].first_sample <= @cells[j].first_sample }
@@ -27,41 +29,6 @@ pub spec fn Request.has(self, ask: Ask) -> Bool {
   @capture == ask.capture and @strength == ask.strength and @cells.has(ask.cell)
 }
 
-// Tells the daemon to copy one slice.
-pub data Order {
-  disk: Int,
-  // Counts the disk's orders, so that a retry differs from the order that it repeats.
-  serial: Int,
-  antenna: Int,
-  band: Int,
-  // The samples from `first_sample` up to `end_sample`, which isn't included.
-  first_sample: Int,
-  end_sample: Int,
-  ordered_at: Int,
-  // The copy is whole if it ends at this time or before.
-  deadline: Int,
-}
-
-// How a copy ended.
-pub type Outcome =
-  // It's on the disk.
-  | copied
-  // Nothing was kept, and the slice may be ordered again.
-  | try_again
-  // Nothing was kept, and there's no point in trying again.
-  | failed
-
-// What became of a slice.
-pub type Fate =
-  | saved
-  // It's being copied, or hasn't been overwritten yet.
-  | pending
-  // It was overwritten with no copy made.
-  | lost_overwritten
-  // It was overwritten while it was being copied, so the copy can't be trusted.
-  | lost_copied_late
-  | lost_copy_failed
-
 // How far a disk has got with a request. There's nothing more to do for the cells before `next`.
 type Queue { request: Request, next: Size = 0 }
 
@@ -72,7 +39,6 @@ pub type Disk {
   pub readonly timing: Timing,
   pub readonly first_antenna: Antenna,
   pub readonly end_antenna: Antenna,
-  // Strongest first.
   queues: List<Queue> = [],
   // The fates of each cell's finished copies. A cell's antennas are copied in order, so the list's
   // size says whose turn it is. That's also what merges requests: whichever asks second finds the
@@ -104,6 +70,7 @@ pub type Disk {
     }
   }
 
+  // Turns stay within its own antennas, and the copy under way is the next turn of its cell.
   claim @first_antenna < @end_antenna
   claim every _, fates in @finished { @first_antenna + fates.size <= @end_antenna }
   claim if @copying is some(current) {
@@ -113,6 +80,7 @@ pub type Disk {
       and current.order.band == current.cell.band
   }
 
+  // The queues are strongest first, and none has passed a cell that could still be saved.
   claim every i in 0..@queues.size {
     every j in i..@queues.size { @queues[i].request.strength >= @queues[j].request.strength }
   }
@@ -135,15 +103,6 @@ pub type Disk {
   }
 
   claim every method except [finish] { @saved == old @saved }
-
-// A slice, as claims name it.
-pub data Piece { antenna: Int, cell: Cell }
-
-pub spec fn Order.is_for(self, piece: Piece) -> Bool {
-  @antenna == piece.antenna
-    and @band == piece.cell.band
-    and @first_sample == piece.cell.first_sample
-}
 
 pub spec fn Disk.has_saved(self, antenna: Int, cell: Cell) -> Bool {
   any piece in @saved { piece.antenna == antenna and piece.cell == cell }
@@ -172,6 +131,7 @@ spec fn is_past_saving(timing: Timing, cell: Cell, now: Int) -> Bool {
   cell.first_sample < now + timing.copy_samples - timing.buffer_samples
 }
 
+// Whether some antenna has yet to have its turn at a cell, and there's still time for it.
 spec fn is_open(
   timing: Timing,
   finished: Map<Cell, List<Fate>>,

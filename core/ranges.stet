@@ -1,6 +1,7 @@
 // Lists what became of a capture's slices.
 
-import ./disk { Disk, Fate }
+import ./disk { Disk }
+import ./protocol { Fate }
 import ./timing { Timing }
 import ./units { Cell, Sample, covers }
 

@@ -1,7 +1,7 @@
 // Plays the daemon for whole races, and looks only at what would hurt an astronomer.
 
 import ../burst { Candidate, Director }
-import ../core/disk { Order }
+import ../core/protocol { Order }
 import ./toy { Sighting, UpTo10 }
 
 // A candidate, and when it's reported.

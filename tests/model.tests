@@ -3,8 +3,8 @@
 
 import random
 import ../burst { Candidate, Director, Report }
-import ../core/disk { Fate, Order, Outcome }
 import ../core/interference { Verdict }
+import ../core/protocol { Fate, Order, Outcome }
 import ./toy { Sighting, UpTo10 }
 
 data Piece { antenna: Int, band: Int, start: Int }
