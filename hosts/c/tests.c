@@ -68,6 +68,30 @@ static void test_wild_numbers_are_refused(void) {
   burst_drop_Director(&director);
 }
 
+static void test_the_largest_candidate_at_the_end_of_time(void) {
+  burst_Settings settings = large_array();
+  burst_Director director;
+  burst_Director_new(&settings, &director);
+
+  int64_t now = INT64_C(1) << 60;
+  burst_Candidate largest = {
+    .sample = now - SECOND,
+    .width = settings.limits.max_width,
+    .milli_dm = settings.limits.max_milli_dm,
+    .milli_snr = INT64_C(1) << 48,
+    .beam = 0,
+  };
+  burst_IntOrRefusal id = burst_Director_add_candidate(&director, &largest, now);
+  EXPECT(id.kind == burst_IntOrRefusal_ok);
+
+  // It takes 58.3 seconds to reach the bottom of band 0.
+  burst_ReportOrRefusal report = burst_Director_report(&director, id.ok);
+  EXPECT(report.kind == burst_ReportOrRefusal_ok && report.ok.ranges.size == BANDS);
+  EXPECT((report.ok.ranges.data[0].end_sample - largest.sample) / SECOND == 58);
+  burst_drop_Report(&report.ok);
+  burst_drop_Director(&director);
+}
+
 // A bit for each slice that has reached a disk.
 enum { MAX_SLICES = 8192 };
 static uint8_t archive[BANDS][MAX_SLICES][ANTENNAS / 8];
@@ -153,5 +177,6 @@ static void test_a_storm(void) {
 int main(void) {
   test_bad_settings_stop_only_the_call();
   test_wild_numbers_are_refused();
+  test_the_largest_candidate_at_the_end_of_time();
   test_a_storm();
 }
