@@ -2,8 +2,9 @@
 
 ## Open questions
 - **May a weaker candidate go first when a stronger one has time to spare?** We say no. That would save more of the weaker one, but a slow copy, a retry or a third burst would then cost the stronger one slices.
-- **What if a stronger candidate turns up while a weaker slice is being copied?** The library can't stop a copy, so it tells the daemon to. A daemon that can't stop one delays the stronger candidate by that one copy.
-- **What counts as local interference?** The spec doesn't say. We take an event with too little dispersion, or one that's about equally bright in too many beams. The observatory sets both limits.
+- **What if a stronger candidate turns up while a weaker slice is being copied?** The library can't stop a copy, so `should_interrupt` tells the daemon to. A daemon that can't stop one delays the stronger candidate by that one copy.
+- **What counts as local interference?** We take an event with too little dispersion, or one that's at least half as bright as its best in too many beams. The observatory sets both limits, and the discount. So a real burst is discounted if interference of its own time and DM is that bright in other beams.
+- **Is each antenna tied to one disk?** We assume so, and that a disk copies one slice at a time. A disk that can do several at once can be declared as several, each with some of its antennas.
 
 ## Rules that must always hold
 1. No slice is saved twice.
@@ -13,3 +14,14 @@
 5. In every band, a capture covers the whole time that the burst takes to cross that band.
 6. A disk never stands idle while it could save a slice without holding up a stronger candidate.
 7. A bad message from the daemon is refused, and changes nothing.
+
+## Other rules
+- A candidate joins the capture whose brightest candidate is within both gaps of it. If there are several, it joins the nearest in time, and then the first. Captures never merge.
+- A capture needs every antenna, for the slices of all its candidates. Spans are rounded outward, by up to two samples and then to whole slices.
+- A slice's strength is the signal-to-noise ratio of the brightest candidate that needs it, after that capture's discount. A faint candidate gains no strength by joining a bright one.
+- Among slices of equal strength, the oldest goes first, then the lowest band number, then the lowest antenna. An older slice of equal strength also interrupts a copy.
+- A capture is judged again with each candidate, so it can be dismissed or revived partway. Its brightest candidate decides that. A dismissed capture still gets a report, where a slice is saved if it was copied earlier, or for another capture.
+- After `try_again`, a slice keeps its place, and is ordered for as long as there's time. After `failed`, it's lost to every capture.
+- A report is final when no candidate could still join (`max_age` and `max_sample_gap` after its brightest), all its slices are overwritten, and none is being copied. So an order that's never finished holds up its disk and its reports for good.
+- The clock never goes back. A `now` or an `ended_at` far in the future is believed, and everything before it then counts as overwritten.
+- Recording begins at sample 0, and nothing survives a restart of the daemon.
