@@ -1,20 +1,25 @@
-// Runs the director beside a plain model of the toy array. The model forgets nothing, keeps no
-// queues, works everything out from the candidates each time, and calls none of the library.
+// Runs the director beside a plain model. The model forgets nothing, keeps no queues, and works
+// everything out from the candidates each time. It only takes from the library how the ends of a
+// span are rounded, which `arrays.slices_of` checks against the textbook.
 
 import random
-import ../burst { Candidate, Director, Report }
-import ../core/interference { Verdict }
+import ../burst { Candidate, Director, Report, Settings }
+import ../core/interference { Screening, Verdict }
 import ../core/protocol { Fate, Order, Outcome }
+import ./arrays { near_ends, up_to }
 import ./toy { Sighting, UpTo10 }
 
 data Piece { antenna: Int, band: Int, start: Int }
 
-type Event { members: List<Candidate>, is_taken: Bool = false }
+// A candidate, and the band and first sample of each slice that it needs.
+data Member { candidate: Candidate, slices: List<(Int, Int)> }
+
+type Event { rules: Screening, members: List<Member>, is_taken: Bool = false }
 
 fn Event.lead(self) -> Candidate {
-  var lead = @members[0]
+  var lead = @members[0].candidate
   for member in @members {
-    if member.milli_snr > lead.milli_snr { lead = member }
+    if member.candidate.milli_snr > lead.milli_snr { lead = member.candidate }
   }
 
   lead
@@ -22,35 +27,26 @@ fn Event.lead(self) -> Candidate {
 
 fn Event.verdict(self) -> Verdict {
   lead = @lead()
-  bright = @members.filter(member => 2 * member.milli_snr >= lead.milli_snr)
-  if lead.milli_dm == 0 { return :local_low_dm }
-  if bright.any(member => member.beam != lead.beam) { :local_many_beams } else { :sky }
+  if lead.milli_dm < @rules.min_milli_dm { return :local_low_dm }
+  bright = @members.filter(member => 2 * member.candidate.milli_snr >= lead.milli_snr)
+  beams = Set.of(bright.map(member => member.candidate.beam))
+  if beams.size > @rules.max_beams { :local_many_beams } else { :sky }
 }
 
-fn Event.strength(self, member: Candidate) -> Int {
-  if @verdict() == :sky { member.milli_snr } else { member.milli_snr / 2 }
+fn Event.strength(self, candidate: Candidate) -> Int {
+  percent = if @verdict() == :sky { 100 } else { Int(@rules.local_percent) }
+  candidate.milli_snr * percent / 100
 }
 
-fn Event.is_dismissed(self) -> Bool { @strength(@lead()) < 8 }
+fn Event.is_dismissed(self) -> Bool { @strength(@lead()) < @rules.min_strength }
 
-fn pieces_of(candidate: Candidate) -> List<Piece> {
-  steps = candidate.milli_dm / toy.dm_step
-  var pieces = List<Piece>()
-  for band, (enters, leaves) in [(0, 30), (30, 150)] {
-    first = candidate.sample + steps * enters - 10
-    end = candidate.sample + candidate.width + steps * leaves + 10
-    for slice in first / 50..=end / 50 {
-      for antenna in 0..3 { pieces.push(Piece { antenna, band, start: slice * 50 }) }
-    }
+fn Event.pieces(self, antennas: Int) -> List<Piece> {
+  var slices = @members.flat_map(member => member.slices).sorted(), pieces = List<Piece>()
+  slices.dedup()
+  for (band, start) in slices {
+    for antenna in 0..antennas { pieces.push(Piece { antenna, band, start }) }
   }
 
-  pieces
-}
-
-fn Event.pieces(self) -> List<Piece> {
-  var pieces =
-    @members.flat_map(pieces_of).sorted_by(piece => (piece.band, piece.start, piece.antenna))
-  pieces.dedup()
   pieces
 }
 
@@ -59,38 +55,56 @@ fn piece_of(order: Order) -> Piece {
 }
 
 type Model {
-  now: Int = 1000,
+  settings: Settings,
+  now: Int,
   events: List<Event> = [],
   fates: Map<Piece, Fate> = Map(),
-  orders: [Order?; 2] = [none, none],
+  // What each disk is doing, and how many orders it has had.
+  orders: List<Order?>,
+  order_counts: List<Int>,
 }
+
+fn Model.new(settings: Settings, now: Int) -> Model {
+  disks = settings.antennas_per_disk.size
+  Model { settings, now, orders: List.filled(disks, none), order_counts: List.filled(disks, 0) }
+}
+
+// Returns how many antennas the first few disks serve.
+fn Model.antennas(self, disks: Int) -> Int { @settings.antennas_per_disk[..disks].sum() }
+
+fn Model.deadline(self, start: Int) -> Int { start + @settings.timing.buffer_samples }
 
 // Returns the id of the candidate's capture, or none if it's too old.
 fn Model.add(edit self, candidate: Candidate) -> Int? {
-  if @now - candidate.sample > 400 { return none }
+  if @now - candidate.sample > @settings.limits.max_age { return none }
+  member = Member { candidate, slices: arrays.slices_of(@settings, candidate, @now) }
   var near = List<(Int, Int)>()
   for at, event in @events {
     gap = (event.lead().sample - candidate.sample).abs()
     dm_gap = (event.lead().milli_dm - candidate.milli_dm).abs()
-    if gap <= 40 and dm_gap <= toy.dm_step { near.push((gap, at)) }
+    if gap <= @settings.grouping.max_sample_gap and dm_gap <= @settings.grouping.max_milli_dm_gap {
+      near.push((gap, at))
+    }
   }
 
   if near.min() is some((_, at)) {
-    @events[at].members.push(candidate)
+    @events[at].members.push(member)
     return at + 1
   }
 
-  @events.push(Event { members: [candidate] })
+  @events.push(Event { rules: @settings.screening, members: [member] })
   @events.size
 }
 
-fn Model.strengths(self) -> Map<Piece, Int> {
-  var strengths = Map<Piece, Int>()
-  for event in @events.filter(event => not event.is_dismissed()) {
+// Returns the strength of each slice that's wanted, by its band and first sample.
+fn Model.strengths(self) -> Map<(Int, Int), Int> {
+  var strengths = Map<(Int, Int), Int>()
+  for event in @events {
+    if event.is_dismissed() { continue }
     for member in event.members {
-      strength = event.strength(member)
-      for piece in pieces_of(member) {
-        strengths[piece] = max(strengths.get(piece) else 0, strength)
+      strength = event.strength(member.candidate)
+      for slice in member.slices {
+        strengths[slice] = max(strengths.get(slice) else 0, strength)
       }
     }
   }
@@ -100,32 +114,54 @@ fn Model.strengths(self) -> Map<Piece, Int> {
 
 // Returns the strongest and then oldest piece that a disk could save, of those recorded by `time`.
 fn Model.best(self, disk_number: Int, time: Int) -> (Piece, Int)? {
-  wanted = @strengths().map((piece, strength) => (piece, strength)).filter(((piece, _)) => {
-    piece.antenna / 2 == disk_number
-      and not @fates.has(piece)
-      and piece.start + 50 <= time
-      and @now + 30 <= piece.start + 300
-  })
+  timing = @settings.timing
+  var wanted = List<(Piece, Int)>()
+  for (band, start), strength in @strengths() {
+    if start + timing.slice_samples > time or @now + timing.copy_samples > @deadline(start) {
+      continue
+    }
+
+    for antenna in @antennas(disk_number)..@antennas(disk_number + 1) {
+      piece = Piece { antenna, band, start }
+      if not @fates.has(piece) { wanted.push((piece, strength)) }
+    }
+  }
 
   wanted.min_by(((piece, strength)) => (-strength, piece.start, piece.band, piece.antenna))
 }
 
-fn Model.next_piece(self, disk_number: Int) -> Piece? {
+fn Model.next_order(edit self, disk_number: Int) -> Order? {
   if @orders[disk_number] is not none { return none }
-  (piece, _) = try @best(disk_number, @now + 29)
-  if piece.start + 50 <= @now { piece } else { none }
+  (piece, _) = try @best(disk_number, @now + @settings.timing.copy_samples - 1)
+  end_sample = piece.start + @settings.timing.slice_samples
+  if end_sample > @now { return none }
+
+  @order_counts[disk_number] += 1
+  @orders[disk_number] = Order {
+    disk: disk_number,
+    serial: @order_counts[disk_number],
+    antenna: piece.antenna,
+    band: piece.band,
+    first_sample: piece.start,
+    end_sample,
+    ordered_at: @now,
+    deadline: @deadline(piece.start),
+  }
+
+  @orders[disk_number]
 }
 
 fn Model.should_interrupt(self, disk_number: Int) -> Bool {
   current = piece_of(@orders[disk_number] else return false)
   (piece, strength) = @best(disk_number, @now) else return false
-  (strength, -piece.start) > (@strengths().get(current) else -1, -current.start)
+  own = @strengths().get((current.band, current.start)) else -1
+  (strength, -piece.start) > (own, -current.start)
 }
 
 fn Model.fate(self, piece: Piece) -> Fate {
   if @fates.get(piece) is some(fate) { return fate }
   is_under_way = @orders.any(order => order.map(piece_of) == piece)
-  if is_under_way or @now <= piece.start + 300 { :pending } else { :lost_overwritten }
+  if is_under_way or @now <= @deadline(piece.start) { :pending } else { :lost_overwritten }
 }
 
 fn Model.expect_report(self, report: Report) {
@@ -134,53 +170,45 @@ fn Model.expect_report(self, report: Report) {
   expect report.verdict == event.verdict() and report.strength == event.strength(event.lead())
   expect report.is_dismissed == event.is_dismissed()
 
+  slice = @settings.timing.slice_samples
   var listed = List<(Piece, Fate)>()
   for range in report.ranges {
-    expect range.first_sample < range.end_sample and range.end_sample % 50 == 0
-    for start in range.first_sample..range.end_sample by 50 {
+    expect range.first_sample < range.end_sample and range.end_sample % slice == 0
+    for start in range.first_sample..range.end_sample by slice {
       for antenna, fate in range.fates {
         listed.push((Piece { antenna, band: range.band, start }, fate))
       }
     }
   }
 
-  expect listed == event.pieces().map(piece => (piece, @fate(piece)))
+  expect listed == event.pieces(@antennas(@orders.size)).map(piece => (piece, @fate(piece)))
 }
 
 fn Model.is_final(self, event: Event) -> Bool {
-  @now > event.lead().sample + 40 + 400
-    and event.pieces().all(piece => @now > piece.start + 300 and @fate(piece) != :pending)
+  @now > event.lead().sample + @settings.grouping.max_sample_gap + @settings.limits.max_age
+    and event.pieces(@antennas(@orders.size))
+      .all(piece => { @now > @deadline(piece.start) and @fate(piece) != :pending })
 }
 
-type DiskNumber = Int where 0 <= it <= 1
+// What the daemon does next. A copy that it finishes ended a little earlier, by the last number.
+type Call = add(Candidate) | wait(Int) | ask(Int) | finish(Int, Outcome, Int) | collect
 
-type Step =
-  | sight(Sighting)
-  | wait(UpTo10)
-  | ask(DiskNumber)
-  | finish(DiskNumber, Outcome, UpTo10)
-  | collect
-
-// Takes a step in both, and compares their answers.
-fn take_step(edit director: Director, edit model: Model, step: Step) {
-  match step {
-    :sight(sighting) => {
-      candidate = sighting.at(model.now)
-      match model.add(candidate) {
-        some(id) => expect director.add_candidate(candidate, model.now) == id
-        none => expect director.add_candidate(candidate, model.now) fails :too_old
-      }
+// Makes a call on both, and compares their answers.
+fn make_call(edit director: Director, edit model: Model, call: Call) {
+  match call {
+    :add(candidate) => match model.add(candidate) {
+      some(id) => expect director.add_candidate(candidate, model.now) == id
+      none => expect director.add_candidate(candidate, model.now) fails :too_old
     }
-    :wait(time) => model.now += time * time
+    :wait(time) => model.now += time
     :ask(number) => {
       order = director.next_order(number, model.now)
-      expect order.map(piece_of) == model.next_piece(number)
-      if order is not none { model.orders[number] = order }
+      expect order == model.next_order(number)
     }
     :finish(number, outcome, news_delay) => {
       order = model.orders[number].take() else return
       ended_at = max(order.ordered_at, model.now - news_delay)
-      is_whole = ended_at <= order.first_sample + 300
+      is_whole = ended_at <= model.deadline(order.first_sample)
       if outcome == :failed { model.fates[piece_of(order)] = :lost_copy_failed }
       if outcome == :copied {
         model.fates[piece_of(order)] = if is_whole { :saved } else { :lost_copied_late }
@@ -197,25 +225,51 @@ fn take_step(edit director: Director, edit model: Model, step: Step) {
   }
 }
 
-fn compare(steps: [Step]) {
-  var director = Director.new(toy.settings), model = Model {}
+// Makes a call, and then compares all that can be asked of the two.
+fn compare(edit director: Director, edit model: Model, call: Call) {
+  make_call(edit director, edit model, call)
+  for number in 0..model.orders.size {
+    expect director.should_interrupt(number, model.now) == model.should_interrupt(number)
+  }
+
+  var open = List<Int>()
+  for at, event in model.events {
+    if event.is_taken { continue }
+    open.push(at + 1)
+    model.expect_report(director.report(at + 1))
+    expect call != :collect or not model.is_final(event)
+  }
+
+  expect director.open_captures() == open
+}
+
+type DiskNumber = Int where 0 <= it <= 1
+
+type Step =
+  | sight(Sighting)
+  | wait(UpTo10)
+  | ask(DiskNumber)
+  | finish(DiskNumber, Outcome, UpTo10)
+  | collect
+
+fn compare_on_toy(steps: [Step]) {
+  var director = Director.new(toy.settings), model = Model.new(toy.settings, 1000)
   for step in steps {
-    take_step(edit director, edit model, step)
-    for number in 0..2 {
-      expect director.should_interrupt(number, model.now) == model.should_interrupt(number)
+    call: Call = match step {
+      :sight(sighting) => :add(sighting.at(model.now))
+      :wait(time) => :wait(time * time)
+      :ask(number) => :ask(number)
+      :finish(number, outcome, news_delay) => :finish(number, outcome, news_delay)
+      :collect => :collect
     }
 
-    for at, event in model.events {
-      if event.is_taken { continue }
-      model.expect_report(director.report(at + 1))
-      expect step != :collect or not model.is_final(event)
-    }
+    compare(edit director, edit model, call)
   }
 }
 
 type Steps = List<Step> where it.size <= 40
 
-test "the director agrees with the model" (steps: Steps) { compare(steps) }
+test "the director agrees with the model" (steps: Steps) { compare_on_toy(steps) }
 
 // Generated lists are mostly too short for captures to end and be forgotten.
 test "the director agrees with the model through a long night" (seed: u64) {
@@ -237,5 +291,31 @@ test "the director agrees with the model through a long night" (seed: u64) {
     })
   }
 
-  compare(steps)
+  compare_on_toy(steps)
+}
+
+test "the director agrees with the model on arrays of every shape" (seed: u64) {
+  set_time_limit(120s)
+  var rng = random.new(seed)
+  settings = arrays.random_array(edit rng)
+  (timing, disks) = (settings.timing, settings.antennas_per_disk.size)
+  var director = Director.new(settings), model = Model.new(settings, arrays.random_start(edit rng))
+
+  // Some nights are so busy that captures compete, and some so quiet that they end one by one.
+  longest_wait = [1, timing.slice_samples, 3 * timing.slice_samples][rng.below(3)]
+  for _ in 0..200 {
+    call: Call = match rng.below(16) {
+      0 => :add(arrays.random_candidate(edit rng, settings, model.now))
+      1..=3 => :wait(near_ends(edit rng, 1, longest_wait))
+      4..=9 => :ask(rng.below(disks))
+      10..=13 => :finish(
+        rng.below(disks),
+        Outcome.all[max(rng.below(6) - 3, 0)],
+        up_to(edit rng, longest_wait),
+      )
+      else => :collect
+    }
+
+    compare(edit director, edit model, call)
+  }
 }
