@@ -1,7 +1,9 @@
 // Plays the daemon for whole races, and looks only at what would hurt an astronomer.
 
-import ../burst { Candidate, Director }
+import random
+import ../burst { Candidate, Director, Report, Settings }
 import ../core/protocol { Order }
+import ./arrays { near_ends, up_to }
 import ./toy { Sighting, UpTo10 }
 
 // A candidate, and when it's reported.
@@ -10,22 +12,27 @@ data Arrival { at: Int, candidate: Candidate }
 type CopyTime = Int where 1 <= it <= 30
 type Crowd = List<(UpTo10, Sighting)> where it.size <= 8
 
-// Returns the antenna, band and first sample of each slice that reached a disk.
-fn race(arrivals: [Arrival], copy_time: CopyTime) -> Set<(Int, Int, Int)> {
-  var director = Director.new(toy.settings), orders: [Order?; 2] = [none, none]
-  var saved = Set<(Int, Int, Int)>()
-  for now in 1000..2300 {
+// The antenna, band and first sample of each slice that reached a disk.
+type Archive = Set<(Int, Int, Int)>
+
+// Runs until the last report, with copies that each take `copy_time`.
+fn race(settings: Settings, arrivals: [Arrival], copy_time: Int) -> Archive {
+  var director = Director.new(settings), saved = Archive(), reports = List<Report>()
+  var orders: List<Order?> = List.filled(settings.antennas_per_disk.size, none)
+  var now = arrivals.map(arrival => arrival.at).min() else panic("no arrivals")
+  while arrivals.any(arrival => arrival.at >= now) or not director.open_captures().is_empty() {
     for arrival in arrivals {
       if arrival.at == now {
         _ = director.add_candidate(arrival.candidate, now) catch :too_old { 0 }
       }
     }
 
-    for number in 0..2 {
+    for number in 0..orders.size {
       if orders[number] is some(order) {
         if now == order.ordered_at + copy_time {
           // The slice was in memory throughout, and it's new to the disk.
-          expect order.end_sample <= order.ordered_at and order.first_sample >= now - 300
+          expect order.end_sample <= order.ordered_at
+          expect order.first_sample >= now - settings.timing.buffer_samples
           expect saved.add((order.antenna, order.band, order.first_sample))
           _ = director.finish_copy(order, :copied, now)
         } else if director.should_interrupt(number, now) {
@@ -38,18 +45,28 @@ fn race(arrivals: [Arrival], copy_time: CopyTime) -> Set<(Int, Int, Int)> {
       orders[number] = director.next_order(number, now)
     }
 
-    while director.take_final_report(now) is not none {}
+    while director.take_final_report(now) is some(report) { reports.push(report) }
+    now += 1
+  }
+
+  // However early a report was handed over, it says what's on the disks at the end of the night.
+  for range in reports.flat_map(report => report.ranges) {
+    for start in range.first_sample..range.end_sample by settings.timing.slice_samples {
+      for antenna, fate in range.fates {
+        expect fate
+          == if saved.has((antenna, range.band, start)) { :saved } else { :lost_overwritten }
+      }
+    }
   }
 
   saved
 }
 
-fn is_needed(slice: (Int, Int, Int), arrival: Arrival) -> Bool {
-  var director = Director.new(toy.settings)
-  (_, band, start) = slice
-  director.report(director.add_candidate(arrival.candidate, arrival.at)).ranges.any(range => {
-    range.band == band and range.first_sample <= start < range.end_sample
-  })
+fn expect_no_harm(settings: Settings, strong: Arrival, weaker: List<Arrival>, copy_time: Int) {
+  needed = arrays.slices_of(settings, strong.candidate, strong.at)
+  among_others = race(settings, weaker + [strong], copy_time)
+  expect among_others.count(((_, band, start)) => needed.has((band, start)))
+    >= race(settings, [strong], copy_time).size
 }
 
 test "a strong burst saves as many slices among weaker candidates as it does alone" (
@@ -73,6 +90,24 @@ test "a strong burst saves as many slices among weaker candidates as it does alo
     candidate: other.at(1000 + 37 * time),
   })
 
-  among_others = race(weaker + [strong], copy_time).count(slice => is_needed(slice, strong))
-  expect among_others >= race([strong], copy_time).size
+  expect_no_harm(toy.settings, strong, weaker, copy_time)
+}
+
+test "weaker candidates cost a strong burst nothing on arrays of every shape" (seed: u64) {
+  set_time_limit(120s)
+  var rng = random.new(seed), settings = arrays.random_array(edit rng)
+
+  // The burst is only the stronger if it isn't taken for interference.
+  settings.screening.max_beams = max(settings.screening.max_beams, 1)
+  start = arrays.random_start(edit rng)
+  var arrivals = List<Arrival>()
+  for _ in 0..8 {
+    at = start + up_to(edit rng, settings.timing.buffer_samples)
+    arrivals.push(Arrival { at, candidate: arrays.random_candidate(edit rng, settings, at) })
+  }
+
+  var strong = arrivals.remove(0)
+  strong.candidate.milli_snr = 100
+  strong.candidate.milli_dm = max(strong.candidate.milli_dm, settings.screening.min_milli_dm)
+  expect_no_harm(settings, strong, arrivals, near_ends(edit rng, 1, settings.timing.copy_samples))
 }
