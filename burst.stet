@@ -95,7 +95,9 @@ pub type Director {
       and every i in 0..@disks.size { (old @disks)[i].saved.is_prefix_of(@disks[i].saved) }
   }
 
-  claim every open in @captures { open.is_aligned(@settings.timing.slice_samples) }
+  claim every open in @captures {
+    not open.needs.is_empty() and open.is_aligned(@settings.timing.slice_samples)
+  }
 
   // Every disk is asked for just what the open captures want.
   claim every owner in @disks {
@@ -138,7 +140,12 @@ export fn Director.add_candidate(edit self, candidate: Candidate, now: Int) -> I
 
   slice = @settings.timing.slice_samples
   cells = @settings.receiver.sweep(detection.pulse, @settings.padding, slice)
-  at = capture.find_event(@captures, detection.pulse, @settings.grouping) else @open(detection)
+  at = capture.find_event(@captures, detection.pulse, @settings.grouping) else @captures.size
+  if at == @captures.size {
+    @captures_opened += 1
+    @captures.push(Capture.new(@captures_opened, detection))
+  }
+
   edit joined = @captures[at]
   if joined.add(detection, cells, @settings.screening) {
     requests = joined.requests(@settings.screening)
@@ -146,13 +153,6 @@ export fn Director.add_candidate(edit self, candidate: Candidate, now: Int) -> I
   }
 
   joined.id
-}
-
-// Opens a capture, and returns its position.
-fn Director.open(edit self, lead: Detection) -> Int {
-  @captures_opened += 1
-  @captures.push(Capture.new(@captures_opened, lead))
-  @captures.size - 1
 }
 
 // Returns the slice that a disk should begin to copy at once, or none if it's busy or should wait.
@@ -270,8 +270,21 @@ export fn Director.open_captures(self) -> List<Int> { @captures.map(open => open
 // regularly until it returns none, since it's what frees the director's memory.
 export fn Director.take_final_report(edit self, now: Int) -> Report? fails Refusal {
   claim if fails { identical(self, old self) }
+  claim succeeds == (old @now <= now <= 1 << 60)
+  claim if succeeds { @now == now }
+
+  // It's the report of a capture that's over, which is the only one to be closed.
   claim if succeeds and result is some(report) {
-    any ended in old @captures { @is_report_on(report, ended) }
+    any at, ended in old @captures {
+      @is_report_on(report, ended)
+        and @is_over(ended)
+        and identical(@captures, (old @captures).without(at))
+    }
+  }
+
+  // No report is held back.
+  claim if succeeds and result is none {
+    identical(@captures, old @captures) and every open in @captures { not @is_over(open) }
   }
 
   @now = @checked_time(now)
@@ -281,9 +294,20 @@ export fn Director.take_final_report(edit self, now: Int) -> Report? fails Refus
   report
 }
 
+// Whether any candidate that could join a capture is too old, all its slices are overwritten, and
+// none is being copied.
+spec fn Director.is_over(self, subject: Capture) -> Bool {
+  subject.lead.pulse.sample + @settings.grouping.max_sample_gap < @now - @settings.limits.max_age
+    and every cell, _ in subject.needs {
+      cell.first_sample < @now - @settings.timing.buffer_samples
+        and every owner in @disks { owner.cell_being_copied() != cell }
+    }
+}
+
 // Forgets a capture, and the fates that no other can need.
 fn Director.close(edit self, at: Size) {
   require at < @captures.size
+  claim identical(@captures, (old @captures).without(at))
 
   ended = @captures.remove(at)
   for edit each_disk in @disks { each_disk.set_requests(ended.id, []) }
@@ -294,6 +318,9 @@ fn Director.close(edit self, at: Size) {
 
 // A capture is final once no candidate can join it, and none of its slices can still be saved.
 fn Director.is_final(self, subject: Capture) -> Bool {
+  proved require not subject.needs.is_empty()
+  claim result == @is_over(subject)
+
   last_sample_to_join = subject.lead.pulse.sample + @settings.grouping.max_sample_gap
   @now - @settings.limits.max_age > last_sample_to_join
     and @now - @settings.timing.buffer_samples > subject.newest_start

@@ -270,6 +270,31 @@ test "a report isn't final while a slice is in memory" {
   expect report.ranges.all(range => range.fates.all(fate => fate == :lost_overwritten))
 }
 
+// A burst reaches this receiver's first band last.
+const low_band_first = Receiver {
+  ..small_array.receiver,
+  bands: small_array.receiver.bands.reversed(),
+}
+
+test "a report waits for its newest slice, whichever band has it" {
+  limits = Limits { ..small_array.limits, max_age: 1 }
+  var director = Director.new(Settings { ..small_array, receiver: low_band_first, limits })
+  _ = director.add_candidate(typical, 10_001)
+  expect director.take_final_report(15_400) is none
+  expect director.run(1, 15_400) == [(2, 0, 11_500)]
+  expect director.take_final_report(15_501) is not none
+}
+
+test "a capture's oldest slice is remembered, whichever band has it" {
+  var director = Director.new(Settings { ..small_array, receiver: low_band_first })
+  _ = director.add_candidate(Candidate { ..typical, sample: 9000 }, 12_000)
+  id = director.add_candidate(typical, 12_000)
+  _ = director.run(1, 12_000)
+  expect director.take_final_report(30_000)?.capture == 1
+  expect director.report(id).of_antenna(2)
+    == [(0, 10_500, 12_000, :saved), (1, 10_000, 11_000, :saved)]
+}
+
 test "a report isn't final while a slice is being copied" {
   var director = Director.new(small_array)
   _ = director.add_candidate(typical, 11_000)

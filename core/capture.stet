@@ -26,6 +26,13 @@ pub type Capture {
   pub readonly oldest_start: Int = Int.max_value(),
   pub readonly newest_start: Int = 0,
 }
+  claim every cell, _ in @needs { @oldest_start <= cell.first_sample <= @newest_start }
+  claim if @needs.is_empty() {
+    @oldest_start == Int.max_value() and @newest_start == 0
+  } else {
+    (any cell, _ in @needs { cell.first_sample == @oldest_start })
+      and any cell, _ in @needs { cell.first_sample == @newest_start }
+  }
 
 // Makes an empty capture, for a detection that's about to be added.
 pub fn Capture.new(id: Int, lead: Detection) -> Capture { Capture { id, lead } }

@@ -61,6 +61,7 @@ fn Receiver.span(self, pulse: Pulse, top: Hertz, band: Band, padding: Length) ->
 // Returns the cells that hold some of a pulse or its padding.
 pub fn Receiver.sweep(self, pulse: Pulse, padding: Length, slice: PositiveLength) -> List<Cell> {
   claim every cell in result { cell.first_sample % slice == 0 and cell.band < @bands.size }
+  claim not result.is_empty()
 
   // No part of the burst is left out, at any frequency of any band.
   claim every number, band in @bands {
