@@ -13,7 +13,7 @@ import ./core/interference { Screening, Verdict }
 import ./core/protocol { Fate, Order, Outcome, Piece }
 import ./core/ranges { Range }
 import ./core/timing { Timing }
-import ./core/units { Antenna, Length, MilliDm, MilliSnr, PositiveLength, Sample }
+import ./core/units { Antenna, Cell, Length, MilliDm, MilliSnr, PositiveLength, Sample }
 
 pub type AntennaCount = Int where 1 <= it <= 1 << 16
 
@@ -86,14 +86,35 @@ pub type Director {
   captures: List<Capture> = [],
   captures_opened: Size = 0,
   now: Sample = 0,
+  // The fate of every slice whose copy has ended for good, even those that the disks have
+  // forgotten.
+  ledger: ProofOnly<SpecMap<Piece, Fate>> = proof_only(SpecMap<Piece, Fate>()),
 }
   claim every owner in @disks { owner.clock <= @now and owner.timing == @settings.timing }
 
+  // No slice is saved twice, since one that's in the ledger is never being copied.
+  claim every owner in @disks {
+    if owner.piece_being_copied() is some(piece) { not @ledger.has(piece) }
+  }
+
   // Nothing that was saved is ever struck off.
   claim every method {
-    @disks.size == (old @disks).size
-      and every i in 0..@disks.size { (old @disks)[i].saved.is_prefix_of(@disks[i].saved) }
+    every piece, fate in old @ledger { @ledger.get(piece) == fate }
   }
+
+  // The disks agree with the ledger, about every slice that could still be ordered or reported.
+  claim every owner in @disks {
+    every piece: Piece {
+      if owner.serves(piece.antenna) {
+        owner.remembered(piece) == @ledger.get(piece)
+          or owner.remembered(piece) is none and @may_forget(owner, piece.cell)
+      }
+    }
+  }
+
+  claim every _, fate in @ledger { fate != :pending }
+  claim every method { @disks.size == (old @disks).size }
+  claim every method except [finish_copy] { identical(@ledger, old @ledger) }
 
   claim every open in @captures {
     not open.needs.is_empty() and open.is_aligned(@settings.timing.slice_samples)
@@ -114,7 +135,26 @@ pub type Director {
     every j in 0..i { @disks[j].end_antenna <= @disks[i].first_antenna }
   }
 
+// What has really become of a slice, going by the clock and all that the daemon has ever said.
+spec fn Director.fate_of(self, piece: Piece) -> Fate {
+  if @ledger.get(piece) is some(fate) { return fate }
+  is_in_memory = piece.cell.first_sample >= @now - @settings.timing.buffer_samples
+  is_under_way = any owner in @disks { owner.piece_being_copied() == piece }
+  if is_in_memory or is_under_way { :pending } else { :lost_overwritten }
+}
+
+// Whether a disk is done with a cell, and no capture needs it or ever could.
+spec fn Director.may_forget(self, owner: Disk, cell: Cell) -> Bool {
+  Timing { buffer_samples, slice_samples, copy_samples } = @settings.timing
+  owner.cell_being_copied() != cell
+    and cell.first_sample < @now + copy_samples - buffer_samples
+    and cell.first_sample + slice_samples <= @now - @settings.limits.max_age - @settings.padding
+    and every open in @captures { not open.needs.has(cell) }
+}
+
 export fn Director.new(settings: Settings) -> Director {
+  claim result.ledger.is_empty()
+
   var disks = List<Disk>(), first: Antenna = 0
   for number, count in settings.antennas_per_disk {
     disks.push(Disk.new(number, settings.timing, first, first + count))
@@ -163,15 +203,13 @@ export fn Director.next_order(edit self, disk_number: Int, now: Int) -> Order? f
   claim if succeeds { @now == now }
 
   // The slice is all recorded, will stay in memory for as long as a copy takes, and has never been
-  // saved by any disk.
+  // saved or given up on.
   claim if succeeds and result is some(order) {
     order.end_sample == order.first_sample + @settings.timing.slice_samples
       and order.end_sample <= now
       and order.first_sample
         >= now + @settings.timing.copy_samples - @settings.timing.buffer_samples
-      and every owner in @disks {
-        every piece in owner.saved { not order.is_for(piece) }
-      }
+      and every piece, _ in @ledger { not order.is_for(piece) }
   }
 
   // A capture wants it, and no stronger slice needs the disk before the copy is due to end.
@@ -240,8 +278,21 @@ export fn Director.finish_copy(edit self, order: Order, outcome: Outcome, ended_
       == (outcome == :copied and order.first_sample >= ended_at - @settings.timing.buffer_samples)
   }
 
-  claim if succeeds and result == :saved {
-    any piece in @disks[order.disk].saved { order.is_for(piece) }
+  // The slice had no fate before. Now it's in the ledger, unless it's to be tried again.
+  claim if succeeds {
+    every piece: Piece {
+      if order.is_for(piece) { not (old @ledger).has(piece) and result == @fate_of(piece) }
+    }
+  }
+
+  claim if succeeds {
+    every piece: Piece {
+      if order.is_for(piece) and outcome != :try_again {
+        @ledger.get(piece) == result
+      } else {
+        @ledger.get(piece) == (old @ledger).get(piece)
+      }
+    }
   }
 
   is_known = @disks.get(order.disk) is some(its_disk) and its_disk.is_carrying_out(order)
@@ -250,7 +301,16 @@ export fn Director.finish_copy(edit self, order: Order, outcome: Outcome, ended_
   if time < order.ordered_at { fail :bad_time }
 
   @now = max(@now, time)
-  @disks[order.disk].finish(order, outcome, time, @now)
+  spec copied = @disks[order.disk].piece_being_copied()
+  fate = @disks[order.disk].finish(order, outcome, time, @now)
+  @ledger = proof_only(
+    if copied is some(piece) and outcome != :try_again {
+      @ledger.with_entry(piece, fate)
+    } else {
+      @ledger
+    }
+  )
+  fate
 }
 
 // Returns a capture's report, as it stood at the latest time that the director was given.
@@ -282,6 +342,11 @@ export fn Director.take_final_report(edit self, now: Int) -> Report? fails Refus
     }
   }
 
+  // It leaves no slice's fate open.
+  claim if succeeds and result is some(report) {
+    every range in report.ranges { not range.fates.has(:pending) }
+  }
+
   // No report is held back.
   claim if succeeds and result is none {
     identical(@captures, old @captures) and every open in @captures { not @is_over(open) }
@@ -290,6 +355,7 @@ export fn Director.take_final_report(edit self, now: Int) -> Report? fails Refus
   @now = @checked_time(now)
   at = try @captures.find_where(open => @is_final(open))
   report = @report_on(@captures[at])
+  proof none_is_pending(self, report, @captures[at])
   @close(at)
   report
 }
@@ -329,15 +395,19 @@ fn Director.is_final(self, subject: Capture) -> Bool {
 
 // Returns the first sample that an open capture, or one that's yet to open, could report on.
 fn Director.oldest_sample_of_interest(self) -> Int {
+  claim result <= @now - @settings.limits.max_age - @settings.padding
+  claim every open in @captures { result <= open.oldest_start }
+
   var oldest = @now - @settings.limits.max_age - @settings.padding
   for open in @captures { oldest = min(oldest, open.oldest_start) }
   oldest
 }
 
 fn Director.report_on(self, subject: Capture) -> Report {
-  proved require subject.is_aligned(@settings.timing.slice_samples)
+  proved require any open in @captures { identical(open, subject) }
   claim @is_report_on(result, subject)
 
+  proof disks_know_the_truth(self, subject)
   Detection { pulse, milli_snr, beam } = subject.lead
   Pulse { sample, width, milli_dm } = pulse
   Report {
@@ -351,14 +421,22 @@ fn Director.report_on(self, subject: Capture) -> Report {
   }
 }
 
+// Whether a report lists each sample of a capture once, with its true fate at every antenna.
 spec fn Director.is_report_on(self, report: Report, subject: Capture) -> Bool {
+  slice = @settings.timing.slice_samples
   report.capture == subject.id
-    and ranges.lists_exactly(
-      report.ranges,
-      subject.needs.keys(),
-      @disks,
-      @settings.timing.slice_samples,
-    )
+    and ranges.lists_exactly(report.ranges, subject.needs.keys(), slice)
+    and every range in report.ranges {
+      every cell, _ in subject.needs {
+        if range.overlaps(cell, slice) { @are_true_fates(range.fates, cell) }
+      }
+    }
+}
+
+spec fn Director.are_true_fates(self, fates: [Fate], cell: Cell) -> Bool {
+  @disks.last() is some(last)
+    and fates.size == last.end_antenna
+    and every antenna, fate in fates { fate == @fate_of(Piece { antenna, cell }) }
 }
 
 fn Director.checked_time(self, now: Int) -> Sample fails Refusal {
@@ -374,4 +452,41 @@ fn checked_detection(candidate: Candidate, limits: Limits, now: Sample) -> Detec
   if not 0 <= milli_dm <= limits.max_milli_dm { fail :bad_dm }
   milli_snr = MilliSnr.of(candidate.milli_snr) else fail :bad_snr
   Detection { pulse: Pulse { sample, width, milli_dm }, milli_snr, beam }
+}
+
+proof fn disks_know_the_truth(director: Director, subject: Capture) {
+  require any open in director.captures { identical(open, subject) }
+  claim every fates: List<Fate> {
+    every cell, _ in subject.needs {
+      if ranges.are_fates_of(fates, cell, director.disks, director.now) {
+        director.are_true_fates(fates, cell)
+      }
+    }
+  }
+
+  prove every owner in director.disks {
+    every piece: Piece {
+      if owner.serves(piece.antenna) and subject.needs.has(piece.cell) {
+        owner.fate_of(piece, director.now) == director.fate_of(piece)
+      }
+    }
+  } by {
+    prove owner.remembered(piece) == director.ledger.get(piece)
+    prove every other in director.disks {
+      if other.piece_being_copied() == piece { owner.piece_being_copied() == piece }
+    }
+  }
+}
+
+proof fn none_is_pending(director: Director, report: Report, subject: Capture) {
+  require director.is_report_on(report, subject) and director.is_over(subject)
+  claim every range in report.ranges { not range.fates.has(:pending) }
+
+  prove every range in report.ranges {
+    any cell, _ in subject.needs { range.overlaps(cell, director.settings.timing.slice_samples) }
+  }
+
+  prove every piece: Piece {
+    if subject.needs.has(piece.cell) { director.fate_of(piece) != :pending }
+  }
 }

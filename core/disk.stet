@@ -48,28 +48,7 @@ pub type Disk {
   orders_given: Size = 0,
   // The latest time that it was given.
   pub readonly clock: ProofOnly<Int> = proof_only(0),
-  // Every slice that it has ever saved, even those that it has forgotten.
-  pub readonly saved: ProofOnly<List<Piece>> = proof_only([]),
 }
-  // No slice is saved twice.
-  claim every i in 0..@saved.size {
-    every j in 0..i { @saved[i] != @saved[j] }
-  }
-
-  // That's because a saved slice has had its turn, or else it's too late for it to have another.
-  claim every piece in @saved {
-    @first_antenna <= piece.antenna < @end_antenna
-      and (piece.antenna < @first_antenna + finished_count(@finished, piece.cell)
-        or is_past_saving(@timing, piece.cell, @clock) and @copying?.cell != piece.cell)
-  }
-
-  // It only remembers a slice as saved if it was.
-  claim every cell, fates in @finished {
-    every turn, fate in fates {
-      if fate == :saved { @has_saved(@first_antenna + turn, cell) }
-    }
-  }
-
   // Turns stay within its own antennas, and the copy under way is the next turn of its cell.
   claim @first_antenna < @end_antenna
   claim every _, fates in @finished { @first_antenna + fates.size <= @end_antenna }
@@ -102,10 +81,28 @@ pub type Disk {
       and every i in 0..@queues.size { @queues[i].request == (old @queues)[i].request }
   }
 
-  claim every method except [finish] { @saved == old @saved }
+  claim every method except [finish, forget] { identical(@finished, old @finished) }
+  claim every method except [next_order, finish] { @copying == old @copying }
 
-pub spec fn Disk.has_saved(self, antenna: Int, cell: Cell) -> Bool {
-  any piece in @saved { piece.antenna == antenna and piece.cell == cell }
+pub spec fn Disk.serves(self, antenna: Int) -> Bool { @first_antenna <= antenna < @end_antenna }
+
+// Returns how a slice's copy ended, if it has had its turn and hasn't been forgotten.
+pub spec fn Disk.remembered(self, piece: Piece) -> Fate? {
+  fates = try @finished.get(piece.cell)
+  turn = piece.antenna - @first_antenna
+  if 0 <= turn < fates.size { fates[turn] } else { none }
+}
+
+pub spec fn Disk.piece_being_copied(self) -> Piece? {
+  current = try @copying
+  Piece { antenna: current.order.antenna, cell: current.cell }
+}
+
+// Returns a slice's fate, going by what the disk remembers.
+pub spec fn Disk.fate_of(self, piece: Piece, now: Int) -> Fate {
+  if @remembered(piece) is some(fate) { return fate }
+  is_in_memory = piece.cell.first_sample >= now - @timing.buffer_samples
+  if is_in_memory or @piece_being_copied() == piece { :pending } else { :lost_overwritten }
 }
 
 pub spec fn Disk.is_asked(self, ask: Ask) -> Bool {
@@ -151,6 +148,7 @@ pub fn Disk.new(
 ) -> Disk {
   require first_antenna < end_antenna
   claim every ask: Ask { not result.is_asked(ask) }
+  claim result.finished.is_empty() and result.copying is none
 
   Disk { number, timing, first_antenna, end_antenna }
 }
@@ -178,13 +176,17 @@ pub fn Disk.next_order(edit self, now: Sample) -> Order? {
   proved require now >= @clock
   claim @clock <= now
 
-  // The slice is all recorded, will outlast the copy, and has never been saved.
+  // The slice is all recorded, will outlast the copy, and hasn't had its turn.
   claim if result is some(order) {
     order.end_sample == order.first_sample + @timing.slice_samples
       and order.end_sample <= now
       and order.first_sample >= now + @timing.copy_samples - @timing.buffer_samples
-      and @first_antenna <= order.antenna < @end_antenna
-      and every piece in @saved { not order.is_for(piece) }
+      and @serves(order.antenna)
+      and @piece_being_copied() is some(piece)
+      and order.is_for(piece)
+      and @remembered(piece) is none
+  } else {
+    @copying == old @copying
   }
 
   // It was asked for, and nothing stronger wants the disk before the copy is due to end.
@@ -258,12 +260,15 @@ pub fn Disk.finish(
   // A slice is saved exactly when its copy ended before it was overwritten.
   claim (result == :saved)
     == (outcome == :copied and order.first_sample >= ended_at - @timing.buffer_samples)
-  claim if result == :saved {
-    @saved.size == (old @saved).size + 1
-      and (old @saved).is_prefix_of(@saved)
-      and order.is_for(@saved[@saved.size - 1])
-  } else {
-    @saved == old @saved
+
+  // The disk is free, and only that slice has a new fate, unless it's to be tried again.
+  claim @copying is none
+  claim every piece: Piece {
+    if order.is_for(piece) and outcome != :try_again {
+      @remembered(piece) == result
+    } else {
+      @remembered(piece) == (old self).remembered(piece)
+    }
   }
 
   cell = (@copying.take() else panic("no copy is under way")).cell
@@ -274,9 +279,6 @@ pub fn Disk.finish(
   }
 
   @finished.get_or_insert(cell, []).push(fate)
-  @saved = proof_only(
-    if fate == :saved { @saved + [Piece { antenna: order.antenna, cell }] } else { @saved }
-  )
   fate
 }
 
@@ -285,7 +287,7 @@ pub fn Disk.append_fates(self, edit fates: List<Fate>, cell: Cell, now: Sample) 
   proved require fates.size == @first_antenna
   claim fates.size == @end_antenna and (old fates).is_prefix_of(fates)
   claim every antenna in @first_antenna..@end_antenna {
-    if fates[antenna] == :saved { @has_saved(antenna, cell) }
+    fates[antenna] == @fate_of(Piece { antenna, cell }, now)
   }
 
   end = fates.size + @end_antenna - @first_antenna
@@ -305,6 +307,15 @@ fn unsaved_fate(timing: Timing, cell: Cell, now: Sample) -> Fate {
 pub fn Disk.forget(edit self, horizon: Int, now: Sample) {
   proved require now >= @clock
   claim @clock == now
+  claim every piece: Piece {
+    if piece.cell.first_sample + @timing.slice_samples <= horizon
+        and is_past_saving(@timing, piece.cell, now)
+        and @cell_being_copied() != piece.cell {
+      @remembered(piece) is none
+    } else {
+      @remembered(piece) == (old self).remembered(piece)
+    }
+  }
 
   current = @cell_being_copied()
   @clock = proof_only(now)
@@ -321,7 +332,7 @@ fn finished_count(finished: Map<Cell, List<Fate>>, cell: Cell) -> Size {
 // been recorded at the time `recorded_by`.
 fn Disk.most_urgent(edit self, now: Sample, recorded_by: Int) -> Ask? {
   proved require now >= @clock
-  claim @clock == now and @copying == old @copying and identical(@finished, old @finished)
+  claim @clock == now
   claim if result is some(head) { @is_asked(head) and @is_waiting(head.cell, now, recorded_by) }
   claim every ask: Ask {
     if @is_asked(ask) and @is_waiting(ask.cell, now, recorded_by) {

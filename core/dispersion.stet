@@ -62,6 +62,7 @@ fn Receiver.span(self, pulse: Pulse, top: Hertz, band: Band, padding: Length) ->
 pub fn Receiver.sweep(self, pulse: Pulse, padding: Length, slice: PositiveLength) -> List<Cell> {
   claim every cell in result { cell.first_sample % slice == 0 and cell.band < @bands.size }
   claim not result.is_empty()
+  claim every cell in result { cell.first_sample + slice > pulse.sample - padding }
 
   // No part of the burst is left out, at any frequency of any band.
   claim every number, band in @bands {
@@ -98,7 +99,9 @@ pub fn Receiver.sweep(self, pulse: Pulse, padding: Length, slice: PositiveLength
 fn add_cells(edit cells: List<Cell>, band: Size, span: Span, slice: PositiveLength) {
   claim (old cells).is_prefix_of(cells)
   claim every cell in cells[(old cells).size..] {
-    cell.first_sample % slice == 0 and cell.band == band
+    cell.first_sample % slice == 0
+      and cell.band == band
+      and span.first - slice < cell.first_sample < span.end
   }
 
   claim covers(cells, band, span.first, span.end, slice)

@@ -1,7 +1,7 @@
 // Lists what became of a capture's slices.
 
 import ./disk { Disk }
-import ./protocol { Fate }
+import ./protocol { Fate, Piece }
 import ./timing { Timing }
 import ./units { Cell, Sample, covers }
 
@@ -28,7 +28,12 @@ pub fn of_cells(cells: [Cell], disks: [Disk], timing: Timing, now: Sample) -> Li
     }
   }
 
-  claim lists_exactly(result, cells, disks, timing.slice_samples)
+  claim lists_exactly(result, cells, timing.slice_samples)
+  claim every range in result {
+    every cell in cells {
+      if range.overlaps(cell, timing.slice_samples) { are_fates_of(range.fates, cell, disks, now) }
+    }
+  }
 
   var ranges = List<Range>()
   for at, cell in cells {
@@ -50,7 +55,7 @@ pub fn of_cells(cells: [Cell], disks: [Disk], timing: Timing, now: Sample) -> Li
 
 fn fates_of(cell: Cell, disks: [Disk], now: Sample) -> List<Fate> {
   proved require are_in_antenna_order(disks)
-  claim are_truthful(result, cell, disks)
+  claim are_fates_of(result, cell, disks, now)
 
   var fates = List<Fate>()
   for owner in disks { owner.append_fates(edit fates, cell, now) }
@@ -72,17 +77,16 @@ fn Range.is_continued_by(self, next: Range) -> Bool {
 }
 
 // Whether the ranges have each sample of the cells once, and no others.
-pub spec fn lists_exactly(ranges: [Range], cells: [Cell], disks: [Disk], slice: Int) -> Bool {
+pub spec fn lists_exactly(ranges: [Range], cells: [Cell], slice: Int) -> Bool {
   (every cell in cells {
     any range in ranges {
       range.band == cell.band
         and range.first_sample <= cell.first_sample
         and cell.first_sample + slice <= range.end_sample
-        and are_truthful(range.fates, cell, disks)
     }
   })
     and (every range in ranges {
-      range.first_sample < range.end_sample
+      0 <= range.first_sample < range.end_sample
         and covers(cells, range.band, range.first_sample, range.end_sample, slice)
     })
     and every i in 0..ranges.size {
@@ -92,11 +96,15 @@ pub spec fn lists_exactly(ranges: [Range], cells: [Cell], disks: [Disk], slice: 
     }
 }
 
-// Whether every antenna has a fate, and each slice that's called saved really was.
-spec fn are_truthful(fates: [Fate], cell: Cell, disks: [Disk]) -> Bool {
+pub spec fn Range.overlaps(self, cell: Cell, slice: Int) -> Bool {
+  @band == cell.band and @first_sample - slice < cell.first_sample < @end_sample
+}
+
+// Whether every antenna has a fate, which is the one that its disk gives it.
+pub spec fn are_fates_of(fates: [Fate], cell: Cell, disks: [Disk], now: Int) -> Bool {
   disks.last() is some(last) and fates.size == last.end_antenna and every antenna, fate in fates {
-    if fate == :saved {
-      any owner in disks { owner.has_saved(antenna, cell) }
+    any owner in disks {
+      owner.serves(antenna) and fate == owner.fate_of(Piece { antenna, cell }, now)
     }
   }
 }
