@@ -113,8 +113,19 @@ pub type Director {
   }
 
   claim every _, fate in @ledger { fate != :pending }
-  claim every method { @disks.size == (old @disks).size }
+
+  // Each call changes only what it's for.
+  claim every method { identical(@settings, old @settings) and @now >= old @now }
   claim every method except [finish_copy] { identical(@ledger, old @ledger) }
+  claim every method except [next_order, finish_copy] {
+    every number: Int {
+      @order_under_way(number) == (old self).order_under_way(number)
+    }
+  }
+
+  claim every method except [add_candidate, take_final_report, close] {
+    identical(@captures, old @captures)
+  }
 
   claim every open in @captures {
     not open.needs.is_empty() and open.is_aligned(@settings.timing.slice_samples)
@@ -129,7 +140,12 @@ pub type Director {
     @captures[i].id <= @captures_opened and every j in 0..i { @captures[j].id < @captures[i].id }
   }
 
-  // Each antenna has one disk.
+  // Each antenna has one disk, which is the one that the settings give it.
+  claim @disks.size == @settings.antennas_per_disk.size and every number, owner in @disks {
+    owner.number == number
+      and owner.end_antenna - owner.first_antenna == @settings.antennas_per_disk[number]
+  }
+
   claim ranges.are_in_antenna_order(@disks)
   claim every i in 0..@disks.size {
     every j in 0..i { @disks[j].end_antenna <= @disks[i].first_antenna }
@@ -143,6 +159,10 @@ spec fn Director.fate_of(self, piece: Piece) -> Fate {
   if is_in_memory or is_under_way { :pending } else { :lost_overwritten }
 }
 
+spec fn Director.order_under_way(self, disk_number: Int) -> Order? {
+  if 0 <= disk_number < @disks.size { @disks[disk_number].order_under_way() } else { none }
+}
+
 // Whether a disk is done with a cell, and no capture needs it or ever could.
 spec fn Director.may_forget(self, owner: Disk, cell: Cell) -> Bool {
   Timing { buffer_samples, slice_samples, copy_samples } = @settings.timing
@@ -153,7 +173,9 @@ spec fn Director.may_forget(self, owner: Disk, cell: Cell) -> Bool {
 }
 
 export fn Director.new(settings: Settings) -> Director {
-  claim result.ledger.is_empty()
+  claim identical(result.settings, settings) and result.now == 0
+  claim result.ledger.is_empty() and result.captures.is_empty()
+  claim every number: Int { result.order_under_way(number) is none }
 
   var disks = List<Disk>(), first: Antenna = 0
   for number, count in settings.antennas_per_disk {
@@ -212,6 +234,27 @@ export fn Director.next_order(edit self, disk_number: Int, now: Int) -> Order? f
       and every piece, _ in @ledger { not order.is_for(piece) }
   }
 
+  // The order is for a free disk and one of its antennas, and tells it the true deadline.
+  claim if succeeds and result is some(order) {
+    (old self).order_under_way(disk_number) is none
+      and order.disk == disk_number
+      and @disks[disk_number].serves(order.antenna)
+      and order.ordered_at == now
+      and order.deadline == order.first_sample + @settings.timing.buffer_samples
+  }
+
+  // It's then under way, so `finish_copy` will take it back.
+  claim if succeeds {
+    every number: Int {
+      @order_under_way(number)
+        == if number == disk_number and result is not none {
+          result
+        } else {
+          (old self).order_under_way(number)
+        }
+    }
+  }
+
   // A capture wants it, and no stronger slice needs the disk before the copy is due to end.
   claim if succeeds and result is some(order) {
     any ask: Ask {
@@ -222,7 +265,7 @@ export fn Director.next_order(edit self, disk_number: Int, now: Int) -> Order? f
   }
 
   // A free disk only leaves a wanted slice waiting for the sake of a stronger one.
-  claim if succeeds and result is none and @disks[disk_number].cell_being_copied() is none {
+  claim if succeeds and result is none and @order_under_way(disk_number) is none {
     every ask: Ask {
       if @wants(ask) and @disks[disk_number].is_waiting(ask.cell, now, now) {
         @has_stronger(@disks[disk_number], ask.strength)
@@ -272,10 +315,29 @@ export fn Director.finish_copy(edit self, order: Order, outcome: Outcome, ended_
     fails Refusal {
   claim if fails { identical(self, old self) }
 
+  // It takes back exactly the orders that are under way, and that disk alone is then free.
+  claim succeeds
+    == ((old self).order_under_way(order.disk) == order
+      and max(order.ordered_at, 0) <= ended_at <= 1 << 60)
+  claim if succeeds {
+    @now == max(old @now, ended_at) and every number: Int {
+      @order_under_way(number)
+        == if number == order.disk { none } else { (old self).order_under_way(number) }
+    }
+  }
+
   // A slice is called saved exactly when it was copied before it was overwritten.
   claim if succeeds {
     (result == :saved)
       == (outcome == :copied and order.first_sample >= ended_at - @settings.timing.buffer_samples)
+  }
+
+  claim if succeeds {
+    match outcome {
+      :copied => result is :saved | :lost_copied_late
+      :failed => result == :lost_copy_failed
+      :try_again => result is :pending | :lost_overwritten
+    }
   }
 
   // The slice had no fate before. Now it's in the ledger, unless it's to be tried again.

@@ -35,7 +35,7 @@ type Queue { request: Request, next: Size = 0 }
 type Copying { cell: Cell, order: Order }
 
 pub type Disk {
-  number: Size,
+  pub readonly number: Size,
   pub readonly timing: Timing,
   pub readonly first_antenna: Antenna,
   pub readonly end_antenna: Antenna,
@@ -71,7 +71,8 @@ pub type Disk {
   }
 
   claim every method {
-    @timing == old @timing
+    @number == old @number
+      and @timing == old @timing
       and @first_antenna == old @first_antenna
       and @end_antenna == old @end_antenna
   }
@@ -92,6 +93,8 @@ pub spec fn Disk.remembered(self, piece: Piece) -> Fate? {
   turn = piece.antenna - @first_antenna
   if 0 <= turn < fates.size { fates[turn] } else { none }
 }
+
+pub spec fn Disk.order_under_way(self) -> Order? { @copying?.order }
 
 pub spec fn Disk.piece_being_copied(self) -> Piece? {
   current = try @copying
