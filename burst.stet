@@ -255,34 +255,49 @@ export fn Director.next_order(edit self, disk_number: Int, now: Int) -> Order? f
     }
   }
 
-  // A capture wants it, and no stronger slice needs the disk before the copy is due to end.
+  // A capture wants it, and no slice that's stronger, or as strong and older, needs the disk before
+  // the copy is due to end.
   claim if succeeds and result is some(order) {
     any ask: Ask {
       @wants(ask)
         and order.is_for(Piece { antenna: order.antenna, cell: ask.cell })
-        and not @has_stronger(@disks[disk_number], ask.strength)
+        and every other: Ask {
+          if @is_imminent(@disks[disk_number], other) { not other.outranks(ask) }
+        }
     }
   }
 
   // A free disk only leaves a wanted slice waiting for the sake of a stronger one.
   claim if succeeds and result is none and @order_under_way(disk_number) is none {
     every ask: Ask {
-      if @wants(ask) and @disks[disk_number].is_waiting(ask.cell, now, now) {
-        @has_stronger(@disks[disk_number], ask.strength)
+      if @is_waiting(@disks[disk_number], ask, now) {
+        any other: Ask {
+          @is_imminent(@disks[disk_number], other) and other.strength > ask.strength
+        }
       }
     }
   }
 
   @check_in(disk_number, now)
-  @disks[disk_number].next_order(@now)
+  order = @disks[disk_number].next_order(@now)
+  proof disk_knows_what_waits(self, disk_number)
+  order
 }
 
-// Whether a stronger slice could be saved, and will be recorded before a copy begun now would end.
-spec fn Director.has_stronger(self, owner: Disk, strength: Int) -> Bool {
-  copy_ends = @now + @settings.timing.copy_samples
-  any ask: Ask {
-    @wants(ask) and ask.strength > strength and owner.is_waiting(ask.cell, @now, copy_ends - 1)
-  }
+// Whether a capture wants a cell that's recorded by `time`, and one of a disk's antennas has a
+// slice of it that has no fate yet, and would outlast a copy begun now.
+spec fn Director.is_waiting(self, owner: Disk, ask: Ask, time: Int) -> Bool {
+  Timing { buffer_samples, slice_samples, copy_samples } = @settings.timing
+  @wants(ask)
+    and @now + copy_samples - buffer_samples <= ask.cell.first_sample <= time - slice_samples
+    and any antenna in owner.first_antenna..owner.end_antenna {
+      not @ledger.has(Piece { antenna, cell: ask.cell })
+    }
+}
+
+// Whether it will be waiting before a copy begun now would end.
+spec fn Director.is_imminent(self, owner: Disk, ask: Ask) -> Bool {
+  @is_waiting(owner, ask, @now + @settings.timing.copy_samples - 1)
 }
 
 spec fn Director.wants(self, ask: Ask) -> Bool {
@@ -294,11 +309,37 @@ spec fn Director.wants(self, ask: Ask) -> Bool {
 // `try_again`. Ask after a candidate, and at each multiple of `slice_samples`.
 export fn Director.should_interrupt(edit self, disk_number: Int, now: Int) -> Bool fails Refusal {
   claim if fails { identical(self, old self) }
+  claim succeeds == (old @now <= now <= 1 << 60 and 0 <= disk_number < @disks.size)
+  claim if succeeds { @now == now }
+
+  // It says yes exactly when a waiting slice outranks the copy, for every capture that wants that.
+  claim if succeeds {
+    result
+      == (@disks[disk_number].cell_being_copied() is some(cell) and any ask: Ask {
+        @is_waiting(@disks[disk_number], ask, now) and every own: Ask {
+          if @wants(own) and own.cell == cell { ask.outranks(own) }
+        }
+      })
+  }
 
   @check_in(disk_number, now)
   cell = @disks[disk_number].cell_being_copied() else return false
-  strength = @captures.filter_map(open => open.strength_of(cell, @settings.screening)).max()
-  @disks[disk_number].has_more_urgent(cell, strength, @now)
+  is_held_up = @disks[disk_number].has_more_urgent(cell, @strength_of(cell), @now)
+  proof disk_knows_what_waits(self, disk_number)
+  is_held_up
+}
+
+// Returns the greatest strength with which a capture wants a cell, or none if none does.
+fn Director.strength_of(self, cell: Cell) -> Int? {
+  claim if result is some(strength) {
+    any open in @captures { @wants(Ask { capture: open.id, cell, strength }) }
+  }
+
+  claim every ask: Ask {
+    if @wants(ask) and ask.cell == cell { result is some(strength) and ask.strength <= strength }
+  }
+
+  @captures.filter_map(open => open.strength_of(cell, @settings.screening)).max()
 }
 
 // Moves the clock on, for a question about a disk.
@@ -514,6 +555,23 @@ fn checked_detection(candidate: Candidate, limits: Limits, now: Sample) -> Detec
   if not 0 <= milli_dm <= limits.max_milli_dm { fail :bad_dm }
   milli_snr = MilliSnr.of(candidate.milli_snr) else fail :bad_snr
   Detection { pulse: Pulse { sample, width, milli_dm }, milli_snr, beam }
+}
+
+proof fn disk_knows_what_waits(director: Director, number: Int) {
+  require 0 <= number < director.disks.size
+
+  spec owner = director.disks[number]
+  claim every ask: Ask {
+    every time: Int {
+      director.is_waiting(owner, ask, time)
+        == (owner.is_asked(ask) and owner.is_waiting(ask.cell, director.now, time))
+    }
+  }
+
+  prove every cell: Cell {
+    owner.has_turns_left(cell)
+      == (owner.remembered(Piece { antenna: owner.end_antenna - 1, cell }) is none)
+  }
 }
 
 proof fn disks_know_the_truth(director: Director, subject: Capture) {

@@ -25,6 +25,12 @@ pub fn Request.new(capture: Int, strength: Int, cells: [Cell]) -> Request {
 // One cell of a request.
 pub data Ask { capture: Int, cell: Cell, strength: Int }
 
+// Whether it's stronger than another, or as strong and older.
+pub spec fn Ask.outranks(self, other: Ask) -> Bool {
+  @strength > other.strength
+    or @strength == other.strength and @cell.first_sample < other.cell.first_sample
+}
+
 pub spec fn Request.has(self, ask: Ask) -> Bool {
   @capture == ask.capture and @strength == ask.strength and @cells.has(ask.cell)
 }
@@ -112,6 +118,10 @@ pub spec fn Disk.is_asked(self, ask: Ask) -> Bool {
   any queue in @queues { queue.request.has(ask) }
 }
 
+pub spec fn Disk.has_turns_left(self, cell: Cell) -> Bool {
+  @first_antenna + finished_count(@finished, cell) < @end_antenna
+}
+
 // Whether a cell has a slice left to copy that could still be saved, and is recorded by `time`.
 pub spec fn Disk.is_waiting(self, cell: Cell, now: Int, time: Int) -> Bool {
   is_open(@timing, @finished, @end_antenna - @first_antenna, cell, now)
@@ -192,12 +202,16 @@ pub fn Disk.next_order(edit self, now: Sample) -> Order? {
     @copying == old @copying
   }
 
-  // It was asked for, and nothing stronger wants the disk before the copy is due to end.
+  // It was asked for, and nothing that outranks it wants the disk before the copy is due to end.
   claim if result is some(order) {
     any ask: Ask {
       @is_asked(ask)
         and order.is_for(Piece { antenna: order.antenna, cell: ask.cell })
-        and not @has_stronger(ask.strength, now)
+        and every other: Ask {
+          if @is_asked(other) and @is_waiting(other.cell, now, now + @timing.copy_samples - 1) {
+            not other.outranks(ask)
+          }
+        }
     }
   }
 
@@ -236,6 +250,11 @@ pub fn Disk.next_order(edit self, now: Sample) -> Order? {
 pub fn Disk.has_more_urgent(edit self, cell: Cell, strength: Int?, now: Sample) -> Bool {
   proved require now >= @clock
   claim @clock <= now
+  claim result == any ask: Ask {
+    @is_asked(ask)
+      and @is_waiting(ask.cell, now, now)
+      and if strength is some(own) { ask.outranks(Ask { ..ask, cell, strength: own }) }
+  }
 
   waiting = @most_urgent(now, now) else return false
   own = strength else return true
