@@ -195,6 +195,20 @@ export fn Director.add_candidate(edit self, candidate: Candidate, now: Int) -> I
       and 1 <= candidate.width <= @settings.limits.max_width
       and 0 <= candidate.milli_dm <= @settings.limits.max_milli_dm
       and 0 <= candidate.milli_snr <= 1 << 48)
+  claim if succeeds { @now == now }
+
+  // The capture needs the whole burst and its padding, at least as brightly as the candidate.
+  claim if succeeds {
+    candidate.detection() is some(seen)
+      and any joined in @captures { joined.id == result and @settings.is_covered(seen, joined) }
+  }
+
+  // It joins one capture or opens one, and leaves the others as they were.
+  claim if succeeds {
+    candidate.detection() is some(seen) and any at, joined in @captures {
+      joined.id == result and @settings.has_joined(seen, at, old @captures, @captures)
+    }
+  }
 
   time = @checked_time(now)
   detection = checked_detection(candidate, @settings.limits, time)
@@ -208,13 +222,58 @@ export fn Director.add_candidate(edit self, candidate: Candidate, now: Int) -> I
     @captures.push(Capture.new(@captures_opened, detection))
   }
 
+  spec before = @captures[at]
   edit joined = @captures[at]
+  id = joined.id
   if joined.add(detection, cells, @settings.screening) {
     requests = joined.requests(@settings.screening)
-    for edit each_disk in @disks { each_disk.set_requests(joined.id, requests) }
+    for edit each_disk in @disks { each_disk.set_requests(id, requests) }
   }
 
-  joined.id
+  proof sweep_is_needed(@settings, detection, cells, before, @captures[at])
+  prove @settings.has_joined(detection, at, old @captures, @captures)
+  id
+}
+
+spec fn Candidate.detection(self) -> Detection? {
+  pulse = Pulse {
+    sample: try Sample.of(@sample),
+    width: try PositiveLength.of(@width),
+    milli_dm: try MilliDm.of(@milli_dm),
+  }
+
+  Detection { pulse, milli_snr: try MilliSnr.of(@milli_snr), beam: @beam }
+}
+
+spec fn Settings.is_covered(self, seen: Detection, joined: Capture) -> Bool {
+  opaque
+  cells = joined.cells_from(seen.milli_snr)
+  @receiver.is_covered(seen.pulse, @padding, cells, @timing.slice_samples)
+}
+
+// Whether a detection has joined the capture at a position, or opened one there.
+spec fn Settings.has_joined(
+  self,
+  seen: Detection,
+  at: Int,
+  before: [Capture],
+  after: [Capture],
+) -> Bool {
+  0 <= at <= before.size
+    and after.size == max(before.size, at + 1)
+    and (every i, other in before { i == at or identical(after[i], other) })
+    and @has_grown(seen, before.get(at) else Capture.new(after[at].id, seen), after[at])
+}
+
+// Whether a capture's needs have only changed where a detection's burst is, and only by rising to
+// that detection's brightness.
+spec fn Settings.has_grown(self, seen: Detection, before: Capture, after: Capture) -> Bool {
+  opaque
+  after.id == before.id and every cell: Cell {
+    after.needs.get(cell) == before.needs.get(cell)
+      or after.needs.get(cell) == capture.brighter(before.needs.get(cell), seen.milli_snr)
+        and @receiver.touches(seen.pulse, @padding, cell, @timing.slice_samples)
+  }
 }
 
 // Returns the slice that a disk should begin to copy at once, or none if it's busy or should wait.
@@ -548,6 +607,8 @@ fn Director.checked_time(self, now: Int) -> Sample fails Refusal {
 }
 
 fn checked_detection(candidate: Candidate, limits: Limits, now: Sample) -> Detection fails Refusal {
+  claim if succeeds { candidate.detection() == result }
+
   Candidate { sample, width, milli_dm, beam, .. } = candidate
   if not 0 <= sample < now { fail :not_recorded }
   if now - sample > limits.max_age { fail :too_old }
@@ -555,6 +616,27 @@ fn checked_detection(candidate: Candidate, limits: Limits, now: Sample) -> Detec
   if not 0 <= milli_dm <= limits.max_milli_dm { fail :bad_dm }
   milli_snr = MilliSnr.of(candidate.milli_snr) else fail :bad_snr
   Detection { pulse: Pulse { sample, width, milli_dm }, milli_snr, beam }
+}
+
+proof fn sweep_is_needed(
+  settings: Settings,
+  seen: Detection,
+  cells: [Cell],
+  before: Capture,
+  after: Capture,
+) {
+  spec slice = settings.timing.slice_samples
+
+  require settings.receiver.is_covered(seen.pulse, settings.padding, cells, slice)
+  require every cell in cells {
+    settings.receiver.touches(seen.pulse, settings.padding, cell, slice)
+  }
+
+  require after.has_added(before, seen, cells)
+
+  claim settings.is_covered(seen, after) and settings.has_grown(seen, before, after)
+
+  prove every cell in cells { after.cells_from(seen.milli_snr).has(cell) }
 }
 
 proof fn disk_knows_what_waits(director: Director, number: Int) {

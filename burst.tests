@@ -52,6 +52,12 @@ test "a candidate's slices are ordered as the burst sweeps through them" {
   expect director.run(0, 13_000)[..3] == [(0, 0, 10_000), (1, 0, 10_000), (0, 0, 10_500)]
 }
 
+test "the padding may be longer than a slice" {
+  var director = Director.new(Settings { ..small_array, padding: 1200 })
+  report = director.report(director.add_candidate(typical, 10_100))
+  expect report.of_antenna(0) == [(0, 8500, 12_000, :pending), (1, 9000, 13_500, :pending)]
+}
+
 test "a bad candidate is refused, and changes nothing" {
   var director = Director.new(small_array)
   (candidate, refusal) = each(

@@ -54,11 +54,8 @@ pub fn find_event(captures: [Capture], pulse: Pulse, grouping: Grouping) -> Int?
 
 // Adds a detection and the cells that it needs. Returns whether the requests may have changed.
 pub fn Capture.add(edit self, detection: Detection, cells: [Cell], screening: Screening) -> Bool {
-  claim every cell: Cell {
-    @needs.has(cell) == ((old @needs).has(cell) or cells.has(cell))
-  }
-
-  claim @id == old @id
+  claim @has_added(old self, detection, cells)
+  claim cells.is_empty() or not @needs.is_empty()
   claim result or every ask: Ask { @wants(ask, screening) == (old self).wants(ask, screening) }
 
   before = (@verdict, @lead.milli_snr)
@@ -139,6 +136,23 @@ pub fn Capture.cells(self) -> List<Cell> {
   }
 
   @needs.keys().sorted_by(cell => (cell.band, cell.first_sample))
+}
+
+// Whether it's what a capture was before, with a detection and that detection's cells.
+pub spec fn Capture.has_added(self, before: Capture, seen: Detection, cells: [Cell]) -> Bool {
+  @id == before.id and every cell: Cell {
+    known = before.needs.get(cell)
+    @needs.get(cell) == if cells.has(cell) { brighter(known, seen.milli_snr) } else { known }
+  }
+}
+
+// The cells that it needs for a detection at least this bright.
+pub spec fn Capture.cells_from(self, milli_snr: Int) -> [Cell] {
+  @needs.keys().filter(cell => @needs.get(cell) is some(need) and need >= milli_snr)
+}
+
+pub spec fn brighter(known: MilliSnr?, milli_snr: MilliSnr) -> MilliSnr? {
+  if known is some(before) and before >= milli_snr { known } else { milli_snr }
 }
 
 // Whether each of its cells begins at a multiple of the slice's length.

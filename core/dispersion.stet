@@ -62,28 +62,16 @@ fn Receiver.span(self, pulse: Pulse, top: Hertz, band: Band, padding: Length) ->
 pub fn Receiver.sweep(self, pulse: Pulse, padding: Length, slice: PositiveLength) -> List<Cell> {
   claim every cell in result { cell.first_sample % slice == 0 and cell.band < @bands.size }
   claim not result.is_empty()
-  claim every cell in result { cell.first_sample + slice > pulse.sample - padding }
-
-  // No part of the burst is left out, at any frequency of any band.
-  claim every number, band in @bands {
-    every hertz in band.low_hertz..=band.high_hertz {
-      covers(
-        result,
-        number,
-        @crossing(pulse, hertz) - padding,
-        @crossing(pulse, hertz) + pulse.width + padding,
-        slice,
-      )
-    }
-  }
+  claim @is_covered(pulse, padding, result, slice)
+  claim every cell in result { @touches(pulse, padding, cell, slice) }
 
   top = @top()
   var cells = List<Cell>()
   for number, band in @bands {
     span = @span(pulse, top, band, padding)
     prove every hertz in band.low_hertz..=band.high_hertz {
-      span.first <= max(@crossing(pulse, hertz) - padding, 0)
-        and @crossing(pulse, hertz) + pulse.width + padding <= span.end
+      span.first <= max(@earliest(pulse, hertz) - padding, 0)
+        and @latest(pulse, hertz) + padding <= span.end
     } by {
       delay_falls(self, pulse.milli_dm, band.low_hertz, hertz)
       delay_falls(self, pulse.milli_dm, hertz, band.high_hertz)
@@ -111,6 +99,44 @@ fn add_cells(edit cells: List<Cell>, band: Size, span: Span, slice: PositiveLeng
     cells.push(Cell { first_sample, band })
     first_sample += slice
   }
+}
+
+// Whether the cells leave out no part of a pulse or its padding, at any frequency of any band.
+pub spec fn Receiver.is_covered(
+  self,
+  pulse: Pulse,
+  padding: Int,
+  cells: [Cell],
+  slice: Int,
+) -> Bool {
+  every number, band in @bands {
+    every hertz in band.low_hertz..=band.high_hertz {
+      covers(
+        cells,
+        number,
+        @earliest(pulse, hertz) - padding,
+        @latest(pulse, hertz) + padding,
+        slice,
+      )
+    }
+  }
+}
+
+// Whether a cell could hold some of a pulse or its padding.
+pub spec fn Receiver.touches(self, pulse: Pulse, padding: Int, cell: Cell, slice: Int) -> Bool {
+  @bands.get(cell.band) is some(band)
+    and cell.first_sample + slice > @earliest(pulse, band.high_hertz) - padding
+    and cell.first_sample < @latest(pulse, band.low_hertz) + padding
+}
+
+// The earliest that a pulse could begin at a frequency, and the latest that it could end. Delays
+// are rounded, so each allows for a sample.
+spec fn Receiver.earliest(self, pulse: Pulse, hertz: Hertz) -> Int {
+  max(@crossing(pulse, hertz) - 1, pulse.sample)
+}
+
+spec fn Receiver.latest(self, pulse: Pulse, hertz: Hertz) -> Int {
+  @crossing(pulse, hertz) + pulse.width + 1
 }
 
 // The sample at which a pulse reaches a frequency.
