@@ -131,6 +131,9 @@ pub type Director {
     not open.needs.is_empty() and open.is_aligned(@settings.timing.slice_samples)
   }
 
+  // A capture's verdict is never stale.
+  claim every open in @captures { open.is_judged(@settings.screening) }
+
   // Every disk is asked for just what the open captures want.
   claim every owner in @disks {
     every ask: Ask { owner.is_asked(ask) == @wants(ask) }
@@ -265,11 +268,11 @@ spec fn Settings.has_joined(
     and @has_grown(seen, before.get(at) else Capture.new(after[at].id, seen), after[at])
 }
 
-// Whether a capture's needs have only changed where a detection's burst is, and only by rising to
-// that detection's brightness.
+// Whether a capture has counted a detection, and its needs have only changed where that burst is,
+// and only by rising to its brightness.
 spec fn Settings.has_grown(self, seen: Detection, before: Capture, after: Capture) -> Bool {
   opaque
-  after.id == before.id and every cell: Cell {
+  after.has_counted(before, seen) and every cell: Cell {
     after.needs.get(cell) == before.needs.get(cell)
       or after.needs.get(cell) == capture.brighter(before.needs.get(cell), seen.milli_snr)
         and @receiver.touches(seen.pulse, @padding, cell, @timing.slice_samples)
@@ -486,7 +489,11 @@ export fn Director.report(self, capture_id: Int) -> Report fails Refusal {
 }
 
 // Returns the ids of the captures whose final reports haven't been taken, oldest first.
-export fn Director.open_captures(self) -> List<Int> { @captures.map(open => open.id) }
+export fn Director.open_captures(self) -> List<Int> {
+  claim result.size == @captures.size and every at, open in @captures { result[at] == open.id }
+
+  @captures.map(open => open.id)
+}
 
 // Returns a report that can no longer change, if there is one, and forgets its capture. Call this
 // regularly until it returns none, since it's what frees the director's memory.
@@ -583,10 +590,16 @@ fn Director.report_on(self, subject: Capture) -> Report {
   }
 }
 
-// Whether a report lists each sample of a capture once, with its true fate at every antenna.
+// Whether a report describes a capture, and lists each of its samples once, with its true fate at
+// every antenna.
 spec fn Director.is_report_on(self, report: Report, subject: Capture) -> Bool {
   slice = @settings.timing.slice_samples
   report.capture == subject.id
+    and report.lead.detection() == subject.lead
+    and report.candidate_count == subject.detections
+    and report.verdict == subject.verdict
+    and report.strength == @settings.screening.worth(subject.verdict, subject.lead.milli_snr)
+    and report.is_dismissed == (report.strength < @settings.screening.min_strength)
     and ranges.lists_exactly(report.ranges, subject.needs.keys(), slice)
     and every range in report.ranges {
       every cell, _ in subject.needs {

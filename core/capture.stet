@@ -27,6 +27,7 @@ pub type Capture {
   pub readonly newest_start: Int = 0,
 }
   claim every cell, _ in @needs { @oldest_start <= cell.first_sample <= @newest_start }
+  claim every _, milli_snr in @needs { milli_snr <= @lead.milli_snr }
   claim if @needs.is_empty() {
     @oldest_start == Int.max_value() and @newest_start == 0
   } else {
@@ -55,6 +56,7 @@ pub fn find_event(captures: [Capture], pulse: Pulse, grouping: Grouping) -> Int?
 // Adds a detection and the cells that it needs. Returns whether the requests may have changed.
 pub fn Capture.add(edit self, detection: Detection, cells: [Cell], screening: Screening) -> Bool {
   claim @has_added(old self, detection, cells)
+  claim @is_judged(screening)
   claim cells.is_empty() or not @needs.is_empty()
   claim result or every ask: Ask { @wants(ask, screening) == (old self).wants(ask, screening) }
 
@@ -140,10 +142,25 @@ pub fn Capture.cells(self) -> List<Cell> {
 
 // Whether it's what a capture was before, with a detection and that detection's cells.
 pub spec fn Capture.has_added(self, before: Capture, seen: Detection, cells: [Cell]) -> Bool {
-  @id == before.id and every cell: Cell {
+  @has_counted(before, seen) and every cell: Cell {
     known = before.needs.get(cell)
     @needs.get(cell) == if cells.has(cell) { brighter(known, seen.milli_snr) } else { known }
   }
+}
+
+// Whether it's what a capture was before with one more detection, leaving aside its cells.
+pub spec fn Capture.has_counted(self, before: Capture, seen: Detection) -> Bool {
+  @id == before.id
+    and @detections == before.detections + 1
+    and @lead == (if seen.milli_snr > before.lead.milli_snr { seen } else { before.lead })
+    and every beam: Int {
+      known = before.beams.get(beam)
+      @beams.get(beam) == if beam == seen.beam { brighter(known, seen.milli_snr) } else { known }
+    }
+}
+
+pub spec fn Capture.is_judged(self, screening: Screening) -> Bool {
+  screening.is_verdict(@verdict, @lead.pulse.milli_dm, @lead.milli_snr, @beams)
 }
 
 // The cells that it needs for a detection at least this bright.
@@ -160,6 +177,11 @@ pub spec fn Capture.is_aligned(self, slice: PositiveLength) -> Bool {
   every cell, _ in @needs { cell.first_sample % slice == 0 }
 }
 
+// Unless it's dismissed, it wants each cell with the worth of the brightest detection that needs
+// it.
 pub spec fn Capture.wants(self, ask: Ask, screening: Screening) -> Bool {
-  ask.capture == @id and @strength_of(ask.cell, screening) == ask.strength
+  ask.capture == @id
+    and screening.worth(@verdict, @lead.milli_snr) >= screening.min_strength
+    and @needs.get(ask.cell) is some(milli_snr)
+    and ask.strength == screening.worth(@verdict, milli_snr)
 }

@@ -24,6 +24,8 @@ pub fn Screening.judge(
   milli_snr: MilliSnr,
   beams: Map<Int, MilliSnr>,
 ) -> Verdict {
+  claim @is_verdict(result, milli_dm, milli_snr, beams)
+
   if milli_dm < @min_milli_dm { return :local_low_dm }
 
   // A bright burst shows faintly in many beams' sidelobes, so those mustn't count against it.
@@ -31,7 +33,34 @@ pub fn Screening.judge(
   if bright_beams > @max_beams { :local_many_beams } else { :sky }
 }
 
+// Whether that's the verdict that the rules give. Low dispersion is the first reason.
+pub spec fn Screening.is_verdict(
+  self,
+  verdict: Verdict,
+  milli_dm: Int,
+  milli_snr: Int,
+  beams: Map<Int, MilliSnr>,
+) -> Bool {
+  is_dispersed = milli_dm >= @min_milli_dm
+  is_in_few_beams = beams.count((_, seen) => seen * 2 >= milli_snr) <= @max_beams
+  match verdict {
+    :sky => is_dispersed and is_in_few_beams
+    :local_low_dm => not is_dispersed
+    :local_many_beams => is_dispersed and not is_in_few_beams
+  }
+}
+
+// What a signal-to-noise ratio counts for, after any discount.
+pub spec fn Screening.worth(self, verdict: Verdict, milli_snr: Int) -> Int {
+  if verdict == :sky { milli_snr } else { milli_snr * @local_percent / 100 }
+}
+
 pub fn Screening.strength(self, verdict: Verdict, milli_snr: MilliSnr) -> Int {
+  claim result == @worth(verdict, milli_snr)
+
+  // Being taken for interference never helps an event.
+  claim 0 <= result <= milli_snr
+
   match verdict {
     :sky => milli_snr
     :local_low_dm | :local_many_beams => milli_snr * @local_percent / 100
