@@ -115,7 +115,12 @@ pub type Director {
   claim every _, fate in @ledger { fate != :pending }
 
   // Each call changes only what it's for.
-  claim every method { identical(@settings, old @settings) and @now >= old @now }
+  claim every method {
+    identical(@settings, old @settings)
+      and @now >= old @now
+      and @captures_opened >= old @captures_opened
+  }
+
   claim every method except [finish_copy] { identical(@ledger, old @ledger) }
   claim every method except [next_order, finish_copy] {
     every number: Int {
@@ -206,12 +211,15 @@ export fn Director.add_candidate(edit self, candidate: Candidate, now: Int) -> I
       and any joined in @captures { joined.id == result and @settings.is_covered(seen, joined) }
   }
 
-  // It joins one capture or opens one, and leaves the others as they were.
+  // It joins the nearest capture that's close enough or opens one, and leaves the others alone.
   claim if succeeds {
     candidate.detection() is some(seen) and any at, joined in @captures {
       joined.id == result and @settings.has_joined(seen, at, old @captures, @captures)
     }
   }
+
+  // A new capture's id has never been used.
+  claim if succeeds and @captures.size > (old @captures).size { result == old @captures_opened + 1 }
 
   time = @checked_time(now)
   detection = checked_detection(candidate, @settings.limits, time)
@@ -254,7 +262,7 @@ spec fn Settings.is_covered(self, seen: Detection, joined: Capture) -> Bool {
   @receiver.is_covered(seen.pulse, @padding, cells, @timing.slice_samples)
 }
 
-// Whether a detection has joined the capture at a position, or opened one there.
+// Whether a detection belongs at a position, and has joined the capture there or opened one.
 spec fn Settings.has_joined(
   self,
   seen: Detection,
@@ -263,6 +271,7 @@ spec fn Settings.has_joined(
   after: [Capture],
 ) -> Bool {
   0 <= at <= before.size
+    and capture.is_home(at, before, seen.pulse, @grouping)
     and after.size == max(before.size, at + 1)
     and (every i, other in before { i == at or identical(after[i], other) })
     and @has_grown(seen, before.get(at) else Capture.new(after[at].id, seen), after[at])

@@ -36,13 +36,29 @@ pub type Capture {
   }
 
 // Makes an empty capture, for a detection that's about to be added.
-pub fn Capture.new(id: Int, lead: Detection) -> Capture { Capture { id, lead } }
+pub fn Capture.new(id: Int, lead: Detection) -> Capture {
+  claim result.id == id and result.lead == lead and result.detections == 0
+  claim result.beams.is_empty() and result.needs.is_empty()
+
+  Capture { id, lead }
+}
 
 // Returns the position of the capture that a pulse belongs to. If several are close enough, that's
 // the nearest in time, and then the first.
 pub fn find_event(captures: [Capture], pulse: Pulse, grouping: Grouping) -> Int? {
+  claim if result is some(at) { 0 <= at < captures.size }
+  claim is_home(result else captures.size, captures, pulse, grouping)
+
   var nearest: Int? = none, nearest_gap = grouping.max_sample_gap + 1
   for at, other in captures {
+    invariant if nearest is some(best) {
+      0 <= best < at and nearest_gap == captures[best].sample_gap(pulse)
+    } else {
+      nearest_gap == grouping.max_sample_gap + 1
+    }
+
+    invariant is_home(nearest else at, captures[..at], pulse, grouping)
+
     gap = (other.lead.pulse.sample - pulse.sample).abs()
     dm_gap = (other.lead.pulse.milli_dm - pulse.milli_dm).abs()
     if gap < nearest_gap and dm_gap <= grouping.max_milli_dm_gap {
@@ -52,6 +68,28 @@ pub fn find_event(captures: [Capture], pulse: Pulse, grouping: Grouping) -> Int?
 
   nearest
 }
+
+// Whether a pulse belongs at a position: that of the nearest capture that's close enough, or past
+// the end if none is.
+pub spec fn is_home(at: Int, captures: [Capture], pulse: Pulse, grouping: Grouping) -> Bool {
+  if not 0 <= at < captures.size {
+    return every other in captures { not other.is_close(pulse, grouping) }
+  }
+
+  gap = captures[at].sample_gap(pulse)
+  captures[at].is_close(pulse, grouping) and every i, other in captures {
+    if other.is_close(pulse, grouping) {
+      gap < other.sample_gap(pulse) or gap == other.sample_gap(pulse) and at <= i
+    }
+  }
+}
+
+spec fn Capture.is_close(self, pulse: Pulse, grouping: Grouping) -> Bool {
+  @sample_gap(pulse) <= grouping.max_sample_gap
+    and (@lead.pulse.milli_dm - pulse.milli_dm).abs() <= grouping.max_milli_dm_gap
+}
+
+spec fn Capture.sample_gap(self, pulse: Pulse) -> Int { (@lead.pulse.sample - pulse.sample).abs() }
 
 // Adds a detection and the cells that it needs. Returns whether the requests may have changed.
 pub fn Capture.add(edit self, detection: Detection, cells: [Cell], screening: Screening) -> Bool {
