@@ -218,6 +218,16 @@ export fn Director.add_candidate(edit self, candidate: Candidate, now: Int) -> I
     }
   }
 
+  // It costs no capture a slice or any strength, unless it joins that capture and is at least half
+  // as bright, when it may show the event to be interference.
+  claim if succeeds {
+    every at, open in old @captures {
+      if open.id != result or candidate.milli_snr * 2 < open.lead.milli_snr {
+        @captures[at].wants_no_less(open, @settings.screening)
+      }
+    }
+  }
+
   // A new capture's id has never been used.
   claim if succeeds and @captures.size > (old @captures).size { result == old @captures_opened + 1 }
 
@@ -242,6 +252,7 @@ export fn Director.add_candidate(edit self, candidate: Candidate, now: Int) -> I
   }
 
   proof sweep_is_needed(@settings, detection, cells, before, @captures[at])
+  proof needs_only_rise(@settings.screening, detection, cells, before, @captures[at])
   prove @settings.has_joined(detection, at, old @captures, @captures)
   id
 }
@@ -659,6 +670,17 @@ proof fn sweep_is_needed(
   claim settings.is_covered(seen, after) and settings.has_grown(seen, before, after)
 
   prove every cell in cells { after.cells_from(seen.milli_snr).has(cell) }
+}
+
+proof fn needs_only_rise(
+  screening: Screening,
+  seen: Detection,
+  cells: [Cell],
+  before: Capture,
+  after: Capture,
+) {
+  require after.has_added(before, seen, cells)
+  claim if after.verdict == before.verdict { after.wants_no_less(before, screening) }
 }
 
 proof fn disk_knows_what_waits(director: Director, number: Int) {

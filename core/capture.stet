@@ -95,6 +95,10 @@ spec fn Capture.sample_gap(self, pulse: Pulse) -> Int { (@lead.pulse.sample - pu
 pub fn Capture.add(edit self, detection: Detection, cells: [Cell], screening: Screening) -> Bool {
   claim @has_added(old self, detection, cells)
   claim @is_judged(screening)
+  claim if (old self).is_judged(screening) and detection.milli_snr * 2 < old @lead.milli_snr {
+    @verdict == old @verdict
+  }
+
   claim cells.is_empty() or not @needs.is_empty()
   claim result or every ask: Ask { @wants(ask, screening) == (old self).wants(ask, screening) }
 
@@ -222,4 +226,15 @@ pub spec fn Capture.wants(self, ask: Ask, screening: Screening) -> Bool {
     and screening.worth(@verdict, @lead.milli_snr) >= screening.min_strength
     and @needs.get(ask.cell) is some(milli_snr)
     and ask.strength == screening.worth(@verdict, milli_snr)
+}
+
+// Whether it wants every cell that it wanted before, and at least as strongly.
+pub spec fn Capture.wants_no_less(self, before: Capture, screening: Screening) -> Bool {
+  every ask: Ask {
+    if before.wants(ask, screening) {
+      @strength_of(ask.cell, screening) is some(strength)
+        and strength >= ask.strength
+        and @wants(Ask { ..ask, strength }, screening)
+    }
+  }
 }
