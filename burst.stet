@@ -536,6 +536,9 @@ export fn Director.take_final_report(edit self, now: Int) -> Report? fails Refus
     every range in report.ranges { not range.fates.has(:pending) }
   }
 
+  // It frees the disks' memory too.
+  claim if succeeds and result is not none { @has_forgotten_the_past() }
+
   // No report is held back.
   claim if succeeds and result is none {
     identical(@captures, old @captures) and every open in @captures { not @is_over(open) }
@@ -559,10 +562,23 @@ spec fn Director.is_over(self, subject: Capture) -> Bool {
     }
 }
 
+// Whether the disks have forgotten all that they may, from before the open captures' oldest cell.
+spec fn Director.has_forgotten_the_past(self) -> Bool {
+  every owner in @disks {
+    every piece: Piece {
+      end = piece.cell.first_sample + @settings.timing.slice_samples
+      if @may_forget(owner, piece.cell) and every open in @captures { end <= open.oldest_start } {
+        owner.remembered(piece) is none
+      }
+    }
+  }
+}
+
 // Forgets a capture, and the fates that no other can need.
 fn Director.close(edit self, at: Size) {
   require at < @captures.size
   claim identical(@captures, (old @captures).without(at))
+  claim @has_forgotten_the_past()
 
   ended = @captures.remove(at)
   for edit each_disk in @disks { each_disk.set_requests(ended.id, []) }
@@ -586,6 +602,8 @@ fn Director.is_final(self, subject: Capture) -> Bool {
 fn Director.oldest_sample_of_interest(self) -> Int {
   claim result <= @now - @settings.limits.max_age - @settings.padding
   claim every open in @captures { result <= open.oldest_start }
+  claim result == @now - @settings.limits.max_age - @settings.padding
+    or any open in @captures { result == open.oldest_start }
 
   var oldest = @now - @settings.limits.max_age - @settings.padding
   for open in @captures { oldest = min(oldest, open.oldest_start) }
