@@ -63,6 +63,15 @@ test "of equal requests, the slice that would be overwritten first goes first" {
   expect disk.run(50) == [(10, 0), (20, 0)]
 }
 
+test "of equal slices of one age, the lowest band goes first, whichever capture wants it" {
+  var disk = one_antenna()
+  for capture, band in each([0, 1], [1, 0]) {
+    disk.set_requests(capture, [Request.new(capture, 1, [Cell { first_sample: 10, band }])])
+  }
+
+  expect disk.next_order(50)?.band == 0
+}
+
 test "a weaker copy only begins if it will end before a stronger slice is recorded" {
   var disk = one_antenna()
   disk.ask(1, [0])
