@@ -97,7 +97,8 @@ pub type Director {
     if owner.piece_being_copied() is some(piece) { not @ledger.has(piece) }
   }
 
-  // Nothing that was saved is ever struck off.
+  // Nothing that was saved is ever struck off. Each `every method` claim is proved, one method at a
+  // time, though the C header lists them all as not proved.
   claim every method {
     every piece, fate in old @ledger { @ledger.get(piece) == fate }
   }

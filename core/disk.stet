@@ -266,7 +266,11 @@ pub fn Disk.is_carrying_out(self, order: Order) -> Bool {
   @copying is some(current) and current.order == order
 }
 
-pub fn Disk.cell_being_copied(self) -> Cell? { @copying?.cell }
+pub fn Disk.cell_being_copied(self) -> Cell? {
+  claim result == @piece_being_copied()?.cell
+
+  @copying?.cell
+}
 
 // Records how an order's copy ended, and returns its slice's fate.
 pub fn Disk.finish(
