@@ -6,6 +6,8 @@
 // A panic would take the daemon down with it.
 must only panic explicitly
 
+part proofs/burst
+
 import ./core/capture { Capture, Detection, Grouping }
 import ./core/disk { Ask, Disk }
 import ./core/dispersion { Pulse, Receiver }
@@ -668,90 +670,4 @@ fn checked_detection(candidate: Candidate, limits: Limits, now: Sample) -> Detec
   if not 0 <= milli_dm <= limits.max_milli_dm { fail :bad_dm }
   milli_snr = MilliSnr.of(candidate.milli_snr) else fail :bad_snr
   Detection { pulse: Pulse { sample, width, milli_dm }, milli_snr, beam }
-}
-
-proof fn sweep_is_needed(
-  settings: Settings,
-  seen: Detection,
-  cells: [Cell],
-  before: Capture,
-  after: Capture,
-) {
-  spec slice = settings.timing.slice_samples
-
-  require settings.receiver.is_covered(seen.pulse, settings.padding, cells, slice)
-  require every cell in cells {
-    settings.receiver.touches(seen.pulse, settings.padding, cell, slice)
-  }
-
-  require after.has_added(before, seen, cells)
-
-  claim settings.is_covered(seen, after) and settings.has_grown(seen, before, after)
-
-  prove every cell in cells { after.cells_from(seen.milli_snr).has(cell) }
-}
-
-proof fn needs_only_rise(
-  screening: Screening,
-  seen: Detection,
-  cells: [Cell],
-  before: Capture,
-  after: Capture,
-) {
-  require after.has_added(before, seen, cells)
-  claim if after.verdict == before.verdict { after.wants_no_less(before, screening) }
-}
-
-proof fn disk_knows_what_waits(director: Director, number: Int) {
-  require 0 <= number < director.disks.size
-
-  spec owner = director.disks[number]
-  claim every ask: Ask {
-    every time: Int {
-      director.is_waiting(owner, ask, time)
-        == (owner.is_asked(ask) and owner.is_waiting(ask.cell, director.now, time))
-    }
-  }
-
-  prove every cell: Cell {
-    owner.has_turns_left(cell)
-      == (owner.remembered(Piece { antenna: owner.end_antenna - 1, cell }) is none)
-  }
-}
-
-proof fn disks_know_the_truth(director: Director, subject: Capture) {
-  require any open in director.captures { identical(open, subject) }
-  claim every fates: List<Fate> {
-    every cell, _ in subject.needs {
-      if ranges.are_fates_of(fates, cell, director.disks, director.now) {
-        director.are_true_fates(fates, cell)
-      }
-    }
-  }
-
-  prove every owner in director.disks {
-    every piece: Piece {
-      if owner.serves(piece.antenna) and subject.needs.has(piece.cell) {
-        owner.fate_of(piece, director.now) == director.fate_of(piece)
-      }
-    }
-  } by {
-    prove owner.remembered(piece) == director.ledger.get(piece)
-    prove every other in director.disks {
-      if other.piece_being_copied() == piece { owner.piece_being_copied() == piece }
-    }
-  }
-}
-
-proof fn none_is_pending(director: Director, report: Report, subject: Capture) {
-  require director.is_report_on(report, subject) and director.is_over(subject)
-  claim every range in report.ranges { not range.fates.has(:pending) }
-
-  prove every range in report.ranges {
-    any cell, _ in subject.needs { range.overlaps(cell, director.settings.timing.slice_samples) }
-  }
-
-  prove every piece: Piece {
-    if subject.needs.has(piece.cell) { director.fate_of(piece) != :pending }
-  }
 }
