@@ -57,6 +57,7 @@ pub fn find_event(captures: [Capture], pulse: Pulse, grouping: Grouping) -> Int?
       nearest_gap == grouping.max_sample_gap + 1
     }
 
+    // It's the right answer for the captures that have been looked at.
     invariant is_home(nearest else at, captures[..at], pulse, grouping)
 
     gap = (other.lead.pulse.sample - pulse.sample).abs()

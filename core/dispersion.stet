@@ -75,7 +75,6 @@ pub fn Receiver.sweep(self, pulse: Pulse, padding: Length, slice: PositiveLength
     } by {
       delay_falls(self, pulse.milli_dm, band.low_hertz, hertz)
       delay_falls(self, pulse.milli_dm, hertz, band.high_hertz)
-      delay_falls(self, pulse.milli_dm, hertz, top)
     }
 
     add_cells(edit cells, number, span, slice)

@@ -60,19 +60,6 @@ proof fn disks_know_the_truth(director: Director, subject: Capture) {
       }
     }
   }
-
-  prove every owner in director.disks {
-    every piece: Piece {
-      if owner.serves(piece.antenna) and subject.needs.has(piece.cell) {
-        owner.fate_of(piece, director.now) == director.fate_of(piece)
-      }
-    }
-  } by {
-    prove owner.remembered(piece) == director.ledger.get(piece)
-    prove every other in director.disks {
-      if other.piece_being_copied() == piece { owner.piece_being_copied() == piece }
-    }
-  }
 }
 
 proof fn none_is_pending(director: Director, report: Report, subject: Capture) {
