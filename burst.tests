@@ -247,6 +247,16 @@ test "a capture is dismissed when more beams see it, and revived by a much brigh
   expect director.report(1).verdict == :sky and director.run(1, 12_000).size == 4
 }
 
+// NOTES.md asks the owner whether this is wanted.
+test "interference that joins a burst's capture dismisses it only if it's the brighter" {
+  var director = Director.new(small_array)
+  milli_snr = each(20_000, 20_001)
+  id = director.add_candidate(Candidate { ..typical, milli_dm: 30_000 }, 12_000)
+  expect director.add_candidate(Candidate { ..typical, milli_dm: 0, milli_snr }, 12_000) == id
+  expect director.report(id).is_dismissed == (milli_snr == 20_001)
+  expect director.run(1, 12_000).is_empty() == (milli_snr == 20_001)
+}
+
 test "a candidate needs the least strength to be saved" {
   var director = Director.new(small_array)
   milli_snr = each(5999, 6000)
