@@ -42,16 +42,28 @@ With 256 antennas, 1,024 bands and 32 disks, in a storm of 300 candidates a seco
 
 For any settings and any sequence of calls:
 
-- No slice is saved twice, or ordered once it has been saved.
-- A slice is only ordered when it's all recorded, and will stay in memory for `copy_samples` more.
-- A slice is only ordered if a capture wants it, and no stronger slice could use that disk before the copy is due to end. A free disk leaves a wanted slice waiting only for such a stronger one. What strength each slice gets, and which slices have had their turn, are only tested.
-- A report lists each sample that its capture needs exactly once, and no others. It only says `saved` of a slice that the daemon said it had copied before it was overwritten. That every such slice is listed as `saved`, and the reason for each loss, are only tested.
-- The slices worked out for a candidate cover its width and padding at every frequency of every band, given the delay for each frequency. The formula for that delay is only tested, as is adding those slices to the capture.
-- A candidate is refused exactly when it or the time is out of range, and a refused call changes nothing.
+- **Orders.** No slice is saved twice, or ordered again once its copy has ended as `copied` or `failed`. A slice is only ordered when it's all recorded, and will stay in memory for `copy_samples` more. It's ordered from its antenna's disk, and only when that's free.
+- **Priority.** A slice is only ordered if a capture wants it, and none that's stronger, or as strong and older, could use that disk before the copy is due to end. A free disk leaves a wanted slice waiting only for such a stronger one.
+- **Interrupts.** `should_interrupt` says yes exactly when the disk could begin a slice now that's stronger than the one it's copying, or as strong and older. If nothing wants that one any more, any wanted slice will do.
+- **Finishing.** `finish_copy` takes back any order that's under way, with any valid time from the order's own onward, and no other order. It frees just that disk, and calls the slice `saved` exactly when it was copied before it was overwritten.
+- **Covering the burst.** After `add_candidate`, the capture needs the candidate's width and padding at every frequency of every band, with a sample to spare for rounding, and gains no slice outside that. This takes the delay for each frequency as given. The formula for that delay is only tested.
+- **Grouping and strength.** A candidate joins the nearest capture that's close enough, or opens one, and changes no other. The verdict follows the rule for interference, and a slice's strength is that of the brightest candidate that needs it, after the discount. A candidate less than half as bright as a capture's brightest costs it no slice and no strength.
+- **Reports.** A report lists each sample that its capture needs exactly once, and no others, with its true fate at every antenna. That's what `finish_copy` returned if its copy ended as `copied` or `failed`, however long ago. Otherwise it's `pending` while it's in memory or being copied, and then `lost_overwritten`.
+- **Final reports.** `take_final_report` returns one exactly when there's a capture that no candidate could still join, whose slices are all overwritten and not being copied. Nothing in it is `pending`. The disks then forget the fates from before any open or future capture, once they're done with those slices.
+- **Refusals.** A call is refused exactly when its candidate, time, disk, order or capture is out of range or unknown, and a refused call changes nothing.
 - No index is out of range, and no arithmetic overflows, short of a counter passing 2^56.
+
+The proofs are about the Stet source, and calls that return. They don't cover time, the amount of memory, or the C on either side. The settings, an outcome's value and those counters are checked at run time.
+
+The header from `stet release` lists each `claim every method`, such as "Nothing that was saved is ever struck off", as not proved. They are proved, once for each method, as `stet prove --list-claims -v` shows, and the header just doesn't credit that form. They would miss a new function that edits a director without being its method, so keep such calls as methods. The header from `stet build`, which proves nothing, credits no claim at all.
 
 ## What's only tested
 
-Grouping, judging interference, interrupting a copy, when a report becomes final, and what's then forgotten. Random runs compare all of those, and every order and report, with a plain model ([tests/model.tests](tests/model.tests)). Others check that a strong burst saves as many slices among weaker candidates as it does alone ([tests/harm.tests](tests/harm.tests)). [tests.c](hosts/c/tests.c) runs the storm above from C, and checks 4 million copies against the reports.
+- The formula for the delay, against the textbook's ([core/dispersion.tests](core/dispersion.tests), [tests/arrays.tests](tests/arrays.tests)).
+- Which band or antenna goes first among equal slices, which reason a refusal gives, that a retry's serial is new, and that neighboring ranges with the same fates are merged.
+- That the rules add up, so that a strong burst saves as many slices among weaker candidates as it does alone ([tests/harm.tests](tests/harm.tests)).
+- Calls from C. [tests.c](hosts/c/tests.c) runs the storm above, and checks 4 million copies against the reports.
+
+Random runs also compare every order, interrupt and report with a plain model ([tests/model.tests](tests/model.tests)). Its arrays have bands in any order, copies and paddings of up to three slices, up to four antennas on a disk, and spans that end at a slice's edge.
 
 The library has to trust the daemon's clock, and its word on each copy. [NOTES.md](NOTES.md) has the choices that the spec left open.
