@@ -247,14 +247,34 @@ test "a capture is dismissed when more beams see it, and revived by a much brigh
   expect director.report(1).verdict == :sky and director.run(1, 12_000).size == 4
 }
 
-// NOTES.md asks the owner whether this is wanted.
-test "interference that joins a burst's capture dismisses it only if it's the brighter" {
+// These two are within both gaps of each other.
+const nearby_burst = Candidate { ..typical, milli_dm: 30_000 }
+const spark = Candidate { ..typical, milli_dm: 0 }
+
+// Returns what the second disk saves, if these candidates all come at once.
+fn saved_for(candidates: [Candidate], now: Int) -> List<(Int, Int, Int)> {
   var director = Director.new(small_array)
-  milli_snr = each(20_000, 20_001)
-  id = director.add_candidate(Candidate { ..typical, milli_dm: 30_000 }, 12_000)
-  expect director.add_candidate(Candidate { ..typical, milli_dm: 0, milli_snr }, 12_000) == id
-  expect director.report(id).is_dismissed == (milli_snr == 20_001)
-  expect director.run(1, 12_000).is_empty() == (milli_snr == 20_001)
+  for candidate in candidates { _ = director.add_candidate(candidate, now) }
+  director.run(1, now)
+}
+
+test "a brighter spark doesn't get a burst dismissed" {
+  bright = Candidate { ..spark, milli_snr: each(20_000, 20_001) }
+  expect saved_for(each([nearby_burst, bright], [bright, nearby_burst]), 12_000)
+    == [(2, 0, 10_000), (2, 1, 10_000), (2, 1, 10_500)]
+}
+
+test "the beams that saw a fainter spark don't count against a burst" {
+  sparks = [1, 2].map(beam => Candidate { ..spark, milli_snr: 10_000, beam })
+  expect saved_for([nearby_burst] + sparks, 12_000)
+    == [(2, 0, 10_000), (2, 1, 10_000), (2, 1, 10_500)]
+}
+
+test "a spark beside one burst doesn't take the disk from another" {
+  other = Candidate { ..typical, sample: 9400, milli_snr: 10_000 }
+  early = Candidate { ..spark, sample: 9990, milli_snr: 19_000 }
+  saved = saved_for([nearby_burst, other, early], 12_600)
+  expect saved.has((2, 0, 9000)) and saved == saved_for([nearby_burst, other], 12_600)
 }
 
 test "a candidate needs the least strength to be saved" {
