@@ -221,13 +221,26 @@ export fn Director.add_candidate(edit self, candidate: Candidate, now: Int) -> I
     }
   }
 
-  // It costs no capture a slice or any strength, unless it joins that capture and is at least half
-  // as bright, when it may show the event to be interference.
+  // It can only cost a capture a slice or any strength by showing that event to be in too many
+  // beams. For that it has to join, be at least half as bright, and be dispersed like a burst.
   claim if succeeds {
     every at, open in old @captures {
-      if open.id != result or candidate.milli_snr * 2 < open.lead.milli_snr {
-        @captures[at].wants_no_less(open, @settings.screening)
-      }
+      @captures[at].wants_no_less(open, @settings.screening)
+        or open.id == result
+          and open.verdict == :sky
+          and @captures[at].verdict == :local_many_beams
+          and candidate.milli_snr * 2 >= open.lead.milli_snr
+          and candidate.milli_dm >= @settings.screening.min_milli_dm
+    }
+  }
+
+  // It's discounted for low dispersion exactly when its own is low, whatever comes before or after.
+  claim if succeeds {
+    every at, open in @captures {
+      is_low = open.verdict == :local_low_dm
+      (if open.id == result {
+        is_low == (candidate.milli_dm < @settings.screening.min_milli_dm)
+      }) and if (old @captures).get(at) is some(was) { is_low == (was.verdict == :local_low_dm) }
     }
   }
 

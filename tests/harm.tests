@@ -111,3 +111,41 @@ test "weaker candidates cost a strong burst nothing on arrays of every shape" (s
   strong.candidate.milli_dm = max(strong.candidate.milli_dm, settings.screening.min_milli_dm)
   expect_no_harm(settings, strong, arrivals, near_ends(edit rng, 1, settings.timing.copy_samples))
 }
+
+test "close rivals cost a burst nothing, if they're weaker after their discount" (seed: u64) {
+  set_time_limit(120s)
+  var rng = random.new(seed), settings = arrays.random_array(edit rng)
+  min_milli_dm = settings.limits.max_milli_dm / 3
+  settings.screening.min_milli_dm = min_milli_dm
+  settings.screening.max_beams = max(settings.screening.max_beams, 1)
+  settings.screening.min_strength = near_ends(edit rng, 0, 100)
+
+  at = arrays.random_start(edit rng) + settings.timing.slice_samples
+  var strong = Candidate {
+    ..arrays.random_candidate(edit rng, settings, at),
+    milli_snr: 100,
+    beam: 0,
+  }
+
+  strong.milli_dm = max(strong.milli_dm, min_milli_dm)
+
+  var rivals = List<Arrival>()
+  for _ in 0..7 {
+    gap = settings.grouping.max_sample_gap
+    var rival = arrays.random_candidate(edit rng, settings, at)
+    rival.sample = max(strong.sample + near_ends(edit rng, -gap, gap), 0)
+    if rival.milli_dm < min_milli_dm {
+      rival.milli_snr = near_ends(edit rng, 50, 9999 / max(settings.screening.local_percent, 1))
+    } else {
+      // In any more beams than this, they would show that the burst is interference itself.
+      rival.beam = rng.below(settings.screening.max_beams)
+      rival.milli_snr = near_ends(edit rng, 50, 99)
+    }
+
+    early_or_late = near_ends(edit rng, -1, 1) * settings.timing.slice_samples
+    rivals.push(Arrival { at: max(at + early_or_late, rival.sample + 1), candidate: rival })
+  }
+
+  copy_time = near_ends(edit rng, 1, settings.timing.copy_samples)
+  expect_no_harm(settings, Arrival { at, candidate: strong }, rivals, copy_time)
+}
