@@ -4,7 +4,7 @@
 - **May a weaker candidate go first when a stronger one has time to spare?** We say no. That would save more of the weaker one, but a slow copy, a retry or a third burst would then cost the stronger one slices.
 - **What if a stronger candidate turns up while a weaker slice is being copied?** The library can't stop a copy, so `should_interrupt` tells the daemon to. A daemon that can't stop one delays the stronger candidate by that one copy.
 - **What counts as local interference?** We take an event with too little dispersion, or one that's at least half as bright as its best in too many beams. The observatory sets both limits, and the discount. So a real burst is discounted if interference of its own time and DM is that bright in other beams.
-- **May interference take over a burst's capture?** Today it can. A candidate below `min_milli_dm` that's within both gaps of a burst, and brighter before its discount, counts as the same event, which is then discounted or dismissed. That can only happen to a burst whose DM is within `max_milli_dm_gap` of such a candidate's. If the spec's "weaker" means after the discount, the two should be kept apart.
+- **May an event have candidates on both sides of `min_milli_dm`?** We say no, since we take the spec's "weaker" to mean after the discount, and in one capture, interference could get a real burst dismissed. The price is that an event right at that limit gets two reports, and that interference which is also detected above the limit is only discounted there by the rule about beams.
 - **Is each antenna tied to one disk?** We assume so, and that a disk copies one slice at a time. A disk that can do several at once can be declared as several, each with some of its antennas.
 
 ## Rules that must always hold
@@ -17,7 +17,7 @@
 7. A bad message from the daemon is refused, and changes nothing.
 
 ## Other rules
-- A candidate joins the capture whose brightest candidate is within both gaps of it. If there are several, it joins the nearest in time, and then the first. Captures never merge.
+- A candidate joins the capture whose brightest candidate is within both gaps of it, and on the same side of `min_milli_dm`. If there are several, it joins the nearest in time, and then the first. Captures never merge.
 - A capture needs every antenna, for the slices of all its candidates. Spans are rounded outward, by up to two samples and then to whole slices.
 - A slice's strength is the signal-to-noise ratio of the brightest candidate that needs it, after that capture's discount. A faint candidate gains no strength by joining a bright one.
 - Among slices of equal strength, the oldest goes first, then the lowest band number, then the lowest antenna. An older slice of equal strength also interrupts a copy.

@@ -253,7 +253,8 @@ export fn Director.add_candidate(edit self, candidate: Candidate, now: Int) -> I
 
   slice = @settings.timing.slice_samples
   cells = @settings.receiver.sweep(detection.pulse, @settings.padding, slice)
-  at = capture.find_event(@captures, detection.pulse, @settings.grouping) else @captures.size
+  at = capture.find_event(@captures, detection.pulse, @settings.grouping, @settings.screening)
+    else @captures.size
   if at == @captures.size {
     @captures_opened += 1
     @captures.push(Capture.new(@captures_opened, detection))
@@ -298,7 +299,7 @@ spec fn Settings.has_joined(
   after: [Capture],
 ) -> Bool {
   0 <= at <= before.size
-    and capture.is_home(at, before, seen.pulse, @grouping)
+    and capture.is_home(at, before, seen.pulse, @grouping, @screening)
     and after.size == max(before.size, at + 1)
     and (every i, other in before { i == at or identical(after[i], other) })
     and @has_grown(seen, before.get(at) else Capture.new(after[at].id, seen), after[at])

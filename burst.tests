@@ -247,6 +247,14 @@ test "a capture is dismissed when more beams see it, and revived by a much brigh
   expect director.report(1).verdict == :sky and director.run(1, 12_000).size == 4
 }
 
+test "candidates are only grouped on the same side of the least DM" {
+  var director = Director.new(small_array)
+  (first, second) = (each(9998..=10_001), each(9998..=10_001))
+  _ = director.add_candidate(Candidate { ..typical, milli_dm: first }, 12_000)
+  id = director.add_candidate(Candidate { ..typical, milli_dm: second }, 12_000)
+  expect (id == 1) == ((first < 10_000) == (second < 10_000))
+}
+
 // These two are within both gaps of each other.
 const nearby_burst = Candidate { ..typical, milli_dm: 30_000 }
 const spark = Candidate { ..typical, milli_dm: 0 }

@@ -8,7 +8,8 @@ import ./units { Cell, Length, MilliDm, MilliSnr, PositiveLength }
 // A candidate whose numbers have been checked.
 pub data Detection { pulse: Pulse, milli_snr: MilliSnr, beam: Int }
 
-// How close a candidate has to be to a capture's brightest one, to count as the same event.
+// How close a candidate has to be to a capture's brightest one, to count as the same event. The two
+// also have to be on the same side of `min_milli_dm`.
 pub data Grouping { max_sample_gap: Length, max_milli_dm_gap: MilliDm }
 
 pub type Capture {
@@ -45,9 +46,14 @@ pub fn Capture.new(id: Int, lead: Detection) -> Capture {
 
 // Returns the position of the capture that a pulse belongs to. If several are close enough, that's
 // the nearest in time, and then the first.
-pub fn find_event(captures: [Capture], pulse: Pulse, grouping: Grouping) -> Int? {
+pub fn find_event(
+  captures: [Capture],
+  pulse: Pulse,
+  grouping: Grouping,
+  screening: Screening,
+) -> Int? {
   claim if result is some(at) { 0 <= at < captures.size }
-  claim is_home(result else captures.size, captures, pulse, grouping)
+  claim is_home(result else captures.size, captures, pulse, grouping, screening)
 
   var nearest: Int? = none, nearest_gap = grouping.max_sample_gap + 1
   for at, other in captures {
@@ -58,7 +64,12 @@ pub fn find_event(captures: [Capture], pulse: Pulse, grouping: Grouping) -> Int?
     }
 
     // It's the right answer for the captures that have been looked at.
-    invariant is_home(nearest else at, captures[..at], pulse, grouping)
+    invariant is_home(nearest else at, captures[..at], pulse, grouping, screening)
+
+    // A capture has one verdict, which would be wrong for either the burst or the interference.
+    if screening.is_low_dm(other.lead.pulse.milli_dm) != screening.is_low_dm(pulse.milli_dm) {
+      continue
+    }
 
     gap = (other.lead.pulse.sample - pulse.sample).abs()
     dm_gap = (other.lead.pulse.milli_dm - pulse.milli_dm).abs()
@@ -72,22 +83,29 @@ pub fn find_event(captures: [Capture], pulse: Pulse, grouping: Grouping) -> Int?
 
 // Whether a pulse belongs at a position: that of the nearest capture that's close enough, or past
 // the end if none is.
-pub spec fn is_home(at: Int, captures: [Capture], pulse: Pulse, grouping: Grouping) -> Bool {
+pub spec fn is_home(
+  at: Int,
+  captures: [Capture],
+  pulse: Pulse,
+  grouping: Grouping,
+  screening: Screening,
+) -> Bool {
   if not 0 <= at < captures.size {
-    return every other in captures { not other.is_close(pulse, grouping) }
+    return every other in captures { not other.is_close(pulse, grouping, screening) }
   }
 
   gap = captures[at].sample_gap(pulse)
-  captures[at].is_close(pulse, grouping) and every i, other in captures {
-    if other.is_close(pulse, grouping) {
+  captures[at].is_close(pulse, grouping, screening) and every i, other in captures {
+    if other.is_close(pulse, grouping, screening) {
       gap < other.sample_gap(pulse) or gap == other.sample_gap(pulse) and at <= i
     }
   }
 }
 
-spec fn Capture.is_close(self, pulse: Pulse, grouping: Grouping) -> Bool {
+spec fn Capture.is_close(self, pulse: Pulse, grouping: Grouping, screening: Screening) -> Bool {
   @sample_gap(pulse) <= grouping.max_sample_gap
     and (@lead.pulse.milli_dm - pulse.milli_dm).abs() <= grouping.max_milli_dm_gap
+    and (@lead.pulse.milli_dm < screening.min_milli_dm) == (pulse.milli_dm < screening.min_milli_dm)
 }
 
 spec fn Capture.sample_gap(self, pulse: Pulse) -> Int { (@lead.pulse.sample - pulse.sample).abs() }

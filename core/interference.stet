@@ -17,6 +17,8 @@ pub data Screening {
 
 pub type Verdict = sky | local_low_dm | local_many_beams
 
+pub fn Screening.is_low_dm(self, milli_dm: MilliDm) -> Bool { milli_dm < @min_milli_dm }
+
 // Judges an event by its brightest detection, and the best that each beam saw of it.
 pub fn Screening.judge(
   self,
@@ -26,7 +28,7 @@ pub fn Screening.judge(
 ) -> Verdict {
   claim @is_verdict(result, milli_dm, milli_snr, beams)
 
-  if milli_dm < @min_milli_dm { return :local_low_dm }
+  if @is_low_dm(milli_dm) { return :local_low_dm }
 
   // A bright burst shows faintly in many beams' sidelobes, so those mustn't count against it.
   bright_beams = beams.count((_, seen) => seen * 2 >= milli_snr)

@@ -31,7 +31,9 @@ proof fn needs_only_rise(
   after: Capture,
 ) {
   require after.has_added(before, seen, cells)
-  claim if after.verdict == before.verdict { after.wants_no_less(before, screening) }
+  claim if after.verdict == :sky or before.verdict != :sky {
+    after.wants_no_less(before, screening)
+  }
 }
 
 proof fn disk_knows_what_waits(director: Director, number: Int) {

@@ -79,7 +79,9 @@ fn Model.add(edit self, candidate: Candidate) -> Int? {
   if @now - candidate.sample > @settings.limits.max_age { return none }
   member = Member { candidate, slices: arrays.slices_of(@settings, candidate, @now) }
   var near = List<(Int, Int)>()
+  is_low_dm = candidate.milli_dm < @settings.screening.min_milli_dm
   for at, event in @events {
+    if is_low_dm != (event.verdict() == :local_low_dm) { continue }
     gap = (event.lead().sample - candidate.sample).abs()
     dm_gap = (event.lead().milli_dm - candidate.milli_dm).abs()
     if gap <= @settings.grouping.max_sample_gap and dm_gap <= @settings.grouping.max_milli_dm_gap {
