@@ -348,6 +348,26 @@ test "a report isn't final while a slice is being copied" {
   expect director.take_final_report(90_000)?.ranges.first()?.fates.first() == :saved
 }
 
+test "a disk that hangs doesn't keep the others from forgetting" {
+  var director = Director.new(small_array)
+  _ = director.add_candidate(typical, 12_000)
+  hung = director.next_order(0, 12_000) else panic("no order")
+  held_up = director.run(1, 12_000)
+
+  for sample in 20_000..1_000_000 by 20_000 {
+    id = director.add_candidate(Candidate { ..typical, sample }, sample + 2000)
+    expect director.run(1, sample + 2000).size == 5
+    expect director.take_final_report(sample + 15_000)?.capture == id
+  }
+
+  expect director.disks[1].finished.size == held_up.size
+
+  // The report that was held up has lost nothing.
+  _ = director.finish_copy(hung, :failed, 1_000_000)
+  expect director.take_final_report(1_000_000)?.of_antenna(2)
+    == [(0, 10_000, 11_000, :saved), (1, 10_500, 12_000, :saved)]
+}
+
 test "what was saved is remembered for the latest candidate that could need it" {
   var director = Director.new(Settings { ..small_array, padding: 100 })
   _ = director.add_candidate(Candidate { ..typical, sample: 10_200, milli_dm: 10_000 }, 11_000)

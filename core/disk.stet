@@ -49,7 +49,7 @@ pub type Disk {
   // The fates of each cell's finished copies. A cell's antennas are copied in order, so the list's
   // size says whose turn it is. That's also what merges requests: whichever asks second finds the
   // cell done.
-  finished: Map<Cell, List<Fate>> = Map(),
+  pub readonly finished: Map<Cell, List<Fate>> = Map(),
   copying: Copying? = none,
   orders_given: Size = 0,
   // The latest time that it was given.
