@@ -579,14 +579,16 @@ spec fn Director.is_over(self, subject: Capture) -> Bool {
     }
 }
 
-// Whether the disks have forgotten all that they may, from before the open captures' oldest cell.
+// Whether the disks have forgotten all that they may, except from the times that open captures
+// span. So a capture that stays open holds no more memory as the night goes on.
 spec fn Director.has_forgotten_the_past(self) -> Bool {
   every owner in @disks {
     every piece: Piece {
-      end = piece.cell.first_sample + @settings.timing.slice_samples
-      if @may_forget(owner, piece.cell) and every open in @captures { end <= open.oldest_start } {
-        owner.remembered(piece) is none
+      is_spanned = any open in @captures {
+        open.oldest_start <= piece.cell.first_sample <= open.newest_start
       }
+
+      if @may_forget(owner, piece.cell) and not is_spanned { owner.remembered(piece) is none }
     }
   }
 }
