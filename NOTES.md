@@ -23,6 +23,6 @@
 - Among slices of equal strength, the oldest goes first, then the lowest band number, then the lowest antenna. An older slice of equal strength also interrupts a copy.
 - A capture is judged again with each candidate, so it can be dismissed or revived partway. Its brightest candidate decides that. A dismissed capture still gets a report, where a slice is saved if it was copied earlier, or for another capture.
 - After `try_again`, a slice keeps its place, and is ordered for as long as there's time. After `failed`, it's lost to every capture.
-- A report is final when no candidate could still join (`max_age` and `max_sample_gap` after its brightest), all its slices are overwritten, and none is being copied. So an order that's never finished holds up its disk and its reports for good.
+- A report is final when no candidate could still join (`max_age` and `max_sample_gap` after its brightest), all its slices are overwritten, and none is being copied. So an order that's never finished holds up its disk, and the reports that need that band and time, for good. The other disks and reports carry on.
 - The clock never goes back. A `now` or an `ended_at` far in the future is believed, and everything before it then counts as overwritten.
 - Recording begins at sample 0, and nothing survives a restart of the daemon.

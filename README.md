@@ -49,7 +49,7 @@ For any settings and any sequence of calls:
 - **Covering the burst.** After `add_candidate`, the capture needs the candidate's width and padding at every frequency of every band, with a sample to spare for rounding, and gains no slice outside that. This takes the delay for each frequency as given. The formula for that delay is only tested.
 - **Grouping and strength.** A candidate joins the nearest capture that's close enough, or opens one, and changes no other. The verdict follows the rule for interference, and a slice's strength is that of the brightest candidate that needs it, after the discount. A candidate is discounted for low dispersion exactly when its own DM is below the limit. It can only cost a capture a slice or any strength by showing it to be in too many beams, and never if its own DM is low, or it's less than half as bright as the capture's brightest.
 - **Reports.** A report lists each sample that its capture needs exactly once, and no others, with its true fate at every antenna. That's what `finish_copy` returned if its copy ended as `copied` or `failed`, however long ago. Otherwise it's `pending` while it's in memory or being copied, and then `lost_overwritten`.
-- **Final reports.** `take_final_report` returns one exactly when there's a capture that no candidate could still join, whose slices are all overwritten and not being copied. Nothing in it is `pending`. The disks then forget the fates from before any open or future capture, once they're done with those slices.
+- **Final reports.** `take_final_report` returns one exactly when there's a capture that no candidate could still join, whose slices are all overwritten and not being copied. Nothing in it is `pending`. The disks then forget every fate that they're done with, unless a future candidate could need it, or it's from a time that an open capture spans.
 - **Refusals.** A call is refused exactly when its candidate, time, disk, order or capture is out of range or unknown, and a refused call changes nothing.
 - No index is out of range, and no arithmetic overflows, short of a counter passing 2^56.
 

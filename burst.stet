@@ -9,7 +9,7 @@ must only panic explicitly
 part proofs/burst
 
 import ./core/capture { Capture, Detection, Grouping }
-import ./core/disk { Ask, Disk }
+import ./core/disk { Ask, Disk, Period }
 import ./core/dispersion { Pulse, Receiver }
 import ./core/interference { Screening, Verdict }
 import ./core/protocol { Fate, Order, Outcome, Piece }
@@ -602,8 +602,10 @@ fn Director.close(edit self, at: Size) {
   ended = @captures.remove(at)
   for edit each_disk in @disks { each_disk.set_requests(ended.id, []) }
 
-  horizon = @oldest_sample_of_interest()
-  for edit each_disk in @disks { each_disk.forget(horizon, @now) }
+  // No candidate that's yet to come can need a sample before this.
+  horizon = @now - @settings.limits.max_age - @settings.padding
+  kept = @periods_from_before(horizon)
+  for edit each_disk in @disks { each_disk.forget(horizon, kept, @now) }
 }
 
 // A capture is final once no candidate can join it, and none of its slices can still be saved.
@@ -617,16 +619,10 @@ fn Director.is_final(self, subject: Capture) -> Bool {
     and not @disks.any(owner => owner.cell_being_copied() is some(cell) and subject.needs.has(cell))
 }
 
-// Returns the first sample that an open capture, or one that's yet to open, could report on.
-fn Director.oldest_sample_of_interest(self) -> Int {
-  claim result <= @now - @settings.limits.max_age - @settings.padding
-  claim every open in @captures { result <= open.oldest_start }
-  claim result == @now - @settings.limits.max_age - @settings.padding
-    or any open in @captures { result == open.oldest_start }
-
-  var oldest = @now - @settings.limits.max_age - @settings.padding
-  for open in @captures { oldest = min(oldest, open.oldest_start) }
-  oldest
+// Returns the periods that the open captures span, of those that begin before `horizon`.
+fn Director.periods_from_before(self, horizon: Int) -> List<Period> {
+  periods = @captures.map(open => Period { first: open.oldest_start, last: open.newest_start })
+  periods.filter(period => period.first < horizon)
 }
 
 fn Director.report_on(self, subject: Capture) -> Report {

@@ -365,7 +365,7 @@ test "a disk that hangs doesn't keep the others from forgetting" {
   // The report that was held up has lost nothing.
   _ = director.finish_copy(hung, :failed, 1_000_000)
   expect director.take_final_report(1_000_000)?.of_antenna(2)
-    == [(0, 10_000, 11_000, :saved), (1, 10_500, 12_000, :saved)]
+    == [(0, 10_000, 10_500, :saved), (0, 10_500, 11_000, :saved), (1, 10_500, 12_000, :saved)]
 }
 
 test "what was saved is remembered for the latest candidate that could need it" {

@@ -328,13 +328,19 @@ fn unsaved_fate(timing: Timing, cell: Cell, now: Sample) -> Fate {
   if now > timing.deadline(cell) { :lost_overwritten } else { :pending }
 }
 
-// Forgets the fates of the cells that end by `horizon`. It keeps any that could still be ordered,
-// or else they might be saved again.
-pub fn Disk.forget(edit self, horizon: Int, now: Sample) {
+// The cells of every band that begin from `first` to `last`, which is included.
+pub data Period { first: Int, last: Int }
+
+fn Period.has(self, cell: Cell) -> Bool { @first <= cell.first_sample <= @last }
+
+// Forgets the fates of the cells that end by `horizon`, outside the `kept` periods. It keeps any
+// that could still be ordered, or else they might be saved again.
+pub fn Disk.forget(edit self, horizon: Int, kept: [Period], now: Sample) {
   proved require now >= @clock
   claim @clock == now
   claim every piece: Piece {
     if piece.cell.first_sample + @timing.slice_samples <= horizon
+        and not kept.any(period => period.has(piece.cell))
         and is_past_saving(@timing, piece.cell, now)
         and @cell_being_copied() != piece.cell {
       @remembered(piece) is none
@@ -346,7 +352,10 @@ pub fn Disk.forget(edit self, horizon: Int, now: Sample) {
   current = @cell_being_copied()
   @clock = proof_only(now)
   @finished.retain((cell, _) => {
-    @timing.recorded_at(cell) > horizon or not @timing.is_too_late(cell, now) or current == cell
+    @timing.recorded_at(cell) > horizon
+      or not @timing.is_too_late(cell, now)
+      or current == cell
+      or kept.any(period => period.has(cell))
   })
 }
 

@@ -111,8 +111,17 @@ test "a disk only forgets a cell that's before the horizon, and can't be ordered
   _ = disk.run(10)
 
   (horizon, now) = each((9, 96), (10, 95), (10, 96))
-  disk.forget(horizon, now)
+  disk.forget(horizon, [], now)
   expect disk.finished.is_empty() == (horizon == 10 and now == 96)
+}
+
+test "a disk keeps the periods that it's told to, and forgets between them" {
+  var disk = one_antenna()
+  disk.ask(1, [0, 10, 20, 30, 40, 50])
+  _ = disk.run(60)
+
+  disk.forget(500, [Period { first: 40, last: 40 }, Period { first: 10, last: 20 }], 500)
+  expect disk.finished.keys().map(cell => cell.first_sample) == [10, 20, 40]
 }
 
 test "a disk doesn't forget the cell that it's copying" {
@@ -121,7 +130,7 @@ test "a disk doesn't forget the cell that it's copying" {
   first = disk.next_order(10) else panic("no order")
   _ = disk.finish(first, :failed, 10, 10)
   second = disk.next_order(10) else panic("no order")
-  disk.forget(500, 500)
+  disk.forget(500, [], 500)
   _ = disk.finish(second, :copied, 15, 500)
 
   var fates = List<Fate>()
