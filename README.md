@@ -33,6 +33,7 @@ Start from [demo.c](hosts/c/demo.c), which fills in the settings, and [daemon.c]
 | `report`, `open_captures` | To see how things stand, as before a shutdown |
 
 - A bad candidate, time, disk or order gets a `burst_Refusal`. Bad settings, an outcome that's none of the three, or a lack of memory abort the process, unless the call is inside `burst_TRY`.
+- Stop a copy that's still running after its order's `deadline`, and finish it with `try_again`. It can't be saved any more, and `should_interrupt` doesn't look for that.
 - Use a director from one thread at a time. If you lock it, read the clock inside the lock.
 - Free results with `burst_drop_Report`, `burst_drop_IntList` and `burst_drop_Director`.
 

@@ -95,6 +95,16 @@ test "the clock can't go back, and a disk has to exist" {
   expect director.next_order(each(-1, 2), 11_000) fails :unknown_disk
 }
 
+// NOTES.md asks the owner whether this is wanted.
+test "a time far in the future is believed" {
+  var director = Director.new(small_array)
+  id = director.add_candidate(typical, 11_000)
+  order = director.next_order(0, 11_000) else panic("no order")
+  expect director.finish_copy(order, :copied, 1 << 50) == :lost_copied_late
+  expect director.next_order(1, 11_100) fails :bad_time
+  expect director.report(id).ranges.all(range => range.fates[2] == :lost_overwritten)
+}
+
 test "an order is finished once, even if its slice is tried again at the same time" {
   var director = Director.new(small_array)
   _ = director.add_candidate(typical, 11_000)
@@ -285,6 +295,18 @@ test "a spark beside one burst doesn't take the disk from another" {
   expect saved.has((2, 0, 9000)) and saved == saved_for([nearby_burst, other], 12_600)
 }
 
+// NOTES.md asks the owner whether this is wanted.
+test "the order in which candidates come can decide a verdict" {
+  rising = [
+    Candidate { ..typical, sample: 9900, milli_snr: 10_000, beam: 1 },
+    Candidate { ..typical, sample: 9950, milli_snr: 11_000, beam: 2 },
+    typical,
+  ]
+
+  expect saved_for(rising, 12_000) == []
+  expect saved_for(rising.reversed(), 12_000)[..5] == saved_for([typical], 12_000)
+}
+
 test "a candidate needs the least strength to be saved" {
   var director = Director.new(small_array)
   milli_snr = each(5999, 6000)
@@ -414,4 +436,16 @@ test "a copy that began just in time isn't interrupted for its own capture's nex
   _ = director.add_candidate(typical, 13_900)
   expect director.next_order(1, 13_900)?.deadline == 14_000
   expect not director.should_interrupt(1, 13_950)
+}
+
+// NOTES.md asks the owner whether this is wanted.
+test "a copy isn't interrupted just for being past its deadline" {
+  var director = Director.new(small_array)
+  _ = director.add_candidate(typical, 12_000)
+  order = director.next_order(1, 12_000) else panic("no order")
+  expect not director.should_interrupt(1, order.deadline + 1)
+
+  // A daemon that stops the copy itself saves the rest.
+  expect director.finish_copy(order, :try_again, order.deadline + 1) == :lost_overwritten
+  expect director.run(1, order.deadline + 1).size == 4
 }
