@@ -37,7 +37,7 @@ Start from [demo.c](hosts/c/demo.c), which fills in the settings, and [daemon.c]
 - Use a director from one thread at a time. If you lock it, read the clock inside the lock.
 - Free results with `burst_drop_Report`, `burst_drop_IntList` and `burst_drop_Director`.
 
-With 256 antennas, 1,024 bands and 32 disks, in a storm of 300 candidates a second, an order took under 1 µs, a candidate 0.4 ms, and a final report about 15 ms. Reports keep, so take them when the disks can spare that time.
+With 256 antennas, 1,024 bands and 32 disks, in a storm of 300 candidates a second from ten events, an order took under 1 µs, a candidate 0.4 ms, and a final report about 15 ms. Reports keep, so take them when the disks can spare that time. Nothing limits the number of open captures, and each takes about 250 KB there and slows the calls a little. With 100 separate bursts a second and a `max_age` of a minute, the director took 1.5 GB and about a whole core, and an order up to 5 µs.
 
 ## What's proved
 
@@ -62,7 +62,7 @@ The header from `stet release` lists each `claim every method`, such as "Nothing
 
 - The formula for the delay, against the textbook's ([core/dispersion.tests](core/dispersion.tests), [tests/arrays.tests](tests/arrays.tests)).
 - Which band or antenna goes first among equal slices, which reason a refusal gives, that a retry's serial is new, and that neighboring ranges with the same fates are merged.
-- That the rules add up, so that a strong burst saves as many slices among weaker candidates as it does alone ([tests/harm.tests](tests/harm.tests)).
+- That the rules add up, so that a strong burst saves as many slices among weaker candidates as it does alone ([tests/harm.tests](tests/harm.tests)). The exception is when they show it to be in too many beams.
 - Calls from C. [tests.c](hosts/c/tests.c) runs the storm above, and checks 4 million copies against the reports.
 
 Random runs also compare every order, interrupt and report with a plain model ([tests/model.tests](tests/model.tests)). Its arrays have bands in any order, copies and paddings of up to three slices, up to four antennas on a disk, and spans that end at a slice's edge.
