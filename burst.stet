@@ -234,13 +234,19 @@ export fn Director.add_candidate(edit self, candidate: Candidate, now: Int) -> I
     }
   }
 
-  // It's discounted for low dispersion exactly when its own is low, whatever comes before or after.
+  // It's discounted for low dispersion exactly when its own is low.
   claim if succeeds {
-    every at, open in @captures {
-      is_low = open.verdict == :local_low_dm
-      (if open.id == result {
-        is_low == (candidate.milli_dm < @settings.screening.min_milli_dm)
-      }) and if (old @captures).get(at) is some(was) { is_low == (was.verdict == :local_low_dm) }
+    every open in @captures {
+      if open.id == result {
+        (open.verdict == :local_low_dm) == (candidate.milli_dm < @settings.screening.min_milli_dm)
+      }
+    }
+  }
+
+  // No earlier candidate gets or loses that discount because of it.
+  claim if succeeds {
+    every at, open in old @captures {
+      (@captures[at].verdict == :local_low_dm) == (open.verdict == :local_low_dm)
     }
   }
 
