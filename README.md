@@ -37,7 +37,7 @@ Start from [demo.c](hosts/c/demo.c), which fills in the settings, and [daemon.c]
 - Use a director from one thread at a time. If you lock it, read the clock inside the lock.
 - Free results with `burst_drop_Report`, `burst_drop_IntList` and `burst_drop_Director`.
 
-With 256 antennas, 1,024 bands and 32 disks, in a storm of 300 candidates a second from ten events, an order took under 1 µs, a candidate 0.4 ms, and a final report about 15 ms. Reports keep, so take them when the disks can spare that time. Nothing limits the number of open captures, and each takes about 250 KB there and slows the calls a little. With 100 separate bursts a second and a `max_age` of a minute, the director took 1.5 GB and about a whole core, and an order up to 5 µs.
+With 256 antennas, 1,024 bands and 32 disks, in a storm of 300 candidates a second from ten events, an order took under 1 µs, a candidate 0.4 ms, and a final report about 15 ms. Reports keep, so take them when the disks can spare that time. Nothing limits the number of open captures, and each takes about 250 KB there and slows the calls a little. With 100 separate bursts a second and a `max_age` of a minute, the director took 1.5 GB and about a whole core. After half a minute of that, the orders for a fainter burst took 5 µs each.
 
 ## What's proved
 
