@@ -295,16 +295,72 @@ test "a spark beside one burst doesn't take the disk from another" {
   expect saved.has((2, 0, 9000)) and saved == saved_for([nearby_burst, other], 12_600)
 }
 
-// NOTES.md asks the owner whether this is wanted.
-test "the order in which candidates come can decide a verdict" {
-  rising = [
-    Candidate { ..typical, sample: 9900, milli_snr: 10_000, beam: 1 },
-    Candidate { ..typical, sample: 9950, milli_snr: 11_000, beam: 2 },
-    typical,
-  ]
+// Adds candidates with these samples, brightnesses and beams, and returns their captures' ids.
+fn Director.add_all(edit self, sightings: [(Int, Int, Int)], now: Int) -> List<Int> {
+  sightings.map(((sample, milli_snr, beam)) => {
+    @add_candidate(Candidate { ..typical, sample, milli_snr, beam }, now)
+  })
+}
 
-  expect saved_for(rising, 12_000) == []
-  expect saved_for(rising.reversed(), 12_000)[..5] == saved_for([typical], 12_000)
+// Returns each open capture's count of candidates, verdict and strength, and if it's dismissed.
+fn Director.judgments(self) -> List<(Int, Verdict, Int, Bool)> {
+  reports = @open_captures().map(id => @report(id))
+  reports.map(it => (it.candidate_count, it.verdict, it.strength, it.is_dismissed))
+}
+
+test "a capture's own candidates don't count against it from outside the gaps of its brightest" {
+  rising = [(9900, 10_000, 1), (9950, 11_000, 2), (10_000, 20_000, 0)]
+  var director = Director.new(small_array)
+  expect director.add_all(rising, 12_000) == [1, 1, 1]
+  expect director.judgments() == [(3, :sky, 20_000, false)]
+  order = director.next_order(1, 12_000) else panic("no order")
+  expect (order.band, order.first_sample, order.end_sample) == (0, 10_000, 10_500)
+
+  director = Director.new(small_array)
+  expect director.add_all(rising.reversed(), 12_000) == [1, 1, 2]
+  expect director.judgments() == [(2, :sky, 20_000, false), (1, :sky, 10_000, false)]
+}
+
+test "interference is discounted even if its outliers come first" {
+  outliers_first = [(9960, 15_000, 1), (10_040, 15_000, 2), (10_000, 20_000, 0)]
+  var director = Director.new(small_array)
+  expect director.add_all(outliers_first, 12_000) == [1, 2, 1]
+  expect director.judgments() == [(2, :local_many_beams, 5000, true), (1, :sky, 15_000, false)]
+
+  director = Director.new(small_array)
+  expect director.add_all(outliers_first.reversed(), 12_000) == [1, 1, 1]
+  expect director.judgments() == [(3, :local_many_beams, 5000, true)]
+}
+
+test "a candidate that's half as bright counts against a capture that it doesn't join" {
+  var director = Director.new(small_array)
+  milli_snr = each(9999, 10_000)
+  sightings = [(10_000, 20_000, 0), (9990, 12_000, 1), (10_060, 12_000, 3), (10_040, milli_snr, 2)]
+  expect director.add_all(sightings, 12_000) == [1, 1, 2, 2]
+  expect director.judgments() == [
+    if milli_snr == 9999 { (2, :sky, 20_000, false) } else { (2, :local_many_beams, 5000, true) },
+    (2, :sky, 12_000, false),
+  ]
+}
+
+test "orders and interrupts follow at once when a candidate discounts another capture" {
+  var director = Director.new(small_array)
+  expect director.add_all([(9990, 20_000, 0), (9980, 12_000, 1), (10_050, 12_000, 3)], 12_000)
+    == [1, 1, 2]
+  order = director.next_order(1, 12_000) else panic("no order")
+  expect order.first_sample == 9500 and not director.should_interrupt(1, 12_000)
+
+  expect director.add_all([(10_030, 10_000, 2)], 12_000) == [2]
+  expect director.should_interrupt(1, 12_000)
+  expect director.next_order(0, 12_000)?.first_sample == 10_000
+}
+
+test "a candidate still counts after its capture's final report is taken" {
+  var director = Director.new(small_array)
+  expect director.add_all([(10_000, 20_000, 0), (10_050, 15_000, 1)], 12_000) == [1, 1]
+  expect director.take_final_report(20_051)?.verdict == :sky
+  expect director.add_all([(10_090, 20_000, 2), (10_090, 15_000, 3)], 20_051) == [2, 2]
+  expect director.judgments() == [(2, :local_many_beams, 5000, true)]
 }
 
 test "a candidate needs the least strength to be saved" {
