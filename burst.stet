@@ -91,6 +91,8 @@ pub type Director {
   // The fate of every slice whose copy has ended for good, even those that the disks have
   // forgotten.
   ledger: ProofOnly<SpecMap<Piece, Fate>> = proof_only(SpecMap<Piece, Fate>()),
+  // Every candidate that was ever accepted.
+  accepted: ProofOnly<List<Detection>> = proof_only([]),
 }
   claim every owner in @disks { owner.clock <= @now and owner.timing == @settings.timing }
 
@@ -125,6 +127,7 @@ pub type Director {
   }
 
   claim every method except [finish_copy] { identical(@ledger, old @ledger) }
+  claim every method except [add_candidate] { @accepted == old @accepted }
   claim every method except [next_order, finish_copy] {
     every number: Int {
       @order_under_way(number) == (old self).order_under_way(number)
@@ -141,6 +144,11 @@ pub type Director {
 
   // A capture's verdict is never stale.
   claim every open in @captures { open.is_judged(@settings.screening) }
+
+  // It depends on nothing but the candidates near its brightest, however long ago they came.
+  claim every open in @captures {
+    open.is_judged_by(@accepted, @settings.grouping, @settings.screening)
+  }
 
   // Every disk is asked for just what the open captures want.
   claim every owner in @disks {
@@ -185,7 +193,7 @@ spec fn Director.may_forget(self, owner: Disk, cell: Cell) -> Bool {
 
 export fn Director.new(settings: Settings) -> Director {
   claim identical(result.settings, settings) and result.now == 0
-  claim result.ledger.is_empty() and result.captures.is_empty()
+  claim result.ledger.is_empty() and result.captures.is_empty() and result.accepted.is_empty()
   claim every number: Int { result.order_under_way(number) is none }
 
   var disks = List<Disk>(), first: Antenna = 0
@@ -207,6 +215,9 @@ export fn Director.add_candidate(edit self, candidate: Candidate, now: Int) -> I
       and 0 <= candidate.milli_dm <= @settings.limits.max_milli_dm
       and 0 <= candidate.milli_snr <= 1 << 48)
   claim if succeeds { @now == now }
+  claim if succeeds {
+    candidate.detection() is some(seen) and @accepted == old @accepted + [seen]
+  }
 
   // The capture needs the whole burst and its padding, at least as brightly as the candidate.
   claim if succeeds {
@@ -256,6 +267,7 @@ export fn Director.add_candidate(edit self, candidate: Candidate, now: Int) -> I
   time = @checked_time(now)
   detection = checked_detection(candidate, @settings.limits, time)
   @now = time
+  @accepted = proof_only(@accepted + [detection])
 
   slice = @settings.timing.slice_samples
   cells = @settings.receiver.sweep(detection.pulse, @settings.padding, slice)

@@ -221,7 +221,30 @@ pub spec fn Capture.has_counted(self, before: Capture, seen: Detection) -> Bool 
 }
 
 pub spec fn Capture.is_judged(self, screening: Screening) -> Bool {
-  screening.is_verdict(@verdict, @lead.pulse.milli_dm, @lead.milli_snr, @beams)
+  bright_beams = @beams.count((_, seen) => seen * 2 >= @lead.milli_snr)
+  screening.is_verdict(@verdict, @lead.pulse.milli_dm, bright_beams)
+}
+
+// Whether a detection's beam counts against it, whichever capture that detection joined.
+pub spec fn Capture.counts(
+  self,
+  seen: Detection,
+  grouping: Grouping,
+  screening: Screening,
+) -> Bool {
+  @is_close(seen.pulse, grouping, screening) and seen.milli_snr * 2 >= @lead.milli_snr
+}
+
+// Whether it has the verdict that these detections give its brightest, in whatever order they are.
+pub spec fn Capture.is_judged_by(
+  self,
+  accepted: [Detection],
+  grouping: Grouping,
+  screening: Screening,
+) -> Bool {
+  counted = accepted.filter(seen => @counts(seen, grouping, screening))
+  beams = SpecSet.of(counted.map(seen => seen.beam))
+  screening.is_verdict(@verdict, @lead.pulse.milli_dm, beams.size())
 }
 
 // The cells that it needs for a detection at least this bright.

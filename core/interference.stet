@@ -26,7 +26,7 @@ pub fn Screening.judge(
   milli_snr: MilliSnr,
   beams: Map<Int, MilliSnr>,
 ) -> Verdict {
-  claim @is_verdict(result, milli_dm, milli_snr, beams)
+  claim @is_verdict(result, milli_dm, beams.count((_, seen) => seen * 2 >= milli_snr))
 
   if @is_low_dm(milli_dm) { return :local_low_dm }
 
@@ -36,15 +36,9 @@ pub fn Screening.judge(
 }
 
 // Whether that's the verdict that the rules give. Low dispersion is the first reason.
-pub spec fn Screening.is_verdict(
-  self,
-  verdict: Verdict,
-  milli_dm: Int,
-  milli_snr: Int,
-  beams: Map<Int, MilliSnr>,
-) -> Bool {
+pub spec fn Screening.is_verdict(self, verdict: Verdict, milli_dm: Int, beams: Int) -> Bool {
   is_dispersed = milli_dm >= @min_milli_dm
-  is_in_few_beams = beams.count((_, seen) => seen * 2 >= milli_snr) <= @max_beams
+  is_in_few_beams = beams <= @max_beams
   match verdict {
     :sky => is_dispersed and is_in_few_beams
     :local_low_dm => not is_dispersed

@@ -1,7 +1,8 @@
 // Plays the daemon for whole races, and looks only at what would hurt an astronomer.
 
-import random
+import random { Rng }
 import ../burst { Candidate, Director, Report, Settings }
+import ../core/interference { Verdict }
 import ../core/protocol { Order }
 import ./arrays { near_ends, up_to }
 import ./toy { Sighting, UpTo10 }
@@ -148,4 +149,47 @@ test "close rivals cost a burst nothing, if they're weaker after their discount"
 
   copy_time = near_ends(edit rng, 1, settings.timing.copy_samples)
   expect_no_harm(settings, Arrival { at, candidate: strong }, rivals, copy_time)
+}
+
+// Reports each candidate after a random delay, and takes final reports at random times. Returns the
+// verdict on each candidate that ends as a capture's brightest.
+fn verdicts(edit rng: Rng, settings: Settings, candidates: [Candidate]) -> Map<Candidate, Verdict> {
+  var director = Director.new(settings), reports = List<Report>()
+  var arrivals = candidates.map(candidate => {
+    Arrival { at: candidate.sample + near_ends(edit rng, 1, settings.limits.max_age), candidate }
+  })
+
+  rng.shuffle(edit arrivals)
+  for arrival in arrivals.sorted_by(arrival => arrival.at) {
+    if rng.below(2) == 0 {
+      while director.take_final_report(arrival.at) is some(report) { reports.push(report) }
+    }
+
+    _ = director.add_candidate(arrival.candidate, arrival.at)
+  }
+
+  for id in director.open_captures() { reports.push(director.report(id)) }
+  Map.of(reports, report => (report.lead, report.verdict))
+}
+
+test "a verdict doesn't change with the order, or without the candidates outside the gaps" (
+  seed: u64,
+) {
+  set_time_limit(120s)
+  var rng = random.new(seed)
+  settings = arrays.random_array(edit rng)
+  (grouping, start) = (settings.grouping, arrays.random_start(edit rng))
+  crowd = List.filled_by(40, _ => Candidate {
+    ..arrays.random_candidate(edit rng, settings, start),
+    sample: start + up_to(edit rng, 8 * grouping.max_sample_gap),
+  })
+
+  for lead, verdict in verdicts(edit rng, settings, crowd) {
+    near = crowd.filter(other => {
+      (other.sample - lead.sample).abs() <= grouping.max_sample_gap
+        and (other.milli_dm - lead.milli_dm).abs() <= grouping.max_milli_dm_gap
+    })
+
+    if verdicts(edit rng, settings, near).get(lead) is some(again) { expect again == verdict }
+  }
 }

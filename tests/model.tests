@@ -4,7 +4,7 @@
 
 import random
 import ../burst { Candidate, Director, Report, Settings }
-import ../core/interference { Screening, Verdict }
+import ../core/interference { Verdict }
 import ../core/protocol { Fate, Order, Outcome }
 import ./arrays { near_ends, up_to }
 import ./toy { Sighting, UpTo10 }
@@ -14,7 +14,7 @@ data Piece { antenna: Int, band: Int, start: Int }
 // A candidate, and the band and first sample of each slice that it needs.
 data Member { candidate: Candidate, slices: List<(Int, Int)> }
 
-type Event { rules: Screening, members: List<Member>, is_taken: Bool = false }
+type Event { members: List<Member>, is_taken: Bool = false }
 
 fn Event.lead(self) -> Candidate {
   var lead = @members[0].candidate
@@ -24,21 +24,6 @@ fn Event.lead(self) -> Candidate {
 
   lead
 }
-
-fn Event.verdict(self) -> Verdict {
-  lead = @lead()
-  if lead.milli_dm < @rules.min_milli_dm { return :local_low_dm }
-  bright = @members.filter(member => 2 * member.candidate.milli_snr >= lead.milli_snr)
-  beams = Set.of(bright.map(member => member.candidate.beam))
-  if beams.size > @rules.max_beams { :local_many_beams } else { :sky }
-}
-
-fn Event.strength(self, candidate: Candidate) -> Int {
-  percent = if @verdict() == :sky { 100 } else { Int(@rules.local_percent) }
-  candidate.milli_snr * percent / 100
-}
-
-fn Event.is_dismissed(self) -> Bool { @strength(@lead()) < @rules.min_strength }
 
 fn Event.pieces(self, antennas: Int) -> List<Piece> {
   var slices = @members.flat_map(member => member.slices).sorted(), pieces = List<Piece>()
@@ -74,19 +59,40 @@ fn Model.antennas(self, disks: Int) -> Int { @settings.antennas_per_disk[..disks
 
 fn Model.deadline(self, start: Int) -> Int { start + @settings.timing.buffer_samples }
 
+// Whether two candidates are within both gaps of each other, and on one side of the least DM.
+fn Model.are_near(self, a: Candidate, b: Candidate) -> Bool {
+  Settings { grouping, screening, .. } = @settings
+  (a.sample - b.sample).abs() <= grouping.max_sample_gap
+    and (a.milli_dm - b.milli_dm).abs() <= grouping.max_milli_dm_gap
+    and (a.milli_dm < screening.min_milli_dm) == (b.milli_dm < screening.min_milli_dm)
+}
+
+fn Model.verdict(self, event: Event) -> Verdict {
+  lead = event.lead()
+  if lead.milli_dm < @settings.screening.min_milli_dm { return :local_low_dm }
+  all = @events.flat_map(other => other.members.map(member => member.candidate))
+  bright = all.filter(other => @are_near(lead, other) and 2 * other.milli_snr >= lead.milli_snr)
+  beams = Set.of(bright.map(other => other.beam))
+  if beams.size > @settings.screening.max_beams { :local_many_beams } else { :sky }
+}
+
+fn Model.strength(self, event: Event, candidate: Candidate) -> Int {
+  percent = if @verdict(event) == :sky { 100 } else { Int(@settings.screening.local_percent) }
+  candidate.milli_snr * percent / 100
+}
+
+fn Model.is_dismissed(self, event: Event) -> Bool {
+  @strength(event, event.lead()) < @settings.screening.min_strength
+}
+
 // Returns the id of the candidate's capture, or none if it's too old.
 fn Model.add(edit self, candidate: Candidate) -> Int? {
   if @now - candidate.sample > @settings.limits.max_age { return none }
   member = Member { candidate, slices: arrays.slices_of(@settings, candidate, @now) }
   var near = List<(Int, Int)>()
-  is_low_dm = candidate.milli_dm < @settings.screening.min_milli_dm
   for at, event in @events {
-    if is_low_dm != (event.verdict() == :local_low_dm) { continue }
-    gap = (event.lead().sample - candidate.sample).abs()
-    dm_gap = (event.lead().milli_dm - candidate.milli_dm).abs()
-    if gap <= @settings.grouping.max_sample_gap and dm_gap <= @settings.grouping.max_milli_dm_gap {
-      near.push((gap, at))
-    }
+    lead = event.lead()
+    if @are_near(lead, candidate) { near.push(((lead.sample - candidate.sample).abs(), at)) }
   }
 
   if near.min() is some((_, at)) {
@@ -94,7 +100,7 @@ fn Model.add(edit self, candidate: Candidate) -> Int? {
     return at + 1
   }
 
-  @events.push(Event { rules: @settings.screening, members: [member] })
+  @events.push(Event { members: [member] })
   @events.size
 }
 
@@ -102,9 +108,9 @@ fn Model.add(edit self, candidate: Candidate) -> Int? {
 fn Model.strengths(self) -> Map<(Int, Int), Int> {
   var strengths = Map<(Int, Int), Int>()
   for event in @events {
-    if event.is_dismissed() { continue }
+    if @is_dismissed(event) { continue }
     for member in event.members {
-      strength = event.strength(member.candidate)
+      strength = @strength(event, member.candidate)
       for slice in member.slices {
         strengths[slice] = max(strengths.get(slice) else 0, strength)
       }
@@ -169,8 +175,8 @@ fn Model.fate(self, piece: Piece) -> Fate {
 fn Model.expect_report(self, report: Report) {
   event = @events[report.capture - 1]
   expect report.lead == event.lead() and report.candidate_count == event.members.size
-  expect report.verdict == event.verdict() and report.strength == event.strength(event.lead())
-  expect report.is_dismissed == event.is_dismissed()
+  expect report.verdict == @verdict(event) and report.strength == @strength(event, event.lead())
+  expect report.is_dismissed == @is_dismissed(event)
 
   slice = @settings.timing.slice_samples
   var listed = List<(Piece, Fate)>()
