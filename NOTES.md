@@ -5,7 +5,6 @@
 - **What if a stronger candidate turns up while a weaker slice is being copied?** The library can't stop a copy, so `should_interrupt` tells the daemon to. A daemon that can't stop one delays the stronger candidate by that one copy.
 - **What counts as local interference?** We take an event with too little dispersion, or one that's at least half as bright as its best in too many beams. The observatory sets both limits, and the discount. So a real burst is discounted, and may be dismissed, if weaker candidates in its capture are that bright in other beams.
 - **May an event have candidates on both sides of `min_milli_dm`?** We say no, since we take the spec's "weaker" to mean after the discount, and in one capture, interference could get a real burst dismissed. The price is that an event right at that limit gets two reports, and that interference which is also detected above the limit is only discounted there by the rule about beams.
-- **May the order of candidates decide a verdict?** Today it can, since captures never merge or split. A run of ever brighter candidates ends in one capture, where beams that are outside the gaps of the brightest count against it. Interference whose outliers come before its peak is split in two, and may escape its discount. The alternative is to keep every candidate, and count the beams of all that are within both gaps of a capture's brightest.
 - **Should a copy that's past its deadline be interrupted?** Today only a more urgent slice interrupts it, since it may have ended in time. So unless the daemon stops a stalled copy itself, that disk loses the rest of the burst.
 - **How far may the clock jump?** We set no limit. A `now` or an `ended_at` far in the future is believed: everything before it counts as overwritten, and true times are refused until the daemon makes a new director. A setting for the longest jump would stop that, but would also refuse a daemon that had really paused.
 - **Should an outcome that's none of the three be refused?** Today it aborts the process, as a bug in the C. To refuse it, `finish_copy` would have to take a plain number.
@@ -19,13 +18,15 @@
 5. In every band, a capture covers the whole time that the burst takes to cross that band.
 6. A disk never stands idle while it could save a slice without holding up a stronger candidate.
 7. A bad candidate, time, disk or order is refused, and changes nothing.
+8. Given a capture's brightest candidate, its verdict depends only on the candidates within both gaps of that one: never on their order, or on when reports were taken.
+9. A candidate outside the gaps of a capture's brightest never counts against that capture.
 
 ## Other rules
 - A candidate joins the capture whose brightest candidate is within both gaps of it, and on the same side of `min_milli_dm`. If there are several, it joins the nearest in time, and then the first. Captures never merge.
 - A capture needs every antenna, for the slices of all its candidates. Spans are rounded outward, by up to two samples and then to whole slices.
 - A slice's strength is the signal-to-noise ratio of the brightest candidate that needs it, after that capture's discount. A faint candidate doesn't take on the brightness of one that it joins, but it does share its verdict, and whether it's dismissed.
 - Among slices of equal strength, the oldest goes first, then the lowest band number, then the lowest antenna. An older slice of equal strength also interrupts a copy.
-- A capture is judged again with each candidate, so it can be dismissed or revived partway. Its brightest candidate decides that. A dismissed capture still gets a report, where a slice is saved if it was copied earlier, or for another capture.
+- A capture is judged again with each candidate that's within its gaps, even one that joins another, so it can be dismissed or revived partway. Its brightest candidate decides that. A dismissed capture still gets a report, where a slice is saved if it was copied earlier, or for another capture.
 - After `try_again`, a slice keeps its place, and is ordered for as long as there's time. After `failed`, it's lost to every capture.
 - A report is final when no candidate could still join (`max_age` and `max_sample_gap` after its brightest), all its slices are overwritten, and none is being copied. So an order that's never finished holds up its disk, and the reports that need that band and time, for good. The other disks and reports carry on.
 - The clock never goes back, and an `ended_at` moves it on as a `now` does.

@@ -4,6 +4,8 @@ A library for the C daemon of a radio telescope array. Each antenna remembers on
 
 The daemon keeps the buffers, the disks and the clock, and reports candidates and finished copies. The library groups the candidates of one event into a *capture*, discounts likely interference, works out when the burst crosses each band, and tells each disk which *slice* to copy next. A slice is a fixed run of samples, of one antenna in one band. Captures that overlap share their copies, and each ends with a report of what was saved or lost.
 
+A capture's verdict goes by all the candidates that are within both gaps of its brightest, whichever capture they joined, and in whatever order they came. But captures never merge or split, so the order can still decide which captures there are, and so which candidates are their brightest. An event whose outliers come before its peak may get two captures, and the one that an outlier leads may escape the discount.
+
 ## Build it, and run the demo
 
     stet release burst.stet --lib c -o out
@@ -48,7 +50,9 @@ For any settings and any sequence of calls:
 - **Interrupts.** `should_interrupt` says yes exactly when the disk could begin a slice now that's stronger than the one it's copying, or as strong and older. If nothing wants that one any more, any wanted slice will do.
 - **Finishing.** `finish_copy` takes back any order that's under way, with any valid time from the order's own onward, and no other order. It frees just that disk, and calls the slice `saved` exactly when it was copied before it was overwritten.
 - **Covering the burst.** After `add_candidate`, the capture needs the candidate's width and padding at every frequency of every band, with a sample to spare for rounding, and gains no slice outside that. This takes the delay for each frequency as given. The formula for that delay is only tested.
-- **Grouping and strength.** A candidate joins the nearest capture that's close enough, or opens one, and changes no other. The verdict follows the rule for interference, and a slice's strength is that of the brightest candidate that needs it, after the discount. A candidate is discounted for low dispersion exactly when its own DM is below the limit. It can only cost a capture a slice or any strength by showing it to be in too many beams, and never if its own DM is low, or it's less than half as bright as the capture's brightest.
+- **Grouping.** A candidate joins the nearest capture that's close enough, or opens one. In any other capture, it can only change the verdict.
+- **Verdicts.** A candidate is discounted for low dispersion exactly when its own DM is below the limit. Any other capture is discounted exactly when more than `max_beams` beams count against it. Those are the beams of all the candidates ever accepted that are within both gaps of its brightest, on the same side of `min_milli_dm`, and at least half as bright. So given the brightest, their order doesn't matter, nor when reports were taken, and a candidate outside the gaps never counts.
+- **Strength.** A slice's strength is that of the brightest candidate that needs it, after the discount. A candidate can only cost a capture a slice or any strength by counting against it, and showing it to be in too many beams. One whose own DM is low never can.
 - **Reports.** A report lists each sample that its capture needs exactly once, and no others, with its true fate at every antenna. That's what `finish_copy` returned if its copy ended as `copied` or `failed`, however long ago. Otherwise it's `pending` while it's in memory or being copied, and then `lost_overwritten`.
 - **Final reports.** `take_final_report` returns one exactly when there's a capture that no candidate could still join, whose slices are all overwritten and not being copied. Nothing in it is `pending`. The disks then forget every fate that they're done with, unless a future candidate could need it, or it's from a time that an open capture spans.
 - **Refusals.** A call is refused exactly when its candidate, time, disk, order or capture is out of range or unknown, and a refused call changes nothing.
@@ -63,6 +67,7 @@ The header from `stet release` lists each `claim every method`, such as "Nothing
 - The formula for the delay, against the textbook's ([core/dispersion.tests](core/dispersion.tests), [tests/arrays.tests](tests/arrays.tests)).
 - Which band or antenna goes first among equal slices, which reason a refusal gives, that a retry's serial is new, and that neighboring ranges with the same fates are merged.
 - That the rules add up, so that a strong burst saves as many slices among weaker candidates as it does alone ([tests/harm.tests](tests/harm.tests)). The exception is when they show it to be in too many beams.
+- That old candidates are forgotten, so that they don't fill memory as the night goes on.
 - Calls from C. [tests.c](hosts/c/tests.c) runs the storm above, and checks 4 million copies against the reports.
 
 Random runs also compare every order, interrupt and report with a plain model ([tests/model.tests](tests/model.tests)). Its arrays have bands in any order, copies and paddings of up to three slices, up to four antennas on a disk, and spans that end at a slice's edge.

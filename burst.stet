@@ -88,6 +88,8 @@ pub type Director {
   captures: List<Capture> = [],
   captures_opened: Size = 0,
   now: Sample = 0,
+  // The latest candidates, as they came, with all that could be near one that's yet to come.
+  recent: Deque<Detection> = Deque(),
   // The fate of every slice whose copy has ended for good, even those that the disks have
   // forgotten.
   ledger: ProofOnly<SpecMap<Piece, Fate>> = proof_only(SpecMap<Piece, Fate>()),
@@ -127,14 +129,14 @@ pub type Director {
   }
 
   claim every method except [finish_copy] { identical(@ledger, old @ledger) }
-  claim every method except [add_candidate] { @accepted == old @accepted }
+  claim every method except [add_candidate, count_beam] { @accepted == old @accepted }
   claim every method except [next_order, finish_copy] {
     every number: Int {
       @order_under_way(number) == (old self).order_under_way(number)
     }
   }
 
-  claim every method except [add_candidate, take_final_report, close] {
+  claim every method except [add_candidate, count_beam, take_final_report, close] {
     identical(@captures, old @captures)
   }
 
@@ -142,12 +144,23 @@ pub type Director {
     not open.needs.is_empty() and open.is_aligned(@settings.timing.slice_samples)
   }
 
-  // A capture's verdict is never stale.
-  claim every open in @captures { open.is_judged(@settings.screening) }
+  // A capture's beams and verdict are never stale.
+  claim every open in @captures {
+    open.has_beams_of(@accepted, @settings.grouping, @settings.screening)
+      and open.is_judged(@settings.screening)
+  }
 
-  // It depends on nothing but the candidates near its brightest, however long ago they came.
+  // Its verdict depends on nothing but the candidates near its brightest, however long ago they
+  // came.
   claim every open in @captures {
     open.is_judged_by(@accepted, @settings.grouping, @settings.screening)
+  }
+
+  // A candidate is only forgotten when none that's yet to come could be near it.
+  claim every seen in @recent { @accepted.has(seen) }
+  claim every seen in @accepted {
+    @recent.has(seen)
+      or seen.pulse.sample + @settings.grouping.max_sample_gap < @now - @settings.limits.max_age
   }
 
   // Every disk is asked for just what the open captures want.
@@ -225,7 +238,8 @@ export fn Director.add_candidate(edit self, candidate: Candidate, now: Int) -> I
       and any joined in @captures { joined.id == result and @settings.is_covered(seen, joined) }
   }
 
-  // It joins the nearest capture that's close enough or opens one, and leaves the others alone.
+  // It joins the nearest capture that's close enough or opens one, and at most judges the others
+  // again.
   claim if succeeds {
     candidate.detection() is some(seen) and any at, joined in @captures {
       joined.id == result and @settings.has_joined(seen, at, old @captures, @captures)
@@ -233,14 +247,14 @@ export fn Director.add_candidate(edit self, candidate: Candidate, now: Int) -> I
   }
 
   // It can only cost a capture a slice or any strength by showing that event to be in too many
-  // beams. For that it has to join, be at least half as bright, and be dispersed like a burst.
+  // beams. For that it has to be within both gaps of the brightest, be at least half as bright, and
+  // be dispersed like a burst.
   claim if succeeds {
-    every at, open in old @captures {
+    candidate.detection() is some(seen) and every at, open in old @captures {
       @captures[at].wants_no_less(open, @settings.screening)
-        or open.id == result
+        or open.counts(seen, @settings.grouping, @settings.screening)
           and open.verdict == :sky
           and @captures[at].verdict == :local_many_beams
-          and candidate.milli_snr * 2 >= open.lead.milli_snr
           and candidate.milli_dm >= @settings.screening.min_milli_dm
     }
   }
@@ -267,7 +281,7 @@ export fn Director.add_candidate(edit self, candidate: Candidate, now: Int) -> I
   time = @checked_time(now)
   detection = checked_detection(candidate, @settings.limits, time)
   @now = time
-  @accepted = proof_only(@accepted + [detection])
+  @count_beam(detection)
 
   slice = @settings.timing.slice_samples
   cells = @settings.receiver.sweep(detection.pulse, @settings.padding, slice)
@@ -281,15 +295,52 @@ export fn Director.add_candidate(edit self, candidate: Candidate, now: Int) -> I
   spec before = @captures[at]
   edit joined = @captures[at]
   id = joined.id
-  if joined.add(detection, cells, @settings.screening) {
+  if joined.add(detection, cells, @recent, @settings.grouping, @settings.screening) {
     requests = joined.requests(@settings.screening)
     for edit each_disk in @disks { each_disk.set_requests(id, requests) }
   }
 
+  proof capture.beams_give_the_verdict(
+    @captures[at],
+    @accepted,
+    @settings.grouping,
+    @settings.screening,
+  )
   proof sweep_is_needed(@settings, detection, cells, before, @captures[at])
   proof needs_only_rise(@settings.screening, detection, cells, before, @captures[at])
   prove @settings.has_joined(detection, at, old @captures, @captures)
   id
+}
+
+// Counts a detection's beam against the open captures, and keeps it for those that are to come.
+fn Director.count_beam(edit self, detection: Detection) {
+  claim @accepted == old @accepted + [detection] and @recent.has(detection)
+  claim @now == old @now and @captures_opened == old @captures_opened
+  claim @captures.size == (old @captures).size and every at, open in old @captures {
+    @captures[at].is_rejudged(open)
+      and (@captures[at].verdict == open.verdict
+        or open.counts(detection, @settings.grouping, @settings.screening)
+          and open.verdict == :sky
+          and @captures[at].verdict == :local_many_beams)
+  }
+
+  horizon = @now - @settings.limits.max_age - @settings.grouping.max_sample_gap
+  while @recent.first() is some(oldest) and oldest.pulse.sample < horizon { @recent.pop_front() }
+  @recent.push_back(detection)
+  @accepted = proof_only(@accepted + [detection])
+
+  for edit open in @captures {
+    if open.count_beam(detection, @settings.grouping, @settings.screening) {
+      requests = open.requests(@settings.screening)
+      for edit each_disk in @disks { each_disk.set_requests(open.id, requests) }
+    }
+  }
+
+  prove every open in @captures {
+    open.is_judged_by(@accepted, @settings.grouping, @settings.screening)
+  } by {
+    capture.beams_give_the_verdict(open, @accepted, @settings.grouping, @settings.screening)
+  }
 }
 
 spec fn Candidate.detection(self) -> Detection? {
@@ -319,7 +370,7 @@ spec fn Settings.has_joined(
   0 <= at <= before.size
     and capture.is_home(at, before, seen.pulse, @grouping, @screening)
     and after.size == max(before.size, at + 1)
-    and (every i, other in before { i == at or identical(after[i], other) })
+    and (every i, other in before { i == at or after[i].is_rejudged(other) })
     and @has_grown(seen, before.get(at) else Capture.new(after[at].id, seen), after[at])
 }
 

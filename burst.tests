@@ -363,6 +363,23 @@ test "a candidate still counts after its capture's final report is taken" {
   expect director.judgments() == [(2, :local_many_beams, 5000, true)]
 }
 
+test "a candidate is kept for the oldest one that could be within its gap" {
+  var director = Director.new(small_array)
+  _ = director.add_all([(10_000, 20_000, 0), (10_000, 20_000, 1)], 12_000)
+  _ = director.add_all([(10_100, 30_000, 0)], 20_050)
+  _ = director.add_all([(10_050, 30_000, 2)], 20_050)
+  expect director.report(1).lead.sample == 10_050
+  expect director.report(1).verdict == :local_many_beams
+}
+
+test "old candidates are forgotten, even if no capture ever ends" {
+  var director = Director.new(small_array)
+  for sample in 10_000..100_000 by 50 {
+    expect director.add_all([(sample, sample, 0)], sample + 1) == [1]
+    expect director.recent.size <= 201
+  }
+}
+
 test "a candidate needs the least strength to be saved" {
   var director = Director.new(small_array)
   milli_snr = each(5999, 6000)

@@ -18,8 +18,8 @@ pub type Capture {
   pub readonly lead: Detection,
   pub readonly detections: Size = 0,
   pub readonly verdict: Verdict = :sky,
-  // The brightest detection in each beam.
-  beams: Map<Int, MilliSnr> = Map(),
+  // The beams of the detections that count against it, whichever capture those joined.
+  beams: Set<Int> = Set(),
   // For each cell, the brightest detection that needs it. A faint detection's cells stay faint, so
   // that joining a bright one doesn't let it compete with that one's own.
   pub readonly needs: Map<Cell, MilliSnr> = Map(),
@@ -29,6 +29,7 @@ pub type Capture {
 }
   claim every cell, _ in @needs { @oldest_start <= cell.first_sample <= @newest_start }
   claim every _, milli_snr in @needs { milli_snr <= @lead.milli_snr }
+  claim @detections > 0 or @needs.is_empty()
   claim if @needs.is_empty() {
     @oldest_start == Int.max_value() and @newest_start == 0
   } else {
@@ -66,14 +67,8 @@ pub fn find_event(
     // It's the right answer for the captures that have been looked at.
     invariant is_home(nearest else at, captures[..at], pulse, grouping, screening)
 
-    // A capture has one verdict, which would be wrong for either the burst or the interference.
-    if screening.is_low_dm(other.lead.pulse.milli_dm) != screening.is_low_dm(pulse.milli_dm) {
-      continue
-    }
-
     gap = (other.lead.pulse.sample - pulse.sample).abs()
-    dm_gap = (other.lead.pulse.milli_dm - pulse.milli_dm).abs()
-    if gap < nearest_gap and dm_gap <= grouping.max_milli_dm_gap {
+    if gap < nearest_gap and other.is_near(pulse, grouping, screening) {
       (nearest, nearest_gap) = (at, gap)
     }
   }
@@ -102,6 +97,17 @@ pub spec fn is_home(
   }
 }
 
+// Whether a pulse could be from the same event as its brightest detection.
+fn Capture.is_near(self, pulse: Pulse, grouping: Grouping, screening: Screening) -> Bool {
+  claim result == @is_close(pulse, grouping, screening)
+
+  own = @lead.pulse
+  (own.sample - pulse.sample).abs() <= grouping.max_sample_gap
+    and (own.milli_dm - pulse.milli_dm).abs() <= grouping.max_milli_dm_gap
+    // A capture has one verdict, which would be wrong for either the burst or the interference.
+    and screening.is_low_dm(own.milli_dm) == screening.is_low_dm(pulse.milli_dm)
+}
+
 spec fn Capture.is_close(self, pulse: Pulse, grouping: Grouping, screening: Screening) -> Bool {
   @sample_gap(pulse) <= grouping.max_sample_gap
     and (@lead.pulse.milli_dm - pulse.milli_dm).abs() <= grouping.max_milli_dm_gap
@@ -110,24 +116,70 @@ spec fn Capture.is_close(self, pulse: Pulse, grouping: Grouping, screening: Scre
 
 spec fn Capture.sample_gap(self, pulse: Pulse) -> Int { (@lead.pulse.sample - pulse.sample).abs() }
 
-// Adds a detection and the cells that it needs. Returns whether the requests may have changed.
-pub fn Capture.add(edit self, detection: Detection, cells: [Cell], screening: Screening) -> Bool {
+// Counts a detection's beam if it's near and bright enough, whichever capture it joins. Returns
+// whether that changed the verdict.
+pub fn Capture.count_beam(
+  edit self,
+  seen: Detection,
+  grouping: Grouping,
+  screening: Screening,
+) -> Bool {
+  claim @is_rejudged(old self)
+  claim result == (@verdict != old @verdict)
+  claim if @counts(seen, grouping, screening) {
+    @is_judged(screening) and @beams.size >= (old @beams).size and every beam: Int {
+      @beams.has(beam) == (beam == seen.beam or (old @beams).has(beam))
+    }
+  } else {
+    identical(self, old self)
+  }
+
+  // A bright burst shows faintly in many beams' sidelobes, so those mustn't count against it.
+  is_bright = seen.milli_snr * 2 >= @lead.milli_snr
+  if not is_bright or not @is_near(seen.pulse, grouping, screening) { return false }
+
+  before = @verdict
+  @beams.add(seen.beam)
+  @verdict = screening.judge(@lead.pulse.milli_dm, @beams.size)
+  @verdict != before
+}
+
+// Adds a detection and the cells that it needs. If it's the brightest, the beams are counted again,
+// from the `recent` detections, which have to include it. Returns whether the requests may have
+// changed.
+pub fn Capture.add(
+  edit self,
+  detection: Detection,
+  cells: [Cell],
+  recent: Deque<Detection>,
+  grouping: Grouping,
+  screening: Screening,
+) -> Bool {
+  proved require recent.has(detection) and (@detections > 0 or @lead == detection)
   claim @has_added(old self, detection, cells)
-  claim @is_judged(screening)
-  claim if (old self).is_judged(screening) and detection.milli_snr * 2 < old @lead.milli_snr {
-    @verdict == old @verdict
+  claim if old @detections == 0 or @lead != old @lead {
+    @has_beams_of(recent.items(), grouping, screening) and @is_judged(screening)
+  } else {
+    identical(@beams, old @beams) and @verdict == old @verdict
   }
 
   claim cells.is_empty() or not @needs.is_empty()
   claim result or every ask: Ask { @wants(ask, screening) == (old self).wants(ask, screening) }
 
-  before = (@verdict, @lead.milli_snr)
+  var has_changed = @detections == 0 or detection.milli_snr > @lead.milli_snr
   @detections += 1
-  if detection.milli_snr > @lead.milli_snr { @lead = detection }
-  _ = raise(edit @beams, detection.beam, detection.milli_snr)
-  @verdict = screening.judge(@lead.pulse.milli_dm, @lead.milli_snr, @beams)
+  if has_changed {
+    @lead = detection
+    @beams.clear()
+    for at, seen in recent {
+      invariant @lead == detection
+      invariant @has_beams_of(recent.items()[..at], grouping, screening)
+      invariant @is_judged(screening) or not recent.items()[..at].has(detection)
 
-  var has_changed = (@verdict, @lead.milli_snr) != before
+      _ = @count_beam(seen, grouping, screening)
+    }
+  }
+
   for cell in cells {
     if raise(edit @needs, cell, detection.milli_snr) { has_changed = true }
     @oldest_start = min(@oldest_start, cell.first_sample)
@@ -137,14 +189,10 @@ pub fn Capture.add(edit self, detection: Detection, cells: [Cell], screening: Sc
   has_changed
 }
 
-// Keeps the brightest value for a key, and returns whether that's the new one.
-fn raise<K: Key + Copy + Owned>(
-  edit brightest: Map<K, MilliSnr>,
-  key: K,
-  milli_snr: MilliSnr,
-) -> Bool {
-  if brightest.get(key) is some(known) and known >= milli_snr { return false }
-  brightest[key] = milli_snr
+// Keeps the brightest value for a cell, and returns whether that's the new one.
+fn raise(edit needs: Map<Cell, MilliSnr>, cell: Cell, milli_snr: MilliSnr) -> Bool {
+  if needs.get(cell) is some(known) and known >= milli_snr { return false }
+  needs[cell] = milli_snr
   true
 }
 
@@ -214,15 +262,10 @@ pub spec fn Capture.has_counted(self, before: Capture, seen: Detection) -> Bool 
   @id == before.id
     and @detections == before.detections + 1
     and @lead == (if seen.milli_snr > before.lead.milli_snr { seen } else { before.lead })
-    and every beam: Int {
-      known = before.beams.get(beam)
-      @beams.get(beam) == if beam == seen.beam { brighter(known, seen.milli_snr) } else { known }
-    }
 }
 
 pub spec fn Capture.is_judged(self, screening: Screening) -> Bool {
-  bright_beams = @beams.count((_, seen) => seen * 2 >= @lead.milli_snr)
-  screening.is_verdict(@verdict, @lead.pulse.milli_dm, bright_beams)
+  screening.is_verdict(@verdict, @lead.pulse.milli_dm, @beams.size)
 }
 
 // Whether a detection's beam counts against it, whichever capture that detection joined.
@@ -233,6 +276,23 @@ pub spec fn Capture.counts(
   screening: Screening,
 ) -> Bool {
   @is_close(seen.pulse, grouping, screening) and seen.milli_snr * 2 >= @lead.milli_snr
+}
+
+pub spec fn Capture.has_beams_of(
+  self,
+  detections: [Detection],
+  grouping: Grouping,
+  screening: Screening,
+) -> Bool {
+  every beam: Int {
+    @beams.has(beam)
+      == any seen in detections { seen.beam == beam and @counts(seen, grouping, screening) }
+  }
+}
+
+// Whether it's what a capture was before, except for its beams and its verdict.
+pub spec fn Capture.is_rejudged(self, before: Capture) -> Bool {
+  identical(self, Capture { ..before, beams: @beams, verdict: @verdict })
 }
 
 // Whether it has the verdict that these detections give its brightest, in whatever order they are.
@@ -279,4 +339,20 @@ pub spec fn Capture.wants_no_less(self, before: Capture, screening: Screening) -
         and @wants(Ask { ..ask, strength }, screening)
     }
   }
+}
+
+pub proof fn beams_give_the_verdict(
+  subject: Capture,
+  accepted: [Detection],
+  grouping: Grouping,
+  screening: Screening,
+) {
+  require subject.has_beams_of(accepted, grouping, screening) and subject.is_judged(screening)
+  claim subject.is_judged_by(accepted, grouping, screening)
+
+  spec counted = accepted.filter(seen => subject.counts(seen, grouping, screening))
+  spec beams = SpecSet.of(counted.map(seen => seen.beam))
+  prove every beam: Int { beams.has(beam) == subject.beams.has(beam) }
+  pigeonhole(beams.keys(), beam => beam, subject.beams.keys())
+  pigeonhole(subject.beams.keys(), beam => beam, beams.keys())
 }

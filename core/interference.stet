@@ -7,7 +7,8 @@ pub type Percent = Int where 0 <= it <= 100
 pub data Screening {
   // An event with less dispersion than this is taken to be local.
   min_milli_dm: MilliDm,
-  // So is one that more beams than this saw at least half as brightly as its best.
+  // So is one that more beams than this saw at least half as brightly as its best, and within both
+  // gaps of that.
   max_beams: Size,
   // A local event's strength is this share of its signal-to-noise ratio.
   local_percent: Percent,
@@ -19,20 +20,12 @@ pub type Verdict = sky | local_low_dm | local_many_beams
 
 pub fn Screening.is_low_dm(self, milli_dm: MilliDm) -> Bool { milli_dm < @min_milli_dm }
 
-// Judges an event by its brightest detection, and the best that each beam saw of it.
-pub fn Screening.judge(
-  self,
-  milli_dm: MilliDm,
-  milli_snr: MilliSnr,
-  beams: Map<Int, MilliSnr>,
-) -> Verdict {
-  claim @is_verdict(result, milli_dm, beams.count((_, seen) => seen * 2 >= milli_snr))
+// Judges an event by the DM of its brightest detection, and how many beams saw it brightly.
+pub fn Screening.judge(self, milli_dm: MilliDm, beams: Size) -> Verdict {
+  claim @is_verdict(result, milli_dm, beams)
 
   if @is_low_dm(milli_dm) { return :local_low_dm }
-
-  // A bright burst shows faintly in many beams' sidelobes, so those mustn't count against it.
-  bright_beams = beams.count((_, seen) => seen * 2 >= milli_snr)
-  if bright_beams > @max_beams { :local_many_beams } else { :sky }
+  if beams > @max_beams { :local_many_beams } else { :sky }
 }
 
 // Whether that's the verdict that the rules give. Low dispersion is the first reason.
