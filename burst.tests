@@ -511,14 +511,21 @@ test "a copy that began just in time isn't interrupted for its own capture's nex
   expect not director.should_interrupt(1, 13_950)
 }
 
-// NOTES.md asks the owner whether this is wanted.
-test "a copy isn't interrupted just for being past its deadline" {
+test "a copy is interrupted once it's past its deadline, and its disk saves the rest" {
   var director = Director.new(small_array)
   _ = director.add_candidate(typical, 12_000)
   order = director.next_order(1, 12_000) else panic("no order")
-  expect not director.should_interrupt(1, order.deadline + 1)
+  expect order.deadline == 14_000 and not director.should_interrupt(1, 14_000)
+  expect director.should_interrupt(1, 14_001) and not director.should_interrupt(0, 14_001)
 
-  // A daemon that stops the copy itself saves the rest.
-  expect director.finish_copy(order, :try_again, order.deadline + 1) == :lost_overwritten
-  expect director.run(1, order.deadline + 1).size == 4
+  expect director.finish_copy(order, :try_again, 14_001) == :lost_overwritten
+  expect director.run(1, 14_001) == [(2, 0, 10_500), (2, 1, 10_500), (2, 1, 11_000), (2, 1, 11_500)]
+}
+
+test "a late copy is interrupted with nothing waiting, and is still saved if it ended in time" {
+  var director = Director.new(small_array)
+  _ = director.add_candidate(typical, 12_000)
+  order = director.next_order(1, 12_000) else panic("no order")
+  expect director.should_interrupt(1, 20_000)
+  expect director.finish_copy(order, :copied, 14_000) == :saved
 }
