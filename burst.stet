@@ -480,6 +480,11 @@ export fn Director.should_interrupt(edit self, disk_number: Int, now: Int) -> Bo
   claim succeeds == (old @now <= now <= 1 << 60 and 0 <= disk_number < @disks.size)
   claim if succeeds { @now == now }
 
+  // A disk is never left with a copy whose slice has been overwritten.
+  claim if succeeds and not result and @order_under_way(disk_number) is some(order) {
+    order.first_sample >= now - @settings.timing.buffer_samples
+  }
+
   // It says yes exactly when a waiting slice outranks the copy, for every capture that wants that.
   claim if succeeds {
     result

@@ -161,6 +161,7 @@ fn Model.next_order(edit self, disk_number: Int) -> Order? {
 
 fn Model.should_interrupt(self, disk_number: Int) -> Bool {
   current = piece_of(@orders[disk_number] else return false)
+  if @now > @deadline(current.start) { return true }
   (piece, strength) = @best(disk_number, @now) else return false
   own = @strengths().get((current.band, current.start)) else -1
   (strength, -piece.start) > (own, -current.start)
