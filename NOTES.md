@@ -5,7 +5,6 @@
 - **What if a stronger candidate turns up while a weaker slice is being copied?** The library can't stop a copy, so `should_interrupt` tells the daemon to. A daemon that can't stop one delays the stronger candidate by that one copy.
 - **What counts as local interference?** We take an event with too little dispersion, or one that's at least half as bright as its best in too many beams. The observatory sets both limits, and the discount. So a real burst is discounted, and may be dismissed, if weaker candidates in its capture are that bright in other beams.
 - **May an event have candidates on both sides of `min_milli_dm`?** We say no, since we take the spec's "weaker" to mean after the discount, and in one capture, interference could get a real burst dismissed. The price is that an event right at that limit gets two reports, and that interference which is also detected above the limit is only discounted there by the rule about beams.
-- **Should a copy that's past its deadline be interrupted?** Today only a more urgent slice interrupts it, since it may have ended in time. So unless the daemon stops a stalled copy itself, that disk loses the rest of the burst.
 - **How far may the clock jump?** We set no limit. A `now` or an `ended_at` far in the future is believed: everything before it counts as overwritten, and true times are refused until the daemon makes a new director. A setting for the longest jump would stop that, but would also refuse a daemon that had really paused.
 - **Should an outcome that's none of the three be refused?** Today it aborts the process, as a bug in the C. To refuse it, `finish_copy` would have to take a plain number.
 - **Is each antenna tied to one disk?** We assume so, and that a disk copies one slice at a time. A disk that can do several at once can be declared as several, each with some of its antennas.

@@ -29,13 +29,13 @@ Start from [demo.c](hosts/c/demo.c), which fills in the settings, and [daemon.c]
 | `new` | Once, with the bands, the timing, each disk's antennas, and the rules for grouping and interference |
 | `add_candidate` | For each detection. It returns the capture's id |
 | `next_order` | For a free disk: when it ends a copy, after a candidate, and as each slice is recorded. Begin the copy at once |
-| `should_interrupt` | For a busy disk, after a candidate and as each slice is recorded. If it's true, stop the copy and finish it with `try_again` |
+| `should_interrupt` | For a busy disk: after a candidate, as each slice is recorded, and just after its order's `deadline`. If it's true, stop the copy and finish it with `try_again` |
 | `finish_copy` | Once for every order, with `copied`, `try_again` or `failed`. Discard a copy whose fate isn't `saved` |
 | `take_final_report` | Regularly, until it returns none. This frees the director's memory |
 | `report`, `open_captures` | To see how things stand, as before a shutdown |
 
 - A bad candidate, time, disk or order gets a `burst_Refusal`. Bad settings, an outcome that's none of the three, or a lack of memory abort the process, unless the call is inside `burst_TRY`.
-- Stop a copy that's still running after its order's `deadline`, and finish it with `try_again`. It can't be saved any more, and `should_interrupt` doesn't look for that.
+- The library can't stop a copy, so that's the daemon's job. `should_interrupt` says yes whenever `now` is later than the order's `deadline`, even if no slice is waiting. Asking finishes nothing, so if the copy had ended in time, finish it as `copied` with the time that it ended, and it's saved.
 - Use a director from one thread at a time. If you lock it, read the clock inside the lock.
 - Free results with `burst_drop_Report`, `burst_drop_IntList` and `burst_drop_Director`.
 
@@ -47,7 +47,7 @@ For any settings and any sequence of calls:
 
 - **Orders.** No slice is saved twice, or ordered again once its copy has ended as `copied` or `failed`. A slice is only ordered when it's all recorded, and will stay in memory for `copy_samples` more. It's ordered from its antenna's disk, and only when that's free.
 - **Priority.** A slice is only ordered if a capture wants it, and none that's stronger, or as strong and older, could use that disk before the copy is due to end. A free disk leaves a wanted slice waiting only for such a stronger one.
-- **Interrupts.** `should_interrupt` says yes exactly when the disk could begin a slice now that's stronger than the one it's copying, or as strong and older. If nothing wants that one any more, any wanted slice will do.
+- **Interrupts.** `should_interrupt` says yes exactly when the copy is past its deadline, or the disk could begin a slice now that's stronger than the one it's copying, or as strong and older. If nothing wants that one any more, any wanted slice will do.
 - **Finishing.** `finish_copy` takes back any order that's under way, with any valid time from the order's own onward, and no other order. It frees just that disk, and calls the slice `saved` exactly when it was copied before it was overwritten.
 - **Covering the burst.** After `add_candidate`, the capture needs the candidate's width and padding at every frequency of every band, with a sample to spare for rounding, and gains no slice outside that. This takes the delay for each frequency as given. The formula for that delay is only tested.
 - **Grouping.** A candidate joins the nearest capture that's close enough, or opens one. In any other capture, it can only change the verdict.

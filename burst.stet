@@ -472,9 +472,11 @@ spec fn Director.wants(self, ask: Ask) -> Bool {
   any open in @captures { open.wants(ask, @settings.screening) }
 }
 
-// Returns whether a disk's copy is holding up a more urgent slice, as it may if a stronger
-// candidate came after it began. A daemon that can stop the copy should, and finish it with
-// `try_again`. Ask after a candidate, and at each multiple of `slice_samples`.
+// Returns whether a disk's copy is past its deadline, or is holding up a more urgent slice, as it
+// may if a stronger candidate came after it began. A daemon that can stop the copy should, and
+// finish it with `try_again`. Asking finishes nothing, so a copy that has ended can still be
+// finished as `copied`. Ask after a candidate, at each multiple of `slice_samples`, and just after
+// the deadline.
 export fn Director.should_interrupt(edit self, disk_number: Int, now: Int) -> Bool fails Refusal {
   claim if fails { identical(self, old self) }
   claim succeeds == (old @now <= now <= 1 << 60 and 0 <= disk_number < @disks.size)
@@ -485,18 +487,21 @@ export fn Director.should_interrupt(edit self, disk_number: Int, now: Int) -> Bo
     order.first_sample >= now - @settings.timing.buffer_samples
   }
 
-  // It says yes exactly when a waiting slice outranks the copy, for every capture that wants that.
+  // It says yes exactly when the order's deadline has passed, or a waiting slice outranks the copy,
+  // for every capture that wants that.
   claim if succeeds {
     result
-      == (@disks[disk_number].cell_being_copied() is some(cell) and any ask: Ask {
-        @is_waiting(@disks[disk_number], ask, now) and every own: Ask {
-          if @wants(own) and own.cell == cell { ask.outranks(own) }
-        }
-      })
+      == (@order_under_way(disk_number) is some(order) and now > order.deadline
+        or @disks[disk_number].cell_being_copied() is some(cell) and any ask: Ask {
+          @is_waiting(@disks[disk_number], ask, now) and every own: Ask {
+            if @wants(own) and own.cell == cell { ask.outranks(own) }
+          }
+        })
   }
 
   @check_in(disk_number, now)
   cell = @disks[disk_number].cell_being_copied() else return false
+  if @now > @settings.timing.deadline(cell) { return true }
   is_held_up = @disks[disk_number].has_more_urgent(cell, @strength_of(cell), @now)
   proof disk_knows_what_waits(self, disk_number)
   is_held_up

@@ -63,6 +63,7 @@ pub type Disk {
       and current.order.antenna < @end_antenna
       and current.order.first_sample == current.cell.first_sample
       and current.order.band == current.cell.band
+      and current.order.deadline == current.cell.first_sample + @timing.buffer_samples
   }
 
   // The queues are strongest first, and none has passed a cell that could still be saved.
