@@ -25,6 +25,9 @@ pub data Limits {
   max_width: PositiveLength,
   // How long after its `sample` a candidate may be reported. Allow for the longest sweep.
   max_age: Length,
+  // How far a `now` or an `ended_at` may be after the director's clock, once that has left 0. If
+  // this is 0, there's no limit.
+  max_time_step: Length = 0,
 }
 
 pub data Settings {

@@ -95,8 +95,46 @@ test "the clock can't go back, and a disk has to exist" {
   expect director.next_order(each(-1, 2), 11_000) fails :unknown_disk
 }
 
-// NOTES.md asks the owner whether this is wanted.
-test "a time far in the future is believed" {
+const stepped_array = Settings {
+  ..small_array,
+  limits: Limits { ..small_array.limits, max_time_step: 5000 },
+}
+
+test "a wild time is refused, and a daemon that paused catches up in steps" {
+  var director = Director.new(stepped_array)
+  _ = director.add_candidate(typical, 12_000)
+  order = director.next_order(1, 12_000) else panic("no order")
+  expect director.finish_copy(order, :copied, 1 << 50) fails :bad_time
+  expect director.finish_copy(order, :copied, 12_100) == :saved
+
+  expect director.take_final_report(17_101) fails :bad_time
+  expect director.take_final_report(17_100) is none
+  report = director.take_final_report(22_100) else panic("no report")
+  expect report.capture == 1
+  expect report.of_antenna(2) == [
+    (0, 10_000, 10_500, :saved),
+    (0, 10_500, 11_000, :lost_overwritten),
+    (1, 10_500, 12_000, :lost_overwritten),
+  ]
+}
+
+test "an ending's step is measured from the clock, and not from its order" {
+  var director = Director.new(stepped_array)
+  _ = director.add_candidate(typical, 12_000)
+  order = director.next_order(1, 12_000) else panic("no order")
+  _ = director.take_final_report(13_000)
+  expect director.finish_copy(order, :copied, 18_001) fails :bad_time
+  expect director.finish_copy(order, :copied, 18_000) == :lost_copied_late
+}
+
+test "any first time is believed, for as long as the clock is 0" {
+  var director = Director.new(stepped_array)
+  _ = director.take_final_report(0)
+  expect director.add_candidate(Candidate { ..typical, width: 0 }, 12_000) fails :bad_width
+  expect director.take_final_report(1 << 60) is none
+}
+
+test "with no limit on the step, a time far in the future is believed" {
   var director = Director.new(small_array)
   id = director.add_candidate(typical, 11_000)
   order = director.next_order(0, 11_000) else panic("no order")

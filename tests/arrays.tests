@@ -66,7 +66,7 @@ pub fn random_start(edit rng: Rng) -> Int {
 
 // Returns a candidate that the array accepts at this time.
 pub fn random_candidate(edit rng: Rng, settings: Settings, now: Int) -> Candidate {
-  Limits { max_milli_dm, max_width, max_age } = settings.limits
+  Limits { max_milli_dm, max_width, max_age, .. } = settings.limits
   Candidate {
     sample: now - near_ends(edit rng, 1, min(max_age, now)),
     width: 1 + rng.below(max_width),
