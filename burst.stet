@@ -124,6 +124,13 @@ pub type Director {
 
   claim every _, fate in @ledger { fate != :pending }
 
+  // No call moves the clock by more than the limit, once it has started.
+  claim every method {
+    @settings.limits.max_time_step == 0
+      or old @now == 0
+      or @now - old @now <= @settings.limits.max_time_step
+  }
+
   // Each call changes only what it's for.
   claim every method {
     identical(@settings, old @settings)

@@ -200,7 +200,28 @@ fn Model.is_final(self, event: Event) -> Bool {
 }
 
 // What the daemon does next. A copy that it finishes ended a little earlier, by the last number.
-type Call = add(Candidate) | wait(Int) | ask(Int) | finish(Int, Outcome, Int) | collect
+type Call =
+  | add(Candidate)
+  | wait(Int)
+  | ask(Int)
+  | finish(Int, Outcome, Int)
+  | collect
+  // It makes every call with a time that's this far past the limit on a step.
+  | leap(Int)
+
+fn expect_refused(edit director: Director, model: Model, time: Int) {
+  candidate = Candidate { sample: time - 1, width: 1, milli_dm: 0, milli_snr: 20, beam: 0 }
+  expect director.add_candidate(candidate, time) fails :bad_time
+  expect director.take_final_report(time) fails :bad_time
+  for number, under_way in model.orders {
+    expect director.next_order(number, time) fails :bad_time
+    expect director.should_interrupt(number, time) fails :bad_time
+    order = under_way else continue
+    for outcome in Outcome.all {
+      expect director.finish_copy(order, outcome, time) fails :bad_time
+    }
+  }
+}
 
 // Makes a call on both, and compares their answers.
 fn make_call(edit director: Director, edit model: Model, call: Call) {
@@ -230,6 +251,12 @@ fn make_call(edit director: Director, edit model: Model, call: Call) {
       model.expect_report(report)
       expect model.is_final(model.events[report.capture - 1])
       model.events[report.capture - 1].is_taken = true
+    }
+    :leap(excess) => {
+      step = model.settings.limits.max_time_step
+      if step > 0 {
+        expect_refused(edit director, model, model.now + step + excess)
+      }
     }
   }
 }
@@ -305,15 +332,17 @@ test "the director agrees with the model through a long night" (seed: u64) {
 
 test "the director agrees with the model on arrays of every shape" (seed: u64) {
   set_time_limit(120s)
-  var rng = random.new(seed)
-  settings = arrays.random_array(edit rng)
+  var rng = random.new(seed), settings = arrays.random_array(edit rng)
   (timing, disks) = (settings.timing, settings.antennas_per_disk.size)
-  var director = Director.new(settings), model = Model.new(settings, arrays.random_start(edit rng))
 
   // Some nights are so busy that captures compete, and some so quiet that they end one by one.
   longest_wait = [1, timing.slice_samples, 3 * timing.slice_samples][rng.below(3)]
+  settings.limits.max_time_step = [0, longest_wait][rng.below(2)]
+  var director = Director.new(settings), model = Model.new(settings, arrays.random_start(edit rng))
+  compare(edit director, edit model, :collect)
+
   for _ in 0..200 {
-    call: Call = match rng.below(16) {
+    call: Call = match rng.below(17) {
       0 => :add(arrays.random_candidate(edit rng, settings, model.now))
       1..=3 => :wait(near_ends(edit rng, 1, longest_wait))
       4..=9 => :ask(rng.below(disks))
@@ -322,6 +351,7 @@ test "the director agrees with the model on arrays of every shape" (seed: u64) {
         Outcome.all[max(rng.below(6) - 3, 0)],
         up_to(edit rng, longest_wait),
       )
+      14 => :leap(near_ends(edit rng, 1, 1 << 50))
       else => :collect
     }
 
