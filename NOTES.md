@@ -5,7 +5,6 @@
 - **What if a stronger candidate turns up while a weaker slice is being copied?** The library can't stop a copy, so `should_interrupt` tells the daemon to. A daemon that can't stop one delays the stronger candidate by that one copy.
 - **What counts as local interference?** We take an event with too little dispersion, or one that's at least half as bright as its best in too many beams. The observatory sets both limits, and the discount. So a real burst is discounted, and may be dismissed, if weaker candidates in its capture are that bright in other beams.
 - **May an event have candidates on both sides of `min_milli_dm`?** We say no, since we take the spec's "weaker" to mean after the discount, and in one capture, interference could get a real burst dismissed. The price is that an event right at that limit gets two reports, and that interference which is also detected above the limit is only discounted there by the rule about beams.
-- **How far may the clock jump?** We set no limit. A `now` or an `ended_at` far in the future is believed: everything before it counts as overwritten, and true times are refused until the daemon makes a new director. A setting for the longest jump would stop that, but would also refuse a daemon that had really paused.
 - **Should an outcome that's none of the three be refused?** Today it aborts the process, as a bug in the C. To refuse it, `finish_copy` would have to take a plain number.
 - **Is each antenna tied to one disk?** We assume so, and that a disk copies one slice at a time. A disk that can do several at once can be declared as several, each with some of its antennas.
 
@@ -19,6 +18,7 @@
 7. A bad candidate, time, disk or order is refused, and changes nothing.
 8. Given a capture's brightest candidate, its verdict depends only on the candidates within both gaps of that one: never on their order, or on when reports were taken.
 9. A candidate outside the gaps of a capture's brightest never counts against that capture.
+10. A time that's too far ahead is refused by every call that takes a time, and changes nothing.
 
 ## Other rules
 - A candidate joins the capture whose brightest candidate is within both gaps of it, and on the same side of `min_milli_dm`. If there are several, it joins the nearest in time, and then the first. Captures never merge.

@@ -36,6 +36,9 @@ Start from [demo.c](hosts/c/demo.c), which fills in the settings, and [daemon.c]
 
 - A bad candidate, time, disk or order gets a `burst_Refusal`. Bad settings, an outcome that's none of the three, or a lack of memory abort the process, unless the call is inside `burst_TRY`.
 - The library can't stop a copy, so that's the daemon's job. `should_interrupt` says yes whenever `now` is later than the order's `deadline`, even if no slice is waiting. Asking finishes nothing, so if the copy had ended in time, finish it as `copied` with the time that it ended, and it's saved.
+- Set `max_time_step`, or one wild time makes every unsaved slice count as overwritten, and true times are refused from then on. A `now` or an `ended_at` that's more than this after the director's clock gets `bad_time`. That clock is the latest time that it accepted, so call it at least that often. If the setting is 0, there's no limit.
+- A daemon that really paused for longer catches up by calling `take_final_report`, with times that are at most `max_time_step` apart. Those calls may return reports. If a `finish_copy` was refused, its order is still under way, so finish it again with the true time.
+- A wrong time that's within the limit is still believed. So is a wrong first time, since any is accepted while the clock is 0.
 - Use a director from one thread at a time. If you lock it, read the clock inside the lock.
 - Free results with `burst_drop_Report`, `burst_drop_IntList` and `burst_drop_Director`.
 
@@ -48,14 +51,14 @@ For any settings and any sequence of calls:
 - **Orders.** No slice is saved twice, or ordered again once its copy has ended as `copied` or `failed`. A slice is only ordered when it's all recorded, and will stay in memory for `copy_samples` more. It's ordered from its antenna's disk, and only when that's free.
 - **Priority.** A slice is only ordered if a capture wants it, and none that's stronger, or as strong and older, could use that disk before the copy is due to end. A free disk leaves a wanted slice waiting only for such a stronger one.
 - **Interrupts.** `should_interrupt` says yes exactly when the copy is past its deadline, or the disk could begin a slice now that's stronger than the one it's copying, or as strong and older. If nothing wants that one any more, any wanted slice will do.
-- **Finishing.** `finish_copy` takes back any order that's under way, with any valid time from the order's own onward, and no other order. It frees just that disk, and calls the slice `saved` exactly when it was copied before it was overwritten.
+- **Finishing.** `finish_copy` takes back any order that's under way, with any time from the order's own onward that isn't too far ahead, and no other order. It frees just that disk, and calls the slice `saved` exactly when it was copied before it was overwritten.
 - **Covering the burst.** After `add_candidate`, the capture needs the candidate's width and padding at every frequency of every band, with a sample to spare for rounding, and gains no slice outside that. This takes the delay for each frequency as given. The formula for that delay is only tested.
 - **Grouping.** A candidate joins the nearest capture that's close enough, or opens one. In any other capture, it can only change the verdict.
 - **Verdicts.** A candidate is discounted for low dispersion exactly when its own DM is below the limit. Any other capture is discounted exactly when more than `max_beams` beams count against it. Those are the beams of all the candidates ever accepted that are within both gaps of its brightest, on the same side of `min_milli_dm`, and at least half as bright. So given the brightest, their order doesn't matter, nor when reports were taken, and a candidate outside the gaps never counts.
 - **Strength.** A slice's strength is that of the brightest candidate that needs it, after the discount. A candidate can only cost a capture a slice or any strength by counting against it, and showing it to be in too many beams. One whose own DM is low never can.
 - **Reports.** A report lists each sample that its capture needs exactly once, and no others, with its true fate at every antenna. That's what `finish_copy` returned if its copy ended as `copied` or `failed`, however long ago. Otherwise it's `pending` while it's in memory or being copied, and then `lost_overwritten`.
 - **Final reports.** `take_final_report` returns one exactly when there's a capture that no candidate could still join, whose slices are all overwritten and not being copied. Nothing in it is `pending`. The disks then forget every fate that they're done with, unless a future candidate could need it, or it's from a time that an open capture spans.
-- **Refusals.** A call is refused exactly when its candidate, time, disk, order or capture is out of range or unknown, and a refused call changes nothing.
+- **Refusals.** A call is refused exactly when its candidate, time, disk, order or capture is out of range or unknown, and a refused call changes nothing. Every call that takes a time refuses one that's more than `max_time_step` after the clock, unless either of those is 0.
 - No index is out of range, and no arithmetic overflows, short of a counter passing 2^56.
 
 The proofs are about the Stet source, and calls that return. They don't cover time, the amount of memory, or the C on either side. The settings, an outcome's value and those counters are checked at run time.

@@ -71,7 +71,8 @@ pub data Report {
 
 // Why a call was refused. Nothing has changed.
 pub type Refusal =
-  // The time is earlier than one that was given before, or out of range.
+  // The time is earlier than one that was given before, more than `max_time_step` ahead, or out of
+  // range.
   | bad_time
   | bad_width
   | bad_dm
@@ -205,6 +206,14 @@ spec fn Director.order_under_way(self, disk_number: Int) -> Order? {
   if 0 <= disk_number < @disks.size { @disks[disk_number].order_under_way() } else { none }
 }
 
+// Whether a time is in range, and not too far ahead of the clock.
+spec fn Director.believes(self, time: Int) -> Bool {
+  step = @settings.limits.max_time_step
+  0 <= time <= 1 << 60 and (step == 0 or @now == 0 or time <= @now + step)
+}
+
+spec fn Director.takes_now(self, now: Int) -> Bool { now >= @now and @believes(now) }
+
 // Whether a disk is done with a cell, and no capture needs it or ever could.
 spec fn Director.may_forget(self, owner: Disk, cell: Cell) -> Bool {
   Timing { buffer_samples, slice_samples, copy_samples } = @settings.timing
@@ -232,7 +241,7 @@ export fn Director.new(settings: Settings) -> Director {
 export fn Director.add_candidate(edit self, candidate: Candidate, now: Int) -> Int fails Refusal {
   claim if fails { identical(self, old self) }
   claim succeeds
-    == (old @now <= now <= 1 << 60
+    == ((old self).takes_now(now)
       and max(now - @settings.limits.max_age, 0) <= candidate.sample < now
       and 1 <= candidate.width <= @settings.limits.max_width
       and 0 <= candidate.milli_dm <= @settings.limits.max_milli_dm
@@ -288,7 +297,7 @@ export fn Director.add_candidate(edit self, candidate: Candidate, now: Int) -> I
   // A new capture's id has never been used.
   claim if succeeds and @captures.size > (old @captures).size { result == old @captures_opened + 1 }
 
-  time = @checked_time(now)
+  time = @checked_time(now, earliest: @now)
   detection = checked_detection(candidate, @settings.limits, time)
   @now = time
   @count_beam(detection)
@@ -399,7 +408,7 @@ spec fn Settings.has_grown(self, seen: Detection, before: Capture, after: Captur
 // Ask again when it ends a copy, after a candidate, and at each multiple of `slice_samples`.
 export fn Director.next_order(edit self, disk_number: Int, now: Int) -> Order? fails Refusal {
   claim if fails { identical(self, old self) }
-  claim succeeds == (old @now <= now <= 1 << 60 and 0 <= disk_number < @disks.size)
+  claim succeeds == ((old self).takes_now(now) and 0 <= disk_number < @disks.size)
   claim if succeeds { @now == now }
 
   // The slice is all recorded, will stay in memory for as long as a copy takes, and has never been
@@ -489,7 +498,7 @@ spec fn Director.wants(self, ask: Ask) -> Bool {
 // the deadline.
 export fn Director.should_interrupt(edit self, disk_number: Int, now: Int) -> Bool fails Refusal {
   claim if fails { identical(self, old self) }
-  claim succeeds == (old @now <= now <= 1 << 60 and 0 <= disk_number < @disks.size)
+  claim succeeds == ((old self).takes_now(now) and 0 <= disk_number < @disks.size)
   claim if succeeds { @now == now }
 
   // A disk is never left with a copy whose slice has been overwritten.
@@ -532,7 +541,7 @@ fn Director.strength_of(self, cell: Cell) -> Int? {
 
 // Moves the clock on, for a question about a disk.
 fn Director.check_in(edit self, disk_number: Int, now: Int) fails Refusal {
-  time = @checked_time(now)
+  time = @checked_time(now, earliest: @now)
   if not 0 <= disk_number < @disks.size { fail :unknown_disk }
   @now = time
 }
@@ -547,7 +556,8 @@ export fn Director.finish_copy(edit self, order: Order, outcome: Outcome, ended_
   // It takes back exactly the orders that are under way, and that disk alone is then free.
   claim succeeds
     == ((old self).order_under_way(order.disk) == order
-      and max(order.ordered_at, 0) <= ended_at <= 1 << 60)
+      and order.ordered_at <= ended_at
+      and (old self).believes(ended_at))
   claim if succeeds {
     @now == max(old @now, ended_at) and every number: Int {
       @order_under_way(number)
@@ -588,8 +598,7 @@ export fn Director.finish_copy(edit self, order: Order, outcome: Outcome, ended_
 
   is_known = @disks.get(order.disk) is some(its_disk) and its_disk.is_carrying_out(order)
   if not is_known { fail :unknown_order }
-  time = Sample.of(ended_at) else fail :bad_time
-  if time < order.ordered_at { fail :bad_time }
+  time = @checked_time(ended_at, earliest: order.ordered_at)
 
   @now = max(@now, time)
   spec copied = @disks[order.disk].piece_being_copied()
@@ -625,7 +634,7 @@ export fn Director.open_captures(self) -> List<Int> {
 // regularly until it returns none, since it's what frees the director's memory.
 export fn Director.take_final_report(edit self, now: Int) -> Report? fails Refusal {
   claim if fails { identical(self, old self) }
-  claim succeeds == (old @now <= now <= 1 << 60)
+  claim succeeds == (old self).takes_now(now)
   claim if succeeds { @now == now }
 
   // It's the report of a capture that's over, which is the only one to be closed.
@@ -650,7 +659,7 @@ export fn Director.take_final_report(edit self, now: Int) -> Report? fails Refus
     identical(@captures, old @captures) and every open in @captures { not @is_over(open) }
   }
 
-  @now = @checked_time(now)
+  @now = @checked_time(now, earliest: @now)
   at = try @captures.find_where(open => @is_final(open))
   report = @report_on(@captures[at])
   proof none_is_pending(self, report, @captures[at])
@@ -756,9 +765,12 @@ spec fn Director.are_true_fates(self, fates: [Fate], cell: Cell) -> Bool {
     and every antenna, fate in fates { fate == @fate_of(Piece { antenna, cell }) }
 }
 
-fn Director.checked_time(self, now: Int) -> Sample fails Refusal {
-  if now < @now { fail :bad_time }
-  Sample.of(now) else fail :bad_time
+fn Director.checked_time(self, given: Int, earliest: Int) -> Sample fails Refusal {
+  time = Sample.of(given) else fail :bad_time
+  step = @settings.limits.max_time_step
+  is_too_far_ahead = step > 0 and @now > 0 and time - @now > step
+  if time < earliest or is_too_far_ahead { fail :bad_time }
+  time
 }
 
 fn checked_detection(candidate: Candidate, limits: Limits, now: Sample) -> Detection fails Refusal {

@@ -54,7 +54,7 @@ int main(void) {
     .padding = 20,
     .grouping = {.max_sample_gap = 50, .max_milli_dm_gap = 10000},
     .screening = {.min_milli_dm = 20000, .max_beams = 3, .local_percent = 10, .min_strength = 7000},
-    .limits = {.max_milli_dm = 2000000, .max_width = 200, .max_age = 60000},
+    .limits = {.max_milli_dm = 2000000, .max_width = 200, .max_age = 60000, .max_time_step = 1000},
   };
 
   Arrival arrivals[] = {
