@@ -42,6 +42,30 @@ static void test_bad_settings_stop_only_the_call(void) {
   EXPECT(strstr(burst_stopped(), "slice_samples + copy_samples <= buffer_samples"));
 }
 
+// C leaves a field at 0 if it's omitted.
+static void test_a_forgotten_limit_is_a_bad_setting(void) {
+  burst_Settings no_age = large_array(), no_beams = large_array();
+  no_age.limits.max_age = no_beams.screening.max_beams = 0;
+  burst_Director director;
+  EXPECT(burst_TRY(NULL, burst_Director_new(&no_age, &director)) != burst_RETURNED);
+  EXPECT(burst_TRY(NULL, burst_Director_new(&no_beams, &director)) != burst_RETURNED);
+}
+
+static void test_limits_of_one_let_a_burst_in(void) {
+  burst_Settings settings = large_array();
+  settings.limits.max_age = settings.screening.max_beams = 1;
+  burst_Director director;
+  burst_Director_new(&settings, &director);
+
+  burst_Candidate burst = {.sample = 11999, .width = 2, .milli_dm = 100000, .milli_snr = 20000, .beam = 0};
+  burst_IntOrRefusal id = burst_Director_add_candidate(&director, &burst, 12000);
+  EXPECT(id.kind == burst_IntOrRefusal_ok);
+  burst_ReportOrRefusal report = burst_Director_report(&director, id.ok);
+  EXPECT(report.kind == burst_ReportOrRefusal_ok && report.ok.verdict == burst_Verdict_sky);
+  burst_drop_Report(&report.ok);
+  burst_drop_Director(&director);
+}
+
 // None of these calls is inside burst_TRY, so one that stopped would end the test.
 static void test_wild_numbers_are_refused(void) {
   burst_Settings settings = large_array();
@@ -176,6 +200,8 @@ static void test_a_storm(void) {
 
 int main(void) {
   test_bad_settings_stop_only_the_call();
+  test_a_forgotten_limit_is_a_bad_setting();
+  test_limits_of_one_let_a_burst_in();
   test_wild_numbers_are_refused();
   test_the_largest_candidate_at_the_end_of_time();
   test_a_storm();
