@@ -294,6 +294,13 @@ export fn Director.add_candidate(edit self, candidate: Candidate, now: Int) -> I
     }
   }
 
+  // Whatever the settings, a burst that's reported at once is in time, and one that a single beam
+  // saw isn't in too many.
+  claim if candidate.sample == now - 1 { never fails :too_old }
+  claim if succeeds and every seen in @accepted { seen.beam == candidate.beam } {
+    every open in @captures { open.verdict != :local_many_beams }
+  }
+
   // A new capture's id has never been used.
   claim if succeeds and @captures.size > (old @captures).size { result == old @captures_opened + 1 }
 
