@@ -24,7 +24,7 @@ pub data Limits {
   max_milli_dm: MilliDm,
   max_width: PositiveLength,
   // How long after its `sample` a candidate may be reported. Allow for the longest sweep.
-  max_age: Length,
+  max_age: PositiveLength,
   // How far a `now` or an `ended_at` may be after the director's clock, once that has left 0. If
   // this is 0, there's no limit.
   max_time_step: Length = 0,
@@ -335,6 +335,9 @@ export fn Director.add_candidate(edit self, candidate: Candidate, now: Int) -> I
   proof sweep_is_needed(@settings, detection, cells, before, @captures[at])
   proof needs_only_rise(@settings.screening, detection, cells, before, @captures[at])
   prove @settings.has_joined(detection, at, old @captures, @captures)
+  proof capture.one_beam_is_few(
+    @captures, @accepted, candidate.beam, @settings.grouping, @settings.screening,
+  )
   id
 }
 

@@ -356,3 +356,25 @@ pub proof fn beams_give_the_verdict(
   pigeonhole(beams.keys(), beam => beam, subject.beams.keys())
   pigeonhole(subject.beams.keys(), beam => beam, beams.keys())
 }
+
+pub proof fn one_beam_is_few(
+  captures: [Capture],
+  accepted: [Detection],
+  beam: Int,
+  grouping: Grouping,
+  screening: Screening,
+) {
+  require every open in captures {
+    open.has_beams_of(accepted, grouping, screening) and open.is_judged(screening)
+  }
+
+  claim if every seen in accepted { seen.beam == beam } {
+    every open in captures { open.verdict != :local_many_beams }
+  }
+
+  if every seen in accepted { seen.beam == beam } {
+    prove every open in captures { open.beams.size <= 1 } by {
+      pigeonhole(open.beams.keys(), key => key, [beam])
+    }
+  }
+}

@@ -3,13 +3,14 @@
 import ./units { MilliDm, MilliSnr }
 
 pub type Percent = Int where 0 <= it <= 100
+pub type BeamCount = Int where 1 <= it <= 1 << 56
 
 pub data Screening {
   // An event with less dispersion than this is taken to be local.
   min_milli_dm: MilliDm,
   // So is one that more beams than this saw at least half as brightly as its best, and within both
   // gaps of that.
-  max_beams: Size,
+  max_beams: BeamCount,
   // A local event's strength is this share of its signal-to-noise ratio.
   local_percent: Percent,
   // Nothing is ordered for an event with less strength than this.

@@ -47,7 +47,7 @@ pub fn random_array(edit rng: Rng) -> Settings {
     },
     screening: Screening {
       min_milli_dm: max_milli_dm / 3 * rng.below(2),
-      max_beams: rng.below(4),
+      max_beams: 1 + rng.below(3),
       local_percent: near_ends(edit rng, 0, 100),
       min_strength: rng.below(8),
     },

@@ -96,10 +96,8 @@ test "a strong burst saves as many slices among weaker candidates as it does alo
 
 test "weaker candidates cost a strong burst nothing on arrays of every shape" (seed: u64) {
   set_time_limit(120s)
-  var rng = random.new(seed), settings = arrays.random_array(edit rng)
-
-  // The burst is only the stronger if it isn't taken for interference.
-  settings.screening.max_beams = max(settings.screening.max_beams, 1)
+  var rng = random.new(seed)
+  settings = arrays.random_array(edit rng)
   start = arrays.random_start(edit rng)
   var arrivals = List<Arrival>()
   for _ in 0..8 {
@@ -107,6 +105,7 @@ test "weaker candidates cost a strong burst nothing on arrays of every shape" (s
     arrivals.push(Arrival { at, candidate: arrays.random_candidate(edit rng, settings, at) })
   }
 
+  // The burst is only the stronger if it isn't taken for interference.
   var strong = arrivals.remove(0)
   strong.candidate.milli_snr = 100
   strong.candidate.milli_dm = max(strong.candidate.milli_dm, settings.screening.min_milli_dm)
@@ -118,7 +117,6 @@ test "close rivals cost a burst nothing, if they're weaker after their discount"
   var rng = random.new(seed), settings = arrays.random_array(edit rng)
   min_milli_dm = settings.limits.max_milli_dm / 3
   settings.screening.min_milli_dm = min_milli_dm
-  settings.screening.max_beams = max(settings.screening.max_beams, 1)
   settings.screening.min_strength = near_ends(edit rng, 0, 100)
 
   at = arrays.random_start(edit rng) + settings.timing.slice_samples

@@ -48,7 +48,9 @@ static void test_a_forgotten_limit_is_a_bad_setting(void) {
   no_age.limits.max_age = no_beams.screening.max_beams = 0;
   burst_Director director;
   EXPECT(burst_TRY(NULL, burst_Director_new(&no_age, &director)) != burst_RETURNED);
+  EXPECT(strstr(burst_stopped(), "PositiveLength"));
   EXPECT(burst_TRY(NULL, burst_Director_new(&no_beams, &director)) != burst_RETURNED);
+  EXPECT(strstr(burst_stopped(), "BeamCount"));
 }
 
 static void test_limits_of_one_let_a_burst_in(void) {
