@@ -1,12 +1,7 @@
 # Notes
 
 ## Open questions
-- **May a weaker candidate go first when a stronger one has time to spare?** We say no. That would save more of the weaker one, but a slow copy, a retry or a third burst would then cost the stronger one slices.
-- **What if a stronger candidate turns up while a weaker slice is being copied?** The library can't stop a copy, so `should_interrupt` tells the daemon to. A daemon that can't stop one delays the stronger candidate by that one copy.
-- **What counts as local interference?** We take an event with too little dispersion, or one that's at least half as bright as its best in too many beams. The observatory sets both limits, and the discount. So a real burst is discounted, and may be dismissed, if weaker candidates in its capture are that bright in other beams.
-- **May an event have candidates on both sides of `min_milli_dm`?** We say no, since we take the spec's "weaker" to mean after the discount, and in one capture, interference could get a real burst dismissed. The price is that an event right at that limit gets two reports, and that interference which is also detected above the limit is only discounted there by the rule about beams.
-- **Should an outcome that's none of the three be refused?** Today it aborts the process, as a bug in the C. To refuse it, `finish_copy` would have to take a plain number.
-- **Is each antenna tied to one disk?** We assume so, and that a disk copies one slice at a time. A disk that can do several at once can be declared as several, each with some of its antennas.
+- **Should a `max_milli_dm` of 0 be a bad setting too?** A daemon that forgets it has every dispersed candidate refused with `bad_dm`, much as one that forgot `max_age` would. We accept it, since the owner named only `max_age` and `max_beams`, and a candidate with no dispersion still gets in. We also accept a `min_milli_dm` above `max_milli_dm`, which discounts every candidate.
 
 ## Rules that must always hold
 1. No slice is saved twice.
@@ -22,8 +17,12 @@
 
 ## Other rules
 - A candidate joins the capture whose brightest candidate is within both gaps of it, and on the same side of `min_milli_dm`. If there are several, it joins the nearest in time, and then the first. Captures never merge.
+- So an event right at `min_milli_dm` gets two reports, and interference that's also detected above that limit is only discounted there by the rule about beams.
+- Weaker candidates in too many beams may discount a real burst, and get it dismissed, if they're within its gaps and at least half as bright.
 - A capture needs every antenna, for the slices of all its candidates. Spans are rounded outward, by up to two samples and then to whole slices.
 - A slice's strength is the signal-to-noise ratio of the brightest candidate that needs it, after that capture's discount. A faint candidate doesn't take on the brightness of one that it joins, but it does share its verdict, and whether it's dismissed.
+- Priority is strict, and goes by strength after the discount. A weaker candidate waits even when the stronger one has time to spare. A daemon that can't stop a copy delays the stronger one by that copy.
+- Each antenna has one disk, which copies one slice at a time. A disk that can do several at once can be declared as several, each with some of its antennas.
 - Among slices of equal strength, the oldest goes first, then the lowest band number, then the lowest antenna. An older slice of equal strength also interrupts a copy.
 - A capture is judged again with each candidate that's within its gaps, even one that joins another, so it can be dismissed or revived partway. Its brightest candidate decides that. A dismissed capture still gets a report, where a slice is saved if it was copied earlier, or for another capture.
 - After `try_again`, a slice keeps its place, and is ordered for as long as there's time. After `failed`, it's lost to every capture.
