@@ -44,6 +44,8 @@ Start from [demo.c](hosts/c/demo.c), which fills in the settings, and [daemon.c]
 
 With 256 antennas, 1,024 bands and 32 disks, in a storm of 300 candidates a second from ten events, an order took under 1 µs, a candidate 0.4 ms, and a final report about 15 ms. Reports keep, so take them when the disks can spare that time. Nothing limits the number of open captures, and each takes about 250 KB there and slows the calls a little. With 100 separate bursts a second and a `max_age` of a minute, the director took 1.5 GB and about a whole core. After half a minute of that, the orders for a fainter burst took 5 µs each.
 
+The director also keeps the candidates of the last `max_age` and `max_sample_gap`, at 40 bytes each, and looks through them whenever a capture gets a new brightest. In that storm, with a `max_age` of 20 seconds, a look takes under 20 µs, and with only two bands to save, the director held 2 MB after ten minutes and after four hours alike. At 10,000 candidates a second, a look takes 0.3 ms, so it couldn't keep up if most of them were a new brightest.
+
 ## What's proved
 
 For any settings and any sequence of calls:
@@ -74,6 +76,6 @@ The header from `stet release` lists each `claim every method`, such as "Nothing
 - That old candidates are forgotten, so that they don't fill memory as the night goes on.
 - Calls from C. [tests.c](hosts/c/tests.c) runs the storm above, and checks 4 million copies against the reports.
 
-Random runs also compare every order, interrupt and report with a plain model ([tests/model.tests](tests/model.tests)). Its arrays have bands in any order, copies and paddings of up to three slices, up to four antennas on a disk, and spans that end at a slice's edge.
+Random runs also compare every order, interrupt and report with a plain model ([tests/model.tests](tests/model.tests)), with wild times among the calls. Its arrays have bands in any order, copies and paddings of up to three slices, up to four antennas on a disk, and spans that end at a slice's edge.
 
-The library has to trust the daemon's clock, and its word on each copy. [NOTES.md](NOTES.md) has the choices that the spec left open.
+The library has to trust the daemon's clock, within `max_time_step`, and its word on each copy. [NOTES.md](NOTES.md) has the choices that the spec left open.
