@@ -30,7 +30,6 @@
 - A capture is judged again with each candidate that's within its gaps, even one that joins another, so it can be dismissed or revived partway. Its brightest candidate decides that. A dismissed capture still gets a report, where a slice is saved if it was copied earlier, or for another capture.
 - After `try_again`, a slice keeps its place, and is ordered for as long as there's time. After `failed`, it's lost to every capture.
 - A report is final when no candidate could still join (`max_age` and `max_sample_gap` after its brightest), all its slices are overwritten, and none is being copied. So an order that's never finished holds up its disk, and the reports that need that band and time, for good. The other disks and reports carry on.
-- A `max_milli_dm` that's 0, or below `min_milli_dm`, is a bad setting.
 - A source has a range of DM, a list of beams, a percent from 0 to 1,000, a ceiling on `milli_snr` and a cap on its captures. A ceiling or a cap of 0 means none. Ids count from 1 and are never reused.
 - An unknown or removed id gets `unknown_source`, whatever the terms. A reversed range, no beams, a percent above 1,000 or any negative number but a beam gets `bad_source`.
 - A candidate matches a source if its DM is in the range, ends included, its beam is listed, and it isn't above the ceiling. The highest percent wins, and then the lowest id. That's decided once, when the candidate is accepted.

@@ -34,7 +34,7 @@ Start from [demo.c](hosts/c/demo.c), which fills in the settings, and [daemon.c]
 | `take_final_report` | Regularly, until it returns none. This frees the director's memory |
 | `report`, `open_captures` | To see how things stand, as before a shutdown |
 
-- A bad candidate, time, disk or order gets a `burst_Refusal`. Bad settings, an outcome that's none of the three, or a lack of memory abort the process, unless the call is inside `burst_TRY`. A `max_age` or a `max_beams` of 0 is a bad setting.
+- A bad candidate, time, disk or order gets a `burst_Refusal`. Bad settings, an outcome that's none of the three, or a lack of memory abort the process, unless the call is inside `burst_TRY`. A `max_age`, a `max_beams` or a `max_milli_dm` of 0 is a bad setting, and so is a `max_milli_dm` below `min_milli_dm`.
 - The library can't stop a copy, so that's the daemon's job. `should_interrupt` says yes whenever `now` is later than the order's `deadline`, even if no slice is waiting. Asking finishes nothing, so if the copy had ended in time, finish it as `copied` with the time that it ended, and it's saved.
 - Set `max_time_step`, or one wild time makes every unsaved slice count as overwritten, and true times are refused from then on. A `now` or an `ended_at` that's more than this after the director's clock gets `bad_time`. That clock is the latest time that it accepted, so call it at least that often. If the setting is 0, there's no limit.
 - A daemon that really paused for longer catches up by calling `take_final_report`, with times that are at most `max_time_step` apart. Those calls may return reports. If a `finish_copy` was refused, its order is still under way, so finish it again with the true time.
@@ -61,7 +61,7 @@ For any settings and any sequence of calls:
 - **Reports.** A report lists each sample that its capture needs exactly once, and no others, with its true fate at every antenna. That's what `finish_copy` returned if its copy ended as `copied` or `failed`, however long ago. Otherwise it's `pending` while it's in memory or being copied, and then `lost_overwritten`.
 - **Final reports.** `take_final_report` returns one exactly when there's a capture that no candidate could still join, whose slices are all overwritten and not being copied. Nothing in it is `pending`. The disks then forget every fate that they're done with, unless a future candidate could need it, or it's from a time that an open capture spans.
 - **Refusals.** A call is refused exactly when its candidate, time, disk, order or capture is out of range or unknown, and a refused call changes nothing. Every call that takes a time refuses one that's more than `max_time_step` after the clock, unless either of those is 0.
-- **Limits.** Whatever the settings, a candidate from the latest sample is never too old, and one beam is never too many.
+- **Limits.** Whatever the settings, a candidate from the latest sample is never too old, one beam is never too many, and some DM above 0 is neither refused nor discounted.
 - No index is out of range, and no arithmetic overflows, short of a counter passing 2^56.
 
 The proofs are about the Stet source, and calls that return. They don't cover time, the amount of memory, or the C on either side. The settings, an outcome's value and those counters are checked at run time.

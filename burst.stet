@@ -28,7 +28,7 @@ pub data Limits {
   // How far a `now` or an `ended_at` may be after the director's clock, once that has left 0. If
   // this is 0, there's no limit.
   max_time_step: Length = 0,
-}
+} where max_milli_dm > 0, "every dispersed candidate would be refused"
 
 pub data Settings {
   receiver: Receiver,
@@ -40,7 +40,9 @@ pub data Settings {
   grouping: Grouping,
   screening: Screening,
   limits: Limits,
-} where 1 <= antennas_per_disk.size <= 1 << 16, "an array has from 1 to 65,536 disks"
+}
+  where 1 <= antennas_per_disk.size <= 1 << 16, "an array has from 1 to 65,536 disks",
+    screening.min_milli_dm <= limits.max_milli_dm, "every candidate would be discounted"
 
 // One detection of a possible burst. Any numbers may be passed, and bad ones are refused.
 pub data Candidate {
@@ -227,6 +229,9 @@ export fn Director.new(settings: Settings) -> Director {
   claim identical(result.settings, settings) and result.now == 0
   claim result.ledger.is_empty() and result.captures.is_empty() and result.accepted.is_empty()
   claim every number: Int { result.order_under_way(number) is none }
+
+  // Whatever the settings, some dispersed burst is neither refused nor discounted for its DM.
+  claim settings.limits.max_milli_dm >= max(settings.screening.min_milli_dm, 1)
 
   var disks = List<Disk>(), first: Antenna = 0
   for number, count in settings.antennas_per_disk {

@@ -53,6 +53,24 @@ static void test_a_forgotten_limit_is_a_bad_setting(void) {
   EXPECT(strstr(burst_stopped(), "BeamCount"));
 }
 
+static bool starts_with_dms(int64_t min_milli_dm, int64_t max_milli_dm) {
+  burst_Settings settings = large_array();
+  settings.screening.min_milli_dm = min_milli_dm;
+  settings.limits.max_milli_dm = max_milli_dm;
+  burst_Director director;
+  if (burst_TRY(NULL, burst_Director_new(&settings, &director)) != burst_RETURNED) {
+    EXPECT(strstr(burst_stopped(), "max_milli_dm"));
+    return false;
+  }
+  burst_drop_Director(&director);
+  return true;
+}
+
+static void test_a_dm_limit_that_lets_no_burst_in_is_a_bad_setting(void) {
+  EXPECT(!starts_with_dms(0, 0) && !starts_with_dms(10000, 9999));
+  EXPECT(starts_with_dms(0, 1) && starts_with_dms(10000, 10000));
+}
+
 static void test_limits_of_one_let_a_burst_in(void) {
   burst_Settings settings = large_array();
   settings.limits.max_age = settings.screening.max_beams = 1;
@@ -203,6 +221,7 @@ static void test_a_storm(void) {
 int main(void) {
   test_bad_settings_stop_only_the_call();
   test_a_forgotten_limit_is_a_bad_setting();
+  test_a_dm_limit_that_lets_no_burst_in_is_a_bad_setting();
   test_limits_of_one_let_a_burst_in();
   test_wild_numbers_are_refused();
   test_the_largest_candidate_at_the_end_of_time();
