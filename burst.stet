@@ -14,6 +14,7 @@ import ./core/dispersion { Pulse, Receiver }
 import ./core/interference { Screening, Verdict }
 import ./core/protocol { Fate, Order, Outcome, Piece }
 import ./core/ranges { Range }
+import ./core/source { Source, Terms }
 import ./core/timing { Timing }
 import ./core/units { Antenna, Cell, Length, MilliDm, MilliSnr, PositiveLength, Sample }
 
@@ -87,12 +88,20 @@ pub type Refusal =
   // No disk is carrying out that order. It may have been reported already.
   | unknown_order
   | unknown_capture
+  // No source has that id. It may have been removed.
+  | unknown_source
+  // The DM range is reversed, there are no beams, the percent is above 1,000, or a number other
+  // than a beam is negative.
+  | bad_source
 
 pub type Director {
   settings: Settings,
   disks: List<Disk>,
   captures: List<Capture> = [],
   captures_opened: Size = 0,
+  // The sources that haven't been removed, by id.
+  sources: Map<Int, Terms> = Map(),
+  sources_added: Size = 0,
   now: Sample = 0,
   // The latest candidates, as they came, with all that could be near one that's yet to come.
   recent: Deque<Detection> = Deque(),
@@ -141,6 +150,11 @@ pub type Director {
       and @captures_opened >= old @captures_opened
   }
 
+  claim every method except [add_source] { @sources_added == old @sources_added }
+  claim every method except [add_source, change_source, remove_source] {
+    identical(@sources, old @sources)
+  }
+
   claim every method except [finish_copy] { identical(@ledger, old @ledger) }
   claim every method except [add_candidate, count_beam] { @accepted == old @accepted }
   claim every method except [next_order, finish_copy] {
@@ -185,6 +199,8 @@ pub type Director {
     @captures[i].id <= @captures_opened and every j in 0..i { @captures[j].id < @captures[i].id }
   }
 
+  claim every id, _ in @sources { 1 <= id <= @sources_added }
+
   // Each antenna has one disk, which is the one that the settings give it.
   claim @disks.size == @settings.antennas_per_disk.size and every number, owner in @disks {
     owner.number == number
@@ -228,6 +244,7 @@ spec fn Director.may_forget(self, owner: Disk, cell: Cell) -> Bool {
 export fn Director.new(settings: Settings) -> Director {
   claim identical(result.settings, settings) and result.now == 0
   claim result.ledger.is_empty() and result.captures.is_empty() and result.accepted.is_empty()
+  claim result.sources.is_empty() and result.sources_added == 0
   claim every number: Int { result.order_under_way(number) is none }
 
   // Whatever the settings, some dispersed burst is neither refused nor discounted for its DM.
@@ -240,6 +257,59 @@ export fn Director.new(settings: Settings) -> Director {
   }
 
   Director { settings, disks }
+}
+
+// Names a source, for the candidates that come from now on. Returns its id, which counts from 1 and
+// is never used again.
+export fn Director.add_source(edit self, terms: Source) -> Int fails Refusal {
+  claim if fails { identical(self, old self) }
+  claim succeeds == are_good_terms(terms)
+  claim @now == old @now and @keeps_other_sources(old self, old @sources_added + 1)
+  claim if succeeds {
+    result == old @sources_added + 1 and result == @sources_added and @sources.get(result) == terms
+  }
+
+  checked = Terms.of(terms) else fail :bad_source
+  @sources_added += 1
+  @sources[@sources_added] = checked
+  @sources_added
+}
+
+// Replaces all of a source's terms.
+export fn Director.change_source(edit self, source_id: Int, terms: Source) fails Refusal {
+  claim if fails { identical(self, old self) }
+  claim succeeds == ((old @sources).has(source_id) and are_good_terms(terms))
+  claim @now == old @now and @keeps_other_sources(old self, source_id)
+  claim if succeeds { @sources.get(source_id) == terms }
+
+  edit known = @sources.get(source_id) else fail :unknown_source
+  known = Terms.of(terms) else fail :bad_source
+}
+
+// Forgets a source, so that no more candidates match it. Its open captures stay as they are.
+export fn Director.remove_source(edit self, source_id: Int) fails Refusal {
+  claim if fails { identical(self, old self) }
+  claim succeeds == (old @sources).has(source_id)
+  claim @now == old @now and @keeps_other_sources(old self, source_id)
+  claim not @sources.has(source_id)
+
+  if not @sources.has(source_id) { fail :unknown_source }
+  @sources.swap_remove(source_id)
+}
+
+spec fn are_good_terms(terms: Source) -> Bool {
+  Source { lowest_milli_dm, highest_milli_dm, beams, percent, milli_snr_ceiling, cap } = terms
+  numbers = [lowest_milli_dm, highest_milli_dm, percent, milli_snr_ceiling, cap]
+  lowest_milli_dm <= highest_milli_dm
+    and beams.size > 0
+    and percent <= 1000
+    and every number in numbers { number >= 0 }
+}
+
+spec fn Director.keeps_other_sources(self, before: Director, source_id: Int) -> Bool {
+  every id: Int {
+    id == source_id or @sources.get(id) == before.sources.get(id)
+  }
 }
 
 // Takes in a candidate, and returns the id of the capture that it joined or opened.

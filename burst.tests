@@ -567,3 +567,47 @@ test "a late copy is interrupted with nothing waiting, and is still saved if it 
   expect director.should_interrupt(1, 20_000)
   expect director.finish_copy(order, :copied, 14_000) == :saved
 }
+
+const pulsar = Source {
+  lowest_milli_dm: 95_000,
+  highest_milli_dm: 105_000,
+  beams: [0, 1],
+  percent: 40,
+}
+
+test "a source's id counts from 1, and is never used again" {
+  var director = Director.new(small_array)
+  expect director.add_source(pulsar) == 1 and director.add_source(pulsar) == 2
+  director.remove_source(each(1, 2))
+  expect director.add_source(pulsar) == 3
+}
+
+test "bad terms are refused, and change nothing" {
+  var director = Director.new(small_array)
+  bad = each(
+    Source { ..pulsar, lowest_milli_dm: 105_000, highest_milli_dm: 95_000 },
+    Source { ..pulsar, lowest_milli_dm: -1 },
+    Source { ..pulsar, beams: [] },
+    Source { ..pulsar, percent: 1001 },
+    Source { ..pulsar, percent: -1 },
+    Source { ..pulsar, milli_snr_ceiling: -1 },
+    Source { ..pulsar, cap: -1 },
+  )
+
+  expect director.add_source(bad) fails :bad_source
+  expect director.add_source(pulsar) == 1
+  expect director.change_source(1, bad) fails :bad_source
+  expect director.sources[1] == pulsar
+}
+
+test "an unknown or removed source is refused, even with bad terms" {
+  var director = Director.new(small_array)
+  director.remove_source(director.add_source(pulsar))
+  id = each(-1, 0, 1, 2)
+  expect director.change_source(id, Source {
+    ..pulsar,
+    percent: each(40, -1),
+  }) fails :unknown_source
+
+  expect director.remove_source(id) fails :unknown_source
+}
