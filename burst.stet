@@ -60,11 +60,13 @@ pub data Candidate {
 
 pub data Report {
   capture: Int,
+  // The id of the source that its candidates matched, or 0 if they matched none.
+  source: Int,
   // The capture's brightest candidate.
   lead: Candidate,
   candidate_count: Int,
   verdict: Verdict,
-  // The lead's `milli_snr`, after any discount.
+  // The lead's `milli_snr`, after its source's percent and any discount.
   strength: Int,
   // Whether it's below `min_strength`, so that no slices are ordered for its sake.
   is_dismissed: Bool,
@@ -201,6 +203,16 @@ pub type Director {
 
   claim every id, _ in @sources { 1 <= id <= @sources_added }
 
+  // A capture has its source's percent, and counts in full if it has no source.
+  claim every open in @captures {
+    if open.source is some(id) {
+      1 <= id <= @sources_added
+        and if @sources.get(id) is some(terms) { open.percent == terms.percent }
+    } else {
+      open.percent == 100
+    }
+  }
+
   // Each antenna has one disk, which is the one that the settings give it.
   claim @disks.size == @settings.antennas_per_disk.size and every number, owner in @disks {
     owner.number == number
@@ -332,11 +344,13 @@ export fn Director.add_candidate(edit self, candidate: Candidate, now: Int) -> I
       and any joined in @captures { joined.id == result and @settings.is_covered(seen, joined) }
   }
 
-  // It joins the nearest capture that's close enough or opens one, and at most judges the others
-  // again.
+  // It joins its source's nearest capture that's close enough or opens one, and at most judges the
+  // others again.
   claim if succeeds {
     candidate.detection() is some(seen) and any at, joined in @captures {
-      joined.id == result and @settings.has_joined(seen, at, old @captures, @captures)
+      joined.id == result
+        and source.is_match(joined.source, @sources, seen)
+        and @settings.has_joined(seen, at, old @captures, @captures)
     }
   }
 
@@ -386,11 +400,14 @@ export fn Director.add_candidate(edit self, candidate: Candidate, now: Int) -> I
 
   slice = @settings.timing.slice_samples
   cells = @settings.receiver.sweep(detection.pulse, @settings.padding, slice)
-  at = capture.find_event(@captures, detection.pulse, @settings.grouping, @settings.screening)
-    else @captures.size
+  source_id = source.find_match(@sources, detection)
+  at = capture.find_event(
+    @captures, source_id, detection.pulse, @settings.grouping, @settings.screening,
+  ) else @captures.size
   if at == @captures.size {
     @captures_opened += 1
-    @captures.push(Capture.new(@captures_opened, detection))
+    percent = if source_id is some(matched) { @sources[matched].percent } else { 100 }
+    @captures.push(Capture.new(@captures_opened, source_id, percent, detection))
   }
 
   spec before = @captures[at]
@@ -471,11 +488,13 @@ spec fn Settings.has_joined(
   before: [Capture],
   after: [Capture],
 ) -> Bool {
-  0 <= at <= before.size
-    and capture.is_home(at, before, seen.pulse, @grouping, @screening)
-    and after.size == max(before.size, at + 1)
+  if not 0 <= at <= before.size or after.size != max(before.size, at + 1) { return false }
+
+  joined = after[at]
+  opened = Capture.new(joined.id, joined.source, joined.percent, seen)
+  capture.is_home(at, before, joined.source, seen.pulse, @grouping, @screening)
     and (every i, other in before { i == at or after[i].is_rejudged(other) })
-    and @has_grown(seen, before.get(at) else Capture.new(after[at].id, seen), after[at])
+    and @has_grown(seen, before.get(at) else opened, joined)
 }
 
 // Whether a capture has counted a detection, and its needs have only changed where that burst is,
@@ -817,6 +836,7 @@ fn Director.report_on(self, subject: Capture) -> Report {
   Pulse { sample, width, milli_dm } = pulse
   Report {
     capture: subject.id,
+    source: subject.source else 0,
     lead: Candidate { sample, width, milli_dm, milli_snr, beam },
     candidate_count: subject.detections,
     verdict: subject.verdict,
@@ -831,10 +851,12 @@ fn Director.report_on(self, subject: Capture) -> Report {
 spec fn Director.is_report_on(self, report: Report, subject: Capture) -> Bool {
   slice = @settings.timing.slice_samples
   report.capture == subject.id
+    and report.source == (subject.source else 0)
     and report.lead.detection() == subject.lead
     and report.candidate_count == subject.detections
     and report.verdict == subject.verdict
-    and report.strength == @settings.screening.worth(subject.verdict, subject.lead.milli_snr)
+    and report.strength
+      == @settings.screening.worth(subject.verdict, subject.percent, subject.lead.milli_snr)
     and report.is_dismissed == (report.strength < @settings.screening.min_strength)
     and ranges.lists_exactly(report.ranges, subject.needs.keys(), slice)
     and every range in report.ranges {

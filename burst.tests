@@ -611,3 +611,96 @@ test "an unknown or removed source is refused, even with bad terms" {
 
   expect director.remove_source(id) fails :unknown_source
 }
+
+// Returns each open capture's source and strength.
+fn Director.origins(self) -> List<(Int, Int)> {
+  @open_captures().map(id => @report(id)).map(it => (it.source, it.strength))
+}
+
+// Returns the band and samples of the second disk's next order.
+fn Director.next_slice(edit self) -> (Int, Int, Int) {
+  order = @next_order(1, 12_000) else panic("no order")
+  (order.band, order.first_sample, order.end_sample)
+}
+
+test "a held-back pulsar waits for a fainter burst" {
+  sightings = [(9000, 20_000, 0), (10_000, 9000, 5)]
+  var director = Director.new(small_array)
+  expect director.add_source(pulsar) == 1
+  _ = director.add_all(sightings, 12_000)
+  expect director.origins() == [(1, 8000), (0, 9000)]
+  expect director.next_slice() == (0, 10_000, 10_500)
+
+  director = Director.new(small_array)
+  _ = director.add_all(sightings, 12_000)
+  expect director.next_slice() == (0, 9000, 9500)
+}
+
+test "a candidate matches up to each limit, and the highest percent and then the lowest id wins" {
+  var director = Director.new(small_array)
+  _ = director.add_source(Source { ..pulsar, milli_snr_ceiling: 30_000 })
+  for at, milli_dm in [95_000, 105_000, 94_999, 105_001] {
+    candidate = Candidate {
+      ..typical,
+      sample: 9000 + 100 * at,
+      milli_dm,
+      milli_snr: 30_000,
+      beam: 1,
+    }
+
+    _ = director.add_candidate(candidate, 12_000)
+  }
+
+  _ = director.add_all([(9400, 30_001, 1)], 12_000)
+  expect director.origins() == [(1, 12_000), (1, 12_000), (0, 30_000), (0, 30_000), (0, 30_001)]
+
+  narrow = Source { ..pulsar, beams: [1], percent: 50 }
+  expect director.add_source(narrow) == 2 and director.add_source(narrow) == 3
+  _ = director.add_all([(9500, 20_000, 1), (9600, 20_000, 0)], 12_000)
+  expect director.origins()[5..] == [(2, 10_000), (1, 8000)]
+}
+
+test "the lowest id still wins a tie after a removal" {
+  var director = Director.new(small_array)
+  for _ in 0..3 { _ = director.add_source(pulsar) }
+  director.remove_source(1)
+  expect director.report(director.add_candidate(typical, 12_000)).source == 2
+}
+
+test "a source's candidates are grouped apart, but their beams count against any capture" {
+  var director = Director.new(small_array)
+  _ = director.add_source(Source { ..pulsar, percent: 0 })
+  expect director.add_all([(10_000, 20_000, 0), (10_010, 9000, 5)], 12_000) == [1, 2]
+  expect director.judgments() == [(1, :sky, 0, true), (1, :sky, 9000, false)]
+
+  expect director.add_all([(10_020, 8000, 1)], 12_000) == [1]
+  expect director.judgments() == [(2, :sky, 0, true), (1, :local_many_beams, 2250, true)]
+}
+
+test "a match is decided once, and outlasts its source" {
+  var director = Director.new(small_array)
+  expect director.add_all([(9000, 20_000, 0)], 12_000) == [1]
+  _ = director.add_source(pulsar)
+  expect director.add_all([(9010, 20_000, 0)], 12_000) == [2]
+  expect director.origins() == [(0, 20_000), (1, 8000)]
+
+  director.remove_source(1)
+  expect director.origins() == [(0, 20_000), (1, 8000)]
+  expect director.add_all([(9010, 21_000, 0)], 12_000) == [1]
+  expect director.add_source(pulsar) == 2
+  expect director.add_all([(9010, 20_000, 0)], 12_000) == [3]
+}
+
+test "the brightest candidate can have the highest percent, in a range of one DM and any beam" {
+  var director = Director.new(small_array)
+  extreme = Source {
+    lowest_milli_dm: 100_000,
+    highest_milli_dm: 100_000,
+    beams: [-7, -7],
+    percent: 1000,
+  }
+
+  expect director.add_source(extreme) == 1
+  _ = director.add_all([(10_000, 1 << 48, -7)], 12_000)
+  expect director.origins() == [(1, 2_814_749_767_106_560)]
+}

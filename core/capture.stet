@@ -2,18 +2,22 @@
 
 import ./disk { Ask, Request }
 import ./dispersion { Pulse }
-import ./interference { Screening, Verdict }
+import ./interference { Screening, SourcePercent, Verdict }
 import ./units { Cell, Length, MilliDm, MilliSnr, PositiveLength }
 
 // A candidate whose numbers have been checked.
 pub data Detection { pulse: Pulse, milli_snr: MilliSnr, beam: Int }
 
 // How close a candidate has to be to a capture's brightest one, to count as the same event. The two
-// also have to be on the same side of `min_milli_dm`.
+// also have to be on the same side of `min_milli_dm`, and of the same source or of none.
 pub data Grouping { max_sample_gap: Length, max_milli_dm_gap: MilliDm }
 
 pub type Capture {
   pub readonly id: Int,
+  // The source that all its detections matched. Its percent is kept here, since the source may be
+  // removed.
+  pub readonly source: Int?,
+  pub readonly percent: SourcePercent,
   // The brightest detection, or the first of those that tie.
   pub readonly lead: Detection,
   pub readonly detections: Size = 0,
@@ -38,23 +42,25 @@ pub type Capture {
   }
 
 // Makes an empty capture, for a detection that's about to be added.
-pub fn Capture.new(id: Int, lead: Detection) -> Capture {
+pub fn Capture.new(id: Int, source: Int?, percent: SourcePercent, lead: Detection) -> Capture {
   claim result.id == id and result.lead == lead and result.detections == 0
+  claim result.source == source and result.percent == percent
   claim result.beams.is_empty() and result.needs.is_empty()
 
-  Capture { id, lead }
+  Capture { id, source, percent, lead }
 }
 
-// Returns the position of the capture that a pulse belongs to. If several are close enough, that's
-// the nearest in time, and then the first.
+// Returns the position of the capture that a pulse belongs to. If several of its source's are close
+// enough, that's the nearest in time, and then the first.
 pub fn find_event(
   captures: [Capture],
+  source: Int?,
   pulse: Pulse,
   grouping: Grouping,
   screening: Screening,
 ) -> Int? {
   claim if result is some(at) { 0 <= at < captures.size }
-  claim is_home(result else captures.size, captures, pulse, grouping, screening)
+  claim is_home(result else captures.size, captures, source, pulse, grouping, screening)
 
   var nearest: Int? = none, nearest_gap = grouping.max_sample_gap + 1
   for at, other in captures {
@@ -65,10 +71,10 @@ pub fn find_event(
     }
 
     // It's the right answer for the captures that have been looked at.
-    invariant is_home(nearest else at, captures[..at], pulse, grouping, screening)
+    invariant is_home(nearest else at, captures[..at], source, pulse, grouping, screening)
 
     gap = (other.lead.pulse.sample - pulse.sample).abs()
-    if gap < nearest_gap and other.is_near(pulse, grouping, screening) {
+    if gap < nearest_gap and other.source == source and other.is_near(pulse, grouping, screening) {
       (nearest, nearest_gap) = (at, gap)
     }
   }
@@ -76,25 +82,30 @@ pub fn find_event(
   nearest
 }
 
-// Whether a pulse belongs at a position: that of the nearest capture that's close enough, or past
-// the end if none is.
+// Whether a pulse belongs at a position: that of its source's nearest capture that's close enough,
+// or past the end if none is.
 pub spec fn is_home(
   at: Int,
   captures: [Capture],
+  source: Int?,
   pulse: Pulse,
   grouping: Grouping,
   screening: Screening,
 ) -> Bool {
   if not 0 <= at < captures.size {
-    return every other in captures { not other.is_close(pulse, grouping, screening) }
+    return every other in captures {
+      other.source != source or not other.is_close(pulse, grouping, screening)
+    }
   }
 
   gap = captures[at].sample_gap(pulse)
-  captures[at].is_close(pulse, grouping, screening) and every i, other in captures {
-    if other.is_close(pulse, grouping, screening) {
-      gap < other.sample_gap(pulse) or gap == other.sample_gap(pulse) and at <= i
+  captures[at].source == source
+    and captures[at].is_close(pulse, grouping, screening)
+    and every i, other in captures {
+      if other.source == source and other.is_close(pulse, grouping, screening) {
+        gap < other.sample_gap(pulse) or gap == other.sample_gap(pulse) and at <= i
+      }
     }
-  }
 }
 
 // Whether a pulse could be from the same event as its brightest detection.
@@ -197,7 +208,7 @@ fn raise(edit needs: Map<Cell, MilliSnr>, cell: Cell, milli_snr: MilliSnr) -> Bo
 }
 
 pub fn Capture.strength(self, screening: Screening) -> Int {
-  screening.strength(@verdict, @lead.milli_snr)
+  screening.strength(@verdict, @percent, @lead.milli_snr)
 }
 
 pub fn Capture.is_dismissed(self, screening: Screening) -> Bool {
@@ -221,10 +232,11 @@ pub fn Capture.requests(self, screening: Screening) -> List<Request> {
 
     invariant every done, its_snr in @needs {
       _rest.has(done)
-        or by_strength.get(screening.strength(@verdict, its_snr)) is some(cells) and cells.has(done)
+        or by_strength.get(screening.strength(@verdict, @percent, its_snr)) is some(cells)
+          and cells.has(done)
     }
 
-    by_strength.get_or_insert(screening.strength(@verdict, milli_snr), []).push(cell)
+    by_strength.get_or_insert(screening.strength(@verdict, @percent, milli_snr), []).push(cell)
   }
 
   by_strength.map((strength, cells) => Request.new(@id, strength, cells))
@@ -233,7 +245,7 @@ pub fn Capture.requests(self, screening: Screening) -> List<Request> {
 // Returns the strength with which it asks for a cell, or none if it doesn't.
 pub fn Capture.strength_of(self, cell: Cell, screening: Screening) -> Int? {
   if @is_dismissed(screening) { return none }
-  screening.strength(@verdict, try @needs.get(cell))
+  screening.strength(@verdict, @percent, try @needs.get(cell))
 }
 
 // Returns the cells that it needs, by band and then by time.
@@ -260,6 +272,8 @@ pub spec fn Capture.has_added(self, before: Capture, seen: Detection, cells: [Ce
 // Whether it's what a capture was before with one more detection, leaving aside its cells.
 pub spec fn Capture.has_counted(self, before: Capture, seen: Detection) -> Bool {
   @id == before.id
+    and @source == before.source
+    and @percent == before.percent
     and @detections == before.detections + 1
     and @lead == (if seen.milli_snr > before.lead.milli_snr { seen } else { before.lead })
 }
@@ -325,9 +339,9 @@ pub spec fn Capture.is_aligned(self, slice: PositiveLength) -> Bool {
 // it.
 pub spec fn Capture.wants(self, ask: Ask, screening: Screening) -> Bool {
   ask.capture == @id
-    and screening.worth(@verdict, @lead.milli_snr) >= screening.min_strength
+    and screening.worth(@verdict, @percent, @lead.milli_snr) >= screening.min_strength
     and @needs.get(ask.cell) is some(milli_snr)
-    and ask.strength == screening.worth(@verdict, milli_snr)
+    and ask.strength == screening.worth(@verdict, @percent, milli_snr)
 }
 
 // Whether it wants every cell that it wanted before, and at least as strongly.

@@ -3,6 +3,9 @@
 import ./units { MilliDm, MilliSnr }
 
 pub type Percent = Int where 0 <= it <= 100
+
+// What a source counts for. An event with no source counts for 100.
+pub type SourcePercent = Int where 0 <= it <= 1000
 pub type BeamCount = Int where 1 <= it <= 1 << 56
 
 pub data Screening {
@@ -11,7 +14,8 @@ pub data Screening {
   // So is one that more beams than this saw at least half as brightly as its best, and within both
   // gaps of that.
   max_beams: BeamCount,
-  // A local event's strength is this share of its signal-to-noise ratio.
+  // A local event's strength is this share of its signal-to-noise ratio, unless its source's
+  // percent is lower.
   local_percent: Percent,
   // Nothing is ordered for an event with less strength than this.
   min_strength: MilliSnr,
@@ -40,19 +44,30 @@ pub spec fn Screening.is_verdict(self, verdict: Verdict, milli_dm: Int, beams: I
   }
 }
 
-// What a signal-to-noise ratio counts for, after any discount.
-pub spec fn Screening.worth(self, verdict: Verdict, milli_snr: Int) -> Int {
-  if verdict == :sky { milli_snr } else { milli_snr * @local_percent / 100 }
+// What a signal-to-noise ratio counts for, after its source's percent and any discount.
+pub spec fn Screening.worth(self, verdict: Verdict, percent: Int, milli_snr: Int) -> Int {
+  is_discounted = verdict != :sky and @local_percent < percent
+  if is_discounted { milli_snr * @local_percent / 100 } else { milli_snr * percent / 100 }
 }
 
-pub fn Screening.strength(self, verdict: Verdict, milli_snr: MilliSnr) -> Int {
-  claim result == @worth(verdict, milli_snr)
+pub fn Screening.strength(
+  self,
+  verdict: Verdict,
+  percent: SourcePercent,
+  milli_snr: MilliSnr,
+) -> Int {
+  claim result == @worth(verdict, percent, milli_snr)
 
   // Being taken for interference never helps an event.
-  claim 0 <= result <= milli_snr
+  claim 0 <= result <= milli_snr * percent / 100
+
+  // An event with no source counts for its whole ratio, or else for the local share of that.
+  claim if percent == 100 {
+    result == if verdict == :sky { milli_snr } else { milli_snr * @local_percent / 100 }
+  }
 
   match verdict {
-    :sky => milli_snr
-    :local_low_dm | :local_many_beams => milli_snr * @local_percent / 100
+    :sky => milli_snr * percent / 100
+    :local_low_dm | :local_many_beams => milli_snr * min(percent, @local_percent) / 100
   }
 }

@@ -10,5 +10,10 @@ test verdict {
 }
 
 test "only a local event is discounted" {
-  expect Verdict.all.map(verdict => rules.strength(verdict, 1003)) == [1003, 250, 250]
+  expect Verdict.all.map(verdict => rules.strength(verdict, 100, 1003)) == [1003, 250, 250]
+}
+
+test "a local event gets the lower of its source's percent and the local one" {
+  expect Verdict.all.map(verdict => rules.strength(verdict, 150, 1003)) == [1504, 250, 250]
+  expect Verdict.all.map(verdict => rules.strength(verdict, 10, 1003)) == [100, 100, 100]
 }

@@ -1,5 +1,7 @@
 // The sources that the daemon has named, such as a pulsar to hold back or a repeater to favor.
 
+import ./capture { Detection }
+
 // Which candidates are a source's, and what they count for. Any numbers may be passed, and bad ones
 // are refused.
 pub data Source {
@@ -25,4 +27,41 @@ fn Source.is_valid(self) -> Bool {
     and 0 <= @percent <= 1000
     and @milli_snr_ceiling >= 0
     and @cap >= 0
+}
+
+// Returns the id of the source that a detection matches. If it matches several, that's the one with
+// the highest percent, and then the lowest id.
+pub fn find_match(sources: Map<Int, Terms>, seen: Detection) -> Int? {
+  claim is_match(result, sources, seen)
+
+  var best: Int? = none, best_percent = -1
+  for id, terms in sources {
+    is_better = terms.percent > best_percent
+      or terms.percent == best_percent and best is some(rival) and id < rival
+    if is_better and terms.matches(seen) { (best, best_percent) = (id, terms.percent) }
+  }
+
+  best
+}
+
+fn Source.matches(self, seen: Detection) -> Bool {
+  @lowest_milli_dm <= seen.pulse.milli_dm <= @highest_milli_dm
+    and (@milli_snr_ceiling == 0 or seen.milli_snr <= @milli_snr_ceiling)
+    and @beams.has(seen.beam)
+}
+
+// Whether a detection belongs to the source with that id, or to none.
+pub spec fn is_match(found: Int?, sources: Map<Int, Terms>, seen: Detection) -> Bool {
+  id = found else return every _, other in sources { not other.describes(seen) }
+  sources.get(id) is some(own) and own.describes(seen) and every other_id, other in sources {
+    if other.describes(seen) {
+      own.percent > other.percent or own.percent == other.percent and id <= other_id
+    }
+  }
+}
+
+spec fn Source.describes(self, seen: Detection) -> Bool {
+  is_giant = 0 < @milli_snr_ceiling < seen.milli_snr
+  is_outside = seen.pulse.milli_dm < @lowest_milli_dm or seen.pulse.milli_dm > @highest_milli_dm
+  not is_giant and not is_outside and any beam in @beams { beam == seen.beam }
 }

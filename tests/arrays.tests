@@ -5,6 +5,7 @@ import ../burst { AntennaCount, Candidate, Director, Limits, Settings }
 import ../core/capture { Grouping }
 import ../core/dispersion { Band, Receiver }
 import ../core/interference { Screening }
+import ../core/source { Source }
 import ../core/timing { Timing }
 
 pub fn up_to(edit rng: Rng, most: Int) -> Int { rng.below(most + 1) }
@@ -73,6 +74,19 @@ pub fn random_candidate(edit rng: Rng, settings: Settings, now: Int) -> Candidat
     milli_dm: [max_milli_dm / 3 * rng.below(4), up_to(edit rng, max_milli_dm)][rng.below(2)],
     milli_snr: rng.below(20),
     beam: rng.below(4),
+  }
+}
+
+// Returns good terms, which match many of the random candidates, and often tie with each other.
+pub fn random_source(edit rng: Rng, settings: Settings) -> Source {
+  step = settings.limits.max_milli_dm / 3
+  lowest = near_ends(edit rng, 0, 1)
+  Source {
+    lowest_milli_dm: step * lowest,
+    highest_milli_dm: step * near_ends(edit rng, lowest, 3),
+    beams: List.filled_by(1 + rng.below(5), _ => rng.below(4)),
+    percent: [0, 10, 40, 100, 150, 1000][rng.below(6)],
+    milli_snr_ceiling: [0, rng.below(20)][rng.below(2)],
   }
 }
 

@@ -6,6 +6,7 @@ import random
 import ../burst { Candidate, Director, Report, Settings }
 import ../core/interference { Verdict }
 import ../core/protocol { Fate, Order, Outcome }
+import ../core/source { Source }
 import ./arrays { near_ends, up_to }
 import ./toy { Sighting, UpTo10 }
 
@@ -14,7 +15,8 @@ data Piece { antenna: Int, band: Int, start: Int }
 // A candidate, and the band and first sample of each slice that it needs.
 data Member { candidate: Candidate, slices: List<(Int, Int)> }
 
-type Event { members: List<Member>, is_taken: Bool = false }
+// Its source is 0 if it has none.
+type Event { source: Int, members: List<Member>, is_taken: Bool = false }
 
 fn Event.lead(self) -> Candidate {
   var lead = @members[0].candidate
@@ -39,10 +41,14 @@ fn piece_of(order: Order) -> Piece {
   Piece { antenna: order.antenna, band: order.band, start: order.first_sample }
 }
 
+// A source, which the model keeps even once it's removed.
+type Named { terms: Source, is_removed: Bool = false }
+
 type Model {
   settings: Settings,
   now: Int,
   events: List<Event> = [],
+  sources: List<Named> = [],
   fates: Map<Piece, Fate> = Map(),
   // What each disk is doing, and how many orders it has had.
   orders: List<Order?>,
@@ -77,7 +83,8 @@ fn Model.verdict(self, event: Event) -> Verdict {
 }
 
 fn Model.strength(self, event: Event, candidate: Candidate) -> Int {
-  percent = if @verdict(event) == :sky { 100 } else { Int(@settings.screening.local_percent) }
+  var percent = if event.source == 0 { 100 } else { @sources[event.source - 1].terms.percent }
+  if @verdict(event) != :sky { percent = min(percent, @settings.screening.local_percent) }
   candidate.milli_snr * percent / 100
 }
 
@@ -85,12 +92,33 @@ fn Model.is_dismissed(self, event: Event) -> Bool {
   @strength(event, event.lead()) < @settings.screening.min_strength
 }
 
+fn Model.has_source(self, id: Int) -> Bool {
+  @sources.get(id - 1) is some(named) and not named.is_removed
+}
+
+fn Model.source_of(self, candidate: Candidate) -> Int {
+  var matches = List<(Int, Int)>()
+  for at, named in @sources {
+    terms = named.terms
+    if not named.is_removed
+        and terms.lowest_milli_dm <= candidate.milli_dm <= terms.highest_milli_dm
+        and terms.beams.has(candidate.beam)
+        and not 0 < terms.milli_snr_ceiling < candidate.milli_snr {
+      matches.push((-terms.percent, at + 1))
+    }
+  }
+
+  if matches.min() is some((_, id)) { id } else { 0 }
+}
+
 // Returns the id of the candidate's capture, or none if it's too old.
 fn Model.add(edit self, candidate: Candidate) -> Int? {
   if @now - candidate.sample > @settings.limits.max_age { return none }
   member = Member { candidate, slices: arrays.slices_of(@settings, candidate, @now) }
+  source = @source_of(candidate)
   var near = List<(Int, Int)>()
   for at, event in @events {
+    if event.source != source { continue }
     lead = event.lead()
     if @are_near(lead, candidate) { near.push(((lead.sample - candidate.sample).abs(), at)) }
   }
@@ -100,7 +128,7 @@ fn Model.add(edit self, candidate: Candidate) -> Int? {
     return at + 1
   }
 
-  @events.push(Event { members: [member] })
+  @events.push(Event { source, members: [member] })
   @events.size
 }
 
@@ -177,7 +205,7 @@ fn Model.expect_report(self, report: Report) {
   event = @events[report.capture - 1]
   expect report.lead == event.lead() and report.candidate_count == event.members.size
   expect report.verdict == @verdict(event) and report.strength == @strength(event, event.lead())
-  expect report.is_dismissed == @is_dismissed(event)
+  expect report.is_dismissed == @is_dismissed(event) and report.source == event.source
 
   slice = @settings.timing.slice_samples
   var listed = List<(Piece, Fate)>()
@@ -208,6 +236,8 @@ type Call =
   | collect
   // It makes every call with a time that's this far past the limit on a step.
   | leap(Int)
+  | add_source(Source)
+  | remove_source(Int)
 
 fn expect_refused(edit director: Director, model: Model, time: Int) {
   candidate = Candidate { sample: time - 1, width: 1, milli_dm: 0, milli_snr: 20, beam: 0 }
@@ -257,6 +287,16 @@ fn make_call(edit director: Director, edit model: Model, call: Call) {
       if step > 0 {
         expect_refused(edit director, model, model.now + step + excess)
       }
+    }
+    :add_source(terms) => {
+      model.sources.push(Named { terms })
+      expect director.add_source(terms) == model.sources.size
+    }
+    :remove_source(id) => if model.has_source(id) {
+      model.sources[id - 1].is_removed = true
+      director.remove_source(id)
+    } else {
+      expect director.remove_source(id) fails :unknown_source
     }
   }
 }
@@ -352,6 +392,31 @@ test "the director agrees with the model on arrays of every shape" (seed: u64) {
         up_to(edit rng, longest_wait),
       )
       14 => :leap(near_ends(edit rng, 1, 1 << 50))
+      else => :collect
+    }
+
+    compare(edit director, edit model, call)
+  }
+}
+
+test "the director agrees with the model as sources come and go" (seed: u64) {
+  set_time_limit(120s)
+  var rng = random.new(seed)
+  settings = arrays.random_array(edit rng)
+  (slice, disks) = (settings.timing.slice_samples, settings.antennas_per_disk.size)
+  var director = Director.new(settings), model = Model.new(settings, arrays.random_start(edit rng))
+  compare(edit director, edit model, :add_source(arrays.random_source(edit rng, settings)))
+
+  for _ in 0..100 {
+    // Mostly one of the latest few sources, since the older ones tend to be gone.
+    id = model.sources.size + 1 - rng.below(5)
+    call: Call = match rng.below(20) {
+      0..=4 => :add(arrays.random_candidate(edit rng, settings, model.now))
+      5 => :add_source(arrays.random_source(edit rng, settings))
+      6 => :remove_source(id)
+      7..=9 => :wait(near_ends(edit rng, 1, 3 * slice))
+      10..=13 => :ask(rng.below(disks))
+      14..=16 => :finish(rng.below(disks), Outcome.all[rng.below(3)], 0)
       else => :collect
     }
 
