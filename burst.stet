@@ -165,7 +165,7 @@ pub type Director {
     }
   }
 
-  claim every method except [add_candidate, count_beam, take_final_report, close] {
+  claim every method except [add_candidate, count_beam, change_source, take_final_report, close] {
     identical(@captures, old @captures)
   }
 
@@ -287,15 +287,32 @@ export fn Director.add_source(edit self, terms: Source) -> Int fails Refusal {
   @sources_added
 }
 
-// Replaces all of a source's terms.
+// Replaces all of a source's terms. The new percent applies at once to its open captures, so ask
+// about each disk afterward, as you would after a candidate.
 export fn Director.change_source(edit self, source_id: Int, terms: Source) fails Refusal {
   claim if fails { identical(self, old self) }
   claim succeeds == ((old @sources).has(source_id) and are_good_terms(terms))
   claim @now == old @now and @keeps_other_sources(old self, source_id)
   claim if succeeds { @sources.get(source_id) == terms }
 
+  // Its own captures take the new percent, and all the others stay as they were.
+  claim @captures.size == (old @captures).size and every at, open in old @captures {
+    if succeeds and open.source == source_id {
+      @captures[at].is_reweighed(open, terms.percent)
+    } else {
+      identical(@captures[at], open)
+    }
+  }
+
   edit known = @sources.get(source_id) else fail :unknown_source
   known = Terms.of(terms) else fail :bad_source
+
+  for edit open in @captures {
+    if open.source != source_id or open.percent == terms.percent { continue }
+    open.set_percent(terms.percent)
+    requests = open.requests(@settings.screening)
+    for edit each_disk in @disks { each_disk.set_requests(open.id, requests) }
+  }
 }
 
 // Forgets a source, so that no more candidates match it. Its open captures stay as they are.
@@ -509,7 +526,8 @@ spec fn Settings.has_grown(self, seen: Detection, before: Capture, after: Captur
 }
 
 // Returns the slice that a disk should begin to copy at once, or none if it's busy or should wait.
-// Ask again when it ends a copy, after a candidate, and at each multiple of `slice_samples`.
+// Ask again when it ends a copy, after a candidate or a change to a source, and at each multiple of
+// `slice_samples`.
 export fn Director.next_order(edit self, disk_number: Int, now: Int) -> Order? fails Refusal {
   claim if fails { identical(self, old self) }
   claim succeeds == ((old self).takes_now(now) and 0 <= disk_number < @disks.size)
@@ -598,8 +616,8 @@ spec fn Director.wants(self, ask: Ask) -> Bool {
 // Returns whether a disk's copy is past its deadline, or is holding up a more urgent slice, as it
 // may if a stronger candidate came after it began. A daemon that can stop the copy should, and
 // finish it with `try_again`. Asking finishes nothing, so a copy that has ended can still be
-// finished as `copied`. Ask after a candidate, at each multiple of `slice_samples`, and just after
-// the deadline.
+// finished as `copied`. Ask after a candidate or a change to a source, at each multiple of
+// `slice_samples`, and just after the deadline.
 export fn Director.should_interrupt(edit self, disk_number: Int, now: Int) -> Bool fails Refusal {
   claim if fails { identical(self, old self) }
   claim succeeds == ((old self).takes_now(now) and 0 <= disk_number < @disks.size)

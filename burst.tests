@@ -704,3 +704,29 @@ test "the brightest candidate can have the highest percent, in a range of one DM
   _ = director.add_all([(10_000, 1 << 48, -7)], 12_000)
   expect director.origins() == [(1, 2_814_749_767_106_560)]
 }
+
+test "a favored source is rounded down, and a local verdict uses the lower percent" {
+  var director = Director.new(small_array)
+  _ = director.add_source(Source { ..pulsar, percent: 150 })
+  _ = director.add_all([(9000, 4001, 0), (9500, 3999, 0)], 12_000)
+  expect director.add_all([(10_000, 40_000, 0), (10_000, 30_000, 1), (10_000, 20_000, 2)], 12_000)
+    == [3, 3, 4]
+  expect director.judgments() == [
+    (1, :sky, 6001, false),
+    (1, :sky, 5998, true),
+    (2, :local_many_beams, 10_000, false),
+    (1, :local_many_beams, 5000, true),
+  ]
+
+  director.change_source(1, Source { ..pulsar, percent: 10 })
+  expect director.origins() == [(1, 400), (1, 399), (1, 4000), (0, 5000)]
+}
+
+test "a change replaces all the terms, but leaves old matches alone" {
+  var director = Director.new(small_array)
+  _ = director.add_source(pulsar)
+  _ = director.add_all([(9000, 20_000, 0), (9500, 20_000, 5)], 12_000)
+  director.change_source(1, Source { ..pulsar, beams: [5], percent: 50 })
+  expect director.add_all([(9000, 20_000, 0), (9500, 20_000, 5)], 12_000) == [3, 4]
+  expect director.origins() == [(1, 10_000), (0, 20_000), (0, 20_000), (1, 10_000)]
+}

@@ -207,6 +207,12 @@ fn raise(edit needs: Map<Cell, MilliSnr>, cell: Cell, milli_snr: MilliSnr) -> Bo
   true
 }
 
+pub fn Capture.set_percent(edit self, percent: SourcePercent) {
+  claim identical(self, Capture { ..old self, percent })
+
+  @percent = percent
+}
+
 pub fn Capture.strength(self, screening: Screening) -> Int {
   screening.strength(@verdict, @percent, @lead.milli_snr)
 }
@@ -307,6 +313,11 @@ pub spec fn Capture.has_beams_of(
 // Whether it's what a capture was before, except for its beams and its verdict.
 pub spec fn Capture.is_rejudged(self, before: Capture) -> Bool {
   identical(self, Capture { ..before, beams: @beams, verdict: @verdict })
+}
+
+// Whether it's what a capture was before, with a new percent.
+pub spec fn Capture.is_reweighed(self, before: Capture, percent: Int) -> Bool {
+  @percent == percent and identical(self, Capture { ..before, percent: @percent })
 }
 
 // Whether it has the verdict that these detections give its brightest, in whatever order they are.

@@ -237,6 +237,7 @@ type Call =
   // It makes every call with a time that's this far past the limit on a step.
   | leap(Int)
   | add_source(Source)
+  | change_source(Int, Source)
   | remove_source(Int)
 
 fn expect_refused(edit director: Director, model: Model, time: Int) {
@@ -291,6 +292,12 @@ fn make_call(edit director: Director, edit model: Model, call: Call) {
     :add_source(terms) => {
       model.sources.push(Named { terms })
       expect director.add_source(terms) == model.sources.size
+    }
+    :change_source(id, terms) => if model.has_source(id) {
+      model.sources[id - 1].terms = terms
+      director.change_source(id, terms)
+    } else {
+      expect director.change_source(id, terms) fails :unknown_source
     }
     :remove_source(id) => if model.has_source(id) {
       model.sources[id - 1].is_removed = true
@@ -410,13 +417,14 @@ test "the director agrees with the model as sources come and go" (seed: u64) {
   for _ in 0..100 {
     // Mostly one of the latest few sources, since the older ones tend to be gone.
     id = model.sources.size + 1 - rng.below(5)
-    call: Call = match rng.below(20) {
+    call: Call = match rng.below(24) {
       0..=4 => :add(arrays.random_candidate(edit rng, settings, model.now))
       5 => :add_source(arrays.random_source(edit rng, settings))
       6 => :remove_source(id)
       7..=9 => :wait(near_ends(edit rng, 1, 3 * slice))
       10..=13 => :ask(rng.below(disks))
       14..=16 => :finish(rng.below(disks), Outcome.all[rng.below(3)], 0)
+      17..=21 => :change_source(id, arrays.random_source(edit rng, settings))
       else => :collect
     }
 
