@@ -14,7 +14,7 @@ import ./core/dispersion { Pulse, Receiver }
 import ./core/interference { Screening, Verdict }
 import ./core/protocol { Fate, Order, Outcome, Piece }
 import ./core/ranges { Range }
-import ./core/source { Source, Terms }
+import ./core/source { Known, Source, Terms }
 import ./core/timing { Timing }
 import ./core/units { Antenna, Cell, Length, MilliDm, MilliSnr, PositiveLength, Sample }
 
@@ -68,8 +68,10 @@ pub data Report {
   verdict: Verdict,
   // The lead's `milli_snr`, after its source's percent and any discount.
   strength: Int,
-  // Whether it's below `min_strength`, so that no slices are ordered for its sake.
+  // Whether it's capped or below `min_strength`, so that no slices are ordered for its sake.
   is_dismissed: Bool,
+  // Whether its source's cap was used up when it first reached `min_strength`.
+  is_capped: Bool,
   // Every slice that the capture needs, by band and then by time.
   ranges: List<Range>,
 }
@@ -102,7 +104,7 @@ pub type Director {
   captures: List<Capture> = [],
   captures_opened: Size = 0,
   // The sources that haven't been removed, by id.
-  sources: Map<Int, Terms> = Map(),
+  sources: Map<Int, Known> = Map(),
   sources_added: Size = 0,
   now: Sample = 0,
   // The latest candidates, as they came, with all that could be near one that's yet to come.
@@ -153,7 +155,7 @@ pub type Director {
   }
 
   claim every method except [add_source] { @sources_added == old @sources_added }
-  claim every method except [add_source, change_source, remove_source] {
+  claim every method except [add_source, change_source, remove_source, add_candidate] {
     identical(@sources, old @sources)
   }
 
@@ -207,7 +209,7 @@ pub type Director {
   claim every open in @captures {
     if open.source is some(id) {
       1 <= id <= @sources_added
-        and if @sources.get(id) is some(terms) { open.percent == terms.percent }
+        and if @sources.get(id) is some(known) { open.percent == known.terms.percent }
     } else {
       open.percent == 100
     }
@@ -278,12 +280,14 @@ export fn Director.add_source(edit self, terms: Source) -> Int fails Refusal {
   claim succeeds == are_good_terms(terms)
   claim @now == old @now and @keeps_other_sources(old self, old @sources_added + 1)
   claim if succeeds {
-    result == old @sources_added + 1 and result == @sources_added and @sources.get(result) == terms
+    result == old @sources_added + 1
+      and result == @sources_added
+      and @sources.get(result)?.terms == terms
   }
 
   checked = Terms.of(terms) else fail :bad_source
   @sources_added += 1
-  @sources[@sources_added] = checked
+  @sources[@sources_added] = Known.new(checked)
   @sources_added
 }
 
@@ -293,7 +297,7 @@ export fn Director.change_source(edit self, source_id: Int, terms: Source) fails
   claim if fails { identical(self, old self) }
   claim succeeds == ((old @sources).has(source_id) and are_good_terms(terms))
   claim @now == old @now and @keeps_other_sources(old self, source_id)
-  claim if succeeds { @sources.get(source_id) == terms }
+  claim if succeeds { @sources.get(source_id)?.terms == terms }
 
   // Its own captures take the new percent, and all the others stay as they were.
   claim @captures.size == (old @captures).size and every at, open in old @captures {
@@ -305,11 +309,13 @@ export fn Director.change_source(edit self, source_id: Int, terms: Source) fails
   }
 
   edit known = @sources.get(source_id) else fail :unknown_source
-  known = Terms.of(terms) else fail :bad_source
+  known.terms = Terms.of(terms) else fail :bad_source
 
-  for edit open in @captures {
+  // If there are too few places, the newest captures get them.
+  for edit open in reverse @captures {
     if open.source != source_id or open.percent == terms.percent { continue }
     open.set_percent(terms.percent)
+    known.decide_place(edit open, @settings.screening)
     requests = open.requests(@settings.screening)
     for edit each_disk in @disks { each_disk.set_requests(open.id, requests) }
   }
@@ -423,7 +429,7 @@ export fn Director.add_candidate(edit self, candidate: Candidate, now: Int) -> I
   ) else @captures.size
   if at == @captures.size {
     @captures_opened += 1
-    percent = if source_id is some(matched) { @sources[matched].percent } else { 100 }
+    percent = if source_id is some(matched) { @sources[matched].terms.percent } else { 100 }
     @captures.push(Capture.new(@captures_opened, source_id, percent, detection))
   }
 
@@ -431,6 +437,10 @@ export fn Director.add_candidate(edit self, candidate: Candidate, now: Int) -> I
   edit joined = @captures[at]
   id = joined.id
   if joined.add(detection, cells, @recent, @settings.grouping, @settings.screening) {
+    if source_id is some(matched) {
+      @sources[matched].decide_place(edit joined, @settings.screening)
+    }
+
     requests = joined.requests(@settings.screening)
     for edit each_disk in @disks { each_disk.set_requests(id, requests) }
   }
@@ -860,6 +870,7 @@ fn Director.report_on(self, subject: Capture) -> Report {
     verdict: subject.verdict,
     strength: subject.strength(@settings.screening),
     is_dismissed: subject.is_dismissed(@settings.screening),
+    is_capped: subject.place == :capped,
     ranges: ranges.of_cells(subject.cells(), @disks, @settings.timing, @now),
   }
 }
@@ -875,7 +886,9 @@ spec fn Director.is_report_on(self, report: Report, subject: Capture) -> Bool {
     and report.verdict == subject.verdict
     and report.strength
       == @settings.screening.worth(subject.verdict, subject.percent, subject.lead.milli_snr)
-    and report.is_dismissed == (report.strength < @settings.screening.min_strength)
+    and report.is_capped == (subject.place == :capped)
+    and report.is_dismissed
+      == (report.is_capped or report.strength < @settings.screening.min_strength)
     and ranges.lists_exactly(report.ranges, subject.needs.keys(), slice)
     and every range in report.ranges {
       every cell, _ in subject.needs {

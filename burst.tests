@@ -597,7 +597,7 @@ test "bad terms are refused, and change nothing" {
   expect director.add_source(bad) fails :bad_source
   expect director.add_source(pulsar) == 1
   expect director.change_source(1, bad) fails :bad_source
-  expect director.sources[1] == pulsar
+  expect director.sources[1].terms == pulsar
 }
 
 test "an unknown or removed source is refused, even with bad terms" {
@@ -672,6 +672,7 @@ test "a source's candidates are grouped apart, but their beams count against any
   _ = director.add_source(Source { ..pulsar, percent: 0 })
   expect director.add_all([(10_000, 20_000, 0), (10_010, 9000, 5)], 12_000) == [1, 2]
   expect director.judgments() == [(1, :sky, 0, true), (1, :sky, 9000, false)]
+  expect not director.report(1).is_capped
 
   expect director.add_all([(10_020, 8000, 1)], 12_000) == [1]
   expect director.judgments() == [(2, :sky, 0, true), (1, :local_many_beams, 2250, true)]
@@ -729,4 +730,83 @@ test "a change replaces all the terms, but leaves old matches alone" {
   director.change_source(1, Source { ..pulsar, beams: [5], percent: 50 })
   expect director.add_all([(9000, 20_000, 0), (9500, 20_000, 5)], 12_000) == [3, 4]
   expect director.origins() == [(1, 10_000), (0, 20_000), (0, 20_000), (1, 10_000)]
+}
+
+// Returns the ids of the open captures that aren't dismissed, and of those that are capped.
+fn Director.wanted_and_capped(self) -> (List<Int>, List<Int>) {
+  ids = @open_captures()
+  (ids.filter(id => not @report(id).is_dismissed), ids.filter(id => @report(id).is_capped))
+}
+
+test "captures take places as they get strong enough, and a new cap only decides the rest" {
+  var director = Director.new(small_array)
+  terms = Source { ..pulsar, percent: 100, cap: 2 }
+  _ = director.add_source(terms)
+  sightings = [(9000, 5000, 0), (9500, 20_000, 0), (10_000, 8000, 0), (10_500, 30_000, 0)]
+  _ = director.add_all(sightings, 12_000)
+  expect director.wanted_and_capped() == ([2, 3], [4]) and director.report(4).strength == 30_000
+  expect director.next_slice() == (0, 9500, 10_000)
+
+  expect director.add_all([(9010, 7000, 0)], 12_000) == [1]
+  expect director.wanted_and_capped() == ([2, 3], [1, 4])
+
+  director.change_source(1, Source { ..terms, cap: 3 })
+  expect director.add_all([(11_000, 7000, 0), (11_500, 7000, 0)], 12_000) == [5, 6]
+  expect director.wanted_and_capped() == ([2, 3, 5], [1, 4, 6])
+
+  director.change_source(1, Source { ..terms, cap: 1 })
+  expect director.wanted_and_capped() == ([2, 3, 5], [1, 4, 6])
+}
+
+test "a new percent gives the last place to the highest id, and interrupts follow at once" {
+  var director = Director.new(small_array)
+  terms = Source { ..pulsar, percent: 0, cap: 1 }
+  _ = director.add_source(terms)
+  _ = director.add_all([(8500, 30_000, 0), (10_000, 20_000, 0), (9000, 9000, 5)], 12_000)
+  expect director.next_slice() == (0, 9000, 9500) and not director.should_interrupt(1, 12_000)
+
+  director.change_source(1, Source { ..terms, percent: 100 })
+  expect director.wanted_and_capped() == ([2, 3], [1]) and director.should_interrupt(1, 12_000)
+
+  director.change_source(1, Source { ..terms, percent: 40 })
+  expect not director.should_interrupt(1, 12_000)
+}
+
+test "a place is counted with no cap, and is kept after a dismissal and a final report" {
+  var director = Director.new(small_array)
+  _ = director.add_source(pulsar)
+  _ = director.add_candidate(typical, 12_000)
+  director.change_source(1, Source { ..pulsar, percent: 0, cap: 1 })
+  director.change_source(1, Source { ..pulsar, cap: 1 })
+  expect director.wanted_and_capped() == ([1], [])
+
+  expect director.take_final_report(30_000)?.capture == 1
+  _ = director.add_all([(29_000, 20_000, 0)], 30_000)
+  expect director.wanted_and_capped() == ([], [2])
+}
+
+test "a capture whose new brightest is discounted at once takes no place" {
+  var director = Director.new(small_array)
+  _ = director.add_source(Source { ..pulsar, percent: 100, cap: 1 })
+  _ = director.add_all([(10_000, 5000, 0), (10_000, 12_000, 5), (10_000, 12_000, 6)], 12_000)
+  expect director.add_all([(10_000, 20_000, 0), (11_000, 7000, 0)], 12_000) == [1, 3]
+  expect director.wanted_and_capped() == ([3], [])
+}
+
+test "a capped capture has a full report, with what was saved for another" {
+  var director = Director.new(small_array)
+  _ = director.add_source(Source { ..pulsar, cap: 1 })
+  _ = director.add_all([(10_000, 20_000, 0), (10_500, 90_000, 0)], 12_000)
+  director.remove_source(1)
+  expect director.run(1, 13_000).size == 5
+
+  _ = director.take_final_report(30_000)
+  report = director.take_final_report(30_000) else panic("no report")
+  expect report.source == 1 and report.is_capped and report.strength == 36_000
+  expect report.of_antenna(2) == [
+    (0, 10_500, 11_000, :saved),
+    (0, 11_000, 11_500, :lost_overwritten),
+    (1, 11_000, 12_000, :saved),
+    (1, 12_000, 12_500, :lost_overwritten),
+  ]
 }

@@ -12,12 +12,17 @@ pub data Detection { pulse: Pulse, milli_snr: MilliSnr, beam: Int }
 // also have to be on the same side of `min_milli_dm`, and of the same source or of none.
 pub data Grouping { max_sample_gap: Length, max_milli_dm_gap: MilliDm }
 
+// Whether a source's capture is within that source's cap. It's decided once, the first time that
+// the capture is strong enough to be saved. One with no source is never decided.
+pub type Place = undecided | taken | capped
+
 pub type Capture {
   pub readonly id: Int,
   // The source that all its detections matched. Its percent is kept here, since the source may be
   // removed.
   pub readonly source: Int?,
   pub readonly percent: SourcePercent,
+  pub readonly place: Place = :undecided,
   // The brightest detection, or the first of those that tie.
   pub readonly lead: Detection,
   pub readonly detections: Size = 0,
@@ -44,7 +49,7 @@ pub type Capture {
 // Makes an empty capture, for a detection that's about to be added.
 pub fn Capture.new(id: Int, source: Int?, percent: SourcePercent, lead: Detection) -> Capture {
   claim result.id == id and result.lead == lead and result.detections == 0
-  claim result.source == source and result.percent == percent
+  claim result.source == source and result.percent == percent and result.place == :undecided
   claim result.beams.is_empty() and result.needs.is_empty()
 
   Capture { id, source, percent, lead }
@@ -213,12 +218,19 @@ pub fn Capture.set_percent(edit self, percent: SourcePercent) {
   @percent = percent
 }
 
+pub fn Capture.set_place(edit self, place: Place) {
+  proved require @place == :undecided
+  claim identical(self, Capture { ..old self, place })
+
+  @place = place
+}
+
 pub fn Capture.strength(self, screening: Screening) -> Int {
   screening.strength(@verdict, @percent, @lead.milli_snr)
 }
 
 pub fn Capture.is_dismissed(self, screening: Screening) -> Bool {
-  @strength(screening) < screening.min_strength
+  @place == :capped or @strength(screening) < screening.min_strength
 }
 
 // Returns what the capture asks of every disk.
@@ -315,9 +327,9 @@ pub spec fn Capture.is_rejudged(self, before: Capture) -> Bool {
   identical(self, Capture { ..before, beams: @beams, verdict: @verdict })
 }
 
-// Whether it's what a capture was before, with a new percent.
+// Whether it's what a capture was before, with a new percent, leaving aside its place.
 pub spec fn Capture.is_reweighed(self, before: Capture, percent: Int) -> Bool {
-  @percent == percent and identical(self, Capture { ..before, percent: @percent })
+  @percent == percent and identical(self, Capture { ..before, percent: @percent, place: @place })
 }
 
 // Whether it has the verdict that these detections give its brightest, in whatever order they are.
@@ -350,6 +362,7 @@ pub spec fn Capture.is_aligned(self, slice: PositiveLength) -> Bool {
 // it.
 pub spec fn Capture.wants(self, ask: Ask, screening: Screening) -> Bool {
   ask.capture == @id
+    and @place != :capped
     and screening.worth(@verdict, @percent, @lead.milli_snr) >= screening.min_strength
     and @needs.get(ask.cell) is some(milli_snr)
     and ask.strength == screening.worth(@verdict, @percent, milli_snr)

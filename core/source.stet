@@ -1,6 +1,7 @@
 // The sources that the daemon has named, such as a pulsar to hold back or a repeater to favor.
 
-import ./capture { Detection }
+import ./capture { Capture, Detection }
+import ./interference { Screening }
 
 // Which candidates are a source's, and what they count for. Any numbers may be passed, and bad ones
 // are refused.
@@ -29,13 +30,30 @@ fn Source.is_valid(self) -> Bool {
     and @cap >= 0
 }
 
+// A source that hasn't been removed.
+pub type Known { pub terms: Terms, pub readonly places_taken: Size = 0 }
+
+pub fn Known.new(take terms: Terms) -> Known { Known { terms } }
+
+// Gives one of its captures a place or caps it, if that's strong enough for the first time.
+pub fn Known.decide_place(edit self, edit subject: Capture, screening: Screening) {
+  if subject.place != :undecided or subject.is_dismissed(screening) { return }
+  if @terms.cap == 0 or @places_taken < @terms.cap {
+    @places_taken += 1
+    subject.set_place(:taken)
+  } else {
+    subject.set_place(:capped)
+  }
+}
+
 // Returns the id of the source that a detection matches. If it matches several, that's the one with
 // the highest percent, and then the lowest id.
-pub fn find_match(sources: Map<Int, Terms>, seen: Detection) -> Int? {
+pub fn find_match(sources: Map<Int, Known>, seen: Detection) -> Int? {
   claim is_match(result, sources, seen)
 
   var best: Int? = none, best_percent = -1
-  for id, terms in sources {
+  for id, known in sources {
+    terms = known.terms
     is_better = terms.percent > best_percent
       or terms.percent == best_percent and best is some(rival) and id < rival
     if is_better and terms.matches(seen) { (best, best_percent) = (id, terms.percent) }
@@ -51,11 +69,13 @@ fn Source.matches(self, seen: Detection) -> Bool {
 }
 
 // Whether a detection belongs to the source with that id, or to none.
-pub spec fn is_match(found: Int?, sources: Map<Int, Terms>, seen: Detection) -> Bool {
-  id = found else return every _, other in sources { not other.describes(seen) }
-  sources.get(id) is some(own) and own.describes(seen) and every other_id, other in sources {
-    if other.describes(seen) {
-      own.percent > other.percent or own.percent == other.percent and id <= other_id
+pub spec fn is_match(found: Int?, sources: Map<Int, Known>, seen: Detection) -> Bool {
+  id = found else return every _, other in sources { not other.terms.describes(seen) }
+  own = sources.get(id) else return false
+  own.terms.describes(seen) and every other_id, other in sources {
+    if other.terms.describes(seen) {
+      own.terms.percent > other.terms.percent
+        or own.terms.percent == other.terms.percent and id <= other_id
     }
   }
 }

@@ -87,6 +87,7 @@ pub fn random_source(edit rng: Rng, settings: Settings) -> Source {
     beams: List.filled_by(1 + rng.below(5), _ => rng.below(4)),
     percent: [0, 10, 40, 100, 150, 1000][rng.below(6)],
     milli_snr_ceiling: [0, rng.below(20)][rng.below(2)],
+    cap: rng.below(6),
   }
 }
 

@@ -16,7 +16,13 @@ data Piece { antenna: Int, band: Int, start: Int }
 data Member { candidate: Candidate, slices: List<(Int, Int)> }
 
 // Its source is 0 if it has none.
-type Event { source: Int, members: List<Member>, is_taken: Bool = false }
+type Event {
+  source: Int,
+  members: List<Member>,
+  has_place: Bool = false,
+  is_capped: Bool = false,
+  is_taken: Bool = false,
+}
 
 fn Event.lead(self) -> Candidate {
   var lead = @members[0].candidate
@@ -89,7 +95,18 @@ fn Model.strength(self, event: Event, candidate: Candidate) -> Int {
 }
 
 fn Model.is_dismissed(self, event: Event) -> Bool {
-  @strength(event, event.lead()) < @settings.screening.min_strength
+  event.is_capped or @strength(event, event.lead()) < @settings.screening.min_strength
+}
+
+// Decides each source's open captures that a call has left strong enough, highest id first.
+fn Model.give_places(edit self) {
+  for at in reverse 0..@events.size {
+    event = @events[at]
+    if event.source == 0 or event.is_taken or event.has_place or @is_dismissed(event) { continue }
+    cap = @sources[event.source - 1].terms.cap
+    places = @events.count(other => other.source == event.source and other.has_place)
+    if 0 < cap <= places { @events[at].is_capped = true } else { @events[at].has_place = true }
+  }
 }
 
 fn Model.has_source(self, id: Int) -> Bool {
@@ -205,7 +222,8 @@ fn Model.expect_report(self, report: Report) {
   event = @events[report.capture - 1]
   expect report.lead == event.lead() and report.candidate_count == event.members.size
   expect report.verdict == @verdict(event) and report.strength == @strength(event, event.lead())
-  expect report.is_dismissed == @is_dismissed(event) and report.source == event.source
+  expect report.is_dismissed == @is_dismissed(event)
+  expect report.source == event.source and report.is_capped == event.is_capped
 
   slice = @settings.timing.slice_samples
   var listed = List<(Piece, Fate)>()
@@ -311,6 +329,7 @@ fn make_call(edit director: Director, edit model: Model, call: Call) {
 // Makes a call, and then compares all that can be asked of the two.
 fn compare(edit director: Director, edit model: Model, call: Call) {
   make_call(edit director, edit model, call)
+  model.give_places()
   for number in 0..model.orders.size {
     expect director.should_interrupt(number, model.now) == model.should_interrupt(number)
   }
