@@ -12,13 +12,18 @@ A capture's verdict goes by all the candidates that are within both gaps of its 
     cc -O2 -iquote out hosts/c/demo.c hosts/c/daemon.c out/burst_rt.c out/libburst.a -pthread -o out/demo
     out/demo
 
-In the demo, radar, a faint burst and a bright one compete for two slow disks. The radar is dismissed, the bright burst is saved whole, and the faint one gets the time that's left. This is its report, with a fate for each of three antennas:
+In the demo, radar, a faint burst, a bright one and a pulsar compete for two slow disks. The radar is dismissed, the bright burst is saved whole, and the faint one gets the time that's left. This is its report, with a fate for each of three antennas:
 
     Capture 2: DM 90.0, S/N 9.0, candidates 1, from the sky
       band 0   9000..9250   0:saved  1:saved  2:saved
       band 0   9250..9750   0:overwritten  1:overwritten  2:saved
       band 1   9500..10500  0:overwritten  1:overwritten  2:saved
       band 1  10500..11000  0:saved  1:saved  2:saved
+
+The pulsar is brighter than either burst, but it's a known source at 10 percent with a cap of 1. So its first pulse waits for the faint burst, and its second is capped:
+
+    Capture 4: DM 26.8, S/N 80.0, candidates 1, from the sky, source 1, strength 8.0
+    Capture 5: DM 26.8, S/N 85.0, candidates 1, from the sky, source 1, strength 8.5, capped
 
 ## Call it
 

@@ -64,12 +64,16 @@ static bool has_open_captures(const Daemon *daemon) {
   return has_any;
 }
 
-void run_daemon(const burst_Settings *settings, const Arrival *arrivals, size_t count, Listener listener) {
+void run_daemon(const burst_Settings *settings, const burst_Source *sources, size_t source_count,
+                const Arrival *arrivals, size_t count, Listener listener) {
   int64_t disks = (int64_t)settings->antennas_per_disk.size, slice = settings->timing.slice_samples;
   Daemon daemon = {.copy_samples = settings->timing.copy_samples, .listener = listener};
   daemon.copies = calloc((size_t)disks, sizeof *daemon.copies);
   if (!daemon.copies) abort();
   burst_Director_new(settings, &daemon.director);
+  for (size_t i = 0; i < source_count; i++) {
+    MUST(burst_IntOrRefusal, burst_Director_add_source(&daemon.director, &sources[i]));
+  }
 
   for (size_t next = 0;;) {
     // Only a new slice or a new candidate can give work to a disk that had none.

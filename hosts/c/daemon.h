@@ -13,7 +13,9 @@ typedef struct {
   void (*on_report)(const burst_Report *report);
 } Listener;
 
-// Runs until every capture has its final report. The arrivals have to be in order of time.
-void run_daemon(const burst_Settings *settings, const Arrival *arrivals, size_t count, Listener listener);
+// Names the sources, and runs until every capture has its final report. The arrivals have to be in
+// order of time.
+void run_daemon(const burst_Settings *settings, const burst_Source *sources, size_t source_count,
+                const Arrival *arrivals, size_t count, Listener listener);
 
 #endif

@@ -1,4 +1,4 @@
-// Radar, a faint burst and a bright one compete for two slow disks.
+// Radar, a faint burst, a bright one and a held-back pulsar compete for two slow disks.
 #include <inttypes.h>
 #include <stdio.h>
 #include "daemon.h"
@@ -27,9 +27,11 @@ static void count_copy(const burst_Order *order, int64_t ended_at) {
 }
 
 static void print_report(const burst_Report *report) {
-  printf("Capture %" PRId64 ": DM %.1f, S/N %.1f, candidates %" PRId64 ", %s%s\n", report->capture,
+  printf("Capture %" PRId64 ": DM %.1f, S/N %.1f, candidates %" PRId64 ", %s", report->capture,
          report->lead.milli_dm / 1000.0, report->lead.milli_snr / 1000.0, report->candidate_count,
-         verdicts[report->verdict], report->is_dismissed ? ", dismissed" : "");
+         verdicts[report->verdict]);
+  if (report->source) printf(", source %" PRId64 ", strength %.1f", report->source, report->strength / 1000.0);
+  puts(report->is_capped ? ", capped" : report->is_dismissed ? ", dismissed" : "");
   for (size_t i = 0; i < report->ranges.size; i++) {
     burst_Range range = report->ranges.data[i];
     printf("  band %" PRId64 "  %5" PRId64 "..%-5" PRId64, range.band, range.first_sample, range.end_sample);
@@ -57,13 +59,26 @@ int main(void) {
     .limits = {.max_milli_dm = 2000000, .max_width = 200, .max_age = 60000, .max_time_step = 1000},
   };
 
+  // The pulsar is brighter than either burst, but it counts for a tenth, and only one pulse gets a place.
+  int64_t pulsar_beams[] = {3, 4};
+  burst_Source sources[] = {{
+    .lowest_milli_dm = 25000,
+    .highest_milli_dm = 29000,
+    .beams = {pulsar_beams, COUNT(pulsar_beams), 0},
+    .percent = 10,
+    .milli_snr_ceiling = 200000,
+    .cap = 1,
+  }};
+
   Arrival arrivals[] = {
     {8300, {.sample = 8100, .width = 5, .milli_dm = 400, .milli_snr = 55000, .beam = 1}},
     {11200, {.sample = 9100, .width = 3, .milli_dm = 90000, .milli_snr = 9000, .beam = 2}},
     {11500, {.sample = 10100, .width = 2, .milli_dm = 121000, .milli_snr = 12000, .beam = 6}},
     {11520, {.sample = 10104, .width = 2, .milli_dm = 120000, .milli_snr = 31000, .beam = 7}},
+    {11600, {.sample = 10900, .width = 4, .milli_dm = 26800, .milli_snr = 80000, .beam = 3}},
+    {12314, {.sample = 11614, .width = 4, .milli_dm = 26800, .milli_snr = 85000, .beam = 3}},
   };
 
-  run_daemon(&settings, arrivals, COUNT(arrivals), (Listener){count_copy, print_report});
+  run_daemon(&settings, sources, COUNT(sources), arrivals, COUNT(arrivals), (Listener){count_copy, print_report});
   printf("%d slices were copied.\n", copies);
 }

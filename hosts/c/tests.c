@@ -211,7 +211,7 @@ static void test_a_storm(void) {
 
   burst_Settings settings = large_array();
   clock_t start = clock();
-  run_daemon(&settings, arrivals, count, (Listener){check_copy, check_report});
+  run_daemon(&settings, NULL, 0, arrivals, count, (Listener){check_copy, check_report});
   printf("%zu candidates, %ld reports and %ld copies took %.1f s.\n", count, reports, copies,
          (double)(clock() - start) / CLOCKS_PER_SEC);
   EXPECT(reports == 200 && lost > 0 && strongest.milli_snr == 60000);
