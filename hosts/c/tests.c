@@ -136,6 +136,75 @@ static void test_the_largest_candidate_at_the_end_of_time(void) {
   burst_drop_Director(&director);
 }
 
+static void test_wild_terms_are_refused(void) {
+  burst_Settings settings = large_array();
+  burst_Director director;
+  burst_Director_new(&settings, &director);
+
+  int64_t beams[] = {INT64_MIN, INT64_MAX};
+  burst_Source widest = {
+    .highest_milli_dm = INT64_MAX,
+    .beams = {beams, 2, 0},
+    .percent = 1000,
+    .milli_snr_ceiling = INT64_MAX,
+    .cap = INT64_MAX,
+  };
+  burst_Source bad[] = {widest, widest, widest, widest, widest, widest, widest, {.percent = 0}};
+  bad[0].lowest_milli_dm = bad[1].highest_milli_dm = bad[2].percent = INT64_MIN;
+  bad[3].milli_snr_ceiling = bad[4].cap = INT64_MIN;
+  bad[5].percent = INT64_MAX;
+  bad[6].beams.size = 0;
+  for (int i = 0; i < 8; i++) {
+    burst_IntOrRefusal id = burst_Director_add_source(&director, &bad[i]);
+    EXPECT(id.kind == burst_IntOrRefusal_failed && id.failed == burst_Refusal_bad_source);
+  }
+
+  EXPECT(burst_Director_add_source(&director, &widest).ok == 1);
+  EXPECT(burst_Director_change_source(&director, INT64_MIN, &widest).failed == burst_Refusal_unknown_source);
+  EXPECT(burst_Director_remove_source(&director, INT64_MAX).failed == burst_Refusal_unknown_source);
+
+  // The director has its own copy of the beams.
+  beams[0] = 0;
+  burst_Candidate pulse = {.width = 1, .milli_dm = 100000, .milli_snr = 1000, .beam = INT64_MIN};
+  EXPECT(burst_Director_add_candidate(&director, &pulse, 1).ok == 1);
+  burst_Report report = burst_Director_report(&director, 1).ok;
+  EXPECT(report.source == 1 && report.strength == 10000);
+  burst_drop_Report(&report);
+  burst_drop_Director(&director);
+}
+
+// Each turn adds a source, gives it a capture, changes it, and removes the one from 100 turns ago.
+static void turn_over_sources(burst_Director *director, int64_t first, int64_t last) {
+  for (int64_t turn = first; turn <= last; turn++) {
+    int64_t now = turn * SECOND, beams[10] = {turn};
+    burst_Source source = {.highest_milli_dm = 1000, .beams = {beams, 10, 0}, .percent = 10};
+    burst_Candidate pulse = {.sample = now - 1, .width = 1, .milli_snr = 90000, .beam = turn};
+    EXPECT(burst_Director_add_source(director, &source).ok == turn);
+    EXPECT(burst_Director_add_candidate(director, &pulse, now).ok == turn);
+    source.percent = 100;
+    EXPECT(burst_Director_change_source(director, turn, &source).kind == burst_NothingOrRefusal_ok);
+    EXPECT((burst_Director_remove_source(director, turn - 100).kind == burst_NothingOrRefusal_ok) == (turn > 100));
+
+    burst_ReportOrNone report = burst_Director_take_final_report(director, now).ok;
+    if (report.is_some) burst_drop_Report(&report.value);
+  }
+}
+
+static void test_sources_that_come_and_go_take_no_more_memory(void) {
+  burst_Settings settings = large_array();
+  settings.receiver.bands.size = settings.antennas_per_disk.size = 2;
+  burst_Heap heap = {0};
+  burst_Director director;
+  EXPECT(burst_TRY(&heap, burst_Director_new(&settings, &director)) == burst_RETURNED);
+
+  EXPECT(burst_TRY(&heap, turn_over_sources(&director, 1, 1000)) == burst_RETURNED);
+  size_t early = heap.size;
+  EXPECT(burst_TRY(&heap, turn_over_sources(&director, 1001, 200000)) == burst_RETURNED);
+  printf("The director held %zu bytes after 1,000 sources, and %zu after 200,000.\n", early, heap.size);
+  EXPECT(early > 0 && heap.size < 2 * early);
+  EXPECT(burst_TRY(&heap, burst_drop_Director(&director)) == burst_RETURNED);
+}
+
 // A bit for each slice that has reached a disk.
 enum { MAX_SLICES = 8192 };
 static uint8_t archive[BANDS][MAX_SLICES][ANTENNAS / 8];
@@ -189,9 +258,15 @@ static void expect_whole(burst_Candidate burst, const burst_Band *bands) {
   }
 }
 
+static void start_a_night(void) {
+  memset(archive, 0, sizeof archive);
+  copies = reports = lost = 0;
+  strongest = (burst_Candidate){0};
+}
+
 // For 20 seconds, an event every 100 ms. Most are interference in 30 beams, and every tenth is a
 // burst, which is more than the disks can save.
-static void test_a_storm(void) {
+static void run_storm(const burst_Source *sources, size_t source_count) {
   static Arrival arrivals[200 * 30];
   size_t count = 0;
   for (int event = 0; event < 200; event++) {
@@ -210,12 +285,50 @@ static void test_a_storm(void) {
   }
 
   burst_Settings settings = large_array();
+  start_a_night();
   clock_t start = clock();
-  run_daemon(&settings, NULL, 0, arrivals, count, (Listener){check_copy, check_report});
-  printf("%zu candidates, %ld reports and %ld copies took %.1f s.\n", count, reports, copies,
-         (double)(clock() - start) / CLOCKS_PER_SEC);
+  run_daemon(&settings, sources, source_count, arrivals, count, (Listener){check_copy, check_report});
+  printf("%zu sources, %zu candidates, %ld reports and %ld copies took %.1f s.\n", source_count, count,
+         reports, copies, (double)(clock() - start) / CLOCKS_PER_SEC);
   EXPECT(reports == 200 && lost > 0 && strongest.milli_snr == 60000);
   expect_whole(strongest, settings.receiver.bands.data);
+}
+
+static void test_a_storm_with_and_without_sources(void) {
+  run_storm(NULL, 0);
+  long copies_without = copies, lost_without = lost;
+
+  // These are the slowest to rule out, since only their beams don't match.
+  static int64_t beams[3000][10];
+  static burst_Source sources[3000];
+  for (int i = 0; i < 3000; i++) {
+    for (int j = 0; j < 10; j++) beams[i][j] = 30 + i + j;
+    sources[i] = (burst_Source){.highest_milli_dm = 3000000, .beams = {beams[i], 10, 0}, .percent = i % 1001};
+  }
+  run_storm(sources, 3000);
+  EXPECT(copies == copies_without && lost == lost_without);
+}
+
+// The pulsar is brighter, and by itself is more than the disks can save.
+static void test_a_burst_is_saved_whole_behind_a_held_back_pulsar(void) {
+  burst_Candidate burst = {.sample = 3 * SECOND, .width = 400, .milli_dm = 300000, .milli_snr = 14000, .beam = 9};
+  Arrival arrivals[61];
+  size_t count = 0;
+  for (int pulse = 0; pulse < 60; pulse++) {
+    int64_t sample = SECOND + pulse * (SECOND / 5);
+    if (pulse == 10) arrivals[count++] = (Arrival){sample + SECOND, burst};
+    arrivals[count++] = (Arrival){sample + SECOND, {
+      .sample = sample, .width = 2000, .milli_dm = 26800, .milli_snr = 80000, .beam = 3,
+    }};
+  }
+
+  int64_t beam = 3;
+  burst_Source pulsar = {.lowest_milli_dm = 25000, .highest_milli_dm = 29000, .beams = {&beam, 1, 0}, .percent = 10};
+  burst_Settings settings = large_array();
+  start_a_night();
+  run_daemon(&settings, &pulsar, 1, arrivals, count, (Listener){check_copy, check_report});
+  EXPECT(reports == 61 && lost > 0);
+  expect_whole(burst, settings.receiver.bands.data);
 }
 
 int main(void) {
@@ -225,5 +338,8 @@ int main(void) {
   test_limits_of_one_let_a_burst_in();
   test_wild_numbers_are_refused();
   test_the_largest_candidate_at_the_end_of_time();
-  test_a_storm();
+  test_wild_terms_are_refused();
+  test_sources_that_come_and_go_take_no_more_memory();
+  test_a_storm_with_and_without_sources();
+  test_a_burst_is_saved_whole_behind_a_held_back_pulsar();
 }
