@@ -9,7 +9,7 @@ must only panic explicitly
 part proofs/burst
 
 import ./core/capture { Capture, Detection, Grouping }
-import ./core/disk { Ask, Disk, Period }
+import ./core/disk { Ask, Disk, Period, Request }
 import ./core/dispersion { Pulse, Receiver }
 import ./core/interference { Screening, Verdict }
 import ./core/protocol { Fate, Order, Outcome, Piece }
@@ -312,12 +312,18 @@ export fn Director.change_source(edit self, source_id: Int, terms: Source) fails
   known.terms = Terms.of(terms) else fail :bad_source
 
   // If there are too few places, the newest captures get them.
+  var changed = Set<Int>(), requests = List<Request>()
   for edit open in reverse @captures {
     if open.source != source_id or open.percent == terms.percent { continue }
     open.set_percent(terms.percent)
     known.decide_place(edit open, @settings.screening)
-    requests = open.requests(@settings.screening)
-    for edit each_disk in @disks { each_disk.set_requests(open.id, requests) }
+    changed.add(open.id)
+    requests.append(open.requests(@settings.screening))
+  }
+
+  // A pulsar may have thousands of captures, so each disk is told about them all at once.
+  if not changed.is_empty() {
+    for edit each_disk in @disks { each_disk.set_requests_of_all(changed, requests) }
   }
 }
 

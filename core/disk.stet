@@ -84,7 +84,7 @@ pub type Disk {
       and @end_antenna == old @end_antenna
   }
 
-  claim every method except [set_requests] {
+  claim every method except [set_requests, set_requests_of_all] {
     @queues.size == (old @queues).size
       and every i in 0..@queues.size { @queues[i].request == (old @queues)[i].request }
   }
@@ -180,6 +180,23 @@ pub fn Disk.set_requests(edit self, capture: Int, requests: [Request]) {
   }
 
   @queues.retain(queue => queue.request.capture != capture)
+  for request in requests { @queues.push(Queue { request }) }
+  @queues.sort_with((a, b) => a.request.strength > b.request.strength)
+}
+
+// Replaces all that several captures have asked for, with one pass over the queues.
+pub fn Disk.set_requests_of_all(edit self, captures: Set<Int>, requests: [Request]) {
+  proved require every request in requests { captures.has(request.capture) }
+  claim @clock == old @clock
+  claim every ask: Ask {
+    if captures.has(ask.capture) {
+      @is_asked(ask) == any request in requests { request.has(ask) }
+    } else {
+      @is_asked(ask) == (old self).is_asked(ask)
+    }
+  }
+
+  @queues.retain(queue => not captures.has(queue.request.capture))
   for request in requests { @queues.push(Queue { request }) }
   @queues.sort_with((a, b) => a.request.strength > b.request.strength)
 }

@@ -87,6 +87,15 @@ test "a capture's new requests replace its old ones" {
   expect disk.run(20) == [(10, 0)]
 }
 
+test "several captures' requests are replaced at once, and the others' stay" {
+  var disk = one_antenna()
+  for strength in 1..=3 { disk.ask(strength, [10 * strength]) }
+  disk.set_requests_of_all(Set.of([1, 3]), [
+    Request.new(1, 9, [Cell { first_sample: 40, band: 0 }]),
+  ])
+  expect disk.run(50) == [(40, 0), (20, 0)]
+}
+
 // Returns a slice's fate, and whether it's then ordered again.
 fn after_copy(outcome: Outcome, ended_at: Sample) -> (Fate, Bool) {
   var disk = one_antenna()
