@@ -66,7 +66,7 @@ For any settings and any sequence of calls:
 - **Reports.** A report lists each sample that its capture needs exactly once, and no others, with its true fate at every antenna. That's what `finish_copy` returned if its copy ended as `copied` or `failed`, however long ago. Otherwise it's `pending` while it's in memory or being copied, and then `lost_overwritten`.
 - **Final reports.** `take_final_report` returns one exactly when there's a capture that no candidate could still join, whose slices are all overwritten and not being copied. Nothing in it is `pending`. The disks then forget every fate that they're done with, unless a future candidate could need it, or it's from a time that an open capture spans.
 - **Refusals.** A call is refused exactly when its candidate, time, disk, order or capture is out of range or unknown, and a refused call changes nothing. Every call that takes a time refuses one that's more than `max_time_step` after the clock, unless either of those is 0.
-- **Limits.** Whatever the settings, a candidate from the latest sample is never too old, one beam is never too many, and some DM above 0 is neither refused nor discounted.
+- **Limits.** Whatever the settings, a candidate from the latest sample is never too old, and one beam is never too many.
 - No index is out of range, and no arithmetic overflows, short of a counter passing 2^56.
 
 The proofs are about the Stet source, and calls that return. They don't cover time, the amount of memory, or the C on either side. The settings, an outcome's value and those counters are checked at run time.

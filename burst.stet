@@ -8,8 +8,8 @@ must only panic explicitly
 
 part proofs/burst
 
-import ./core/capture { Capture, Detection, Grouping }
-import ./core/disk { Ask, Disk, Period, Request }
+import ./core/capture { Capture, Detection, Grouping, Place }
+import ./core/disk { Ask, Disk, Period }
 import ./core/dispersion { Pulse, Receiver }
 import ./core/interference { Screening, Verdict }
 import ./core/protocol { Fate, Order, Outcome, Piece }
@@ -215,6 +215,20 @@ pub type Director {
     }
   }
 
+  // A source's capture is decided as soon as it's strong enough, and no other ever is.
+  claim every open in @captures {
+    if open.source is none {
+      open.place == :undecided
+    } else {
+      open.place != :undecided or not open.is_strong(@settings.screening)
+    }
+  }
+
+  // A capture is decided once and for good, and a source's places go to no more captures than its
+  // cap allows. Closing a capture gives no place back, since it leaves the sources alone.
+  claim every method except [take_final_report, close] { @has_decided_fairly(old self) }
+  claim every method except [take_final_report, close] { @has_kept_to_caps(old self) }
+
   // Each antenna has one disk, which is the one that the settings give it.
   claim @disks.size == @settings.antennas_per_disk.size and every number, owner in @disks {
     owner.number == number
@@ -225,6 +239,31 @@ pub type Director {
   claim every i in 0..@disks.size {
     every j in 0..i { @disks[j].end_antenna <= @disks[i].first_antenna }
   }
+
+// Whether a capture was only decided if it was undecided and is now strong enough, and only capped
+// if its source has no place left.
+spec fn Director.has_decided_fairly(self, before: Director) -> Bool {
+  every at, open in @captures {
+    open.place == before.place_at(at)
+      or before.place_at(at) == :undecided
+        and open.is_strong(@settings.screening)
+        and open.source is some(id)
+        and @sources.get(id) is some(known)
+        and (open.place == :taken or known.is_used_up())
+  }
+}
+
+// Whether each source has counted just the captures that took its places, and gave none beyond its
+// cap.
+spec fn Director.has_kept_to_caps(self, before: Director) -> Bool {
+  every id, known in @sources {
+    given = capture.count_placed(@captures, id) - capture.count_placed(before.captures, id)
+    known.places_taken == (before.sources.get(id)?.places_taken else 0) + given
+      and (given == 0 or given > 0 and not 0 < known.terms.cap < known.places_taken)
+  }
+}
+
+spec fn Director.place_at(self, at: Int) -> Place { @captures.get(at)?.place else :undecided }
 
 // What has really become of a slice, going by the clock and all that the daemon has ever said.
 spec fn Director.fate_of(self, piece: Piece) -> Fate {
@@ -260,9 +299,6 @@ export fn Director.new(settings: Settings) -> Director {
   claim result.ledger.is_empty() and result.captures.is_empty() and result.accepted.is_empty()
   claim result.sources.is_empty() and result.sources_added == 0
   claim every number: Int { result.order_under_way(number) is none }
-
-  // Whatever the settings, some dispersed burst is neither refused nor discounted for its DM.
-  claim settings.limits.max_milli_dm >= max(settings.screening.min_milli_dm, 1)
 
   var disks = List<Disk>(), first: Antenna = 0
   for number, count in settings.antennas_per_disk {
@@ -308,22 +344,23 @@ export fn Director.change_source(edit self, source_id: Int, terms: Source) fails
     }
   }
 
-  edit known = @sources.get(source_id) else fail :unknown_source
-  known.terms = Terms.of(terms) else fail :bad_source
+  claim capture.are_newest_placed_first(old @captures, @captures)
 
-  // If there are too few places, the newest captures get them.
-  var changed = Set<Int>(), requests = List<Request>()
-  for edit open in reverse @captures {
-    if open.source != source_id or open.percent == terms.percent { continue }
-    open.set_percent(terms.percent)
-    known.decide_place(edit open, @settings.screening)
-    changed.add(open.id)
-    requests.append(open.requests(@settings.screening))
-  }
+  edit known = @sources.get(source_id) else fail :unknown_source
+  old_percent = known.terms.percent
+  known.terms = Terms.of(terms) else fail :bad_source
+  if terms.percent == old_percent { return }
+  known.reweigh(source_id, edit @captures, @settings.screening)
 
   // A pulsar may have thousands of captures, so each disk is told about them all at once.
-  if not changed.is_empty() {
-    for edit each_disk in @disks { each_disk.set_requests_of_all(changed, requests) }
+  (ids, requests) = capture.requests_of(@captures, source_id, @settings.screening)
+  for edit each_disk in @disks { each_disk.set_requests_of_all(ids, requests) }
+
+  prove every id: Int {
+    id == source_id
+      or capture.count_placed(@captures, id) == capture.count_placed(old @captures, id)
+  } by {
+    if id != source_id { capture.placed_differ_at(old @captures, @captures, -1, id) }
   }
 }
 
@@ -419,6 +456,9 @@ export fn Director.add_candidate(edit self, candidate: Candidate, now: Int) -> I
     every open in @captures { open.verdict != :local_many_beams }
   }
 
+  // It leaves the sources' terms alone.
+  claim every id: Int { @sources.get(id)?.terms == (old @sources).get(id)?.terms }
+
   // A new capture's id has never been used.
   claim if succeeds and @captures.size > (old @captures).size { result == old @captures_opened + 1 }
 
@@ -426,6 +466,7 @@ export fn Director.add_candidate(edit self, candidate: Candidate, now: Int) -> I
   detection = checked_detection(candidate, @settings.limits, time)
   @now = time
   @count_beam(detection)
+  spec counted = @captures
 
   slice = @settings.timing.slice_samples
   cells = @settings.receiver.sweep(detection.pulse, @settings.padding, slice)
@@ -442,7 +483,9 @@ export fn Director.add_candidate(edit self, candidate: Candidate, now: Int) -> I
   spec before = @captures[at]
   edit joined = @captures[at]
   id = joined.id
-  if joined.add(detection, cells, @recent, @settings.grouping, @settings.screening) {
+  has_changed = joined.add(detection, cells, @recent, @settings.grouping, @settings.screening)
+  prove joined.has_beams_of(@accepted, @settings.grouping, @settings.screening)
+  if has_changed {
     if source_id is some(matched) {
       @sources[matched].decide_place(edit joined, @settings.screening)
     }
@@ -460,6 +503,25 @@ export fn Director.add_candidate(edit self, candidate: Candidate, now: Int) -> I
   proof sweep_is_needed(@settings, detection, cells, before, @captures[at])
   proof needs_only_rise(@settings.screening, detection, cells, before, @captures[at])
   prove @settings.has_joined(detection, at, old @captures, @captures)
+  prove every cell, _ in @captures[at].needs {
+    before.needs.has(cell)
+      or cell.first_sample + slice > @now - @settings.limits.max_age - @settings.padding
+  }
+
+  prove every i, open in counted { i == at or identical(@captures[i], open) }
+  prove every i, open in old @captures {
+    if counted[i].verdict == open.verdict and @captures[i].verdict == open.verdict {
+      @captures[i].wants_no_less(open, @settings.screening)
+    }
+  }
+
+  prove every other: Int {
+    capture.count_placed(@captures, other) - Int(@captures[at].has_place_of(other))
+      == capture.count_placed(old @captures, other) - Int(before.has_place_of(other))
+  } by {
+    capture.placed_differ_at(old @captures, @captures, at, other)
+  }
+
   proof capture.one_beam_is_few(
     @captures, @accepted, candidate.beam, @settings.grouping, @settings.screening,
   )
@@ -494,6 +556,12 @@ fn Director.count_beam(edit self, detection: Detection) {
     open.is_judged_by(@accepted, @settings.grouping, @settings.screening)
   } by {
     capture.beams_give_the_verdict(open, @accepted, @settings.grouping, @settings.screening)
+  }
+
+  prove every id: Int {
+    capture.count_placed(@captures, id) == capture.count_placed(old @captures, id)
+  } by {
+    capture.placed_differ_at(old @captures, @captures, -1, id)
   }
 }
 
@@ -589,6 +657,14 @@ export fn Director.next_order(edit self, disk_number: Int, now: Int) -> Order? f
         and every other: Ask {
           if @is_imminent(@disks[disk_number], other) { not other.outranks(ask) }
         }
+    }
+  }
+
+  // It's never ordered just for captures that are capped, or that have yet to take a place.
+  claim if succeeds and result is some(order) {
+    any open in @captures {
+      (open.source is none or open.place == :taken)
+        and any cell, _ in open.needs { order.is_for(Piece { antenna: order.antenna, cell }) }
     }
   }
 

@@ -172,7 +172,7 @@ pub fn Capture.add(
   screening: Screening,
 ) -> Bool {
   proved require recent.has(detection) and (@detections > 0 or @lead == detection)
-  claim @has_added(old self, detection, cells)
+  claim @has_added(old self, detection, cells) and @place == old @place
   claim if old @detections == 0 or @lead != old @lead {
     @has_beams_of(recent.items(), grouping, screening) and @is_judged(screening)
   } else {
@@ -180,6 +180,7 @@ pub fn Capture.add(
   }
 
   claim cells.is_empty() or not @needs.is_empty()
+  claim result or old @detections > 0 and @lead == old @lead
   claim result or every ask: Ask { @wants(ask, screening) == (old self).wants(ask, screening) }
 
   var has_changed = @detections == 0 or detection.milli_snr > @lead.milli_snr
@@ -260,6 +261,42 @@ pub fn Capture.requests(self, screening: Screening) -> List<Request> {
   by_strength.map((strength, cells) => Request.new(@id, strength, cells))
 }
 
+// Returns the ids of a source's captures, and all that they ask of every disk.
+pub fn requests_of(
+  captures: [Capture],
+  source: Int,
+  screening: Screening,
+) -> (Set<Int>, List<Request>) {
+  claim every id: Int {
+    result.0.has(id) == any open in captures { open.source == source and open.id == id }
+  }
+
+  claim every request in result.1 { result.0.has(request.capture) }
+  claim every ask: Ask {
+    (any request in result.1 { request.has(ask) })
+      == any open in captures { open.source == source and open.wants(ask, screening) }
+  }
+
+  var ids = Set<Int>(), requests = List<Request>()
+  for at, open in captures {
+    invariant every id: Int {
+      ids.has(id) == any done in captures[..at] { done.source == source and done.id == id }
+    }
+
+    invariant every request in requests { ids.has(request.capture) }
+    invariant every ask: Ask {
+      (any request in requests { request.has(ask) })
+        == any done in captures[..at] { done.source == source and done.wants(ask, screening) }
+    }
+
+    if open.source != source { continue }
+    ids.add(open.id)
+    requests.append(open.requests(screening))
+  }
+
+  (ids, requests)
+}
+
 // Returns the strength with which it asks for a cell, or none if it doesn't.
 pub fn Capture.strength_of(self, cell: Cell, screening: Screening) -> Int? {
   if @is_dismissed(screening) { return none }
@@ -279,7 +316,8 @@ pub fn Capture.cells(self) -> List<Cell> {
   @needs.keys().sorted_by(cell => (cell.band, cell.first_sample))
 }
 
-// Whether it's what a capture was before, with a detection and that detection's cells.
+// Whether it's what a capture was before, with a detection and that detection's cells, leaving
+// aside its place.
 pub spec fn Capture.has_added(self, before: Capture, seen: Detection, cells: [Cell]) -> Bool {
   @has_counted(before, seen) and every cell: Cell {
     known = before.needs.get(cell)
@@ -332,6 +370,26 @@ pub spec fn Capture.is_reweighed(self, before: Capture, percent: Int) -> Bool {
   @percent == percent and identical(self, Capture { ..before, percent: @percent, place: @place })
 }
 
+// Whether no capture was capped while an older one took a place.
+pub spec fn are_newest_placed_first(before: [Capture], after: [Capture]) -> Bool {
+  after.size == before.size and every newer in 0..after.size {
+    every older in 0..newer {
+      is_capped = after[newer].place == :capped and before[newer].place != :capped
+      is_placed = after[older].place == :taken and before[older].place != :taken
+      not (is_capped and is_placed)
+    }
+  }
+}
+
+// How many of these captures have taken a place of a source's.
+pub spec fn count_placed(captures: [Capture], source: Int) -> Int {
+  captures.count(open => open.has_place_of(source))
+}
+
+pub spec fn Capture.has_place_of(self, source: Int) -> Bool {
+  @source == source and @place == :taken
+}
+
 // Whether it has the verdict that these detections give its brightest, in whatever order they are.
 pub spec fn Capture.is_judged_by(
   self,
@@ -358,12 +416,16 @@ pub spec fn Capture.is_aligned(self, slice: PositiveLength) -> Bool {
   every cell, _ in @needs { cell.first_sample % slice == 0 }
 }
 
+pub spec fn Capture.is_strong(self, screening: Screening) -> Bool {
+  screening.worth(@verdict, @percent, @lead.milli_snr) >= screening.min_strength
+}
+
 // Unless it's dismissed, it wants each cell with the worth of the brightest detection that needs
 // it.
 pub spec fn Capture.wants(self, ask: Ask, screening: Screening) -> Bool {
   ask.capture == @id
     and @place != :capped
-    and screening.worth(@verdict, @percent, @lead.milli_snr) >= screening.min_strength
+    and @is_strong(screening)
     and @needs.get(ask.cell) is some(milli_snr)
     and ask.strength == screening.worth(@verdict, @percent, milli_snr)
 }
@@ -393,6 +455,27 @@ pub proof fn beams_give_the_verdict(
   prove every beam: Int { beams.has(beam) == subject.beams.has(beam) }
   pigeonhole(beams.keys(), beam => beam, subject.beams.keys())
   pigeonhole(subject.beams.keys(), beam => beam, beams.keys())
+}
+
+// Two lists have as many of a source's places taken, but for the capture at one position.
+pub proof fn placed_differ_at(before: [Capture], after: [Capture], at: Int, source: Int) {
+  require before.size <= after.size <= max(before.size, at + 1) and at <= before.size
+  require every i, open in before {
+    i == at or after[i].has_place_of(source) == open.has_place_of(source)
+  }
+
+  claim count_placed(after, source) - Int(after.get(at)?.has_place_of(source) == true)
+    == count_placed(before, source) - Int(before.get(at)?.has_place_of(source) == true)
+
+  if after.size > 0 {
+    last = after.size - 1
+    placed_differ_at(
+      before[..min(last, before.size)],
+      after[..last],
+      if at >= last { -1 } else { at },
+      source,
+    )
+  }
 }
 
 pub proof fn one_beam_is_few(

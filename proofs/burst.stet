@@ -31,6 +31,10 @@ proof fn needs_only_rise(
   after: Capture,
 ) {
   require after.has_added(before, seen, cells)
+  require if after.place == :capped and before.place != :capped {
+    before.needs.is_empty() or not before.is_strong(screening)
+  }
+
   claim if after.verdict == :sky or before.verdict != :sky {
     after.wants_no_less(before, screening)
   }
