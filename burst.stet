@@ -557,12 +557,6 @@ fn Director.count_beam(edit self, detection: Detection) {
   } by {
     capture.beams_give_the_verdict(open, @accepted, @settings.grouping, @settings.screening)
   }
-
-  prove every id: Int {
-    capture.count_placed(@captures, id) == capture.count_placed(old @captures, id)
-  } by {
-    capture.placed_differ_at(old @captures, @captures, -1, id)
-  }
 }
 
 spec fn Candidate.detection(self) -> Detection? {

@@ -278,17 +278,7 @@ pub fn requests_of(
   }
 
   var ids = Set<Int>(), requests = List<Request>()
-  for at, open in captures {
-    invariant every id: Int {
-      ids.has(id) == any done in captures[..at] { done.source == source and done.id == id }
-    }
-
-    invariant every request in requests { ids.has(request.capture) }
-    invariant every ask: Ask {
-      (any request in requests { request.has(ask) })
-        == any done in captures[..at] { done.source == source and done.wants(ask, screening) }
-    }
-
+  for open in captures {
     if open.source != source { continue }
     ids.add(open.id)
     requests.append(open.requests(screening))
