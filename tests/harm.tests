@@ -4,6 +4,7 @@ import random { Rng }
 import ../burst { Candidate, Director, Report, Settings }
 import ../core/interference { Verdict }
 import ../core/protocol { Order }
+import ../core/source { Source }
 import ./arrays { near_ends, up_to }
 import ./toy { Sighting, UpTo10 }
 
@@ -17,9 +18,16 @@ type Crowd = List<(UpTo10, Sighting)> where it.size <= 8
 type Archive = Set<(Int, Int, Int)>
 
 // Runs until the last report, with copies that each take `copy_time`.
-fn race(settings: Settings, arrivals: [Arrival], copy_time: Int) -> Archive {
+fn race(
+  settings: Settings,
+  arrivals: [Arrival],
+  copy_time: Int,
+  sources: [Source] = [],
+) -> Archive {
   var director = Director.new(settings), saved = Archive(), reports = List<Report>()
   var orders: List<Order?> = List.filled(settings.antennas_per_disk.size, none)
+  for terms in sources { _ = director.add_source(terms) }
+
   var now = arrivals.map(arrival => arrival.at).min() else panic("no arrivals")
   while arrivals.any(arrival => arrival.at >= now) or not director.open_captures().is_empty() {
     for arrival in arrivals {
@@ -63,9 +71,15 @@ fn race(settings: Settings, arrivals: [Arrival], copy_time: Int) -> Archive {
   saved
 }
 
-fn expect_no_harm(settings: Settings, strong: Arrival, weaker: List<Arrival>, copy_time: Int) {
+fn expect_no_harm(
+  settings: Settings,
+  strong: Arrival,
+  weaker: List<Arrival>,
+  copy_time: Int,
+  sources: [Source] = [],
+) {
   needed = arrays.slices_of(settings, strong.candidate, strong.at)
-  among_others = race(settings, weaker + [strong], copy_time)
+  among_others = race(settings, weaker + [strong], copy_time, sources)
   expect among_others.count(((_, band, start)) => needed.has((band, start)))
     >= race(settings, [strong], copy_time).size
 }
@@ -147,6 +161,41 @@ test "close rivals cost a burst nothing, if they're weaker after their discount"
 
   copy_time = near_ends(edit rng, 1, settings.timing.copy_samples)
   expect_no_harm(settings, Arrival { at, candidate: strong }, rivals, copy_time)
+}
+
+test "a held-back pulsar costs a fainter burst nothing, whatever its cap" (seed: u64) {
+  set_time_limit(120s)
+  var rng = random.new(seed)
+  settings = arrays.random_array(edit rng)
+  start = arrays.random_start(edit rng)
+  var pulses = List<Arrival>()
+  for _ in 0..8 {
+    at = start + up_to(edit rng, settings.timing.buffer_samples)
+    milli_snr = near_ends(edit rng, 101, 999)
+    candidate = Candidate { ..arrays.random_candidate(edit rng, settings, at), milli_snr, beam: 0 }
+    pulses.push(Arrival { at, candidate })
+  }
+
+  // The pulsar is in the burst's own beam, or it could show the burst to be in too many. So it's
+  // told apart by its DM.
+  var strong = pulses.remove(0)
+  strong.candidate.milli_snr = 100
+  strong.candidate.milli_dm = settings.limits.max_milli_dm
+  highest_milli_dm = strong.candidate.milli_dm - 1
+  for edit pulse in pulses {
+    pulse.candidate.milli_dm = near_ends(edit rng, 0, highest_milli_dm)
+  }
+
+  pulsar = Source {
+    lowest_milli_dm: 0,
+    highest_milli_dm,
+    beams: [0],
+    percent: 10,
+    cap: rng.below(4),
+  }
+
+  copy_time = near_ends(edit rng, 1, settings.timing.copy_samples)
+  expect_no_harm(settings, strong, pulses, copy_time, [pulsar])
 }
 
 // Reports each candidate after a random delay, and takes final reports at random times. Returns the
