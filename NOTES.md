@@ -30,11 +30,9 @@
 - A capture is judged again with each candidate that's within its gaps, even one that joins another, so it can be dismissed or revived partway. Its brightest candidate decides that. A dismissed capture still gets a report, where a slice is saved if it was copied earlier, or for another capture.
 - After `try_again`, a slice keeps its place, and is ordered for as long as there's time. After `failed`, it's lost to every capture.
 - A report is final when no candidate could still join (`max_age` and `max_sample_gap` after its brightest), all its slices are overwritten, and none is being copied. So an order that's never finished holds up its disk, and the reports that need that band and time, for good. The other disks and reports carry on.
-- A source has a range of DM, a list of beams, a percent from 0 to 1,000, a ceiling on `milli_snr` and a cap on its captures. A ceiling or a cap of 0 means none. Ids count from 1 and are never reused.
-- An unknown or removed id gets `unknown_source`, whatever the terms. A reversed range, no beams, a percent above 1,000 or any negative number but a beam gets `bad_source`.
-- A candidate matches a source if its DM is in the range, ends included, its beam is listed, and it isn't above the ceiling. The highest percent wins, and then the lowest id. That's decided once, when the candidate is accepted.
-- In a source's capture, a strength is `milli_snr` times the percent, over 100, rounded down. A local verdict uses the lower of that percent and `local_percent`. Beams are counted whatever their candidates' sources.
-- The first time that a call leaves a source's capture at `min_strength` or above, it takes a place, or is capped and dismissed for good if the cap is used up. Places are counted even with no cap, and never given back. If one call brings several captures up, the highest id goes first.
-- A new percent applies at once to the source's open captures, and a new cap only to those that are undecided. A removed source's open captures keep their source, last percent and places.
+- An unknown or removed id gets `unknown_source`, whatever the terms. A reversed range, no beams, a percent above 1,000 or any negative number but a beam gets `bad_source`. A source's range may go beyond `max_milli_dm`.
+- A source at 0 percent is only dismissed if `min_strength` is above 0. Otherwise its captures take places, and are saved last.
+- A capture that has a place keeps it while it's dismissed, and needs no new one if it's revived.
+- A new percent still changes a report that's final but hasn't been taken.
 - The clock never goes back, and an `ended_at` moves it on as a `now` does.
 - Recording begins at sample 0, and nothing survives a restart of the daemon.
