@@ -99,7 +99,7 @@ The header from `stet release` lists each `claim every method`, such as "Nothing
 
 - The formula for the delay, against the textbook's ([core/dispersion.tests](core/dispersion.tests), [tests/arrays.tests](tests/arrays.tests)).
 - Which band or antenna goes first among equal slices, which reason a refusal gives, that a retry's serial is new, and that neighboring ranges with the same fates are merged.
-- That the rules add up, so that a strong burst saves as many slices among weaker candidates as it does alone ([tests/harm.tests](tests/harm.tests)). The exception is when they show it to be in too many beams.
+- That the rules add up, so that a strong burst saves as many slices among weaker candidates as it does alone ([tests/harm.tests](tests/harm.tests)). The exceptions are when they show it to be in too many beams, or have used up its source's cap.
 - That a held-back pulsar in one beam costs a fainter burst nothing, if it's the weaker after its percent.
 - That old candidates and removed sources don't fill memory as the night goes on.
 - Calls from C. [tests.c](hosts/c/tests.c) runs the storm above, with and without sources, and checks 4 million copies against the reports.
