@@ -1,7 +1,7 @@
 # Notes
 
 ## Open questions
-- **Should a capture that has nothing left to save take a place?** A capture is open until its final report is taken, so raising a source's percent can spend a place on one whose slices are all overwritten. We let it, since the ticket makes no exception, and the newest captures go first.
+- **Is a slice that was overwritten before the memory was lengthened gone for good?** The ticket says that a slice stays until its first sample plus the new length, and names no exception. But a longer memory can't bring samples back, and ordering them would break rules 2 and 4. So we only lengthen the stay of slices that are still in memory at the call's `now`.
 
 ## Rules that must always hold
 1. No slice is saved twice.
@@ -10,13 +10,15 @@
 4. A report lists each slice of its capture exactly once, and calls it saved only if it was copied whole before it was overwritten.
 5. In every band, a capture covers the whole time that the burst takes to cross that band.
 6. A disk never stands idle while it could save a slice without holding up a stronger candidate.
-7. A bad candidate, time, disk, order or source is refused, and changes nothing.
+7. A bad candidate, time, disk, order, source or length is refused, and changes nothing, not even the clock.
 8. Given a capture's brightest candidate, its verdict depends only on the candidates within both gaps of that one: never on their order, or on when reports were taken.
 9. A candidate outside the gaps of a capture's brightest never counts against that capture.
 10. A time that's too far ahead is refused by every call that takes a time, and changes nothing.
 11. Adding, changing or removing a source leaves every open capture that isn't that source's as it was.
 12. No capture takes a place beyond its source's cap, and no slice is ever ordered for a capped capture's sake.
 13. With no sources, the rules about sources change no answer.
+14. A slice that's been overwritten stays overwritten, however the memory is lengthened.
+15. Lengthening the memory changes no capture's candidates, verdict, strength or place, no order that's under way, and no other setting.
 
 ## Other rules
 - A candidate joins the capture of its own source, or of none if it has none, whose brightest candidate is within both gaps of it, and on the same side of `min_milli_dm`. If there are several, it joins the nearest in time, and then the first. Captures never merge.
@@ -33,6 +35,9 @@
 - An unknown or removed id gets `unknown_source`, whatever the terms. A reversed range, no beams, a percent above 1,000 or any negative number but a beam gets `bad_source`. A source's range may go beyond `max_milli_dm`.
 - A source at 0 percent is only dismissed if `min_strength` is above 0. Otherwise its captures take places, and are saved last.
 - A capture that has a place keeps it while it's dismissed, and needs no new one if it's revived.
+- A capture with nothing left to save still takes a place, as when its source's percent is raised after its slices are overwritten.
 - A new percent still changes a report that's final but hasn't been taken.
+- A slice whose deadline is the very `now` of a lengthening is still in memory, so it stays. One that was too late to copy, but not yet overwritten, can be ordered again, and can interrupt a copy.
+- A report that was final before a lengthening is still final, and says the same.
 - The clock never goes back, and an `ended_at` moves it on as a `now` does.
 - Recording begins at sample 0, and nothing survives a restart of the daemon.
