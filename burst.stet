@@ -728,7 +728,7 @@ export fn Director.should_interrupt(edit self, disk_number: Int, now: Int) -> Bo
 
   @check_in(disk_number, now)
   cell = @disks[disk_number].cell_being_copied() else return false
-  if @now > @settings.timing.deadline(cell) { return true }
+  if @disks[disk_number].is_overdue(@now) { return true }
   is_held_up = @disks[disk_number].has_more_urgent(cell, @strength_of(cell), @now)
   proof disk_knows_what_waits(self, disk_number)
   is_held_up

@@ -284,6 +284,10 @@ pub fn Disk.is_carrying_out(self, order: Order) -> Bool {
   @copying is some(current) and current.order == order
 }
 
+pub fn Disk.is_overdue(self, now: Sample) -> Bool {
+  @copying is some(current) and now > current.order.deadline
+}
+
 pub fn Disk.cell_being_copied(self) -> Cell? {
   claim result == @piece_being_copied()?.cell
 
@@ -301,9 +305,8 @@ pub fn Disk.finish(
   proved require @is_carrying_out(order)
   claim @clock == old @clock
 
-  // A slice is saved exactly when its copy ended before it was overwritten.
-  claim (result == :saved)
-    == (outcome == :copied and order.first_sample >= ended_at - @timing.buffer_samples)
+  // A slice is saved exactly when its copy ended by its order's deadline.
+  claim (result == :saved) == (outcome == :copied and ended_at <= order.deadline)
 
   // The disk is free, and only that slice has a new fate, unless it's to be tried again.
   claim @copying is none
@@ -317,7 +320,7 @@ pub fn Disk.finish(
 
   cell = (@copying.take() else panic("no copy is under way")).cell
   fate: Fate = match outcome {
-    :copied => if ended_at <= @timing.deadline(cell) { :saved } else { :lost_copied_late }
+    :copied => if ended_at <= order.deadline { :saved } else { :lost_copied_late }
     :failed => :lost_copy_failed
     :try_again => return unsaved_fate(@timing, cell, now)
   }
