@@ -115,7 +115,9 @@ pub type Director {
   // Every candidate that was ever accepted.
   accepted: ProofOnly<List<Detection>> = proof_only([]),
 }
-  claim every owner in @disks { owner.clock <= @now and owner.timing == @settings.timing }
+  claim every owner in @disks {
+    owner.clock <= @now and owner.memory.timing == @settings.timing
+  }
 
   // No slice is saved twice, since one that's in the ledger is never being copied.
   claim every owner in @disks {
@@ -287,9 +289,9 @@ spec fn Director.takes_now(self, now: Int) -> Bool { now >= @now and @believes(n
 
 // Whether a disk is done with a cell, and no capture needs it or ever could.
 spec fn Director.may_forget(self, owner: Disk, cell: Cell) -> Bool {
-  Timing { buffer_samples, slice_samples, copy_samples } = @settings.timing
+  Timing { buffer_samples, slice_samples, .. } = @settings.timing
   owner.cell_being_copied() != cell
-    and cell.first_sample < @now + copy_samples - buffer_samples
+    and cell.first_sample < @now - buffer_samples
     and cell.first_sample + slice_samples <= @now - @settings.limits.max_age - @settings.padding
     and every open in @captures { not open.needs.has(cell) }
 }

@@ -2,8 +2,8 @@
 // it has copied, and chooses what to copy next.
 
 import ./protocol { Fate, Order, Outcome, Piece }
-import ./timing { Timing }
-import ./units { Antenna, Cell, Sample }
+import ./timing { Memory, Timing }
+import ./units { Antenna, Cell, PositiveLength, Sample }
 
 // Cells that one capture wants from every antenna, all with the same strength. They're in order
 // of time, and every disk shares the one list.
@@ -42,7 +42,7 @@ type Copying { cell: Cell, order: Order }
 
 pub type Disk {
   pub readonly number: Size,
-  pub readonly timing: Timing,
+  pub readonly memory: Memory,
   pub readonly first_antenna: Antenna,
   pub readonly end_antenna: Antenna,
   queues: List<Queue> = [],
@@ -63,7 +63,12 @@ pub type Disk {
       and current.order.antenna < @end_antenna
       and current.order.first_sample == current.cell.first_sample
       and current.order.band == current.cell.band
-      and current.order.deadline == current.cell.first_sample + @timing.buffer_samples
+  }
+
+  // The slice that's being copied isn't overwritten until its order's deadline has passed.
+  claim if @copying is some(current) {
+    current.order.deadline <= current.cell.first_sample + @memory.timing.buffer_samples
+      and (current.cell.first_sample >= @memory.kept_from or current.order.deadline < @clock)
   }
 
   // The queues are strongest first, and none has passed a cell that could still be saved.
@@ -73,13 +78,12 @@ pub type Disk {
 
   claim every queue in @queues {
     queue.next <= queue.request.cells.size and every i in 0..queue.next {
-      not is_open(@timing, @finished, @end_antenna - @first_antenna, queue.request.cells[i], @clock)
+      not is_open(@memory, @finished, @end_antenna - @first_antenna, queue.request.cells[i], @clock)
     }
   }
 
   claim every method {
     @number == old @number
-      and @timing == old @timing
       and @first_antenna == old @first_antenna
       and @end_antenna == old @end_antenna
   }
@@ -89,6 +93,7 @@ pub type Disk {
       and every i in 0..@queues.size { @queues[i].request == (old @queues)[i].request }
   }
 
+  claim every method except [lengthen_memory] { @memory == old @memory }
   claim every method except [finish, forget] { identical(@finished, old @finished) }
   claim every method except [next_order, finish] { @copying == old @copying }
 
@@ -111,7 +116,7 @@ pub spec fn Disk.piece_being_copied(self) -> Piece? {
 // Returns a slice's fate, going by what the disk remembers.
 pub spec fn Disk.fate_of(self, piece: Piece, now: Int) -> Fate {
   if @remembered(piece) is some(fate) { return fate }
-  is_in_memory = piece.cell.first_sample >= now - @timing.buffer_samples
+  is_in_memory = not is_gone(@memory, piece.cell, now)
   if is_in_memory or @piece_being_copied() == piece { :pending } else { :lost_overwritten }
 }
 
@@ -125,8 +130,8 @@ pub spec fn Disk.has_turns_left(self, cell: Cell) -> Bool {
 
 // Whether a cell has a slice left to copy that could still be saved, and is recorded by `time`.
 pub spec fn Disk.is_waiting(self, cell: Cell, now: Int, time: Int) -> Bool {
-  is_open(@timing, @finished, @end_antenna - @first_antenna, cell, now)
-    and cell.first_sample + @timing.slice_samples <= time
+  is_open(@memory, @finished, @end_antenna - @first_antenna, cell, now)
+    and cell.first_sample + @memory.timing.slice_samples <= time
 }
 
 // Whether a stronger slice could be saved, and will be recorded before a copy begun now would end.
@@ -134,23 +139,28 @@ pub spec fn Disk.has_stronger(self, strength: Int, now: Int) -> Bool {
   any ask: Ask {
     @is_asked(ask)
       and ask.strength > strength
-      and @is_waiting(ask.cell, now, now + @timing.copy_samples - 1)
+      and @is_waiting(ask.cell, now, now + @memory.timing.copy_samples - 1)
   }
 }
 
-spec fn is_past_saving(timing: Timing, cell: Cell, now: Int) -> Bool {
-  cell.first_sample < now + timing.copy_samples - timing.buffer_samples
+// Whether a cell has been overwritten, or will have been by `time`.
+spec fn is_gone(memory: Memory, cell: Cell, time: Int) -> Bool {
+  cell.first_sample < memory.kept_from or cell.first_sample < time - memory.timing.buffer_samples
+}
+
+spec fn is_past_saving(memory: Memory, cell: Cell, now: Int) -> Bool {
+  is_gone(memory, cell, now + memory.timing.copy_samples)
 }
 
 // Whether some antenna has yet to have its turn at a cell, and there's still time for it.
 spec fn is_open(
-  timing: Timing,
+  memory: Memory,
   finished: Map<Cell, List<Fate>>,
   antennas: Int,
   cell: Cell,
   now: Int,
 ) -> Bool {
-  finished_count(finished, cell) < antennas and not is_past_saving(timing, cell, now)
+  finished_count(finished, cell) < antennas and not is_past_saving(memory, cell, now)
 }
 
 // Makes a disk for the antennas from `first_antenna` up to `end_antenna`, which isn't included.
@@ -164,7 +174,19 @@ pub fn Disk.new(
   claim every ask: Ask { not result.is_asked(ask) }
   claim result.finished.is_empty() and result.copying is none
 
-  Disk { number, timing, first_antenna, end_antenna }
+  Disk { number, memory: Memory { timing }, first_antenna, end_antenna }
+}
+
+// Keeps what's still in memory for longer. The order that's under way keeps its deadline.
+pub fn Disk.lengthen_memory(edit self, buffer_samples: PositiveLength, now: Sample) {
+  proved require now >= @clock and buffer_samples >= @memory.timing.buffer_samples
+  claim @clock == now and @memory == (old @memory).lengthened(buffer_samples, now)
+
+  @clock = proof_only(now)
+  @memory = @memory.lengthened(buffer_samples, now)
+
+  // There may now be time for a cell that a queue has passed.
+  for edit queue in @queues { queue.next = 0 }
 }
 
 // Replaces all that a capture has asked for.
@@ -209,12 +231,12 @@ pub fn Disk.next_order(edit self, now: Sample) -> Order? {
 
   // The slice is all recorded, will outlast the copy, and hasn't had its turn.
   claim if result is some(order) {
-    order.end_sample == order.first_sample + @timing.slice_samples
+    order.end_sample == order.first_sample + @memory.timing.slice_samples
       and order.end_sample <= now
-      and order.first_sample >= now + @timing.copy_samples - @timing.buffer_samples
       and @serves(order.antenna)
       and @piece_being_copied() is some(piece)
       and order.is_for(piece)
+      and not is_past_saving(@memory, piece.cell, now)
       and @remembered(piece) is none
   } else {
     @copying == old @copying
@@ -226,7 +248,8 @@ pub fn Disk.next_order(edit self, now: Sample) -> Order? {
       @is_asked(ask)
         and order.is_for(Piece { antenna: order.antenna, cell: ask.cell })
         and every other: Ask {
-          if @is_asked(other) and @is_waiting(other.cell, now, now + @timing.copy_samples - 1) {
+          if @is_asked(other)
+              and @is_waiting(other.cell, now, now + @memory.timing.copy_samples - 1) {
             not other.outranks(ask)
           }
         }
@@ -244,8 +267,8 @@ pub fn Disk.next_order(edit self, now: Sample) -> Order? {
 
   // A slice that will be recorded before a copy could end has its say too. If it wins, the disk
   // waits for it, since a weaker copy would hold it up.
-  cell = (try @most_urgent(now, now + @timing.copy_samples - 1)).cell
-  if @timing.recorded_at(cell) > now { return none }
+  cell = (try @most_urgent(now, now + @memory.timing.copy_samples - 1)).cell
+  if @memory.timing.recorded_at(cell) > now { return none }
 
   @orders_given += 1
   order = Order {
@@ -254,9 +277,9 @@ pub fn Disk.next_order(edit self, now: Sample) -> Order? {
     antenna: @first_antenna + finished_count(@finished, cell),
     band: cell.band,
     first_sample: cell.first_sample,
-    end_sample: @timing.recorded_at(cell),
+    end_sample: @memory.timing.recorded_at(cell),
     ordered_at: now,
-    deadline: @timing.deadline(cell),
+    deadline: @memory.deadline(cell),
   }
 
   @copying = Copying { cell, order }
@@ -322,7 +345,7 @@ pub fn Disk.finish(
   fate: Fate = match outcome {
     :copied => if ended_at <= order.deadline { :saved } else { :lost_copied_late }
     :failed => :lost_copy_failed
-    :try_again => return unsaved_fate(@timing, cell, now)
+    :try_again => return unsaved_fate(@memory, cell, now)
   }
 
   @finished.get_or_insert(cell, []).push(fate)
@@ -342,11 +365,11 @@ pub fn Disk.append_fates(self, edit fates: List<Fate>, cell: Cell, now: Sample) 
 
   // Even past the deadline, the daemon may yet say that the copy ended in time.
   if @cell_being_copied() == cell { fates.push(:pending) }
-  fates.grow_to(end, unsaved_fate(@timing, cell, now))
+  fates.grow_to(end, unsaved_fate(@memory, cell, now))
 }
 
-fn unsaved_fate(timing: Timing, cell: Cell, now: Sample) -> Fate {
-  if now > timing.deadline(cell) { :lost_overwritten } else { :pending }
+fn unsaved_fate(memory: Memory, cell: Cell, now: Sample) -> Fate {
+  if memory.is_overwritten(cell, now) { :lost_overwritten } else { :pending }
 }
 
 // The cells of every band that begin from `first` to `last`, which is included.
@@ -355,14 +378,14 @@ pub data Period { first: Int, last: Int }
 fn Period.has(self, cell: Cell) -> Bool { @first <= cell.first_sample <= @last }
 
 // Forgets the fates of the cells that end by `horizon`, outside the `kept` periods. It keeps any
-// that could still be ordered, or else they might be saved again.
+// that are still in memory, or else they might be saved again, if only after it's lengthened.
 pub fn Disk.forget(edit self, horizon: Int, kept: [Period], now: Sample) {
   proved require now >= @clock
   claim @clock == now
   claim every piece: Piece {
-    if piece.cell.first_sample + @timing.slice_samples <= horizon
+    if piece.cell.first_sample + @memory.timing.slice_samples <= horizon
         and not kept.any(period => period.has(piece.cell))
-        and is_past_saving(@timing, piece.cell, now)
+        and is_gone(@memory, piece.cell, now)
         and @cell_being_copied() != piece.cell {
       @remembered(piece) is none
     } else {
@@ -373,8 +396,8 @@ pub fn Disk.forget(edit self, horizon: Int, kept: [Period], now: Sample) {
   current = @cell_being_copied()
   @clock = proof_only(now)
   @finished.retain((cell, _) => {
-    @timing.recorded_at(cell) > horizon
-      or not @timing.is_too_late(cell, now)
+    @memory.timing.recorded_at(cell) > horizon
+      or not @memory.is_overwritten(cell, now)
       or current == cell
       or kept.any(period => period.has(cell))
   })
@@ -402,8 +425,8 @@ fn Disk.most_urgent(edit self, now: Sample, recorded_by: Int) -> Ask? {
   for at, edit queue in @queues {
     invariant every i in 0..at {
       every cell in (old @queues)[i].request.cells {
-        if is_open(@timing, @finished, antennas, cell, now)
-            and cell.first_sample + @timing.slice_samples <= recorded_by {
+        if is_open(@memory, @finished, antennas, cell, now)
+            and cell.first_sample + @memory.timing.slice_samples <= recorded_by {
           is_beaten(cell, (old @queues)[i].request.strength, best)
         }
       }
@@ -411,7 +434,7 @@ fn Disk.most_urgent(edit self, now: Sample, recorded_by: Int) -> Ask? {
 
     if best is some(rival) and rival.strength > queue.request.strength { break }
 
-    cell = queue.first_waiting(@timing, @finished, antennas, now, recorded_by) else continue
+    cell = queue.first_waiting(@memory, @finished, antennas, now, recorded_by) else continue
     head = Ask { capture: queue.request.capture, cell, strength: queue.request.strength }
     if best is some(rival) and not head.goes_before(rival) { continue }
     best = head
@@ -424,7 +447,7 @@ fn Disk.most_urgent(edit self, now: Sample, recorded_by: Int) -> Ask? {
 // time.
 fn Queue.first_waiting(
   edit self,
-  timing: Timing,
+  memory: Memory,
   finished: Map<Cell, List<Fate>>,
   antennas: Int,
   now: Sample,
@@ -432,29 +455,29 @@ fn Queue.first_waiting(
 ) -> Cell? {
   proved require @next <= @request.cells.size
   proved require every i in 0..@next {
-    not is_open(timing, finished, antennas, @request.cells[i], now)
+    not is_open(memory, finished, antennas, @request.cells[i], now)
   }
 
   claim @request == old @request and @next <= @request.cells.size
   claim every i in 0..@next {
-    not is_open(timing, finished, antennas, @request.cells[i], now)
+    not is_open(memory, finished, antennas, @request.cells[i], now)
   }
 
   claim if result is some(cell) {
     @request.cells.has(cell)
-      and is_open(timing, finished, antennas, cell, now)
-      and cell.first_sample + timing.slice_samples <= recorded_by
+      and is_open(memory, finished, antennas, cell, now)
+      and cell.first_sample + memory.timing.slice_samples <= recorded_by
   }
 
   claim every cell in @request.cells {
-    if is_open(timing, finished, antennas, cell, now)
-        and cell.first_sample + timing.slice_samples <= recorded_by {
+    if is_open(memory, finished, antennas, cell, now)
+        and cell.first_sample + memory.timing.slice_samples <= recorded_by {
       result is some(first) and first.first_sample <= cell.first_sample
     }
   }
 
-  while @request.cells.get(@next) is some(cell) and timing.recorded_at(cell) <= recorded_by {
-    if not timing.is_too_late(cell, now) and finished_count(finished, cell) < antennas {
+  while @request.cells.get(@next) is some(cell) and memory.timing.recorded_at(cell) <= recorded_by {
+    if not memory.is_too_late(cell, now) and finished_count(finished, cell) < antennas {
       return cell
     }
 

@@ -119,9 +119,9 @@ test "a disk only forgets a cell that's before the horizon, and can't be ordered
   disk.ask(1, [0])
   _ = disk.run(10)
 
-  (horizon, now) = each((9, 96), (10, 95), (10, 96))
+  (horizon, now) = each((9, 101), (10, 95), (10, 96), (10, 100), (10, 101))
   disk.forget(horizon, [], now)
-  expect disk.finished.is_empty() == (horizon == 10 and now == 96)
+  expect disk.finished.is_empty() == (horizon == 10 and now == 101)
 }
 
 test "a disk keeps the periods that it's told to, and forgets between them" {
@@ -145,4 +145,25 @@ test "a disk doesn't forget the cell that it's copying" {
   var fates = List<Fate>()
   disk.append_fates(edit fates, Cell { first_sample: 0, band: 0 }, 500)
   expect fates == [:lost_copy_failed, :saved]
+}
+
+test "a longer memory gives time to a slice that was passed over, unless it's overwritten" {
+  var disk = one_antenna()
+  disk.ask(1, [0])
+  now = each(96, 100, 101)
+  expect disk.next_order(now) is none
+
+  disk.lengthen_memory(200, now)
+  expect disk.next_order(now)?.deadline == if now <= 100 { some(200) } else { none }
+}
+
+test "a longer memory doesn't get a slice saved again" {
+  var disk = one_antenna()
+  disk.ask(1, [0])
+  expect disk.run(10) == [(0, 0)]
+
+  now = each(95..=101)
+  disk.forget(500, [], now)
+  disk.lengthen_memory(200, now)
+  expect disk.run(now) == []
 }

@@ -15,10 +15,33 @@ pub data Timing {
 // Returns the time at which all of a cell has been recorded.
 pub fn Timing.recorded_at(self, cell: Cell) -> Int { cell.first_sample + @slice_samples }
 
-// Returns the last time at which all of a cell is still in memory.
-pub fn Timing.deadline(self, cell: Cell) -> Int { cell.first_sample + @buffer_samples }
+// What the antennas hold. Its timing has the memory's present length.
+pub data Memory {
+  timing: Timing,
+  // The samples before this were already overwritten when the memory was last lengthened.
+  kept_from: Sample = 0,
+}
+
+// Returns the oldest sample that's still in memory.
+pub fn Memory.oldest_sample(self, now: Sample) -> Sample {
+  max(@kept_from, now - @timing.buffer_samples)
+}
+
+pub fn Memory.is_overwritten(self, cell: Cell, now: Sample) -> Bool {
+  cell.first_sample < @oldest_sample(now)
+}
+
+// Returns the last time at which all of a cell is still in memory, unless it's already overwritten.
+pub fn Memory.deadline(self, cell: Cell) -> Int { cell.first_sample + @timing.buffer_samples }
 
 // Returns whether a copy that began now could still be running when the cell is overwritten.
-pub fn Timing.is_too_late(self, cell: Cell, now: Sample) -> Bool {
-  now + @copy_samples > @deadline(cell)
+pub fn Memory.is_too_late(self, cell: Cell, now: Sample) -> Bool {
+  @is_overwritten(cell, now) or now + @timing.copy_samples > @deadline(cell)
+}
+
+// Returns the memory with a new length from now on. That can't bring back what's been overwritten.
+pub fn Memory.lengthened(self, buffer_samples: PositiveLength, now: Sample) -> Memory {
+  proved require buffer_samples >= @timing.buffer_samples
+
+  Memory { timing: Timing { ..@timing, buffer_samples }, kept_from: @oldest_sample(now) }
 }
