@@ -15,7 +15,7 @@ import ./core/interference { Screening, Verdict }
 import ./core/protocol { Fate, Order, Outcome, Piece }
 import ./core/ranges { Range }
 import ./core/source { Known, Source, Terms }
-import ./core/timing { Timing }
+import ./core/timing { Memory, Timing }
 import ./core/units { Antenna, Cell, Length, MilliDm, MilliSnr, PositiveLength, Sample }
 
 pub type AntennaCount = Int where 1 <= it <= 1 << 16
@@ -97,9 +97,14 @@ pub type Refusal =
   // The DM range is reversed, there are no beams, the percent is above 1,000, or a number other
   // than a beam is negative.
   | bad_source
+  // The memory's new length is below its present one, or above 2^48.
+  | bad_length
 
 pub type Director {
+  // Its `buffer_samples` is the memory's present length.
   settings: Settings,
+  // The samples before this were already overwritten when the memory was last lengthened.
+  kept_from: Sample = 0,
   disks: List<Disk>,
   captures: List<Capture> = [],
   captures_opened: Size = 0,
@@ -115,9 +120,7 @@ pub type Director {
   // Every candidate that was ever accepted.
   accepted: ProofOnly<List<Detection>> = proof_only([]),
 }
-  claim every owner in @disks {
-    owner.clock <= @now and owner.memory.timing == @settings.timing
-  }
+  claim every owner in @disks { owner.clock <= @now and owner.memory == @memory() }
 
   // No slice is saved twice, since one that's in the ledger is never being copied.
   claim every owner in @disks {
@@ -151,9 +154,10 @@ pub type Director {
 
   // Each call changes only what it's for.
   claim every method {
-    identical(@settings, old @settings)
-      and @now >= old @now
-      and @captures_opened >= old @captures_opened
+    @now >= old @now and @captures_opened >= old @captures_opened
+  }
+  claim every method except [lengthen_memory] {
+    identical(@settings, old @settings) and @kept_from == old @kept_from
   }
 
   claim every method except [add_source] { @sources_added == old @sources_added }
@@ -267,10 +271,15 @@ spec fn Director.has_kept_to_caps(self, before: Director) -> Bool {
 
 spec fn Director.place_at(self, at: Int) -> Place { @captures.get(at)?.place else :undecided }
 
+// Whether a sample has been overwritten, or will have been by `time` at the present length.
+spec fn Director.is_gone(self, sample: Int, time: Int) -> Bool {
+  sample < @kept_from or time > sample + @settings.timing.buffer_samples
+}
+
 // What has really become of a slice, going by the clock and all that the daemon has ever said.
 spec fn Director.fate_of(self, piece: Piece) -> Fate {
   if @ledger.get(piece) is some(fate) { return fate }
-  is_in_memory = piece.cell.first_sample >= @now - @settings.timing.buffer_samples
+  is_in_memory = not @is_gone(piece.cell.first_sample, @now)
   is_under_way = any owner in @disks { owner.piece_being_copied() == piece }
   if is_in_memory or is_under_way { :pending } else { :lost_overwritten }
 }
@@ -289,15 +298,15 @@ spec fn Director.takes_now(self, now: Int) -> Bool { now >= @now and @believes(n
 
 // Whether a disk is done with a cell, and no capture needs it or ever could.
 spec fn Director.may_forget(self, owner: Disk, cell: Cell) -> Bool {
-  Timing { buffer_samples, slice_samples, .. } = @settings.timing
+  Timing { slice_samples, .. } = @settings.timing
   owner.cell_being_copied() != cell
-    and cell.first_sample < @now - buffer_samples
+    and @is_gone(cell.first_sample, @now)
     and cell.first_sample + slice_samples <= @now - @settings.limits.max_age - @settings.padding
     and every open in @captures { not open.needs.has(cell) }
 }
 
 export fn Director.new(settings: Settings) -> Director {
-  claim identical(result.settings, settings) and result.now == 0
+  claim identical(result.settings, settings) and result.now == 0 and result.kept_from == 0
   claim result.ledger.is_empty() and result.captures.is_empty() and result.accepted.is_empty()
   claim result.sources.is_empty() and result.sources_added == 0
   claim every number: Int { result.order_under_way(number) is none }
@@ -310,6 +319,32 @@ export fn Director.new(settings: Settings) -> Director {
 
   Director { settings, disks }
 }
+
+// Gives the memory a new length, which can't be shorter. Call it once every antenna really keeps
+// that much in every band, and then ask about each disk, as you would after a candidate. What's
+// been overwritten by `now` stays lost, and an order that's under way keeps its deadline.
+export fn Director.lengthen_memory(edit self, buffer_samples: Int, now: Int) fails Refusal {
+  claim if fails { identical(self, old self) }
+  claim succeeds
+    == ((old self).takes_now(now)
+      and old @settings.timing.buffer_samples <= buffer_samples <= 1 << 48)
+  claim if succeeds {
+    @now == now and @settings.timing.buffer_samples == buffer_samples
+  }
+
+  time = @checked_time(now, earliest: @now)
+  length = PositiveLength.of(buffer_samples) else fail :bad_length
+  if length < @settings.timing.buffer_samples { fail :bad_length }
+
+  @now = time
+  if length == @settings.timing.buffer_samples { return }
+
+  memory = @memory().lengthened(length, time)
+  (@settings.timing, @kept_from) = (memory.timing, memory.kept_from)
+  for edit each_disk in @disks { each_disk.lengthen_memory(length, time) }
+}
+
+fn Director.memory(self) -> Memory { Memory { timing: @settings.timing, kept_from: @kept_from } }
 
 // Names a source, for the candidates that come from now on. Returns its id, which counts from 1 and
 // is never used again.
@@ -606,8 +641,8 @@ spec fn Settings.has_grown(self, seen: Detection, before: Capture, after: Captur
 }
 
 // Returns the slice that a disk should begin to copy at once, or none if it's busy or should wait.
-// Ask again when it ends a copy, after a candidate or a change to a source, and at each multiple of
-// `slice_samples`.
+// Ask again when it ends a copy, after a candidate or a change to a source or to the memory, and at
+// each multiple of `slice_samples`.
 export fn Director.next_order(edit self, disk_number: Int, now: Int) -> Order? fails Refusal {
   claim if fails { identical(self, old self) }
   claim succeeds == ((old self).takes_now(now) and 0 <= disk_number < @disks.size)
@@ -618,8 +653,7 @@ export fn Director.next_order(edit self, disk_number: Int, now: Int) -> Order? f
   claim if succeeds and result is some(order) {
     order.end_sample == order.first_sample + @settings.timing.slice_samples
       and order.end_sample <= now
-      and order.first_sample
-        >= now + @settings.timing.copy_samples - @settings.timing.buffer_samples
+      and not @is_gone(order.first_sample, now + @settings.timing.copy_samples)
       and every piece, _ in @ledger { not order.is_for(piece) }
   }
 
@@ -684,9 +718,10 @@ export fn Director.next_order(edit self, disk_number: Int, now: Int) -> Order? f
 // Whether a capture wants a cell that's recorded by `time`, and one of a disk's antennas has a
 // slice of it that has no fate yet, and would outlast a copy begun now.
 spec fn Director.is_waiting(self, owner: Disk, ask: Ask, time: Int) -> Bool {
-  Timing { buffer_samples, slice_samples, copy_samples } = @settings.timing
+  Timing { slice_samples, copy_samples, .. } = @settings.timing
   @wants(ask)
-    and @now + copy_samples - buffer_samples <= ask.cell.first_sample <= time - slice_samples
+    and not @is_gone(ask.cell.first_sample, @now + copy_samples)
+    and ask.cell.first_sample <= time - slice_samples
     and any antenna in owner.first_antenna..owner.end_antenna {
       not @ledger.has(Piece { antenna, cell: ask.cell })
     }
@@ -704,8 +739,8 @@ spec fn Director.wants(self, ask: Ask) -> Bool {
 // Returns whether a disk's copy is past its deadline, or is holding up a more urgent slice, as it
 // may if a stronger candidate came after it began. A daemon that can stop the copy should, and
 // finish it with `try_again`. Asking finishes nothing, so a copy that has ended can still be
-// finished as `copied`. Ask after a candidate or a change to a source, at each multiple of
-// `slice_samples`, and just after the deadline.
+// finished as `copied`. Ask after a candidate or a change to a source or to the memory, at each
+// multiple of `slice_samples`, and just after the deadline.
 export fn Director.should_interrupt(edit self, disk_number: Int, now: Int) -> Bool fails Refusal {
   claim if fails { identical(self, old self) }
   claim succeeds == ((old self).takes_now(now) and 0 <= disk_number < @disks.size)
@@ -713,7 +748,7 @@ export fn Director.should_interrupt(edit self, disk_number: Int, now: Int) -> Bo
 
   // A disk is never left with a copy whose slice has been overwritten.
   claim if succeeds and not result and @order_under_way(disk_number) is some(order) {
-    order.first_sample >= now - @settings.timing.buffer_samples
+    not @is_gone(order.first_sample, now)
   }
 
   // It says yes exactly when the order's deadline has passed, or a waiting slice outranks the copy,
@@ -775,10 +810,9 @@ export fn Director.finish_copy(edit self, order: Order, outcome: Outcome, ended_
     }
   }
 
-  // A slice is called saved exactly when it was copied before it was overwritten.
+  // A slice is called saved exactly when it was copied by its order's deadline.
   claim if succeeds {
-    (result == :saved)
-      == (outcome == :copied and order.first_sample >= ended_at - @settings.timing.buffer_samples)
+    (result == :saved) == (outcome == :copied and ended_at <= order.deadline)
   }
 
   claim if succeeds {
@@ -882,7 +916,7 @@ export fn Director.take_final_report(edit self, now: Int) -> Report? fails Refus
 spec fn Director.is_over(self, subject: Capture) -> Bool {
   subject.lead.pulse.sample + @settings.grouping.max_sample_gap < @now - @settings.limits.max_age
     and every cell, _ in subject.needs {
-      cell.first_sample < @now - @settings.timing.buffer_samples
+      @is_gone(cell.first_sample, @now)
         and every owner in @disks { owner.cell_being_copied() != cell }
     }
 }
@@ -923,7 +957,7 @@ fn Director.is_final(self, subject: Capture) -> Bool {
 
   last_sample_to_join = subject.lead.pulse.sample + @settings.grouping.max_sample_gap
   @now - @settings.limits.max_age > last_sample_to_join
-    and @now - @settings.timing.buffer_samples > subject.newest_start
+    and @memory().oldest_sample(@now) > subject.newest_start
     and not @disks.any(owner => owner.cell_being_copied() is some(cell) and subject.needs.has(cell))
 }
 

@@ -810,3 +810,173 @@ test "a capped capture has a full report, with what was saved for another" {
     (1, 12_000, 12_500, :lost_overwritten),
   ]
 }
+
+fn with_typical_capture() -> Director {
+  var director = Director.new(small_array)
+  _ = director.add_candidate(typical, 12_000)
+  director
+}
+
+// Returns the band, first sample and deadline of the second disk's next order.
+fn Director.next_deadline(edit self, now: Int) -> (Int, Int, Int)? {
+  @next_order(1, now).map(order => (order.band, order.first_sample, order.deadline))
+}
+
+fn Report.is_all(self, fate: Fate) -> Bool {
+  @ranges.all(range => range.fates.all(its_fate => its_fate == fate))
+}
+
+test "a longer memory gives an open capture later deadlines, and leaves its report alone" {
+  var director = with_typical_capture()
+  before = director.report(1)
+  director.lengthen_memory(6000, 12_000)
+  expect director.report(1) == before
+  expect director.next_deadline(12_000) == (0, 10_000, 16_000)
+
+  director = with_typical_capture()
+  expect director.next_deadline(12_000) == (0, 10_000, 14_000)
+}
+
+// Returns the first order, and the first slice's fate, if nothing is asked until this time.
+fn after_lengthening(now: Int) -> ((Int, Int, Int)?, Fate) {
+  var director = with_typical_capture()
+  director.lengthen_memory(6000, 12_000)
+  expect director.take_final_report(now) is none
+  fate = director.report(1).ranges[0].fates[2]
+  (director.next_deadline(now), fate)
+}
+
+test after_lengthening {
+  15_900 => (some((0, 10_000, 16_000)), :pending)
+  15_901 => (some((0, 10_500, 16_500)), :pending)
+  16_000 => (some((0, 10_500, 16_500)), :pending)
+  16_001 => (some((0, 10_500, 16_500)), :lost_overwritten)
+}
+
+test "a longer memory holds for later captures too" {
+  var director = Director.new(small_array)
+  director.lengthen_memory(6000, 12_000)
+  expect director.report(director.add_candidate(typical, 15_800)).is_all(:pending)
+  expect director.next_deadline(15_800) == (0, 10_000, 16_000)
+
+  director = Director.new(small_array)
+  expect director.report(director.add_candidate(typical, 15_800)).is_all(:lost_overwritten)
+  expect director.next_deadline(15_800) is none
+}
+
+// Returns the fate of a copy that outlasts its deadline but not the longer memory, and the next
+// order.
+fn after_old_deadline(outcome: Outcome) -> (Fate, (Int, Int, Int)?) {
+  var director = with_typical_capture()
+  order = director.next_order(1, 12_000) else panic("no order")
+  director.lengthen_memory(6000, 12_050)
+  expect order.deadline == 14_000
+  expect not director.should_interrupt(1, 14_000) and director.should_interrupt(1, 14_001)
+  fate = director.finish_copy(order, outcome, 14_001)
+  (fate, director.next_deadline(14_001))
+}
+
+test after_old_deadline {
+  :try_again => (:pending, some((0, 10_000, 16_000)))
+  :copied    => (:lost_copied_late, some((0, 10_500, 16_500)))
+}
+
+test "the memory can be lengthened again, and what's saved isn't ordered again" {
+  var director = with_typical_capture()
+  order = director.next_order(1, 12_000) else panic("no order")
+  expect director.finish_copy(order, :copied, 12_100) == :saved
+  director.lengthen_memory(6000, 12_100)
+  director.lengthen_memory(12_000, 13_000)
+  expect director.next_deadline(13_000) == (0, 10_500, 22_500)
+}
+
+test "a final report waits for the longer memory" {
+  var director = with_typical_capture()
+  director.lengthen_memory(12_000, 12_000)
+  expect director.take_final_report(23_500) is none
+  expect director.take_final_report(23_501)?.capture == 1
+
+  director = with_typical_capture()
+  expect director.take_final_report(20_050) is none
+  expect director.take_final_report(20_051)?.capture == 1
+}
+
+test "a lengthening's time is checked before its length, and a refusal leaves the clock alone" {
+  limits = Limits { ..small_array.limits, max_time_step: 1000 }
+  var director = Director.new(Settings { ..small_array, limits })
+  _ = director.add_candidate(typical, 12_000)
+  for length in [3999, 0, -1, (1 << 48) + 1] {
+    expect director.lengthen_memory(length, 13_000) fails :bad_length
+  }
+
+  for (length, now) in [(6000, 11_999), (6000, 13_001), (0, 11_999)] {
+    expect director.lengthen_memory(length, now) fails :bad_time
+  }
+
+  expect director.next_deadline(12_000) == (0, 10_000, 14_000)
+
+  director.lengthen_memory(4000, 12_500)
+  expect director.next_order(1, 12_499) fails :bad_time
+
+  director.lengthen_memory(6000, 12_500)
+  expect director.lengthen_memory(5000, 12_500) fails :bad_length
+  director.lengthen_memory(1 << 48, 12_500)
+  expect director.next_order(0, 12_500)?.deadline == 281_474_976_720_656
+}
+
+test "a longer memory keeps a slice at its deadline, and doesn't bring back one that's past it" {
+  var director = Director.new(small_array)
+  (now, is_open_before) = (each(14_000, 14_001), each(false, true))
+  if is_open_before { _ = director.add_candidate(typical, 12_000) }
+  for length in each([6000, 6000], [6000, 12_000]) { director.lengthen_memory(length, now) }
+  if not is_open_before { _ = director.add_candidate(typical, now) }
+
+  is_kept = now == 14_000
+  expect director.report(1).ranges[0].fates[2] == if is_kept { :pending } else { :lost_overwritten }
+  expect director.run(1, now)[0] == (2, 0, if is_kept { 10_000 } else { 10_500 })
+}
+
+test "a slice that was too late to copy gets its turn, and interrupts a newer one" {
+  var director = with_typical_capture()
+  order = director.next_order(1, 13_950) else panic("no order")
+  expect order.first_sample == 10_500 and not director.should_interrupt(1, 13_960)
+
+  director.lengthen_memory(6000, 13_960)
+  expect director.should_interrupt(1, 13_960)
+  _ = director.finish_copy(order, :try_again, 13_960)
+  expect director.next_deadline(13_960) == (0, 10_000, 16_000)
+}
+
+// Returns the fate of a copy whose slice was overwritten just before the memory was lengthened.
+fn after_late_lengthening(outcome: Outcome, ended_at: Int) -> Fate {
+  var director = with_typical_capture()
+  order = director.next_order(1, 12_000) else panic("no order")
+  director.lengthen_memory(6000, 14_001)
+  fate = director.finish_copy(order, outcome, ended_at)
+  expect director.next_deadline(14_001) == (0, 10_500, 16_500)
+  fate
+}
+
+test after_late_lengthening {
+  :copied, 14_000    => :saved
+  :copied, 14_001    => :lost_copied_late
+  :try_again, 14_000 => :lost_overwritten
+}
+
+test "a report that's final stays so when the memory is lengthened" {
+  var director = with_typical_capture()
+  _ = director.next_order(1, 20_051)
+  before = director.report(1)
+  director.lengthen_memory(1 << 48, 20_051)
+  expect director.take_final_report(20_051) == before
+}
+
+test "a capture with nothing left to save still takes a place" {
+  var director = Director.new(small_array)
+  _ = director.add_source(Source { ..pulsar, percent: 0, cap: 1 })
+  _ = director.add_candidate(typical, 16_000)
+  director.change_source(1, Source { ..pulsar, cap: 1 })
+  _ = director.add_all([(15_000, 20_000, 0)], 16_000)
+  expect director.report(1).is_all(:lost_overwritten)
+  expect director.wanted_and_capped() == ([1], [2])
+}

@@ -13,7 +13,7 @@ pub data Order {
   first_sample: Int,
   end_sample: Int,
   ordered_at: Int,
-  // The copy is whole if it ends at this time or before.
+  // The copy is whole if it ends at this time or before. Lengthening the memory doesn't move it.
   deadline: Int,
 }
 
@@ -33,7 +33,7 @@ pub type Fate =
   | pending
   // It was overwritten with no copy made.
   | lost_overwritten
-  // It was overwritten while it was being copied, so the copy can't be trusted.
+  // Its copy ended after the order's deadline, so it can't be trusted.
   | lost_copied_late
   | lost_copy_failed
 
