@@ -55,6 +55,8 @@ type Model {
   now: Int,
   events: List<Event> = [],
   sources: List<Named> = [],
+  // Each length that the memory was given after the start, and when.
+  lengthenings: List<(Int, Int)> = [],
   fates: Map<Piece, Fate> = Map(),
   // What each disk is doing, and how many orders it has had.
   orders: List<Order?>,
@@ -69,7 +71,19 @@ fn Model.new(settings: Settings, now: Int) -> Model {
 // Returns how many antennas the first few disks serve.
 fn Model.antennas(self, disks: Int) -> Int { @settings.antennas_per_disk[..disks].sum() }
 
-fn Model.deadline(self, start: Int) -> Int { start + @settings.timing.buffer_samples }
+// Returns the last time that a slice is in memory. Only those that are still there can stay longer.
+fn Model.deadline(self, start: Int) -> Int {
+  var deadline = start + @settings.timing.buffer_samples
+  for (length, time) in @lengthenings {
+    if time <= deadline { deadline = start + length }
+  }
+
+  deadline
+}
+
+fn Model.length(self) -> Int {
+  if @lengthenings.last() is some((length, _)) { length } else { @settings.timing.buffer_samples }
+}
 
 // Whether two candidates are within both gaps of each other, and on one side of the least DM.
 fn Model.are_near(self, a: Candidate, b: Candidate) -> Bool {
@@ -205,8 +219,9 @@ fn Model.next_order(edit self, disk_number: Int) -> Order? {
 }
 
 fn Model.should_interrupt(self, disk_number: Int) -> Bool {
-  current = piece_of(@orders[disk_number] else return false)
-  if @now > @deadline(current.start) { return true }
+  order = @orders[disk_number] else return false
+  if @now > order.deadline { return true }
+  current = piece_of(order)
   (piece, strength) = @best(disk_number, @now) else return false
   own = @strengths().get((current.band, current.start)) else -1
   (strength, -piece.start) > (own, -current.start)
@@ -257,11 +272,13 @@ type Call =
   | add_source(Source)
   | change_source(Int, Source)
   | remove_source(Int)
+  | lengthen(Int)
 
 fn expect_refused(edit director: Director, model: Model, time: Int) {
   candidate = Candidate { sample: time - 1, width: 1, milli_dm: 0, milli_snr: 20, beam: 0 }
   expect director.add_candidate(candidate, time) fails :bad_time
   expect director.take_final_report(time) fails :bad_time
+  expect director.lengthen_memory(model.length() + 1, time) fails :bad_time
   for number, under_way in model.orders {
     expect director.next_order(number, time) fails :bad_time
     expect director.should_interrupt(number, time) fails :bad_time
@@ -287,7 +304,7 @@ fn make_call(edit director: Director, edit model: Model, call: Call) {
     :finish(number, outcome, news_delay) => {
       order = model.orders[number].take() else return
       ended_at = max(order.ordered_at, model.now - news_delay)
-      is_whole = ended_at <= model.deadline(order.first_sample)
+      is_whole = ended_at <= order.deadline
       if outcome == :failed { model.fates[piece_of(order)] = :lost_copy_failed }
       if outcome == :copied {
         model.fates[piece_of(order)] = if is_whole { :saved } else { :lost_copied_late }
@@ -322,6 +339,13 @@ fn make_call(edit director: Director, edit model: Model, call: Call) {
       director.remove_source(id)
     } else {
       expect director.remove_source(id) fails :unknown_source
+    }
+    :lengthen(length) => if model.length() <= length <= 1 << 48 {
+      model.lengthenings.push((length, model.now))
+      director.lengthen_memory(length, model.now)
+    } else {
+      // Its time is later, to show if the refusal moves the clock.
+      expect director.lengthen_memory(length, model.now + 1) fails :bad_length
     }
   }
 }
@@ -444,6 +468,31 @@ test "the director agrees with the model as sources come and go" (seed: u64) {
       10..=13 => :ask(rng.below(disks))
       14..=16 => :finish(rng.below(disks), Outcome.all[rng.below(3)], 0)
       17..=21 => :change_source(id, arrays.random_source(edit rng, settings))
+      else => :collect
+    }
+
+    compare(edit director, edit model, call)
+  }
+}
+
+test "the director agrees with the model as the memory is lengthened" (seed: u64) {
+  set_time_limit(120s)
+  var rng = random.new(seed)
+  settings = arrays.random_array(edit rng)
+  (slice, disks) = (settings.timing.slice_samples, settings.antennas_per_disk.size)
+  var director = Director.new(settings), model = Model.new(settings, arrays.random_start(edit rng))
+  compare(edit director, edit model, :add_source(arrays.random_source(edit rng, settings)))
+
+  // On most nights the memory grows more slowly than the clock, so that captures still end.
+  most_added = [1, slice, slice, 8 * slice][rng.below(4)]
+  for _ in 0..150 {
+    call: Call = match rng.below(24) {
+      0..=1 => :add(arrays.random_candidate(edit rng, settings, model.now))
+      2..=7 => :wait(near_ends(edit rng, 1, 3 * slice))
+      8..=13 => :ask(rng.below(disks))
+      14..=17 => :finish(rng.below(disks), Outcome.all[rng.below(3)], up_to(edit rng, slice))
+      18..=20 => :lengthen(model.length() + near_ends(edit rng, -1, most_added))
+      21 => :change_source(1, arrays.random_source(edit rng, settings))
       else => :collect
     }
 
