@@ -5,11 +5,15 @@ import ../burst { Candidate, Director, Report, Settings }
 import ../core/interference { Verdict }
 import ../core/protocol { Order }
 import ../core/source { Source }
+import ../core/timing { Timing }
 import ./arrays { near_ends, up_to }
 import ./toy { Sighting, UpTo10 }
 
 // A candidate, and when it's reported.
 data Arrival { at: Int, candidate: Candidate }
+
+// More memory for each antenna, and when it's given.
+data Gift { at: Int, samples: Int }
 
 type CopyTime = Int where 1 <= it <= 30
 type Crowd = List<(UpTo10, Sighting)> where it.size <= 8
@@ -23,13 +27,24 @@ fn race(
   arrivals: [Arrival],
   copy_time: Int,
   sources: [Source] = [],
+  gifts: [Gift] = [],
 ) -> Archive {
   var director = Director.new(settings), saved = Archive(), reports = List<Report>()
   var orders: List<Order?> = List.filled(settings.antennas_per_disk.size, none)
   for terms in sources { _ = director.add_source(terms) }
 
   var now = arrivals.map(arrival => arrival.at).min() else panic("no arrivals")
+
+  // The antennas have room for `length` samples, and hold the last `held`. New room starts empty.
+  var length: Int = settings.timing.buffer_samples, held = length
   while arrivals.any(arrival => arrival.at >= now) or not director.open_captures().is_empty() {
+    for gift in gifts {
+      if gift.at == now {
+        length += gift.samples
+        director.lengthen_memory(length, now)
+      }
+    }
+
     for arrival in arrivals {
       if arrival.at == now {
         _ = director.add_candidate(arrival.candidate, now) catch :too_old { 0 }
@@ -41,7 +56,7 @@ fn race(
         if now == order.ordered_at + copy_time {
           // The slice was in memory throughout, and it's new to the disk.
           expect order.end_sample <= order.ordered_at
-          expect order.first_sample >= now - settings.timing.buffer_samples
+          expect order.first_sample >= now - held
           expect saved.add((order.antenna, order.band, order.first_sample))
           _ = director.finish_copy(order, :copied, now)
         } else if director.should_interrupt(number, now) {
@@ -56,6 +71,7 @@ fn race(
 
     while director.take_final_report(now) is some(report) { reports.push(report) }
     now += 1
+    held = min(held + 1, length)
   }
 
   // However early a report was handed over, it says what's on the disks at the end of the night.
@@ -196,6 +212,48 @@ test "a held-back pulsar costs a fainter burst nothing, whatever its cap" (seed:
 
   copy_time = near_ends(edit rng, 1, settings.timing.copy_samples)
   expect_no_harm(settings, strong, pulses, copy_time, [pulsar])
+}
+
+test "only what the antennas really hold is saved, and only once, as their memory grows" (
+  seed: u64,
+) {
+  set_time_limit(120s)
+  var rng = random.new(seed)
+  settings = arrays.random_array(edit rng)
+  (buffer, start) = (settings.timing.buffer_samples, arrays.random_start(edit rng))
+  arrivals = List.filled_by(8, turn => {
+    at = if turn == 0 { start } else { start + up_to(edit rng, 3 * buffer) }
+    Arrival { at, candidate: arrays.random_candidate(edit rng, settings, at) }
+  })
+
+  gifts = List.filled_by(1 + rng.below(4), _ => {
+    Gift { at: start + up_to(edit rng, 3 * buffer), samples: near_ends(edit rng, 0, buffer) }
+  })
+
+  _ = race(settings, arrivals, near_ends(edit rng, 1, settings.timing.copy_samples), gifts: gifts)
+}
+
+test "enough memory, given in time, saves the whole of a crowded moment" (seed: u64) {
+  set_time_limit(120s)
+  var rng = random.new(seed), settings = arrays.random_array(edit rng)
+  settings.screening.min_strength = 0
+  Timing { buffer_samples, slice_samples, copy_samples } = settings.timing
+  at = arrays.random_start(edit rng)
+  arrivals = List.filled_by(3, _ => {
+    Arrival { at, candidate: arrays.random_candidate(edit rng, settings, at) }
+  })
+
+  // These are the slices that the antennas still hold when the candidates come.
+  needed = Set.of(arrivals.flat_map(arrival => arrays.slices_of(settings, arrival.candidate, at)))
+  starts = needed.map(((_, start)) => start).filter(start => start >= at - buffer_samples)
+  oldest = starts.min() else return
+  newest = starts.max() else return
+
+  // It comes just as the oldest is about to be overwritten, and lasts for every copy.
+  slices = starts.size * settings.antennas_per_disk.sum()
+  samples = newest - oldest + slice_samples + (slices + 1) * copy_samples
+  gift = Gift { at: oldest + buffer_samples, samples }
+  expect race(settings, arrivals, 1, gifts: [gift]).size == slices
 }
 
 // Reports each candidate after a random delay, and takes final reports at random times. Returns the
