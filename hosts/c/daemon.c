@@ -2,15 +2,18 @@
 #include <stdio.h>
 #include <stdlib.h>
 
-// Unwraps the result of a call that a correct daemon never has refused.
-#define MUST(Result, call) ({ \
+// Checks the result of a call that a correct daemon never has refused.
+#define CHECK(Result, call) ({ \
   Result result = (call); \
   if (result.kind == Result##_failed) { \
     fprintf(stderr, "%s was refused, with code %d\n", #call, result.failed); \
     exit(1); \
   } \
-  result.ok; \
+  result; \
 })
+
+// Unwraps it too.
+#define MUST(Result, call) ({ CHECK(Result, call).ok; })
 
 typedef struct {
   burst_Director director;
@@ -65,7 +68,7 @@ static bool has_open_captures(const Daemon *daemon) {
 }
 
 void run_daemon(const burst_Settings *settings, const burst_Source *sources, size_t source_count,
-                const Arrival *arrivals, size_t count, Listener listener) {
+                const Arrival *arrivals, size_t count, const Lengthening *lengthening, Listener listener) {
   int64_t disks = (int64_t)settings->antennas_per_disk.size, slice = settings->timing.slice_samples;
   Daemon daemon = {.copy_samples = settings->timing.copy_samples, .listener = listener};
   daemon.copies = calloc((size_t)disks, sizeof *daemon.copies);
@@ -76,8 +79,14 @@ void run_daemon(const burst_Settings *settings, const burst_Source *sources, siz
   }
 
   for (size_t next = 0;;) {
-    // Only a new slice or a new candidate can give work to a disk that had none.
+    // Only a new slice, a new candidate or a longer memory can give work to a disk that had none.
     bool has_news = daemon.now % slice == 0;
+    if (lengthening && lengthening->at <= daemon.now) {
+      CHECK(burst_NothingOrRefusal,
+            burst_Director_lengthen_memory(&daemon.director, lengthening->buffer_samples, daemon.now));
+      lengthening = NULL;
+      has_news = true;
+    }
     for (; next < count && arrivals[next].reported_at <= daemon.now; next++) {
       MUST(burst_IntOrRefusal, burst_Director_add_candidate(&daemon.director, &arrivals[next].candidate, daemon.now));
       has_news = true;
@@ -85,6 +94,7 @@ void run_daemon(const burst_Settings *settings, const burst_Source *sources, siz
 
     int64_t wake = daemon.now - daemon.now % slice + slice;
     if (next < count && arrivals[next].reported_at < wake) wake = arrivals[next].reported_at;
+    if (lengthening && lengthening->at < wake) wake = lengthening->at;
     for (int64_t disk = 0; disk < disks; disk++) {
       int64_t ends_at = tend_disk(&daemon, disk, has_news);
       if (ends_at < wake) wake = ends_at;

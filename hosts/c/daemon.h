@@ -8,14 +8,20 @@ typedef struct {
   burst_Candidate candidate;
 } Arrival;
 
+// The time from which the antennas keep more samples, and how many.
+typedef struct {
+  int64_t at;
+  int64_t buffer_samples;
+} Lengthening;
+
 typedef struct {
   void (*on_copy)(const burst_Order *order, int64_t ended_at);
   void (*on_report)(const burst_Report *report);
 } Listener;
 
 // Names the sources, and runs until every capture has its final report. The arrivals have to be in
-// order of time.
+// order of time. The lengthening is NULL if there's none.
 void run_daemon(const burst_Settings *settings, const burst_Source *sources, size_t source_count,
-                const Arrival *arrivals, size_t count, Listener listener);
+                const Arrival *arrivals, size_t count, const Lengthening *lengthening, Listener listener);
 
 #endif

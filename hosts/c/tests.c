@@ -107,6 +107,8 @@ static void test_wild_numbers_are_refused(void) {
     EXPECT(burst_Director_should_interrupt(&director, 0, wild[i]).kind == burst_BoolOrRefusal_failed);
     EXPECT(burst_Director_finish_copy(&director, &order, burst_Outcome_copied, 1).kind == burst_FateOrRefusal_failed);
     EXPECT(burst_Director_report(&director, wild[i]).kind == burst_ReportOrRefusal_failed);
+    EXPECT(burst_Director_lengthen_memory(&director, wild[i], 1).failed == burst_Refusal_bad_length);
+    EXPECT(burst_Director_lengthen_memory(&director, BUFFER, wild[i]).kind == burst_NothingOrRefusal_failed);
     EXPECT(burst_Director_add_candidate(&director, &good, 1).kind == burst_IntOrRefusal_ok);
   }
   burst_drop_Director(&director);
@@ -133,6 +135,11 @@ static void test_the_largest_candidate_at_the_end_of_time(void) {
   EXPECT(report.kind == burst_ReportOrRefusal_ok && report.ok.ranges.size == BANDS);
   EXPECT((report.ok.ranges.data[0].end_sample - largest.sample) / SECOND == 58);
   burst_drop_Report(&report.ok);
+
+  int64_t longest = INT64_C(1) << 48;
+  EXPECT(burst_Director_lengthen_memory(&director, longest, now).kind == burst_NothingOrRefusal_ok);
+  burst_OrderOrNone order = burst_Director_next_order(&director, 0, now).ok;
+  EXPECT(order.is_some && order.value.deadline == order.value.first_sample + longest);
   burst_drop_Director(&director);
 }
 
@@ -210,6 +217,15 @@ enum { MAX_SLICES = 8192 };
 static uint8_t archive[BANDS][MAX_SLICES][ANTENNAS / 8];
 static long copies, reports, lost;
 static burst_Candidate strongest;
+static const Lengthening *tonights_lengthening;
+
+// Returns how many samples the antennas hold. New room starts empty, and fills as they record.
+static int64_t samples_held(int64_t now) {
+  const Lengthening *longer = tonights_lengthening;
+  if (!longer || now <= longer->at) return BUFFER;
+  int64_t filled = BUFFER + now - longer->at;
+  return filled < longer->buffer_samples ? filled : longer->buffer_samples;
+}
 
 static bool is_archived(int64_t antenna, int64_t band, int64_t slice) {
   EXPECT(slice < MAX_SLICES);
@@ -220,7 +236,7 @@ static void check_copy(const burst_Order *order, int64_t ended_at) {
   int64_t slice = order->first_sample / SLICE;
   EXPECT(order->first_sample == slice * SLICE && order->end_sample == (slice + 1) * SLICE);
   EXPECT(order->antenna / 8 == order->disk);
-  EXPECT(order->end_sample <= order->ordered_at && order->first_sample >= ended_at - BUFFER);
+  EXPECT(order->end_sample <= order->ordered_at && order->first_sample >= ended_at - samples_held(ended_at));
   EXPECT(!is_archived(order->antenna, order->band, slice));
   archive[order->band][slice][order->antenna / 8] |= 1 << order->antenna % 8;
   copies++;
@@ -258,7 +274,8 @@ static void expect_whole(burst_Candidate burst, const burst_Band *bands) {
   }
 }
 
-static void start_a_night(void) {
+static void start_a_night(const Lengthening *lengthening) {
+  tonights_lengthening = lengthening;
   memset(archive, 0, sizeof archive);
   copies = reports = lost = 0;
   strongest = (burst_Candidate){0};
@@ -266,7 +283,7 @@ static void start_a_night(void) {
 
 // For 20 seconds, an event every 100 ms. Most are interference in 30 beams, and every tenth is a
 // burst, which is more than the disks can save.
-static void run_storm(const burst_Source *sources, size_t source_count) {
+static void run_storm(const burst_Source *sources, size_t source_count, const Lengthening *lengthening) {
   static Arrival arrivals[200 * 30];
   size_t count = 0;
   for (int event = 0; event < 200; event++) {
@@ -285,17 +302,17 @@ static void run_storm(const burst_Source *sources, size_t source_count) {
   }
 
   burst_Settings settings = large_array();
-  start_a_night();
+  start_a_night(lengthening);
   clock_t start = clock();
-  run_daemon(&settings, sources, source_count, arrivals, count, (Listener){check_copy, check_report});
+  run_daemon(&settings, sources, source_count, arrivals, count, lengthening, (Listener){check_copy, check_report});
   printf("%zu sources, %zu candidates, %ld reports and %ld copies took %.1f s.\n", source_count, count,
          reports, copies, (double)(clock() - start) / CLOCKS_PER_SEC);
   EXPECT(reports == 200 && lost > 0 && strongest.milli_snr == 60000);
   expect_whole(strongest, settings.receiver.bands.data);
 }
 
-static void test_a_storm_with_and_without_sources(void) {
-  run_storm(NULL, 0);
+static void test_a_storm_with_sources_and_with_a_longer_memory(void) {
+  run_storm(NULL, 0, NULL);
   long copies_without = copies, lost_without = lost;
 
   // These are the slowest to rule out, since only their beams don't match.
@@ -305,8 +322,12 @@ static void test_a_storm_with_and_without_sources(void) {
     for (int j = 0; j < 10; j++) beams[i][j] = 30 + i + j;
     sources[i] = (burst_Source){.highest_milli_dm = 3000000, .beams = {beams[i], 10, 0}, .percent = i % 1001};
   }
-  run_storm(sources, 3000);
+  run_storm(sources, 3000, NULL);
   EXPECT(copies == copies_without && lost == lost_without);
+
+  // By this time, some slices are already lost.
+  run_storm(NULL, 0, &(Lengthening){.at = 15 * SECOND + 1, .buffer_samples = 2 * BUFFER});
+  EXPECT(copies > copies_without && lost < lost_without);
 }
 
 // The pulsar is brighter, and by itself is more than the disks can save.
@@ -325,8 +346,8 @@ static void test_a_burst_is_saved_whole_behind_a_held_back_pulsar(void) {
   int64_t beam = 3;
   burst_Source pulsar = {.lowest_milli_dm = 25000, .highest_milli_dm = 29000, .beams = {&beam, 1, 0}, .percent = 10};
   burst_Settings settings = large_array();
-  start_a_night();
-  run_daemon(&settings, &pulsar, 1, arrivals, count, (Listener){check_copy, check_report});
+  start_a_night(NULL);
+  run_daemon(&settings, &pulsar, 1, arrivals, count, NULL, (Listener){check_copy, check_report});
   EXPECT(reports == 61 && lost > 0);
   expect_whole(burst, settings.receiver.bands.data);
 }
@@ -340,6 +361,6 @@ int main(void) {
   test_the_largest_candidate_at_the_end_of_time();
   test_wild_terms_are_refused();
   test_sources_that_come_and_go_take_no_more_memory();
-  test_a_storm_with_and_without_sources();
+  test_a_storm_with_sources_and_with_a_longer_memory();
   test_a_burst_is_saved_whole_behind_a_held_back_pulsar();
 }
