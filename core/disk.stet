@@ -185,8 +185,10 @@ pub fn Disk.lengthen_memory(edit self, buffer_samples: PositiveLength, now: Samp
   @clock = proof_only(now)
   @memory = @memory.lengthened(buffer_samples, now)
 
-  // There may now be time for a cell that a queue has passed.
-  for edit queue in @queues { queue.next = 0 }
+  // There may now be time for a cell that a queue has passed, unless it's overwritten.
+  for edit queue in @queues {
+    queue.next = queue.request.cells.partition_point(cell => @memory.is_overwritten(cell, now))
+  }
 }
 
 // Replaces all that a capture has asked for.
