@@ -328,8 +328,30 @@ export fn Director.lengthen_memory(edit self, buffer_samples: Int, now: Int) fai
   claim succeeds
     == ((old self).takes_now(now)
       and old @settings.timing.buffer_samples <= buffer_samples <= 1 << 48)
+  claim if not (old self).takes_now(now) { never fails :bad_length }
+  claim if (old self).takes_now(now) { never fails :bad_time }
   claim if succeeds {
     @now == now and @settings.timing.buffer_samples == buffer_samples
+  }
+
+  // A sample that's still in memory stays for the new length, and no other comes back.
+  claim if succeeds {
+    every sample in 0..=1 << 62 {
+      every later: Int {
+        if later >= now {
+          @is_gone(sample, later)
+            == ((old self).is_gone(sample, now) or later > sample + buffer_samples)
+        }
+      }
+    }
+  }
+
+  // No other setting changes, and the present length only moves the clock.
+  claim @settings.timing.slice_samples == old @settings.timing.slice_samples
+  claim @settings.timing.copy_samples == old @settings.timing.copy_samples
+  claim identical(@settings, Settings { ..old @settings, timing: @settings.timing })
+  claim if buffer_samples == old @settings.timing.buffer_samples {
+    identical(self, Director { ..old self, now: @now })
   }
 
   time = @checked_time(now, earliest: @now)
@@ -813,6 +835,11 @@ export fn Director.finish_copy(edit self, order: Order, outcome: Outcome, ended_
   // A slice is called saved exactly when it was copied by its order's deadline.
   claim if succeeds {
     (result == :saved) == (outcome == :copied and ended_at <= order.deadline)
+  }
+
+  // A copy that ends now or later is only saved if its slice is still in memory then.
+  claim if succeeds and result == :saved and ended_at >= old @now {
+    not @is_gone(order.first_sample, ended_at)
   }
 
   claim if succeeds {
