@@ -76,7 +76,7 @@ The storm above took 2.0 s with 3,000 sources of ten beams each that no candidat
 
 If the recording gets more memory during the night, call `lengthen_memory` with the new `buffer_samples` and `now`. From then on, a slice stays until its first sample plus that length, for open captures and later ones. New orders, priority, interrupts, fates and final reports all go by that. You can call it any number of times.
 
-- **Grow the buffers first, and then read the clock and call it.** Every antenna has to have the new length in every band, and keep what it already held. If you call too early, the director can order samples that are gone, and call them saved. Calling late only costs the slices whose old deadlines pass meanwhile.
+- **Grow the buffers first, and then read the clock and call it.** Every antenna has to have the new length in every band, and keep what it already held. If you call too early, the director can order samples that are gone, and call them saved. Calling late is safe, but loses the slices whose old deadlines pass meanwhile.
 - **Then ask about each disk,** as you would after a candidate. A slice that was too late to copy may now have time.
 - **What's been overwritten by `now` stays lost,** even for a candidate that comes later. The new room starts empty, and fills as the antennas record.
 - An order that's under way keeps its `deadline`, and is interrupted and finished by that. If it overruns, finish it with `try_again`, and the retry gets the new deadline. Finished as `copied`, it's `lost_copied_late` for good.
