@@ -88,34 +88,38 @@ A final report waits until its slices are overwritten, so captures may stay open
 
 ## What's proved
 
-For any settings and any sequence of calls:
+These hold for any settings, and any sequence of calls to one director. A capture *needs* the slices that its candidates cross, and *wants* them saved unless it's dismissed or capped.
 
-- **Orders.** No slice is saved twice, or ordered again once its copy has ended as `copied` or `failed`. A slice is only ordered when it's all recorded, and will stay in memory for `copy_samples` more. It's ordered from its antenna's disk, and only when that's free. Its deadline is its first sample plus the memory's length at that time.
-- **Priority.** A slice is only ordered if a capture wants it, and none that's stronger, or as strong and older, could use that disk before the copy is due to end. A free disk leaves a wanted slice waiting only for such a stronger one.
-- **Interrupts.** `should_interrupt` says yes exactly when the copy is past its order's deadline, or the disk could begin a slice now that's stronger than the one it's copying, or as strong and older. If nothing wants that one any more, any wanted slice will do.
-- **Finishing.** `finish_copy` takes back any order that's under way, with any time from the order's own onward that isn't too far ahead, and no other order. It frees just that disk, and calls the slice `saved` exactly when it was copied by its order's deadline.
-- **Lengthening.** After `lengthen_memory`, a sample stays for the new length exactly if it hadn't been overwritten by `now`. So nothing comes back, and nothing goes sooner than an order was told. Wherever this list speaks of memory, it goes by that. The call changes no capture, source or other setting, no finished copy's fate, and no order that's under way. No other call changes the memory's length.
-- **Covering the burst.** After `add_candidate`, the capture needs the candidate's width and padding at every frequency of every band, with a sample to spare for rounding, and gains no slice outside that. This takes the delay for each frequency as given. The formula for that delay is only tested.
-- **Grouping.** A candidate joins the nearest capture that's close enough and has the same source, or none if it has none. Otherwise it opens one. In any other capture, it can only change the verdict.
-- **Verdicts.** A candidate is discounted for low dispersion exactly when its own DM is below the limit. Any other capture is discounted exactly when more than `max_beams` beams count against it. Those are the beams of all the candidates ever accepted that are within both gaps of its brightest, on the same side of `min_milli_dm`, and at least half as bright. So given the brightest, their order doesn't matter, nor when reports were taken, and a candidate outside the gaps never counts.
-- **Strength.** A slice's strength is that of the brightest candidate that needs it, after its source's percent and the discount. A candidate can only cost a capture a slice that it already wants, or any strength, by counting against it, and showing it to be in too many beams. One whose own DM is low never can.
-- **Sources.** A candidate goes to the matching source with the highest percent and then the lowest id, or to none if none matches. No id is used twice. A source's open captures always have its latest percent. Adding or removing a source changes no capture, and changing one changes only the percent and the places of its own. A capture with no source counts at 100 percent, and is never capped.
-- **Caps.** A source's capture takes a place or is capped in the first call that leaves it at `min_strength`, and that never changes. It's only capped if the cap is used up, and never in a call that gives a lower id a place. No place is given beyond the cap, and none is given back. Every slice that's ordered is needed by a capture that has a place or has no source.
-- **Reports.** A report lists each sample that its capture needs exactly once, and no others, with its true fate at every antenna. That's what `finish_copy` returned if its copy ended as `copied` or `failed`, however long ago. Otherwise it's `pending` while it's in memory or being copied, and then `lost_overwritten`.
-- **Final reports.** `take_final_report` returns one exactly when there's a capture that no candidate could still join, whose slices are all overwritten and not being copied. Nothing in it is `pending`. The disks then forget every fate that they're done with, unless a future candidate could need it, or it's from a time that an open capture spans.
-- **Refusals.** A call is refused exactly when its candidate, time, disk, order, capture, source or length is out of range or unknown, and a refused call changes nothing. Every call that takes a time refuses one that's more than `max_time_step` after the clock, unless either of those is 0.
-- **Limits.** Whatever the settings, a candidate from the latest sample is never too old, and one beam is never too many.
+- **Orders.** No slice is saved twice, or ordered again once its copy has ended as `copied` or `failed`. A slice is only ordered when it's all recorded, and will stay in memory for `copy_samples` more. The order goes to its antenna's disk, and only when that's free. Its deadline is its first sample plus the memory's length at that time.
+- **Priority.** A slice is only ordered if a capture wants it, and no more urgent slice could use that disk before the copy is due to end. More urgent means stronger, or as strong and older. A free disk that could copy a wanted slice only waits if a stronger one is about to be recorded.
+- **Interrupts.** `should_interrupt` says yes exactly when the copy is past its order's deadline, or the disk could begin a more urgent slice now. If no capture wants the copy any more, every wanted slice is more urgent.
+- **Finishing.** `finish_copy` accepts exactly the orders that are under way, with any time from the order's own onward that isn't too far ahead. It frees just that disk, and calls the slice `saved` exactly when it was copied by its order's deadline.
+- **Lengthening.** After `lengthen_memory`, the director counts a sample as staying for the new length, unless it was already overwritten at that call's `now`. So nothing comes back, and nothing goes before its order's deadline. The call changes no capture, source or other setting, no finished copy's fate, and no order that's under way. No other call changes the memory's length.
+- **Covering the burst.** A candidate's capture needs its whole width and padding at every frequency of every band, with a sample to spare for rounding. The candidate adds no slice that's wholly outside that. The formula for each frequency's delay is only tested.
+- **Grouping.** A candidate joins a capture whose brightest is within both gaps of it, and on the same side of `min_milli_dm`. The two must have the same source, or both have none. It picks the nearest in time, and opens a capture if none fits. In any other capture, it can only change the verdict.
+- **Verdicts.** A capture is discounted for low dispersion exactly when its candidates' DMs are below `min_milli_dm`. Otherwise it's discounted exactly when more than `max_beams` beams count against it. A beam counts if it has had a candidate within both gaps of the capture's brightest, on the same side of `min_milli_dm`, and at least half as bright. For a given brightest, it doesn't matter what order they came in, or when reports were taken. A new brightest moves the gaps, so beams that didn't count before may count then.
+- **Strength.** A capture wants each slice as strongly as the brightest of its candidates that needs it, after the capture's percent and discount. A new candidate can only weaken a capture, or get it dismissed, by showing it to be in too many beams. One with a low DM never does that. But any candidate that's stronger after its discount can take the disks, and cost the capture slices that way.
+- **Sources.** A candidate goes to the matching source with the highest percent and then the lowest id, or to none if none matches. No id is used twice. A source's open captures always have its latest percent. Adding or removing a source changes no capture, and changing one changes only its own captures' percent and places. A capture with no source counts at 100 percent, and is never capped.
+- **Caps.** A source's capture takes a place or is capped in the first call that leaves it at `min_strength` or above, and that never changes. It's only capped if the cap is used up, and never in a call that gives a lower id a place. No place is given beyond the cap, and none is given back. No slice is ordered just for capped captures.
+- **Reports.** A report lists each sample that its capture needs exactly once, and no others, with a fate at every antenna. If a slice's copy ended as `copied` or `failed`, however long ago, that's the fate that `finish_copy` returned. Otherwise it's `pending` while it's in memory or being copied, and then `lost_overwritten`.
+- **Final reports.** `take_final_report` returns one exactly when there's a capture that no candidate could still join, whose slices are all overwritten and not being copied. Nothing in it is `pending`. The director then forgets the fates of overwritten slices, unless they're being copied, a future candidate could need them, or they're from a time that an open capture spans.
+- **Refusals.** A call is refused exactly when its candidate, time, disk, order, capture, source or length is out of range or unknown, and a refused call changes nothing. If `max_time_step` is set and the clock has left 0, every call that takes a time refuses one that's further ahead than that.
+- **Limits.** A candidate from the latest sample is never too old, and one beam is never too many.
 - No index is out of range, and no arithmetic overflows, short of a counter passing 2^56.
 
-The proofs are about the Stet source, and calls that return. They don't cover time, the amount of memory, or the C on either side. The settings, an outcome's value and those counters are checked at run time.
+What these leave out:
 
-The header from `stet release` lists each `claim every method`, such as "Nothing that was saved is ever struck off", as not proved. They are proved, once for each method, as `stet prove --list-claims -v` shows, and the header just doesn't credit that form. They would miss a new function that edits a director without being its method, so keep such calls as methods. The header from `stet build`, which proves nothing, credits no claim at all.
+- The library has to trust the daemon's clock, within `max_time_step`, and its word on each copy and on the memory's length. "In memory" and "saved" go by those.
+- They're about each answer, and not about how many slices get saved in the end. That a weaker candidate never costs a stronger one slices is only tested, as described below.
+- They're about the Stet source, and calls that return. They don't cover speed, the amount of memory, or the C on either side. The settings, an outcome's value and those counters are checked at run time.
+
+The header from `stet release` lists each `claim every method` as not proved, and the one from `stet build` lists every claim that way. They are proved, as `stet prove --list-claims -v` shows. Those claims only cover the director's methods, so any new function that edits a director has to be one.
 
 ## What's only tested
 
 - The formula for the delay, against the textbook's ([core/dispersion.tests](core/dispersion.tests), [tests/arrays.tests](tests/arrays.tests)).
 - Which band or antenna goes first among equal slices, which reason a refusal gives (except that `lengthen_memory` checks its time first), that a retry's serial is new, and that neighboring ranges with the same fates are merged.
-- That the rules add up, so that a strong burst saves as many slices among weaker candidates as it does alone ([tests/harm.tests](tests/harm.tests)). The exceptions are when they show it to be in too many beams, or have used up its source's cap.
+- That the rules add up, so that a strong burst saves as many slices among weaker candidates as it does alone ([tests/harm.tests](tests/harm.tests)). The exceptions are when they show it to be in too many beams, or have used up its source's cap. The tests have a daemon that interrupts at once, and a memory that isn't lengthened. [REVIEWS.md](REVIEWS.md) has a case where the rule fails after a lengthening.
 - That a held-back pulsar in one beam costs a fainter burst nothing, if it's the weaker after its percent.
 - That the director's picture of a growing memory matches buffers that fill a sample at a time, and that enough memory saves all of a crowded moment that's still there.
 - That old candidates and removed sources don't fill memory as the night goes on.
@@ -123,4 +127,4 @@ The header from `stet release` lists each `claim every method`, such as "Nothing
 
 Random runs also compare every order, interrupt and report with a plain model ([tests/model.tests](tests/model.tests)), with wild times among the calls, sources that come, change and go, and a memory that grows. Its arrays have bands in any order, copies and paddings of up to three slices, up to four antennas on a disk, and spans that end at a slice's edge.
 
-The library has to trust the daemon's clock, within `max_time_step`, and its word on each copy and on the memory's length. [NOTES.md](NOTES.md) has the choices that the spec left open.
+[NOTES.md](NOTES.md) has the choices that the spec left open.
