@@ -51,3 +51,63 @@ These follow README.md or NOTES.md, but could hurt. They're on the ticket's smal
 - **Should there be a way out of these mistakes, short of a restart?** An order that's never finished, or a length of 2^48, holds up a final report for good. With that length, a slice from a day ago was ordered. A wild first time gets every true time refused.
 - **Should README.md say that a stop inside `burst_TRY` can lose the director?** With a heap, one outcome of 7 makes later calls give `burst_HEAP_LOST`, so all the open captures are gone. With no heap, the director carried on.
 - **Is it enough that a strong burst saves as many slices, if not the same ones?** Even with no lengthening, in up to 5 percent of the races a slice that it saves alone was lost among weaker candidates, and another of its slices was saved instead.
+
+## 2027-01-09, a second review, at 2a389b2
+
+I looked where the review above didn't, again from C, and found four more bugs. None gave a wrong report, saved a slice twice, or ordered one that was overwritten.
+
+The *large array* is that of hosts/c/tests.c. The *small array* is the ticket's, with its candidate A, `min_milli_dm` 20,000, `max_beams` 3, `local_percent` 10 and `min_strength` 7,000. There, a candidate has width 2 and beam 0. Unless I say otherwise, every copy takes `copy_samples`, the daemon interrupts as soon as it's told to, and reports are taken when final.
+
+**What I tried**
+- The large array with many candidates to an event, changing only their brightness or their order (bugs 1 and 2). One burst with 1,000 candidates, and one flash at 300 DMs in 30 beams, were fine.
+- 4 million races of two to four bursts, each with and without its weakest, watching what follows each interrupt (bugs 3 and 4). In 80,000 of them I also asked about the disk every 10 samples. That saved no more than asking when README.md says to.
+- The delay against the textbook's, on 300,000 receivers from 1 MHz to 1 THz, and each setting at its limits and just past them. Nothing was wrong.
+- Four directors at once, moved between threads, and heaps too small for the night. Valgrind found no leak, bad access or race.
+- A disk that's slower or faster than declared, a lack of memory, and a restart, which are listed last.
+
+### Bugs, worst first
+
+**1. A pulsar with many candidates to a pulse takes over three times as long to handle as it lasts.**
+- Input: the large array, and 30 pulses a second for a minute, each reported a second later as 30 candidates. Those are within 400 samples of each other, in 4 beams, with widths from 100 to 4,000 and `milli_dm` from 52,700 to 60,700, all at random. Each pulse has a random peak `milli_snr` from 20,000 to 90,000. That falls evenly from the middle DM to half at either end, plus up to 500 of noise.
+- Right answer: about the 9 s that `add_candidate` takes for the same candidates when each has its pulse's peak `milli_snr`. They make the same 1,800 captures and 8.5 million copies. At README.md's 0.4 ms a candidate, it would be 22 s.
+- What it did: `add_candidate` took 162 s, and all the calls took 202 s against 35 s. So a real daemon would fall behind until bursts were overwritten. With each pulse's brightest first, `add_candidate` still took 141 s. With 10 candidates to a pulse, it took 19 s.
+
+**2. Interference that keeps getting brighter takes minutes, and its final report takes seconds.**
+- Input: the large array, and a candidate every 3,906 samples (100 a second), each reported a second later. All have width 400, `milli_dm` 1,000 and beam 0. `milli_snr` starts at 80,000, and rises by 10 each time.
+- Right answer: about the same time as when `milli_snr` falls through the same values. The header says that the limits bound the director's memory "and the work of one call".
+- What it did is below. The 30 seconds made one capture, and the call that returned its final report took 4.7 s, of the 8 that the memory lasts.
+- Noise only hides this if the gap is narrow. With a rise of 100 each time and noise of about 1,000, the array's own gap of 10 ms was fine. With a `max_sample_gap` of half a second, I stopped a minute of it after 279 s, against 3.5 s when falling.
+
+| Interference | `add_candidate`, falling | `add_candidate`, rising |
+|-|-|-|
+| 10 s | 0.2 s | 8 s |
+| 30 s | 0.7 s | 74 s |
+| 1 min | 1.6 s | 278 s for the first 5,485 of 6,000, when I stopped |
+
+**3. A copy is interrupted for a slice that the disk then isn't given, so it stands idle and a slice is lost.**
+- Input: the small array, and disk 1.
+  - At 13,900, add A, and a candidate at sample 13,500 with `milli_dm` 20,000 and `milli_snr` 40,000.
+  - Take the order, which is for A's band 0 from 10,000. It's due to end at 14,000, its deadline.
+  - At 13,950, add a candidate at sample 13,000 with `milli_dm` 20,000 and `milli_snr` 30,000, and ask `should_interrupt`.
+- Right answer: no, or else an order to follow. README.md says yes only if "the disk could begin a more urgent slice now". Rule 6 of NOTES.md says that a disk never stands idle while it could save a slice without holding up a stronger candidate.
+- What it did: it said yes. After `try_again`, `next_order` returned none until 14,000, and A's slice was `lost_overwritten`. A daemon that ignores the answer saves that slice, and gets every later order at just the same time.
+- Up to 1 in 1,000 races of three or four bursts had such an interrupt.
+
+**4. Even with no lengthening, adding a weaker candidate can cost the strongest a slice.**
+- Input: the small array, but with one disk of one antenna, and `copy_samples` 800. Every copy takes 470.
+  - At 14,450, add the weakest: sample 11,700, `milli_dm` 320,000, `milli_snr` 30,000.
+  - At 16,250, add sample 12,300, `milli_dm` 280,000, `milli_snr` 35,000.
+  - At 16,760, add the strongest: sample 13,500, `milli_dm` 240,000, `milli_snr` 40,000.
+- Right answer: all 11 of the strongest one's slices are saved, as they are with the same calls but without the weakest. SPEC.md says that a weaker candidate never displaces a stronger one's slices, and README.md that it "never costs a stronger one slices".
+- What it did: it saved 10, and lost band 1 from 14,500. The strongest also saves 10 when it's alone, so comparing with that doesn't show this.
+- The weakest of three cost a stronger one slices in 858 of a million races with `copy_samples` from 100 to 900. With copies of 100 and up to 8 antennas, that was 37 of a million. With only two bursts it never did.
+
+### For the owner to decide
+
+These are on the small array, and the orders are disk 1's.
+
+- **Should a disk that's slower than declared save nothing at all?** Set `copy_samples` to 450, and let each copy take 550. At 13,500, add A with a `milli_dm` of 1,000,000. All 39 copies pass their deadlines and are interrupted. With `copy_samples` 550, the same disk saves 35.
+- **Should a cautious `copy_samples` lose a whole burst?** Set it to 500, and let each copy take 100. Add sample 11,900 with `milli_dm` 1,000,000 and `milli_snr` 30,000 at 12,000, and A at 12,100. The disk is idle four fifths of the time, and saves none of A. With 400, it saves all of A. README.md doesn't say how to choose this setting, and it hurts either way.
+- **Should a burst's own faint outlier use up its source's cap?** A source in beam 0, with `milli_dm` from 50,000 to 150,000, has 100 percent and a cap of 1. At 12,000, add sample 10,060 with `milli_dm` 70,000 and `milli_snr` 8,000, and then A. The outlier takes the place, A is capped, and the last slice of each of A's bands is lost with the disk idle.
+- **Should README.md say that a lack of memory loses the director, even with no heap?** The review above saw it carry on after a bad outcome, but here it only seems to. I failed each of the 15 allocations in adding A, inside `burst_TRY`, and then added A again. That was always accepted, but in 8 of the 15 a disk got no order for it. Only burst_rt.h warns against using the director again.
+- **Should a restart be able to save a slice twice?** README.md says to restart the director to shorten the memory. A daemon that then adds its open candidates again, so as not to lose them, is ordered to copy the slices that it has already saved.
