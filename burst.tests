@@ -980,3 +980,78 @@ test "a capture with nothing left to save still takes a place" {
   expect director.report(1).is_all(:lost_overwritten)
   expect director.wanted_and_capped() == ([1], [2])
 }
+
+const strict_array = Settings {
+  ..small_array,
+  screening: Screening {
+    min_milli_dm: 20_000,
+    max_beams: 3,
+    local_percent: 10,
+    min_strength: 7000,
+  },
+}
+
+// Both are stronger than the typical one. The strongest's slices aren't recorded until 14,000.
+const strongest = Candidate { ..typical, sample: 13_500, milli_dm: 20_000, milli_snr: 40_000 }
+const stronger = Candidate { ..typical, sample: 13_000, milli_dm: 20_000, milli_snr: 30_000 }
+
+// Adds the typical candidate and these, and has the second disk begin the typical one's first
+// slice.
+fn Director.begin_typical(edit self, others: [Candidate], now: Int) -> Order {
+  for candidate in [typical] + others { _ = @add_candidate(candidate, now) }
+  order = @next_order(1, now) else panic("no order")
+  expect (order.band, order.first_sample, order.deadline) == (0, 10_000, 14_000)
+  order
+}
+
+test "a copy carries on if its disk would only wait for a slice that's stronger still" {
+  var director = Director.new(strict_array)
+  order = director.begin_typical([strongest], 13_900)
+  _ = director.add_candidate(stronger, 13_950)
+  expect not director.should_interrupt(1, 13_950) and not director.should_interrupt(1, 13_999)
+  expect director.finish_copy(order, :copied, 14_000) == :saved
+  expect director.next_deadline(14_000) == (0, 13_500, 17_500)
+}
+
+test "a copy is interrupted for a stronger slice that its disk is then given, or for its deadline" {
+  var director = Director.new(strict_array)
+  order = director.begin_typical([], 13_900)
+  _ = director.add_candidate(stronger, 13_950)
+  expect director.should_interrupt(1, 13_950)
+  _ = director.finish_copy(order, :try_again, 13_950)
+  expect director.next_deadline(13_950) == (0, 13_000, 17_000)
+
+  director = Director.new(strict_array)
+  _ = director.begin_typical([], 13_900)
+  expect not director.should_interrupt(1, 14_000) and director.should_interrupt(1, 14_001)
+}
+
+test "a stronger slice interrupts at once if its copy fits before the strongest is recorded" {
+  var director = Director.new(strict_array)
+  order = director.begin_typical([strongest], 13_850)
+  _ = director.add_candidate(stronger, 13_900)
+  expect director.should_interrupt(1, 13_900)
+  _ = director.finish_copy(order, :try_again, 13_900)
+  expect director.next_deadline(13_900) == (0, 13_000, 17_000)
+}
+
+test "if it doesn't fit, the copy carries on until the strongest is recorded" {
+  var director = Director.new(strict_array)
+  order = director.begin_typical([strongest], 13_850)
+  _ = director.add_candidate(stronger, 13_901)
+  expect not director.should_interrupt(1, 13_901) and not director.should_interrupt(1, 13_999)
+  expect director.should_interrupt(1, 14_000)
+  _ = director.finish_copy(order, :try_again, 14_000)
+  expect director.next_deadline(14_000) == (0, 13_500, 17_500)
+}
+
+test "a copy that nothing wants any more carries on too, while its disk would only wait" {
+  var director = Director.new(strict_array)
+  terms = Source { lowest_milli_dm: 90_000, highest_milli_dm: 110_000, beams: [0], percent: 100 }
+  _ = director.add_source(terms)
+  _ = director.begin_typical([strongest], 13_850)
+  _ = director.add_candidate(stronger, 13_901)
+  director.change_source(1, Source { ..terms, percent: 0 })
+  expect director.report(1).is_dismissed
+  expect not director.should_interrupt(1, 13_901) and director.should_interrupt(1, 14_000)
+}
