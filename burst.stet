@@ -793,6 +793,35 @@ export fn Director.should_interrupt(edit self, disk_number: Int, now: Int) -> Bo
   is_held_up
 }
 
+// Whether an ask outranks an order's slice, for every capture that wants that.
+spec fn Director.is_more_urgent(self, ask: Ask, order: Order) -> Bool {
+  every own: Ask {
+    if @wants(own) and order.is_for(Piece { antenna: order.antenna, cell: own.cell }) {
+      ask.outranks(own)
+    }
+  }
+}
+
+// Within its deadline, a copy is interrupted exactly when freeing its disk at that moment would
+// bring an order for a more urgent slice. This is only here to be proved.
+pub fn interrupts_bring_orders(before: Director, order: Order, now: Int) -> ProofOnly<Bool>
+    fails Refusal {
+  claim if succeeds and now <= order.deadline { result }
+
+  var director = copy before
+  is_interrupted = director.should_interrupt(order.disk, now)
+  _ = director.finish_copy(order, :try_again, now)
+  following = director.next_order(order.disk, now)
+  proof_only(
+    is_interrupted
+      == (following is some(next) and any ask: Ask {
+        director.wants(ask)
+          and next.is_for(Piece { antenna: next.antenna, cell: ask.cell })
+          and director.is_more_urgent(ask, order)
+      })
+  )
+}
+
 // Returns the greatest strength with which a capture wants a cell, or none if none does.
 fn Director.strength_of(self, cell: Cell) -> Int? {
   claim if result is some(strength) {

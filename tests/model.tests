@@ -218,13 +218,20 @@ fn Model.next_order(edit self, disk_number: Int) -> Order? {
   @orders[disk_number]
 }
 
+// Within its deadline, a copy is interrupted if freeing its disk would bring a more urgent order.
 fn Model.should_interrupt(self, disk_number: Int) -> Bool {
   order = @orders[disk_number] else return false
   if @now > order.deadline { return true }
-  current = piece_of(order)
-  (piece, strength) = @best(disk_number, @now) else return false
-  own = @strengths().get((current.band, current.start)) else -1
-  (strength, -piece.start) > (own, -current.start)
+
+  var freed = copy self
+  freed.orders[disk_number] = none
+  next = freed.next_order(disk_number) else return false
+  @urgency(next) > @urgency(order)
+}
+
+// The stronger is the more urgent, and then the older. A slice that nothing wants is the least.
+fn Model.urgency(self, order: Order) -> (Int, Int) {
+  (@strengths().get((order.band, order.first_sample)) else -1, -order.first_sample)
 }
 
 fn Model.fate(self, piece: Piece) -> Fate {
