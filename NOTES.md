@@ -1,8 +1,5 @@
 # Notes
 
-## Open questions
-- **Is a slice that was overwritten before the memory was lengthened gone for good?** The ticket says that a slice stays until its first sample plus the new length, and names no exception. But a longer memory can't bring samples back, and ordering them would break rules 2 and 4. So we only lengthen the stay of slices that are still in memory at the call's `now`.
-
 ## Rules that must always hold
 1. No slice is saved twice.
 2. No slice is requested before it's recorded, or too late for the copy to end before it's overwritten.
@@ -19,6 +16,8 @@
 13. With no sources, the rules about sources change no answer.
 14. A slice that's been overwritten stays overwritten, however the memory is lengthened.
 15. Lengthening the memory changes no capture's candidates, verdict, strength or place, no order that's under way, and no other setting.
+16. A copy that's within its deadline is only interrupted if an order for a more urgent slice follows at once.
+17. If the daemon interrupts when it's told to, a weaker copy never holds up a stronger slice that the disk would otherwise be given.
 
 ## Other rules
 - A candidate joins the capture of its own source, or of none if it has none, whose brightest candidate is within both gaps of it, and on the same side of `min_milli_dm`. If there are several, it joins the nearest in time, and then the first. Captures never merge.
@@ -28,7 +27,7 @@
 - A slice's strength is the signal-to-noise ratio of the brightest candidate that needs it, after that capture's discount and its source's percent. A faint candidate doesn't take on the brightness of one that it joins, but it does share its verdict, and whether it's dismissed.
 - Priority is strict, and goes by that strength. A weaker candidate waits even when the stronger one has time to spare. A daemon that can't stop a copy delays the stronger one by that copy.
 - Each antenna has one disk, which copies one slice at a time. A disk that can do several at once can be declared as several, each with some of its antennas.
-- Among slices of equal strength, the oldest goes first, then the lowest band number, then the lowest antenna. An older slice of equal strength also interrupts a copy.
+- Among slices of equal strength, the oldest goes first, then the lowest band number, then the lowest antenna. An older slice of equal strength also counts as more urgent, so it can interrupt a copy.
 - A capture is judged again with each candidate that's within its gaps, even one that joins another, so it can be dismissed or revived partway. Its brightest candidate decides that. A dismissed capture still gets a report, where a slice is saved if it was copied earlier, or for another capture.
 - After `try_again`, a slice keeps its place, and is ordered for as long as there's time. After `failed`, it's lost to every capture.
 - A report is final when no candidate could still join (`max_age` and `max_sample_gap` after its brightest), all its slices are overwritten, and none is being copied. So an order that's never finished holds up its disk, and the reports that need that band and time, for good. The other disks and reports carry on.

@@ -92,7 +92,7 @@ These hold for any settings, and any sequence of calls to one director. A captur
 
 - **Orders.** No slice is saved twice, or ordered again once its copy has ended as `copied` or `failed`. A slice is only ordered when it's all recorded, and will stay in memory for `copy_samples` more. The order goes to its antenna's disk, and only when that's free. Its deadline is its first sample plus the memory's length at that time.
 - **Priority.** A slice is only ordered if a capture wants it, and no more urgent slice could use that disk before the copy is due to end. More urgent means stronger, or as strong and older. A free disk that could copy a wanted slice only waits if a stronger one is about to be recorded.
-- **Interrupts.** `should_interrupt` says yes exactly when the copy is past its order's deadline, or the disk could begin a more urgent slice now. If no capture wants the copy any more, every wanted slice is more urgent.
+- **Interrupts.** `should_interrupt` says yes exactly when the copy is past its order's deadline, or when finishing it with `try_again` at that moment would have `next_order` give the disk a more urgent slice. If no capture wants the copy any more, every wanted slice is more urgent. So if the disk would be left waiting, the copy carries on.
 - **Finishing.** `finish_copy` accepts exactly the orders that are under way, with any time from the order's own onward that isn't too far ahead. It frees just that disk, and calls the slice `saved` exactly when it was copied by its order's deadline.
 - **Lengthening.** After `lengthen_memory`, the director counts a sample as staying for the new length, unless it was already overwritten at that call's `now`. So nothing comes back, and nothing goes before its order's deadline. The call changes no capture, source or other setting, no finished copy's fate, and no order that's under way. No other call changes the memory's length.
 - **Covering the burst.** A candidate's capture needs its whole width and padding at every frequency of every band, with a sample to spare for rounding. The candidate adds no slice that's wholly outside that. The formula for each frequency's delay is only tested.

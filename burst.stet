@@ -758,11 +758,11 @@ spec fn Director.wants(self, ask: Ask) -> Bool {
   any open in @captures { open.wants(ask, @settings.screening) }
 }
 
-// Returns whether a disk's copy is past its deadline, or is holding up a more urgent slice, as it
-// may if a stronger candidate came after it began. A daemon that can stop the copy should, and
-// finish it with `try_again`. Asking finishes nothing, so a copy that has ended can still be
-// finished as `copied`. Ask after a candidate or a change to a source or to the memory, at each
-// multiple of `slice_samples`, and just after the deadline.
+// Returns whether a disk's copy is past its deadline, or the disk would at once be given a more
+// urgent slice if it were freed. A daemon that can stop the copy should, and finish it with
+// `try_again`. Asking finishes nothing, so a copy that has ended can still be finished as `copied`.
+// Ask after a candidate or a change to a source or to the memory, at each multiple of
+// `slice_samples`, and just after the deadline.
 export fn Director.should_interrupt(edit self, disk_number: Int, now: Int) -> Bool fails Refusal {
   claim if fails { identical(self, old self) }
   claim succeeds == ((old self).takes_now(now) and 0 <= disk_number < @disks.size)
@@ -773,24 +773,31 @@ export fn Director.should_interrupt(edit self, disk_number: Int, now: Int) -> Bo
     not @is_gone(order.first_sample, now)
   }
 
-  // It says yes exactly when the order's deadline has passed, or a waiting slice outranks the copy,
-  // for every capture that wants that.
+  // It says yes exactly when the order's deadline has passed, or the disk's next slice is recorded
+  // and is more urgent than the copy.
   claim if succeeds {
     result
-      == (@order_under_way(disk_number) is some(order) and now > order.deadline
-        or @disks[disk_number].cell_being_copied() is some(cell) and any ask: Ask {
-          @is_waiting(@disks[disk_number], ask, now) and every own: Ask {
-            if @wants(own) and own.cell == cell { ask.outranks(own) }
-          }
-        })
+      == (@order_under_way(disk_number) is some(order)
+        and (now > order.deadline or any ask: Ask {
+          @is_waiting(@disks[disk_number], ask, now)
+            and @is_more_urgent(ask, order)
+            and every other: Ask {
+              if @is_imminent(@disks[disk_number], other) { not other.outranks(ask) }
+            }
+        }))
   }
 
   @check_in(disk_number, now)
   cell = @disks[disk_number].cell_being_copied() else return false
   if @disks[disk_number].is_overdue(@now) { return true }
-  is_held_up = @disks[disk_number].has_more_urgent(cell, @strength_of(cell), @now)
+  choice = @disks[disk_number].choose(@now)
   proof disk_knows_what_waits(self, disk_number)
-  is_held_up
+  next = choice else return false
+
+  // This is the usual case, and it saves looking through the captures.
+  if next.cell == cell { return false }
+  own = @strength_of(cell) else return true
+  next.strength > own or next.strength == own and next.cell.first_sample < cell.first_sample
 }
 
 // Whether an ask outranks an order's slice, for every capture that wants that.

@@ -266,11 +266,7 @@ pub fn Disk.next_order(edit self, now: Sample) -> Order? {
   }
 
   if @copying is not none { return none }
-
-  // A slice that will be recorded before a copy could end has its say too. If it wins, the disk
-  // waits for it, since a weaker copy would hold it up.
-  cell = (try @most_urgent(now, now + @memory.timing.copy_samples - 1)).cell
-  if @memory.timing.recorded_at(cell) > now { return none }
+  cell = (try @choose(now)).cell
 
   @orders_given += 1
   order = Order {
@@ -288,21 +284,26 @@ pub fn Disk.next_order(edit self, now: Sample) -> Order? {
   order
 }
 
-// Returns whether a slice could be saved now that's stronger than a cell, or as strong and older.
-// The cell's strength is none if nothing wants it any more.
-pub fn Disk.has_more_urgent(edit self, cell: Cell, strength: Int?, now: Sample) -> Bool {
+// Returns what the disk would begin now if it were free, or none if it would wait.
+pub fn Disk.choose(edit self, now: Sample) -> Ask? {
   proved require now >= @clock
-  claim @clock <= now
-  claim result == any ask: Ask {
-    @is_asked(ask)
-      and @is_waiting(ask.cell, now, now)
-      and if strength is some(own) { ask.outranks(Ask { ..ask, cell, strength: own }) }
+  claim @clock == now
+  claim if result is some(ask) {
+    @is_asked(ask) and @is_waiting(ask.cell, now, now) and every other: Ask {
+      if @is_asked(other) and @is_waiting(other.cell, now, now + @memory.timing.copy_samples - 1) {
+        not other.outranks(ask)
+      }
+    }
+  } else {
+    every ask: Ask {
+      if @is_asked(ask) and @is_waiting(ask.cell, now, now) { @has_stronger(ask.strength, now) }
+    }
   }
 
-  waiting = @most_urgent(now, now) else return false
-  own = strength else return true
-  waiting.strength > own
-    or waiting.strength == own and waiting.cell.first_sample < cell.first_sample
+  // A slice that will be recorded before a copy could end has its say too. If it wins, the disk
+  // waits for it, since a weaker copy would hold it up.
+  best = try @most_urgent(now, now + @memory.timing.copy_samples - 1)
+  if @memory.timing.recorded_at(best.cell) <= now { best } else { none }
 }
 
 pub fn Disk.is_carrying_out(self, order: Order) -> Bool {
