@@ -79,6 +79,7 @@ int main(void) {
     {12314, {.sample = 11614, .width = 4, .milli_dm = 26800, .milli_snr = 85000, .beam = 3}},
   };
 
-  run_daemon(&settings, sources, COUNT(sources), arrivals, COUNT(arrivals), NULL, (Listener){count_copy, print_report});
+  Listener listener = {.on_copy = count_copy, .on_report = print_report};
+  run_daemon(&settings, sources, COUNT(sources), arrivals, COUNT(arrivals), NULL, listener);
   printf("%d slices were copied.\n", copies);
 }

@@ -3,36 +3,7 @@
 #include <stdlib.h>
 #include <string.h>
 #include <time.h>
-#include "daemon.h"
-
-#define EXPECT(condition) do { \
-  if (!(condition)) { \
-    fprintf(stderr, "tests.c:%d: failed: %s\n", __LINE__, #condition); \
-    exit(1); \
-  } \
-} while (0)
-
-// 256 antennas from 400 to 800 MHz, with 8 seconds of memory in slices of 10 ms.
-enum { DISKS = 32, ANTENNAS = 8 * DISKS, BANDS = 1024, SECOND = 390625, SLICE = 4096, BUFFER = 8 * SECOND };
-
-static burst_Settings large_array(void) {
-  static burst_Band bands[BANDS];
-  static int64_t antennas_per_disk[DISKS];
-  for (int i = 0; i < BANDS; i++) {
-    bands[i] = (burst_Band){.low_hertz = 400000000 + i * SECOND, .high_hertz = 400000000 + (i + 1) * SECOND};
-  }
-  for (int i = 0; i < DISKS; i++) antennas_per_disk[i] = ANTENNAS / DISKS;
-
-  return (burst_Settings){
-    .receiver = {.bands = {bands, BANDS, 0}, .sample_picoseconds = 2560000},
-    .timing = {.buffer_samples = BUFFER, .slice_samples = SLICE, .copy_samples = 100},
-    .antennas_per_disk = {antennas_per_disk, DISKS, 0},
-    .padding = 2000,
-    .grouping = {.max_sample_gap = 4000, .max_milli_dm_gap = 10000},
-    .screening = {.min_milli_dm = 20000, .max_beams = 20, .local_percent = 10, .min_strength = 7000},
-    .limits = {.max_milli_dm = 3000000, .max_width = 40000, .max_age = 20 * SECOND},
-  };
-}
+#include "large.h"
 
 static void test_bad_settings_stop_only_the_call(void) {
   burst_Settings settings = large_array();
@@ -259,6 +230,8 @@ static void check_report(const burst_Report *report) {
   }
 }
 
+static const Listener checker = {.on_copy = check_copy, .on_report = check_report};
+
 // Returns the sample at which a burst reaches a frequency, by the textbook formula.
 static int64_t arrival_at(burst_Candidate burst, int64_t hertz) {
   double megahertz = hertz / 1e6, per_dm = 4148.808 * (1 / (megahertz * megahertz) - 1 / (800.0 * 800.0));
@@ -281,30 +254,13 @@ static void start_a_night(const Lengthening *lengthening) {
   strongest = (burst_Candidate){0};
 }
 
-// For 20 seconds, an event every 100 ms. Most are interference in 30 beams, and every tenth is a
-// burst, which is more than the disks can save.
 static void run_storm(const burst_Source *sources, size_t source_count, const Lengthening *lengthening) {
-  static Arrival arrivals[200 * 30];
-  size_t count = 0;
-  for (int event = 0; event < 200; event++) {
-    bool is_burst = event % 10 == 5;
-    int64_t peak = !is_burst ? 30000 : event == 105 ? 60000 : 20000 + 100 * event;
-    for (int beam = 0; beam < 30; beam++) {
-      int64_t sample = SECOND + event * (SECOND / 10) + beam * 37 % 400;
-      arrivals[count++] = (Arrival){2 * SECOND + event * (SECOND / 10) + beam, {
-        .sample = sample,
-        .width = 400,
-        .milli_dm = (is_burst ? 300000 + 1000 * event : 100000) + 100 * beam,
-        .milli_snr = is_burst ? peak / (30 - beam) : peak + beam,
-        .beam = beam,
-      }};
-    }
-  }
-
+  static Arrival arrivals[20 * STORM_RATE];
+  size_t count = storm(20, arrivals);
   burst_Settings settings = large_array();
   start_a_night(lengthening);
   clock_t start = clock();
-  run_daemon(&settings, sources, source_count, arrivals, count, lengthening, (Listener){check_copy, check_report});
+  run_daemon(&settings, sources, source_count, arrivals, count, lengthening, checker);
   printf("%zu sources, %zu candidates, %ld reports and %ld copies took %.1f s.\n", source_count, count,
          reports, copies, (double)(clock() - start) / CLOCKS_PER_SEC);
   EXPECT(reports == 200 && lost > 0 && strongest.milli_snr == 60000);
@@ -347,7 +303,7 @@ static void test_a_burst_is_saved_whole_behind_a_held_back_pulsar(void) {
   burst_Source pulsar = {.lowest_milli_dm = 25000, .highest_milli_dm = 29000, .beams = {&beam, 1, 0}, .percent = 10};
   burst_Settings settings = large_array();
   start_a_night(NULL);
-  run_daemon(&settings, &pulsar, 1, arrivals, count, NULL, (Listener){check_copy, check_report});
+  run_daemon(&settings, &pulsar, 1, arrivals, count, NULL, checker);
   EXPECT(reports == 61 && lost > 0);
   expect_whole(burst, settings.receiver.bands.data);
 }

@@ -1,0 +1,86 @@
+// Times loads that could stall the daemon, each against a twin that's like it but easy. With the
+// argument `full`, the loads on the large array last as long as the observatory's did.
+#include <string.h>
+#include "large.h"
+
+// What the daemon is given for one run.
+typedef struct {
+  burst_Settings settings;
+  Arrival *arrivals;
+  size_t count;
+  int64_t reports_from;
+} Night;
+
+typedef struct {
+  double seconds[CALL_KINDS], slowest[CALL_KINDS];
+  long copies, reports;
+} Cost;
+
+static Cost spent;
+
+static void count_copy(const burst_Order *order, int64_t ended_at) { (void)order, (void)ended_at, spent.copies++; }
+static void count_report(const burst_Report *report) { (void)report, spent.reports++; }
+
+static void count_call(CallKind kind, double seconds) {
+  spent.seconds[kind] += seconds;
+  if (seconds > spent.slowest[kind]) spent.slowest[kind] = seconds;
+}
+
+static Night new_night(burst_Settings settings, size_t room) {
+  Night night = {.settings = settings, .arrivals = calloc(room, sizeof(Arrival))};
+  EXPECT(night.arrivals);
+  return night;
+}
+
+static Cost cost_of(const Night *night) {
+  spent = (Cost){0};
+  Listener listener = {count_copy, count_report, count_call, night->reports_from};
+  run_daemon(&night->settings, NULL, 0, night->arrivals, night->count, NULL, listener);
+  return spent;
+}
+
+static void print_cost(const char *name, Cost cost) {
+  static const char *kinds[] = {"candidates", "disks", "reports"};
+  printf("  %s: %ld copies, %ld reports", name, cost.copies, cost.reports);
+  for (int kind = 0; kind < CALL_KINDS; kind++) {
+    printf("; %s %.2f s (slowest %.1f ms)", kinds[kind], cost.seconds[kind], cost.slowest[kind] * 1e3);
+  }
+  printf("\n");
+  fflush(stdout);
+}
+
+static int failures;
+
+// No kind of call may take over three times as long for a load as for its twin. A busy machine can
+// stretch any one run, so the load gets three tries. This frees both nights.
+static void compare(const char *name, Night load, Night twin) {
+  printf("%s\n", name);
+  bool is_quick = false;
+  for (int tries = 0; tries < 3 && !is_quick; tries++) {
+    Cost hard = cost_of(&load), easy = cost_of(&twin);
+    print_cost("load", hard);
+    print_cost("twin", easy);
+    is_quick = true;
+    for (int kind = 0; kind < CALL_KINDS; kind++) is_quick &= hard.seconds[kind] <= 3 * easy.seconds[kind];
+  }
+
+  if (!is_quick) printf("  TOO SLOW\n");
+  failures += !is_quick;
+  free(load.arrivals);
+  free(twin.arrivals);
+}
+
+static Night stormy_night(int seconds, bool are_reports_left) {
+  Night night = new_night(large_array(), seconds * STORM_RATE);
+  night.count = storm(seconds, night.arrivals);
+  if (are_reports_left) night.reports_from = night.arrivals[night.count - 1].reported_at + 34 * SECOND;
+  return night;
+}
+
+int main(int argc, char **argv) {
+  bool is_full = argc > 1 && strcmp(argv[1], "full") == 0;
+
+  int seconds = is_full ? 120 : 40;
+  compare("The storm, with its reports left for later", stormy_night(seconds, true), stormy_night(seconds, false));
+  return failures > 0;
+}
