@@ -77,10 +77,67 @@ static Night stormy_night(int seconds, bool are_reports_left) {
   return night;
 }
 
+static uint64_t seed;
+
+// Returns a number from `least` to `most`, which is included.
+static int64_t draw(int64_t least, int64_t most) {
+  seed = seed * 6364136223846793005u + 1442695040888963407u;
+  return least + (int64_t)((seed >> 33) % (uint64_t)(most - least + 1));
+}
+
+// The large array with an eighth of its bands and disks, each of which has as much to do.
+static burst_Settings scaled_array(void) {
+  static burst_Band bands[BANDS / 8];
+  burst_Settings settings = large_array();
+  for (int i = 0; i < BANDS / 8; i++) bands[i] = settings.receiver.bands.data[8 * i];
+  settings.receiver.bands.data = bands;
+  settings.receiver.bands.size = BANDS / 8;
+  settings.antennas_per_disk.size = DISKS / 8;
+  settings.timing.copy_samples *= 8;
+  return settings;
+}
+
+// Something about a night that shouldn't change what its calls cost.
+typedef enum { PLAIN, LATE_REPORTS, TWISTS } Twist;
+static const char *twist_names[TWISTS] = {"plain", "late reports"};
+
+// Events at a steady rate. The number decides that rate, their DM and their candidates, whatever
+// the twist. Plain events differ in brightness, and each one's candidates are all alike in that.
+static Night drawn_night(int number, Twist twist) {
+  seed = number * 0x9e3779b97f4a7c15u;
+  int64_t per_second = draw(5, 40), per_event = draw(1, 20), milli_dm = 25000 << draw(0, 4);
+  int64_t events = 60 * per_second;
+  Night night = new_night(scaled_array(), events * per_event);
+  for (int64_t event = 0; event < events; event++) {
+    int64_t start = SECOND + event * SECOND / per_second, peak = draw(20000, 90000);
+    for (int64_t i = 0; i < per_event; i++) {
+      burst_Candidate candidate = {.milli_snr = peak};
+      candidate.sample = start + draw(0, 400);
+      candidate.width = draw(100, 4000);
+      candidate.milli_dm = milli_dm + draw(-4000, 4000);
+      night.arrivals[night.count++] = (Arrival){start + SECOND + i, candidate};
+    }
+  }
+
+  if (twist == LATE_REPORTS) night.reports_from = draw(70, 100) * SECOND;
+  return night;
+}
+
+static void compare_drawn_nights(int nights) {
+  for (int number = 1; number <= nights; number++) {
+    for (Twist twist = PLAIN + 1; twist < TWISTS; twist++) {
+      char name[80];
+      snprintf(name, sizeof name, "Drawn night %d, with %s", number, twist_names[twist]);
+      compare(name, drawn_night(number, twist), drawn_night(number, PLAIN));
+    }
+  }
+}
+
 int main(int argc, char **argv) {
   bool is_full = argc > 1 && strcmp(argv[1], "full") == 0;
 
   int seconds = is_full ? 120 : 40;
   compare("The storm, with its reports left for later", stormy_night(seconds, true), stormy_night(seconds, false));
+  compare_drawn_nights(is_full ? 10 : 3);
   return failures > 0;
 }
