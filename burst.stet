@@ -9,7 +9,7 @@ must only panic explicitly
 part proofs/burst
 
 import ./core/capture { Capture, Detection, Grouping, Place }
-import ./core/disk { Ask, Disk, Period }
+import ./core/disk { Ask, Disk }
 import ./core/dispersion { Pulse, Receiver }
 import ./core/interference { Screening, Verdict }
 import ./core/protocol { Fate, Order, Outcome, Piece }
@@ -108,6 +108,8 @@ pub type Director {
   disks: List<Disk>,
   captures: List<Capture> = [],
   captures_opened: Size = 0,
+  // Where the closed captures' cells begin, until the disks can forget those times.
+  closed_starts: Set<Int> = Set(),
   // The sources that haven't been removed, by id.
   sources: Map<Int, Known> = Map(),
   sources_added: Size = 0,
@@ -144,6 +146,20 @@ pub type Director {
   }
 
   claim every _, fate in @ledger { fate != :pending }
+
+  // A disk only copies or remembers what an open capture needs, or a closed one did.
+  claim every start in @closed_starts { @is_gone(start, @now) }
+  claim every owner in @disks {
+    if owner.cell_being_copied() is some(cell) { @needs(cell) }
+  }
+
+  claim every owner in @disks {
+    every piece: Piece {
+      owner.remembered(piece) is none
+        or @needs(piece.cell)
+        or @closed_starts.has(piece.cell.first_sample)
+    }
+  }
 
   // No call moves the clock by more than the limit, once it has started.
   claim every method {
@@ -754,6 +770,10 @@ spec fn Director.is_imminent(self, owner: Disk, ask: Ask) -> Bool {
   @is_waiting(owner, ask, @now + @settings.timing.copy_samples - 1)
 }
 
+spec fn Director.needs(self, cell: Cell) -> Bool {
+  any open in @captures { open.needs.has(cell) }
+}
+
 spec fn Director.wants(self, ask: Ask) -> Bool {
   any open in @captures { open.wants(ask, @settings.screening) }
 }
@@ -1001,16 +1021,21 @@ spec fn Director.has_forgotten_the_past(self) -> Bool {
 // Forgets a capture, and the fates that no other can need.
 fn Director.close(edit self, at: Size) {
   require at < @captures.size
+  proved require @is_over(@captures[at])
   claim identical(@captures, (old @captures).without(at))
   claim @has_forgotten_the_past()
 
   ended = @captures.remove(at)
   for edit each_disk in @disks { each_disk.set_requests(ended.id, []) }
 
+  for cell, _ in ended.needs { @closed_starts.add(cell.first_sample) }
+
   // No candidate that's yet to come can need a sample before this.
   horizon = @now - @settings.limits.max_age - @settings.padding
-  kept = @periods_from_before(horizon)
-  for edit each_disk in @disks { each_disk.forget(horizon, kept, @now) }
+  past = @closed_starts.filter(start => start <= horizon - @settings.timing.slice_samples)
+  forgotten = capture.unspanned(past, @captures)
+  for edit each_disk in @disks { each_disk.forget(forgotten, @now) }
+  @closed_starts.remove_all(forgotten)
 }
 
 // A capture is final once no candidate can join it, and none of its slices can still be saved.
@@ -1022,12 +1047,6 @@ fn Director.is_final(self, subject: Capture) -> Bool {
   @now - @settings.limits.max_age > last_sample_to_join
     and @memory().oldest_sample(@now) > subject.newest_start
     and not @disks.any(owner => owner.cell_being_copied() is some(cell) and subject.needs.has(cell))
-}
-
-// Returns the periods that the open captures span, of those that begin before `horizon`.
-fn Director.periods_from_before(self, horizon: Int) -> List<Period> {
-  periods = @captures.map(open => Period { first: open.oldest_start, last: open.newest_start })
-  periods.filter(period => period.first < horizon)
 }
 
 fn Director.report_on(self, subject: Capture) -> Report {

@@ -493,12 +493,73 @@ test "a disk that hangs doesn't keep the others from forgetting" {
     expect director.take_final_report(sample + 15_000)?.capture == id
   }
 
-  expect director.disks[1].finished.size == held_up.size
+  expect director.disks[1].finished.values().sum(bands => bands.size) == held_up.size
 
   // The report that was held up has lost nothing.
   _ = director.finish_copy(hung, :failed, 1_000_000)
   expect director.take_final_report(1_000_000)?.of_antenna(2)
     == [(0, 10_000, 10_500, :saved), (0, 10_500, 11_000, :saved), (1, 10_500, 12_000, :saved)]
+}
+
+// Returns where the cells that the second disk remembers begin.
+fn Director.remembered_starts(self) -> List<Int> { @disks[1].finished.keys().sorted() }
+
+// This needs only the slices that begin at 10,000.
+const brief = Candidate { ..typical, milli_dm: 10_000 }
+
+test "a slice is forgotten once no candidate could need it, by the next final report" {
+  var director = Director.new(small_array)
+  for sample in [10_000, 10_100] {
+    _ = director.add_candidate(Candidate { ..brief, sample }, 11_000)
+  }
+
+  expect director.run(1, 11_000).size == 2
+
+  expect director.take_final_report(20_051)?.capture == 1
+  now = each(20_499, 20_500)
+  expect director.take_final_report(now)?.capture == 2
+  expect director.remembered_starts().is_empty() == (now == 20_500)
+
+  _ = director.add_candidate(Candidate { ..brief, sample: 20_000 }, 20_500)
+  expect director.take_final_report(40_000)?.capture == 3
+  expect director.remembered_starts() == [] and director.closed_starts.is_empty()
+}
+
+test "a slice isn't forgotten while it's in memory" {
+  limits = Limits { ..small_array.limits, max_age: 1 }
+  var director = Director.new(Settings { ..small_array, limits })
+  for sample in [9500, 10_000] {
+    _ = director.add_candidate(Candidate { ..brief, sample }, sample + 1)
+  }
+
+  expect director.run(1, 10_500).size == 4
+  expect director.take_final_report(14_000)?.capture == 1
+  expect director.remembered_starts() == [10_000]
+  expect director.take_final_report(14_001)?.capture == 2
+  expect director.remembered_starts() == []
+}
+
+test "the times that open captures span are kept, and those between them are forgotten" {
+  var director = Director.new(small_array)
+  _ = director.add_candidate(Candidate { ..typical, milli_dm: 140_000 }, 12_000)
+  _ = director.add_candidate(Candidate { ..brief, sample: 10_500 }, 12_000)
+  _ = director.add_candidate(Candidate { ..brief, sample: 11_500 }, 12_000)
+  _ = director.run(1, 13_000)
+  expect director.take_final_report(50_000)?.capture == 1
+  expect director.remembered_starts() == [10_500, 11_500]
+}
+
+test "a disk doesn't forget the cell that it's copying" {
+  var director = Director.new(small_array)
+  _ = director.add_candidate(brief, 11_000)
+  first = director.next_order(0, 11_000) else panic("no order")
+  _ = director.finish_copy(first, :failed, 11_000)
+  second = director.next_order(0, 11_000) else panic("no order")
+  _ = director.add_candidate(Candidate { ..brief, sample: 10_500 }, 11_000)
+  expect director.take_final_report(50_000)?.capture == 2
+
+  _ = director.finish_copy(second, :copied, 11_100)
+  expect director.report(1).ranges[0].fates[..2] == [:lost_copy_failed, :saved]
 }
 
 test "what was saved is remembered for the latest candidate that could need it" {

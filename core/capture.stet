@@ -287,6 +287,21 @@ pub fn requests_of(
   (ids, requests)
 }
 
+// Returns those samples that no capture spans, from where its oldest cell begins to its newest.
+pub fn unspanned(samples: Set<Int>, captures: [Capture]) -> Set<Int> {
+  claim every sample: Int {
+    result.has(sample)
+      == (samples.has(sample)
+        and every open in captures { not open.oldest_start <= sample <= open.newest_start })
+  }
+
+  // When reports have been left for later, most captures come after all of these.
+  latest = samples.keys().max() else return Set()
+  spans = captures.map(open => (open.oldest_start, open.newest_start))
+  early = spans.filter(span => span.0 <= latest)
+  samples.filter(sample => not early.any(span => span.0 <= sample <= span.1))
+}
+
 // Returns the strength with which it asks for a cell, or none if it doesn't.
 pub fn Capture.strength_of(self, cell: Cell, screening: Screening) -> Int? {
   if @is_dismissed(screening) { return none }

@@ -38,6 +38,9 @@ pub spec fn Request.has(self, ask: Ask) -> Bool {
 // How far a disk has got with a request. There's nothing more to do for the cells before `next`.
 type Queue { request: Request, next: Size = 0 }
 
+// Fates by their cell's first sample and then its band, so that a time is forgotten in one step.
+pub type Finished = Map<Int, Map<Int, List<Fate>>>
+
 type Copying { cell: Cell, order: Order }
 
 pub type Disk {
@@ -49,7 +52,7 @@ pub type Disk {
   // The fates of each cell's finished copies. A cell's antennas are copied in order, so the list's
   // size says whose turn it is. That's also what merges requests: whichever asks second finds the
   // cell done.
-  pub readonly finished: Map<Cell, List<Fate>> = Map(),
+  pub readonly finished: Finished = Map(),
   copying: Copying? = none,
   orders_given: Size = 0,
   // The latest time that it was given.
@@ -57,7 +60,10 @@ pub type Disk {
 }
   // Turns stay within its own antennas, and the copy under way is the next turn of its cell.
   claim @first_antenna < @end_antenna
-  claim every _, fates in @finished { @first_antenna + fates.size <= @end_antenna }
+  claim every _, bands in @finished {
+    every _, fates in bands { @first_antenna + fates.size <= @end_antenna }
+  }
+
   claim if @copying is some(current) {
     current.order.antenna == @first_antenna + finished_count(@finished, current.cell)
       and current.order.antenna < @end_antenna
@@ -101,7 +107,7 @@ pub spec fn Disk.serves(self, antenna: Int) -> Bool { @first_antenna <= antenna 
 
 // Returns how a slice's copy ended, if it has had its turn and hasn't been forgotten.
 pub spec fn Disk.remembered(self, piece: Piece) -> Fate? {
-  fates = try @finished.get(piece.cell)
+  fates = try fates_in(@finished, piece.cell)
   turn = piece.antenna - @first_antenna
   if 0 <= turn < fates.size { fates[turn] } else { none }
 }
@@ -153,13 +159,7 @@ spec fn is_past_saving(memory: Memory, cell: Cell, now: Int) -> Bool {
 }
 
 // Whether some antenna has yet to have its turn at a cell, and there's still time for it.
-spec fn is_open(
-  memory: Memory,
-  finished: Map<Cell, List<Fate>>,
-  antennas: Int,
-  cell: Cell,
-  now: Int,
-) -> Bool {
+spec fn is_open(memory: Memory, finished: Finished, antennas: Int, cell: Cell, now: Int) -> Bool {
   finished_count(finished, cell) < antennas and not is_past_saving(memory, cell, now)
 }
 
@@ -351,7 +351,7 @@ pub fn Disk.finish(
     :try_again => return unsaved_fate(@memory, cell, now)
   }
 
-  @finished.get_or_insert(cell, []).push(fate)
+  @finished.get_or_insert(cell.first_sample, Map()).get_or_insert(cell.band, []).push(fate)
   fate
 }
 
@@ -364,7 +364,7 @@ pub fn Disk.append_fates(self, edit fates: List<Fate>, cell: Cell, now: Sample) 
   }
 
   end = fates.size + @end_antenna - @first_antenna
-  if @finished.get(cell) is some(known) { fates.extend(known) }
+  if fates_in(@finished, cell) is some(known) { fates.extend(known) }
 
   // Even past the deadline, the daemon may yet say that the copy ended in time.
   if @cell_being_copied() == cell { fates.push(:pending) }
@@ -375,39 +375,28 @@ fn unsaved_fate(memory: Memory, cell: Cell, now: Sample) -> Fate {
   if memory.is_overwritten(cell, now) { :lost_overwritten } else { :pending }
 }
 
-// The cells of every band that begin from `first` to `last`, which is included.
-pub data Period { first: Int, last: Int }
-
-fn Period.has(self, cell: Cell) -> Bool { @first <= cell.first_sample <= @last }
-
-// Forgets the fates of the cells that end by `horizon`, outside the `kept` periods. It keeps any
-// that are still in memory, or else they might be saved again, if only after it's lengthened.
-pub fn Disk.forget(edit self, horizon: Int, kept: [Period], now: Sample) {
+// Forgets the fates of the cells that begin at these samples. They have to be overwritten, or else
+// they might be saved again, if only after the memory is lengthened.
+pub fn Disk.forget(edit self, starts: Set<Int>, now: Sample) {
   proved require now >= @clock
+  proved require every start in starts { start < @memory.oldest_sample(now) }
+  proved require if @cell_being_copied() is some(cell) { not starts.has(cell.first_sample) }
   claim @clock == now
   claim every piece: Piece {
-    if piece.cell.first_sample + @memory.timing.slice_samples <= horizon
-        and not kept.any(period => period.has(piece.cell))
-        and is_gone(@memory, piece.cell, now)
-        and @cell_being_copied() != piece.cell {
-      @remembered(piece) is none
-    } else {
-      @remembered(piece) == (old self).remembered(piece)
-    }
+    @remembered(piece)
+      == if starts.has(piece.cell.first_sample) { none } else { (old self).remembered(piece) }
   }
 
-  current = @cell_being_copied()
   @clock = proof_only(now)
-  @finished.retain((cell, _) => {
-    @memory.timing.recorded_at(cell) > horizon
-      or not @memory.is_overwritten(cell, now)
-      or current == cell
-      or kept.any(period => period.has(cell))
-  })
+  for start in starts { @finished.swap_remove(start) }
 }
 
-fn finished_count(finished: Map<Cell, List<Fate>>, cell: Cell) -> Size {
-  if finished.get(cell) is some(fates) { fates.size } else { 0 }
+fn fates_in(finished: Finished, cell: Cell) -> read List<Fate>? {
+  (try finished.get(cell.first_sample)).get(cell.band)
+}
+
+fn finished_count(finished: Finished, cell: Cell) -> Size {
+  if fates_in(finished, cell) is some(fates) { fates.size } else { 0 }
 }
 
 // Returns the strongest and then the oldest cell that can still be saved, of those that will have
@@ -451,7 +440,7 @@ fn Disk.most_urgent(edit self, now: Sample, recorded_by: Int) -> Ask? {
 fn Queue.first_waiting(
   edit self,
   memory: Memory,
-  finished: Map<Cell, List<Fate>>,
+  finished: Finished,
   antennas: Int,
   now: Sample,
   recorded_by: Int,

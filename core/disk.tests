@@ -114,37 +114,14 @@ test after_copy {
   :try_again, 101 => (:lost_overwritten, false)
 }
 
-test "a disk only forgets a cell that's before the horizon, and can't be ordered again" {
-  var disk = one_antenna()
-  disk.ask(1, [0])
-  _ = disk.run(10)
-
-  (horizon, now) = each((9, 101), (10, 95), (10, 96), (10, 100), (10, 101))
-  disk.forget(horizon, [], now)
-  expect disk.finished.is_empty() == (horizon == 10 and now == 101)
-}
-
-test "a disk keeps the periods that it's told to, and forgets between them" {
+test "a disk forgets every band of the times that it's told to, and no others" {
   var disk = one_antenna()
   disk.ask(1, [0, 10, 20, 30, 40, 50])
+  disk.set_requests(7, [Request.new(7, 1, [Cell { first_sample: 30, band: 1 }])])
   _ = disk.run(60)
 
-  disk.forget(500, [Period { first: 40, last: 40 }, Period { first: 10, last: 20 }], 500)
-  expect disk.finished.keys().map(cell => cell.first_sample) == [10, 20, 40]
-}
-
-test "a disk doesn't forget the cell that it's copying" {
-  var disk = Disk.new(0, quick, 0, 2)
-  disk.ask(1, [0])
-  first = disk.next_order(10) else panic("no order")
-  _ = disk.finish(first, :failed, 10, 10)
-  second = disk.next_order(10) else panic("no order")
-  disk.forget(500, [], 500)
-  _ = disk.finish(second, :copied, 15, 500)
-
-  var fates = List<Fate>()
-  disk.append_fates(edit fates, Cell { first_sample: 0, band: 0 }, 500)
-  expect fates == [:lost_copy_failed, :saved]
+  disk.forget(Set.of([0, 30, 50, 60]), 500)
+  expect disk.finished.keys().sorted() == [10, 20, 40]
 }
 
 test "a longer memory gives time to a slice that was passed over, unless it's overwritten" {
@@ -163,7 +140,7 @@ test "a longer memory doesn't get a slice saved again" {
   expect disk.run(10) == [(0, 0)]
 
   now = each(95..=101)
-  disk.forget(500, [], now)
+  if now > 100 { disk.forget(Set.of([0]), now) }
   disk.lengthen_memory(200, now)
   expect disk.run(now) == []
 }
