@@ -1116,3 +1116,30 @@ test "a copy that nothing wants any more carries on too, while its disk would on
   expect director.report(1).is_dismissed
   expect not director.should_interrupt(1, 13_901) and director.should_interrupt(1, 14_000)
 }
+
+// Copies until the second disk has no order, and returns each slice's band and first sample.
+fn Director.run_second(edit self, from: Int) -> List<(Int, Int)> {
+  @run(1, from).map(((_, band, first_sample)) => (band, first_sample))
+}
+
+test "captures that tie are saved oldest slice first, and reported in order however late" {
+  screening = Screening { ..strict_array.screening, min_strength: 0 }
+  var director = Director.new(Settings { ..strict_array, screening })
+  _ = director.add_source(Source {
+    lowest_milli_dm: 0,
+    highest_milli_dm: 200_000,
+    beams: [0],
+    percent: 0,
+  })
+
+  expect director.add_all([(10_500, 90_000, 0), (10_000, 20_000, 0)], 12_500) == [1, 2]
+  expect director.run_second(12_500)
+    == [(0, 10_000), (0, 10_500), (1, 10_500), (0, 11_000), (1, 11_000), (1, 11_500), (1, 12_000)]
+
+  now = each(20_551, 100_000)
+  for id in [1, 2] {
+    report = director.take_final_report(now) else panic("no report")
+    expect report.capture == id
+    expect report.ranges.all(range => range.fates == [:lost_overwritten, :lost_overwritten, :saved])
+  }
+}

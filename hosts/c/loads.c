@@ -9,6 +9,8 @@ typedef struct {
   Arrival *arrivals;
   size_t count;
   int64_t reports_from;
+  // Whether every candidate is from a source at 0 percent.
+  bool is_held_back;
 } Night;
 
 typedef struct {
@@ -35,7 +37,9 @@ static Night new_night(burst_Settings settings, size_t room) {
 static Cost cost_of(const Night *night) {
   spent = (Cost){0};
   Listener listener = {count_copy, count_report, count_call, night->reports_from};
-  run_daemon(&night->settings, NULL, 0, night->arrivals, night->count, NULL, listener);
+  int64_t beams[] = {0, 1, 2, 3};
+  burst_Source source = {.highest_milli_dm = 3000000, .beams = {beams, 4, 0}, .percent = 0};
+  run_daemon(&night->settings, &source, night->is_held_back, night->arrivals, night->count, NULL, listener);
   return spent;
 }
 
@@ -70,6 +74,14 @@ static void compare(const char *name, Night load, Night twin) {
   free(twin.arrivals);
 }
 
+static uint64_t seed;
+
+// Returns a number from `least` to `most`, which is included.
+static int64_t draw(int64_t least, int64_t most) {
+  seed = seed * 6364136223846793005u + 1442695040888963407u;
+  return least + (int64_t)((seed >> 33) % (uint64_t)(most - least + 1));
+}
+
 static Night stormy_night(int seconds, bool are_reports_left) {
   Night night = new_night(large_array(), seconds * STORM_RATE);
   night.count = storm(seconds, night.arrivals);
@@ -77,12 +89,19 @@ static Night stormy_night(int seconds, bool are_reports_left) {
   return night;
 }
 
-static uint64_t seed;
-
-// Returns a number from `least` to `most`, which is included.
-static int64_t draw(int64_t least, int64_t most) {
-  seed = seed * 6364136223846793005u + 1442695040888963407u;
-  return least + (int64_t)((seed >> 33) % (uint64_t)(most - least + 1));
+// A pulsar with 30 pulses a second, and one candidate to each.
+static Night pulsar_night(int seconds, bool is_held_back) {
+  Night night = new_night(large_array(), 30 * seconds);
+  night.settings.screening.min_strength = 0;
+  night.is_held_back = is_held_back;
+  seed = 1;
+  for (int64_t pulse = 0; pulse < 30 * seconds; pulse++) {
+    int64_t sample = SECOND + pulse * SECOND / 30;
+    night.arrivals[night.count++] = (Arrival){sample + SECOND, {
+      .sample = sample, .width = 2000, .milli_dm = 26800, .milli_snr = draw(80000, 100000),
+    }};
+  }
+  return night;
 }
 
 // The large array with an eighth of its bands and disks, each of which has as much to do.
@@ -138,6 +157,10 @@ int main(int argc, char **argv) {
 
   int seconds = is_full ? 120 : 40;
   compare("The storm, with its reports left for later", stormy_night(seconds, true), stormy_night(seconds, false));
+
+  seconds = is_full ? 60 : 15;
+  compare("A pulsar whose captures all tie", pulsar_night(seconds, true), pulsar_night(seconds, false));
+
   compare_drawn_nights(is_full ? 10 : 3);
   return failures > 0;
 }
