@@ -113,12 +113,13 @@ static burst_Settings scaled_array(void) {
   settings.receiver.bands.size = BANDS / 8;
   settings.antennas_per_disk.size = DISKS / 8;
   settings.timing.copy_samples *= 8;
+  settings.screening.min_strength = 0;
   return settings;
 }
 
 // Something about a night that shouldn't change what its calls cost.
-typedef enum { PLAIN, LATE_REPORTS, TWISTS } Twist;
-static const char *twist_names[TWISTS] = {"plain", "late reports"};
+typedef enum { PLAIN, LATE_REPORTS, HELD_BACK, EQUAL_EVENTS, TWISTS } Twist;
+static const char *twist_names[TWISTS] = {"plain", "late reports", "a source at 0 percent", "equal events"};
 
 // Events at a steady rate. The number decides that rate, their DM and their candidates, whatever
 // the twist. Plain events differ in brightness, and each one's candidates are all alike in that.
@@ -130,7 +131,7 @@ static Night drawn_night(int number, Twist twist) {
   for (int64_t event = 0; event < events; event++) {
     int64_t start = SECOND + event * SECOND / per_second, peak = draw(20000, 90000);
     for (int64_t i = 0; i < per_event; i++) {
-      burst_Candidate candidate = {.milli_snr = peak};
+      burst_Candidate candidate = {.milli_snr = twist == EQUAL_EVENTS ? 50000 : peak};
       candidate.sample = start + draw(0, 400);
       candidate.width = draw(100, 4000);
       candidate.milli_dm = milli_dm + draw(-4000, 4000);
@@ -139,6 +140,7 @@ static Night drawn_night(int number, Twist twist) {
   }
 
   if (twist == LATE_REPORTS) night.reports_from = draw(70, 100) * SECOND;
+  night.is_held_back = twist == HELD_BACK;
   return night;
 }
 
