@@ -9,11 +9,12 @@ must only panic explicitly
 part proofs/burst
 
 import ./core/capture { Capture, Detection, Grouping, Place }
-import ./core/disk { Ask, Disk }
+import ./core/disk { Disk }
 import ./core/dispersion { Pulse, Receiver }
 import ./core/interference { Screening, Verdict }
 import ./core/protocol { Fate, Order, Outcome, Piece }
 import ./core/ranges { Range }
+import ./core/request { Ask }
 import ./core/source { Known, Source, Terms }
 import ./core/timing { Memory, Timing }
 import ./core/units { Antenna, Cell, Length, MilliDm, MilliSnr, PositiveLength, Sample }

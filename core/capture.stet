@@ -1,8 +1,8 @@
 // One event, and the cells that it needs saved.
 
-import ./disk { Ask, Request }
 import ./dispersion { Pulse }
 import ./interference { Screening, SourcePercent, Verdict }
+import ./request { Ask, Request }
 import ./units { Cell, Length, MilliDm, MilliSnr, PositiveLength }
 
 // A candidate whose numbers have been checked.

@@ -1,42 +1,23 @@
 // One disk, which copies one slice at a time for its own antennas. It knows what's wanted and what
 // it has copied, and chooses what to copy next.
 
+import ./agenda { Agenda }
 import ./protocol { Fate, Order, Outcome, Piece }
+import ./request { Ask, Request }
 import ./timing { Memory, Timing }
 import ./units { Antenna, Cell, PositiveLength, Sample }
 
-// Cells that one capture wants from every antenna, all with the same strength. They're in order
-// of time, and every disk shares the one list.
-pub type Request { pub readonly capture: Int, strength: Int, cells: Frozen<List<Cell>> }
-  claim every i in 0..@cells.size {
-    every j in i..@cells.size { @cells[i].first_sample <= @cells[j].first_sample }
-  }
-
-pub fn Request.new(capture: Int, strength: Int, cells: [Cell]) -> Request {
-  claim result.capture == capture
-  claim every ask: Ask {
-    result.has(ask) == (ask.capture == capture and ask.strength == strength and cells.has(ask.cell))
-  }
-
-  oldest_first = cells.sorted_by(cell => (cell.first_sample, cell.band))
-  Request { capture, strength, cells: Frozen.of(oldest_first) }
-}
-
-// One cell of a request.
-pub data Ask { capture: Int, cell: Cell, strength: Int }
-
-// Whether it's stronger than another, or as strong and older.
-pub spec fn Ask.outranks(self, other: Ask) -> Bool {
-  @strength > other.strength
-    or @strength == other.strength and @cell.first_sample < other.cell.first_sample
-}
-
-pub spec fn Request.has(self, ask: Ask) -> Bool {
-  @capture == ask.capture and @strength == ask.strength and @cells.has(ask.cell)
-}
-
 // How far a disk has got with a request. There's nothing more to do for the cells before `next`.
 type Queue { request: Request, next: Size = 0 }
+
+// Returns the ask that it has got to, unless it's at its end.
+fn Queue.head(self) -> Ask? {
+  Ask {
+    capture: @request.capture,
+    cell: try @request.cells.get(@next),
+    strength: @request.strength,
+  }
+}
 
 // Fates by their cell's first sample and then its band, so that a time is forgotten in one step.
 pub type Finished = Map<Int, Map<Int, List<Fate>>>
@@ -48,7 +29,10 @@ pub type Disk {
   pub readonly memory: Memory,
   pub readonly first_antenna: Antenna,
   pub readonly end_antenna: Antenna,
-  queues: List<Queue> = [],
+  // By their requests' capture and strength.
+  queues: Map<(Int, Int), Queue> = Map(),
+  // The head of every queue. It may also have heads that queues have since lost.
+  agenda: Agenda = Agenda.new(),
   // The fates of each cell's finished copies. A cell's antennas are copied in order, so the list's
   // size says whose turn it is. That's also what merges requests: whichever asks second finds the
   // cell done.
@@ -77,16 +61,19 @@ pub type Disk {
       and (current.cell.first_sample >= @memory.kept_from or current.order.deadline < @clock)
   }
 
-  // The queues are strongest first, and none has passed a cell that could still be saved.
-  claim every i in 0..@queues.size {
-    every j in i..@queues.size { @queues[i].request.strength >= @queues[j].request.strength }
-  }
-
-  claim every queue in @queues {
-    queue.next <= queue.request.cells.size and every i in 0..queue.next {
-      not is_open(@memory, @finished, @end_antenna - @first_antenna, queue.request.cells[i], @clock)
+  // No queue has passed a cell that could still be saved, and each one's head is on the agenda.
+  claim every key, queue in @queues { key == (queue.request.capture, queue.request.strength) }
+  claim every _, queue in @queues {
+    every i, cell in queue.request.cells {
+      i >= queue.next
+        or not is_open(@memory, @finished, @end_antenna - @first_antenna, cell, @clock)
     }
   }
+
+  claim every _, queue in @queues {
+    if queue.head() is some(head) { @agenda.has(head) }
+  }
+  claim @agenda.due_by < @clock + @memory.timing.copy_samples - @memory.timing.slice_samples
 
   claim every method {
     @number == old @number
@@ -95,8 +82,7 @@ pub type Disk {
   }
 
   claim every method except [set_requests, set_requests_of_all] {
-    @queues.size == (old @queues).size
-      and every i in 0..@queues.size { @queues[i].request == (old @queues)[i].request }
+    every ask: Ask { @is_asked(ask) == (old self).is_asked(ask) }
   }
 
   claim every method except [lengthen_memory] { @memory == old @memory }
@@ -127,7 +113,7 @@ pub spec fn Disk.fate_of(self, piece: Piece, now: Int) -> Fate {
 }
 
 pub spec fn Disk.is_asked(self, ask: Ask) -> Bool {
-  any queue in @queues { queue.request.has(ask) }
+  @queues.get((ask.capture, ask.strength)) is some(queue) and queue.request.has(ask)
 }
 
 pub spec fn Disk.has_turns_left(self, cell: Cell) -> Bool {
@@ -186,9 +172,11 @@ pub fn Disk.lengthen_memory(edit self, buffer_samples: PositiveLength, now: Samp
   @memory = @memory.lengthened(buffer_samples, now)
 
   // There may now be time for a cell that a queue has passed, unless it's overwritten.
-  for edit queue in @queues {
+  for _, edit queue in @queues {
     queue.next = queue.request.cells.partition_point(cell => @memory.is_overwritten(cell, now))
   }
+
+  list_afresh(edit @agenda, @queues)
 }
 
 // Replaces all that a capture has asked for.
@@ -203,9 +191,8 @@ pub fn Disk.set_requests(edit self, capture: Int, requests: [Request]) {
     }
   }
 
-  @queues.retain(queue => queue.request.capture != capture)
-  for request in requests { @queues.push(Queue { request }) }
-  @queues.sort_with((a, b) => a.request.strength > b.request.strength)
+  @queues.retain((_, queue) => queue.request.capture != capture)
+  @add_queues(requests)
 }
 
 // Replaces all that several captures have asked for, with one pass over the queues.
@@ -220,9 +207,31 @@ pub fn Disk.set_requests_of_all(edit self, captures: Set<Int>, requests: [Reques
     }
   }
 
-  @queues.retain(queue => not captures.has(queue.request.capture))
-  for request in requests { @queues.push(Queue { request }) }
-  @queues.sort_with((a, b) => a.request.strength > b.request.strength)
+  @queues.retain((_, queue) => not captures.has(queue.request.capture))
+  @add_queues(requests)
+}
+
+fn Disk.add_queues(edit self, requests: [Request]) {
+  for request in requests {
+    queue = Queue { request }
+    if queue.head() is some(head) { @agenda.add(head) }
+    @queues[(request.capture, request.strength)] = queue
+  }
+
+  // A lost head only leaves the agenda when it comes first, which a weak one may never do.
+  if @agenda.size() > 2 * @queues.size { list_afresh(edit @agenda, @queues) }
+}
+
+fn list_afresh(edit agenda: Agenda, queues: Map<(Int, Int), Queue>) {
+  claim agenda.due_by == old agenda.due_by
+  claim every _, queue in queues {
+    if queue.head() is some(head) { agenda.has(head) }
+  }
+
+  agenda.clear()
+  for _, queue in queues {
+    if queue.head() is some(head) { agenda.add(head) }
+  }
 }
 
 // Orders the oldest slice of the strongest request. Returns none if the disk is busy, or should
@@ -302,7 +311,7 @@ pub fn Disk.choose(edit self, now: Sample) -> Ask? {
 
   // A slice that will be recorded before a copy could end has its say too. If it wins, the disk
   // waits for it, since a weaker copy would hold it up.
-  best = try @most_urgent(now, now + @memory.timing.copy_samples - 1)
+  best = try @most_urgent(now)
   if @memory.timing.recorded_at(best.cell) <= now { best } else { none }
 }
 
@@ -400,93 +409,47 @@ fn finished_count(finished: Finished, cell: Cell) -> Size {
 }
 
 // Returns the strongest and then the oldest cell that can still be saved, of those that will have
-// been recorded at the time `recorded_by`.
-fn Disk.most_urgent(edit self, now: Sample, recorded_by: Int) -> Ask? {
+// been recorded before a copy begun now would end.
+fn Disk.most_urgent(edit self, now: Sample) -> Ask? {
+  spec recorded_by = now + (old @memory).timing.copy_samples - 1
+
   proved require now >= @clock
   claim @clock == now
   claim if result is some(head) { @is_asked(head) and @is_waiting(head.cell, now, recorded_by) }
   claim every ask: Ask {
     if @is_asked(ask) and @is_waiting(ask.cell, now, recorded_by) {
-      is_beaten(ask.cell, ask.strength, result)
+      result is some(head) and not ask.outranks(head)
     }
   }
 
   @clock = proof_only(now)
+  @agenda.move_on(now + @memory.timing.copy_samples - 1 - @memory.timing.slice_samples)
   antennas = @end_antenna - @first_antenna
-  var best: Ask? = none
-  for at, edit queue in @queues {
-    invariant every i in 0..at {
-      every cell in (old @queues)[i].request.cells {
-        if is_open(@memory, @finished, antennas, cell, now)
-            and cell.first_sample + @memory.timing.slice_samples <= recorded_by {
-          is_beaten(cell, (old @queues)[i].request.strength, best)
-        }
-      }
+  while @agenda.first() is some(first) {
+    var next: Ask? = none
+    if edit @queues.get((first.capture, first.strength)) is some(queue) and queue.head() == first {
+      queue.skip_closed(@memory, @finished, antennas, now)
+      next = queue.head()
+      if next == first { return first }
     }
 
-    if best is some(rival) and rival.strength > queue.request.strength { break }
-
-    cell = queue.first_waiting(@memory, @finished, antennas, now, recorded_by) else continue
-    head = Ask { capture: queue.request.capture, cell, strength: queue.request.strength }
-    if best is some(rival) and not head.goes_before(rival) { continue }
-    best = head
-  }
-
-  best
-}
-
-// Moves past the cells that are done or beyond saving, and returns the next if it's recorded in
-// time.
-fn Queue.first_waiting(
-  edit self,
-  memory: Memory,
-  finished: Finished,
-  antennas: Int,
-  now: Sample,
-  recorded_by: Int,
-) -> Cell? {
-  proved require @next <= @request.cells.size
-  proved require every i in 0..@next {
-    not is_open(memory, finished, antennas, @request.cells[i], now)
-  }
-
-  claim @request == old @request and @next <= @request.cells.size
-  claim every i in 0..@next {
-    not is_open(memory, finished, antennas, @request.cells[i], now)
-  }
-
-  claim if result is some(cell) {
-    @request.cells.has(cell)
-      and is_open(memory, finished, antennas, cell, now)
-      and cell.first_sample + memory.timing.slice_samples <= recorded_by
-  }
-
-  claim every cell in @request.cells {
-    if is_open(memory, finished, antennas, cell, now)
-        and cell.first_sample + memory.timing.slice_samples <= recorded_by {
-      result is some(first) and first.first_sample <= cell.first_sample
-    }
-  }
-
-  while @request.cells.get(@next) is some(cell) and memory.timing.recorded_at(cell) <= recorded_by {
-    if not memory.is_too_late(cell, now) and finished_count(finished, cell) < antennas {
-      return cell
-    }
-
-    @next += 1
+    @agenda.replace_first(next)
   }
 
   none
 }
 
-// Whether the best head is stronger than a cell, or as strong and no newer.
-spec fn is_beaten(cell: Cell, strength: Int, best: Ask?) -> Bool {
-  best is some(head)
-    and (head.strength > strength
-      or head.strength == strength and head.cell.first_sample <= cell.first_sample)
-}
+// Moves past the cells that are done or beyond saving.
+fn Queue.skip_closed(edit self, memory: Memory, finished: Finished, antennas: Int, now: Sample) {
+  claim @request == old @request
+  claim every i, cell in @request.cells {
+    if old @next <= i < @next { not is_open(memory, finished, antennas, cell, now) }
+  }
 
-fn Ask.goes_before(self, other: Ask) -> Bool {
-  if @strength != other.strength { return @strength > other.strength }
-  (@cell.first_sample, @cell.band) < (other.cell.first_sample, other.cell.band)
+  claim if @head() is some(head) { is_open(memory, finished, antennas, head.cell, now) }
+
+  while @request.cells.get(@next) is some(cell)
+      and (memory.is_too_late(cell, now) or finished_count(finished, cell) >= antennas) {
+    @next += 1
+  }
 }

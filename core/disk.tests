@@ -87,6 +87,12 @@ test "a capture's new requests replace its old ones" {
   expect disk.run(20) == [(10, 0)]
 }
 
+test "requests that are replaced don't pile up on the agenda" {
+  var disk = one_antenna()
+  for start in 0..1000 by 10 { disk.ask(1, [start]) }
+  expect disk.agenda.size() <= 2 and disk.run(1000) == [(990, 0)]
+}
+
 test "several captures' requests are replaced at once, and the others' stay" {
   var disk = one_antenna()
   for strength in 1..=3 { disk.ask(strength, [10 * strength]) }
