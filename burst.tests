@@ -1143,3 +1143,15 @@ test "captures that tie are saved oldest slice first, and reported in order howe
     expect report.ranges.all(range => range.fates == [:lost_overwritten, :lost_overwritten, :saved])
   }
 }
+
+test "a faint candidate's own slices wait for a capture that's between it and its brightest" {
+  var director = Director.new(strict_array)
+  faint = Candidate { ..typical, milli_dm: 130_000, milli_snr: 10_000 }
+  between = Candidate { ..stronger, milli_snr: 15_000 }
+  expect [typical, faint, between].map(candidate => director.add_candidate(candidate, 13_500))
+    == [1, 1, 2]
+
+  slices = director.run_second(13_500)
+  expect slices[..5] == [(0, 10_000), (0, 10_500), (1, 10_500), (1, 11_000), (1, 11_500)]
+  expect slices[5..] == [(0, 13_000), (1, 13_000), (1, 12_000), (1, 12_500)]
+}

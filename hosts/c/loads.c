@@ -104,6 +104,25 @@ static Night pulsar_night(int seconds, bool is_held_back) {
   return night;
 }
 
+// A pulsar with 30 pulses a second, and 30 trial widths and DMs to each. If they differ, they're
+// brightest at the middle DM.
+static Night crowded_night(int seconds, bool do_trials_differ) {
+  Night night = new_night(large_array(), 900 * seconds);
+  seed = 1;
+  for (int64_t pulse = 0; pulse < 30 * seconds; pulse++) {
+    int64_t start = SECOND + pulse * SECOND / 30, peak = draw(20000, 90000);
+    for (int trial = 0; trial < 30; trial++) {
+      int64_t offset = draw(-4000, 4000), noise = draw(0, 500);
+      burst_Candidate candidate = {.sample = start + trial * 400 / 30, .milli_dm = 56700 + offset};
+      candidate.width = draw(100, 4000);
+      candidate.beam = draw(0, 3);
+      candidate.milli_snr = do_trials_differ ? peak - peak * llabs(offset) / 8000 + noise : peak;
+      night.arrivals[night.count++] = (Arrival){candidate.sample + SECOND, candidate};
+    }
+  }
+  return night;
+}
+
 // The large array with an eighth of its bands and disks, each of which has as much to do.
 static burst_Settings scaled_array(void) {
   static burst_Band bands[BANDS / 8];
@@ -162,6 +181,7 @@ int main(int argc, char **argv) {
 
   seconds = is_full ? 60 : 15;
   compare("A pulsar whose captures all tie", pulsar_night(seconds, true), pulsar_night(seconds, false));
+  compare("A pulsar whose trials differ in brightness", crowded_night(seconds, true), crowded_night(seconds, false));
 
   compare_drawn_nights(is_full ? 10 : 3);
   return failures > 0;
