@@ -137,8 +137,10 @@ static burst_Settings scaled_array(void) {
 }
 
 // Something about a night that shouldn't change what its calls cost.
-typedef enum { PLAIN, LATE_REPORTS, HELD_BACK, EQUAL_EVENTS, TWISTS } Twist;
-static const char *twist_names[TWISTS] = {"plain", "late reports", "a source at 0 percent", "equal events"};
+typedef enum { PLAIN, LATE_REPORTS, HELD_BACK, EQUAL_EVENTS, UNEQUAL_TRIALS, RISING_TRIALS, TWISTS } Twist;
+static const char *twist_names[TWISTS] = {
+  "plain", "late reports", "a source at 0 percent", "equal events", "unequal trials", "rising trials",
+};
 
 // Events at a steady rate. The number decides that rate, their DM and their candidates, whatever
 // the twist. Plain events differ in brightness, and each one's candidates are all alike in that.
@@ -154,6 +156,9 @@ static Night drawn_night(int number, Twist twist) {
       candidate.sample = start + draw(0, 400);
       candidate.width = draw(100, 4000);
       candidate.milli_dm = milli_dm + draw(-4000, 4000);
+      int64_t dimming = draw(0, peak / 2);
+      if (twist == UNEQUAL_TRIALS || twist == HELD_BACK) candidate.milli_snr -= dimming;
+      if (twist == RISING_TRIALS) candidate.milli_snr += 100 * i;
       night.arrivals[night.count++] = (Arrival){start + SECOND + i, candidate};
     }
   }
