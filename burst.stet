@@ -14,7 +14,7 @@ import ./core/dispersion { Pulse, Receiver }
 import ./core/interference { Screening, Verdict }
 import ./core/protocol { Fate, Order, Outcome, Piece }
 import ./core/ranges { Range }
-import ./core/request { Ask }
+import ./core/request { Ask, Need }
 import ./core/source { Known, Source, Terms }
 import ./core/timing { Memory, Timing }
 import ./core/units { Antenna, Cell, Length, MilliDm, MilliSnr, PositiveLength, Sample }
@@ -428,9 +428,11 @@ export fn Director.change_source(edit self, source_id: Int, terms: Source) fails
   if terms.percent == old_percent { return }
   known.reweigh(source_id, edit @captures, @settings.screening)
 
-  // A pulsar may have thousands of captures, so each disk is told about them all at once.
-  (ids, requests) = capture.requests_of(@captures, source_id, @settings.screening)
-  for edit each_disk in @disks { each_disk.set_requests_of_all(ids, requests) }
+  for open in @captures {
+    if open.source == source_id {
+      ask_disks(edit @disks, open, open.all_needs(), @settings.screening)
+    }
+  }
 
   prove every id: Int {
     id == source_id
@@ -559,16 +561,13 @@ export fn Director.add_candidate(edit self, candidate: Candidate, now: Int) -> I
   spec before = @captures[at]
   edit joined = @captures[at]
   id = joined.id
-  has_changed = joined.add(detection, cells, @recent, @settings.grouping, @settings.screening)
+  changed = joined.add(detection, cells, slice, @recent, @settings.grouping, @settings.screening)
   prove joined.has_beams_of(@accepted, @settings.grouping, @settings.screening)
-  if has_changed {
-    if source_id is some(matched) {
-      @sources[matched].decide_place(edit joined, @settings.screening)
-    }
-
-    requests = joined.requests(@settings.screening)
-    for edit each_disk in @disks { each_disk.set_requests(id, requests) }
+  if source_id is some(matched) {
+    @sources[matched].decide_place(edit joined, @settings.screening)
   }
+
+  ask_disks(edit @disks, joined, changed, @settings.screening)
 
   proof capture.beams_give_the_verdict(
     @captures[at],
@@ -623,8 +622,7 @@ fn Director.count_beam(edit self, detection: Detection) {
 
   for edit open in @captures {
     if open.count_beam(detection, @settings.grouping, @settings.screening) {
-      requests = open.requests(@settings.screening)
-      for edit each_disk in @disks { each_disk.set_requests(open.id, requests) }
+      ask_disks(edit @disks, open, open.all_needs(), @settings.screening)
     }
   }
 
@@ -633,6 +631,12 @@ fn Director.count_beam(edit self, detection: Detection) {
   } by {
     capture.beams_give_the_verdict(open, @accepted, @settings.grouping, @settings.screening)
   }
+}
+
+// Tells every disk what a capture now wants, for these needs.
+fn ask_disks(edit disks: List<Disk>, asker: Capture, needs: Set<Need>, screening: Screening) {
+  requests = asker.requests(needs, screening)
+  for edit each_disk in disks { each_disk.set_requests(asker.id, requests) }
 }
 
 spec fn Candidate.detection(self) -> Detection? {
@@ -673,8 +677,8 @@ spec fn Settings.has_joined(
 spec fn Settings.has_grown(self, seen: Detection, before: Capture, after: Capture) -> Bool {
   opaque
   after.has_counted(before, seen) and every cell: Cell {
-    after.needs.get(cell) == before.needs.get(cell)
-      or after.needs.get(cell) == capture.brighter(before.needs.get(cell), seen.milli_snr)
+    after.brightness(cell) == before.brightness(cell)
+      or after.brightness(cell) == capture.brighter(before.brightness(cell), seen.milli_snr)
         and @receiver.touches(seen.pulse, @padding, cell, @timing.slice_samples)
   }
 }
@@ -853,7 +857,9 @@ pub fn interrupts_bring_orders(before: Director, order: Order, now: Int) -> Proo
 // Returns the greatest strength with which a capture wants a cell, or none if none does.
 fn Director.strength_of(self, cell: Cell) -> Int? {
   claim if result is some(strength) {
-    any open in @captures { @wants(Ask { capture: open.id, cell, strength }) }
+    any open in @captures {
+      open.needs.get(cell) is some(need) and @wants(Ask { capture: open.id, need, cell, strength })
+    }
   }
 
   claim every ask: Ask {
@@ -1027,7 +1033,8 @@ fn Director.close(edit self, at: Size) {
   claim @has_forgotten_the_past()
 
   ended = @captures.remove(at)
-  for edit each_disk in @disks { each_disk.set_requests(ended.id, []) }
+  withdrawals = ended.withdrawals()
+  for edit each_disk in @disks { each_disk.set_requests(ended.id, withdrawals) }
 
   for cell, _ in ended.needs { @closed_starts.add(cell.first_sample) }
 

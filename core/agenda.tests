@@ -1,3 +1,4 @@
+import ./request { Need }
 import ./units { Cell }
 
 type Few = Int where 0 <= it <= 3
@@ -9,7 +10,8 @@ test "the due asks come strongest first, then oldest, and then by band" (
   var agenda = Agenda.new(), taken = List<(Few, Few, Few)>()
   agenda.move_on(early - 1)
   for (strength, first_sample, band) in drawn {
-    agenda.add(Ask { capture: 1, cell: Cell { first_sample, band }, strength })
+    need = Need { milli_snr: strength, slice_number: 0 }
+    agenda.add(Ask { capture: 1, need, cell: Cell { first_sample, band }, strength })
   }
 
   agenda.move_on(2)

@@ -2,7 +2,7 @@
 
 import ./dispersion { Pulse }
 import ./interference { Screening, SourcePercent, Verdict }
-import ./request { Ask, Request }
+import ./request { Ask, Group, Need, Request, Requests }
 import ./units { Cell, Length, MilliDm, MilliSnr, PositiveLength }
 
 // A candidate whose numbers have been checked.
@@ -31,13 +31,21 @@ pub type Capture {
   beams: Set<Int> = Set(),
   // For each cell, the brightest detection that needs it. A faint detection's cells stay faint, so
   // that joining a bright one doesn't let it compete with that one's own.
-  pub readonly needs: Map<Cell, MilliSnr> = Map(),
+  pub readonly needs: Map<Cell, Need> = Map(),
+  // The same cells by their need, so that a detection only changes the requests that it overlaps.
+  groups: Map<Need, Group> = Map(),
   // Where its oldest and its newest cells begin.
   pub readonly oldest_start: Int = Int.max_value(),
   pub readonly newest_start: Int = 0,
 }
   claim every cell, _ in @needs { @oldest_start <= cell.first_sample <= @newest_start }
-  claim every _, milli_snr in @needs { milli_snr <= @lead.milli_snr }
+  claim every _, need in @needs { need.milli_snr <= @lead.milli_snr }
+  claim every cell: Cell {
+    every need: Need {
+      is_grouped(@groups, cell, need) == (@needs.get(cell) == need)
+    }
+  }
+
   claim @detections > 0 or @needs.is_empty()
   claim if @needs.is_empty() {
     @oldest_start == Int.max_value() and @newest_start == 0
@@ -45,6 +53,10 @@ pub type Capture {
     (any cell, _ in @needs { cell.first_sample == @oldest_start })
       and any cell, _ in @needs { cell.first_sample == @newest_start }
   }
+
+spec fn is_grouped(groups: Map<Need, Group>, cell: Cell, need: Need) -> Bool {
+  groups.get(need) is some(group) and group.cells.has(cell)
+}
 
 // Makes an empty capture, for a detection that's about to be added.
 pub fn Capture.new(id: Int, source: Int?, percent: SourcePercent, lead: Detection) -> Capture {
@@ -161,16 +173,17 @@ pub fn Capture.count_beam(
 }
 
 // Adds a detection and the cells that it needs. If it's the brightest, the beams are counted again,
-// from the `recent` detections, which have to include it. Returns whether the requests may have
+// from the `recent` detections, which have to include it. Returns the needs whose requests may have
 // changed.
 pub fn Capture.add(
   edit self,
   detection: Detection,
   cells: [Cell],
+  slice: PositiveLength,
   recent: Deque<Detection>,
   grouping: Grouping,
   screening: Screening,
-) -> Bool {
+) -> Set<Need> {
   proved require recent.has(detection) and (@detections > 0 or @lead == detection)
   claim @has_added(old self, detection, cells) and @place == old @place
   claim if old @detections == 0 or @lead != old @lead {
@@ -180,12 +193,14 @@ pub fn Capture.add(
   }
 
   claim cells.is_empty() or not @needs.is_empty()
-  claim result or old @detections > 0 and @lead == old @lead
-  claim result or every ask: Ask { @wants(ask, screening) == (old self).wants(ask, screening) }
+  claim every ask: Ask {
+    result.has(ask.need) or @wants(ask, screening) == (old self).wants(ask, screening)
+  }
 
-  var has_changed = @detections == 0 or detection.milli_snr > @lead.milli_snr
+  standing = (@verdict, @is_dismissed(screening))
+  is_brightest = @detections == 0 or detection.milli_snr > @lead.milli_snr
   @detections += 1
-  if has_changed {
+  if is_brightest {
     @lead = detection
     @beams.clear()
     for at, seen in recent {
@@ -197,20 +212,66 @@ pub fn Capture.add(
     }
   }
 
+  need = Need { milli_snr: detection.milli_snr, slice_number: detection.pulse.sample / slice }
+  var changed = @raise(cells, need)
+  if (@verdict, @is_dismissed(screening)) != standing { changed.add_all(@all_needs()) }
+  changed
+}
+
+// Gives a need to those cells that have none as bright. Returns the needs whose groups changed.
+fn Capture.raise(edit self, cells: [Cell], need: Need) -> Set<Need> {
+  proved require need.milli_snr <= @lead.milli_snr and @detections > 0
+  claim every cell: Cell {
+    known = (old @needs).get(cell)
+    is_raised = cells.has(cell) and not (known is some(was) and was.milli_snr >= need.milli_snr)
+    @needs.get(cell) == if is_raised { some(need) } else { known }
+  }
+
+  claim every cell: Cell {
+    every other: Need {
+      result.has(other) or (@needs.get(cell) == other) == ((old @needs).get(cell) == other)
+    }
+  }
+
+  var raised = List<Cell>(), changed = Set<Need>()
   for cell in cells {
-    if raise(edit @needs, cell, detection.milli_snr) { has_changed = true }
+    if @needs.get(cell) is some(known) {
+      if known.milli_snr >= need.milli_snr { continue }
+      changed.add(known)
+    }
+
+    @needs[cell] = need
+    raised.push(cell)
     @oldest_start = min(@oldest_start, cell.first_sample)
     @newest_start = max(@newest_start, cell.first_sample)
   }
 
-  has_changed
+  if raised.is_empty() { return changed }
+  for fainter in changed { trim_group(edit @groups, fainter, @needs) }
+  if @groups.get(need) is some(group) { raised.extend(group.cells) }
+  @groups[need] = Group.new(raised)
+  changed.add(need)
+  changed
 }
 
-// Keeps the brightest value for a cell, and returns whether that's the new one.
-fn raise(edit needs: Map<Cell, MilliSnr>, cell: Cell, milli_snr: MilliSnr) -> Bool {
-  if needs.get(cell) is some(known) and known >= milli_snr { return false }
-  needs[cell] = milli_snr
-  true
+// Takes out of a need's group the cells that now have another.
+fn trim_group(edit groups: Map<Need, Group>, need: Need, needs: Map<Cell, Need>) {
+  claim every cell: Cell {
+    every other: Need {
+      is_grouped(groups, cell, other)
+        == (is_grouped(old groups, cell, other) and (other != need or needs.get(cell) == need))
+    }
+  }
+
+  group = groups.get(need) else return
+  left = group.cells.filter(cell => needs.get(cell) == need)
+  if left.is_empty() { groups.swap_remove(need) } else { groups[need] = Group.new(left) }
+}
+
+pub fn Capture.all_needs(self) -> Set<Need> {
+  claim every _, need in @needs { result.has(need) }
+
+  Set.of(@groups.keys())
 }
 
 pub fn Capture.set_percent(edit self, percent: SourcePercent) {
@@ -234,57 +295,34 @@ pub fn Capture.is_dismissed(self, screening: Screening) -> Bool {
   @place == :capped or @strength(screening) < screening.min_strength
 }
 
-// Returns what the capture asks of every disk.
-pub fn Capture.requests(self, screening: Screening) -> List<Request> {
-  claim every request in result { request.capture == @id }
+// Returns what the capture asks of every disk, for these needs.
+pub fn Capture.requests(self, needs: Set<Need>, screening: Screening) -> Requests {
+  claim every need: Need { result.has(need) == needs.has(need) }
   claim every ask: Ask {
-    (any request in result { request.has(ask) }) == @wants(ask, screening)
+    if ask.capture == @id and result.get(ask.need) is some(request) {
+      ask.is_in(request) == @wants(ask, screening)
+    }
   }
 
-  if @is_dismissed(screening) { return [] }
-
-  var by_strength = Map<Int, List<Cell>>()
-  for cell, milli_snr in @needs {
-    invariant every strength, cells in by_strength {
-      every listed in cells { @strength_of(listed, screening) == strength }
-    }
-
-    invariant every done, its_snr in @needs {
-      _rest.has(done)
-        or by_strength.get(screening.strength(@verdict, @percent, its_snr)) is some(cells)
-          and cells.has(done)
-    }
-
-    by_strength.get_or_insert(screening.strength(@verdict, @percent, milli_snr), []).push(cell)
-  }
-
-  by_strength.map((strength, cells) => Request.new(@id, strength, cells))
+  var requests = Requests()
+  for need in needs { requests[need] = @request(need, screening) }
+  requests
 }
 
-// Returns the ids of a source's captures, and all that they ask of every disk.
-pub fn requests_of(
-  captures: [Capture],
-  source: Int,
-  screening: Screening,
-) -> (Set<Int>, List<Request>) {
-  claim every id: Int {
-    result.0.has(id) == any open in captures { open.source == source and open.id == id }
-  }
+fn Capture.request(self, need: Need, screening: Screening) -> Request? {
+  if @is_dismissed(screening) { return none }
+  strength = screening.strength(@verdict, @percent, need.milli_snr)
+  Request { strength, group: try @groups.get(need) }
+}
 
-  claim every request in result.1 { result.0.has(request.capture) }
-  claim every ask: Ask {
-    (any request in result.1 { request.has(ask) })
-      == any open in captures { open.source == source and open.wants(ask, screening) }
-  }
+// Returns what takes back all its requests.
+pub fn Capture.withdrawals(self) -> Requests {
+  claim every _, request in result { request is none }
+  claim every _, need in @needs { result.has(need) }
 
-  var ids = Set<Int>(), requests = List<Request>()
-  for open in captures {
-    if open.source != source { continue }
-    ids.add(open.id)
-    requests.append(open.requests(screening))
-  }
-
-  (ids, requests)
+  var requests = Requests()
+  for need, _ in @groups { requests[need] = none }
+  requests
 }
 
 // Returns those samples that no capture spans, from where its oldest cell begins to its newest.
@@ -305,7 +343,7 @@ pub fn unspanned(samples: Set<Int>, captures: [Capture]) -> Set<Int> {
 // Returns the strength with which it asks for a cell, or none if it doesn't.
 pub fn Capture.strength_of(self, cell: Cell, screening: Screening) -> Int? {
   if @is_dismissed(screening) { return none }
-  screening.strength(@verdict, @percent, try @needs.get(cell))
+  screening.strength(@verdict, @percent, (try @needs.get(cell)).milli_snr)
 }
 
 // Returns the cells that it needs, by band and then by time.
@@ -325,10 +363,13 @@ pub fn Capture.cells(self) -> List<Cell> {
 // aside its place.
 pub spec fn Capture.has_added(self, before: Capture, seen: Detection, cells: [Cell]) -> Bool {
   @has_counted(before, seen) and every cell: Cell {
-    known = before.needs.get(cell)
-    @needs.get(cell) == if cells.has(cell) { brighter(known, seen.milli_snr) } else { known }
+    known = before.brightness(cell)
+    @brightness(cell) == if cells.has(cell) { brighter(known, seen.milli_snr) } else { known }
   }
 }
+
+// That of the brightest detection that needs a cell, or none if none does.
+pub spec fn Capture.brightness(self, cell: Cell) -> MilliSnr? { @needs.get(cell)?.milli_snr }
 
 // Whether it's what a capture was before with one more detection, leaving aside its cells.
 pub spec fn Capture.has_counted(self, before: Capture, seen: Detection) -> Bool {
@@ -409,7 +450,7 @@ pub spec fn Capture.is_judged_by(
 
 // The cells that it needs for a detection at least this bright.
 pub spec fn Capture.cells_from(self, milli_snr: Int) -> [Cell] {
-  @needs.keys().filter(cell => @needs.get(cell) is some(need) and need >= milli_snr)
+  @needs.keys().filter(cell => @needs.get(cell) is some(need) and need.milli_snr >= milli_snr)
 }
 
 pub spec fn brighter(known: MilliSnr?, milli_snr: MilliSnr) -> MilliSnr? {
@@ -431,8 +472,8 @@ pub spec fn Capture.wants(self, ask: Ask, screening: Screening) -> Bool {
   ask.capture == @id
     and @place != :capped
     and @is_strong(screening)
-    and @needs.get(ask.cell) is some(milli_snr)
-    and ask.strength == screening.worth(@verdict, @percent, milli_snr)
+    and @needs.get(ask.cell) == ask.need
+    and ask.strength == screening.worth(@verdict, @percent, ask.need.milli_snr)
 }
 
 // Whether it wants every cell that it wanted before, and at least as strongly.
@@ -441,7 +482,8 @@ pub spec fn Capture.wants_no_less(self, before: Capture, screening: Screening) -
     if before.wants(ask, screening) {
       @strength_of(ask.cell, screening) is some(strength)
         and strength >= ask.strength
-        and @wants(Ask { ..ask, strength }, screening)
+        and @needs.get(ask.cell) is some(need)
+        and @wants(Ask { ..ask, need, strength }, screening)
     }
   }
 }

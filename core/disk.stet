@@ -3,20 +3,20 @@
 
 import ./agenda { Agenda }
 import ./protocol { Fate, Order, Outcome, Piece }
-import ./request { Ask, Request }
+import ./request { Ask, Need, Request, Requests }
 import ./timing { Memory, Timing }
 import ./units { Antenna, Cell, PositiveLength, Sample }
 
 // How far a disk has got with a request. There's nothing more to do for the cells before `next`.
 type Queue { request: Request, next: Size = 0 }
 
+// A request's capture and need.
+type QueueKey = (Int, Need)
+
 // Returns the ask that it has got to, unless it's at its end.
-fn Queue.head(self) -> Ask? {
-  Ask {
-    capture: @request.capture,
-    cell: try @request.cells.get(@next),
-    strength: @request.strength,
-  }
+fn Queue.head(self, key: QueueKey) -> Ask? {
+  cell = try @request.group.cells.get(@next)
+  Ask { capture: key.0, need: key.1, cell, strength: @request.strength }
 }
 
 // Fates by their cell's first sample and then its band, so that a time is forgotten in one step.
@@ -29,8 +29,7 @@ pub type Disk {
   pub readonly memory: Memory,
   pub readonly first_antenna: Antenna,
   pub readonly end_antenna: Antenna,
-  // By their requests' capture and strength.
-  queues: Map<(Int, Int), Queue> = Map(),
+  queues: Map<QueueKey, Queue> = Map(),
   // The head of every queue. It may also have heads that queues have since lost.
   agenda: Agenda = Agenda.new(),
   // The fates of each cell's finished copies. A cell's antennas are copied in order, so the list's
@@ -62,16 +61,15 @@ pub type Disk {
   }
 
   // No queue has passed a cell that could still be saved, and each one's head is on the agenda.
-  claim every key, queue in @queues { key == (queue.request.capture, queue.request.strength) }
   claim every _, queue in @queues {
-    every i, cell in queue.request.cells {
+    every i, cell in queue.request.group.cells {
       i >= queue.next
         or not is_open(@memory, @finished, @end_antenna - @first_antenna, cell, @clock)
     }
   }
 
-  claim every _, queue in @queues {
-    if queue.head() is some(head) { @agenda.has(head) }
+  claim every key, queue in @queues {
+    if queue.head(key) is some(head) { @agenda.has(head) }
   }
   claim @agenda.due_by < @clock + @memory.timing.copy_samples - @memory.timing.slice_samples
 
@@ -81,7 +79,7 @@ pub type Disk {
       and @end_antenna == old @end_antenna
   }
 
-  claim every method except [set_requests, set_requests_of_all] {
+  claim every method except [set_requests] {
     every ask: Ask { @is_asked(ask) == (old self).is_asked(ask) }
   }
 
@@ -113,7 +111,7 @@ pub spec fn Disk.fate_of(self, piece: Piece, now: Int) -> Fate {
 }
 
 pub spec fn Disk.is_asked(self, ask: Ask) -> Bool {
-  @queues.get((ask.capture, ask.strength)) is some(queue) and queue.request.has(ask)
+  @queues.get((ask.capture, ask.need)) is some(queue) and ask.is_in(queue.request)
 }
 
 pub spec fn Disk.has_turns_left(self, cell: Cell) -> Bool {
@@ -173,64 +171,48 @@ pub fn Disk.lengthen_memory(edit self, buffer_samples: PositiveLength, now: Samp
 
   // There may now be time for a cell that a queue has passed, unless it's overwritten.
   for _, edit queue in @queues {
-    queue.next = queue.request.cells.partition_point(cell => @memory.is_overwritten(cell, now))
+    queue.next =
+      queue.request.group.cells.partition_point(cell => @memory.is_overwritten(cell, now))
   }
 
   list_afresh(edit @agenda, @queues)
 }
 
-// Replaces all that a capture has asked for.
-pub fn Disk.set_requests(edit self, capture: Int, requests: [Request]) {
-  proved require every request in requests { request.capture == capture }
+// Replaces a capture's requests for some of its needs, and leaves its others alone.
+pub fn Disk.set_requests(edit self, capture: Int, requests: Requests) {
   claim @clock == old @clock
   claim every ask: Ask {
-    if ask.capture == capture {
-      @is_asked(ask) == any request in requests { request.has(ask) }
+    if ask.capture == capture and requests.get(ask.need) is some(request) {
+      @is_asked(ask) == ask.is_in(request)
     } else {
       @is_asked(ask) == (old self).is_asked(ask)
     }
   }
 
-  @queues.retain((_, queue) => queue.request.capture != capture)
-  @add_queues(requests)
-}
-
-// Replaces all that several captures have asked for, with one pass over the queues.
-pub fn Disk.set_requests_of_all(edit self, captures: Set<Int>, requests: [Request]) {
-  proved require every request in requests { captures.has(request.capture) }
-  claim @clock == old @clock
-  claim every ask: Ask {
-    if captures.has(ask.capture) {
-      @is_asked(ask) == any request in requests { request.has(ask) }
+  for need, wanted in requests {
+    key = (capture, need)
+    if wanted is some(request) {
+      queue = Queue { request }
+      if queue.head(key) is some(head) { @agenda.add(head) }
+      @queues[key] = queue
     } else {
-      @is_asked(ask) == (old self).is_asked(ask)
+      @queues.swap_remove(key)
     }
-  }
-
-  @queues.retain((_, queue) => not captures.has(queue.request.capture))
-  @add_queues(requests)
-}
-
-fn Disk.add_queues(edit self, requests: [Request]) {
-  for request in requests {
-    queue = Queue { request }
-    if queue.head() is some(head) { @agenda.add(head) }
-    @queues[(request.capture, request.strength)] = queue
   }
 
   // A lost head only leaves the agenda when it comes first, which a weak one may never do.
   if @agenda.size() > 2 * @queues.size { list_afresh(edit @agenda, @queues) }
 }
 
-fn list_afresh(edit agenda: Agenda, queues: Map<(Int, Int), Queue>) {
+fn list_afresh(edit agenda: Agenda, queues: Map<QueueKey, Queue>) {
   claim agenda.due_by == old agenda.due_by
-  claim every _, queue in queues {
-    if queue.head() is some(head) { agenda.has(head) }
+  claim every key, queue in queues {
+    if queue.head(key) is some(head) { agenda.has(head) }
   }
 
   agenda.clear()
-  for _, queue in queues {
-    if queue.head() is some(head) { agenda.add(head) }
+  for key, queue in queues {
+    if queue.head(key) is some(head) { agenda.add(head) }
   }
 }
 
@@ -427,9 +409,10 @@ fn Disk.most_urgent(edit self, now: Sample) -> Ask? {
   antennas = @end_antenna - @first_antenna
   while @agenda.first() is some(first) {
     var next: Ask? = none
-    if edit @queues.get((first.capture, first.strength)) is some(queue) and queue.head() == first {
+    key = (first.capture, first.need)
+    if edit @queues.get(key) is some(queue) and queue.head(key) == first {
       queue.skip_closed(@memory, @finished, antennas, now)
-      next = queue.head()
+      next = queue.head(key)
       if next == first { return first }
     }
 
@@ -442,13 +425,15 @@ fn Disk.most_urgent(edit self, now: Sample) -> Ask? {
 // Moves past the cells that are done or beyond saving.
 fn Queue.skip_closed(edit self, memory: Memory, finished: Finished, antennas: Int, now: Sample) {
   claim @request == old @request
-  claim every i, cell in @request.cells {
+  claim every i, cell in @request.group.cells {
     if old @next <= i < @next { not is_open(memory, finished, antennas, cell, now) }
   }
 
-  claim if @head() is some(head) { is_open(memory, finished, antennas, head.cell, now) }
+  claim if @request.group.cells.get(@next) is some(cell) {
+    is_open(memory, finished, antennas, cell, now)
+  }
 
-  while @request.cells.get(@next) is some(cell)
+  while @request.group.cells.get(@next) is some(cell)
       and (memory.is_too_late(cell, now) or finished_count(finished, cell) >= antennas) {
     @next += 1
   }

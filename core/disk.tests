@@ -1,11 +1,21 @@
+import ./request { Group }
+
 const quick = Timing { buffer_samples: 100, slice_samples: 10, copy_samples: 5 }
 
 fn one_antenna() -> Disk { Disk.new(0, quick, 0, 1) }
 
+const only_need = Need { milli_snr: 1, slice_number: 0 }
+
+fn Disk.ask_for(edit self, capture: Int, strength: Int, cells: [Cell], need: Need = only_need) {
+  @set_requests(capture, Map.of_pairs([
+    (need, some(Request { strength, group: Group.new(cells) })),
+  ]))
+}
+
 // Asks for the cells of band 0 that begin at these samples. The strength names the capture too.
 fn Disk.ask(edit self, strength: Int, starts: [Int]) {
   cells = starts.map(first_sample => Cell { first_sample, band: 0 })
-  @set_requests(strength, [Request.new(strength, strength, cells)])
+  @ask_for(strength, strength, cells)
 }
 
 // Copies until there's no order, and returns each slice's first sample and antenna.
@@ -59,14 +69,14 @@ test "a stronger request goes first, even if a weaker slice is lost by it" {
 test "of equal requests, the slice that would be overwritten first goes first" {
   var disk = one_antenna()
   disk.ask(1, [20])
-  disk.set_requests(7, [Request.new(7, 1, [Cell { first_sample: 10, band: 1 }])])
+  disk.ask_for(7, 1, [Cell { first_sample: 10, band: 1 }])
   expect disk.run(50) == [(10, 0), (20, 0)]
 }
 
 test "of equal slices of one age, the lowest band goes first, whichever capture wants it" {
   var disk = one_antenna()
   for capture, band in each([0, 1], [1, 0]) {
-    disk.set_requests(capture, [Request.new(capture, 1, [Cell { first_sample: 10, band }])])
+    disk.ask_for(capture, 1, [Cell { first_sample: 10, band }])
   }
 
   expect disk.next_order(50)?.band == 0
@@ -93,13 +103,18 @@ test "requests that are replaced don't pile up on the agenda" {
   expect disk.agenda.size() <= 2 and disk.run(1000) == [(990, 0)]
 }
 
-test "several captures' requests are replaced at once, and the others' stay" {
+test "some of a capture's requests are replaced or withdrawn at once, and the others stay" {
   var disk = one_antenna()
-  for strength in 1..=3 { disk.ask(strength, [10 * strength]) }
-  disk.set_requests_of_all(Set.of([1, 3]), [
-    Request.new(1, 9, [Cell { first_sample: 40, band: 0 }]),
-  ])
-  expect disk.run(50) == [(40, 0), (20, 0)]
+  needs = [1, 2, 3].map(slice_number => Need { milli_snr: 1, slice_number })
+  for at, need in needs {
+    disk.ask_for(1, at, [Cell { first_sample: 10 * at, band: 0 }], need)
+  }
+
+  disk.ask_for(2, 0, [Cell { first_sample: 30, band: 0 }], needs[2])
+
+  newer = Request { strength: 9, group: Group.new([Cell { first_sample: 40, band: 0 }]) }
+  disk.set_requests(1, Map.of_pairs([(needs[0], some(newer)), (needs[2], none)]))
+  expect disk.run(50) == [(40, 0), (10, 0), (30, 0)]
 }
 
 // Returns a slice's fate, and whether it's then ordered again.
@@ -123,7 +138,7 @@ test after_copy {
 test "a disk forgets every band of the times that it's told to, and no others" {
   var disk = one_antenna()
   disk.ask(1, [0, 10, 20, 30, 40, 50])
-  disk.set_requests(7, [Request.new(7, 1, [Cell { first_sample: 30, band: 1 }])])
+  disk.ask_for(7, 1, [Cell { first_sample: 30, band: 1 }])
   _ = disk.run(60)
 
   disk.forget(Set.of([0, 30, 50, 60]), 500)

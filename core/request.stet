@@ -1,30 +1,36 @@
 // What the captures ask of the disks.
 
-import ./units { Cell }
+import ./units { Cell, MilliSnr }
 
-// Cells that one capture wants from every antenna, all with the same strength. They're in order
-// of time, and every disk shares the one list.
-pub type Request {
-  pub readonly capture: Int,
-  pub readonly strength: Int,
-  pub readonly cells: Frozen<List<Cell>>,
+// Why a capture needs a cell: the brightest detection that crosses it, or the first that ties.
+pub data Need {
+  milli_snr: MilliSnr,
+  // The number of the slice in which that detection began. This keeps a long capture's groups
+  // small.
+  slice_number: Int,
 }
+
+// The cells for which a capture has one need. They're in order of time, and the capture and every
+// disk share the one list.
+pub type Group { pub readonly cells: Frozen<List<Cell>> }
   claim every i in 0..@cells.size {
     every j in i..@cells.size { @cells[i].first_sample <= @cells[j].first_sample }
   }
 
-pub fn Request.new(capture: Int, strength: Int, cells: [Cell]) -> Request {
-  claim result.capture == capture
-  claim every ask: Ask {
-    result.has(ask) == (ask.capture == capture and ask.strength == strength and cells.has(ask.cell))
-  }
+pub fn Group.new(cells: [Cell]) -> Group {
+  claim every cell: Cell { result.cells.has(cell) == cells.has(cell) }
 
-  oldest_first = cells.sorted_by(cell => (cell.first_sample, cell.band))
-  Request { capture, strength, cells: Frozen.of(oldest_first) }
+  Group { cells: Frozen.of(cells.sorted_by(cell => (cell.first_sample, cell.band))) }
 }
 
+// A group that's wanted from every antenna.
+pub data Request { strength: Int, group: Group }
+
+// A capture's requests, by their needs. One that's none is withdrawn.
+pub type Requests = Map<Need, Request?>
+
 // One cell of a request.
-pub data Ask { capture: Int, cell: Cell, strength: Int }
+pub data Ask { capture: Int, need: Need, cell: Cell, strength: Int }
 
 // Whether it's stronger than another, or as strong and older.
 pub spec fn Ask.outranks(self, other: Ask) -> Bool {
@@ -32,6 +38,7 @@ pub spec fn Ask.outranks(self, other: Ask) -> Bool {
     or @strength == other.strength and @cell.first_sample < other.cell.first_sample
 }
 
-pub spec fn Request.has(self, ask: Ask) -> Bool {
-  @capture == ask.capture and @strength == ask.strength and @cells.has(ask.cell)
+// Whether it's part of the request for its capture and its need.
+pub spec fn Ask.is_in(self, request: Request?) -> Bool {
+  request is some(made) and made.strength == @strength and made.group.cells.has(@cell)
 }
