@@ -493,7 +493,7 @@ test "a disk that hangs doesn't keep the others from forgetting" {
     expect director.take_final_report(sample + 15_000)?.capture == id
   }
 
-  expect director.disks[1].finished.values().sum(bands => bands.size) == held_up.size
+  expect director.disks[1].finished.size == held_up.size
 
   // The report that was held up has lost nothing.
   _ = director.finish_copy(hung, :failed, 1_000_000)
@@ -502,7 +502,9 @@ test "a disk that hangs doesn't keep the others from forgetting" {
 }
 
 // Returns where the cells that the second disk remembers begin.
-fn Director.remembered_starts(self) -> List<Int> { @disks[1].finished.keys().sorted() }
+fn Director.remembered_starts(self) -> List<Int> {
+  Set.of(@disks[1].finished.keys().map(cell => cell.first_sample)).keys().sorted()
+}
 
 // This needs only the slices that begin at 10,000.
 const brief = Candidate { ..typical, milli_dm: 10_000 }

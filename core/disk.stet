@@ -19,9 +19,6 @@ fn Queue.head(self, key: QueueKey) -> Ask? {
   Ask { capture: key.0, need: key.1, cell, strength: @request.strength }
 }
 
-// Fates by their cell's first sample and then its band, so that a time is forgotten in one step.
-pub type Finished = Map<Int, Map<Int, List<Fate>>>
-
 type Copying { cell: Cell, order: Order }
 
 pub type Disk {
@@ -35,7 +32,9 @@ pub type Disk {
   // The fates of each cell's finished copies. A cell's antennas are copied in order, so the list's
   // size says whose turn it is. That's also what merges requests: whichever asks second finds the
   // cell done.
-  pub readonly finished: Finished = Map(),
+  pub readonly finished: Map<Cell, List<Fate>> = Map(),
+  // Those cells by where they begin, so that forgetting a time doesn't mean looking at them all.
+  finished_by_start: Map<Int, List<Cell>> = Map(),
   copying: Copying? = none,
   orders_given: Size = 0,
   // The latest time that it was given.
@@ -43,10 +42,7 @@ pub type Disk {
 }
   // Turns stay within its own antennas, and the copy under way is the next turn of its cell.
   claim @first_antenna < @end_antenna
-  claim every _, bands in @finished {
-    every _, fates in bands { @first_antenna + fates.size <= @end_antenna }
-  }
-
+  claim every _, fates in @finished { @first_antenna + fates.size <= @end_antenna }
   claim if @copying is some(current) {
     current.order.antenna == @first_antenna + finished_count(@finished, current.cell)
       and current.order.antenna < @end_antenna
@@ -58,6 +54,14 @@ pub type Disk {
   claim if @copying is some(current) {
     current.order.deadline <= current.cell.first_sample + @memory.timing.buffer_samples
       and (current.cell.first_sample >= @memory.kept_from or current.order.deadline < @clock)
+  }
+
+  claim every cell, _ in @finished {
+    @finished_by_start.get(cell.first_sample) is some(cells) and cells.has(cell)
+  }
+
+  claim every start, cells in @finished_by_start {
+    every cell in cells { cell.first_sample == start }
   }
 
   // No queue has passed a cell that could still be saved, and each one's head is on the agenda.
@@ -91,7 +95,7 @@ pub spec fn Disk.serves(self, antenna: Int) -> Bool { @first_antenna <= antenna 
 
 // Returns how a slice's copy ended, if it has had its turn and hasn't been forgotten.
 pub spec fn Disk.remembered(self, piece: Piece) -> Fate? {
-  fates = try fates_in(@finished, piece.cell)
+  fates = try @finished.get(piece.cell)
   turn = piece.antenna - @first_antenna
   if 0 <= turn < fates.size { fates[turn] } else { none }
 }
@@ -143,7 +147,13 @@ spec fn is_past_saving(memory: Memory, cell: Cell, now: Int) -> Bool {
 }
 
 // Whether some antenna has yet to have its turn at a cell, and there's still time for it.
-spec fn is_open(memory: Memory, finished: Finished, antennas: Int, cell: Cell, now: Int) -> Bool {
+spec fn is_open(
+  memory: Memory,
+  finished: Map<Cell, List<Fate>>,
+  antennas: Int,
+  cell: Cell,
+  now: Int,
+) -> Bool {
   finished_count(finished, cell) < antennas and not is_past_saving(memory, cell, now)
 }
 
@@ -342,7 +352,12 @@ pub fn Disk.finish(
     :try_again => return unsaved_fate(@memory, cell, now)
   }
 
-  @finished.get_or_insert(cell.first_sample, Map()).get_or_insert(cell.band, []).push(fate)
+  edit fates = @finished.get_or_insert(cell, [])
+  if fates.is_empty() {
+    @finished_by_start.get_or_insert(cell.first_sample, []).push(cell)
+  }
+
+  fates.push(fate)
   fate
 }
 
@@ -355,7 +370,7 @@ pub fn Disk.append_fates(self, edit fates: List<Fate>, cell: Cell, now: Sample) 
   }
 
   end = fates.size + @end_antenna - @first_antenna
-  if fates_in(@finished, cell) is some(known) { fates.extend(known) }
+  if @finished.get(cell) is some(known) { fates.extend(known) }
 
   // Even past the deadline, the daemon may yet say that the copy ended in time.
   if @cell_being_copied() == cell { fates.push(:pending) }
@@ -379,15 +394,14 @@ pub fn Disk.forget(edit self, starts: Set<Int>, now: Sample) {
   }
 
   @clock = proof_only(now)
-  for start in starts { @finished.swap_remove(start) }
+  for start in starts {
+    cells = @finished_by_start.swap_remove(start) else continue
+    for cell in cells { @finished.swap_remove(cell) }
+  }
 }
 
-fn fates_in(finished: Finished, cell: Cell) -> read List<Fate>? {
-  (try finished.get(cell.first_sample)).get(cell.band)
-}
-
-fn finished_count(finished: Finished, cell: Cell) -> Size {
-  if fates_in(finished, cell) is some(fates) { fates.size } else { 0 }
+fn finished_count(finished: Map<Cell, List<Fate>>, cell: Cell) -> Size {
+  if finished.get(cell) is some(fates) { fates.size } else { 0 }
 }
 
 // Returns the strongest and then the oldest cell that can still be saved, of those that will have
@@ -423,7 +437,13 @@ fn Disk.most_urgent(edit self, now: Sample) -> Ask? {
 }
 
 // Moves past the cells that are done or beyond saving.
-fn Queue.skip_closed(edit self, memory: Memory, finished: Finished, antennas: Int, now: Sample) {
+fn Queue.skip_closed(
+  edit self,
+  memory: Memory,
+  finished: Map<Cell, List<Fate>>,
+  antennas: Int,
+  now: Sample,
+) {
   claim @request == old @request
   claim every i, cell in @request.group.cells {
     if old @next <= i < @next { not is_open(memory, finished, antennas, cell, now) }

@@ -142,7 +142,8 @@ test "a disk forgets every band of the times that it's told to, and no others" {
   _ = disk.run(60)
 
   disk.forget(Set.of([0, 30, 50, 60]), 500)
-  expect disk.finished.keys().sorted() == [10, 20, 40]
+  expect disk.finished.keys().map(cell => cell.first_sample).sorted() == [10, 20, 40]
+  expect disk.finished_by_start.keys().sorted() == [10, 20, 40]
 }
 
 test "a longer memory gives time to a slice that was passed over, unless it's overwritten" {
