@@ -1157,3 +1157,28 @@ test "a faint candidate's own slices wait for a capture that's between it and it
   expect slices[..5] == [(0, 10_000), (0, 10_500), (1, 10_500), (1, 11_000), (1, 11_500)]
   expect slices[5..] == [(0, 13_000), (1, 13_000), (1, 12_000), (1, 12_500)]
 }
+
+// Adds a candidate every 50 samples from 10,000, each a little brighter than the last.
+fn Director.add_rising(edit self, turn: Int, now: Int) -> Int {
+  rising = Candidate { ..typical, sample: 10_000 + 50 * turn, milli_snr: 20_000 + 10 * turn }
+  @add_candidate(Candidate { ..rising, milli_dm: 20_000 }, now)
+}
+
+test "candidates that keep getting brighter make one capture, which is saved newest first" {
+  var director = Director.new(strict_array)
+  for turn in 0..21 { expect director.add_rising(turn, 12_000) == 1 }
+  expect director.run_second(12_000)
+    == [(0, 11_000), (1, 11_000), (0, 10_500), (1, 10_500), (0, 10_000), (1, 10_000)]
+}
+
+test "a capture that never ends only asks about what's still in memory" {
+  var director = Director.new(strict_array)
+  for turn in 0..1000 {
+    expect director.add_rising(turn, 10_001 + 50 * turn) == 1
+
+    // The memory holds 8 slices of each of 2 bands, and the burst reaches up to 2 more.
+    expect director.captures[0].all_needs().size <= 20
+  }
+
+  expect director.report(1).of_antenna(0)[0] == (0, 10_000, 56_000, :lost_overwritten)
+}

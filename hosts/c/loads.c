@@ -11,6 +11,8 @@ typedef struct {
   int64_t reports_from;
   // Whether every candidate is from a source at 0 percent.
   bool is_held_back;
+  // A long capture's report may take as long as it does.
+  bool has_long_capture;
 } Night;
 
 typedef struct {
@@ -65,7 +67,10 @@ static void compare(const char *name, Night load, Night twin) {
     print_cost("load", hard);
     print_cost("twin", easy);
     is_quick = true;
-    for (int kind = 0; kind < CALL_KINDS; kind++) is_quick &= hard.seconds[kind] <= 3 * easy.seconds[kind];
+    for (int kind = 0; kind < CALL_KINDS; kind++) {
+      if (kind == REPORT_CALL && load.has_long_capture) continue;
+      is_quick &= hard.seconds[kind] <= 3 * easy.seconds[kind];
+    }
   }
 
   if (!is_quick) printf("  TOO SLOW\n");
@@ -119,6 +124,20 @@ static Night crowded_night(int seconds, bool do_trials_differ) {
       candidate.milli_snr = do_trials_differ ? peak - peak * llabs(offset) / 8000 + noise : peak;
       night.arrivals[night.count++] = (Arrival){candidate.sample + SECOND, candidate};
     }
+  }
+  return night;
+}
+
+// Interference 100 times a second. If it rises, each candidate is its one capture's new brightest.
+static Night interference_night(int seconds, bool does_rise) {
+  int64_t count = 100 * seconds;
+  Night night = new_night(large_array(), count);
+  night.has_long_capture = does_rise;
+  for (int64_t i = 0; i < count; i++) {
+    int64_t sample = SECOND + i * 3906, milli_snr = 80000 + 10 * (does_rise ? i : count - 1 - i);
+    night.arrivals[night.count++] = (Arrival){sample + SECOND, {
+      .sample = sample, .width = 400, .milli_dm = 1000, .milli_snr = milli_snr,
+    }};
   }
   return night;
 }
@@ -187,6 +206,8 @@ int main(int argc, char **argv) {
   seconds = is_full ? 60 : 15;
   compare("A pulsar whose captures all tie", pulsar_night(seconds, true), pulsar_night(seconds, false));
   compare("A pulsar whose trials differ in brightness", crowded_night(seconds, true), crowded_night(seconds, false));
+
+  compare("Interference that gets brighter", interference_night(30, true), interference_night(30, false));
 
   compare_drawn_nights(is_full ? 10 : 3);
   return failures > 0;
