@@ -187,13 +187,38 @@ static Night drawn_night(int number, Twist twist) {
   return night;
 }
 
+// 80 seconds of interference, which gets brighter for a spell and then begins again. The number
+// decides its rate and DM, and whether other beams see it, so that its verdict keeps changing.
+static Night drawn_interference(int number, int spell_seconds) {
+  seed = number * 0x9e3779b97f4a7c15u;
+  int64_t period = draw(4000, 20000), milli_dm = 10000 << draw(0, 4), beams = 1 + number % 3;
+  int64_t count = 80 * SECOND / period, per_spell = count * spell_seconds / 80;
+  Night night = new_night(scaled_array(), count * beams);
+  night.settings.grouping.max_sample_gap = period;
+  night.settings.screening.max_beams = 1;
+  night.has_long_capture = true;
+  for (int64_t i = 0; i < count; i++) {
+    int64_t start = SECOND + i * period, peak = 80000 + 10 * (i % per_spell);
+    for (int64_t beam = 0; beam < beams; beam++) {
+      night.arrivals[night.count++] = (Arrival){start + SECOND + beam, {
+        .sample = start - beam, .width = 400, .milli_dm = milli_dm, .milli_snr = peak - beam, .beam = beam,
+      }};
+    }
+  }
+  return night;
+}
+
 static void compare_drawn_nights(int nights) {
   for (int number = 1; number <= nights; number++) {
+    char name[80];
     for (Twist twist = PLAIN + 1; twist < TWISTS; twist++) {
-      char name[80];
       snprintf(name, sizeof name, "Drawn night %d, with %s", number, twist_names[twist]);
       compare(name, drawn_night(number, twist), drawn_night(number, PLAIN));
     }
+
+    // Each of the twin's spells is long enough to fill the memory.
+    snprintf(name, sizeof name, "Drawn interference %d, in one long spell", number);
+    compare(name, drawn_interference(number, 80), drawn_interference(number, 10));
   }
 }
 
