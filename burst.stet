@@ -21,7 +21,10 @@ import ./core/units { Antenna, Cell, Length, MilliDm, MilliSnr, PositiveLength, 
 
 pub type AntennaCount = Int where 1 <= it <= 1 << 16
 
-// The candidates that the director accepts. These bound its memory, and the work of one call.
+// The candidates that the director accepts. These bound the slices of one candidate, but nothing
+// limits a capture's length: it grows for as long as each new candidate is its brightest. Its
+// memory grows with it, and so does the time that its report takes, during which no disk gets an
+// order.
 pub data Limits {
   max_milli_dm: MilliDm,
   max_width: PositiveLength,
@@ -217,9 +220,12 @@ pub type Director {
       or seen.pulse.sample + @settings.grouping.max_sample_gap < @now - @settings.limits.max_age
   }
 
-  // Every disk is asked for just what the open captures want.
+  // Of what's still in memory, every disk is asked for just what the open captures want.
+  claim every open in @captures { open.grouped_from <= @memory().oldest_sample(@now) }
   claim every owner in @disks {
-    every ask: Ask { owner.is_asked(ask) == @wants(ask) }
+    every ask: Ask {
+      @is_gone(ask.cell.first_sample, @now) or owner.is_asked(ask) == @wants(ask)
+    }
   }
 
   claim every i in 0..@captures.size {
@@ -558,10 +564,14 @@ export fn Director.add_candidate(edit self, candidate: Candidate, now: Int) -> I
     @captures.push(Capture.new(@captures_opened, source_id, percent, detection))
   }
 
+  oldest_sample = @memory().oldest_sample(time)
   spec before = @captures[at]
   edit joined = @captures[at]
   id = joined.id
-  changed = joined.add(detection, cells, slice, @recent, @settings.grouping, @settings.screening)
+  var changed = joined.drop_overwritten(oldest_sample)
+  changed.add_all(
+    joined.add(detection, cells, slice, @recent, @settings.grouping, @settings.screening)
+  )
   prove joined.has_beams_of(@accepted, @settings.grouping, @settings.screening)
   if source_id is some(matched) {
     @sources[matched].decide_place(edit joined, @settings.screening)

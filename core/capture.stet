@@ -3,7 +3,7 @@
 import ./dispersion { Pulse }
 import ./interference { Screening, SourcePercent, Verdict }
 import ./request { Ask, Group, Need, Request, Requests }
-import ./units { Cell, Length, MilliDm, MilliSnr, PositiveLength }
+import ./units { Cell, Length, MilliDm, MilliSnr, PositiveLength, Sample }
 
 // A candidate whose numbers have been checked.
 pub data Detection { pulse: Pulse, milli_snr: MilliSnr, beam: Int }
@@ -34,6 +34,8 @@ pub type Capture {
   pub readonly needs: Map<Cell, Need> = Map(),
   // The same cells by their need, so that a detection only changes the requests that it overlaps.
   groups: Map<Need, Group> = Map(),
+  // Cells that begin before this sample may be in no group, since they're overwritten.
+  pub readonly grouped_from: ProofOnly<Int> = proof_only(0),
   // Where its oldest and its newest cells begin.
   pub readonly oldest_start: Int = Int.max_value(),
   pub readonly newest_start: Int = 0,
@@ -42,8 +44,12 @@ pub type Capture {
   claim every _, need in @needs { need.milli_snr <= @lead.milli_snr }
   claim every cell: Cell {
     every need: Need {
-      is_grouped(@groups, cell, need) == (@needs.get(cell) == need)
+      if is_grouped(@groups, cell, need) { @needs.get(cell) == need }
     }
+  }
+
+  claim every cell, need in @needs {
+    cell.first_sample < @grouped_from or is_grouped(@groups, cell, need)
   }
 
   claim @detections > 0 or @needs.is_empty()
@@ -186,6 +192,7 @@ pub fn Capture.add(
 ) -> Set<Need> {
   proved require recent.has(detection) and (@detections > 0 or @lead == detection)
   claim @has_added(old self, detection, cells) and @place == old @place
+  claim @grouped_from == old @grouped_from
   claim if old @detections == 0 or @lead != old @lead {
     @has_beams_of(recent.items(), grouping, screening) and @is_judged(screening)
   } else {
@@ -194,7 +201,9 @@ pub fn Capture.add(
 
   claim cells.is_empty() or not @needs.is_empty()
   claim every ask: Ask {
-    result.has(ask.need) or @wants(ask, screening) == (old self).wants(ask, screening)
+    result.has(ask.need)
+      or ask.cell.first_sample < @grouped_from
+      or @wants(ask, screening) == (old self).wants(ask, screening)
   }
 
   standing = (@verdict, @is_dismissed(screening))
@@ -268,8 +277,28 @@ fn trim_group(edit groups: Map<Need, Group>, need: Need, needs: Map<Cell, Need>)
   if left.is_empty() { groups.swap_remove(need) } else { groups[need] = Group.new(left) }
 }
 
+// Drops the groups that are all before the oldest sample in memory, and returns their needs. So a
+// capture that never ends has no more requests than the memory has room for.
+pub fn Capture.drop_overwritten(edit self, oldest_sample: Sample) -> Set<Need> {
+  proved require oldest_sample >= @grouped_from
+  claim @grouped_from == oldest_sample
+  claim identical(self, Capture { ..old self, groups: @groups, grouped_from: @grouped_from })
+
+  @grouped_from = proof_only(oldest_sample)
+  var dropped = Set<Need>()
+  for need, group in @groups {
+    if group.cells.last() is some(newest) and newest.first_sample < oldest_sample {
+      dropped.add(need)
+    }
+  }
+
+  for need in dropped { @groups.swap_remove(need) }
+  dropped
+}
+
+// Returns the needs that it has groups for.
 pub fn Capture.all_needs(self) -> Set<Need> {
-  claim every _, need in @needs { result.has(need) }
+  claim every cell, need in @needs { cell.first_sample < @grouped_from or result.has(need) }
 
   Set.of(@groups.keys())
 }
@@ -301,6 +330,7 @@ pub fn Capture.requests(self, needs: Set<Need>, screening: Screening) -> Request
   claim every ask: Ask {
     if ask.capture == @id and result.get(ask.need) is some(request) {
       ask.is_in(request) == @wants(ask, screening)
+        or ask.cell.first_sample < @grouped_from and not ask.is_in(request)
     }
   }
 
@@ -318,7 +348,7 @@ fn Capture.request(self, need: Need, screening: Screening) -> Request? {
 // Returns what takes back all its requests.
 pub fn Capture.withdrawals(self) -> Requests {
   claim every _, request in result { request is none }
-  claim every _, need in @needs { result.has(need) }
+  claim every cell, need in @needs { cell.first_sample < @grouped_from or result.has(need) }
 
   var requests = Requests()
   for need, _ in @groups { requests[need] = none }
