@@ -867,8 +867,8 @@ pub fn interrupts_bring_orders(before: Director, order: Order, now: Int) -> Proo
 // Returns the greatest strength with which a capture wants a cell, or none if none does.
 fn Director.strength_of(self, cell: Cell) -> Int? {
   claim if result is some(strength) {
-    any open in @captures {
-      open.needs.get(cell) is some(need) and @wants(Ask { capture: open.id, need, cell, strength })
+    any ask: Ask {
+      @wants(ask) and ask.cell == cell and ask.strength == strength
     }
   }
 

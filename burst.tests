@@ -1182,3 +1182,19 @@ test "a capture that never ends only asks about what's still in memory" {
 
   expect director.report(1).of_antenna(0)[0] == (0, 10_000, 56_000, :lost_overwritten)
 }
+
+test "a capture with no strength is saved oldest first, and brightest first once it has some" {
+  screening = Screening { ..strict_array.screening, min_strength: 0 }
+  var director = Director.new(Settings { ..strict_array, screening })
+  terms = Source { lowest_milli_dm: 0, highest_milli_dm: 200_000, beams: [0], percent: 100 }
+  _ = director.add_source(terms)
+  expect director.add_all([(10_000, 20_000, 0), (9990, 9000, 0)], 12_000) == [1, 1]
+
+  percents = each([0], [0, 100], [0, 100, 0])
+  for percent in percents { director.change_source(1, Source { ..terms, percent }) }
+  bright = [(0, 10_000), (0, 10_500), (1, 10_500), (1, 11_000), (1, 11_500)]
+  faint = [(0, 9500), (1, 10_000)]
+  oldest_first = (bright[..] + faint).sorted_by(((band, start)) => (start, band))
+  expect director.run_second(12_000)
+    == if percents.last() == 0 { oldest_first } else { bright[..] + faint }
+}

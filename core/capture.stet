@@ -201,12 +201,12 @@ pub fn Capture.add(
 
   claim cells.is_empty() or not @needs.is_empty()
   claim every ask: Ask {
-    result.has(ask.need)
+    ask.is_about(result)
       or ask.cell.first_sample < @grouped_from
       or @wants(ask, screening) == (old self).wants(ask, screening)
   }
 
-  standing = (@verdict, @is_dismissed(screening))
+  standing = @standing(screening)
   is_brightest = @detections == 0 or detection.milli_snr > @lead.milli_snr
   @detections += 1
   if is_brightest {
@@ -223,8 +223,13 @@ pub fn Capture.add(
 
   need = Need { milli_snr: detection.milli_snr, slice_number: detection.pulse.sample / slice }
   var changed = @raise(cells, need)
-  if (@verdict, @is_dismissed(screening)) != standing { changed.add_all(@all_needs()) }
+  if @standing(screening) != standing { changed.add_all(@all_needs()) }
   changed
+}
+
+// What all its requests depend on, besides its percent.
+fn Capture.standing(self, screening: Screening) -> (Verdict, Bool, Bool) {
+  (@verdict, @is_dismissed(screening), @strength(screening) == 0)
 }
 
 // Gives a need to those cells that have none as bright. Returns the needs whose groups changed.
@@ -324,9 +329,9 @@ pub fn Capture.is_dismissed(self, screening: Screening) -> Bool {
   @place == :capped or @strength(screening) < screening.min_strength
 }
 
-// Returns what the capture asks of every disk, for these needs.
+// Returns what the capture asks of every disk, for these needs and their pools.
 pub fn Capture.requests(self, needs: Set<Need>, screening: Screening) -> Requests {
-  claim every need: Need { result.has(need) == needs.has(need) }
+  claim every need in needs { result.has(need) and result.has(need.pooled()) }
   claim every ask: Ask {
     if ask.capture == @id and result.get(ask.need) is some(request) {
       ask.is_in(request) == @wants(ask, screening)
@@ -335,23 +340,55 @@ pub fn Capture.requests(self, needs: Set<Need>, screening: Screening) -> Request
   }
 
   var requests = Requests()
-  for need in needs { requests[need] = @request(need, screening) }
+  for need in with_pools(needs) { requests[need] = @request(need, screening) }
   requests
 }
 
+fn with_pools(needs: Set<Need>) -> Set<Need> {
+  claim every need in needs { result.has(need) and result.has(need.pooled()) }
+
+  needs.union(Set.of(needs.map(need => need.pooled())))
+}
+
 fn Capture.request(self, need: Need, screening: Screening) -> Request? {
+  claim every ask: Ask {
+    if ask.capture == @id and ask.need == need {
+      ask.is_in(result) == @wants(ask, screening)
+        or ask.cell.first_sample < @grouped_from and not ask.is_in(result)
+    }
+  }
+
   if @is_dismissed(screening) { return none }
+  if @strength(screening) == 0 {
+    return Request { strength: 0, group: try pool(@groups, need) }
+  }
+
   strength = screening.strength(@verdict, @percent, need.milli_snr)
   Request { strength, group: try @groups.get(need) }
+}
+
+// Returns the cells of all the groups that are pooled under a need, if there are any.
+fn pool(groups: Map<Need, Group>, pooled: Need) -> Group? {
+  claim every cell: Cell {
+    (result is some(all) and all.cells.has(cell))
+      == any need, group in groups { need.pooled() == pooled and group.cells.has(cell) }
+  }
+
+  if pooled.milli_snr > 0 { return none }
+  var cells = List<Cell>()
+  for need, group in groups {
+    if need.pooled() == pooled { cells.extend(group.cells) }
+  }
+
+  if cells.is_empty() { none } else { Group.new(cells) }
 }
 
 // Returns what takes back all its requests.
 pub fn Capture.withdrawals(self) -> Requests {
   claim every _, request in result { request is none }
-  claim every cell, need in @needs { cell.first_sample < @grouped_from or result.has(need) }
 
   var requests = Requests()
-  for need, _ in @groups { requests[need] = none }
+  for need in with_pools(@all_needs()) { requests[need] = none }
   requests
 }
 
@@ -502,8 +539,13 @@ pub spec fn Capture.wants(self, ask: Ask, screening: Screening) -> Bool {
   ask.capture == @id
     and @place != :capped
     and @is_strong(screening)
-    and @needs.get(ask.cell) == ask.need
-    and ask.strength == screening.worth(@verdict, @percent, ask.need.milli_snr)
+    and @needs.get(ask.cell) is some(need)
+    and ask.strength == screening.worth(@verdict, @percent, need.milli_snr)
+    and ask.need == @asks_under(need, screening)
+}
+
+pub spec fn Capture.asks_under(self, need: Need, screening: Screening) -> Need {
+  if screening.worth(@verdict, @percent, @lead.milli_snr) == 0 { need.pooled() } else { need }
 }
 
 // Whether it wants every cell that it wanted before, and at least as strongly.
@@ -513,7 +555,7 @@ pub spec fn Capture.wants_no_less(self, before: Capture, screening: Screening) -
       @strength_of(ask.cell, screening) is some(strength)
         and strength >= ask.strength
         and @needs.get(ask.cell) is some(need)
-        and @wants(Ask { ..ask, need, strength }, screening)
+        and @wants(Ask { ..ask, need: @asks_under(need, screening), strength }, screening)
     }
   }
 }

@@ -13,10 +13,11 @@ type Queue { request: Request, next: Size = 0 }
 // A request's capture and need.
 type QueueKey = (Int, Need)
 
-// Returns the ask that it has got to, unless it's at its end.
+// Returns the cell that it has got to, unless it's at its end.
+fn Queue.cell(self) -> Cell? { @request.group.cells.get(@next) }
+
 fn Queue.head(self, key: QueueKey) -> Ask? {
-  cell = try @request.group.cells.get(@next)
-  Ask { capture: key.0, need: key.1, cell, strength: @request.strength }
+  Ask { capture: key.0, need: key.1, cell: try @cell(), strength: @request.strength }
 }
 
 type Copying { cell: Cell, order: Order }
@@ -425,9 +426,8 @@ fn Disk.most_urgent(edit self, now: Sample) -> Ask? {
     var next: Ask? = none
     key = (first.capture, first.need)
     if edit @queues.get(key) is some(queue) and queue.head(key) == first {
-      queue.skip_closed(@memory, @finished, antennas, now)
+      if not queue.skip_closed(@memory, @finished, antennas, now) { return first }
       next = queue.head(key)
-      if next == first { return first }
     }
 
     @agenda.replace_first(next)
@@ -436,25 +436,25 @@ fn Disk.most_urgent(edit self, now: Sample) -> Ask? {
   none
 }
 
-// Moves past the cells that are done or beyond saving.
+// Moves past the cells that are beyond saving, or else past those that are done. Returns whether
+// there were any. It doesn't do both, since a queue that's fallen behind seldom stays first.
 fn Queue.skip_closed(
   edit self,
   memory: Memory,
   finished: Map<Cell, List<Fate>>,
   antennas: Int,
   now: Sample,
-) {
-  claim @request == old @request
+) -> Bool {
+  claim @request == old @request and result == (@next != old @next)
   claim every i, cell in @request.group.cells {
     if old @next <= i < @next { not is_open(memory, finished, antennas, cell, now) }
   }
 
-  claim if @request.group.cells.get(@next) is some(cell) {
-    is_open(memory, finished, antennas, cell, now)
-  }
+  claim if not result and @cell() is some(cell) { is_open(memory, finished, antennas, cell, now) }
 
-  while @request.group.cells.get(@next) is some(cell)
-      and (memory.is_too_late(cell, now) or finished_count(finished, cell) >= antennas) {
-    @next += 1
-  }
+  from = @next
+  while @cell() is some(cell) and memory.is_too_late(cell, now) { @next += 1 }
+  if @next > from { return true }
+  while @cell() is some(cell) and finished_count(finished, cell) >= antennas { @next += 1 }
+  @next > from
 }

@@ -10,6 +10,10 @@ pub data Need {
   slice_number: Int,
 }
 
+// Returns the need under which a capture with no strength asks for this one's cells. All its groups
+// tie, and a disk has to merge those that tie as it goes, so it asks for a slice's groups as one.
+pub fn Need.pooled(self) -> Need { Need { ..self, milli_snr: 0 } }
+
 // The cells for which a capture has one need. They're in order of time, and the capture and every
 // disk share the one list.
 pub type Group { pub readonly cells: Frozen<List<Cell>> }
@@ -41,4 +45,9 @@ pub spec fn Ask.outranks(self, other: Ask) -> Bool {
 // Whether it's part of the request for its capture and its need.
 pub spec fn Ask.is_in(self, request: Request?) -> Bool {
   request is some(made) and made.strength == @strength and made.group.cells.has(@cell)
+}
+
+// Whether it's asked under one of these needs, or one's pool.
+pub spec fn Ask.is_about(self, needs: Set<Need>) -> Bool {
+  any need in needs { @need == need or @need == need.pooled() }
 }

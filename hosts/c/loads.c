@@ -142,7 +142,7 @@ static Night interference_night(int seconds, bool does_rise) {
   return night;
 }
 
-// The large array with an eighth of its bands and disks, each of which has as much to do.
+// The large array with an eighth of its bands and disks.
 static burst_Settings scaled_array(void) {
   static burst_Band bands[BANDS / 8];
   burst_Settings settings = large_array();
@@ -150,7 +150,6 @@ static burst_Settings scaled_array(void) {
   settings.receiver.bands.data = bands;
   settings.receiver.bands.size = BANDS / 8;
   settings.antennas_per_disk.size = DISKS / 8;
-  settings.timing.copy_samples *= 8;
   settings.screening.min_strength = 0;
   return settings;
 }
