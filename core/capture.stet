@@ -249,15 +249,17 @@ fn Capture.raise(edit self, cells: [Cell], need: Need) -> Set<Need> {
 
   var raised = List<Cell>(), changed = Set<Need>()
   for cell in cells {
-    if @needs.get(cell) is some(known) {
+    if edit @needs.get(cell) is some(known) {
       if known.milli_snr >= need.milli_snr { continue }
       changed.add(known)
+      known = need
+    } else {
+      @needs[cell] = need
+      @oldest_start = min(@oldest_start, cell.first_sample)
+      @newest_start = max(@newest_start, cell.first_sample)
     }
 
-    @needs[cell] = need
     raised.push(cell)
-    @oldest_start = min(@oldest_start, cell.first_sample)
-    @newest_start = max(@newest_start, cell.first_sample)
   }
 
   if raised.is_empty() { return changed }
@@ -277,9 +279,8 @@ fn trim_group(edit groups: Map<Need, Group>, need: Need, needs: Map<Cell, Need>)
     }
   }
 
-  group = groups.get(need) else return
-  left = group.cells.filter(cell => needs.get(cell) == need)
-  if left.is_empty() { groups.swap_remove(need) } else { groups[need] = Group.new(left) }
+  left = (groups.get(need) else return).trimmed(needs, need)
+  if left.cells.is_empty() { groups.swap_remove(need) } else { groups[need] = left }
 }
 
 // Drops the groups that are all before the oldest sample in memory, and returns their needs. So a

@@ -24,7 +24,19 @@ pub type Group { pub readonly cells: Frozen<List<Cell>> }
 pub fn Group.new(cells: [Cell]) -> Group {
   claim every cell: Cell { result.cells.has(cell) == cells.has(cell) }
 
-  Group { cells: Frozen.of(cells.sorted_by(cell => (cell.first_sample, cell.band))) }
+  var sorted = copy cells
+  sorted.sort_by_int(cell => cell.band)
+  sorted.sort_by_int(cell => cell.first_sample)
+  Group { cells: Frozen.of(sorted) }
+}
+
+// Returns those of its cells that still have this need.
+pub fn Group.trimmed(self, needs: Map<Cell, Need>, need: Need) -> Group {
+  claim every cell: Cell {
+    result.cells.has(cell) == (@cells.has(cell) and needs.get(cell) == need)
+  }
+
+  Group { cells: Frozen.of(@cells.filter(cell => needs.get(cell) == need)) }
 }
 
 // A group that's wanted from every antenna.

@@ -142,7 +142,7 @@ static Night interference_night(int seconds, bool does_rise) {
   return night;
 }
 
-// The large array with an eighth of its bands and disks.
+// The large array with an eighth of its bands, its disks and the recent candidates that it keeps.
 static burst_Settings scaled_array(void) {
   static burst_Band bands[BANDS / 8];
   burst_Settings settings = large_array();
@@ -150,6 +150,7 @@ static burst_Settings scaled_array(void) {
   settings.receiver.bands.data = bands;
   settings.receiver.bands.size = BANDS / 8;
   settings.antennas_per_disk.size = DISKS / 8;
+  settings.limits.max_age /= 8;
   settings.screening.min_strength = 0;
   return settings;
 }
