@@ -7,13 +7,22 @@ pub type Agenda {
   pub readonly due_by: Int = Int.min_value(),
   due: Heap<Ask> = Heap(),
   later: Heap<Ask> = Heap(),
+  // Each of these stands for a run of cells, none of which has a lower band than its own.
+  aside: Heap<Ask> = Heap(),
 }
   claim is_heap(@due.items(), goes_before) and is_heap(@later.items(), is_older)
+  claim is_heap(@aside.items(), is_stronger_or_lower)
   claim every ask in @due.items() { ask.cell.first_sample <= @due_by }
   claim every ask in @later.items() { ask.cell.first_sample > @due_by }
   claim every method except [move_on] { @due_by == old @due_by }
+  claim every method except [clear, set_aside, take_aside] { identical(@aside, old @aside) }
+  claim every method except [clear, add, move_on, replace_first] {
+    identical(@due, old @due) and identical(@later, old @later)
+  }
 
 pub spec fn Agenda.has(self, ask: Ask) -> Bool { @due.items().has(ask) or @later.items().has(ask) }
+
+pub spec fn Agenda.has_aside(self, ask: Ask) -> Bool { @aside.items().has(ask) }
 
 pub fn Agenda.new() -> Agenda {
   claim result.due_by == Int.min_value()
@@ -21,11 +30,12 @@ pub fn Agenda.new() -> Agenda {
   Agenda {}
 }
 
-pub fn Agenda.size(self) -> Int { @due.size + @later.size }
+pub fn Agenda.size(self) -> Int { @due.size + @later.size + @aside.size }
 
 pub fn Agenda.clear(edit self) {
   @due.clear()
   @later.clear()
+  @aside.clear()
 }
 
 pub fn Agenda.add(edit self, ask: Ask) {
@@ -81,9 +91,49 @@ pub fn Agenda.replace_first(edit self, next: Ask?) {
   }
 }
 
+pub fn Agenda.set_aside(edit self, ask: Ask) {
+  claim @has_aside(ask) and every other: Ask {
+    if (old self).has_aside(other) { @has_aside(other) }
+  }
+
+  @aside.push(ask, is_stronger_or_lower)
+}
+
+// Takes back an ask that was set aside, if its run could have a cell that goes before the first. No
+// cell that begins before `oldest_start` counts.
+pub fn Agenda.take_aside(edit self, oldest_start: Int) -> Ask? {
+  claim every ask: Ask {
+    if (old self).has_aside(ask) { @has_aside(ask) or result == ask }
+  }
+
+  claim result is not none or @is_ahead_of_runs(oldest_start)
+
+  rival = try @aside.peek()
+  if @first() is some(first)
+      and (rival.strength, first.cell.first_sample, first.cell.band)
+        < (first.strength, oldest_start, rival.cell.band) {
+    return none
+  }
+
+  @aside.pop(is_stronger_or_lower)
+}
+
+// Whether the first is stronger than each run that's set aside, or as strong and among the oldest.
+pub spec fn Agenda.is_ahead_of_runs(self, oldest_start: Int) -> Bool {
+  every ask in @aside.items() {
+    @first() is some(first)
+      and (first.strength > ask.strength
+        or first.strength == ask.strength and first.cell.first_sample <= oldest_start)
+  }
+}
+
 fn goes_before(a: Ask, b: Ask) -> Bool {
   if a.strength != b.strength { return a.strength > b.strength }
   (a.cell.first_sample, a.cell.band) < (b.cell.first_sample, b.cell.band)
 }
 
 fn is_older(a: Ask, b: Ask) -> Bool { a.cell.first_sample < b.cell.first_sample }
+
+fn is_stronger_or_lower(a: Ask, b: Ask) -> Bool {
+  a.strength > b.strength or a.strength == b.strength and a.cell.band < b.cell.band
+}

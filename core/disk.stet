@@ -7,17 +7,32 @@ import ./request { Ask, Need, Request, Requests }
 import ./timing { Memory, Timing }
 import ./units { Antenna, Cell, PositiveLength, Sample }
 
-// How far a disk has got with a request. There's nothing more to do for the cells before `next`.
-type Queue { request: Request, next: Size = 0 }
+// How far a disk has got with a request. There's nothing more to do for the cells before `next`,
+// unless it has set some aside.
+type Queue {
+  request: Request,
+  next: Size = 0,
+  // Of the cells that it has set aside, one in the lowest band.
+  aside: Cell? = none,
+} where next <= request.group.cells.size
 
 // A request's capture and need.
 type QueueKey = (Int, Need)
 
+fn key_of(ask: Ask) -> QueueKey { (ask.capture, ask.need) }
+
 // Returns the cell that it has got to, unless it's at its end.
 fn Queue.cell(self) -> Cell? { @request.group.cells.get(@next) }
 
-fn Queue.head(self, key: QueueKey) -> Ask? {
-  Ask { capture: key.0, need: key.1, cell: try @cell(), strength: @request.strength }
+fn Queue.head(self, key: QueueKey) -> Ask? { @ask(key, try @cell()) }
+
+fn Queue.ask(self, key: QueueKey, cell: Cell) -> Ask {
+  Ask { capture: key.0, need: key.1, cell, strength: @request.strength }
+}
+
+spec fn Queue.is_listed(self, key: QueueKey, agenda: Agenda) -> Bool {
+  (if @head(key) is some(head) { agenda.has(head) })
+    and if @aside is some(lowest) { agenda.has_aside(@ask(key, lowest)) }
 }
 
 type Copying { cell: Cell, order: Order }
@@ -28,7 +43,7 @@ pub type Disk {
   pub readonly first_antenna: Antenna,
   pub readonly end_antenna: Antenna,
   queues: Map<QueueKey, Queue> = Map(),
-  // The head of every queue. It may also have heads that queues have since lost.
+  // Every queue's head, and any run that it has set aside. It may also have some that are stale.
   agenda: Agenda = Agenda.new(),
   // The fates of each cell's finished copies. A cell's antennas are copied in order, so the list's
   // size says whose turn it is. That's also what merges requests: whichever asks second finds the
@@ -65,17 +80,16 @@ pub type Disk {
     every cell in cells { cell.first_sample == start }
   }
 
-  // No queue has passed a cell that could still be saved, and each one's head is on the agenda.
+  // No queue has passed a cell that could still be saved, unless it has set a run aside.
   claim every _, queue in @queues {
-    every i, cell in queue.request.group.cells {
+    queue.aside is not none or every i, cell in queue.request.group.cells {
       i >= queue.next
         or not is_open(@memory, @finished, @end_antenna - @first_antenna, cell, @clock)
     }
   }
 
-  claim every key, queue in @queues {
-    if queue.head(key) is some(head) { @agenda.has(head) }
-  }
+  claim every _, queue in @queues { queue.request.is_aligned(@memory.timing.slice_samples) }
+  claim every key, queue in @queues { queue.is_listed(key, @agenda) }
   claim @agenda.due_by < @clock + @memory.timing.copy_samples - @memory.timing.slice_samples
 
   claim every method {
@@ -116,7 +130,7 @@ pub spec fn Disk.fate_of(self, piece: Piece, now: Int) -> Fate {
 }
 
 pub spec fn Disk.is_asked(self, ask: Ask) -> Bool {
-  @queues.get((ask.capture, ask.need)) is some(queue) and ask.is_in(queue.request)
+  @queues.get(key_of(ask)) is some(queue) and ask.is_in(queue.request)
 }
 
 pub spec fn Disk.has_turns_left(self, cell: Cell) -> Bool {
@@ -181,16 +195,16 @@ pub fn Disk.lengthen_memory(edit self, buffer_samples: PositiveLength, now: Samp
   @memory = @memory.lengthened(buffer_samples, now)
 
   // There may now be time for a cell that a queue has passed, unless it's overwritten.
-  for _, edit queue in @queues {
-    queue.next =
-      queue.request.group.cells.partition_point(cell => @memory.is_overwritten(cell, now))
-  }
-
+  for _, edit queue in @queues { queue.go_to(@memory.oldest_sample(now)) }
   list_afresh(edit @agenda, @queues)
 }
 
 // Replaces a capture's requests for some of its needs, and leaves its others alone.
 pub fn Disk.set_requests(edit self, capture: Int, requests: Requests) {
+  proved require every _, wanted in requests {
+    if wanted is some(request) { request.is_aligned(@memory.timing.slice_samples) }
+  }
+
   claim @clock == old @clock
   claim every ask: Ask {
     if ask.capture == capture and requests.get(ask.need) is some(request) {
@@ -211,19 +225,18 @@ pub fn Disk.set_requests(edit self, capture: Int, requests: Requests) {
     }
   }
 
-  // A lost head only leaves the agenda when it comes first, which a weak one may never do.
-  if @agenda.size() > 2 * @queues.size { list_afresh(edit @agenda, @queues) }
+  // A stale ask only leaves the agenda when it comes first, which a weak one may never do.
+  if @agenda.size() > 3 * @queues.size { list_afresh(edit @agenda, @queues) }
 }
 
 fn list_afresh(edit agenda: Agenda, queues: Map<QueueKey, Queue>) {
   claim agenda.due_by == old agenda.due_by
-  claim every key, queue in queues {
-    if queue.head(key) is some(head) { agenda.has(head) }
-  }
+  claim every key, queue in queues { queue.is_listed(key, agenda) }
 
   agenda.clear()
   for key, queue in queues {
     if queue.head(key) is some(head) { agenda.add(head) }
+    if queue.aside is some(lowest) { agenda.set_aside(queue.ask(key, lowest)) }
   }
 }
 
@@ -421,40 +434,82 @@ fn Disk.most_urgent(edit self, now: Sample) -> Ask? {
 
   @clock = proof_only(now)
   @agenda.move_on(now + @memory.timing.copy_samples - 1 - @memory.timing.slice_samples)
-  antennas = @end_antenna - @first_antenna
-  while @agenda.first() is some(first) {
-    var next: Ask? = none
-    key = (first.capture, first.need)
-    if edit @queues.get(key) is some(queue) and queue.head(key) == first {
-      if not queue.skip_closed(@memory, @finished, antennas, now) { return first }
-      next = queue.head(key)
-    }
-
-    @agenda.replace_first(next)
+  loop {
+    if @take_back_run(now) { continue }
+    first = try @agenda.first()
+    is_savable = not @memory.is_too_late(first.cell, now)
+      and finished_count(@finished, first.cell) < @end_antenna - @first_antenna
+    if is_savable and @queues.get(key_of(first))?.head(key_of(first)) == first { return first }
+    @pass_over(first, now)
   }
-
-  none
 }
 
-// Moves past the cells that are beyond saving, or else past those that are done. Returns whether
-// there were any. It doesn't do both, since a queue that's fallen behind seldom stays first.
-fn Queue.skip_closed(
-  edit self,
-  memory: Memory,
-  finished: Map<Cell, List<Fate>>,
-  antennas: Int,
-  now: Sample,
-) -> Bool {
-  claim @request == old @request and result == (@next != old @next)
-  claim every i, cell in @request.group.cells {
-    if old @next <= i < @next { not is_open(memory, finished, antennas, cell, now) }
+// Takes the first ask off the agenda, and moves its queue on if it's still that queue's head.
+fn Disk.pass_over(edit self, first: Ask, now: Sample) {
+  proved require @agenda.first() == first and @clock == now
+  claim @clock == now and @agenda.due_by == old @agenda.due_by
+
+  key = key_of(first)
+  var next: Ask? = none
+  if edit @queues.get(key) is some(queue) and queue.head(key) == first {
+    if @memory.is_too_late(first.cell, now) {
+      queue.go_to(@memory.oldest_start(now))
+      queue.set_aside_run()
+      if queue.aside is some(lowest) { @agenda.set_aside(queue.ask(key, lowest)) }
+    } else {
+      queue.skip_done(@finished, @end_antenna - @first_antenna)
+    }
+
+    next = queue.head(key)
   }
 
-  claim if not result and @cell() is some(cell) { is_open(memory, finished, antennas, cell, now) }
+  @agenda.replace_first(next)
+}
 
-  from = @next
-  while @cell() is some(cell) and memory.is_too_late(cell, now) { @next += 1 }
-  if @next > from { return true }
+// Takes back a run that could have a cell to go before the agenda's first, and returns whether
+// there was one.
+fn Disk.take_back_run(edit self, now: Sample) -> Bool {
+  proved require @clock == now
+  claim @clock == now and @agenda.due_by == old @agenda.due_by
+  claim result or @agenda.is_ahead_of_runs(@memory.oldest_start(now))
+
+  oldest_start = @memory.oldest_start(now)
+  key = key_of(@agenda.take_aside(oldest_start) else return false)
+  if edit @queues.get(key) is some(queue) and queue.aside is not none {
+    queue.go_to(oldest_start)
+    if queue.head(key) is some(head) { @agenda.add(head) }
+  }
+
+  true
+}
+
+// Goes to the first cell that begins at this sample or later, with none set aside.
+fn Queue.go_to(edit self, sample: Int) {
+  claim @request == old @request and @aside is none
+  claim every i, cell in @request.group.cells { (i < @next) == (cell.first_sample < sample) }
+
+  @next = @request.group.cells.partition_point(cell => cell.first_sample < sample)
+  @aside = none
+}
+
+// A disk that's behind only has time for the lowest bands of the oldest cells. If hundreds of
+// queues tie, it would move each one on for every slice's time that's lost. So it sets aside this
+// many of a queue's cells, until it reaches their lowest band. The number changes no answer.
+const run_size = 64
+
+fn Queue.set_aside_run(edit self) {
+  claim @request == old @request and (@aside is not none or @next == old @next)
+
+  run = @request.group.cells[@next..].first_items(run_size)
+  @aside = run.min_by(cell => cell.band)
+  @next += run.size
+}
+
+fn Queue.skip_done(edit self, finished: Map<Cell, List<Fate>>, antennas: Int) {
+  claim @request == old @request and @aside == old @aside
+  claim every i, cell in @request.group.cells {
+    if old @next <= i < @next { finished_count(finished, cell) >= antennas }
+  }
+
   while @cell() is some(cell) and finished_count(finished, cell) >= antennas { @next += 1 }
-  @next > from
 }

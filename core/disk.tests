@@ -1,3 +1,4 @@
+import random
 import ./request { Group }
 
 const quick = Timing { buffer_samples: 100, slice_samples: 10, copy_samples: 5 }
@@ -100,7 +101,7 @@ test "a capture's new requests replace its old ones" {
 test "requests that are replaced don't pile up on the agenda" {
   var disk = one_antenna()
   for start in 0..1000 by 10 { disk.ask(1, [start]) }
-  expect disk.agenda.size() <= 2 and disk.run(1000) == [(990, 0)]
+  expect disk.agenda.size() <= 3 and disk.run(1000) == [(990, 0)]
 }
 
 test "some of a capture's requests are replaced or withdrawn at once, and the others stay" {
@@ -165,4 +166,53 @@ test "a longer memory doesn't get a slice saved again" {
   if now > 100 { disk.forget(Set.of([0]), now) }
   disk.lengthen_memory(200, now)
   expect disk.run(now) == []
+}
+
+// The model tests' requests are too short to fill a run. These have hundreds of cells and mostly
+// tie, and the disk can't keep up.
+test "a disk that's behind always orders the strongest, oldest and lowest cell" (seed: u64) {
+  set_time_limit(120s)
+  var rng = random.new(seed), disk = one_antenna(), now = 0
+  var asked = Map<Int, (Int, List<Cell>)>(), saved = Set<Cell>()
+  for _ in 0..150 {
+    if rng.below(8) == 0 {
+      // A sweep that rises or falls through the bands, with some scatter.
+      (start, slope, scatter) = (now - now % 10, rng.below(5) - 2, 1 + rng.below(40))
+      cells = List.filled_by(rng.below(200), at => Cell {
+        first_sample: max(start - 100 + at / 4 * 10, 0),
+        band: 100 + slope * (at / 4) + rng.below(scatter),
+      })
+
+      (capture, strength) = (rng.below(6), rng.below(6) / 5)
+      asked[capture] = (strength, cells)
+      disk.ask_for(capture, strength, cells)
+    }
+
+    if rng.below(40) == 0 {
+      disk.lengthen_memory(disk.memory.timing.buffer_samples + rng.below(30), now)
+    }
+
+    var waiting = List<(Int, Int, Int)>()
+    for _, (strength, cells) in asked {
+      for cell in cells {
+        is_imminent = cell.first_sample + quick.slice_samples < now + quick.copy_samples
+        if is_imminent and not saved.has(cell) and not disk.memory.is_too_late(cell, now) {
+          waiting.push((-strength, cell.first_sample, cell.band))
+        }
+      }
+    }
+
+    best = waiting.min().map(((_, first_sample, band)) => Cell { first_sample, band })
+    order = disk.next_order(now)
+    if best is some(cell) and quick.recorded_at(cell) <= now {
+      given = order else panic("no order")
+      expect (given.first_sample, given.band) == (cell.first_sample, cell.band)
+      _ = disk.finish(given, :copied, now, now)
+      saved.add(cell)
+    } else {
+      expect order is none
+    }
+
+    now += rng.below(12)
+  }
 }

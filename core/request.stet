@@ -1,6 +1,6 @@
 // What the captures ask of the disks.
 
-import ./units { Cell, MilliSnr }
+import ./units { Cell, MilliSnr, PositiveLength }
 
 // Why a capture needs a cell: the brightest detection that crosses it, or the first that ties.
 pub data Need {
@@ -41,6 +41,11 @@ pub fn Group.trimmed(self, needs: Map<Cell, Need>, need: Need) -> Group {
 
 // A group that's wanted from every antenna.
 pub data Request { strength: Int, group: Group }
+
+// Whether each of its cells begins at a multiple of the slice's length.
+pub spec fn Request.is_aligned(self, slice: PositiveLength) -> Bool {
+  every cell in @group.cells { cell.first_sample % slice == 0 }
+}
 
 // A capture's requests, by their needs. One that's none is withdrawn.
 pub type Requests = Map<Need, Request?>

@@ -39,6 +39,18 @@ pub fn Memory.is_too_late(self, cell: Cell, now: Sample) -> Bool {
   @is_overwritten(cell, now) or now + @timing.copy_samples > @deadline(cell)
 }
 
+// Returns where the oldest cells begin that aren't too late.
+pub fn Memory.oldest_start(self, now: Sample) -> Int {
+  claim every cell: Cell {
+    if cell.first_sample % @timing.slice_samples == 0 {
+      @is_too_late(cell, now) == (cell.first_sample < result)
+    }
+  }
+
+  max(@kept_from, now + @timing.copy_samples - @timing.buffer_samples)
+    .round_up(@timing.slice_samples)
+}
+
 // Returns the memory with a new length from now on. That can't bring back what's been overwritten.
 pub fn Memory.lengthened(self, buffer_samples: PositiveLength, now: Sample) -> Memory {
   proved require buffer_samples >= @timing.buffer_samples
