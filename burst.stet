@@ -222,9 +222,15 @@ pub type Director {
 
   // Of what's still in memory, every disk is asked for just what the open captures want.
   claim every open in @captures { open.grouped_from <= @memory().oldest_sample(@now) }
+  claim every open in @captures {
+    is_heard(open, @disks, @memory().oldest_sample(@now), @settings.screening)
+  }
+
   claim every owner in @disks {
     every ask: Ask {
-      @is_gone(ask.cell.first_sample, @now) or owner.is_asked(ask) == @wants(ask)
+      if owner.is_asked(ask) and not @is_gone(ask.cell.first_sample, @now) {
+        any open in @captures { open.id == ask.capture }
+      }
     }
   }
 
@@ -268,6 +274,17 @@ pub type Director {
   claim every i in 0..@disks.size {
     every j in 0..i { @disks[j].end_antenna <= @disks[i].first_antenna }
   }
+
+// Whether the disks are asked for just what a capture wants, of its cells from this sample on.
+spec fn is_heard(asker: Capture, disks: [Disk], from: Int, screening: Screening) -> Bool {
+  every owner in disks {
+    every ask: Ask {
+      if ask.capture == asker.id and ask.cell.first_sample >= from {
+        owner.is_asked(ask) == asker.wants(ask, screening)
+      }
+    }
+  }
+}
 
 // Whether a capture was only decided if it was undecided and is now strong enough, and only capped
 // if its source has no place left.
@@ -428,16 +445,24 @@ export fn Director.change_source(edit self, source_id: Int, terms: Source) fails
 
   claim capture.are_newest_placed_first(old @captures, @captures)
 
+  spec oldest_sample = @memory().oldest_sample(@now)
   edit known = @sources.get(source_id) else fail :unknown_source
   old_percent = known.terms.percent
   known.terms = Terms.of(terms) else fail :bad_source
   if terms.percent == old_percent { return }
   known.reweigh(source_id, edit @captures, @settings.screening)
 
-  for open in @captures {
-    if open.source == source_id {
-      ask_disks(edit @disks, open, open.all_needs(), @settings.screening)
+  for at, open in @captures {
+    invariant every i, other in @captures {
+      is_heard(
+        if i < at { other } else { (old @captures)[i] },
+        @disks,
+        oldest_sample,
+        @settings.screening,
+      )
     }
+
+    if open.source == source_id { ask_afresh(edit @disks, open, @settings.screening) }
   }
 
   prove every id: Int {
@@ -548,10 +573,18 @@ export fn Director.add_candidate(edit self, candidate: Candidate, now: Int) -> I
 
   time = @checked_time(now, earliest: @now)
   detection = checked_detection(candidate, @settings.limits, time)
+  prove (old self).takes_now(now)
+  prove max(now - @settings.limits.max_age, 0) <= candidate.sample < now
+  prove 1 <= candidate.width <= @settings.limits.max_width
+  prove 0 <= candidate.milli_dm <= @settings.limits.max_milli_dm
+  prove 0 <= candidate.milli_snr <= 1 << 48
   @now = time
   @count_beam(detection)
+  prove identical(@settings, old @settings)
   spec counted = @captures
+  spec asked = @disks
 
+  oldest_sample = @memory().oldest_sample(time)
   slice = @settings.timing.slice_samples
   cells = @settings.receiver.sweep(detection.pulse, @settings.padding, slice)
   source_id = source.find_match(@sources, detection)
@@ -564,7 +597,6 @@ export fn Director.add_candidate(edit self, candidate: Candidate, now: Int) -> I
     @captures.push(Capture.new(@captures_opened, source_id, percent, detection))
   }
 
-  oldest_sample = @memory().oldest_sample(time)
   spec before = @captures[at]
   edit joined = @captures[at]
   id = joined.id
@@ -577,7 +609,18 @@ export fn Director.add_candidate(edit self, candidate: Candidate, now: Int) -> I
     @sources[matched].decide_place(edit joined, @settings.screening)
   }
 
+  prove is_heard(before, asked, oldest_sample, @settings.screening)
+  prove every ask: Ask {
+    ask.cell.first_sample < oldest_sample
+      or ask.is_about(changed)
+      or joined.wants(ask, @settings.screening) == before.wants(ask, @settings.screening)
+  }
+
   ask_disks(edit @disks, joined, changed, @settings.screening)
+  prove is_heard(joined, @disks, oldest_sample, @settings.screening)
+  prove every i, open in counted {
+    i == at or is_heard(open, @disks, oldest_sample, @settings.screening)
+  }
 
   proof capture.beams_give_the_verdict(
     @captures[at],
@@ -586,18 +629,33 @@ export fn Director.add_candidate(edit self, candidate: Candidate, now: Int) -> I
     @settings.screening,
   )
   proof sweep_is_needed(@settings, detection, cells, before, @captures[at])
-  proof needs_only_rise(@settings.screening, detection, cells, before, @captures[at])
+  spec was = (old @captures).get(at) else before
+  proof needs_only_rise(@settings.screening, detection, cells, was, @captures[at])
   prove @settings.has_joined(detection, at, old @captures, @captures)
   prove every cell, _ in @captures[at].needs {
     before.needs.has(cell)
       or cell.first_sample + slice > @now - @settings.limits.max_age - @settings.padding
   }
 
+  prove every i, open in old @captures {
+    every cell, _ in open.needs { @captures[i].needs.has(cell) }
+  }
+
+  prove every cell: Cell {
+    if (old self).needs(cell) { @needs(cell) }
+  }
+
+  prove every i, owner in @disks { identical(owner.finished, (old @disks)[i].finished) }
   prove every i, open in counted { i == at or identical(@captures[i], open) }
   prove every i, open in old @captures {
-    if counted[i].verdict == open.verdict and @captures[i].verdict == open.verdict {
+    if i != at and @captures[i].verdict == open.verdict {
       @captures[i].wants_no_less(open, @settings.screening)
     }
+  }
+
+  prove every i, open in old @captures {
+    @captures[i].wants_no_less(open, @settings.screening)
+      or open.verdict == :sky and @captures[i].verdict != :sky
   }
 
   prove every other: Int {
@@ -625,14 +683,25 @@ fn Director.count_beam(edit self, detection: Detection) {
           and @captures[at].verdict == :local_many_beams)
   }
 
+  spec oldest_sample = @memory().oldest_sample(@now)
   horizon = @now - @settings.limits.max_age - @settings.grouping.max_sample_gap
   while @recent.first() is some(oldest) and oldest.pulse.sample < horizon { @recent.pop_front() }
   @recent.push_back(detection)
   @accepted = proof_only(@accepted + [detection])
 
-  for edit open in @captures {
+  for at, edit open in @captures {
+    invariant every i in at..@captures.size { identical(@captures[i], (old @captures)[i]) }
+    invariant every other in @captures[..at] {
+      other.has_beams_of(@accepted, @settings.grouping, @settings.screening)
+        and other.is_judged(@settings.screening)
+    }
+
+    invariant every other in @captures {
+      is_heard(other, @disks, oldest_sample, @settings.screening)
+    }
+
     if open.count_beam(detection, @settings.grouping, @settings.screening) {
-      ask_disks(edit @disks, open, open.all_needs(), @settings.screening)
+      ask_afresh(edit @disks, open, @settings.screening)
     }
   }
 
@@ -645,8 +714,39 @@ fn Director.count_beam(edit self, detection: Detection) {
 
 // Tells every disk what a capture now wants, for these needs.
 fn ask_disks(edit disks: List<Disk>, asker: Capture, needs: Set<Need>, screening: Screening) {
+  proved require every owner in disks { asker.is_aligned(owner.memory.timing.slice_samples) }
+  claim disks.size == (old disks).size and every at, owner in disks {
+    every ask: Ask {
+      if ask.capture == asker.id and ask.is_about(needs) {
+        ask.cell.first_sample < asker.grouped_from
+          or owner.is_asked(ask) == asker.wants(ask, screening)
+      } else {
+        owner.is_asked(ask) == (old disks)[at].is_asked(ask)
+      }
+    }
+  }
+
   requests = asker.requests(needs, screening)
   for edit each_disk in disks { each_disk.set_requests(asker.id, requests) }
+}
+
+// Tells every disk all that a capture now wants, after a change to its verdict or its percent.
+fn ask_afresh(edit disks: List<Disk>, asker: Capture, screening: Screening) {
+  proved require every owner in disks { asker.is_aligned(owner.memory.timing.slice_samples) }
+  claim disks.size == (old disks).size and every at, owner in disks {
+    every ask: Ask {
+      was_asked = (old disks)[at].is_asked(ask)
+      if ask.capture != asker.id {
+        owner.is_asked(ask) == was_asked
+      } else {
+        ask.cell.first_sample < asker.grouped_from
+          or owner.is_asked(ask) == asker.wants(ask, screening)
+          or was_asked and not asker.could_ask(ask)
+      }
+    }
+  }
+
+  ask_disks(edit disks, asker, asker.all_needs(), screening)
 }
 
 spec fn Candidate.detection(self) -> Detection? {
@@ -763,8 +863,29 @@ export fn Director.next_order(edit self, disk_number: Int, now: Int) -> Order? f
   }
 
   @check_in(disk_number, now)
+  spec checked_in = self
+  prove every ask: Ask {
+    if @disks[disk_number].is_asked(ask) and not @is_gone(ask.cell.first_sample, @now) {
+      @needs(ask.cell)
+    }
+  }
+
   order = @disks[disk_number].next_order(@now)
+  prove if @disks[disk_number].cell_being_copied() is some(cell) { checked_in.needs(cell) }
   proof disk_knows_what_waits(self, disk_number)
+  prove every ask: Ask {
+    if @is_imminent(@disks[disk_number], ask) {
+      @disks[disk_number].is_asked(ask)
+        and @disks[disk_number].is_waiting(ask.cell, @now, @now + @settings.timing.copy_samples - 1)
+    }
+  }
+
+  prove every ask: Ask {
+    if order is some(given) and given.is_for(Piece { antenna: given.antenna, cell: ask.cell }) {
+      @disks[disk_number].is_asked(ask) == @wants(ask)
+    }
+  }
+
   order
 }
 
@@ -852,8 +973,39 @@ pub fn interrupts_bring_orders(before: Director, order: Order, now: Int) -> Proo
 
   var director = copy before
   is_interrupted = director.should_interrupt(order.disk, now)
+  spec asked = director
   _ = director.finish_copy(order, :try_again, now)
   following = director.next_order(order.disk, now)
+  prove every ask: Ask { director.wants(ask) == asked.wants(ask) }
+  prove every ask: Ask {
+    director.is_more_urgent(ask, order) == asked.is_more_urgent(ask, order)
+  }
+
+  prove every ask: Ask {
+    every time: Int {
+      director.is_waiting(director.disks[order.disk], ask, time)
+        == asked.is_waiting(asked.disks[order.disk], ask, time)
+    }
+  }
+
+  spec owner = director.disks[order.disk]
+  prove every ask: Ask {
+    if following is some(next) and next.is_for(Piece { antenna: next.antenna, cell: ask.cell }) {
+      director.is_waiting(owner, ask, now) == director.wants(ask)
+    }
+  }
+
+  prove if now <= order.deadline {
+    is_interrupted == any ask: Ask {
+      director.is_waiting(owner, ask, now)
+        and director.is_more_urgent(ask, order)
+        and every other: Ask {
+          if director.is_imminent(owner, other) { not other.outranks(ask) }
+        }
+    }
+  }
+
+  prove if now <= order.deadline and is_interrupted { following is not none }
   proof_only(
     is_interrupted
       == (following is some(next) and any ask: Ask {
@@ -867,8 +1019,13 @@ pub fn interrupts_bring_orders(before: Director, order: Order, now: Int) -> Proo
 // Returns the greatest strength with which a capture wants a cell, or none if none does.
 fn Director.strength_of(self, cell: Cell) -> Int? {
   claim if result is some(strength) {
-    any ask: Ask {
-      @wants(ask) and ask.cell == cell and ask.strength == strength
+    any open in @captures {
+      open.needs.get(cell) is some(need) and @wants(Ask {
+        capture: open.id,
+        need: open.asks_under(need, @settings.screening),
+        cell,
+        strength,
+      })
     }
   }
 
@@ -1046,14 +1203,88 @@ fn Director.close(edit self, at: Size) {
   withdrawals = ended.withdrawals()
   for edit each_disk in @disks { each_disk.set_requests(ended.id, withdrawals) }
 
-  for cell, _ in ended.needs { @closed_starts.add(cell.first_sample) }
+  starts = ended.starts()
+  @closed_starts.add_all(starts)
 
   // No candidate that's yet to come can need a sample before this.
   horizon = @now - @settings.limits.max_age - @settings.padding
   past = @closed_starts.filter(start => start <= horizon - @settings.timing.slice_samples)
   forgotten = capture.unspanned(past, @captures)
+  prove every i, open in old @captures {
+    i == at or identical(open, @captures[if i < at { i } else { i - 1 }])
+  }
+
+  prove every cell: Cell {
+    if (old self).needs(cell) { @needs(cell) or ended.needs.has(cell) }
+  }
+
+  prove every i, owner in @disks { identical(owner.finished, (old @disks)[i].finished) }
+  prove every start in old @closed_starts { @closed_starts.has(start) }
+  prove every cell, _ in ended.needs { @closed_starts.has(cell.first_sample) }
+  prove every cell, _ in ended.needs { @is_gone(cell.first_sample, @now) }
+  prove every start in starts { @is_gone(start, @now) }
+  prove every start in @closed_starts { starts.has(start) or (old @closed_starts).has(start) }
+  prove every start in @closed_starts { @is_gone(start, @now) }
+  prove every start in past { @closed_starts.has(start) }
+  prove every start in forgotten { @is_gone(start, @now) }
+  prove every open in @captures {
+    every cell, _ in open.needs { not forgotten.has(cell.first_sample) }
+  }
+
+  prove every owner in @disks {
+    if owner.cell_being_copied() is some(cell) { @needs(cell) }
+  }
+
+  prove every owner in @disks {
+    every piece: Piece {
+      owner.remembered(piece) is none
+        or @needs(piece.cell)
+        or @closed_starts.has(piece.cell.first_sample)
+    }
+  }
+
+  prove every owner in old @disks {
+    every ask: Ask {
+      if owner.is_asked(ask) and ask.capture == ended.id { @is_gone(ask.cell.first_sample, @now) }
+    }
+  }
+
+  prove every i, owner in @disks {
+    every ask: Ask {
+      if owner.is_asked(ask) { (old @disks)[i].is_asked(ask) }
+    }
+  }
+
+  prove every id: Int {
+    if id != ended.id and any open in old @captures { open.id == id } {
+      any open in @captures { open.id == id }
+    }
+  }
+
+  spec unforgetting = @disks
+  spec closed = @closed_starts
   for edit each_disk in @disks { each_disk.forget(forgotten, @now) }
   @closed_starts.remove_all(forgotten)
+  prove every start in closed { forgotten.has(start) or @closed_starts.has(start) }
+  prove every i, owner in @disks {
+    every piece: Piece {
+      owner.remembered(piece) is none
+        or not forgotten.has(piece.cell.first_sample)
+          and unforgetting[i].remembered(piece) is not none
+    }
+  }
+
+  prove every start in closed {
+    if start + @settings.timing.slice_samples <= horizon { past.has(start) }
+  }
+
+  prove every owner in @disks {
+    every piece: Piece {
+      if owner.remembered(piece) is not none and not @needs(piece.cell) {
+        closed.has(piece.cell.first_sample) and not forgotten.has(piece.cell.first_sample)
+      }
+    }
+  }
 }
 
 // A capture is final once no candidate can join it, and none of its slices can still be saved.

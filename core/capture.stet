@@ -249,6 +249,15 @@ fn Capture.raise(edit self, cells: [Cell], need: Need) -> Set<Need> {
 
   var raised = List<Cell>(), changed = Set<Need>()
   for cell in cells {
+    invariant every other: Cell {
+      was = (old @needs).get(other)
+      if raised.has(other) {
+        @needs.get(other) == need and if was is some(known) { changed.has(known) }
+      } else {
+        @needs.get(other) == was
+      }
+    }
+
     if edit @needs.get(cell) is some(known) {
       if known.milli_snr >= need.milli_snr { continue }
       changed.add(known)
@@ -263,7 +272,18 @@ fn Capture.raise(edit self, cells: [Cell], need: Need) -> Set<Need> {
   }
 
   if raised.is_empty() { return changed }
-  for fainter in changed { trim_group(edit @groups, fainter, @needs) }
+  for fainter in changed {
+    invariant every cell: Cell {
+      every other: Need {
+        is_grouped(@groups, cell, other)
+          == (is_grouped(old @groups, cell, other)
+            and (not changed.has(other) or _rest.has(other) or @needs.get(cell) == other))
+      }
+    }
+
+    trim_group(edit @groups, fainter, @needs)
+  }
+
   if @groups.get(need) is some(group) { raised.extend(group.cells) }
   @groups[need] = Group.new(raised)
   changed.add(need)
@@ -293,12 +313,25 @@ pub fn Capture.drop_overwritten(edit self, oldest_sample: Sample) -> Set<Need> {
   @grouped_from = proof_only(oldest_sample)
   var dropped = Set<Need>()
   for need, group in @groups {
+    invariant every gone in dropped {
+      every cell: Cell {
+        if is_grouped(@groups, cell, gone) { cell.first_sample < oldest_sample }
+      }
+    }
+
     if group.cells.last() is some(newest) and newest.first_sample < oldest_sample {
       dropped.add(need)
     }
   }
 
-  for need in dropped { @groups.swap_remove(need) }
+  for need in dropped {
+    invariant every other: Need {
+      dropped.has(other) or @groups.get(other) == (old @groups).get(other)
+    }
+
+    @groups.swap_remove(need)
+  }
+
   dropped
 }
 
@@ -332,7 +365,13 @@ pub fn Capture.is_dismissed(self, screening: Screening) -> Bool {
 
 // Returns what the capture asks of every disk, for these needs and their pools.
 pub fn Capture.requests(self, needs: Set<Need>, screening: Screening) -> Requests {
-  claim every need in needs { result.has(need) and result.has(need.pooled()) }
+  claim every ask: Ask { result.has(ask.need) == ask.is_about(needs) }
+  claim every _, wanted in result {
+    if wanted is some(request) {
+      every cell in request.group.cells { @needs.has(cell) }
+    }
+  }
+
   claim every ask: Ask {
     if ask.capture == @id and result.get(ask.need) is some(request) {
       ask.is_in(request) == @wants(ask, screening)
@@ -341,17 +380,27 @@ pub fn Capture.requests(self, needs: Set<Need>, screening: Screening) -> Request
   }
 
   var requests = Requests()
-  for need in with_pools(needs) { requests[need] = @request(need, screening) }
+  all = with_pools(needs)
+  for need in all {
+    invariant every listed, _ in requests { all.has(listed) }
+
+    requests[need] = @request(need, screening)
+  }
+
   requests
 }
 
 fn with_pools(needs: Set<Need>) -> Set<Need> {
-  claim every need in needs { result.has(need) and result.has(need.pooled()) }
+  claim every ask: Ask { result.has(ask.need) == ask.is_about(needs) }
 
   needs.union(Set.of(needs.map(need => need.pooled())))
 }
 
 fn Capture.request(self, need: Need, screening: Screening) -> Request? {
+  claim if result is some(request) {
+    every cell in request.group.cells { @needs.has(cell) }
+  }
+
   claim every ask: Ask {
     if ask.capture == @id and ask.need == need {
       ask.is_in(result) == @wants(ask, screening)
@@ -391,6 +440,18 @@ pub fn Capture.withdrawals(self) -> Requests {
   var requests = Requests()
   for need in with_pools(@all_needs()) { requests[need] = none }
   requests
+}
+
+// Returns the samples at which its cells begin.
+pub fn Capture.starts(self) -> Set<Int> {
+  claim every cell, _ in @needs { result.has(cell.first_sample) }
+  claim every start in result {
+    any cell, _ in @needs { cell.first_sample == start }
+  }
+
+  var starts = Set<Int>()
+  for cell, _ in @needs { starts.add(cell.first_sample) }
+  starts
 }
 
 // Returns those samples that no capture spans, from where its oldest cell begins to its newest.
@@ -543,6 +604,11 @@ pub spec fn Capture.wants(self, ask: Ask, screening: Screening) -> Bool {
     and @needs.get(ask.cell) is some(need)
     and ask.strength == screening.worth(@verdict, @percent, need.milli_snr)
     and ask.need == @asks_under(need, screening)
+}
+
+// Whether it could want this with some verdict and percent, leaving aside the strength.
+pub spec fn Capture.could_ask(self, ask: Ask) -> Bool {
+  @needs.get(ask.cell) is some(need) and (ask.need == need or ask.need == need.pooled())
 }
 
 pub spec fn Capture.asks_under(self, need: Need, screening: Screening) -> Need {

@@ -215,6 +215,14 @@ pub fn Disk.set_requests(edit self, capture: Int, requests: Requests) {
   }
 
   for need, wanted in requests {
+    invariant every key: QueueKey {
+      if key.0 == capture and requests.get(key.1) is some(request) and not _rest.has(key.1) {
+        @queues.get(key)?.request == request
+      } else {
+        @queues.get(key)?.request == (old @queues).get(key)?.request
+      }
+    }
+
     key = (capture, need)
     if wanted is some(request) {
       queue = Queue { request }
@@ -409,9 +417,21 @@ pub fn Disk.forget(edit self, starts: Set<Int>, now: Sample) {
 
   @clock = proof_only(now)
   for start in starts {
-    cells = @finished_by_start.swap_remove(start) else continue
-    for cell in cells { @finished.swap_remove(cell) }
+    invariant every cell: Cell {
+      is_done = starts.has(cell.first_sample) and not _rest.has(cell.first_sample)
+      @finished.get(cell) == if is_done { none } else { (old @finished).get(cell) }
+    }
+
+    remove_all(edit @finished, @finished_by_start.swap_remove(start) else continue)
   }
+}
+
+fn remove_all(edit finished: Map<Cell, List<Fate>>, cells: [Cell]) {
+  claim every cell: Cell {
+    finished.get(cell) == if cells.has(cell) { none } else { (old finished).get(cell) }
+  }
+
+  for cell in cells { finished.swap_remove(cell) }
 }
 
 fn finished_count(finished: Map<Cell, List<Fate>>, cell: Cell) -> Size {
@@ -439,8 +459,47 @@ fn Disk.most_urgent(edit self, now: Sample) -> Ask? {
     first = try @agenda.first()
     is_savable = not @memory.is_too_late(first.cell, now)
       and finished_count(@finished, first.cell) < @end_antenna - @first_antenna
-    if is_savable and @queues.get(key_of(first))?.head(key_of(first)) == first { return first }
+    if is_savable and @queues.get(key_of(first))?.head(key_of(first)) == first {
+      proof first_outranks_all(self, first, now)
+      return first
+    }
+
     @pass_over(first, now)
+  }
+}
+
+proof fn first_outranks_all(owner: Disk, first: Ask, now: Sample) {
+  spec due_by = owner.agenda.due_by
+  spec oldest_start = owner.memory.oldest_start(now)
+
+  require owner.clock == now and owner.agenda.first() == first
+  require owner.agenda.is_ahead_of_runs(oldest_start)
+
+  claim every ask: Ask {
+    if owner.is_asked(ask)
+        and owner.is_waiting(ask.cell, now, due_by + owner.memory.timing.slice_samples) {
+      not ask.outranks(first)
+    }
+  }
+
+  prove every ask: Ask {
+    if owner.is_asked(ask)
+        and owner.is_waiting(ask.cell, now, due_by + owner.memory.timing.slice_samples) {
+      not ask.outranks(first)
+    }
+  } by {
+    key = key_of(ask)
+    queue = owner.queues[key]
+    prove ask.cell.first_sample % owner.memory.timing.slice_samples == 0
+    prove not owner.memory.is_too_late(ask.cell, now)
+    prove ask.cell.first_sample >= oldest_start
+    prove queue.is_listed(key, owner.agenda)
+    if queue.aside is some(lowest) {
+      prove owner.agenda.has_aside(queue.ask(key, lowest))
+    } else {
+      prove queue.head(key) is some(head) and head.cell.first_sample <= ask.cell.first_sample
+      prove queue.head(key) is some(head) and not head.outranks(first)
+    }
   }
 }
 
