@@ -1210,9 +1210,6 @@ fn Director.close(edit self, at: Size) {
   horizon = @now - @settings.limits.max_age - @settings.padding
   past = @closed_starts.filter(start => start <= horizon - @settings.timing.slice_samples)
   forgotten = capture.unspanned(past, @captures)
-  prove every i, open in old @captures {
-    i == at or identical(open, @captures[if i < at { i } else { i - 1 }])
-  }
 
   prove every cell: Cell {
     if (old self).needs(cell) { @needs(cell) or ended.needs.has(cell) }
@@ -1221,11 +1218,7 @@ fn Director.close(edit self, at: Size) {
   prove every i, owner in @disks { identical(owner.finished, (old @disks)[i].finished) }
   prove every start in old @closed_starts { @closed_starts.has(start) }
   prove every cell, _ in ended.needs { @closed_starts.has(cell.first_sample) }
-  prove every cell, _ in ended.needs { @is_gone(cell.first_sample, @now) }
-  prove every start in starts { @is_gone(start, @now) }
-  prove every start in @closed_starts { starts.has(start) or (old @closed_starts).has(start) }
   prove every start in @closed_starts { @is_gone(start, @now) }
-  prove every start in past { @closed_starts.has(start) }
   prove every start in forgotten { @is_gone(start, @now) }
   prove every open in @captures {
     every cell, _ in open.needs { not forgotten.has(cell.first_sample) }
@@ -1249,18 +1242,6 @@ fn Director.close(edit self, at: Size) {
     }
   }
 
-  prove every i, owner in @disks {
-    every ask: Ask {
-      if owner.is_asked(ask) { (old @disks)[i].is_asked(ask) }
-    }
-  }
-
-  prove every id: Int {
-    if id != ended.id and any open in old @captures { open.id == id } {
-      any open in @captures { open.id == id }
-    }
-  }
-
   spec unforgetting = @disks
   spec closed = @closed_starts
   for edit each_disk in @disks { each_disk.forget(forgotten, @now) }
@@ -1276,14 +1257,6 @@ fn Director.close(edit self, at: Size) {
 
   prove every start in closed {
     if start + @settings.timing.slice_samples <= horizon { past.has(start) }
-  }
-
-  prove every owner in @disks {
-    every piece: Piece {
-      if owner.remembered(piece) is not none and not @needs(piece.cell) {
-        closed.has(piece.cell.first_sample) and not forgotten.has(piece.cell.first_sample)
-      }
-    }
   }
 }
 

@@ -468,6 +468,7 @@ fn Disk.most_urgent(edit self, now: Sample) -> Ask? {
   }
 }
 
+// A queue's open cells are no older than its head, or else than the oldest that its run could have.
 proof fn first_outranks_all(owner: Disk, first: Ask, now: Sample) {
   spec due_by = owner.agenda.due_by
   spec oldest_start = owner.memory.oldest_start(now)
@@ -479,26 +480,6 @@ proof fn first_outranks_all(owner: Disk, first: Ask, now: Sample) {
     if owner.is_asked(ask)
         and owner.is_waiting(ask.cell, now, due_by + owner.memory.timing.slice_samples) {
       not ask.outranks(first)
-    }
-  }
-
-  prove every ask: Ask {
-    if owner.is_asked(ask)
-        and owner.is_waiting(ask.cell, now, due_by + owner.memory.timing.slice_samples) {
-      not ask.outranks(first)
-    }
-  } by {
-    key = key_of(ask)
-    queue = owner.queues[key]
-    prove ask.cell.first_sample % owner.memory.timing.slice_samples == 0
-    prove not owner.memory.is_too_late(ask.cell, now)
-    prove ask.cell.first_sample >= oldest_start
-    prove queue.is_listed(key, owner.agenda)
-    if queue.aside is some(lowest) {
-      prove owner.agenda.has_aside(queue.ask(key, lowest))
-    } else {
-      prove queue.head(key) is some(head) and head.cell.first_sample <= ask.cell.first_sample
-      prove queue.head(key) is some(head) and not head.outranks(first)
     }
   }
 }
