@@ -151,7 +151,7 @@ spec fn Capture.is_close(self, pulse: Pulse, grouping: Grouping, screening: Scre
 spec fn Capture.sample_gap(self, pulse: Pulse) -> Int { (@lead.pulse.sample - pulse.sample).abs() }
 
 // Counts a detection's beam if it's near and bright enough, whichever capture it joins. Returns
-// whether that changed the verdict.
+// whether that changed its standing.
 pub fn Capture.count_beam(
   edit self,
   seen: Detection,
@@ -159,7 +159,8 @@ pub fn Capture.count_beam(
   screening: Screening,
 ) -> Bool {
   claim @is_rejudged(old self)
-  claim result == (@verdict != old @verdict)
+  claim result == (@standing(screening) != (old self).standing(screening))
+  claim result or every ask: Ask { @wants(ask, screening) == (old self).wants(ask, screening) }
   claim if @counts(seen, grouping, screening) {
     @is_judged(screening) and @beams.size >= (old @beams).size and every beam: Int {
       @beams.has(beam) == (beam == seen.beam or (old @beams).has(beam))
@@ -172,10 +173,10 @@ pub fn Capture.count_beam(
   is_bright = seen.milli_snr * 2 >= @lead.milli_snr
   if not is_bright or not @is_near(seen.pulse, grouping, screening) { return false }
 
-  before = @verdict
+  before = @standing(screening)
   @beams.add(seen.beam)
   @verdict = screening.judge(@lead.pulse.milli_dm, @beams.size)
-  @verdict != before
+  @standing(screening) != before
 }
 
 // Adds a detection and the cells that it needs. If it's the brightest, the beams are counted again,
@@ -227,9 +228,10 @@ pub fn Capture.add(
   changed
 }
 
-// What all its requests depend on, besides its percent.
-fn Capture.standing(self, screening: Screening) -> (Verdict, Bool, Bool) {
-  (@verdict, @is_dismissed(screening), @strength(screening) == 0)
+// What all its requests depend on, besides its percent. With no strength, its verdict doesn't
+// count.
+fn Capture.standing(self, screening: Screening) -> (Verdict?, Bool) {
+  (if @strength(screening) > 0 { some(@verdict) } else { none }, @is_dismissed(screening))
 }
 
 // Gives a need to those cells that have none as bright. Returns the needs whose groups changed.

@@ -188,7 +188,8 @@ static Night drawn_night(int number, Twist twist) {
 }
 
 // 80 seconds of interference, which gets brighter for a spell and then begins again. The number
-// decides its rate and DM, and whether other beams see it, so that its verdict keeps changing.
+// decides its rate, its DM, whether it's held back, and whether other beams see it, so that its
+// verdict keeps changing.
 static Night drawn_interference(int number, int spell_seconds) {
   seed = number * 0x9e3779b97f4a7c15u;
   int64_t period = draw(4000, 20000), milli_dm = 10000 << draw(0, 4), beams = 1 + number % 3;
@@ -197,6 +198,7 @@ static Night drawn_interference(int number, int spell_seconds) {
   night.settings.grouping.max_sample_gap = period;
   night.settings.screening.max_beams = 1;
   night.has_long_capture = true;
+  night.is_held_back = number % 2 == 0;
   for (int64_t i = 0; i < count; i++) {
     int64_t start = SECOND + i * period, peak = 80000 + 10 * (i % per_spell);
     for (int64_t beam = 0; beam < beams; beam++) {
