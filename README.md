@@ -49,7 +49,19 @@ Start from [demo.c](hosts/c/demo.c), which fills in the settings, and [daemon.c]
 - Use a director from one thread at a time. If you lock it, read the clock inside the lock.
 - Free results with `burst_drop_Report`, `burst_drop_IntList` and `burst_drop_Director`.
 
-With 256 antennas, 1,024 bands and 32 disks, in a storm of 300 candidates a second from ten events, an order took under 1 µs, a candidate 0.4 ms, and a final report about 15 ms. Reports keep, so take them when the disks can spare that time. Nothing limits the number of open captures, and each takes about 250 KB there and slows the calls a little. With 100 separate bursts a second and a `max_age` of a minute, the director took 1.5 GB and about a whole core. After half a minute of that, the orders for a fainter burst took 5 µs each.
+### What it costs
+
+No disk gets an order while a call runs. With 256 antennas, 1,024 bands and 32 disks, in a storm of 300 candidates a second from ten events, an order took under 1 µs, a candidate 0.1 ms, and a final report about 5 ms. Those hardly change if an event's candidates differ in brightness, or if captures tie. Hundreds of tied captures whose sweeps overlap made the disks' calls up to three times slower.
+
+Reports keep, so take them when the disks can spare that time. One that's left for later costs about the same. The slowest are those that free a long sweep's fates, at about 60 ms for a sweep of 30 seconds. Nothing limits the number of open captures, and each takes about 250 KB there and slows the calls a little. 6,000 of them took 1.4 GB.
+
+**Nothing limits a capture's length,** and `limits` only bounds one candidate. A capture grows for as long as each new candidate is its brightest, as when interference keeps getting brighter. On that array, each second of such a capture costs:
+
+- About 80 ms in the call that returns its report, so 2.5 s after 30 seconds. **After 100 seconds, its report takes as long as an 8-second memory lasts,** and a burst that comes meanwhile can be lost. The same goes for `report`. A narrow `max_sample_gap` makes long captures less likely.
+- About 5 MB, until its final report is taken.
+- About 1 ms in the rare candidate that makes room for more, each time that the capture doubles in length.
+
+Its other candidates cost the same however long it has lasted. One that changes its verdict takes up to 2 ms, once the capture fills the memory.
 
 The director also keeps the candidates of the last `max_age` and `max_sample_gap`, at 40 bytes each, and looks through them whenever a capture gets a new brightest. In that storm, with a `max_age` of 20 seconds, a look takes under 20 µs, and with only two bands to save, the director held 2 MB after ten minutes and after four hours alike. At 10,000 candidates a second, a look takes 0.3 ms, so it couldn't keep up if most of them were a new brightest.
 
@@ -70,7 +82,7 @@ A bright pulsar can take every disk, and a faint repeater can be dismissed. So n
 - A new percent applies at once to the source's open captures. A new cap only decides those that are still undecided. After `remove_source`, they keep their source, last percent and places.
 - A report gives its `source`, or 0, and `is_capped`. A capped capture still shows its strength, and has a full report.
 
-The storm above took 2.0 s with 3,000 sources of ten beams each that no candidate matched, and 1.9 s with none. Each candidate looks through all the sources. An event that's split among sources gets a capture for each, at the usual cost. A new percent takes about 60 µs for each of that source's open captures, so 0.4 s for 6,000. A removed source's memory is freed at once.
+3,000 sources of ten beams each that no candidate matched added about 0.1 s to 20 seconds of the storm above. Each candidate looks through all the sources. An event that's split among sources gets a capture for each, at the usual cost. A new percent took 30 ms for 6,000 of that source's open captures. A removed source's memory is freed at once.
 
 ## Lengthening the memory
 
@@ -84,7 +96,7 @@ If the recording gets more memory during the night, call `lengthen_memory` with 
 - **Only a restart can shorten the memory,** so restart the director before you give memory back, or if you passed too great a length.
 - No other setting changes. So if you want later candidates once the memory is longer, allow for them in `max_age` from the start.
 
-A final report waits until its slices are overwritten, so captures may stay open for longer, at the cost given above. With 6,000 open captures and 32 disks, the call took 30 ms.
+A final report waits until its slices are overwritten, so captures may stay open for longer, at the cost given above. With 6,000 open captures and 32 disks, the call took 60 ms.
 
 ## What's proved
 
@@ -119,10 +131,11 @@ The header from `stet release` lists each `claim every method` as not proved, an
 
 - The formula for the delay, against the textbook's ([core/dispersion.tests](core/dispersion.tests), [tests/arrays.tests](tests/arrays.tests)).
 - Which band or antenna goes first among equal slices, which reason a refusal gives (except that `lengthen_memory` checks its time first), that a retry's serial is new, and that neighboring ranges with the same fates are merged.
-- That the rules add up, so that a strong burst saves as many slices among weaker candidates as it does alone ([tests/harm.tests](tests/harm.tests)). The exceptions are when they show it to be in too many beams, or have used up its source's cap. The tests have a daemon that interrupts at once, and a memory that isn't lengthened. [REVIEWS.md](REVIEWS.md) has a case where the rule fails after a lengthening.
+- That the rules add up, so that a strong burst saves as many slices among weaker candidates as it does alone ([tests/harm.tests](tests/harm.tests)). The exceptions are when they show it to be in too many beams, or have used up its source's cap. The tests have a daemon that interrupts at once, and a memory that isn't lengthened. [REVIEWS.md](REVIEWS.md) has rare cases where a weaker candidate does cost a stronger one a slice: after a lengthening, and among three bursts.
 - That a held-back pulsar in one beam costs a fainter burst nothing, if it's the weaker after its percent.
 - That the director's picture of a growing memory matches buffers that fill a sample at a time, and that enough memory saves all of a crowded moment that's still there.
 - That old candidates and removed sources don't fill memory as the night goes on.
+- What the calls cost. [loads.c](hosts/c/loads.c) times late reports, tied captures, candidates that differ in brightness and interference that gets brighter, each against a like load that's easy. [slow/loads.sh](slow/loads.sh) runs them at full length.
 - Calls from C. [tests.c](hosts/c/tests.c) runs the storm above, as it is, with sources, and with the memory doubled partway. Each time it checks over 4 million copies against the reports.
 
 Random runs also compare every order, interrupt and report with a plain model ([tests/model.tests](tests/model.tests)), with wild times among the calls, sources that come, change and go, and a memory that grows. Its arrays have bands in any order, copies and paddings of up to three slices, up to four antennas on a disk, and spans that end at a slice's edge.

@@ -234,8 +234,9 @@ int main(int argc, char **argv) {
   compare("A pulsar whose captures all tie", pulsar_night(seconds, true), pulsar_night(seconds, false));
   compare("A pulsar whose trials differ in brightness", crowded_night(seconds, true), crowded_night(seconds, false));
 
-  compare("Interference that gets brighter", interference_night(30, true), interference_night(30, false));
+  seconds = is_full ? 30 : 10;
+  compare("Interference that gets brighter", interference_night(seconds, true), interference_night(seconds, false));
 
-  compare_drawn_nights(is_full ? 10 : 3);
+  compare_drawn_nights(is_full ? 10 : 2);
   return failures > 0;
 }
