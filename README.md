@@ -63,7 +63,7 @@ Reports keep, so take them when the disks can spare that time. One that's left f
 
 Its other candidates cost the same however long it has lasted. One that changes its verdict takes up to 2 ms, once the capture fills the memory.
 
-The director also keeps the candidates of the last `max_age` and `max_sample_gap`, at 40 bytes each, and looks through them whenever a capture gets a new brightest. In that storm, with a `max_age` of 20 seconds, a look takes under 20 µs, and with only two bands to save, the director held 2 MB after ten minutes and after four hours alike. At 10,000 candidates a second, a look takes 0.3 ms, so it couldn't keep up if most of them were a new brightest.
+The director also keeps the candidates of the last `max_age` and `max_sample_gap`, at 40 bytes each, and looks through them whenever a capture gets a new brightest. In that storm, with a `max_age` of 20 seconds, a look takes under 20 µs, and with only two bands to save, the director held 4 MB after ten minutes and after an hour alike. At 10,000 candidates a second, a look takes 0.3 ms, so it couldn't keep up if most of them were a new brightest.
 
 ## Known sources
 
@@ -82,7 +82,7 @@ A bright pulsar can take every disk, and a faint repeater can be dismissed. So n
 - A new percent applies at once to the source's open captures. A new cap only decides those that are still undecided. After `remove_source`, they keep their source, last percent and places.
 - A report gives its `source`, or 0, and `is_capped`. A capped capture still shows its strength, and has a full report.
 
-3,000 sources of ten beams each that no candidate matched added about 0.1 s to 20 seconds of the storm above. Each candidate looks through all the sources. An event that's split among sources gets a capture for each, at the usual cost. A new percent took 30 ms for 6,000 of that source's open captures. A removed source's memory is freed at once.
+Twenty seconds of the storm above took under 2 s, with no sources and with 3,000 of ten beams each that no candidate matched. Each candidate looks through all the sources. An event that's split among sources gets a capture for each, at the usual cost. A new percent took 30 ms for 6,000 of that source's open captures. A removed source's memory is freed at once.
 
 ## Lengthening the memory
 
