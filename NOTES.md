@@ -2,22 +2,16 @@
 
 ## Rules that must always hold
 1. No slice is saved twice.
-2. No slice is requested before it's recorded, or too late for the copy to end before it's overwritten.
-3. A weaker candidate never takes a disk that a stronger one needs. That goes by strength, and a dismissed or capped capture needs no disk.
-4. A report lists each slice of its capture exactly once, and calls it saved only if it was copied whole before it was overwritten.
-5. In every band, a capture covers the whole time that the burst takes to cross that band.
-6. A disk never stands idle while it could save a slice without holding up a stronger candidate.
-7. A bad candidate, time, disk, order, source or length is refused, and changes nothing, not even the clock.
-8. Given a capture's brightest candidate, its verdict depends only on the candidates within both gaps of that one: never on their order, or on when reports were taken.
-9. A candidate outside the gaps of a capture's brightest never counts against that capture.
-10. A time that's too far ahead is refused by every call that takes a time, and changes nothing.
-11. Adding, changing or removing a source leaves every open capture that isn't that source's as it was.
-12. No capture takes a place beyond its source's cap, and no slice is ever ordered for a capped capture's sake.
-13. With no sources, the rules about sources change no answer.
-14. A slice that's been overwritten stays overwritten, however the memory is lengthened.
-15. Lengthening the memory changes no capture's candidates, verdict, strength or place, no order that's under way, and no other setting.
-16. A copy that's within its deadline is only interrupted if an order for a more urgent slice follows at once.
-17. If the daemon interrupts when it's told to, a weaker copy never holds up a stronger slice that the disk would otherwise be given.
+2. No slice is requested before it's recorded, or too late for the copy to end before it's overwritten. One that's been overwritten stays so, however the memory is lengthened.
+3. A weaker candidate never takes a disk that a stronger one needs. If the daemon interrupts when it's told to, a weaker copy never holds up a stronger slice that the disk would otherwise be given. That goes by strength, and a dismissed or capped capture needs no disk.
+4. A disk never stands idle while it could save a slice without holding up a stronger candidate. A copy that's within its deadline is only interrupted if an order for a more urgent slice follows at once.
+5. A report lists each slice of its capture exactly once, and calls it saved only if it was copied whole before it was overwritten.
+6. In every band, a capture covers the whole time that the burst takes to cross that band.
+7. A bad candidate, time, disk, order, source or length is refused, and changes nothing, not even the clock. A time that's too far ahead is bad in every call that takes one.
+8. Given a capture's brightest candidate, its verdict depends only on the candidates within both gaps of that one: never on any other, on their order, or on when reports were taken.
+9. Adding, changing or removing a source leaves every open capture that isn't that source's as it was.
+10. No capture takes a place beyond its source's cap, and no slice is ever ordered for a capped capture's sake.
+11. Lengthening the memory changes no capture's candidates, verdict, strength or place, no order that's under way, and no other setting.
 
 ## Other rules
 - A candidate joins the capture of its own source, or of none if it has none, whose brightest candidate is within both gaps of it, and on the same side of `min_milli_dm`. If there are several, it joins the nearest in time, and then the first. Captures never merge.
