@@ -23,6 +23,29 @@ const small_array = Settings {
   limits: Limits { max_milli_dm: 500_000, max_width: 100, max_age: 10_000 },
 }
 
+// The observatory's worked cases are written for this array, whose screening is the demo's.
+const array_of_cases = Settings {
+  ..small_array,
+  screening: Screening {
+    min_milli_dm: 20_000,
+    max_beams: 3,
+    local_percent: 10,
+    min_strength: 7000,
+  },
+}
+
+// Here a capture with no strength is still saved.
+const array_that_dismisses_none = Settings {
+  ..array_of_cases,
+  screening: Screening { ..array_of_cases.screening, min_strength: 0 },
+}
+
+// Here a report only has to wait for its slices.
+const array_with_no_late_candidates = Settings {
+  ..small_array,
+  limits: Limits { ..small_array.limits, max_age: 1 },
+}
+
 const typical = Candidate {
   sample: 10_000,
   width: 2,
@@ -31,25 +54,91 @@ const typical = Candidate {
   beam: 0,
 }
 
-// Copies until a disk has no order, and returns each slice's antenna, band and first sample.
-fn Director.run(edit self, disk_number: Int, from: Int) -> List<(Int, Int, Int)> {
-  var now = from, slices = List<(Int, Int, Int)>()
-  while @next_order(disk_number, now) is some(order) {
+// A slice's band and first sample.
+type Slice = (Int, Int)
+
+const typical_slices: List<Slice> = [
+  (0, 10_000),
+  (0, 10_500),
+  (1, 10_500),
+  (1, 11_000),
+  (1, 11_500),
+]
+
+// Returns a director for the small array, which was given the typical candidate at this time.
+fn with_typical(now: Int) -> Director {
+  var director = Director.new(small_array)
+  _ = director.add_candidate(typical, now)
+  director
+}
+
+// Adds candidates with these samples, brightnesses and beams, and returns their captures' ids.
+fn Director.add_all(edit self, sightings: [(Int, Int, Int)], now: Int) -> List<Int> {
+  sightings.map(((sample, milli_snr, beam)) => {
+    @add_candidate(Candidate { ..typical, sample, milli_snr, beam }, now)
+  })
+}
+
+// Takes a disk's next order, which there has to be.
+fn Director.take_order(edit self, disk_number: Int, now: Int) -> Order {
+  @next_order(disk_number, now) else panic("no order")
+}
+
+fn Order.slice(self) -> Slice { (@band, @first_sample) }
+
+// Takes disk 1's next order, and returns its band, first sample and deadline.
+fn Director.next_slice(edit self, now: Int) -> (Int, Int, Int)? {
+  order = try @next_order(1, now)
+  expect order.end_sample == order.first_sample + 500
+  (order.band, order.first_sample, order.deadline)
+}
+
+// Has disk 1 copy until it has no order, taking 100 samples each time. Returns what it saved.
+fn Director.run(edit self, from: Int) -> List<Slice> {
+  var now = from, slices = List<Slice>()
+  while @next_order(1, now) is some(order) {
     now += 100
-    expect @finish_copy(order, :copied, now) == :saved
-    slices.push((order.antenna, order.band, order.first_sample))
+    expect order.antenna == 2 and @finish_copy(order, :copied, now) == :saved
+    slices.push(order.slice())
   }
 
   slices
 }
 
+// Returns each open capture's count of candidates, verdict and strength, and if it's dismissed.
+fn Director.judgments(self) -> List<(Int, Verdict, Int, Bool)> {
+  reports = @open_captures().map(id => @report(id))
+  reports.map(it => (it.candidate_count, it.verdict, it.strength, it.is_dismissed))
+}
+
+// Returns one antenna's part of a report, as each range's band, samples and fate.
+fn Report.of_antenna(self, antenna: Int) -> List<(Int, Int, Int, Fate)> {
+  @ranges.map(range => (range.band, range.first_sample, range.end_sample, range.fates[antenna]))
+}
+
+fn Report.is_all(self, fate: Fate) -> Bool {
+  @ranges.all(range => range.fates.all(its_fate => its_fate == fate))
+}
+
 test "a candidate's slices are ordered as the burst sweeps through them" {
   var director = Director.new(small_array)
   expect director.add_candidate(typical, 10_100) == 1
-  expect director.run(1, 10_100) == []
-  expect director.run(1, 11_000) == [(2, 0, 10_000), (2, 0, 10_500), (2, 1, 10_500)]
-  expect director.run(1, 12_000) == [(2, 1, 11_000), (2, 1, 11_500)]
-  expect director.run(0, 13_000)[..3] == [(0, 0, 10_000), (1, 0, 10_000), (0, 0, 10_500)]
+  expect director.run(10_100) == []
+  expect director.run(11_000) == [(0, 10_000), (0, 10_500), (1, 10_500)]
+  expect director.run(12_000) == [(1, 11_000), (1, 11_500)]
+
+  // Disk 0 has two antennas, which take turns at each cell.
+  var now = 13_000
+  for slice in typical_slices {
+    for antenna in [0, 1] {
+      order = director.take_order(0, now)
+      expect order.antenna == antenna and order.slice() == slice
+      now += 100
+      expect director.finish_copy(order, :copied, now) == :saved
+    }
+  }
+
+  expect director.next_order(0, now) is none
 }
 
 test "the padding may be longer than a slice" {
@@ -103,13 +192,13 @@ const stepped_array = Settings {
 test "a wild time is refused, and a daemon that paused catches up in steps" {
   var director = Director.new(stepped_array)
   _ = director.add_candidate(typical, 12_000)
-  order = director.next_order(1, 12_000) else panic("no order")
+  order = director.take_order(1, 12_000)
   expect director.finish_copy(order, :copied, 1 << 50) fails :bad_time
   expect director.finish_copy(order, :copied, 12_100) == :saved
 
   expect director.take_final_report(17_101) fails :bad_time
   expect director.take_final_report(17_100) is none
-  report = director.take_final_report(22_100) else panic("no report")
+  report = try director.take_final_report(22_100)
   expect report.capture == 1
   expect report.of_antenna(2) == [
     (0, 10_000, 10_500, :saved),
@@ -121,7 +210,7 @@ test "a wild time is refused, and a daemon that paused catches up in steps" {
 test "an ending's step is measured from the clock, and not from its order" {
   var director = Director.new(stepped_array)
   _ = director.add_candidate(typical, 12_000)
-  order = director.next_order(1, 12_000) else panic("no order")
+  order = director.take_order(1, 12_000)
   _ = director.take_final_report(13_000)
   expect director.finish_copy(order, :copied, 18_001) fails :bad_time
   expect director.finish_copy(order, :copied, 18_000) == :lost_copied_late
@@ -137,16 +226,15 @@ test "any first time is believed, for as long as the clock is 0" {
 test "with no limit on the step, a time far in the future is believed" {
   var director = Director.new(small_array)
   id = director.add_candidate(typical, 11_000)
-  order = director.next_order(0, 11_000) else panic("no order")
+  order = director.take_order(0, 11_000)
   expect director.finish_copy(order, :copied, 1 << 50) == :lost_copied_late
   expect director.next_order(1, 11_100) fails :bad_time
   expect director.report(id).ranges.all(range => range.fates[2] == :lost_overwritten)
 }
 
 test "an order is finished once, even if its slice is tried again at the same time" {
-  var director = Director.new(small_array)
-  _ = director.add_candidate(typical, 11_000)
-  first = director.next_order(0, 11_000) else panic("no order")
+  var director = with_typical(11_000)
+  first = director.take_order(0, 11_000)
   expect director.finish_copy(Order { ..first, antenna: 1 }, :copied, 11_000) fails :unknown_order
   expect director.finish_copy(Order { ..first, disk: 9 }, :copied, 11_000) fails :unknown_order
   expect director.finish_copy(first, :copied, each(-1, 10_999)) fails :bad_time
@@ -157,25 +245,18 @@ test "an order is finished once, even if its slice is tried again at the same ti
 }
 
 test "a copy that ended in time is saved, however late the news" {
-  var director = Director.new(small_array)
-  _ = director.add_candidate(typical, 11_000)
-  order = director.next_order(0, 11_000) else panic("no order")
+  var director = with_typical(11_000)
+  order = director.take_order(0, 11_000)
   _ = director.next_order(1, 50_000)
   expect director.finish_copy(order, :copied, 11_100) == :saved
   expect director.next_order(1, 49_999) fails :bad_time
 }
 
 test "a copy that was given up in time is lost if the news comes after the deadline" {
-  var director = Director.new(small_array)
-  _ = director.add_candidate(typical, 11_000)
-  order = director.next_order(0, 11_000) else panic("no order")
+  var director = with_typical(11_000)
+  order = director.take_order(0, 11_000)
   _ = director.next_order(1, 50_000)
   expect director.finish_copy(order, :try_again, 11_100) == :lost_overwritten
-}
-
-// Returns one antenna's part of a report, as each range's band, samples and fate.
-fn Report.of_antenna(self, antenna: Int) -> List<(Int, Int, Int, Fate)> {
-  @ranges.map(range => (range.band, range.first_sample, range.end_sample, range.fates[antenna]))
 }
 
 test "a new capture's report has one pending range for each band" {
@@ -194,11 +275,11 @@ test "a report tells each kind of loss apart" {
     (13_950, Outcome.failed, 14_000),
     (14_000, Outcome.copied, 14_501),
   ] {
-    order = director.next_order(1, now) else panic("no order")
+    order = director.take_order(1, now)
     _ = director.finish_copy(order, outcome, ended_at)
   }
 
-  expect director.run(1, 14_501).size == 2
+  expect director.run(14_501).size == 2
   expect director.report(id).of_antenna(2) == [
     (0, 10_000, 10_500, :lost_overwritten),
     (0, 10_500, 11_000, :lost_copy_failed),
@@ -218,9 +299,8 @@ test "a slice isn't called lost while its copy may have ended in time" {
 }
 
 test "a slice that was saved for one capture is in a later one's report too" {
-  var director = Director.new(small_array)
-  _ = director.add_candidate(typical, 12_000)
-  _ = director.run(1, 12_000)
+  var director = with_typical(12_000)
+  _ = director.run(12_000)
   late = director.add_candidate(Candidate { ..typical, sample: 10_600, milli_dm: 0 }, 20_000)
   expect director.report(late).of_antenna(2)
     == [(0, 10_500, 11_000, :saved), (1, 10_500, 11_000, :saved)]
@@ -244,8 +324,7 @@ test is_grouped {
 }
 
 test "a candidate between two captures joins the nearer, or in a tie the first" {
-  var director = Director.new(small_array)
-  _ = director.add_candidate(typical, 11_000)
+  var director = with_typical(11_000)
   _ = director.add_candidate(Candidate { ..typical, sample: 10_060 }, 11_000)
   expect director.add_candidate(Candidate { ..typical, sample: 10_031 }, 11_000) == 2
   expect director.add_candidate(Candidate { ..typical, sample: 10_030 }, 11_000) == 1
@@ -258,8 +337,8 @@ test "a capture needs the slices of all its candidates, and the brightest one's 
     _ = director.add_candidate(candidate, 12_000)
   }
 
-  slices = director.run(1, 12_000)
-  expect slices[0] == (2, 0, 10_000) and slices[5..] == [(2, 0, 9500), (2, 1, 10_000)]
+  slices = director.run(12_000)
+  expect slices[0] == (0, 10_000) and slices[5..] == [(0, 9500), (1, 10_000)]
 
   report = director.report(1)
   expect report.lead == typical and report.candidate_count == 2
@@ -273,7 +352,7 @@ test "bright interference waits for a fainter burst" {
     12_000,
   )
   _ = director.add_candidate(typical, 12_000)
-  expect director.run(1, 12_000)[5..] == [(2, 0, 9000), (2, 1, 9000)]
+  expect director.run(12_000)[5..] == [(0, 9000), (1, 9000)]
 
   report = director.report(radar)
   expect report.verdict == :local_low_dm and report.strength == 15_000 and not report.is_dismissed
@@ -285,14 +364,14 @@ test "a capture is dismissed when more beams see it, and revived by a much brigh
     _ = director.add_candidate(Candidate { ..typical, beam }, 10_500)
   }
 
-  expect director.run(1, 10_500) == [(2, 0, 10_000)]
+  expect director.run(10_500) == [(0, 10_000)]
 
   _ = director.add_candidate(Candidate { ..typical, beam: 2 }, 12_000)
   expect director.report(1).verdict == :local_many_beams and director.report(1).is_dismissed
-  expect director.run(1, 12_000) == []
+  expect director.run(12_000) == []
 
   _ = director.add_candidate(Candidate { ..typical, beam: 3, milli_snr: 40_001 }, 12_000)
-  expect director.report(1).verdict == :sky and director.run(1, 12_000).size == 4
+  expect director.report(1).verdict == :sky and director.run(12_000).size == 4
 }
 
 test "candidates are only grouped on the same side of the least DM" {
@@ -308,42 +387,28 @@ const nearby_burst = Candidate { ..typical, milli_dm: 30_000 }
 const spark = Candidate { ..typical, milli_dm: 0 }
 
 // Returns what the second disk saves, if these candidates all come at once.
-fn saved_for(candidates: [Candidate], now: Int) -> List<(Int, Int, Int)> {
+fn saved_for(candidates: [Candidate], now: Int) -> List<Slice> {
   var director = Director.new(small_array)
   for candidate in candidates { _ = director.add_candidate(candidate, now) }
-  director.run(1, now)
+  director.run(now)
 }
 
 test "a brighter spark doesn't get a burst dismissed" {
   bright = Candidate { ..spark, milli_snr: each(20_000, 20_001) }
   expect saved_for(each([nearby_burst, bright], [bright, nearby_burst]), 12_000)
-    == [(2, 0, 10_000), (2, 1, 10_000), (2, 1, 10_500)]
+    == [(0, 10_000), (1, 10_000), (1, 10_500)]
 }
 
 test "the beams that saw a fainter spark don't count against a burst" {
   sparks = [1, 2].map(beam => Candidate { ..spark, milli_snr: 10_000, beam })
-  expect saved_for([nearby_burst] + sparks, 12_000)
-    == [(2, 0, 10_000), (2, 1, 10_000), (2, 1, 10_500)]
+  expect saved_for([nearby_burst] + sparks, 12_000) == [(0, 10_000), (1, 10_000), (1, 10_500)]
 }
 
 test "a spark beside one burst doesn't take the disk from another" {
   other = Candidate { ..typical, sample: 9400, milli_snr: 10_000 }
   early = Candidate { ..spark, sample: 9990, milli_snr: 19_000 }
   saved = saved_for([nearby_burst, other, early], 12_600)
-  expect saved.has((2, 0, 9000)) and saved == saved_for([nearby_burst, other], 12_600)
-}
-
-// Adds candidates with these samples, brightnesses and beams, and returns their captures' ids.
-fn Director.add_all(edit self, sightings: [(Int, Int, Int)], now: Int) -> List<Int> {
-  sightings.map(((sample, milli_snr, beam)) => {
-    @add_candidate(Candidate { ..typical, sample, milli_snr, beam }, now)
-  })
-}
-
-// Returns each open capture's count of candidates, verdict and strength, and if it's dismissed.
-fn Director.judgments(self) -> List<(Int, Verdict, Int, Bool)> {
-  reports = @open_captures().map(id => @report(id))
-  reports.map(it => (it.candidate_count, it.verdict, it.strength, it.is_dismissed))
+  expect saved.has((0, 9000)) and saved == saved_for([nearby_burst, other], 12_600)
 }
 
 test "a capture's own candidates don't count against it from outside the gaps of its brightest" {
@@ -351,8 +416,7 @@ test "a capture's own candidates don't count against it from outside the gaps of
   var director = Director.new(small_array)
   expect director.add_all(rising, 12_000) == [1, 1, 1]
   expect director.judgments() == [(3, :sky, 20_000, false)]
-  order = director.next_order(1, 12_000) else panic("no order")
-  expect (order.band, order.first_sample, order.end_sample) == (0, 10_000, 10_500)
+  expect director.next_slice(12_000) == (0, 10_000, 14_000)
 
   director = Director.new(small_array)
   expect director.add_all(rising.reversed(), 12_000) == [1, 1, 2]
@@ -385,7 +449,7 @@ test "orders and interrupts follow at once when a candidate discounts another ca
   var director = Director.new(small_array)
   expect director.add_all([(9990, 20_000, 0), (9980, 12_000, 1), (10_050, 12_000, 3)], 12_000)
     == [1, 1, 2]
-  order = director.next_order(1, 12_000) else panic("no order")
+  order = director.take_order(1, 12_000)
   expect order.first_sample == 9500 and not director.should_interrupt(1, 12_000)
 
   expect director.add_all([(10_030, 10_000, 2)], 12_000) == [2]
@@ -422,12 +486,11 @@ test "a candidate needs the least strength to be saved" {
   var director = Director.new(small_array)
   milli_snr = each(5999, 6000)
   _ = director.add_candidate(Candidate { ..typical, milli_snr }, 12_000)
-  expect director.run(1, 12_000).is_empty() == (milli_snr == 5999)
+  expect director.run(12_000).is_empty() == (milli_snr == 5999)
 }
 
 test "a report isn't final while a candidate could still join" {
-  var director = Director.new(small_array)
-  _ = director.add_candidate(typical, 12_000)
+  var director = with_typical(12_000)
   expect director.take_final_report(20_050) is none
   expect director.add_candidate(Candidate { ..typical, sample: 10_050 }, 20_050) == 1
   expect director.open_captures() == [1]
@@ -439,12 +502,11 @@ test "a report isn't final while a candidate could still join" {
 }
 
 test "a report isn't final while a slice is in memory" {
-  var director =
-    Director.new(Settings { ..small_array, limits: Limits { ..small_array.limits, max_age: 1 } })
+  var director = Director.new(array_with_no_late_candidates)
   _ = director.add_candidate(typical, 10_001)
   expect director.take_final_report(15_500) is none
-  report = director.take_final_report(15_501) else panic("no report")
-  expect report.ranges.all(range => range.fates.all(fate => fate == :lost_overwritten))
+  report = try director.take_final_report(15_501)
+  expect report.is_all(:lost_overwritten)
 }
 
 // A burst reaches this receiver's first band last.
@@ -454,11 +516,11 @@ const low_band_first = Receiver {
 }
 
 test "a report waits for its newest slice, whichever band has it" {
-  limits = Limits { ..small_array.limits, max_age: 1 }
-  var director = Director.new(Settings { ..small_array, receiver: low_band_first, limits })
+  var director =
+    Director.new(Settings { ..array_with_no_late_candidates, receiver: low_band_first })
   _ = director.add_candidate(typical, 10_001)
   expect director.take_final_report(15_400) is none
-  expect director.run(1, 15_400) == [(2, 0, 11_500)]
+  expect director.run(15_400) == [(0, 11_500)]
   expect director.take_final_report(15_501) is not none
 }
 
@@ -466,30 +528,28 @@ test "a capture's oldest slice is remembered, whichever band has it" {
   var director = Director.new(Settings { ..small_array, receiver: low_band_first })
   _ = director.add_candidate(Candidate { ..typical, sample: 9000 }, 12_000)
   id = director.add_candidate(typical, 12_000)
-  _ = director.run(1, 12_000)
+  _ = director.run(12_000)
   expect director.take_final_report(30_000)?.capture == 1
   expect director.report(id).of_antenna(2)
     == [(0, 10_500, 12_000, :saved), (1, 10_000, 11_000, :saved)]
 }
 
 test "a report isn't final while a slice is being copied" {
-  var director = Director.new(small_array)
-  _ = director.add_candidate(typical, 11_000)
-  order = director.next_order(0, 11_000) else panic("no order")
+  var director = with_typical(11_000)
+  order = director.take_order(0, 11_000)
   expect director.take_final_report(90_000) is none
   _ = director.finish_copy(order, :copied, 11_100)
   expect director.take_final_report(90_000)?.ranges.first()?.fates.first() == :saved
 }
 
 test "a disk that hangs doesn't keep the others from forgetting" {
-  var director = Director.new(small_array)
-  _ = director.add_candidate(typical, 12_000)
-  hung = director.next_order(0, 12_000) else panic("no order")
-  held_up = director.run(1, 12_000)
+  var director = with_typical(12_000)
+  hung = director.take_order(0, 12_000)
+  held_up = director.run(12_000)
 
   for sample in 20_000..1_000_000 by 20_000 {
     id = director.add_candidate(Candidate { ..typical, sample }, sample + 2000)
-    expect director.run(1, sample + 2000).size == 5
+    expect director.run(sample + 2000).size == 5
     expect director.take_final_report(sample + 15_000)?.capture == id
   }
 
@@ -515,7 +575,7 @@ test "a slice is forgotten once no candidate could need it, by the next final re
     _ = director.add_candidate(Candidate { ..brief, sample }, 11_000)
   }
 
-  expect director.run(1, 11_000).size == 2
+  expect director.run(11_000).size == 2
 
   expect director.take_final_report(20_051)?.capture == 1
   now = each(20_499, 20_500)
@@ -528,13 +588,12 @@ test "a slice is forgotten once no candidate could need it, by the next final re
 }
 
 test "a slice isn't forgotten while it's in memory" {
-  limits = Limits { ..small_array.limits, max_age: 1 }
-  var director = Director.new(Settings { ..small_array, limits })
+  var director = Director.new(array_with_no_late_candidates)
   for sample in [9500, 10_000] {
     _ = director.add_candidate(Candidate { ..brief, sample }, sample + 1)
   }
 
-  expect director.run(1, 10_500).size == 4
+  expect director.run(10_500).size == 4
   expect director.take_final_report(14_000)?.capture == 1
   expect director.remembered_starts() == [10_000]
   expect director.take_final_report(14_001)?.capture == 2
@@ -546,7 +605,7 @@ test "the times that open captures span are kept, and those between them are for
   _ = director.add_candidate(Candidate { ..typical, milli_dm: 140_000 }, 12_000)
   _ = director.add_candidate(Candidate { ..brief, sample: 10_500 }, 12_000)
   _ = director.add_candidate(Candidate { ..brief, sample: 11_500 }, 12_000)
-  _ = director.run(1, 13_000)
+  _ = director.run(13_000)
   expect director.take_final_report(50_000)?.capture == 1
   expect director.remembered_starts() == [10_500, 11_500]
 }
@@ -554,9 +613,9 @@ test "the times that open captures span are kept, and those between them are for
 test "a disk doesn't forget the cell that it's copying" {
   var director = Director.new(small_array)
   _ = director.add_candidate(brief, 11_000)
-  first = director.next_order(0, 11_000) else panic("no order")
+  first = director.take_order(0, 11_000)
   _ = director.finish_copy(first, :failed, 11_000)
-  second = director.next_order(0, 11_000) else panic("no order")
+  second = director.take_order(0, 11_000)
   _ = director.add_candidate(Candidate { ..brief, sample: 10_500 }, 11_000)
   expect director.take_final_report(50_000)?.capture == 2
 
@@ -567,7 +626,7 @@ test "a disk doesn't forget the cell that it's copying" {
 test "what was saved is remembered for the latest candidate that could need it" {
   var director = Director.new(Settings { ..small_array, padding: 100 })
   _ = director.add_candidate(Candidate { ..typical, sample: 10_200, milli_dm: 10_000 }, 11_000)
-  _ = director.run(1, 11_000)
+  _ = director.run(11_000)
   expect director.take_final_report(20_599) is not none
 
   late = director.add_candidate(Candidate { ..typical, sample: 10_599 }, 20_599)
@@ -575,22 +634,20 @@ test "what was saved is remembered for the latest candidate that could need it" 
 }
 
 test "a copy is interrupted for a stronger candidate, and tried again afterward" {
-  var director = Director.new(small_array)
-  _ = director.add_candidate(typical, 12_000)
+  var director = with_typical(12_000)
   expect not director.should_interrupt(1, 12_000)
-  order = director.next_order(1, 12_000) else panic("no order")
+  order = director.take_order(1, 12_000)
 
   _ = director.add_candidate(Candidate { ..typical, sample: 12_000, milli_snr: 20_001 }, 12_010)
   expect not director.should_interrupt(1, 12_499)
   expect director.should_interrupt(1, 12_500)
   _ = director.finish_copy(order, :try_again, 12_500)
-  expect director.run(1, 12_500)[..2] == [(2, 0, 12_000), (2, 0, 10_000)]
+  expect director.run(12_500)[..2] == [(0, 12_000), (0, 10_000)]
 }
 
 // Returns whether a second candidate interrupts the copy of the typical one's first slice.
 fn is_interrupted_by(sample: Int, milli_snr: Int) -> Bool {
-  var director = Director.new(small_array)
-  _ = director.add_candidate(typical, 12_000)
+  var director = with_typical(12_000)
   _ = director.next_order(1, 12_000)
   _ = director.add_candidate(Candidate { ..typical, sample, milli_snr }, 12_000)
   director.should_interrupt(1, 12_000)
@@ -606,27 +663,24 @@ test is_interrupted_by {
 }
 
 test "a copy that began just in time isn't interrupted for its own capture's next slice" {
-  var director = Director.new(small_array)
-  _ = director.add_candidate(typical, 13_900)
+  var director = with_typical(13_900)
   expect director.next_order(1, 13_900)?.deadline == 14_000
   expect not director.should_interrupt(1, 13_950)
 }
 
 test "a copy is interrupted once it's past its deadline, and its disk saves the rest" {
-  var director = Director.new(small_array)
-  _ = director.add_candidate(typical, 12_000)
-  order = director.next_order(1, 12_000) else panic("no order")
+  var director = with_typical(12_000)
+  order = director.take_order(1, 12_000)
   expect order.deadline == 14_000 and not director.should_interrupt(1, 14_000)
   expect director.should_interrupt(1, 14_001) and not director.should_interrupt(0, 14_001)
 
   expect director.finish_copy(order, :try_again, 14_001) == :lost_overwritten
-  expect director.run(1, 14_001) == [(2, 0, 10_500), (2, 1, 10_500), (2, 1, 11_000), (2, 1, 11_500)]
+  expect director.run(14_001) == [(0, 10_500), (1, 10_500), (1, 11_000), (1, 11_500)]
 }
 
 test "a late copy is interrupted with nothing waiting, and is still saved if it ended in time" {
-  var director = Director.new(small_array)
-  _ = director.add_candidate(typical, 12_000)
-  order = director.next_order(1, 12_000) else panic("no order")
+  var director = with_typical(12_000)
+  order = director.take_order(1, 12_000)
   expect director.should_interrupt(1, 20_000)
   expect director.finish_copy(order, :copied, 14_000) == :saved
 }
@@ -680,23 +734,17 @@ fn Director.origins(self) -> List<(Int, Int)> {
   @open_captures().map(id => @report(id)).map(it => (it.source, it.strength))
 }
 
-// Returns the band and samples of the second disk's next order.
-fn Director.next_slice(edit self) -> (Int, Int, Int) {
-  order = @next_order(1, 12_000) else panic("no order")
-  (order.band, order.first_sample, order.end_sample)
-}
-
 test "a held-back pulsar waits for a fainter burst" {
   sightings = [(9000, 20_000, 0), (10_000, 9000, 5)]
   var director = Director.new(small_array)
   expect director.add_source(pulsar) == 1
   _ = director.add_all(sightings, 12_000)
   expect director.origins() == [(1, 8000), (0, 9000)]
-  expect director.next_slice() == (0, 10_000, 10_500)
+  expect director.next_slice(12_000) == (0, 10_000, 14_000)
 
   director = Director.new(small_array)
   _ = director.add_all(sightings, 12_000)
-  expect director.next_slice() == (0, 9000, 9500)
+  expect director.next_slice(12_000) == (0, 9000, 13_000)
 }
 
 test "a candidate matches up to each limit, and the highest percent and then the lowest id wins" {
@@ -808,7 +856,7 @@ test "captures take places as they get strong enough, and a new cap only decides
   sightings = [(9000, 5000, 0), (9500, 20_000, 0), (10_000, 8000, 0), (10_500, 30_000, 0)]
   _ = director.add_all(sightings, 12_000)
   expect director.wanted_and_capped() == ([2, 3], [4]) and director.report(4).strength == 30_000
-  expect director.next_slice() == (0, 9500, 10_000)
+  expect director.next_slice(12_000) == (0, 9500, 13_500)
 
   expect director.add_all([(9010, 7000, 0)], 12_000) == [1]
   expect director.wanted_and_capped() == ([2, 3], [1, 4])
@@ -826,7 +874,8 @@ test "a new percent gives the last place to the highest id, and interrupts follo
   terms = Source { ..pulsar, percent: 0, cap: 1 }
   _ = director.add_source(terms)
   _ = director.add_all([(8500, 30_000, 0), (10_000, 20_000, 0), (9000, 9000, 5)], 12_000)
-  expect director.next_slice() == (0, 9000, 9500) and not director.should_interrupt(1, 12_000)
+  expect director.next_slice(12_000) == (0, 9000, 13_000)
+    and not director.should_interrupt(1, 12_000)
 
   director.change_source(1, Source { ..terms, percent: 100 })
   expect director.wanted_and_capped() == ([2, 3], [1]) and director.should_interrupt(1, 12_000)
@@ -861,10 +910,10 @@ test "a capped capture has a full report, with what was saved for another" {
   _ = director.add_source(Source { ..pulsar, cap: 1 })
   _ = director.add_all([(10_000, 20_000, 0), (10_500, 90_000, 0)], 12_000)
   director.remove_source(1)
-  expect director.run(1, 13_000).size == 5
+  expect director.run(13_000).size == 5
 
   _ = director.take_final_report(30_000)
-  report = director.take_final_report(30_000) else panic("no report")
+  report = try director.take_final_report(30_000)
   expect report.source == 1 and report.is_capped and report.strength == 36_000
   expect report.of_antenna(2) == [
     (0, 10_500, 11_000, :saved),
@@ -874,39 +923,24 @@ test "a capped capture has a full report, with what was saved for another" {
   ]
 }
 
-fn with_typical_capture() -> Director {
-  var director = Director.new(small_array)
-  _ = director.add_candidate(typical, 12_000)
-  director
-}
-
-// Returns the band, first sample and deadline of the second disk's next order.
-fn Director.next_deadline(edit self, now: Int) -> (Int, Int, Int)? {
-  @next_order(1, now).map(order => (order.band, order.first_sample, order.deadline))
-}
-
-fn Report.is_all(self, fate: Fate) -> Bool {
-  @ranges.all(range => range.fates.all(its_fate => its_fate == fate))
-}
-
 test "a longer memory gives an open capture later deadlines, and leaves its report alone" {
-  var director = with_typical_capture()
+  var director = with_typical(12_000)
   before = director.report(1)
   director.lengthen_memory(6000, 12_000)
   expect director.report(1) == before
-  expect director.next_deadline(12_000) == (0, 10_000, 16_000)
+  expect director.next_slice(12_000) == (0, 10_000, 16_000)
 
-  director = with_typical_capture()
-  expect director.next_deadline(12_000) == (0, 10_000, 14_000)
+  director = with_typical(12_000)
+  expect director.next_slice(12_000) == (0, 10_000, 14_000)
 }
 
 // Returns the first order, and the first slice's fate, if nothing is asked until this time.
 fn after_lengthening(now: Int) -> ((Int, Int, Int)?, Fate) {
-  var director = with_typical_capture()
+  var director = with_typical(12_000)
   director.lengthen_memory(6000, 12_000)
   expect director.take_final_report(now) is none
   fate = director.report(1).ranges[0].fates[2]
-  (director.next_deadline(now), fate)
+  (director.next_slice(now), fate)
 }
 
 test after_lengthening {
@@ -920,23 +954,23 @@ test "a longer memory holds for later captures too" {
   var director = Director.new(small_array)
   director.lengthen_memory(6000, 12_000)
   expect director.report(director.add_candidate(typical, 15_800)).is_all(:pending)
-  expect director.next_deadline(15_800) == (0, 10_000, 16_000)
+  expect director.next_slice(15_800) == (0, 10_000, 16_000)
 
   director = Director.new(small_array)
   expect director.report(director.add_candidate(typical, 15_800)).is_all(:lost_overwritten)
-  expect director.next_deadline(15_800) is none
+  expect director.next_slice(15_800) is none
 }
 
 // Returns the fate of a copy that outlasts its deadline but not the longer memory, and the next
 // order.
 fn after_old_deadline(outcome: Outcome) -> (Fate, (Int, Int, Int)?) {
-  var director = with_typical_capture()
-  order = director.next_order(1, 12_000) else panic("no order")
+  var director = with_typical(12_000)
+  order = director.take_order(1, 12_000)
   director.lengthen_memory(6000, 12_050)
   expect order.deadline == 14_000
   expect not director.should_interrupt(1, 14_000) and director.should_interrupt(1, 14_001)
   fate = director.finish_copy(order, outcome, 14_001)
-  (fate, director.next_deadline(14_001))
+  (fate, director.next_slice(14_001))
 }
 
 test after_old_deadline {
@@ -945,21 +979,21 @@ test after_old_deadline {
 }
 
 test "the memory can be lengthened again, and what's saved isn't ordered again" {
-  var director = with_typical_capture()
-  order = director.next_order(1, 12_000) else panic("no order")
+  var director = with_typical(12_000)
+  order = director.take_order(1, 12_000)
   expect director.finish_copy(order, :copied, 12_100) == :saved
   director.lengthen_memory(6000, 12_100)
   director.lengthen_memory(12_000, 13_000)
-  expect director.next_deadline(13_000) == (0, 10_500, 22_500)
+  expect director.next_slice(13_000) == (0, 10_500, 22_500)
 }
 
 test "a final report waits for the longer memory" {
-  var director = with_typical_capture()
+  var director = with_typical(12_000)
   director.lengthen_memory(12_000, 12_000)
   expect director.take_final_report(23_500) is none
   expect director.take_final_report(23_501)?.capture == 1
 
-  director = with_typical_capture()
+  director = with_typical(12_000)
   expect director.take_final_report(20_050) is none
   expect director.take_final_report(20_051)?.capture == 1
 }
@@ -976,7 +1010,7 @@ test "a lengthening's time is checked before its length, and a refusal leaves th
     expect director.lengthen_memory(length, now) fails :bad_time
   }
 
-  expect director.next_deadline(12_000) == (0, 10_000, 14_000)
+  expect director.next_slice(12_000) == (0, 10_000, 14_000)
 
   director.lengthen_memory(4000, 12_500)
   expect director.next_order(1, 12_499) fails :bad_time
@@ -996,27 +1030,27 @@ test "a longer memory keeps a slice at its deadline, and doesn't bring back one 
 
   is_kept = now == 14_000
   expect director.report(1).ranges[0].fates[2] == if is_kept { :pending } else { :lost_overwritten }
-  expect director.run(1, now)[0] == (2, 0, if is_kept { 10_000 } else { 10_500 })
+  expect director.run(now)[0] == (0, if is_kept { 10_000 } else { 10_500 })
 }
 
 test "a slice that was too late to copy gets its turn, and interrupts a newer one" {
-  var director = with_typical_capture()
-  order = director.next_order(1, 13_950) else panic("no order")
+  var director = with_typical(12_000)
+  order = director.take_order(1, 13_950)
   expect order.first_sample == 10_500 and not director.should_interrupt(1, 13_960)
 
   director.lengthen_memory(6000, 13_960)
   expect director.should_interrupt(1, 13_960)
   _ = director.finish_copy(order, :try_again, 13_960)
-  expect director.next_deadline(13_960) == (0, 10_000, 16_000)
+  expect director.next_slice(13_960) == (0, 10_000, 16_000)
 }
 
 // Returns the fate of a copy whose slice was overwritten just before the memory was lengthened.
 fn after_late_lengthening(outcome: Outcome, ended_at: Int) -> Fate {
-  var director = with_typical_capture()
-  order = director.next_order(1, 12_000) else panic("no order")
+  var director = with_typical(12_000)
+  order = director.take_order(1, 12_000)
   director.lengthen_memory(6000, 14_001)
   fate = director.finish_copy(order, outcome, ended_at)
-  expect director.next_deadline(14_001) == (0, 10_500, 16_500)
+  expect director.next_slice(14_001) == (0, 10_500, 16_500)
   fate
 }
 
@@ -1027,7 +1061,7 @@ test after_late_lengthening {
 }
 
 test "a report that's final stays so when the memory is lengthened" {
-  var director = with_typical_capture()
+  var director = with_typical(12_000)
   _ = director.next_order(1, 20_051)
   before = director.report(1)
   director.lengthen_memory(1 << 48, 20_051)
@@ -1044,16 +1078,6 @@ test "a capture with nothing left to save still takes a place" {
   expect director.wanted_and_capped() == ([1], [2])
 }
 
-const strict_array = Settings {
-  ..small_array,
-  screening: Screening {
-    min_milli_dm: 20_000,
-    max_beams: 3,
-    local_percent: 10,
-    min_strength: 7000,
-  },
-}
-
 // Both are stronger than the typical one. The strongest's slices aren't recorded until 14,000.
 const strongest = Candidate { ..typical, sample: 13_500, milli_dm: 20_000, milli_snr: 40_000 }
 const stronger = Candidate { ..typical, sample: 13_000, milli_dm: 20_000, milli_snr: 30_000 }
@@ -1062,54 +1086,54 @@ const stronger = Candidate { ..typical, sample: 13_000, milli_dm: 20_000, milli_
 // slice.
 fn Director.begin_typical(edit self, others: [Candidate], now: Int) -> Order {
   for candidate in [typical] + others { _ = @add_candidate(candidate, now) }
-  order = @next_order(1, now) else panic("no order")
+  order = @take_order(1, now)
   expect (order.band, order.first_sample, order.deadline) == (0, 10_000, 14_000)
   order
 }
 
 test "a copy carries on if its disk would only wait for a slice that's stronger still" {
-  var director = Director.new(strict_array)
+  var director = Director.new(array_of_cases)
   order = director.begin_typical([strongest], 13_900)
   _ = director.add_candidate(stronger, 13_950)
   expect not director.should_interrupt(1, 13_950) and not director.should_interrupt(1, 13_999)
   expect director.finish_copy(order, :copied, 14_000) == :saved
-  expect director.next_deadline(14_000) == (0, 13_500, 17_500)
+  expect director.next_slice(14_000) == (0, 13_500, 17_500)
 }
 
 test "a copy is interrupted for a stronger slice that its disk is then given, or for its deadline" {
-  var director = Director.new(strict_array)
+  var director = Director.new(array_of_cases)
   order = director.begin_typical([], 13_900)
   _ = director.add_candidate(stronger, 13_950)
   expect director.should_interrupt(1, 13_950)
   _ = director.finish_copy(order, :try_again, 13_950)
-  expect director.next_deadline(13_950) == (0, 13_000, 17_000)
+  expect director.next_slice(13_950) == (0, 13_000, 17_000)
 
-  director = Director.new(strict_array)
+  director = Director.new(array_of_cases)
   _ = director.begin_typical([], 13_900)
   expect not director.should_interrupt(1, 14_000) and director.should_interrupt(1, 14_001)
 }
 
 test "a stronger slice interrupts at once if its copy fits before the strongest is recorded" {
-  var director = Director.new(strict_array)
+  var director = Director.new(array_of_cases)
   order = director.begin_typical([strongest], 13_850)
   _ = director.add_candidate(stronger, 13_900)
   expect director.should_interrupt(1, 13_900)
   _ = director.finish_copy(order, :try_again, 13_900)
-  expect director.next_deadline(13_900) == (0, 13_000, 17_000)
+  expect director.next_slice(13_900) == (0, 13_000, 17_000)
 }
 
 test "if it doesn't fit, the copy carries on until the strongest is recorded" {
-  var director = Director.new(strict_array)
+  var director = Director.new(array_of_cases)
   order = director.begin_typical([strongest], 13_850)
   _ = director.add_candidate(stronger, 13_901)
   expect not director.should_interrupt(1, 13_901) and not director.should_interrupt(1, 13_999)
   expect director.should_interrupt(1, 14_000)
   _ = director.finish_copy(order, :try_again, 14_000)
-  expect director.next_deadline(14_000) == (0, 13_500, 17_500)
+  expect director.next_slice(14_000) == (0, 13_500, 17_500)
 }
 
 test "a copy that nothing wants any more carries on too, while its disk would only wait" {
-  var director = Director.new(strict_array)
+  var director = Director.new(array_of_cases)
   terms = Source { lowest_milli_dm: 90_000, highest_milli_dm: 110_000, beams: [0], percent: 100 }
   _ = director.add_source(terms)
   _ = director.begin_typical([strongest], 13_850)
@@ -1119,14 +1143,8 @@ test "a copy that nothing wants any more carries on too, while its disk would on
   expect not director.should_interrupt(1, 13_901) and director.should_interrupt(1, 14_000)
 }
 
-// Copies until the second disk has no order, and returns each slice's band and first sample.
-fn Director.run_second(edit self, from: Int) -> List<(Int, Int)> {
-  @run(1, from).map(((_, band, first_sample)) => (band, first_sample))
-}
-
 test "captures that tie are saved oldest slice first, and reported in order however late" {
-  screening = Screening { ..strict_array.screening, min_strength: 0 }
-  var director = Director.new(Settings { ..strict_array, screening })
+  var director = Director.new(array_that_dismisses_none)
   _ = director.add_source(Source {
     lowest_milli_dm: 0,
     highest_milli_dm: 200_000,
@@ -1135,26 +1153,26 @@ test "captures that tie are saved oldest slice first, and reported in order howe
   })
 
   expect director.add_all([(10_500, 90_000, 0), (10_000, 20_000, 0)], 12_500) == [1, 2]
-  expect director.run_second(12_500)
+  expect director.run(12_500)
     == [(0, 10_000), (0, 10_500), (1, 10_500), (0, 11_000), (1, 11_000), (1, 11_500), (1, 12_000)]
 
   now = each(20_551, 100_000)
   for id in [1, 2] {
-    report = director.take_final_report(now) else panic("no report")
+    report = try director.take_final_report(now)
     expect report.capture == id
     expect report.ranges.all(range => range.fates == [:lost_overwritten, :lost_overwritten, :saved])
   }
 }
 
 test "a faint candidate's own slices wait for a capture that's between it and its brightest" {
-  var director = Director.new(strict_array)
+  var director = Director.new(array_of_cases)
   faint = Candidate { ..typical, milli_dm: 130_000, milli_snr: 10_000 }
   between = Candidate { ..stronger, milli_snr: 15_000 }
   expect [typical, faint, between].map(candidate => director.add_candidate(candidate, 13_500))
     == [1, 1, 2]
 
-  slices = director.run_second(13_500)
-  expect slices[..5] == [(0, 10_000), (0, 10_500), (1, 10_500), (1, 11_000), (1, 11_500)]
+  slices = director.run(13_500)
+  expect slices[..5] == typical_slices
   expect slices[5..] == [(0, 13_000), (1, 13_000), (1, 12_000), (1, 12_500)]
 }
 
@@ -1165,14 +1183,14 @@ fn Director.add_rising(edit self, turn: Int, now: Int) -> Int {
 }
 
 test "candidates that keep getting brighter make one capture, which is saved newest first" {
-  var director = Director.new(strict_array)
+  var director = Director.new(array_of_cases)
   for turn in 0..21 { expect director.add_rising(turn, 12_000) == 1 }
-  expect director.run_second(12_000)
+  expect director.run(12_000)
     == [(0, 11_000), (1, 11_000), (0, 10_500), (1, 10_500), (0, 10_000), (1, 10_000)]
 }
 
 test "a capture that never ends only asks about what's still in memory" {
-  var director = Director.new(strict_array)
+  var director = Director.new(array_of_cases)
   for turn in 0..1000 {
     expect director.add_rising(turn, 10_001 + 50 * turn) == 1
 
@@ -1184,17 +1202,14 @@ test "a capture that never ends only asks about what's still in memory" {
 }
 
 test "a capture with no strength is saved oldest first, and brightest first once it has some" {
-  screening = Screening { ..strict_array.screening, min_strength: 0 }
-  var director = Director.new(Settings { ..strict_array, screening })
+  var director = Director.new(array_that_dismisses_none)
   terms = Source { lowest_milli_dm: 0, highest_milli_dm: 200_000, beams: [0], percent: 100 }
   _ = director.add_source(terms)
   expect director.add_all([(10_000, 20_000, 0), (9990, 9000, 0)], 12_000) == [1, 1]
 
   percents = each([0], [0, 100], [0, 100, 0])
   for percent in percents { director.change_source(1, Source { ..terms, percent }) }
-  bright = [(0, 10_000), (0, 10_500), (1, 10_500), (1, 11_000), (1, 11_500)]
-  faint = [(0, 9500), (1, 10_000)]
-  oldest_first = (bright[..] + faint).sorted_by(((band, start)) => (start, band))
-  expect director.run_second(12_000)
-    == if percents.last() == 0 { oldest_first } else { bright[..] + faint }
+  brightest_first = typical_slices + [(0, 9500), (1, 10_000)]
+  oldest_first = brightest_first.sorted_by(((band, start)) => (start, band))
+  expect director.run(12_000) == if percents.last() == 0 { oldest_first } else { brightest_first }
 }

@@ -205,7 +205,7 @@ test "a disk that's behind always orders the strongest, oldest and lowest cell" 
     best = waiting.min().map(((_, first_sample, band)) => Cell { first_sample, band })
     order = disk.next_order(now)
     if best is some(cell) and quick.recorded_at(cell) <= now {
-      given = order else panic("no order")
+      given = try order
       expect (given.first_sample, given.band) == (cell.first_sample, cell.band)
       _ = disk.finish(given, :copied, now, now)
       saved.add(cell)
