@@ -1213,3 +1213,121 @@ test "a capture with no strength is saved oldest first, and brightest first once
   oldest_first = brightest_first.sorted_by(((band, start)) => (start, band))
   expect director.run(12_000) == if percents.last() == 0 { oldest_first } else { brightest_first }
 }
+
+test "a slice that's tried again keeps its disk's other antenna waiting, until it has failed" {
+  var director = Director.new(array_of_cases)
+  id = director.add_candidate(typical, 12_000)
+  for turn, outcome in [Outcome.try_again, :try_again, :try_again, :failed] {
+    order = director.take_order(0, 12_000 + 100 * turn)
+    expect order.antenna == 0 and order.slice() == (0, 10_000)
+    _ = director.finish_copy(order, outcome, order.ordered_at + 100)
+  }
+
+  order = director.take_order(0, 12_400)
+  expect order.antenna == 1 and order.slice() == (0, 10_000)
+  expect director.report(id).ranges[0] == Range {
+    band: 0,
+    first_sample: 10_000,
+    end_sample: 10_500,
+    fates: [:lost_copy_failed, :pending, :pending],
+  }
+}
+
+test "if a copy may take a whole slice, a disk waits for a stronger burst throughout" {
+  copy_samples = each(500, 400)
+  timing = Timing { ..array_of_cases.timing, copy_samples }
+  var director = Director.new(Settings { ..array_of_cases, timing })
+  long_sweep = Candidate { ..typical, sample: 11_900, milli_dm: 500_000, milli_snr: 30_000 }
+  _ = director.add_candidate(long_sweep, 12_000)
+  _ = director.add_candidate(typical, 12_100)
+  expect director.run(12_100) == [(0, 11_500)]
+
+  order = director.take_order(1, 12_500)
+  expect order.slice() == (0, 12_000) and director.finish_copy(order, :copied, 12_600) == :saved
+  expect director.next_slice(12_600)
+    == if copy_samples == 500 { none } else { some((0, 10_000, 14_000)) }
+}
+
+test "interference can use up a source's cap" {
+  var director = Director.new(array_of_cases)
+  _ = director.add_source(Source {
+    lowest_milli_dm: 50_000,
+    highest_milli_dm: 150_000,
+    beams: [0, 1, 2, 3],
+    percent: 100,
+    cap: 1,
+  })
+
+  _ = director.add_all([0, 1, 2, 3].map(beam => (10_000, 30_000, beam)), 12_000)
+  _ = director.add_candidate(Candidate { ..typical, sample: 11_000 }, 12_000)
+  expect director.judgments() == [(4, :local_many_beams, 3000, true), (1, :sky, 20_000, true)]
+  expect director.wanted_and_capped() == ([], [2])
+  expect director.next_order(1, 12_000) is none
+}
+
+test "a copy is interrupted as its capture loses all its strength, and as it gets it back" {
+  screening = Screening { ..array_that_dismisses_none.screening, local_percent: 0 }
+  var director = Director.new(Settings { ..array_of_cases, screening })
+  _ = director.add_all([(10_000, 20_000, 0), (9990, 9000, 0)], 12_000)
+  brightest = director.take_order(1, 12_000)
+  expect brightest.slice() == (0, 10_000)
+
+  for beam in [1, 2, 3] {
+    _ = director.add_all([(10_000, 10_000, beam)], 12_010)
+    expect director.should_interrupt(1, 12_010) == (beam == 3)
+  }
+
+  expect director.judgments() == [(5, :local_many_beams, 0, false)]
+  _ = director.finish_copy(brightest, :try_again, 12_010)
+  oldest = director.take_order(1, 12_010)
+  expect oldest.slice() == (0, 9500)
+
+  _ = director.add_all([(10_000, 20_001, 0)], 12_020)
+  expect director.report(1).verdict == :sky and director.should_interrupt(1, 12_020)
+  _ = director.finish_copy(oldest, :try_again, 12_020)
+  expect director.run(12_020) == typical_slices + [(0, 9500), (1, 10_000)]
+}
+
+test "a slice that a lengthening gives time doesn't interrupt if its disk would only wait" {
+  var director = Director.new(array_of_cases)
+  _ = director.add_candidate(typical, 13_950)
+  order = director.take_order(1, 13_950)
+  expect order.slice() == (0, 10_500)
+
+  _ = director.add_candidate(strongest, 13_955)
+  director.lengthen_memory(6000, 13_960)
+  expect not director.should_interrupt(1, 13_960) and director.should_interrupt(1, 14_000)
+  _ = director.finish_copy(order, :try_again, 14_000)
+  expect director.run(14_000) == [(0, 13_500), (1, 13_500)] + typical_slices
+}
+
+test "a new percent changes a report that's final but hasn't been taken" {
+  var director = Director.new(array_of_cases)
+  terms = Source { lowest_milli_dm: 90_000, highest_milli_dm: 110_000, beams: [0], percent: 100 }
+  _ = director.add_source(terms)
+  _ = director.add_candidate(typical, 12_000)
+  expect director.run(12_000) == typical_slices
+  expect director.next_order(1, 30_000) is none
+
+  director.change_source(1, Source { ..terms, percent: 10 })
+  report = try director.take_final_report(30_000)
+  expect report.strength == 2000 and report.is_dismissed and not report.is_capped
+  expect report.ranges.map(range => range.fates)
+    == List.filled(2, [:lost_overwritten, :lost_overwritten, :saved])
+}
+
+test "a new brightest raises the slices that a faint candidate needed, and none is saved twice" {
+  var director = Director.new(array_of_cases)
+  long_sweep = Candidate { ..typical, milli_dm: 130_000 }
+  _ = director.add_candidate(Candidate { ..long_sweep, milli_snr: 10_000 }, 13_500)
+  _ = director.add_candidate(typical, 13_500)
+  order = director.take_order(1, 13_500)
+  expect order.slice() == (0, 10_000) and director.finish_copy(order, :copied, 13_600) == :saved
+
+  _ = director.add_candidate(Candidate { ..stronger, milli_snr: 25_000 }, 13_600)
+  _ = director.add_candidate(Candidate { ..long_sweep, milli_snr: 30_000 }, 13_600)
+  slices = director.run(13_600)
+  expect slices[..4] == typical_slices[1..]
+  expect slices[4..] == [(1, 12_000), (1, 12_500), (0, 13_000), (1, 13_000)]
+  expect director.report(1).candidate_count == 3
+}
