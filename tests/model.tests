@@ -2,7 +2,7 @@
 // everything out from the candidates each time. It only takes from the library how the ends of a
 // span are rounded, which `arrays.slices_of` checks against the textbook.
 
-import random
+import random { Rng }
 import ../burst { Candidate, Director, Report, Settings }
 import ../core/interference { Verdict }
 import ../core/protocol { Fate, Order, Outcome }
@@ -427,82 +427,87 @@ test "the director agrees with the model through a long night" (seed: u64) {
   compare_on_toy(steps)
 }
 
+// Makes a first call at a random time, and then this many that are drawn.
+fn compare_for_a_night(
+  edit rng: Rng,
+  settings: Settings,
+  first: Call,
+  calls: Int,
+  draw: fn(edit Rng, Model) -> Call,
+) {
+  var director = Director.new(settings), model = Model.new(settings, arrays.random_start(edit rng))
+  compare(edit director, edit model, first)
+  for _ in 0..calls { compare(edit director, edit model, draw(edit rng, model)) }
+}
+
+fn Model.random_disk(self, edit rng: Rng) -> Int { rng.below(@orders.size) }
+
 test "the director agrees with the model on arrays of every shape" (seed: u64) {
   set_time_limit(120s)
-  var rng = random.new(seed), settings = arrays.random_array(edit rng)
-  (timing, disks) = (settings.timing, settings.antennas_per_disk.size)
+  var night = random.new(seed), settings = arrays.random_array(edit night)
+  slice = settings.timing.slice_samples
 
   // Some nights are so busy that captures compete, and some so quiet that they end one by one.
-  longest_wait = [1, timing.slice_samples, 3 * timing.slice_samples][rng.below(3)]
-  settings.limits.max_time_step = [0, longest_wait][rng.below(2)]
-  var director = Director.new(settings), model = Model.new(settings, arrays.random_start(edit rng))
-  compare(edit director, edit model, :collect)
-
-  for _ in 0..200 {
-    call: Call = match rng.below(17) {
+  longest_wait = [1, slice, 3 * slice][night.below(3)]
+  settings.limits.max_time_step = [0, longest_wait][night.below(2)]
+  compare_for_a_night(
+    edit night,
+    settings,
+    :collect,
+    200,
+    (edit rng, model) => match rng.below(17) {
       0 => :add(arrays.random_candidate(edit rng, settings, model.now))
       1..=3 => :wait(near_ends(edit rng, 1, longest_wait))
-      4..=9 => :ask(rng.below(disks))
+      4..=9 => :ask(model.random_disk(edit rng))
       10..=13 => :finish(
-        rng.below(disks),
+        model.random_disk(edit rng),
         Outcome.all[max(rng.below(6) - 3, 0)],
         up_to(edit rng, longest_wait),
       )
       14 => :leap(near_ends(edit rng, 1, 1 << 50))
       else => :collect
-    }
-
-    compare(edit director, edit model, call)
-  }
+    },
+  )
 }
 
 test "the director agrees with the model as sources come and go" (seed: u64) {
   set_time_limit(120s)
-  var rng = random.new(seed)
-  settings = arrays.random_array(edit rng)
-  (slice, disks) = (settings.timing.slice_samples, settings.antennas_per_disk.size)
-  var director = Director.new(settings), model = Model.new(settings, arrays.random_start(edit rng))
-  compare(edit director, edit model, :add_source(arrays.random_source(edit rng, settings)))
-
-  for _ in 0..100 {
+  var night = random.new(seed)
+  settings = arrays.random_array(edit night)
+  first: Call = :add_source(arrays.random_source(edit night, settings))
+  compare_for_a_night(edit night, settings, first, 100, (edit rng, model) => {
     // Mostly one of the latest few sources, since the older ones tend to be gone.
     id = model.sources.size + 1 - rng.below(5)
-    call: Call = match rng.below(24) {
+    match rng.below(24) {
       0..=4 => :add(arrays.random_candidate(edit rng, settings, model.now))
       5 => :add_source(arrays.random_source(edit rng, settings))
       6 => :remove_source(id)
-      7..=9 => :wait(near_ends(edit rng, 1, 3 * slice))
-      10..=13 => :ask(rng.below(disks))
-      14..=16 => :finish(rng.below(disks), Outcome.all[rng.below(3)], 0)
+      7..=9 => :wait(near_ends(edit rng, 1, 3 * settings.timing.slice_samples))
+      10..=13 => :ask(model.random_disk(edit rng))
+      14..=16 => :finish(model.random_disk(edit rng), Outcome.all[rng.below(3)], 0)
       17..=21 => :change_source(id, arrays.random_source(edit rng, settings))
       else => :collect
     }
-
-    compare(edit director, edit model, call)
-  }
+  })
 }
 
 test "the director agrees with the model as the memory is lengthened" (seed: u64) {
   set_time_limit(120s)
-  var rng = random.new(seed)
-  settings = arrays.random_array(edit rng)
-  (slice, disks) = (settings.timing.slice_samples, settings.antennas_per_disk.size)
-  var director = Director.new(settings), model = Model.new(settings, arrays.random_start(edit rng))
-  compare(edit director, edit model, :add_source(arrays.random_source(edit rng, settings)))
+  var night = random.new(seed)
+  settings = arrays.random_array(edit night)
+  slice = settings.timing.slice_samples
+  first: Call = :add_source(arrays.random_source(edit night, settings))
 
   // On most nights the memory grows more slowly than the clock, so that captures still end.
-  most_added = [1, slice, slice, 8 * slice][rng.below(4)]
-  for _ in 0..150 {
-    call: Call = match rng.below(24) {
-      0..=1 => :add(arrays.random_candidate(edit rng, settings, model.now))
-      2..=7 => :wait(near_ends(edit rng, 1, 3 * slice))
-      8..=13 => :ask(rng.below(disks))
-      14..=17 => :finish(rng.below(disks), Outcome.all[rng.below(3)], up_to(edit rng, slice))
-      18..=20 => :lengthen(model.length() + near_ends(edit rng, -1, most_added))
-      21 => :change_source(1, arrays.random_source(edit rng, settings))
-      else => :collect
-    }
-
-    compare(edit director, edit model, call)
-  }
+  most_added = [1, slice, slice, 8 * slice][night.below(4)]
+  compare_for_a_night(edit night, settings, first, 150, (edit rng, model) => match rng.below(24) {
+    0..=1 => :add(arrays.random_candidate(edit rng, settings, model.now))
+    2..=7 => :wait(near_ends(edit rng, 1, 3 * slice))
+    8..=13 => :ask(model.random_disk(edit rng))
+    14..=17 =>
+      :finish(model.random_disk(edit rng), Outcome.all[rng.below(3)], up_to(edit rng, slice))
+    18..=20 => :lengthen(model.length() + near_ends(edit rng, -1, most_added))
+    21 => :change_source(1, arrays.random_source(edit rng, settings))
+    else => :collect
+  })
 }
