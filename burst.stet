@@ -104,11 +104,20 @@ pub type Refusal =
   // The memory's new length is below its present one, or above 2^48.
   | bad_length
 
+// The settings that never change. That's all but the timing, which goes into a Memory.
+data Setup {
+  receiver: Receiver,
+  antennas_per_disk: List<AntennaCount>,
+  padding: Length,
+  grouping: Grouping,
+  screening: Screening,
+  limits: Limits,
+}
+
 pub type Director {
-  // Its `buffer_samples` is the memory's present length.
-  settings: Settings,
-  // The samples before this were already overwritten when the memory was last lengthened.
-  kept_from: Sample = 0,
+  setup: Setup,
+  // Each disk has the same.
+  memory: Memory,
   disks: List<Disk>,
   captures: List<Capture> = [],
   captures_opened: Size = 0,
@@ -126,7 +135,7 @@ pub type Director {
   // Every candidate that was ever accepted.
   accepted: ProofOnly<List<Detection>> = proof_only([]),
 }
-  claim every owner in @disks { owner.clock <= @now and owner.memory == @memory() }
+  claim every owner in @disks { owner.clock <= @now and owner.memory == @memory }
 
   // No slice is saved twice, since one that's in the ledger is never being copied.
   claim every owner in @disks {
@@ -167,19 +176,17 @@ pub type Director {
 
   // No call moves the clock by more than the limit, once it has started.
   claim every method {
-    @settings.limits.max_time_step == 0
+    @setup.limits.max_time_step == 0
       or old @now == 0
-      or @now - old @now <= @settings.limits.max_time_step
+      or @now - old @now <= @setup.limits.max_time_step
   }
 
   // Each call changes only what it's for.
   claim every method {
     @now >= old @now and @captures_opened >= old @captures_opened
   }
-  claim every method except [lengthen_memory] {
-    identical(@settings, old @settings) and @kept_from == old @kept_from
-  }
-
+  claim every method { identical(@setup, old @setup) }
+  claim every method except [lengthen_memory] { @memory == old @memory }
   claim every method except [add_source] { @sources_added == old @sources_added }
   claim every method except [add_source, change_source, remove_source, add_candidate] {
     identical(@sources, old @sources)
@@ -198,32 +205,32 @@ pub type Director {
   }
 
   claim every open in @captures {
-    not open.needs.is_empty() and open.is_aligned(@settings.timing.slice_samples)
+    not open.needs.is_empty() and open.is_aligned(@memory.timing.slice_samples)
   }
 
   // A capture's beams and verdict are never stale.
   claim every open in @captures {
-    open.has_beams_of(@accepted, @settings.grouping, @settings.screening)
-      and open.is_judged(@settings.screening)
+    open.has_beams_of(@accepted, @setup.grouping, @setup.screening)
+      and open.is_judged(@setup.screening)
   }
 
   // Its verdict depends on nothing but the candidates near its brightest, however long ago they
   // came.
   claim every open in @captures {
-    open.is_judged_by(@accepted, @settings.grouping, @settings.screening)
+    open.is_judged_by(@accepted, @setup.grouping, @setup.screening)
   }
 
   // A candidate is only forgotten when none that's yet to come could be near it.
   claim every seen in @recent { @accepted.has(seen) }
   claim every seen in @accepted {
     @recent.has(seen)
-      or seen.pulse.sample + @settings.grouping.max_sample_gap < @now - @settings.limits.max_age
+      or seen.pulse.sample + @setup.grouping.max_sample_gap < @now - @setup.limits.max_age
   }
 
   // Of what's still in memory, every disk is asked for just what the open captures want.
-  claim every open in @captures { open.grouped_from <= @memory().oldest_sample(@now) }
+  claim every open in @captures { open.grouped_from <= @memory.oldest_sample(@now) }
   claim every open in @captures {
-    is_heard(open, @disks, @memory().oldest_sample(@now), @settings.screening)
+    is_heard(open, @disks, @memory.oldest_sample(@now), @setup.screening)
   }
 
   claim every owner in @disks {
@@ -255,7 +262,7 @@ pub type Director {
     if open.source is none {
       open.place == :undecided
     } else {
-      open.place != :undecided or not open.is_strong(@settings.screening)
+      open.place != :undecided or not open.is_strong(@setup.screening)
     }
   }
 
@@ -265,9 +272,9 @@ pub type Director {
   claim every method except [take_final_report, close] { @has_kept_to_caps(old self) }
 
   // Each antenna has one disk, which is the one that the settings give it.
-  claim @disks.size == @settings.antennas_per_disk.size and every number, owner in @disks {
+  claim @disks.size == @setup.antennas_per_disk.size and every number, owner in @disks {
     owner.number == number
-      and owner.end_antenna - owner.first_antenna == @settings.antennas_per_disk[number]
+      and owner.end_antenna - owner.first_antenna == @setup.antennas_per_disk[number]
   }
 
   claim ranges.are_in_antenna_order(@disks)
@@ -292,7 +299,7 @@ spec fn Director.has_decided_fairly(self, before: Director) -> Bool {
   every at, open in @captures {
     open.place == before.place_at(at)
       or before.place_at(at) == :undecided
-        and open.is_strong(@settings.screening)
+        and open.is_strong(@setup.screening)
         and open.source is some(id)
         and @sources.get(id) is some(known)
         and (open.place == :taken or known.is_used_up())
@@ -313,7 +320,7 @@ spec fn Director.place_at(self, at: Int) -> Place { @captures.get(at)?.place els
 
 // Whether a sample has been overwritten, or will have been by `time` at the present length.
 spec fn Director.is_gone(self, sample: Int, time: Int) -> Bool {
-  sample < @kept_from or time > sample + @settings.timing.buffer_samples
+  sample < @memory.kept_from or time > sample + @memory.timing.buffer_samples
 }
 
 // What has really become of a slice, going by the clock and all that the daemon has ever said.
@@ -330,7 +337,7 @@ spec fn Director.order_under_way(self, disk_number: Int) -> Order? {
 
 // Whether a time is in range, and not too far ahead of the clock.
 spec fn Director.believes(self, time: Int) -> Bool {
-  step = @settings.limits.max_time_step
+  step = @setup.limits.max_time_step
   0 <= time <= 1 << 60 and (step == 0 or @now == 0 or time <= @now + step)
 }
 
@@ -338,26 +345,39 @@ spec fn Director.takes_now(self, now: Int) -> Bool { now >= @now and @believes(n
 
 // Whether a disk is done with a cell, and no capture needs it or ever could.
 spec fn Director.may_forget(self, owner: Disk, cell: Cell) -> Bool {
-  Timing { slice_samples, .. } = @settings.timing
+  Timing { slice_samples, .. } = @memory.timing
   owner.cell_being_copied() != cell
     and @is_gone(cell.first_sample, @now)
-    and cell.first_sample + slice_samples <= @now - @settings.limits.max_age - @settings.padding
+    and cell.first_sample + slice_samples <= @now - @setup.limits.max_age - @setup.padding
     and every open in @captures { not open.needs.has(cell) }
 }
 
 export fn Director.new(settings: Settings) -> Director {
-  claim identical(result.settings, settings) and result.now == 0 and result.kept_from == 0
+  claim result.setup.is_from(settings) and result.now == 0
+  claim result.memory.timing == settings.timing and result.memory.kept_from == 0
   claim result.ledger.is_empty() and result.captures.is_empty() and result.accepted.is_empty()
   claim result.sources.is_empty() and result.sources_added == 0
   claim every number: Int { result.order_under_way(number) is none }
 
+  Settings { receiver, timing, antennas_per_disk, padding, grouping, screening, limits } = settings
+  setup = Setup { receiver, antennas_per_disk, padding, grouping, screening, limits }
+  memory = Memory { timing }
   var disks = List<Disk>(), first: Antenna = 0
   for number, count in settings.antennas_per_disk {
-    disks.push(Disk.new(number, settings.timing, first, first + count))
+    disks.push(Disk.new(number, memory, first, first + count))
     first += count
   }
 
-  Director { settings, disks }
+  Director { setup, memory, disks }
+}
+
+spec fn Setup.is_from(self, settings: Settings) -> Bool {
+  identical(@receiver, settings.receiver)
+    and @antennas_per_disk == settings.antennas_per_disk
+    and @padding == settings.padding
+    and @grouping == settings.grouping
+    and @screening == settings.screening
+    and @limits == settings.limits
 }
 
 // Gives the memory a new length, which can't be shorter. Call it once every antenna really keeps
@@ -367,11 +387,11 @@ export fn Director.lengthen_memory(edit self, buffer_samples: Int, now: Int) fai
   claim if fails { identical(self, old self) }
   claim succeeds
     == ((old self).takes_now(now)
-      and old @settings.timing.buffer_samples <= buffer_samples <= 1 << 48)
+      and old @memory.timing.buffer_samples <= buffer_samples <= 1 << 48)
   claim if not (old self).takes_now(now) { never fails :bad_length }
   claim if (old self).takes_now(now) { never fails :bad_time }
   claim if succeeds {
-    @now == now and @settings.timing.buffer_samples == buffer_samples
+    @now == now and @memory.timing.buffer_samples == buffer_samples
   }
 
   // A sample that's still in memory stays for the new length, and no other comes back.
@@ -387,26 +407,22 @@ export fn Director.lengthen_memory(edit self, buffer_samples: Int, now: Int) fai
   }
 
   // No other setting changes, and the present length only moves the clock.
-  claim @settings.timing.slice_samples == old @settings.timing.slice_samples
-  claim @settings.timing.copy_samples == old @settings.timing.copy_samples
-  claim identical(@settings, Settings { ..old @settings, timing: @settings.timing })
-  claim if buffer_samples == old @settings.timing.buffer_samples {
+  claim @memory.timing.slice_samples == old @memory.timing.slice_samples
+  claim @memory.timing.copy_samples == old @memory.timing.copy_samples
+  claim if buffer_samples == old @memory.timing.buffer_samples {
     identical(self, Director { ..old self, now: @now })
   }
 
   time = @checked_time(now, earliest: @now)
   length = PositiveLength.of(buffer_samples) else fail :bad_length
-  if length < @settings.timing.buffer_samples { fail :bad_length }
+  if length < @memory.timing.buffer_samples { fail :bad_length }
 
   @now = time
-  if length == @settings.timing.buffer_samples { return }
+  if length == @memory.timing.buffer_samples { return }
 
-  memory = @memory().lengthened(length, time)
-  (@settings.timing, @kept_from) = (memory.timing, memory.kept_from)
+  @memory = @memory.lengthened(length, time)
   for edit each_disk in @disks { each_disk.lengthen_memory(length, time) }
 }
-
-fn Director.memory(self) -> Memory { Memory { timing: @settings.timing, kept_from: @kept_from } }
 
 // Names a source, for the candidates that come from now on. Returns its id, which counts from 1 and
 // is never used again.
@@ -445,12 +461,12 @@ export fn Director.change_source(edit self, source_id: Int, terms: Source) fails
 
   claim capture.are_newest_placed_first(old @captures, @captures)
 
-  spec oldest_sample = @memory().oldest_sample(@now)
+  spec oldest_sample = @memory.oldest_sample(@now)
   edit known = @sources.get(source_id) else fail :unknown_source
   old_percent = known.terms.percent
   known.terms = Terms.of(terms) else fail :bad_source
   if terms.percent == old_percent { return }
-  known.reweigh(source_id, edit @captures, @settings.screening)
+  known.reweigh(source_id, edit @captures, @setup.screening)
 
   for at, open in @captures {
     invariant every i, other in @captures {
@@ -458,11 +474,11 @@ export fn Director.change_source(edit self, source_id: Int, terms: Source) fails
         if i < at { other } else { (old @captures)[i] },
         @disks,
         oldest_sample,
-        @settings.screening,
+        @setup.screening,
       )
     }
 
-    if open.source == source_id { ask_afresh(edit @disks, open, @settings.screening) }
+    if open.source == source_id { ask_afresh(edit @disks, open, @setup.screening) }
   }
 
   prove every id: Int {
@@ -504,9 +520,9 @@ export fn Director.add_candidate(edit self, candidate: Candidate, now: Int) -> I
   claim if fails { identical(self, old self) }
   claim succeeds
     == ((old self).takes_now(now)
-      and max(now - @settings.limits.max_age, 0) <= candidate.sample < now
-      and 1 <= candidate.width <= @settings.limits.max_width
-      and 0 <= candidate.milli_dm <= @settings.limits.max_milli_dm
+      and max(now - @setup.limits.max_age, 0) <= candidate.sample < now
+      and 1 <= candidate.width <= @setup.limits.max_width
+      and 0 <= candidate.milli_dm <= @setup.limits.max_milli_dm
       and 0 <= candidate.milli_snr <= 1 << 48)
   claim if succeeds { @now == now }
   claim if succeeds {
@@ -515,8 +531,9 @@ export fn Director.add_candidate(edit self, candidate: Candidate, now: Int) -> I
 
   // The capture needs the whole burst and its padding, at least as brightly as the candidate.
   claim if succeeds {
-    candidate.detection() is some(seen)
-      and any joined in @captures { joined.id == result and @settings.is_covered(seen, joined) }
+    candidate.detection() is some(seen) and any joined in @captures {
+      joined.id == result and @setup.is_covered(seen, joined, @memory.timing.slice_samples)
+    }
   }
 
   // It joins its source's nearest capture that's close enough or opens one, and at most judges the
@@ -525,7 +542,7 @@ export fn Director.add_candidate(edit self, candidate: Candidate, now: Int) -> I
     candidate.detection() is some(seen) and any at, joined in @captures {
       joined.id == result
         and source.is_match(joined.source, @sources, seen)
-        and @settings.has_joined(seen, at, old @captures, @captures)
+        and @setup.has_joined(seen, at, old @captures, @captures, @memory.timing.slice_samples)
     }
   }
 
@@ -534,11 +551,11 @@ export fn Director.add_candidate(edit self, candidate: Candidate, now: Int) -> I
   // be dispersed like a burst.
   claim if succeeds {
     candidate.detection() is some(seen) and every at, open in old @captures {
-      @captures[at].wants_no_less(open, @settings.screening)
-        or open.counts(seen, @settings.grouping, @settings.screening)
+      @captures[at].wants_no_less(open, @setup.screening)
+        or open.counts(seen, @setup.grouping, @setup.screening)
           and open.verdict == :sky
           and @captures[at].verdict == :local_many_beams
-          and candidate.milli_dm >= @settings.screening.min_milli_dm
+          and candidate.milli_dm >= @setup.screening.min_milli_dm
     }
   }
 
@@ -546,7 +563,7 @@ export fn Director.add_candidate(edit self, candidate: Candidate, now: Int) -> I
   claim if succeeds {
     every open in @captures {
       if open.id == result {
-        (open.verdict == :local_low_dm) == (candidate.milli_dm < @settings.screening.min_milli_dm)
+        (open.verdict == :local_low_dm) == (candidate.milli_dm < @setup.screening.min_milli_dm)
       }
     }
   }
@@ -572,25 +589,23 @@ export fn Director.add_candidate(edit self, candidate: Candidate, now: Int) -> I
   claim if succeeds and @captures.size > (old @captures).size { result == old @captures_opened + 1 }
 
   time = @checked_time(now, earliest: @now)
-  detection = checked_detection(candidate, @settings.limits, time)
+  detection = checked_detection(candidate, @setup.limits, time)
   prove (old self).takes_now(now)
-  prove max(now - @settings.limits.max_age, 0) <= candidate.sample < now
-  prove 1 <= candidate.width <= @settings.limits.max_width
-  prove 0 <= candidate.milli_dm <= @settings.limits.max_milli_dm
+  prove max(now - @setup.limits.max_age, 0) <= candidate.sample < now
+  prove 1 <= candidate.width <= @setup.limits.max_width
+  prove 0 <= candidate.milli_dm <= @setup.limits.max_milli_dm
   prove 0 <= candidate.milli_snr <= 1 << 48
   @now = time
   @count_beam(detection)
-  prove identical(@settings, old @settings)
   spec counted = @captures
   spec asked = @disks
 
-  oldest_sample = @memory().oldest_sample(time)
-  slice = @settings.timing.slice_samples
-  cells = @settings.receiver.sweep(detection.pulse, @settings.padding, slice)
+  oldest_sample = @memory.oldest_sample(time)
+  slice = @memory.timing.slice_samples
+  cells = @setup.receiver.sweep(detection.pulse, @setup.padding, slice)
   source_id = source.find_match(@sources, detection)
-  at = capture.find_event(
-    @captures, source_id, detection.pulse, @settings.grouping, @settings.screening,
-  ) else @captures.size
+  at = capture.find_event(@captures, source_id, detection.pulse, @setup.grouping, @setup.screening)
+    else @captures.size
   if at == @captures.size {
     @captures_opened += 1
     percent = if source_id is some(matched) { @sources[matched].terms.percent } else { 100 }
@@ -601,40 +616,33 @@ export fn Director.add_candidate(edit self, candidate: Candidate, now: Int) -> I
   edit joined = @captures[at]
   id = joined.id
   var changed = joined.drop_overwritten(oldest_sample)
-  changed.add_all(
-    joined.add(detection, cells, slice, @recent, @settings.grouping, @settings.screening)
-  )
-  prove joined.has_beams_of(@accepted, @settings.grouping, @settings.screening)
+  changed.add_all(joined.add(detection, cells, slice, @recent, @setup.grouping, @setup.screening))
+  prove joined.has_beams_of(@accepted, @setup.grouping, @setup.screening)
   if source_id is some(matched) {
-    @sources[matched].decide_place(edit joined, @settings.screening)
+    @sources[matched].decide_place(edit joined, @setup.screening)
   }
 
-  prove is_heard(before, asked, oldest_sample, @settings.screening)
+  prove is_heard(before, asked, oldest_sample, @setup.screening)
   prove every ask: Ask {
     ask.cell.first_sample < oldest_sample
       or ask.is_about(changed)
-      or joined.wants(ask, @settings.screening) == before.wants(ask, @settings.screening)
+      or joined.wants(ask, @setup.screening) == before.wants(ask, @setup.screening)
   }
 
-  ask_disks(edit @disks, joined, changed, @settings.screening)
-  prove is_heard(joined, @disks, oldest_sample, @settings.screening)
+  ask_disks(edit @disks, joined, changed, @setup.screening)
+  prove is_heard(joined, @disks, oldest_sample, @setup.screening)
   prove every i, open in counted {
-    i == at or is_heard(open, @disks, oldest_sample, @settings.screening)
+    i == at or is_heard(open, @disks, oldest_sample, @setup.screening)
   }
 
-  proof capture.beams_give_the_verdict(
-    @captures[at],
-    @accepted,
-    @settings.grouping,
-    @settings.screening,
-  )
-  proof sweep_is_needed(@settings, detection, cells, before, @captures[at])
+  proof capture.beams_give_the_verdict(@captures[at], @accepted, @setup.grouping, @setup.screening)
+  proof sweep_is_needed(@setup, slice, detection, cells, before, @captures[at])
   spec was = (old @captures).get(at) else before
-  proof needs_only_rise(@settings.screening, detection, cells, was, @captures[at])
-  prove @settings.has_joined(detection, at, old @captures, @captures)
+  proof needs_only_rise(@setup.screening, detection, cells, was, @captures[at])
+  prove @setup.has_joined(detection, at, old @captures, @captures, slice)
   prove every cell, _ in @captures[at].needs {
     before.needs.has(cell)
-      or cell.first_sample + slice > @now - @settings.limits.max_age - @settings.padding
+      or cell.first_sample + slice > @now - @setup.limits.max_age - @setup.padding
   }
 
   prove every i, open in old @captures {
@@ -649,12 +657,12 @@ export fn Director.add_candidate(edit self, candidate: Candidate, now: Int) -> I
   prove every i, open in counted { i == at or identical(@captures[i], open) }
   prove every i, open in old @captures {
     if i != at and @captures[i].verdict == open.verdict {
-      @captures[i].wants_no_less(open, @settings.screening)
+      @captures[i].wants_no_less(open, @setup.screening)
     }
   }
 
   prove every i, open in old @captures {
-    @captures[i].wants_no_less(open, @settings.screening)
+    @captures[i].wants_no_less(open, @setup.screening)
       or open.verdict == :sky and @captures[i].verdict != :sky
   }
 
@@ -666,7 +674,7 @@ export fn Director.add_candidate(edit self, candidate: Candidate, now: Int) -> I
   }
 
   proof capture.one_beam_is_few(
-    @captures, @accepted, candidate.beam, @settings.grouping, @settings.screening,
+    @captures, @accepted, candidate.beam, @setup.grouping, @setup.screening,
   )
   id
 }
@@ -678,13 +686,13 @@ fn Director.count_beam(edit self, detection: Detection) {
   claim @captures.size == (old @captures).size and every at, open in old @captures {
     @captures[at].is_rejudged(open)
       and (@captures[at].verdict == open.verdict
-        or open.counts(detection, @settings.grouping, @settings.screening)
+        or open.counts(detection, @setup.grouping, @setup.screening)
           and open.verdict == :sky
           and @captures[at].verdict == :local_many_beams)
   }
 
-  spec oldest_sample = @memory().oldest_sample(@now)
-  horizon = @now - @settings.limits.max_age - @settings.grouping.max_sample_gap
+  spec oldest_sample = @memory.oldest_sample(@now)
+  horizon = @now - @setup.limits.max_age - @setup.grouping.max_sample_gap
   while @recent.first() is some(oldest) and oldest.pulse.sample < horizon { @recent.pop_front() }
   @recent.push_back(detection)
   @accepted = proof_only(@accepted + [detection])
@@ -692,23 +700,21 @@ fn Director.count_beam(edit self, detection: Detection) {
   for at, edit open in @captures {
     invariant every i in at..@captures.size { identical(@captures[i], (old @captures)[i]) }
     invariant every other in @captures[..at] {
-      other.has_beams_of(@accepted, @settings.grouping, @settings.screening)
-        and other.is_judged(@settings.screening)
+      other.has_beams_of(@accepted, @setup.grouping, @setup.screening)
+        and other.is_judged(@setup.screening)
     }
 
-    invariant every other in @captures {
-      is_heard(other, @disks, oldest_sample, @settings.screening)
-    }
+    invariant every other in @captures { is_heard(other, @disks, oldest_sample, @setup.screening) }
 
-    if open.count_beam(detection, @settings.grouping, @settings.screening) {
-      ask_afresh(edit @disks, open, @settings.screening)
+    if open.count_beam(detection, @setup.grouping, @setup.screening) {
+      ask_afresh(edit @disks, open, @setup.screening)
     }
   }
 
   prove every open in @captures {
-    open.is_judged_by(@accepted, @settings.grouping, @settings.screening)
+    open.is_judged_by(@accepted, @setup.grouping, @setup.screening)
   } by {
-    capture.beams_give_the_verdict(open, @accepted, @settings.grouping, @settings.screening)
+    capture.beams_give_the_verdict(open, @accepted, @setup.grouping, @setup.screening)
   }
 }
 
@@ -759,19 +765,20 @@ spec fn Candidate.detection(self) -> Detection? {
   Detection { pulse, milli_snr: try MilliSnr.of(@milli_snr), beam: @beam }
 }
 
-spec fn Settings.is_covered(self, seen: Detection, joined: Capture) -> Bool {
+spec fn Setup.is_covered(self, seen: Detection, joined: Capture, slice: Int) -> Bool {
   opaque
   cells = joined.cells_from(seen.milli_snr)
-  @receiver.is_covered(seen.pulse, @padding, cells, @timing.slice_samples)
+  @receiver.is_covered(seen.pulse, @padding, cells, slice)
 }
 
 // Whether a detection belongs at a position, and has joined the capture there or opened one.
-spec fn Settings.has_joined(
+spec fn Setup.has_joined(
   self,
   seen: Detection,
   at: Int,
   before: [Capture],
   after: [Capture],
+  slice: Int,
 ) -> Bool {
   if not 0 <= at <= before.size or after.size != max(before.size, at + 1) { return false }
 
@@ -779,17 +786,23 @@ spec fn Settings.has_joined(
   opened = Capture.new(joined.id, joined.source, joined.percent, seen)
   capture.is_home(at, before, joined.source, seen.pulse, @grouping, @screening)
     and (every i, other in before { i == at or after[i].is_rejudged(other) })
-    and @has_grown(seen, before.get(at) else opened, joined)
+    and @has_grown(seen, before.get(at) else opened, joined, slice)
 }
 
 // Whether a capture has counted a detection, and its needs have only changed where that burst is,
 // and only by rising to its brightness.
-spec fn Settings.has_grown(self, seen: Detection, before: Capture, after: Capture) -> Bool {
+spec fn Setup.has_grown(
+  self,
+  seen: Detection,
+  before: Capture,
+  after: Capture,
+  slice: Int,
+) -> Bool {
   opaque
   after.has_counted(before, seen) and every cell: Cell {
     after.brightness(cell) == before.brightness(cell)
       or after.brightness(cell) == capture.brighter(before.brightness(cell), seen.milli_snr)
-        and @receiver.touches(seen.pulse, @padding, cell, @timing.slice_samples)
+        and @receiver.touches(seen.pulse, @padding, cell, slice)
   }
 }
 
@@ -804,9 +817,9 @@ export fn Director.next_order(edit self, disk_number: Int, now: Int) -> Order? f
   // The slice is all recorded, will stay in memory for as long as a copy takes, and has never been
   // saved or given up on.
   claim if succeeds and result is some(order) {
-    order.end_sample == order.first_sample + @settings.timing.slice_samples
+    order.end_sample == order.first_sample + @memory.timing.slice_samples
       and order.end_sample <= now
-      and not @is_gone(order.first_sample, now + @settings.timing.copy_samples)
+      and not @is_gone(order.first_sample, now + @memory.timing.copy_samples)
       and every piece, _ in @ledger { not order.is_for(piece) }
   }
 
@@ -816,7 +829,7 @@ export fn Director.next_order(edit self, disk_number: Int, now: Int) -> Order? f
       and order.disk == disk_number
       and @disks[disk_number].serves(order.antenna)
       and order.ordered_at == now
-      and order.deadline == order.first_sample + @settings.timing.buffer_samples
+      and order.deadline == order.first_sample + @memory.timing.buffer_samples
   }
 
   // It's then under way, so `finish_copy` will take it back.
@@ -876,7 +889,7 @@ export fn Director.next_order(edit self, disk_number: Int, now: Int) -> Order? f
   prove every ask: Ask {
     if @is_imminent(@disks[disk_number], ask) {
       @disks[disk_number].is_asked(ask)
-        and @disks[disk_number].is_waiting(ask.cell, @now, @now + @settings.timing.copy_samples - 1)
+        and @disks[disk_number].is_waiting(ask.cell, @now, @now + @memory.timing.copy_samples - 1)
     }
   }
 
@@ -892,7 +905,7 @@ export fn Director.next_order(edit self, disk_number: Int, now: Int) -> Order? f
 // Whether a capture wants a cell that's recorded by `time`, and one of a disk's antennas has a
 // slice of it that has no fate yet, and would outlast a copy begun now.
 spec fn Director.is_waiting(self, owner: Disk, ask: Ask, time: Int) -> Bool {
-  Timing { slice_samples, copy_samples, .. } = @settings.timing
+  Timing { slice_samples, copy_samples, .. } = @memory.timing
   @wants(ask)
     and not @is_gone(ask.cell.first_sample, @now + copy_samples)
     and ask.cell.first_sample <= time - slice_samples
@@ -903,7 +916,7 @@ spec fn Director.is_waiting(self, owner: Disk, ask: Ask, time: Int) -> Bool {
 
 // Whether it will be waiting before a copy begun now would end.
 spec fn Director.is_imminent(self, owner: Disk, ask: Ask) -> Bool {
-  @is_waiting(owner, ask, @now + @settings.timing.copy_samples - 1)
+  @is_waiting(owner, ask, @now + @memory.timing.copy_samples - 1)
 }
 
 spec fn Director.needs(self, cell: Cell) -> Bool {
@@ -911,7 +924,7 @@ spec fn Director.needs(self, cell: Cell) -> Bool {
 }
 
 spec fn Director.wants(self, ask: Ask) -> Bool {
-  any open in @captures { open.wants(ask, @settings.screening) }
+  any open in @captures { open.wants(ask, @setup.screening) }
 }
 
 // Returns whether a disk's copy is past its deadline, or the disk would at once be given a more
@@ -1022,7 +1035,7 @@ fn Director.strength_of(self, cell: Cell) -> Int? {
     any open in @captures {
       open.needs.get(cell) is some(need) and @wants(Ask {
         capture: open.id,
-        need: open.asks_under(need, @settings.screening),
+        need: open.asks_under(need, @setup.screening),
         cell,
         strength,
       })
@@ -1033,7 +1046,7 @@ fn Director.strength_of(self, cell: Cell) -> Int? {
     if @wants(ask) and ask.cell == cell { result is some(strength) and ask.strength <= strength }
   }
 
-  @captures.filter_map(open => open.strength_of(cell, @settings.screening)).max()
+  @captures.filter_map(open => open.strength_of(cell, @setup.screening)).max()
 }
 
 // Moves the clock on, for a question about a disk.
@@ -1171,7 +1184,7 @@ export fn Director.take_final_report(edit self, now: Int) -> Report? fails Refus
 // Whether any candidate that could join a capture is too old, all its slices are overwritten, and
 // none is being copied.
 spec fn Director.is_over(self, subject: Capture) -> Bool {
-  subject.lead.pulse.sample + @settings.grouping.max_sample_gap < @now - @settings.limits.max_age
+  subject.lead.pulse.sample + @setup.grouping.max_sample_gap < @now - @setup.limits.max_age
     and every cell, _ in subject.needs {
       @is_gone(cell.first_sample, @now)
         and every owner in @disks { owner.cell_being_copied() != cell }
@@ -1207,8 +1220,8 @@ fn Director.close(edit self, at: Size) {
   @closed_starts.add_all(starts)
 
   // No candidate that's yet to come can need a sample before this.
-  horizon = @now - @settings.limits.max_age - @settings.padding
-  past = @closed_starts.filter(start => start <= horizon - @settings.timing.slice_samples)
+  horizon = @now - @setup.limits.max_age - @setup.padding
+  past = @closed_starts.filter(start => start <= horizon - @memory.timing.slice_samples)
   forgotten = capture.unspanned(past, @captures)
 
   prove every cell: Cell {
@@ -1256,7 +1269,7 @@ fn Director.close(edit self, at: Size) {
   }
 
   prove every start in closed {
-    if start + @settings.timing.slice_samples <= horizon { past.has(start) }
+    if start + @memory.timing.slice_samples <= horizon { past.has(start) }
   }
 }
 
@@ -1265,9 +1278,9 @@ fn Director.is_final(self, subject: Capture) -> Bool {
   proved require not subject.needs.is_empty()
   claim result == @is_over(subject)
 
-  last_sample_to_join = subject.lead.pulse.sample + @settings.grouping.max_sample_gap
-  @now - @settings.limits.max_age > last_sample_to_join
-    and @memory().oldest_sample(@now) > subject.newest_start
+  last_sample_to_join = subject.lead.pulse.sample + @setup.grouping.max_sample_gap
+  @now - @setup.limits.max_age > last_sample_to_join
+    and @memory.oldest_sample(@now) > subject.newest_start
     and not @disks.any(owner => owner.cell_being_copied() is some(cell) and subject.needs.has(cell))
 }
 
@@ -1284,27 +1297,26 @@ fn Director.report_on(self, subject: Capture) -> Report {
     lead: Candidate { sample, width, milli_dm, milli_snr, beam },
     candidate_count: subject.detections,
     verdict: subject.verdict,
-    strength: subject.strength(@settings.screening),
-    is_dismissed: subject.is_dismissed(@settings.screening),
+    strength: subject.strength(@setup.screening),
+    is_dismissed: subject.is_dismissed(@setup.screening),
     is_capped: subject.place == :capped,
-    ranges: ranges.of_cells(subject.cells(), @disks, @settings.timing, @now),
+    ranges: ranges.of_cells(subject.cells(), @disks, @memory.timing, @now),
   }
 }
 
 // Whether a report describes a capture, and lists each of its samples once, with its true fate at
 // every antenna.
 spec fn Director.is_report_on(self, report: Report, subject: Capture) -> Bool {
-  slice = @settings.timing.slice_samples
+  slice = @memory.timing.slice_samples
   report.capture == subject.id
     and report.source == (subject.source else 0)
     and report.lead.detection() == subject.lead
     and report.candidate_count == subject.detections
     and report.verdict == subject.verdict
     and report.strength
-      == @settings.screening.worth(subject.verdict, subject.percent, subject.lead.milli_snr)
+      == @setup.screening.worth(subject.verdict, subject.percent, subject.lead.milli_snr)
     and report.is_capped == (subject.place == :capped)
-    and report.is_dismissed
-      == (report.is_capped or report.strength < @settings.screening.min_strength)
+    and report.is_dismissed == (report.is_capped or report.strength < @setup.screening.min_strength)
     and ranges.lists_exactly(report.ranges, subject.needs.keys(), slice)
     and every range in report.ranges {
       every cell, _ in subject.needs {
@@ -1321,7 +1333,7 @@ spec fn Director.are_true_fates(self, fates: [Fate], cell: Cell) -> Bool {
 
 fn Director.checked_time(self, given: Int, earliest: Int) -> Sample fails Refusal {
   time = Sample.of(given) else fail :bad_time
-  step = @settings.limits.max_time_step
+  step = @setup.limits.max_time_step
   is_too_far_ahead = step > 0 and @now > 0 and time - @now > step
   if time < earliest or is_too_far_ahead { fail :bad_time }
   time

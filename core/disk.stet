@@ -4,7 +4,7 @@
 import ./agenda { Agenda }
 import ./protocol { Fate, Order, Outcome, Piece }
 import ./request { Ask, Need, Request, Requests }
-import ./timing { Memory, Timing }
+import ./timing { Memory }
 import ./units { Antenna, Cell, PositiveLength, Sample }
 
 // How far a disk has got with a request. There's nothing more to do for the cells before `next`,
@@ -175,7 +175,7 @@ spec fn is_open(
 // Makes a disk for the antennas from `first_antenna` up to `end_antenna`, which isn't included.
 pub fn Disk.new(
   number: Size,
-  timing: Timing,
+  memory: Memory,
   first_antenna: Antenna,
   end_antenna: Antenna,
 ) -> Disk {
@@ -183,7 +183,7 @@ pub fn Disk.new(
   claim every ask: Ask { not result.is_asked(ask) }
   claim result.finished.is_empty() and result.copying is none
 
-  Disk { number, memory: Memory { timing }, first_antenna, end_antenna }
+  Disk { number, memory, first_antenna, end_antenna }
 }
 
 // Keeps what's still in memory for longer. The order that's under way keeps its deadline.

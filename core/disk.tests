@@ -1,9 +1,10 @@
 import random
 import ./request { Group }
+import ./timing { Timing }
 
 const quick = Timing { buffer_samples: 100, slice_samples: 10, copy_samples: 5 }
 
-fn one_antenna() -> Disk { Disk.new(0, quick, 0, 1) }
+fn one_antenna() -> Disk { Disk.new(0, Memory { timing: quick }, 0, 1) }
 
 const only_need = Need { milli_snr: 1, slice_number: 0 }
 
@@ -32,7 +33,7 @@ fn Disk.run(edit self, from: Sample) -> List<(Int, Int)> {
 }
 
 test "a disk copies each of its antennas, oldest cell first" {
-  var disk = Disk.new(0, quick, 4, 6)
+  var disk = Disk.new(0, Memory { timing: quick }, 4, 6)
   disk.ask(1, [0, 10])
   expect disk.run(20) == [(0, 4), (0, 5), (10, 4), (10, 5)]
 }

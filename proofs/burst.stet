@@ -3,22 +3,21 @@
 part of burst
 
 proof fn sweep_is_needed(
-  settings: Settings,
+  setup: Setup,
+  slice: Int,
   seen: Detection,
   cells: [Cell],
   before: Capture,
   after: Capture,
 ) {
-  spec slice = settings.timing.slice_samples
-
-  require settings.receiver.is_covered(seen.pulse, settings.padding, cells, slice)
+  require setup.receiver.is_covered(seen.pulse, setup.padding, cells, slice)
   require every cell in cells {
-    settings.receiver.touches(seen.pulse, settings.padding, cell, slice)
+    setup.receiver.touches(seen.pulse, setup.padding, cell, slice)
   }
 
   require after.has_added(before, seen, cells)
 
-  claim settings.is_covered(seen, after) and settings.has_grown(seen, before, after)
+  claim setup.is_covered(seen, after, slice) and setup.has_grown(seen, before, after, slice)
 
   prove every cell in cells { after.cells_from(seen.milli_snr).has(cell) }
 }
@@ -73,7 +72,7 @@ proof fn none_is_pending(director: Director, report: Report, subject: Capture) {
   claim every range in report.ranges { not range.fates.has(:pending) }
 
   prove every range in report.ranges {
-    any cell, _ in subject.needs { range.overlaps(cell, director.settings.timing.slice_samples) }
+    any cell, _ in subject.needs { range.overlaps(cell, director.memory.timing.slice_samples) }
   }
 
   prove every piece: Piece {
