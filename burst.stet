@@ -228,7 +228,7 @@ pub type Director {
   }
 
   // Of what's still in memory, every disk is asked for just what the open captures want.
-  claim every open in @captures { open.grouped_from <= @memory.oldest_sample(@now) }
+  claim every open in @captures { open.batched_from <= @memory.oldest_sample(@now) }
   claim every open in @captures {
     is_heard(open, @disks, @memory.oldest_sample(@now), @setup.screening)
   }
@@ -724,7 +724,7 @@ fn ask_disks(edit disks: List<Disk>, asker: Capture, needs: Set<Need>, screening
   claim disks.size == (old disks).size and every at, owner in disks {
     every ask: Ask {
       if ask.capture == asker.id and ask.is_about(needs) {
-        ask.cell.first_sample < asker.grouped_from
+        ask.cell.first_sample < asker.batched_from
           or owner.is_asked(ask) == asker.wants(ask, screening)
       } else {
         owner.is_asked(ask) == (old disks)[at].is_asked(ask)
@@ -745,14 +745,14 @@ fn ask_afresh(edit disks: List<Disk>, asker: Capture, screening: Screening) {
       if ask.capture != asker.id {
         owner.is_asked(ask) == was_asked
       } else {
-        ask.cell.first_sample < asker.grouped_from
+        ask.cell.first_sample < asker.batched_from
           or owner.is_asked(ask) == asker.wants(ask, screening)
           or was_asked and not asker.could_ask(ask)
       }
     }
   }
 
-  ask_disks(edit disks, asker, asker.all_needs(), screening)
+  ask_disks(edit disks, asker, asker.batched_needs(), screening)
 }
 
 spec fn Candidate.detection(self) -> Detection? {

@@ -1195,7 +1195,7 @@ test "a capture that never ends only asks about what's still in memory" {
     expect director.add_rising(turn, 10_001 + 50 * turn) == 1
 
     // The memory holds 8 slices of each of 2 bands, and the burst reaches up to 2 more.
-    expect director.captures[0].all_needs().size <= 20
+    expect director.captures[0].batched_needs().size <= 20
   }
 
   expect director.report(1).of_antenna(0)[0] == (0, 10_000, 56_000, :lost_overwritten)

@@ -100,18 +100,18 @@ pub fn Agenda.set_aside(edit self, ask: Ask) {
 }
 
 // Takes back an ask that was set aside, if its run could have a cell that goes before the first. No
-// cell that begins before `oldest_start` counts.
-pub fn Agenda.take_aside(edit self, oldest_start: Int) -> Ask? {
+// cell that begins before `savable_from` counts.
+pub fn Agenda.take_aside(edit self, savable_from: Int) -> Ask? {
   claim every ask: Ask {
     if (old self).has_aside(ask) { @has_aside(ask) or result == ask }
   }
 
-  claim result is not none or @is_ahead_of_runs(oldest_start)
+  claim result is not none or @is_ahead_of_runs(savable_from)
 
   rival = try @aside.peek()
   if @first() is some(first)
       and (rival.strength, first.cell.first_sample, first.cell.band)
-        < (first.strength, oldest_start, rival.cell.band) {
+        < (first.strength, savable_from, rival.cell.band) {
     return none
   }
 
@@ -119,11 +119,11 @@ pub fn Agenda.take_aside(edit self, oldest_start: Int) -> Ask? {
 }
 
 // Whether the first is stronger than each run that's set aside, or as strong and among the oldest.
-pub spec fn Agenda.is_ahead_of_runs(self, oldest_start: Int) -> Bool {
+pub spec fn Agenda.is_ahead_of_runs(self, savable_from: Int) -> Bool {
   every ask in @aside.items() {
     @first() is some(first)
       and (first.strength > ask.strength
-        or first.strength == ask.strength and first.cell.first_sample <= oldest_start)
+        or first.strength == ask.strength and first.cell.first_sample <= savable_from)
   }
 }
 

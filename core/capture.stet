@@ -2,7 +2,7 @@
 
 import ./dispersion { Pulse }
 import ./interference { Screening, SourcePercent, Verdict }
-import ./request { Ask, Group, Need, Request, Requests }
+import ./request { Ask, Batch, Need, Request, Requests }
 import ./units { Cell, Length, MilliDm, MilliSnr, PositiveLength, Sample }
 
 // A candidate whose numbers have been checked.
@@ -33,9 +33,9 @@ pub type Capture {
   // that joining a bright one doesn't let it compete with that one's own.
   pub readonly needs: Map<Cell, Need> = Map(),
   // The same cells by their need, so that a detection only changes the requests that it overlaps.
-  groups: Map<Need, Group> = Map(),
-  // Cells that begin before this sample may be in no group, since they're overwritten.
-  pub readonly grouped_from: ProofOnly<Int> = proof_only(0),
+  batches: Map<Need, Batch> = Map(),
+  // Cells that begin before this sample may be in no batch, since they're overwritten.
+  pub readonly batched_from: ProofOnly<Int> = proof_only(0),
   // Where its oldest and its newest cells begin.
   pub readonly oldest_start: Int = Int.max_value(),
   pub readonly newest_start: Int = 0,
@@ -44,12 +44,12 @@ pub type Capture {
   claim every _, need in @needs { need.milli_snr <= @lead.milli_snr }
   claim every cell: Cell {
     every need: Need {
-      if is_grouped(@groups, cell, need) { @needs.get(cell) == need }
+      if is_batched(@batches, cell, need) { @needs.get(cell) == need }
     }
   }
 
   claim every cell, need in @needs {
-    cell.first_sample < @grouped_from or is_grouped(@groups, cell, need)
+    cell.first_sample < @batched_from or is_batched(@batches, cell, need)
   }
 
   claim @detections > 0 or @needs.is_empty()
@@ -60,8 +60,8 @@ pub type Capture {
       and any cell, _ in @needs { cell.first_sample == @newest_start }
   }
 
-spec fn is_grouped(groups: Map<Need, Group>, cell: Cell, need: Need) -> Bool {
-  groups.get(need) is some(group) and group.cells.has(cell)
+spec fn is_batched(batches: Map<Need, Batch>, cell: Cell, need: Need) -> Bool {
+  batches.get(need) is some(batch) and batch.cells.has(cell)
 }
 
 // Makes an empty capture, for a detection that's about to be added.
@@ -193,7 +193,7 @@ pub fn Capture.add(
 ) -> Set<Need> {
   proved require recent.has(detection) and (@detections > 0 or @lead == detection)
   claim @has_added(old self, detection, cells) and @place == old @place
-  claim @grouped_from == old @grouped_from
+  claim @batched_from == old @batched_from
   claim if old @detections == 0 or @lead != old @lead {
     @has_beams_of(recent.items(), grouping, screening) and @is_judged(screening)
   } else {
@@ -203,7 +203,7 @@ pub fn Capture.add(
   claim cells.is_empty() or not @needs.is_empty()
   claim every ask: Ask {
     ask.is_about(result)
-      or ask.cell.first_sample < @grouped_from
+      or ask.cell.first_sample < @batched_from
       or @wants(ask, screening) == (old self).wants(ask, screening)
   }
 
@@ -224,7 +224,7 @@ pub fn Capture.add(
 
   need = Need { milli_snr: detection.milli_snr, slice_number: detection.pulse.sample / slice }
   var changed = @raise(cells, need)
-  if @standing(screening) != standing { changed.add_all(@all_needs()) }
+  if @standing(screening) != standing { changed.add_all(@batched_needs()) }
   changed
 }
 
@@ -234,7 +234,7 @@ fn Capture.standing(self, screening: Screening) -> (Verdict?, Bool) {
   (if @strength(screening) > 0 { some(@verdict) } else { none }, @is_dismissed(screening))
 }
 
-// Gives a need to those cells that have none as bright. Returns the needs whose groups changed.
+// Gives a need to those cells that have none as bright. Returns the needs whose batches changed.
 fn Capture.raise(edit self, cells: [Cell], need: Need) -> Set<Need> {
   proved require need.milli_snr <= @lead.milli_snr and @detections > 0
   claim every cell: Cell {
@@ -277,71 +277,71 @@ fn Capture.raise(edit self, cells: [Cell], need: Need) -> Set<Need> {
   for fainter in changed {
     invariant every cell: Cell {
       every other: Need {
-        is_grouped(@groups, cell, other)
-          == (is_grouped(old @groups, cell, other)
+        is_batched(@batches, cell, other)
+          == (is_batched(old @batches, cell, other)
             and (not changed.has(other) or _rest.has(other) or @needs.get(cell) == other))
       }
     }
 
-    trim_group(edit @groups, fainter, @needs)
+    trim_batch(edit @batches, fainter, @needs)
   }
 
-  if @groups.get(need) is some(group) { raised.extend(group.cells) }
-  @groups[need] = Group.new(raised)
+  if @batches.get(need) is some(batch) { raised.extend(batch.cells) }
+  @batches[need] = Batch.new(raised)
   changed.add(need)
   changed
 }
 
-// Takes out of a need's group the cells that now have another.
-fn trim_group(edit groups: Map<Need, Group>, need: Need, needs: Map<Cell, Need>) {
+// Takes out of a need's batch the cells that now have another.
+fn trim_batch(edit batches: Map<Need, Batch>, need: Need, needs: Map<Cell, Need>) {
   claim every cell: Cell {
     every other: Need {
-      is_grouped(groups, cell, other)
-        == (is_grouped(old groups, cell, other) and (other != need or needs.get(cell) == need))
+      is_batched(batches, cell, other)
+        == (is_batched(old batches, cell, other) and (other != need or needs.get(cell) == need))
     }
   }
 
-  left = (groups.get(need) else return).trimmed(needs, need)
-  if left.cells.is_empty() { groups.swap_remove(need) } else { groups[need] = left }
+  left = (batches.get(need) else return).trimmed(needs, need)
+  if left.cells.is_empty() { batches.swap_remove(need) } else { batches[need] = left }
 }
 
-// Drops the groups that are all before the oldest sample in memory, and returns their needs. So a
+// Drops the batches that are all before the oldest sample in memory, and returns their needs. So a
 // capture that never ends has no more requests than the memory has room for.
 pub fn Capture.drop_overwritten(edit self, oldest_sample: Sample) -> Set<Need> {
-  proved require oldest_sample >= @grouped_from
-  claim @grouped_from == oldest_sample
-  claim identical(self, Capture { ..old self, groups: @groups, grouped_from: @grouped_from })
+  proved require oldest_sample >= @batched_from
+  claim @batched_from == oldest_sample
+  claim identical(self, Capture { ..old self, batches: @batches, batched_from: @batched_from })
 
-  @grouped_from = proof_only(oldest_sample)
+  @batched_from = proof_only(oldest_sample)
   var dropped = Set<Need>()
-  for need, group in @groups {
+  for need, batch in @batches {
     invariant every gone in dropped {
       every cell: Cell {
-        if is_grouped(@groups, cell, gone) { cell.first_sample < oldest_sample }
+        if is_batched(@batches, cell, gone) { cell.first_sample < oldest_sample }
       }
     }
 
-    if group.cells.last() is some(newest) and newest.first_sample < oldest_sample {
+    if batch.cells.last() is some(newest) and newest.first_sample < oldest_sample {
       dropped.add(need)
     }
   }
 
   for need in dropped {
     invariant every other: Need {
-      dropped.has(other) or @groups.get(other) == (old @groups).get(other)
+      dropped.has(other) or @batches.get(other) == (old @batches).get(other)
     }
 
-    @groups.swap_remove(need)
+    @batches.swap_remove(need)
   }
 
   dropped
 }
 
-// Returns the needs that it has groups for.
-pub fn Capture.all_needs(self) -> Set<Need> {
-  claim every cell, need in @needs { cell.first_sample < @grouped_from or result.has(need) }
+// Returns the needs that it has batches for, which may leave out those of overwritten cells.
+pub fn Capture.batched_needs(self) -> Set<Need> {
+  claim every cell, need in @needs { cell.first_sample < @batched_from or result.has(need) }
 
-  Set.of(@groups.keys())
+  Set.of(@batches.keys())
 }
 
 pub fn Capture.set_percent(edit self, percent: SourcePercent) {
@@ -370,14 +370,14 @@ pub fn Capture.requests(self, needs: Set<Need>, screening: Screening) -> Request
   claim every ask: Ask { result.has(ask.need) == ask.is_about(needs) }
   claim every _, wanted in result {
     if wanted is some(request) {
-      every cell in request.group.cells { @needs.has(cell) }
+      every cell in request.batch.cells { @needs.has(cell) }
     }
   }
 
   claim every ask: Ask {
     if ask.capture == @id and result.get(ask.need) is some(request) {
       ask.is_in(request) == @wants(ask, screening)
-        or ask.cell.first_sample < @grouped_from and not ask.is_in(request)
+        or ask.cell.first_sample < @batched_from and not ask.is_in(request)
     }
   }
 
@@ -400,39 +400,39 @@ fn with_pools(needs: Set<Need>) -> Set<Need> {
 
 fn Capture.request(self, need: Need, screening: Screening) -> Request? {
   claim if result is some(request) {
-    every cell in request.group.cells { @needs.has(cell) }
+    every cell in request.batch.cells { @needs.has(cell) }
   }
 
   claim every ask: Ask {
     if ask.capture == @id and ask.need == need {
       ask.is_in(result) == @wants(ask, screening)
-        or ask.cell.first_sample < @grouped_from and not ask.is_in(result)
+        or ask.cell.first_sample < @batched_from and not ask.is_in(result)
     }
   }
 
   if @is_dismissed(screening) { return none }
   if @strength(screening) == 0 {
-    return Request { strength: 0, group: try pool(@groups, need) }
+    return Request { strength: 0, batch: try pool(@batches, need) }
   }
 
   strength = screening.strength(@verdict, @percent, need.milli_snr)
-  Request { strength, group: try @groups.get(need) }
+  Request { strength, batch: try @batches.get(need) }
 }
 
-// Returns the cells of all the groups that are pooled under a need, if there are any.
-fn pool(groups: Map<Need, Group>, pooled: Need) -> Group? {
+// Returns the cells of all the batches that are pooled under a need, if there are any.
+fn pool(batches: Map<Need, Batch>, pooled: Need) -> Batch? {
   claim every cell: Cell {
     (result is some(all) and all.cells.has(cell))
-      == any need, group in groups { need.pooled() == pooled and group.cells.has(cell) }
+      == any need, batch in batches { need.pooled() == pooled and batch.cells.has(cell) }
   }
 
   if pooled.milli_snr > 0 { return none }
   var cells = List<Cell>()
-  for need, group in groups {
-    if need.pooled() == pooled { cells.extend(group.cells) }
+  for need, batch in batches {
+    if need.pooled() == pooled { cells.extend(batch.cells) }
   }
 
-  if cells.is_empty() { none } else { Group.new(cells) }
+  if cells.is_empty() { none } else { Batch.new(cells) }
 }
 
 // Returns what takes back all its requests.
@@ -440,7 +440,7 @@ pub fn Capture.withdrawals(self) -> Requests {
   claim every _, request in result { request is none }
 
   var requests = Requests()
-  for need in with_pools(@all_needs()) { requests[need] = none }
+  for need in with_pools(@batched_needs()) { requests[need] = none }
   requests
 }
 

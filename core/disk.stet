@@ -14,7 +14,7 @@ type Queue {
   next: Size = 0,
   // Of the cells that it has set aside, one in the lowest band.
   aside: Cell? = none,
-} where next <= request.group.cells.size
+} where next <= request.batch.cells.size
 
 // A request's capture and need.
 type QueueKey = (Int, Need)
@@ -22,7 +22,7 @@ type QueueKey = (Int, Need)
 fn key_of(ask: Ask) -> QueueKey { (ask.capture, ask.need) }
 
 // Returns the cell that it has got to, unless it's at its end.
-fn Queue.cell(self) -> Cell? { @request.group.cells.get(@next) }
+fn Queue.cell(self) -> Cell? { @request.batch.cells.get(@next) }
 
 fn Queue.head(self, key: QueueKey) -> Ask? { @ask(key, try @cell()) }
 
@@ -82,7 +82,7 @@ pub type Disk {
 
   // No queue has passed a cell that could still be saved, unless it has set a run aside.
   claim every _, queue in @queues {
-    queue.aside is not none or every i, cell in queue.request.group.cells {
+    queue.aside is not none or every i, cell in queue.request.batch.cells {
       i >= queue.next
         or not is_open(@memory, @finished, @end_antenna - @first_antenna, cell, @clock)
     }
@@ -471,10 +471,10 @@ fn Disk.most_urgent(edit self, now: Sample) -> Ask? {
 // A queue's open cells are no older than its head, or else than the oldest that its run could have.
 proof fn first_outranks_all(owner: Disk, first: Ask, now: Sample) {
   spec due_by = owner.agenda.due_by
-  spec oldest_start = owner.memory.oldest_start(now)
+  spec savable_from = owner.memory.savable_from(now)
 
   require owner.clock == now and owner.agenda.first() == first
-  require owner.agenda.is_ahead_of_runs(oldest_start)
+  require owner.agenda.is_ahead_of_runs(savable_from)
 
   claim every ask: Ask {
     if owner.is_asked(ask)
@@ -493,7 +493,7 @@ fn Disk.pass_over(edit self, first: Ask, now: Sample) {
   var next: Ask? = none
   if edit @queues.get(key) is some(queue) and queue.head(key) == first {
     if @memory.is_too_late(first.cell, now) {
-      queue.go_to(@memory.oldest_start(now))
+      queue.go_to(@memory.savable_from(now))
       queue.set_aside_run()
       if queue.aside is some(lowest) { @agenda.set_aside(queue.ask(key, lowest)) }
     } else {
@@ -511,12 +511,12 @@ fn Disk.pass_over(edit self, first: Ask, now: Sample) {
 fn Disk.take_back_run(edit self, now: Sample) -> Bool {
   proved require @clock == now
   claim @clock == now and @agenda.due_by == old @agenda.due_by
-  claim result or @agenda.is_ahead_of_runs(@memory.oldest_start(now))
+  claim result or @agenda.is_ahead_of_runs(@memory.savable_from(now))
 
-  oldest_start = @memory.oldest_start(now)
-  key = key_of(@agenda.take_aside(oldest_start) else return false)
+  savable_from = @memory.savable_from(now)
+  key = key_of(@agenda.take_aside(savable_from) else return false)
   if edit @queues.get(key) is some(queue) and queue.aside is not none {
-    queue.go_to(oldest_start)
+    queue.go_to(savable_from)
     if queue.head(key) is some(head) { @agenda.add(head) }
   }
 
@@ -526,9 +526,9 @@ fn Disk.take_back_run(edit self, now: Sample) -> Bool {
 // Goes to the first cell that begins at this sample or later, with none set aside.
 fn Queue.go_to(edit self, sample: Int) {
   claim @request == old @request and @aside is none
-  claim every i, cell in @request.group.cells { (i < @next) == (cell.first_sample < sample) }
+  claim every i, cell in @request.batch.cells { (i < @next) == (cell.first_sample < sample) }
 
-  @next = @request.group.cells.partition_point(cell => cell.first_sample < sample)
+  @next = @request.batch.cells.partition_point(cell => cell.first_sample < sample)
   @aside = none
 }
 
@@ -540,14 +540,14 @@ const run_size = 64
 fn Queue.set_aside_run(edit self) {
   claim @request == old @request and (@aside is not none or @next == old @next)
 
-  run = @request.group.cells[@next..].first_items(run_size)
+  run = @request.batch.cells[@next..].first_items(run_size)
   @aside = run.min_by(cell => cell.band)
   @next += run.size
 }
 
 fn Queue.skip_done(edit self, finished: Map<Cell, List<Fate>>, antennas: Int) {
   claim @request == old @request and @aside == old @aside
-  claim every i, cell in @request.group.cells {
+  claim every i, cell in @request.batch.cells {
     if old @next <= i < @next { finished_count(finished, cell) >= antennas }
   }
 

@@ -1,5 +1,5 @@
 import random
-import ./request { Group }
+import ./request { Batch }
 import ./timing { Timing }
 
 const quick = Timing { buffer_samples: 100, slice_samples: 10, copy_samples: 5 }
@@ -10,7 +10,7 @@ const only_need = Need { milli_snr: 1, slice_number: 0 }
 
 fn Disk.ask_for(edit self, capture: Int, strength: Int, cells: [Cell], need: Need = only_need) {
   @set_requests(capture, Map.of_pairs([
-    (need, some(Request { strength, group: Group.new(cells) })),
+    (need, some(Request { strength, batch: Batch.new(cells) })),
   ]))
 }
 
@@ -114,7 +114,7 @@ test "some of a capture's requests are replaced or withdrawn at once, and the ot
 
   disk.ask_for(2, 0, [Cell { first_sample: 30, band: 0 }], needs[2])
 
-  newer = Request { strength: 9, group: Group.new([Cell { first_sample: 40, band: 0 }]) }
+  newer = Request { strength: 9, batch: Batch.new([Cell { first_sample: 40, band: 0 }]) }
   disk.set_requests(1, Map.of_pairs([(needs[0], some(newer)), (needs[2], none)]))
   expect disk.run(50) == [(40, 0), (10, 0), (30, 0)]
 }

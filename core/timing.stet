@@ -39,8 +39,8 @@ pub fn Memory.is_too_late(self, cell: Cell, now: Sample) -> Bool {
   @is_overwritten(cell, now) or now + @timing.copy_samples > @deadline(cell)
 }
 
-// Returns where the oldest cells begin that aren't too late.
-pub fn Memory.oldest_start(self, now: Sample) -> Int {
+// Returns the sample from which cells aren't too late to copy.
+pub fn Memory.savable_from(self, now: Sample) -> Int {
   claim every cell: Cell {
     if cell.first_sample % @timing.slice_samples == 0 {
       @is_too_late(cell, now) == (cell.first_sample < result)
