@@ -1,14 +1,16 @@
 // Keeps a disk's asks in order of urgency, so that finding the first doesn't mean looking at all.
 
-import ./request { Ask }
+import ./request { Ask, Need }
+
+// Some of a request's cells that a disk has set aside, until it reaches the lowest of their bands.
+pub data Run { capture: Int, need: Need, strength: Int, lowest_band: Size }
 
 pub type Agenda {
   // An ask is due if its cell begins by this sample. It only moves on.
   pub readonly due_by: Int = Int.min_value(),
   due: Heap<Ask> = Heap(),
   later: Heap<Ask> = Heap(),
-  // Each of these stands for a run of cells, none of which has a lower band than its own.
-  aside: Heap<Ask> = Heap(),
+  aside: Heap<Run> = Heap(),
 }
   claim is_heap(@due.items(), goes_before) and is_heap(@later.items(), is_older)
   claim is_heap(@aside.items(), is_stronger_or_lower)
@@ -22,7 +24,7 @@ pub type Agenda {
 
 pub spec fn Agenda.has(self, ask: Ask) -> Bool { @due.items().has(ask) or @later.items().has(ask) }
 
-pub spec fn Agenda.has_aside(self, ask: Ask) -> Bool { @aside.items().has(ask) }
+pub spec fn Agenda.has_aside(self, run: Run) -> Bool { @aside.items().has(run) }
 
 pub fn Agenda.new() -> Agenda {
   claim result.due_by == Int.min_value()
@@ -91,19 +93,19 @@ pub fn Agenda.replace_first(edit self, next: Ask?) {
   }
 }
 
-pub fn Agenda.set_aside(edit self, ask: Ask) {
-  claim @has_aside(ask) and every other: Ask {
+pub fn Agenda.set_aside(edit self, run: Run) {
+  claim @has_aside(run) and every other: Run {
     if (old self).has_aside(other) { @has_aside(other) }
   }
 
-  @aside.push(ask, is_stronger_or_lower)
+  @aside.push(run, is_stronger_or_lower)
 }
 
-// Takes back an ask that was set aside, if its run could have a cell that goes before the first. No
+// Takes back a run that was set aside, if it could have a cell that goes before the first ask. No
 // cell that begins before `savable_from` counts.
-pub fn Agenda.take_aside(edit self, savable_from: Int) -> Ask? {
-  claim every ask: Ask {
-    if (old self).has_aside(ask) { @has_aside(ask) or result == ask }
+pub fn Agenda.take_aside(edit self, savable_from: Int) -> Run? {
+  claim every run: Run {
+    if (old self).has_aside(run) { @has_aside(run) or result == run }
   }
 
   claim result is not none or @is_ahead_of_runs(savable_from)
@@ -111,7 +113,7 @@ pub fn Agenda.take_aside(edit self, savable_from: Int) -> Ask? {
   rival = try @aside.peek()
   if @first() is some(first)
       and (rival.strength, first.cell.first_sample, first.cell.band)
-        < (first.strength, savable_from, rival.cell.band) {
+        < (first.strength, savable_from, rival.lowest_band) {
     return none
   }
 
@@ -120,10 +122,10 @@ pub fn Agenda.take_aside(edit self, savable_from: Int) -> Ask? {
 
 // Whether the first is stronger than each run that's set aside, or as strong and among the oldest.
 pub spec fn Agenda.is_ahead_of_runs(self, savable_from: Int) -> Bool {
-  every ask in @aside.items() {
+  every run in @aside.items() {
     @first() is some(first)
-      and (first.strength > ask.strength
-        or first.strength == ask.strength and first.cell.first_sample <= savable_from)
+      and (first.strength > run.strength
+        or first.strength == run.strength and first.cell.first_sample <= savable_from)
   }
 }
 
@@ -134,6 +136,6 @@ fn goes_before(a: Ask, b: Ask) -> Bool {
 
 fn is_older(a: Ask, b: Ask) -> Bool { a.cell.first_sample < b.cell.first_sample }
 
-fn is_stronger_or_lower(a: Ask, b: Ask) -> Bool {
-  a.strength > b.strength or a.strength == b.strength and a.cell.band < b.cell.band
+fn is_stronger_or_lower(a: Run, b: Run) -> Bool {
+  a.strength > b.strength or a.strength == b.strength and a.lowest_band < b.lowest_band
 }

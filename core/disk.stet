@@ -1,7 +1,7 @@
 // One disk, which copies one slice at a time for its own antennas. It knows what's wanted and what
 // it has copied, and chooses what to copy next.
 
-import ./agenda { Agenda }
+import ./agenda { Agenda, Run }
 import ./protocol { Fate, Order, Outcome, Piece }
 import ./request { Ask, Need, Request, Requests }
 import ./timing { Memory }
@@ -12,8 +12,8 @@ import ./units { Antenna, Cell, PositiveLength, Sample }
 type Queue {
   request: Request,
   next: Size = 0,
-  // Of the cells that it has set aside, one in the lowest band.
-  aside: Cell? = none,
+  // The lowest band of the cells that it has set aside, if there are any.
+  aside_band: Size? = none,
 } where next <= request.batch.cells.size
 
 // A request's capture and need.
@@ -24,15 +24,17 @@ fn key_of(ask: Ask) -> QueueKey { (ask.capture, ask.need) }
 // Returns the cell that it has got to, unless it's at its end.
 fn Queue.cell(self) -> Cell? { @request.batch.cells.get(@next) }
 
-fn Queue.head(self, key: QueueKey) -> Ask? { @ask(key, try @cell()) }
+fn Queue.head(self, key: QueueKey) -> Ask? {
+  Ask { capture: key.0, need: key.1, cell: try @cell(), strength: @request.strength }
+}
 
-fn Queue.ask(self, key: QueueKey, cell: Cell) -> Ask {
-  Ask { capture: key.0, need: key.1, cell, strength: @request.strength }
+fn Queue.run_aside(self, key: QueueKey) -> Run? {
+  Run { capture: key.0, need: key.1, strength: @request.strength, lowest_band: try @aside_band }
 }
 
 spec fn Queue.is_listed(self, key: QueueKey, agenda: Agenda) -> Bool {
   (if @head(key) is some(head) { agenda.has(head) })
-    and if @aside is some(lowest) { agenda.has_aside(@ask(key, lowest)) }
+    and if @run_aside(key) is some(run) { agenda.has_aside(run) }
 }
 
 type Copying { cell: Cell, order: Order }
@@ -82,7 +84,7 @@ pub type Disk {
 
   // No queue has passed a cell that could still be saved, unless it has set a run aside.
   claim every _, queue in @queues {
-    queue.aside is not none or every i, cell in queue.request.batch.cells {
+    queue.aside_band is not none or every i, cell in queue.request.batch.cells {
       i >= queue.next
         or not is_open(@memory, @finished, @end_antenna - @first_antenna, cell, @clock)
     }
@@ -244,7 +246,7 @@ fn list_afresh(edit agenda: Agenda, queues: Map<QueueKey, Queue>) {
   agenda.clear()
   for key, queue in queues {
     if queue.head(key) is some(head) { agenda.add(head) }
-    if queue.aside is some(lowest) { agenda.set_aside(queue.ask(key, lowest)) }
+    if queue.run_aside(key) is some(run) { agenda.set_aside(run) }
   }
 }
 
@@ -495,7 +497,7 @@ fn Disk.pass_over(edit self, first: Ask, now: Sample) {
     if @memory.is_too_late(first.cell, now) {
       queue.go_to(@memory.savable_from(now))
       queue.set_aside_run()
-      if queue.aside is some(lowest) { @agenda.set_aside(queue.ask(key, lowest)) }
+      if queue.run_aside(key) is some(run) { @agenda.set_aside(run) }
     } else {
       queue.skip_done(@finished, @end_antenna - @first_antenna)
     }
@@ -514,8 +516,9 @@ fn Disk.take_back_run(edit self, now: Sample) -> Bool {
   claim result or @agenda.is_ahead_of_runs(@memory.savable_from(now))
 
   savable_from = @memory.savable_from(now)
-  key = key_of(@agenda.take_aside(savable_from) else return false)
-  if edit @queues.get(key) is some(queue) and queue.aside is not none {
+  run = @agenda.take_aside(savable_from) else return false
+  key = (run.capture, run.need)
+  if edit @queues.get(key) is some(queue) and queue.aside_band is not none {
     queue.go_to(savable_from)
     if queue.head(key) is some(head) { @agenda.add(head) }
   }
@@ -525,11 +528,11 @@ fn Disk.take_back_run(edit self, now: Sample) -> Bool {
 
 // Goes to the first cell that begins at this sample or later, with none set aside.
 fn Queue.go_to(edit self, sample: Int) {
-  claim @request == old @request and @aside is none
+  claim @request == old @request and @aside_band is none
   claim every i, cell in @request.batch.cells { (i < @next) == (cell.first_sample < sample) }
 
   @next = @request.batch.cells.partition_point(cell => cell.first_sample < sample)
-  @aside = none
+  @aside_band = none
 }
 
 // A disk that's behind only has time for the lowest bands of the oldest cells. If hundreds of
@@ -538,15 +541,15 @@ fn Queue.go_to(edit self, sample: Int) {
 const run_size = 64
 
 fn Queue.set_aside_run(edit self) {
-  claim @request == old @request and (@aside is not none or @next == old @next)
+  claim @request == old @request and (@aside_band is not none or @next == old @next)
 
   run = @request.batch.cells[@next..].first_items(run_size)
-  @aside = run.min_by(cell => cell.band)
+  @aside_band = run.min_by(cell => cell.band)?.band
   @next += run.size
 }
 
 fn Queue.skip_done(edit self, finished: Map<Cell, List<Fate>>, antennas: Int) {
-  claim @request == old @request and @aside == old @aside
+  claim @request == old @request and @aside_band == old @aside_band
   claim every i, cell in @request.batch.cells {
     if old @next <= i < @next { finished_count(finished, cell) >= antennas }
   }
