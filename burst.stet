@@ -625,7 +625,7 @@ export fn Director.add_candidate(edit self, candidate: Candidate, now: Int) -> I
   prove is_heard(before, asked, oldest_sample, @setup.screening)
   prove every ask: Ask {
     ask.cell.first_sample < oldest_sample
-      or ask.is_about(changed)
+      or ask.scope.includes_any(changed)
       or joined.wants(ask, @setup.screening) == before.wants(ask, @setup.screening)
   }
 
@@ -723,7 +723,7 @@ fn ask_disks(edit disks: List<Disk>, asker: Capture, needs: Set<Need>, screening
   proved require every owner in disks { asker.is_aligned(owner.memory.timing.slice_samples) }
   claim disks.size == (old disks).size and every at, owner in disks {
     every ask: Ask {
-      if ask.capture == asker.id and ask.is_about(needs) {
+      if ask.capture == asker.id and ask.scope.includes_any(needs) {
         ask.cell.first_sample < asker.batched_from
           or owner.is_asked(ask) == asker.wants(ask, screening)
       } else {
@@ -747,7 +747,8 @@ fn ask_afresh(edit disks: List<Disk>, asker: Capture, screening: Screening) {
       } else {
         ask.cell.first_sample < asker.batched_from
           or owner.is_asked(ask) == asker.wants(ask, screening)
-          or was_asked and not asker.could_ask(ask)
+          or was_asked
+            and not (asker.needs.get(ask.cell) is some(need) and ask.scope.includes(need))
       }
     }
   }
@@ -1035,7 +1036,7 @@ fn Director.strength_of(self, cell: Cell) -> Int? {
     any open in @captures {
       open.needs.get(cell) is some(need) and @wants(Ask {
         capture: open.id,
-        need: open.asks_under(need, @setup.screening),
+        scope: open.scope_of(need, @setup.screening),
         cell,
         strength,
       })

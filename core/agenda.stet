@@ -1,9 +1,9 @@
 // Keeps a disk's asks in order of urgency, so that finding the first doesn't mean looking at all.
 
-import ./request { Ask, Need }
+import ./request { Ask, Scope }
 
 // Some of a request's cells that a disk has set aside, until it reaches the lowest of their bands.
-pub data Run { capture: Int, need: Need, strength: Int, lowest_band: Size }
+pub data Run { capture: Int, scope: Scope, strength: Int, lowest_band: Size }
 
 pub type Agenda {
   // An ask is due if its cell begins by this sample. It only moves on.

@@ -1,4 +1,3 @@
-import ./request { Need }
 import ./units { Cell }
 
 type Few = Int where 0 <= it <= 3
@@ -10,8 +9,12 @@ test "the due asks come strongest first, then oldest, and then by band" (
   var agenda = Agenda.new(), taken = List<(Few, Few, Few)>()
   agenda.move_on(early - 1)
   for (strength, first_sample, band) in drawn {
-    need = Need { milli_snr: strength, slice_number: 0 }
-    agenda.add(Ask { capture: 1, need, cell: Cell { first_sample, band }, strength })
+    agenda.add(Ask {
+      capture: 1,
+      scope: Scope.of_pool(0),
+      cell: Cell { first_sample, band },
+      strength,
+    })
   }
 
   agenda.move_on(2)

@@ -2,7 +2,7 @@
 
 import ./dispersion { Pulse }
 import ./interference { Screening, SourcePercent, Verdict }
-import ./request { Ask, Batch, Need, Request, Requests }
+import ./request { Ask, Batch, Need, Request, Requests, Scope, scopes_of }
 import ./units { Cell, Length, MilliDm, MilliSnr, PositiveLength, Sample }
 
 // A candidate whose numbers have been checked.
@@ -202,7 +202,7 @@ pub fn Capture.add(
 
   claim cells.is_empty() or not @needs.is_empty()
   claim every ask: Ask {
-    ask.is_about(result)
+    ask.scope.includes_any(result)
       or ask.cell.first_sample < @batched_from
       or @wants(ask, screening) == (old self).wants(ask, screening)
   }
@@ -228,10 +228,19 @@ pub fn Capture.add(
   changed
 }
 
-// What all its requests depend on, besides its percent. With no strength, its verdict doesn't
-// count.
-fn Capture.standing(self, screening: Screening) -> (Verdict?, Bool) {
-  (if @strength(screening) > 0 { some(@verdict) } else { none }, @is_dismissed(screening))
+// How a capture asks for its cells. All its requests change when this does.
+type Standing =
+  // It asks for nothing.
+  | dismissed
+  // It has no strength, so all its batches tie. A disk would be slow to merge so many as it went,
+  // so the capture asks for pools of them.
+  | pooled
+  // It asks for each batch, with the strength that this verdict gives it.
+  | ranked(Verdict)
+
+fn Capture.standing(self, screening: Screening) -> Standing {
+  if @is_dismissed(screening) { return :dismissed }
+  if @strength(screening) == 0 { :pooled } else { :ranked(@verdict) }
 }
 
 // Gives a need to those cells that have none as bright. Returns the needs whose batches changed.
@@ -365,9 +374,10 @@ pub fn Capture.is_dismissed(self, screening: Screening) -> Bool {
   @place == :capped or @strength(screening) < screening.min_strength
 }
 
-// Returns what the capture asks of every disk, for these needs and their pools.
+// Returns what the capture asks of every disk, for these needs' batches and pools. It asks for at
+// most one of the two, so this withdraws the other.
 pub fn Capture.requests(self, needs: Set<Need>, screening: Screening) -> Requests {
-  claim every ask: Ask { result.has(ask.need) == ask.is_about(needs) }
+  claim every scope: Scope { result.has(scope) == scope.includes_any(needs) }
   claim every _, wanted in result {
     if wanted is some(request) {
       every cell in request.batch.cells { @needs.has(cell) }
@@ -375,61 +385,55 @@ pub fn Capture.requests(self, needs: Set<Need>, screening: Screening) -> Request
   }
 
   claim every ask: Ask {
-    if ask.capture == @id and result.get(ask.need) is some(request) {
+    if ask.capture == @id and result.get(ask.scope) is some(request) {
       ask.is_in(request) == @wants(ask, screening)
         or ask.cell.first_sample < @batched_from and not ask.is_in(request)
     }
   }
 
   var requests = Requests()
-  all = with_pools(needs)
-  for need in all {
-    invariant every listed, _ in requests { all.has(listed) }
+  scopes = scopes_of(needs)
+  for scope in scopes {
+    invariant every listed, _ in requests { scopes.has(listed) }
 
-    requests[need] = @request(need, screening)
+    requests[scope] = @request(scope, screening)
   }
 
   requests
 }
 
-fn with_pools(needs: Set<Need>) -> Set<Need> {
-  claim every ask: Ask { result.has(ask.need) == ask.is_about(needs) }
-
-  needs.union(Set.of(needs.map(need => need.pooled())))
-}
-
-fn Capture.request(self, need: Need, screening: Screening) -> Request? {
+fn Capture.request(self, scope: Scope, screening: Screening) -> Request? {
   claim if result is some(request) {
     every cell in request.batch.cells { @needs.has(cell) }
   }
 
   claim every ask: Ask {
-    if ask.capture == @id and ask.need == need {
+    if ask.capture == @id and ask.scope == scope {
       ask.is_in(result) == @wants(ask, screening)
         or ask.cell.first_sample < @batched_from and not ask.is_in(result)
     }
   }
 
-  if @is_dismissed(screening) { return none }
-  if @strength(screening) == 0 {
-    return Request { strength: 0, batch: try pool(@batches, need) }
+  match (@standing(screening), scope.need()) {
+    (:ranked(verdict), some(need)) => Request {
+      strength: screening.strength(verdict, @percent, need.milli_snr),
+      batch: try @batches.get(need),
+    }
+    (:pooled, none) => Request { strength: 0, batch: try pool(@batches, scope.slice_number) }
+    else => none
   }
-
-  strength = screening.strength(@verdict, @percent, need.milli_snr)
-  Request { strength, batch: try @batches.get(need) }
 }
 
-// Returns the cells of all the batches that are pooled under a need, if there are any.
-fn pool(batches: Map<Need, Batch>, pooled: Need) -> Batch? {
+// Returns the cells of all the batches whose needs have this slice number, if there are any.
+fn pool(batches: Map<Need, Batch>, slice_number: Int) -> Batch? {
   claim every cell: Cell {
     (result is some(all) and all.cells.has(cell))
-      == any need, batch in batches { need.pooled() == pooled and batch.cells.has(cell) }
+      == any need, batch in batches { need.slice_number == slice_number and batch.cells.has(cell) }
   }
 
-  if pooled.milli_snr > 0 { return none }
   var cells = List<Cell>()
   for need, batch in batches {
-    if need.pooled() == pooled { cells.extend(batch.cells) }
+    if need.slice_number == slice_number { cells.extend(batch.cells) }
   }
 
   if cells.is_empty() { none } else { Batch.new(cells) }
@@ -440,7 +444,7 @@ pub fn Capture.withdrawals(self) -> Requests {
   claim every _, request in result { request is none }
 
   var requests = Requests()
-  for need in with_pools(@batched_needs()) { requests[need] = none }
+  for scope in scopes_of(@batched_needs()) { requests[scope] = none }
   requests
 }
 
@@ -605,16 +609,13 @@ pub spec fn Capture.wants(self, ask: Ask, screening: Screening) -> Bool {
     and @is_strong(screening)
     and @needs.get(ask.cell) is some(need)
     and ask.strength == screening.worth(@verdict, @percent, need.milli_snr)
-    and ask.need == @asks_under(need, screening)
+    and ask.scope == @scope_of(need, screening)
 }
 
-// Whether it could want this with some verdict and percent, leaving aside the strength.
-pub spec fn Capture.could_ask(self, ask: Ask) -> Bool {
-  @needs.get(ask.cell) is some(need) and (ask.need == need or ask.need == need.pooled())
-}
-
-pub spec fn Capture.asks_under(self, need: Need, screening: Screening) -> Need {
-  if screening.worth(@verdict, @percent, @lead.milli_snr) == 0 { need.pooled() } else { need }
+// The scope under which it asks for the cells that have this need.
+pub spec fn Capture.scope_of(self, need: Need, screening: Screening) -> Scope {
+  has_strength = screening.worth(@verdict, @percent, @lead.milli_snr) != 0
+  if has_strength { Scope.of_batch(need) } else { Scope.of_pool(need.slice_number) }
 }
 
 // Whether it wants every cell that it wanted before, and at least as strongly.
@@ -624,7 +625,7 @@ pub spec fn Capture.wants_no_less(self, before: Capture, screening: Screening) -
       @strength_of(ask.cell, screening) is some(strength)
         and strength >= ask.strength
         and @needs.get(ask.cell) is some(need)
-        and @wants(Ask { ..ask, need: @asks_under(need, screening), strength }, screening)
+        and @wants(Ask { ..ask, scope: @scope_of(need, screening), strength }, screening)
     }
   }
 }

@@ -3,7 +3,7 @@
 
 import ./agenda { Agenda, Run }
 import ./protocol { Fate, Order, Outcome, Piece }
-import ./request { Ask, Need, Request, Requests }
+import ./request { Ask, Request, Requests, Scope }
 import ./timing { Memory }
 import ./units { Antenna, Cell, PositiveLength, Sample }
 
@@ -16,20 +16,20 @@ type Queue {
   aside_band: Size? = none,
 } where next <= request.batch.cells.size
 
-// A request's capture and need.
-type QueueKey = (Int, Need)
+// A request's capture and scope.
+type QueueKey = (Int, Scope)
 
-fn key_of(ask: Ask) -> QueueKey { (ask.capture, ask.need) }
+fn key_of(ask: Ask) -> QueueKey { (ask.capture, ask.scope) }
 
 // Returns the cell that it has got to, unless it's at its end.
 fn Queue.cell(self) -> Cell? { @request.batch.cells.get(@next) }
 
 fn Queue.head(self, key: QueueKey) -> Ask? {
-  Ask { capture: key.0, need: key.1, cell: try @cell(), strength: @request.strength }
+  Ask { capture: key.0, scope: key.1, cell: try @cell(), strength: @request.strength }
 }
 
 fn Queue.run_aside(self, key: QueueKey) -> Run? {
-  Run { capture: key.0, need: key.1, strength: @request.strength, lowest_band: try @aside_band }
+  Run { capture: key.0, scope: key.1, strength: @request.strength, lowest_band: try @aside_band }
 }
 
 spec fn Queue.is_listed(self, key: QueueKey, agenda: Agenda) -> Bool {
@@ -201,7 +201,7 @@ pub fn Disk.lengthen_memory(edit self, buffer_samples: PositiveLength, now: Samp
   list_afresh(edit @agenda, @queues)
 }
 
-// Replaces a capture's requests for some of its needs, and leaves its others alone.
+// Replaces a capture's requests for some of its scopes, and leaves its others alone.
 pub fn Disk.set_requests(edit self, capture: Int, requests: Requests) {
   proved require every _, wanted in requests {
     if wanted is some(request) { request.is_aligned(@memory.timing.slice_samples) }
@@ -209,14 +209,14 @@ pub fn Disk.set_requests(edit self, capture: Int, requests: Requests) {
 
   claim @clock == old @clock
   claim every ask: Ask {
-    if ask.capture == capture and requests.get(ask.need) is some(request) {
+    if ask.capture == capture and requests.get(ask.scope) is some(request) {
       @is_asked(ask) == ask.is_in(request)
     } else {
       @is_asked(ask) == (old self).is_asked(ask)
     }
   }
 
-  for need, wanted in requests {
+  for scope, wanted in requests {
     invariant every key: QueueKey {
       if key.0 == capture and requests.get(key.1) is some(request) and not _rest.has(key.1) {
         @queues.get(key)?.request == request
@@ -225,7 +225,7 @@ pub fn Disk.set_requests(edit self, capture: Int, requests: Requests) {
       }
     }
 
-    key = (capture, need)
+    key = (capture, scope)
     if wanted is some(request) {
       queue = Queue { request }
       if queue.head(key) is some(head) { @agenda.add(head) }
@@ -517,7 +517,7 @@ fn Disk.take_back_run(edit self, now: Sample) -> Bool {
 
   savable_from = @memory.savable_from(now)
   run = @agenda.take_aside(savable_from) else return false
-  key = (run.capture, run.need)
+  key = (run.capture, run.scope)
   if edit @queues.get(key) is some(queue) and queue.aside_band is not none {
     queue.go_to(savable_from)
     if queue.head(key) is some(head) { @agenda.add(head) }

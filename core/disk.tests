@@ -1,16 +1,16 @@
 import random
-import ./request { Batch }
+import ./request { Batch, Need }
 import ./timing { Timing }
 
 const quick = Timing { buffer_samples: 100, slice_samples: 10, copy_samples: 5 }
 
 fn one_antenna() -> Disk { Disk.new(0, Memory { timing: quick }, 0, 1) }
 
-const only_need = Need { milli_snr: 1, slice_number: 0 }
+const only_scope = Scope.of_batch(Need { milli_snr: 1, slice_number: 0 })
 
-fn Disk.ask_for(edit self, capture: Int, strength: Int, cells: [Cell], need: Need = only_need) {
+fn Disk.ask_for(edit self, capture: Int, strength: Int, cells: [Cell], scope: Scope = only_scope) {
   @set_requests(capture, Map.of_pairs([
-    (need, some(Request { strength, batch: Batch.new(cells) })),
+    (scope, some(Request { strength, batch: Batch.new(cells) })),
   ]))
 }
 
@@ -107,15 +107,15 @@ test "requests that are replaced don't pile up on the agenda" {
 
 test "some of a capture's requests are replaced or withdrawn at once, and the others stay" {
   var disk = one_antenna()
-  needs = [1, 2, 3].map(slice_number => Need { milli_snr: 1, slice_number })
-  for at, need in needs {
-    disk.ask_for(1, at, [Cell { first_sample: 10 * at, band: 0 }], need)
+  scopes = [1, 2, 3].map(slice_number => Scope.of_batch(Need { milli_snr: 1, slice_number }))
+  for at, scope in scopes {
+    disk.ask_for(1, at, [Cell { first_sample: 10 * at, band: 0 }], scope)
   }
 
-  disk.ask_for(2, 0, [Cell { first_sample: 30, band: 0 }], needs[2])
+  disk.ask_for(2, 0, [Cell { first_sample: 30, band: 0 }], scopes[2])
 
   newer = Request { strength: 9, batch: Batch.new([Cell { first_sample: 40, band: 0 }]) }
-  disk.set_requests(1, Map.of_pairs([(needs[0], some(newer)), (needs[2], none)]))
+  disk.set_requests(1, Map.of_pairs([(scopes[0], some(newer)), (scopes[2], none)]))
   expect disk.run(50) == [(40, 0), (10, 0), (30, 0)]
 }
 

@@ -10,11 +10,6 @@ pub data Need {
   slice_number: Int,
 }
 
-// Returns the need under which a capture with no strength asks for this one's cells. All its
-// batches tie, and a disk has to merge those that tie as it goes, so it asks for a slice's batches
-// as one.
-pub fn Need.pooled(self) -> Need { Need { ..self, milli_snr: 0 } }
-
 // The cells for which a capture has one need. They're in order of time, and the capture and every
 // disk share the one list.
 pub type Batch { pub readonly cells: Frozen<List<Cell>> }
@@ -40,7 +35,41 @@ pub fn Batch.trimmed(self, needs: Map<Cell, Need>, need: Need) -> Batch {
   Batch { cells: Frozen.of(@cells.filter(cell => needs.get(cell) == need)) }
 }
 
-// A batch that's wanted from every antenna.
+// Which of a capture's cells a request is for: one batch, or one pool. A variant would say that
+// more plainly, but it would be a word longer, and the disks hash one of these for every order.
+pub type Scope { milli_snr: Int, pub readonly slice_number: Int } where -1 <= milli_snr <= 1 << 48
+
+// The cells that have this need.
+pub fn Scope.of_batch(need: Need) -> Scope {
+  Scope { milli_snr: need.milli_snr, slice_number: need.slice_number }
+}
+
+// The cells of all the needs that have this slice number, whatever their brightness.
+pub fn Scope.of_pool(slice_number: Int) -> Scope { Scope { milli_snr: -1, slice_number } }
+
+// Returns a batch's need, or none for a pool.
+pub fn Scope.need(self) -> Need? {
+  Need { milli_snr: try MilliSnr.of(@milli_snr), slice_number: @slice_number }
+}
+
+pub spec fn Scope.includes(self, need: Need) -> Bool {
+  self == Scope.of_batch(need) or self == Scope.of_pool(need.slice_number)
+}
+
+pub spec fn Scope.includes_any(self, needs: Set<Need>) -> Bool {
+  any need in needs { @includes(need) }
+}
+
+// Returns each scope under which these needs' cells could be asked for.
+pub fn scopes_of(needs: Set<Need>) -> Set<Scope> {
+  claim every scope: Scope { result.has(scope) == scope.includes_any(needs) }
+
+  var scopes = Set.of(needs.map(need => Scope.of_batch(need)))
+  scopes.extend(needs.map(need => Scope.of_pool(need.slice_number)))
+  scopes
+}
+
+// Cells that are wanted from every antenna, and how strongly.
 pub data Request { strength: Int, batch: Batch }
 
 // Whether each of its cells begins at a multiple of the slice's length.
@@ -48,11 +77,11 @@ pub spec fn Request.is_aligned(self, slice: PositiveLength) -> Bool {
   every cell in @batch.cells { cell.first_sample % slice == 0 }
 }
 
-// A capture's requests, by their needs. One that's none is withdrawn.
-pub type Requests = Map<Need, Request?>
+// A capture's requests, by their scopes. One that's none is withdrawn.
+pub type Requests = Map<Scope, Request?>
 
 // One cell of a request.
-pub data Ask { capture: Int, need: Need, cell: Cell, strength: Int }
+pub data Ask { capture: Int, scope: Scope, cell: Cell, strength: Int }
 
 // Whether it's stronger than another, or as strong and older.
 pub spec fn Ask.outranks(self, other: Ask) -> Bool {
@@ -60,12 +89,7 @@ pub spec fn Ask.outranks(self, other: Ask) -> Bool {
     or @strength == other.strength and @cell.first_sample < other.cell.first_sample
 }
 
-// Whether it's part of the request for its capture and its need.
+// Whether it's part of the request for its capture and its scope.
 pub spec fn Ask.is_in(self, request: Request?) -> Bool {
   request is some(made) and made.strength == @strength and made.batch.cells.has(@cell)
-}
-
-// Whether it's asked under one of these needs, or one's pool.
-pub spec fn Ask.is_about(self, needs: Set<Need>) -> Bool {
-  any need in needs { @need == need or @need == need.pooled() }
 }
