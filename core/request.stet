@@ -1,4 +1,21 @@
-// What the captures ask of the disks.
+// What the captures ask of the disks, and how a wanted cell gets from a capture to an order.
+//
+// In the capture (asking.stet):
+// 1. Each cell that its detections cross has a Need, which comes from the brightest of them.
+// 2. The cells that have the same need are a Batch.
+// 3. For each batch, it makes a Request, which adds a strength. A capture that's dismissed makes
+//    none. One with no strength makes a request for each *pool*, which is all its batches whose
+//    needs have one `slice_number`. A request's Scope says which batch or pool it's for.
+//
+// Whenever a candidate or a source changes some of a capture's requests, the director gives those
+// to every disk, in place of the ones with the same scopes.
+//
+// In each disk (disk.stet and agenda.stet):
+// 4. Each request has a Queue, which goes through its cells from oldest to newest.
+// 5. The cell that a queue has reached is an Ask, on the disk's Agenda. A queue that has fallen
+//    behind also sets aside a Run of cells there, until the disk gets to its lowest band.
+// 6. The agenda's most urgent ask becomes an Order, for each of the disk's antennas in turn. If
+//    another capture has had that cell copied already, the queue just moves on.
 
 import ./units { Cell, MilliSnr, PositiveLength }
 
@@ -10,8 +27,8 @@ pub data Need {
   slice_number: Int,
 }
 
-// The cells for which a capture has one need. They're in order of time, and the capture and every
-// disk share the one list.
+// The cells for which a capture has one need, or those of a pool. They're in order of time, and the
+// capture and every disk share the one list.
 pub type Batch { pub readonly cells: Frozen<List<Cell>> }
   claim every i in 0..@cells.size {
     every j in i..@cells.size { @cells[i].first_sample <= @cells[j].first_sample }
