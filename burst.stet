@@ -6,7 +6,7 @@
 // A panic would take the daemon down with it.
 must only panic explicitly
 
-part proofs/burst
+part spec/burst, proofs/burst
 
 import ./core/capture { Capture, Detection, Grouping, Place }
 import ./core/disk { Disk }
@@ -282,76 +282,6 @@ pub type Director {
     every j in 0..i { @disks[j].end_antenna <= @disks[i].first_antenna }
   }
 
-// Whether the disks are asked for just what a capture wants, of its cells from this sample on.
-spec fn is_heard(asker: Capture, disks: [Disk], from: Int, screening: Screening) -> Bool {
-  every owner in disks {
-    every ask: Ask {
-      if ask.capture == asker.id and ask.cell.first_sample >= from {
-        owner.is_asked(ask) == asker.wants(ask, screening)
-      }
-    }
-  }
-}
-
-// Whether a capture was only decided if it was undecided and is now strong enough, and only capped
-// if its source has no place left.
-spec fn Director.has_decided_fairly(self, before: Director) -> Bool {
-  every at, open in @captures {
-    open.place == before.place_at(at)
-      or before.place_at(at) == :undecided
-        and open.is_strong(@setup.screening)
-        and open.source is some(id)
-        and @sources.get(id) is some(known)
-        and (open.place == :taken or known.is_used_up())
-  }
-}
-
-// Whether each source has counted just the captures that took its places, and gave none beyond its
-// cap.
-spec fn Director.has_kept_to_caps(self, before: Director) -> Bool {
-  every id, known in @sources {
-    given = capture.count_placed(@captures, id) - capture.count_placed(before.captures, id)
-    known.places_taken == (before.sources.get(id)?.places_taken else 0) + given
-      and (given == 0 or given > 0 and not 0 < known.terms.cap < known.places_taken)
-  }
-}
-
-spec fn Director.place_at(self, at: Int) -> Place { @captures.get(at)?.place else :undecided }
-
-// Whether a sample has been overwritten, or will have been by `time` at the present length.
-spec fn Director.is_gone(self, sample: Int, time: Int) -> Bool {
-  sample < @memory.kept_from or time > sample + @memory.timing.buffer_samples
-}
-
-// What has really become of a slice, going by the clock and all that the daemon has ever said.
-spec fn Director.fate_of(self, piece: Piece) -> Fate {
-  if @ledger.get(piece) is some(fate) { return fate }
-  is_in_memory = not @is_gone(piece.cell.first_sample, @now)
-  is_under_way = any owner in @disks { owner.piece_being_copied() == piece }
-  if is_in_memory or is_under_way { :pending } else { :lost_overwritten }
-}
-
-spec fn Director.order_under_way(self, disk_number: Int) -> Order? {
-  if 0 <= disk_number < @disks.size { @disks[disk_number].order_under_way() } else { none }
-}
-
-// Whether a time is in range, and not too far ahead of the clock.
-spec fn Director.believes(self, time: Int) -> Bool {
-  step = @setup.limits.max_time_step
-  0 <= time <= 1 << 60 and (step == 0 or @now == 0 or time <= @now + step)
-}
-
-spec fn Director.takes_now(self, now: Int) -> Bool { now >= @now and @believes(now) }
-
-// Whether a disk is done with a cell, and no capture needs it or ever could.
-spec fn Director.may_forget(self, owner: Disk, cell: Cell) -> Bool {
-  Timing { slice_samples, .. } = @memory.timing
-  owner.cell_being_copied() != cell
-    and @is_gone(cell.first_sample, @now)
-    and cell.first_sample + slice_samples <= @now - @setup.limits.max_age - @setup.padding
-    and every open in @captures { not open.needs.has(cell) }
-}
-
 export fn Director.new(settings: Settings) -> Director {
   claim result.setup.is_from(settings) and result.now == 0
   claim result.memory.timing == settings.timing and result.memory.kept_from == 0
@@ -369,15 +299,6 @@ export fn Director.new(settings: Settings) -> Director {
   }
 
   Director { setup, memory, disks }
-}
-
-spec fn Setup.is_from(self, settings: Settings) -> Bool {
-  identical(@receiver, settings.receiver)
-    and @antennas_per_disk == settings.antennas_per_disk
-    and @padding == settings.padding
-    and @grouping == settings.grouping
-    and @screening == settings.screening
-    and @limits == settings.limits
 }
 
 // Gives the memory a new length, which can't be shorter. Call it once every antenna really keeps
@@ -498,21 +419,6 @@ export fn Director.remove_source(edit self, source_id: Int) fails Refusal {
 
   if not @sources.has(source_id) { fail :unknown_source }
   @sources.swap_remove(source_id)
-}
-
-spec fn are_good_terms(terms: Source) -> Bool {
-  Source { lowest_milli_dm, highest_milli_dm, beams, percent, milli_snr_ceiling, cap } = terms
-  numbers = [lowest_milli_dm, highest_milli_dm, percent, milli_snr_ceiling, cap]
-  lowest_milli_dm <= highest_milli_dm
-    and beams.size > 0
-    and percent <= 1000
-    and every number in numbers { number >= 0 }
-}
-
-spec fn Director.keeps_other_sources(self, before: Director, source_id: Int) -> Bool {
-  every id: Int {
-    id == source_id or @sources.get(id) == before.sources.get(id)
-  }
 }
 
 // Takes in a candidate, and returns the id of the capture that it joined or opened.
@@ -756,57 +662,6 @@ fn ask_afresh(edit disks: List<Disk>, asker: Capture, screening: Screening) {
   ask_disks(edit disks, asker, asker.batched_needs(), screening)
 }
 
-spec fn Candidate.detection(self) -> Detection? {
-  pulse = Pulse {
-    sample: try Sample.of(@sample),
-    width: try PositiveLength.of(@width),
-    milli_dm: try MilliDm.of(@milli_dm),
-  }
-
-  Detection { pulse, milli_snr: try MilliSnr.of(@milli_snr), beam: @beam }
-}
-
-spec fn Setup.is_covered(self, seen: Detection, joined: Capture, slice: Int) -> Bool {
-  opaque
-  cells = joined.cells_from(seen.milli_snr)
-  @receiver.is_covered(seen.pulse, @padding, cells, slice)
-}
-
-// Whether a detection belongs at a position, and has joined the capture there or opened one.
-spec fn Setup.has_joined(
-  self,
-  seen: Detection,
-  at: Int,
-  before: [Capture],
-  after: [Capture],
-  slice: Int,
-) -> Bool {
-  if not 0 <= at <= before.size or after.size != max(before.size, at + 1) { return false }
-
-  joined = after[at]
-  opened = Capture.new(joined.id, joined.source, joined.percent, seen)
-  capture.is_home(at, before, joined.source, seen.pulse, @grouping, @screening)
-    and (every i, other in before { i == at or after[i].is_rejudged(other) })
-    and @has_grown(seen, before.get(at) else opened, joined, slice)
-}
-
-// Whether a capture has counted a detection, and its needs have only changed where that burst is,
-// and only by rising to its brightness.
-spec fn Setup.has_grown(
-  self,
-  seen: Detection,
-  before: Capture,
-  after: Capture,
-  slice: Int,
-) -> Bool {
-  opaque
-  after.has_counted(before, seen) and every cell: Cell {
-    after.brightness(cell) == before.brightness(cell)
-      or after.brightness(cell) == capture.brighter(before.brightness(cell), seen.milli_snr)
-        and @receiver.touches(seen.pulse, @padding, cell, slice)
-  }
-}
-
 // Returns the slice that a disk should begin to copy at once, or none if it's busy or should wait.
 // Ask again when it ends a copy, after a candidate or a change to a source or to the memory, and at
 // each multiple of `slice_samples`.
@@ -903,31 +758,6 @@ export fn Director.next_order(edit self, disk_number: Int, now: Int) -> Order? f
   order
 }
 
-// Whether a capture wants a cell that's recorded by `time`, and one of a disk's antennas has a
-// slice of it that has no fate yet, and would outlast a copy begun now.
-spec fn Director.is_waiting(self, owner: Disk, ask: Ask, time: Int) -> Bool {
-  Timing { slice_samples, copy_samples, .. } = @memory.timing
-  @wants(ask)
-    and not @is_gone(ask.cell.first_sample, @now + copy_samples)
-    and ask.cell.first_sample <= time - slice_samples
-    and any antenna in owner.first_antenna..owner.end_antenna {
-      not @ledger.has(Piece { antenna, cell: ask.cell })
-    }
-}
-
-// Whether it will be waiting before a copy begun now would end.
-spec fn Director.is_imminent(self, owner: Disk, ask: Ask) -> Bool {
-  @is_waiting(owner, ask, @now + @memory.timing.copy_samples - 1)
-}
-
-spec fn Director.needs(self, cell: Cell) -> Bool {
-  any open in @captures { open.needs.has(cell) }
-}
-
-spec fn Director.wants(self, ask: Ask) -> Bool {
-  any open in @captures { open.wants(ask, @setup.screening) }
-}
-
 // Returns whether a disk's copy is past its deadline, or the disk would at once be given a more
 // urgent slice if it were freed. A daemon that can stop the copy should, and finish it with
 // `try_again`. Asking finishes nothing, so a copy that has ended can still be finished as `copied`.
@@ -968,66 +798,6 @@ export fn Director.should_interrupt(edit self, disk_number: Int, now: Int) -> Bo
   if next.cell == cell { return false }
   own = @strength_of(cell) else return true
   next.strength > own or next.strength == own and next.cell.first_sample < cell.first_sample
-}
-
-// Whether an ask outranks an order's slice, for every capture that wants that.
-spec fn Director.is_more_urgent(self, ask: Ask, order: Order) -> Bool {
-  every own: Ask {
-    if @wants(own) and order.is_for(Piece { antenna: order.antenna, cell: own.cell }) {
-      ask.outranks(own)
-    }
-  }
-}
-
-// Within its deadline, a copy is interrupted exactly when freeing its disk at that moment would
-// bring an order for a more urgent slice. This is only here to be proved.
-pub fn interrupts_bring_orders(before: Director, order: Order, now: Int) -> ProofOnly<Bool>
-    fails Refusal {
-  claim if succeeds and now <= order.deadline { result }
-
-  var director = copy before
-  is_interrupted = director.should_interrupt(order.disk, now)
-  spec asked = director
-  _ = director.finish_copy(order, :try_again, now)
-  following = director.next_order(order.disk, now)
-  prove every ask: Ask { director.wants(ask) == asked.wants(ask) }
-  prove every ask: Ask {
-    director.is_more_urgent(ask, order) == asked.is_more_urgent(ask, order)
-  }
-
-  prove every ask: Ask {
-    every time: Int {
-      director.is_waiting(director.disks[order.disk], ask, time)
-        == asked.is_waiting(asked.disks[order.disk], ask, time)
-    }
-  }
-
-  spec owner = director.disks[order.disk]
-  prove every ask: Ask {
-    if following is some(next) and next.is_for(Piece { antenna: next.antenna, cell: ask.cell }) {
-      director.is_waiting(owner, ask, now) == director.wants(ask)
-    }
-  }
-
-  prove if now <= order.deadline {
-    is_interrupted == any ask: Ask {
-      director.is_waiting(owner, ask, now)
-        and director.is_more_urgent(ask, order)
-        and every other: Ask {
-          if director.is_imminent(owner, other) { not other.outranks(ask) }
-        }
-    }
-  }
-
-  prove if now <= order.deadline and is_interrupted { following is not none }
-  proof_only(
-    is_interrupted
-      == (following is some(next) and any ask: Ask {
-        director.wants(ask)
-          and next.is_for(Piece { antenna: next.antenna, cell: ask.cell })
-          and director.is_more_urgent(ask, order)
-      })
-  )
 }
 
 // Returns the greatest strength with which a capture wants a cell, or none if none does.
@@ -1182,30 +952,6 @@ export fn Director.take_final_report(edit self, now: Int) -> Report? fails Refus
   report
 }
 
-// Whether any candidate that could join a capture is too old, all its slices are overwritten, and
-// none is being copied.
-spec fn Director.is_over(self, subject: Capture) -> Bool {
-  subject.lead.pulse.sample + @setup.grouping.max_sample_gap < @now - @setup.limits.max_age
-    and every cell, _ in subject.needs {
-      @is_gone(cell.first_sample, @now)
-        and every owner in @disks { owner.cell_being_copied() != cell }
-    }
-}
-
-// Whether the disks have forgotten all that they may, except from the times that open captures
-// span. So a capture that stays open holds no more memory as the night goes on.
-spec fn Director.has_forgotten_the_past(self) -> Bool {
-  every owner in @disks {
-    every piece: Piece {
-      is_spanned = any open in @captures {
-        open.oldest_start <= piece.cell.first_sample <= open.newest_start
-      }
-
-      if @may_forget(owner, piece.cell) and not is_spanned { owner.remembered(piece) is none }
-    }
-  }
-}
-
 // Forgets a capture, and the fates that no other can need.
 fn Director.close(edit self, at: Size) {
   require at < @captures.size
@@ -1303,33 +1049,6 @@ fn Director.report_on(self, subject: Capture) -> Report {
     is_capped: subject.place == :capped,
     ranges: ranges.of_cells(subject.cells(), @disks, @memory.timing, @now),
   }
-}
-
-// Whether a report describes a capture, and lists each of its samples once, with its true fate at
-// every antenna.
-spec fn Director.is_report_on(self, report: Report, subject: Capture) -> Bool {
-  slice = @memory.timing.slice_samples
-  report.capture == subject.id
-    and report.source == (subject.source else 0)
-    and report.lead.detection() == subject.lead
-    and report.candidate_count == subject.detections
-    and report.verdict == subject.verdict
-    and report.strength
-      == @setup.screening.worth(subject.verdict, subject.percent, subject.lead.milli_snr)
-    and report.is_capped == (subject.place == :capped)
-    and report.is_dismissed == (report.is_capped or report.strength < @setup.screening.min_strength)
-    and ranges.lists_exactly(report.ranges, subject.needs.keys(), slice)
-    and every range in report.ranges {
-      every cell, _ in subject.needs {
-        if range.overlaps(cell, slice) { @are_true_fates(range.fates, cell) }
-      }
-    }
-}
-
-spec fn Director.are_true_fates(self, fates: [Fate], cell: Cell) -> Bool {
-  @disks.last() is some(last)
-    and fates.size == last.end_antenna
-    and every antenna, fate in fates { fate == @fate_of(Piece { antenna, cell }) }
 }
 
 fn Director.checked_time(self, given: Int, earliest: Int) -> Sample fails Refusal {

@@ -1,6 +1,57 @@
-// The lemmas that the director's claims need.
+// A rule about several calls, and the lemmas that the director's claims need.
 
 part of burst
+
+// Within its deadline, a copy is interrupted exactly when freeing its disk at that moment would
+// bring an order for a more urgent slice. This is only here to be proved.
+pub fn interrupts_bring_orders(before: Director, order: Order, now: Int) -> ProofOnly<Bool>
+    fails Refusal {
+  claim if succeeds and now <= order.deadline { result }
+
+  var director = copy before
+  is_interrupted = director.should_interrupt(order.disk, now)
+  spec asked = director
+  _ = director.finish_copy(order, :try_again, now)
+  following = director.next_order(order.disk, now)
+  prove every ask: Ask { director.wants(ask) == asked.wants(ask) }
+  prove every ask: Ask {
+    director.is_more_urgent(ask, order) == asked.is_more_urgent(ask, order)
+  }
+
+  prove every ask: Ask {
+    every time: Int {
+      director.is_waiting(director.disks[order.disk], ask, time)
+        == asked.is_waiting(asked.disks[order.disk], ask, time)
+    }
+  }
+
+  spec owner = director.disks[order.disk]
+  prove every ask: Ask {
+    if following is some(next) and next.is_for(Piece { antenna: next.antenna, cell: ask.cell }) {
+      director.is_waiting(owner, ask, now) == director.wants(ask)
+    }
+  }
+
+  prove if now <= order.deadline {
+    is_interrupted == any ask: Ask {
+      director.is_waiting(owner, ask, now)
+        and director.is_more_urgent(ask, order)
+        and every other: Ask {
+          if director.is_imminent(owner, other) { not other.outranks(ask) }
+        }
+    }
+  }
+
+  prove if now <= order.deadline and is_interrupted { following is not none }
+  proof_only(
+    is_interrupted
+      == (following is some(next) and any ask: Ask {
+        director.wants(ask)
+          and next.is_for(Piece { antenna: next.antenna, cell: ask.cell })
+          and director.is_more_urgent(ask, order)
+      })
+  )
+}
 
 proof fn sweep_is_needed(
   setup: Setup,
