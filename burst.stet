@@ -199,9 +199,13 @@ pub type Director {
   claim every method { identical(@setup, old @setup) }
   claim every method except [lengthen_memory] { @memory == old @memory }
   claim every method except [add_source] { @sources_added == old @sources_added }
-  claim every method except [add_source, change_source, remove_source, add_candidate] {
-    identical(@sources, old @sources)
-  }
+  claim every method except [
+    add_source,
+    change_source,
+    remove_source,
+    add_candidate,
+    join_capture,
+  ] { identical(@sources, old @sources) }
 
   claim every method except [finish_copy] { identical(@ledger, old @ledger) }
   claim every method except [add_candidate, count_beam] { @accepted == old @accepted }
@@ -211,9 +215,14 @@ pub type Director {
     }
   }
 
-  claim every method except [add_candidate, count_beam, change_source, take_final_report, close] {
-    identical(@captures, old @captures)
-  }
+  claim every method except [
+    add_candidate,
+    count_beam,
+    join_capture,
+    change_source,
+    take_final_report,
+    close,
+  ] { identical(@captures, old @captures) }
 
   claim every open in @captures {
     not open.needs.is_empty() and open.is_aligned(@memory.timing.slice_samples)

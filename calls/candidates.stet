@@ -77,97 +77,22 @@ export fn Director.add_candidate(edit self, candidate: Candidate, now: Int) -> I
 
   time = @checked_time(now, earliest: @now)
   detection = checked_detection(candidate, @setup.limits, time)
-  prove (old self).takes_now(now)
-  prove max(now - @setup.limits.max_age, 0) <= candidate.sample < now
-  prove 1 <= candidate.width <= @setup.limits.max_width
-  prove 0 <= candidate.milli_dm <= @setup.limits.max_milli_dm
-  prove 0 <= candidate.milli_snr <= 1 << 48
   @now = time
   @count_beam(detection)
-  spec counted = @captures
-  spec asked = @disks
+  spec with_beam_counted = self
+  id = @join_capture(detection)
 
-  oldest_sample = @memory.oldest_sample(time)
-  slice = @memory.timing.slice_samples
-  cells = @setup.receiver.sweep(detection.pulse, @setup.padding, slice)
-  source_id = source.find_match(@sources, detection)
-  at = capture.find_event(@captures, source_id, detection.pulse, @setup.grouping, @setup.screening)
-    else @captures.size
-  if at == @captures.size {
-    @captures_opened += 1
-    percent = if source_id is some(matched) { @sources[matched].terms.percent } else { 100 }
-    @captures.push(Capture.new(@captures_opened, source_id, percent, detection))
-  }
-
-  spec before = @captures[at]
-  edit joined = @captures[at]
-  id = joined.id
-  var changed = joined.drop_overwritten(oldest_sample)
-  changed.add_all(joined.add(detection, cells, slice, @recent, @setup.grouping, @setup.screening))
-  prove joined.has_beams_of(@accepted, @setup.grouping, @setup.screening)
-  if source_id is some(matched) {
-    @sources[matched].decide_place(edit joined, @setup.screening)
-  }
-
-  prove is_heard(before, asked, oldest_sample, @setup.screening)
-  prove every ask: Ask {
-    ask.cell.first_sample < oldest_sample
-      or ask.scope.includes_any(changed)
-      or joined.wants(ask, @setup.screening) == before.wants(ask, @setup.screening)
-  }
-
-  ask_disks(edit @disks, joined, changed, @setup.screening)
-  prove is_heard(joined, @disks, oldest_sample, @setup.screening)
-  prove every i, open in counted {
-    i == at or is_heard(open, @disks, oldest_sample, @setup.screening)
-  }
-
-  proof capture.beams_give_the_verdict(@captures[at], @accepted, @setup.grouping, @setup.screening)
-  proof sweep_is_needed(@setup, slice, detection, cells, before, @captures[at])
-  spec was = (old @captures).get(at) else before
-  proof needs_only_rise(@setup.screening, detection, cells, was, @captures[at])
-  prove @setup.has_joined(detection, at, old @captures, @captures, slice)
-  prove every cell, _ in @captures[at].needs {
-    before.needs.has(cell)
-      or cell.first_sample + slice > @now - @setup.limits.max_age - @setup.padding
-  }
-
-  prove every i, open in old @captures {
-    every cell, _ in open.needs { @captures[i].needs.has(cell) }
-  }
-
-  prove every cell: Cell {
-    if (old self).needs(cell) { @needs(cell) }
-  }
-
-  prove every i, owner in @disks { identical(owner.finished, (old @disks)[i].finished) }
-  prove every i, open in counted { i == at or identical(@captures[i], open) }
-  prove every i, open in old @captures {
-    if i != at and @captures[i].verdict == open.verdict {
-      @captures[i].wants_no_less(open, @setup.screening)
-    }
-  }
-
-  prove every i, open in old @captures {
-    @captures[i].wants_no_less(open, @setup.screening)
-      or open.verdict == :sky and @captures[i].verdict != :sky
-  }
-
-  prove every other: Int {
-    capture.count_placed(@captures, other) - Int(@captures[at].has_place_of(other))
-      == capture.count_placed(old @captures, other) - Int(before.has_place_of(other))
-  } by {
-    capture.placed_differ_at(old @captures, @captures, at, other)
-  }
-
-  proof capture.one_beam_is_few(
-    @captures, @accepted, candidate.beam, @setup.grouping, @setup.screening,
-  )
+  proof counting_then_joining(old self, with_beam_counted, self, detection, id)
   id
 }
 
 fn checked_detection(candidate: Candidate, limits: Limits, now: Sample) -> Detection fails Refusal {
   claim if succeeds { candidate.detection() == result }
+  claim succeeds
+    == (max(now - limits.max_age, 0) <= candidate.sample < now
+      and 1 <= candidate.width <= limits.max_width
+      and 0 <= candidate.milli_dm <= limits.max_milli_dm
+      and 0 <= candidate.milli_snr <= 1 << 48)
 
   Candidate { sample, width, milli_dm, beam, .. } = candidate
   if not 0 <= sample < now { fail :not_recorded }
@@ -182,13 +107,7 @@ fn checked_detection(candidate: Candidate, limits: Limits, now: Sample) -> Detec
 fn Director.count_beam(edit self, detection: Detection) {
   claim @accepted == old @accepted + [detection] and @recent.has(detection)
   claim @now == old @now and @captures_opened == old @captures_opened
-  claim @captures.size == (old @captures).size and every at, open in old @captures {
-    @captures[at].is_rejudged(open)
-      and (@captures[at].verdict == open.verdict
-        or open.counts(detection, @setup.grouping, @setup.screening)
-          and open.verdict == :sky
-          and @captures[at].verdict == :local_many_beams)
-  }
+  claim @has_counted_beam(old self, detection)
 
   spec oldest_sample = @memory.oldest_sample(@now)
   horizon = @now - @setup.limits.max_age - @setup.grouping.max_sample_gap
@@ -215,6 +134,37 @@ fn Director.count_beam(edit self, detection: Detection) {
   } by {
     capture.beams_give_the_verdict(open, @accepted, @setup.grouping, @setup.screening)
   }
+}
+
+// Adds a detection to the capture that it belongs to, or to a new one. Returns that capture's id.
+fn Director.join_capture(edit self, detection: Detection) -> Int {
+  proved require @recent.has(detection)
+  proved require detection.pulse.sample >= @now - @setup.limits.max_age
+  claim @now == old @now and @has_joined_capture(old self, detection, result)
+  claim every id: Int { @sources.get(id)?.terms == (old @sources).get(id)?.terms }
+  claim if @captures.size > (old @captures).size { result == old @captures_opened + 1 }
+
+  Setup { grouping, screening, .. } = @setup
+  source_id = source.find_match(@sources, detection)
+  at = capture.find_event(@captures, source_id, detection.pulse, grouping, screening)
+    else @captures.size
+  if at == @captures.size {
+    @captures_opened += 1
+    percent = if source_id is some(matched) { @sources[matched].terms.percent } else { 100 }
+    @captures.push(Capture.new(@captures_opened, source_id, percent, detection))
+  }
+
+  slice = @memory.timing.slice_samples
+  cells = @setup.receiver.sweep(detection.pulse, @setup.padding, slice)
+  edit joined = @captures[at]
+  var changed = joined.drop_overwritten(@memory.oldest_sample(@now))
+  changed.add_all(joined.add(detection, cells, slice, @recent, grouping, screening))
+  if source_id is some(matched) { @sources[matched].decide_place(edit joined, screening) }
+  ask_disks(edit @disks, joined, changed, screening)
+
+  proof joining_only_adds(@setup, slice, detection, cells, at, old @captures, @captures)
+  proof capture.beams_give_the_verdict(@captures[at], @accepted, grouping, screening)
+  @captures[at].id
 }
 
 // Tells every disk what a capture now wants, for these needs.

@@ -60,60 +60,18 @@ fn Director.close(edit self, at: Size) {
   ended = @captures.remove(at)
   withdrawals = ended.withdrawals()
   for edit each_disk in @disks { each_disk.set_requests(ended.id, withdrawals) }
+  @closed_starts.add_all(ended.starts())
+  @forget_the_past()
+}
 
-  starts = ended.starts()
-  @closed_starts.add_all(starts)
+// Has the disks forget the fates from the closed captures' times, where no capture can need them.
+fn Director.forget_the_past(edit self) {
+  claim @now == old @now and @has_forgotten_the_past()
 
   // No candidate that's yet to come can need a sample before this.
   horizon = @now - @setup.limits.max_age - @setup.padding
   past = @closed_starts.filter(start => start <= horizon - @memory.timing.slice_samples)
   forgotten = capture.unspanned(past, @captures)
-
-  prove every cell: Cell {
-    if (old self).needs(cell) { @needs(cell) or ended.needs.has(cell) }
-  }
-
-  prove every i, owner in @disks { identical(owner.finished, (old @disks)[i].finished) }
-  prove every start in old @closed_starts { @closed_starts.has(start) }
-  prove every cell, _ in ended.needs { @closed_starts.has(cell.first_sample) }
-  prove every start in @closed_starts { @is_gone(start, @now) }
-  prove every start in forgotten { @is_gone(start, @now) }
-  prove every open in @captures {
-    every cell, _ in open.needs { not forgotten.has(cell.first_sample) }
-  }
-
-  prove every owner in @disks {
-    if owner.cell_being_copied() is some(cell) { @needs(cell) }
-  }
-
-  prove every owner in @disks {
-    every piece: Piece {
-      owner.remembered(piece) is none
-        or @needs(piece.cell)
-        or @closed_starts.has(piece.cell.first_sample)
-    }
-  }
-
-  prove every owner in old @disks {
-    every ask: Ask {
-      if owner.is_asked(ask) and ask.capture == ended.id { @is_gone(ask.cell.first_sample, @now) }
-    }
-  }
-
-  spec unforgetting = @disks
-  spec closed = @closed_starts
   for edit each_disk in @disks { each_disk.forget(forgotten, @now) }
   @closed_starts.remove_all(forgotten)
-  prove every start in closed { forgotten.has(start) or @closed_starts.has(start) }
-  prove every i, owner in @disks {
-    every piece: Piece {
-      owner.remembered(piece) is none
-        or not forgotten.has(piece.cell.first_sample)
-          and unforgetting[i].remembered(piece) is not none
-    }
-  }
-
-  prove every start in closed {
-    if start + @memory.timing.slice_samples <= horizon { past.has(start) }
-  }
 }

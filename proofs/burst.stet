@@ -53,40 +53,114 @@ pub fn interrupts_bring_orders(before: Director, order: Order, now: Int) -> Proo
   )
 }
 
-proof fn sweep_is_needed(
+// What `add_candidate` claims follows from its two steps.
+proof fn counting_then_joining(
+  before: Director,
+  counted: Director,
+  after: Director,
+  seen: Detection,
+  id: Int,
+) {
+  spec grouping = after.setup.grouping
+  spec screening = after.setup.screening
+  spec slice = after.memory.timing.slice_samples
+
+  require identical(before.setup, after.setup) and identical(counted.setup, after.setup)
+  require counted.has_counted_beam(before, seen) and after.has_joined_capture(counted, seen, id)
+  require after.has_decided_fairly(counted) and after.accepted == counted.accepted
+
+  claim any at, joined in after.captures {
+    joined.id == id
+      and source.is_match(joined.source, after.sources, seen)
+      and after.setup.has_joined(seen, at, before.captures, after.captures, slice)
+  }
+
+  claim every at, open in before.captures {
+    after.captures[at].wants_no_less(open, screening)
+      or open.counts(seen, grouping, screening)
+        and open.verdict == :sky
+        and after.captures[at].verdict == :local_many_beams
+        and seen.pulse.milli_dm >= screening.min_milli_dm
+  } by {
+    if after.captures[at].id == id {
+      needs_only_rise(after.setup, slice, seen, open, after.captures[at])
+    }
+  }
+
+  claim every open in after.captures {
+    if open.id == id {
+      (open.verdict == :local_low_dm) == (seen.pulse.milli_dm < screening.min_milli_dm)
+    }
+  }
+
+  claim every at, open in before.captures {
+    (after.captures[at].verdict == :local_low_dm) == (open.verdict == :local_low_dm)
+  }
+
+  claim if every other in after.accepted { other.beam == seen.beam } {
+    every open in after.captures { open.verdict != :local_many_beams }
+  } by {
+    capture.one_beam_is_few(after.captures, after.accepted, seen.beam, grouping, screening)
+  }
+}
+
+// What follows when the capture at one position has added a detection, and no other has changed.
+proof fn joining_only_adds(
   setup: Setup,
   slice: Int,
   seen: Detection,
   cells: [Cell],
-  before: Capture,
-  after: Capture,
+  at: Int,
+  before: [Capture],
+  after: [Capture],
 ) {
+  require 0 <= at <= before.size and after.size == max(before.size, at + 1)
+
+  spec joined = after[at]
+  spec was = before.get(at) else Capture.new(joined.id, joined.source, joined.percent, seen)
+
+  require every i, open in before { i == at or identical(after[i], open) }
+  require capture.is_home(at, before, joined.source, seen.pulse, setup.grouping, setup.screening)
+  require joined.has_added(was, seen, cells)
   require setup.receiver.is_covered(seen.pulse, setup.padding, cells, slice)
   require every cell in cells {
     setup.receiver.touches(seen.pulse, setup.padding, cell, slice)
   }
 
-  require after.has_added(before, seen, cells)
+  claim setup.is_covered(seen, joined, slice) and setup.has_joined(seen, at, before, after, slice)
+  claim every i, open in before {
+    every cell, _ in open.needs { after[i].needs.has(cell) }
+  }
 
-  claim setup.is_covered(seen, after, slice) and setup.has_grown(seen, before, after, slice)
+  claim every cell, _ in joined.needs {
+    was.needs.has(cell) or cell.first_sample + slice > seen.pulse.sample - setup.padding
+  }
 
-  prove every cell in cells { after.cells_from(seen.milli_snr).has(cell) }
+  claim every id: Int {
+    capture.count_placed(after, id) - Int(joined.has_place_of(id))
+      == capture.count_placed(before, id) - Int(was.has_place_of(id))
+  } by {
+    capture.placed_differ_at(before, after, at, id)
+  }
+
+  prove every cell in cells { joined.cells_from(seen.milli_snr).has(cell) }
+  prove setup.has_grown(seen, was, joined, slice)
 }
 
 proof fn needs_only_rise(
-  screening: Screening,
+  setup: Setup,
+  slice: Int,
   seen: Detection,
-  cells: [Cell],
   before: Capture,
   after: Capture,
 ) {
-  require after.has_added(before, seen, cells)
+  require setup.has_grown(seen, before, after, slice)
   require if after.place == :capped and before.place != :capped {
-    before.needs.is_empty() or not before.is_strong(screening)
+    not before.is_strong(setup.screening)
   }
 
   claim if after.verdict == :sky or before.verdict != :sky {
-    after.wants_no_less(before, screening)
+    after.wants_no_less(before, setup.screening)
   }
 }
 

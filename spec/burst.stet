@@ -86,6 +86,30 @@ spec fn Setup.is_covered(self, seen: Detection, joined: Capture, slice: Int) -> 
   @receiver.is_covered(seen.pulse, @padding, cells, slice)
 }
 
+// Whether the captures have only been judged again, and only discounted if a detection showed them
+// to be in too many beams.
+spec fn Director.has_counted_beam(self, before: Director, seen: Detection) -> Bool {
+  @captures.size == before.captures.size and every at, open in before.captures {
+    @captures[at].is_rejudged(open)
+      and (@captures[at].verdict == open.verdict
+        or open.counts(seen, @setup.grouping, @setup.screening)
+          and open.verdict == :sky
+          and @captures[at].verdict == :local_many_beams)
+  }
+}
+
+// Whether a detection has joined or opened the capture with this id, and changed no other.
+spec fn Director.has_joined_capture(self, before: Director, seen: Detection, id: Int) -> Bool {
+  slice = @memory.timing.slice_samples
+  any at, joined in @captures {
+    joined.id == id
+      and source.is_match(joined.source, @sources, seen)
+      and @setup.is_covered(seen, joined, slice)
+      and @setup.has_joined(seen, at, before.captures, @captures, slice)
+      and every i, open in before.captures { i == at or identical(@captures[i], open) }
+  }
+}
+
 // Whether a detection belongs at a position, and has joined the capture there or opened one.
 spec fn Setup.has_joined(
   self,
