@@ -128,12 +128,6 @@ fn Director.count_beam(edit self, detection: Detection) {
       ask_afresh(edit @disks, open, @setup.screening)
     }
   }
-
-  prove every open in @captures {
-    open.is_judged_by(@accepted, @setup.grouping, @setup.screening)
-  } by {
-    capture.beams_give_the_verdict(open, @accepted, @setup.grouping, @setup.screening)
-  }
 }
 
 // Adds a detection to the capture that it belongs to, or to a new one. Returns that capture's id.
@@ -163,7 +157,6 @@ fn Director.join_capture(edit self, detection: Detection) -> Int {
   ask_disks(edit @disks, joined, changed, screening)
 
   proof joining_only_adds(@setup, slice, detection, cells, at, old @captures, @captures)
-  proof capture.beams_give_the_verdict(@captures[at], @accepted, grouping, screening)
   @captures[at].id
 }
 

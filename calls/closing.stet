@@ -61,6 +61,12 @@ fn Director.close(edit self, at: Size) {
   withdrawals = ended.withdrawals()
   for edit each_disk in @disks { each_disk.set_requests(ended.id, withdrawals) }
   @closed_starts.add_all(ended.starts())
+
+  // Whatever the disks remember is still needed, or else is listed to be forgotten.
+  prove every cell: Cell {
+    if (old self).needs(cell) { @needs(cell) or @closed_starts.has(cell.first_sample) }
+  }
+
   @forget_the_past()
 }
 

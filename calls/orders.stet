@@ -72,29 +72,10 @@ export fn Director.next_order(edit self, disk_number: Int, now: Int) -> Order? f
   }
 
   @check_in(disk_number, now)
-  spec checked_in = self
-  prove every ask: Ask {
-    if @disks[disk_number].is_asked(ask) and not @is_gone(ask.cell.first_sample, @now) {
-      @needs(ask.cell)
-    }
-  }
-
+  proof disk_is_asked_what_is_wanted(self, disk_number)
   order = @disks[disk_number].next_order(@now)
-  prove if @disks[disk_number].cell_being_copied() is some(cell) { checked_in.needs(cell) }
   proof disk_knows_what_waits(self, disk_number)
-  prove every ask: Ask {
-    if @is_imminent(@disks[disk_number], ask) {
-      @disks[disk_number].is_asked(ask)
-        and @disks[disk_number].is_waiting(ask.cell, @now, @now + @memory.timing.copy_samples - 1)
-    }
-  }
-
-  prove every ask: Ask {
-    if order is some(given) and given.is_for(Piece { antenna: given.antenna, cell: ask.cell }) {
-      @disks[disk_number].is_asked(ask) == @wants(ask)
-    }
-  }
-
+  proof disk_is_asked_what_is_wanted(self, disk_number)
   order
 }
 

@@ -59,12 +59,7 @@ export fn Director.change_source(edit self, source_id: Int, terms: Source) fails
     if open.source == source_id { ask_afresh(edit @disks, open, @setup.screening) }
   }
 
-  prove every id: Int {
-    id == source_id
-      or capture.count_placed(@captures, id) == capture.count_placed(old @captures, id)
-  } by {
-    if id != source_id { capture.placed_differ_at(old @captures, @captures, -1, id) }
-  }
+  proof other_places_stay(old @captures, @captures, source_id)
 }
 
 // Forgets a source, so that no more candidates match it. Its open captures stay as they are.

@@ -401,6 +401,8 @@ pub proof fn beams_give_the_verdict(
   screening: Screening,
 ) {
   require subject.has_beams_of(accepted, grouping, screening) and subject.is_judged(screening)
+
+  about subject.is_judged_by(accepted, grouping, screening)
   claim subject.is_judged_by(accepted, grouping, screening)
 
   spec counted = accepted.filter(seen => subject.counts(seen, grouping, screening))

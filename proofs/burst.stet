@@ -164,6 +164,32 @@ proof fn needs_only_rise(
   }
 }
 
+// Only a source's own captures count toward its places.
+proof fn other_places_stay(before: [Capture], after: [Capture], source_id: Int) {
+  require after.size == before.size
+  require every at, open in before {
+    identical(after[at], open) or open.source == source_id and after[at].source == source_id
+  }
+
+  claim every id: Int {
+    id == source_id or capture.count_placed(after, id) == capture.count_placed(before, id)
+  } by {
+    if id != source_id { capture.placed_differ_at(before, after, -1, id) }
+  }
+}
+
+proof fn disk_is_asked_what_is_wanted(director: Director, number: Int) {
+  require 0 <= number < director.disks.size
+
+  spec owner = director.disks[number]
+  claim every ask: Ask {
+    if not director.is_gone(ask.cell.first_sample, director.now) {
+      owner.is_asked(ask) == director.wants(ask)
+        and if owner.is_asked(ask) { director.needs(ask.cell) }
+    }
+  }
+}
+
 proof fn disk_knows_what_waits(director: Director, number: Int) {
   require 0 <= number < director.disks.size
 
@@ -173,6 +199,12 @@ proof fn disk_knows_what_waits(director: Director, number: Int) {
       director.is_waiting(owner, ask, time)
         == (owner.is_asked(ask) and owner.is_waiting(ask.cell, director.now, time))
     }
+  }
+
+  claim every ask: Ask {
+    due_at = director.now + director.memory.timing.copy_samples - 1
+    director.is_imminent(owner, ask)
+      == (owner.is_asked(ask) and owner.is_waiting(ask.cell, director.now, due_at))
   }
 
   prove every cell: Cell {
