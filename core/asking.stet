@@ -146,13 +146,7 @@ pub fn Capture.requests(self, needs: Set<Need>, screening: Screening) -> Request
   }
 
   var requests = Requests()
-  scopes = scopes_of(needs)
-  for scope in scopes {
-    invariant every listed, _ in requests { scopes.has(listed) }
-
-    requests[scope] = @request(scope, screening)
-  }
-
+  for scope in scopes_of(needs) { requests[scope] = @request(scope, screening) }
   requests
 }
 

@@ -173,8 +173,6 @@ proof fn other_places_stay(before: [Capture], after: [Capture], source_id: Int) 
 
   claim every id: Int {
     id == source_id or capture.count_placed(after, id) == capture.count_placed(before, id)
-  } by {
-    if id != source_id { capture.placed_differ_at(before, after, -1, id) }
   }
 }
 
