@@ -1,16 +1,9 @@
 #!/bin/sh
 set -e
-# Builds the library and its C callers, and runs them. It starts in the project's folder.
+# Builds the library's C callers, and runs them. It starts in the project's folder.
 
-stet build --lib c burst.stet -o dist/c
+sh hosts/c/build.sh demo daemon
+dist/demo/demo | diff hosts/c/demo.txt -
 
-compile() {
-  cc -O2 -Wall -Wextra -iquote dist/c "hosts/c/$1.c" hosts/c/daemon.c dist/c/burst_rt.c \
-    dist/c/libburst.a -pthread -o "dist/$1"
-}
-
-compile demo
-dist/demo | diff hosts/c/demo.txt -
-
-compile tests
-dist/tests
+sh hosts/c/build.sh tests daemon
+dist/tests/tests

@@ -1,7 +1,6 @@
 #include "daemon.h"
 #include <stdio.h>
 #include <stdlib.h>
-#include <time.h>
 
 // Checks the result of a call that a correct daemon never has refused.
 #define CHECK(Result, call) ({ \
@@ -15,20 +14,6 @@
 
 // Unwraps it too.
 #define MUST(Result, call) ({ CHECK(Result, call).ok; })
-
-static double seconds_now(void) {
-  struct timespec time;
-  clock_gettime(CLOCK_MONOTONIC, &time);
-  return time.tv_sec + time.tv_nsec / 1e9;
-}
-
-// Also tells the listener how long the call took, if it wants to know.
-#define TIMED(listener, kind, Result, call) ({ \
-  double start = (listener).on_call ? seconds_now() : 0; \
-  __auto_type answer = MUST(Result, call); \
-  if ((listener).on_call) (listener).on_call(kind, seconds_now() - start); \
-  answer; \
-})
 
 typedef struct {
   burst_Director director;
@@ -52,25 +37,23 @@ static int64_t tend_disk(Daemon *daemon, int64_t disk, bool has_news) {
     bool is_done = end_of(daemon, &copy->value) <= now;
     if (is_done) {
       daemon->listener.on_copy(&copy->value, now);
-    } else if (!has_news || !TIMED(daemon->listener, DISK_CALL, burst_BoolOrRefusal,
-                                   burst_Director_should_interrupt(director, disk, now))) {
+    } else if (!has_news || !MUST(burst_BoolOrRefusal, burst_Director_should_interrupt(director, disk, now))) {
       return end_of(daemon, &copy->value);
     }
     burst_Outcome outcome = is_done ? burst_Outcome_copied : burst_Outcome_try_again;
-    TIMED(daemon->listener, DISK_CALL, burst_FateOrRefusal,
-          burst_Director_finish_copy(director, &copy->value, outcome, now));
+    MUST(burst_FateOrRefusal, burst_Director_finish_copy(director, &copy->value, outcome, now));
   } else if (!has_news) {
     return INT64_MAX;
   }
 
-  *copy = TIMED(daemon->listener, DISK_CALL, burst_OrderOrNoneOrRefusal, burst_Director_next_order(director, disk, now));
+  *copy = MUST(burst_OrderOrNoneOrRefusal, burst_Director_next_order(director, disk, now));
   return copy->is_some ? end_of(daemon, &copy->value) : INT64_MAX;
 }
 
 static void publish_reports(Daemon *daemon) {
   for (;;) {
-    burst_ReportOrNone report = TIMED(daemon->listener, REPORT_CALL, burst_ReportOrNoneOrRefusal,
-                                      burst_Director_take_final_report(&daemon->director, daemon->now));
+    burst_ReportOrNone report =
+        MUST(burst_ReportOrNoneOrRefusal, burst_Director_take_final_report(&daemon->director, daemon->now));
     if (!report.is_some) return;
     daemon->listener.on_report(&report.value);
     burst_drop_Report(&report.value);
@@ -105,8 +88,7 @@ void run_daemon(const burst_Settings *settings, const burst_Source *sources, siz
       has_news = true;
     }
     for (; next < count && arrivals[next].reported_at <= daemon.now; next++) {
-      TIMED(listener, CANDIDATE_CALL, burst_IntOrRefusal,
-            burst_Director_add_candidate(&daemon.director, &arrivals[next].candidate, daemon.now));
+      MUST(burst_IntOrRefusal, burst_Director_add_candidate(&daemon.director, &arrivals[next].candidate, daemon.now));
       has_news = true;
     }
 
@@ -118,7 +100,7 @@ void run_daemon(const burst_Settings *settings, const burst_Source *sources, siz
       if (ends_at < wake) wake = ends_at;
     }
 
-    if (daemon.now % slice == 0 && daemon.now >= listener.reports_from) {
+    if (daemon.now % slice == 0) {
       publish_reports(&daemon);
       if (next == count && !has_open_captures(&daemon)) break;
     }

@@ -14,16 +14,9 @@ typedef struct {
   int64_t buffer_samples;
 } Lengthening;
 
-// What a call to the director is about.
-typedef enum { CANDIDATE_CALL, DISK_CALL, REPORT_CALL, CALL_KINDS } CallKind;
-
 typedef struct {
   void (*on_copy)(const burst_Order *order, int64_t ended_at);
   void (*on_report)(const burst_Report *report);
-  // Hears how long each call took, unless it's NULL.
-  void (*on_call)(CallKind kind, double seconds);
-  // No final report is asked for before this time.
-  int64_t reports_from;
 } Listener;
 
 // Names the sources, and runs until every capture has its final report. The arrivals have to be in

@@ -2,6 +2,7 @@
 // argument `full`, the loads on the large array last as long as the observatory's did.
 #include <string.h>
 #include "large.h"
+#include "timed_daemon.h"
 
 // What the daemon is given for one run.
 typedef struct {
@@ -25,7 +26,7 @@ static Cost spent;
 static void count_copy(const burst_Order *order, int64_t ended_at) { (void)order, (void)ended_at, spent.copies++; }
 static void count_report(const burst_Report *report) { (void)report, spent.reports++; }
 
-static void count_call(CallKind kind, double seconds) {
+void count_call(CallKind kind, double seconds) {
   spent.seconds[kind] += seconds;
   if (seconds > spent.slowest[kind]) spent.slowest[kind] = seconds;
 }
@@ -38,7 +39,8 @@ static Night new_night(burst_Settings settings, size_t room) {
 
 static Cost cost_of(const Night *night) {
   spent = (Cost){0};
-  Listener listener = {count_copy, count_report, count_call, night->reports_from};
+  reports_from = night->reports_from;
+  Listener listener = {count_copy, count_report};
   int64_t beams[] = {0, 1, 2, 3};
   burst_Source source = {.highest_milli_dm = 3000000, .beams = {beams, 4, 0}, .percent = 0};
   run_daemon(&night->settings, &source, night->is_held_back, night->arrivals, night->count, NULL, listener);
