@@ -1,3 +1,4 @@
+// The loop that a daemon needs around the director. Start reading at run_daemon, at the end.
 #include "daemon.h"
 #include <stdio.h>
 #include <stdlib.h>
@@ -18,36 +19,72 @@
 typedef struct {
   burst_Director director;
   burst_OrderOrNone *copies;  // What each disk is doing.
-  int64_t copy_samples;
+  int64_t copy_time;
   int64_t now;
+  Scenario to_come;
   Listener listener;
 } Daemon;
 
-static int64_t end_of(const Daemon *daemon, const burst_Order *order) {
-  return order->ordered_at + daemon->copy_samples;
+static int64_t earlier(int64_t a, int64_t b) { return a < b ? a : b; }
+
+// Tells the director of a longer memory and of new candidates. Returns whether there were any.
+static bool pass_on_news(Daemon *daemon) {
+  burst_Director *director = &daemon->director;
+  Scenario *to_come = &daemon->to_come;
+  int64_t now = daemon->now;
+  bool has_news = false;
+
+  if (to_come->lengthening && to_come->lengthening->at <= now) {
+    CHECK(burst_NothingOrRefusal, burst_Director_lengthen_memory(director, to_come->lengthening->buffer_samples, now));
+    to_come->lengthening = NULL;
+    has_news = true;
+  }
+  while (to_come->arrival_count > 0 && to_come->arrivals->reported_at <= now) {
+    CHECK(burst_IntOrRefusal, burst_Director_add_candidate(director, &to_come->arrivals->candidate, now));
+    to_come->arrivals++;
+    to_come->arrival_count--;
+    has_news = true;
+  }
+  return has_news;
 }
 
-// Ends a disk's copy if it's done or in the way, and starts its next. Returns when that will end.
-static int64_t tend_disk(Daemon *daemon, int64_t disk, bool has_news) {
+static int64_t time_of_next_news(const Scenario *to_come) {
+  int64_t candidate = to_come->arrival_count > 0 ? to_come->arrivals->reported_at : INT64_MAX;
+  return to_come->lengthening ? earlier(candidate, to_come->lengthening->at) : candidate;
+}
+
+static int64_t end_of(const Daemon *daemon, const burst_Order *order) {
+  return order->ordered_at + daemon->copy_time;
+}
+
+// Finishes a copy if it has ended, or has to be stopped. Returns whether its disk is now free.
+static bool tend_copy(Daemon *daemon, const burst_Order *order, bool has_news) {
   burst_Director *director = &daemon->director;
-  burst_OrderOrNone *copy = &daemon->copies[disk];
   int64_t now = daemon->now;
 
-  if (copy->is_some) {
-    bool is_done = end_of(daemon, &copy->value) <= now;
-    if (is_done) {
-      daemon->listener.on_copy(&copy->value, now);
-    } else if (!has_news || !MUST(burst_BoolOrRefusal, burst_Director_should_interrupt(director, disk, now))) {
-      return end_of(daemon, &copy->value);
-    }
-    burst_Outcome outcome = is_done ? burst_Outcome_copied : burst_Outcome_try_again;
-    MUST(burst_FateOrRefusal, burst_Director_finish_copy(director, &copy->value, outcome, now));
-  } else if (!has_news) {
-    return INT64_MAX;
+  if (end_of(daemon, order) <= now) {
+    burst_Fate fate = MUST(burst_FateOrRefusal, burst_Director_finish_copy(director, order, burst_Outcome_copied, now));
+    // A copy with any other fate can't be trusted, and has to be discarded.
+    if (fate == burst_Fate_saved) daemon->listener.on_copy(order, now);
+    return true;
   }
 
-  *copy = MUST(burst_OrderOrNoneOrRefusal, burst_Director_next_order(director, disk, now));
-  return copy->is_some ? end_of(daemon, &copy->value) : INT64_MAX;
+  if (!has_news && now <= order->deadline) return false;
+  if (!MUST(burst_BoolOrRefusal, burst_Director_should_interrupt(director, order->disk, now))) return false;
+  CHECK(burst_FateOrRefusal, burst_Director_finish_copy(director, order, burst_Outcome_try_again, now));
+  return true;
+}
+
+// Keeps a disk at work. Returns when it next needs a look, if there's no news before then.
+static int64_t tend_disk(Daemon *daemon, int64_t disk, bool has_news) {
+  burst_OrderOrNone *copy = &daemon->copies[disk];
+  bool needs_order = copy->is_some ? tend_copy(daemon, &copy->value, has_news) : has_news;
+  if (needs_order) {
+    *copy = MUST(burst_OrderOrNoneOrRefusal, burst_Director_next_order(&daemon->director, disk, daemon->now));
+  }
+
+  // A copy that's still running just after its deadline is only in the way.
+  return copy->is_some ? earlier(end_of(daemon, &copy->value), copy->value.deadline + 1) : INT64_MAX;
 }
 
 static void publish_reports(Daemon *daemon) {
@@ -67,43 +104,34 @@ static bool has_open_captures(const Daemon *daemon) {
   return has_any;
 }
 
-void run_daemon(const burst_Settings *settings, const burst_Source *sources, size_t source_count,
-                const Arrival *arrivals, size_t count, const Lengthening *lengthening, Listener listener) {
+void run_daemon(const burst_Settings *settings, Scenario scenario, Listener listener) {
   int64_t disks = (int64_t)settings->antennas_per_disk.size, slice = settings->timing.slice_samples;
-  Daemon daemon = {.copy_samples = settings->timing.copy_samples, .listener = listener};
-  daemon.copies = calloc((size_t)disks, sizeof *daemon.copies);
+  Daemon daemon = {
+    .copies = calloc((size_t)disks, sizeof(burst_OrderOrNone)),
+    .copy_time = settings->timing.copy_samples + scenario.overrun,
+    .to_come = scenario,
+    .listener = listener,
+  };
   if (!daemon.copies) abort();
   burst_Director_new(settings, &daemon.director);
-  for (size_t i = 0; i < source_count; i++) {
-    MUST(burst_IntOrRefusal, burst_Director_add_source(&daemon.director, &sources[i]));
+  for (size_t i = 0; i < scenario.source_count; i++) {
+    CHECK(burst_IntOrRefusal, burst_Director_add_source(&daemon.director, &scenario.sources[i]));
   }
 
-  for (size_t next = 0;;) {
-    // Only a new slice, a new candidate or a longer memory can give work to a disk that had none.
-    bool has_news = daemon.now % slice == 0;
-    if (lengthening && lengthening->at <= daemon.now) {
-      CHECK(burst_NothingOrRefusal,
-            burst_Director_lengthen_memory(&daemon.director, lengthening->buffer_samples, daemon.now));
-      lengthening = NULL;
-      has_news = true;
-    }
-    for (; next < count && arrivals[next].reported_at <= daemon.now; next++) {
-      MUST(burst_IntOrRefusal, burst_Director_add_candidate(&daemon.director, &arrivals[next].candidate, daemon.now));
-      has_news = true;
-    }
+  for (;;) {
+    // Only a new slice, a new candidate or a longer memory can change what a disk should do.
+    bool is_slice_recorded = daemon.now % slice == 0;
+    bool has_news = pass_on_news(&daemon) || is_slice_recorded;
 
-    int64_t wake = daemon.now - daemon.now % slice + slice;
-    if (next < count && arrivals[next].reported_at < wake) wake = arrivals[next].reported_at;
-    if (lengthening && lengthening->at < wake) wake = lengthening->at;
-    for (int64_t disk = 0; disk < disks; disk++) {
-      int64_t ends_at = tend_disk(&daemon, disk, has_news);
-      if (ends_at < wake) wake = ends_at;
-    }
+    int64_t wake = earlier(daemon.now - daemon.now % slice + slice, time_of_next_news(&daemon.to_come));
+    for (int64_t disk = 0; disk < disks; disk++) wake = earlier(wake, tend_disk(&daemon, disk, has_news));
 
-    if (daemon.now % slice == 0) {
+    if (is_slice_recorded) {
       publish_reports(&daemon);
-      if (next == count && !has_open_captures(&daemon)) break;
+      if (daemon.to_come.arrival_count == 0 && !has_open_captures(&daemon)) break;
     }
+
+    // A real daemon would sleep until then, or until a candidate comes or a copy ends.
     daemon.now = wake;
   }
 

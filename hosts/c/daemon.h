@@ -14,14 +14,26 @@ typedef struct {
   int64_t buffer_samples;
 } Lengthening;
 
+// What happens in the simulated night.
 typedef struct {
+  const burst_Source *sources;
+  size_t source_count;
+  // These have to be in order of time.
+  const Arrival *arrivals;
+  size_t arrival_count;
+  // This is NULL if there's none.
+  const Lengthening *lengthening;
+  // How much longer than `copy_samples` each copy really takes.
+  int64_t overrun;
+} Scenario;
+
+typedef struct {
+  // Hears of each slice that's saved.
   void (*on_copy)(const burst_Order *order, int64_t ended_at);
   void (*on_report)(const burst_Report *report);
 } Listener;
 
-// Names the sources, and runs until every capture has its final report. The arrivals have to be in
-// order of time. The lengthening is NULL if there's none.
-void run_daemon(const burst_Settings *settings, const burst_Source *sources, size_t source_count,
-                const Arrival *arrivals, size_t count, const Lengthening *lengthening, Listener listener);
+// Names the sources, and runs until every capture has its final report.
+void run_daemon(const burst_Settings *settings, Scenario scenario, Listener listener);
 
 #endif

@@ -79,7 +79,9 @@ int main(void) {
     {12314, {.sample = 11614, .width = 4, .milli_dm = 26800, .milli_snr = 85000, .beam = 3}},
   };
 
-  Listener listener = {.on_copy = count_copy, .on_report = print_report};
-  run_daemon(&settings, sources, COUNT(sources), arrivals, COUNT(arrivals), NULL, listener);
+  Scenario scenario = {
+    .sources = sources, .source_count = COUNT(sources), .arrivals = arrivals, .arrival_count = COUNT(arrivals),
+  };
+  run_daemon(&settings, scenario, (Listener){.on_copy = count_copy, .on_report = print_report});
   printf("%d slices were copied.\n", copies);
 }

@@ -40,10 +40,12 @@ static Night new_night(burst_Settings settings, size_t room) {
 static Cost cost_of(const Night *night) {
   spent = (Cost){0};
   reports_from = night->reports_from;
-  Listener listener = {count_copy, count_report};
   int64_t beams[] = {0, 1, 2, 3};
   burst_Source source = {.highest_milli_dm = 3000000, .beams = {beams, 4, 0}, .percent = 0};
-  run_daemon(&night->settings, &source, night->is_held_back, night->arrivals, night->count, NULL, listener);
+  Scenario scenario = {
+    .sources = &source, .source_count = night->is_held_back, .arrivals = night->arrivals, .arrival_count = night->count,
+  };
+  run_daemon(&night->settings, scenario, (Listener){count_copy, count_report});
   return spent;
 }
 

@@ -260,7 +260,11 @@ static void run_storm(const burst_Source *sources, size_t source_count, const Le
   burst_Settings settings = large_array();
   start_a_night(lengthening);
   clock_t start = clock();
-  run_daemon(&settings, sources, source_count, arrivals, count, lengthening, checker);
+  Scenario scenario = {
+    .sources = sources, .source_count = source_count, .arrivals = arrivals, .arrival_count = count,
+    .lengthening = lengthening,
+  };
+  run_daemon(&settings, scenario, checker);
   printf("%zu sources, %zu candidates, %ld reports and %ld copies took %.1f s.\n", source_count, count,
          reports, copies, (double)(clock() - start) / CLOCKS_PER_SEC);
   EXPECT(reports == 200 && lost > 0 && strongest.milli_snr == 60000);
@@ -303,9 +307,27 @@ static void test_a_burst_is_saved_whole_behind_a_held_back_pulsar(void) {
   burst_Source pulsar = {.lowest_milli_dm = 25000, .highest_milli_dm = 29000, .beams = {&beam, 1, 0}, .percent = 10};
   burst_Settings settings = large_array();
   start_a_night(NULL);
-  run_daemon(&settings, &pulsar, 1, arrivals, count, NULL, checker);
+  Scenario scenario = {.sources = &pulsar, .source_count = 1, .arrivals = arrivals, .arrival_count = count};
+  run_daemon(&settings, scenario, checker);
   EXPECT(reports == 61 && lost > 0);
   expect_whole(burst, settings.receiver.bands.data);
+}
+
+static void ignore_report(const burst_Report *report) { (void)report; }
+
+// The burst has two slices, and comes just before the first is overwritten. A copy takes one sample
+// less than a slice, so the second is only saved if the first is stopped right after its deadline.
+static void test_a_slow_copy_is_stopped_just_after_its_deadline(void) {
+  int64_t antennas = 1, start = 10 * SLICE;
+  burst_Settings settings = large_array();
+  settings.receiver.bands.size = 1;
+  settings.antennas_per_disk = (burst_IntList){&antennas, 1, 0};
+  settings.padding = 0;
+  Arrival arrival = {start + BUFFER - 120, {.sample = start + 3000, .width = 2000, .milli_dm = 20000, .milli_snr = 9000}};
+  Scenario scenario = {.arrivals = &arrival, .arrival_count = 1, .overrun = SLICE - 1 - settings.timing.copy_samples};
+  start_a_night(NULL);
+  run_daemon(&settings, scenario, (Listener){.on_copy = check_copy, .on_report = ignore_report});
+  EXPECT(copies == 1 && is_archived(0, 0, 11));
 }
 
 int main(void) {
@@ -319,4 +341,5 @@ int main(void) {
   test_sources_that_come_and_go_take_no_more_memory();
   test_a_storm_with_sources_and_with_a_longer_memory();
   test_a_burst_is_saved_whole_behind_a_held_back_pulsar();
+  test_a_slow_copy_is_stopped_just_after_its_deadline();
 }
