@@ -13,18 +13,21 @@
 } while (0)
 
 // 256 antennas from 400 to 800 MHz, with 8 seconds of memory in slices of 10 ms.
-enum { DISKS = 32, ANTENNAS = 8 * DISKS, BANDS = 1024, SECOND = 390625, SLICE = 4096, BUFFER = 8 * SECOND };
+enum { DISKS = 32, ANTENNAS = 8 * DISKS, BANDS = 1024, BAND_HERTZ = 400000000 / BANDS };
+
+// A band takes one complex sample a second for each hertz of its width.
+enum { SECOND = BAND_HERTZ, SLICE = 4096, BUFFER = 8 * SECOND };
 
 static burst_Settings large_array(void) {
   static burst_Band bands[BANDS];
   static int64_t antennas_per_disk[DISKS];
   for (int i = 0; i < BANDS; i++) {
-    bands[i] = (burst_Band){.low_hertz = 400000000 + i * SECOND, .high_hertz = 400000000 + (i + 1) * SECOND};
+    bands[i] = (burst_Band){.low_hertz = 400000000 + i * BAND_HERTZ, .high_hertz = 400000000 + (i + 1) * BAND_HERTZ};
   }
   for (int i = 0; i < DISKS; i++) antennas_per_disk[i] = ANTENNAS / DISKS;
 
   return (burst_Settings){
-    .receiver = {.bands = {bands, BANDS, 0}, .sample_picoseconds = 2560000},
+    .receiver = {.bands = {bands, BANDS, 0}, .sample_picoseconds = 1000000000000 / SECOND},
     .timing = {.buffer_samples = BUFFER, .slice_samples = SLICE, .copy_samples = 100},
     .antennas_per_disk = {antennas_per_disk, DISKS, 0},
     .padding = 2000,
