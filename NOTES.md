@@ -14,23 +14,35 @@
 11. Lengthening the memory changes no capture's candidates, verdict, strength or place, no order that's under way, and no other setting.
 
 ## Other rules
-- A candidate joins the capture of its own source, or of none if it has none, whose brightest candidate is within both gaps of it, and on the same side of `min_milli_dm`. If there are several, it joins the nearest in time, and then the first. Captures never merge.
-- So an event right at `min_milli_dm` gets two reports, and interference that's also detected above that limit is only discounted there by the rule about beams.
-- Weaker candidates in too many beams may discount a real burst, and get it dismissed, if they're within its gaps and at least half as bright.
-- A capture needs every antenna, for the slices of all its candidates. Spans are rounded outward, by up to two samples and then to whole slices.
-- A slice's strength is the signal-to-noise ratio of the brightest candidate that needs it, after that capture's discount and its source's percent. A faint candidate doesn't take on the brightness of one that it joins, but it does share its verdict, and whether it's dismissed.
-- Priority is strict, and goes by that strength. A weaker candidate waits even when the stronger one has time to spare. A daemon that can't stop a copy delays the stronger one by that copy.
+
+### Captures
+- Of two captures that are equally near, a candidate joins the first. Captures never merge or split, so the candidates' order can decide which there are. An outlier that comes before its event's peak may lead its own capture, and escape the discount.
+- An event right at `min_milli_dm` gets two reports, and interference that's also detected above that limit is only discounted there by the rule about beams.
+- A capture is judged again with each candidate that's within its gaps, even a weaker one, another source's, or one that joins another capture. A new brightest moves the gaps. So a real burst can be dismissed or revived partway.
+- A capture is dismissed if its brightest candidate's strength is below `min_strength`, and its fainter candidates share that and its verdict. It still gets a full report, where a slice is saved if it was copied earlier, or for another capture.
+- A strength is `milli_snr` times the source's percent, over 100, rounded down. With no source the percent is 100, and a local verdict uses the lower of that and `local_percent`.
+- A capture needs every antenna. Spans are rounded outward, by up to two samples and then to whole slices.
+
+### Disks
+- Priority is strict, so a weaker candidate waits even when the stronger one has time to spare. A daemon that can't stop a copy delays the stronger one by that copy.
+- Among equally urgent slices, the lowest band number goes first, and then the lowest antenna. Any wanted slice is more urgent than a copy that nothing wants any more.
 - Each antenna has one disk, which copies one slice at a time. A disk that can do several at once can be declared as several, each with some of its antennas.
-- Among slices of equal strength, the oldest goes first, then the lowest band number, then the lowest antenna. An older slice of equal strength also counts as more urgent, so it can interrupt a copy.
-- A capture is judged again with each candidate that's within its gaps, even one that joins another, so it can be dismissed or revived partway. Its brightest candidate decides that. A dismissed capture still gets a report, where a slice is saved if it was copied earlier, or for another capture.
-- After `try_again`, a slice keeps its place, and is ordered for as long as there's time. After `failed`, it's lost to every capture.
-- A report is final when no candidate could still join (`max_age` and `max_sample_gap` after its brightest), all its slices are overwritten, and none is being copied. So an order that's never finished holds up its disk, and the reports that need that band and time, for good. The other disks and reports carry on.
+- An order's deadline is its first sample plus the memory's length at that time. A copy that ended by then is saved if it's finished as `copied` with its true time, however late the news, and even if `should_interrupt` has said yes.
+- After `try_again`, a slice keeps its place, and is ordered for as long as there's time. After `failed`, or a copy that ended late, it's lost to every capture.
+- An order that's never finished holds up its disk, and the reports that need that band and time, for good. The other disks and reports carry on. An order whose `finish_copy` was refused is still under way.
+
+### Sources
+- A candidate's source is decided once, when it's accepted. One that's brighter than a source's `milli_snr_ceiling` doesn't match it. A ceiling or a cap of 0 means none.
+- A source's id counts from 1, and is never used again. After `remove_source`, its open captures keep their source, last percent and places.
 - An unknown or removed id gets `unknown_source`, whatever the terms. A reversed range, no beams, a percent above 1,000 or any negative number but a beam gets `bad_source`. A source's range may go beyond `max_milli_dm`.
+- A source's capture takes a place or is capped in the first call that leaves it at `min_strength` or above, even if it has nothing left to save. If one call brings several up, the highest id goes first. A new cap only decides those that are still undecided.
+- Places are counted from when the source was added, even with no cap, and are never given back. So a capture keeps its place while it's dismissed.
 - A source at 0 percent is only dismissed if `min_strength` is above 0. Otherwise its captures take places, and are saved last.
-- A capture that has a place keeps it while it's dismissed, and needs no new one if it's revived.
-- A capture with nothing left to save still takes a place, as when its source's percent is raised after its slices are overwritten.
 - A new percent still changes a report that's final but hasn't been taken.
-- A slice whose deadline is the very `now` of a lengthening is still in memory, so it stays. One that was too late to copy, but not yet overwritten, can be ordered again, and can interrupt a copy.
-- A report that was final before a lengthening is still final, and says the same.
-- The clock never goes back, and an `ended_at` moves it on as a `now` does.
-- Recording begins at sample 0, and nothing survives a restart of the daemon.
+
+### Time, memory and settings
+- The clock starts at sample 0 and never goes back, and an `ended_at` moves it on as a `now` does. `max_time_step` is no limit if it's 0, or while the clock is 0.
+- A report can't be final until `max_age` and `max_sample_gap` after its brightest candidate.
+- `lengthen_memory` checks `now` first. Then a length below the present one, or above 2^48, gets `bad_length`. The present length only moves the clock.
+- A slice whose deadline is the very `now` of a lengthening stays. One that was too late to copy, but not yet overwritten, can be ordered again, and can interrupt a copy. A report that was final stays final, and says the same.
+- A `max_age`, a `max_beams` or a `max_milli_dm` of 0 is a bad setting, and so is a `max_milli_dm` below `min_milli_dm`.
