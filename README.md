@@ -2,7 +2,7 @@
 
 This is a library for the C daemon of a radio telescope array. Each antenna remembers only its last few seconds of signal, and saving it is slow. So when a possible burst is detected, something has to choose what to save before it's overwritten.
 
-The daemon keeps the buffers, the disks and the clock, and reports each detection as a *candidate*. The library's *director* groups the candidates of one event into a *capture*, discounts likely interference, and tells each disk which *slice* to copy next. A slice is a fixed run of samples, of one antenna in one band. Each capture ends with a report of what was saved or lost.
+The daemon keeps the buffers, the disks and the clock, and reports each detection as a *candidate*. The library's *director* groups the candidates of one event into a *capture*, discounts likely interference, and tells each disk which *slice* to copy next. A slice is a fixed run of samples, of one antenna in one band. Captures that overlap share their copies, and each ends with a report of what was saved or lost.
 
 ## Run the demo
 
@@ -90,7 +90,7 @@ These hold for any settings, and any sequence of calls to one director. A captur
 - **Interrupts.** A copy is interrupted exactly when it's past its deadline, or when freeing its disk at that moment would bring an order for a more urgent slice.
 - **Finishing.** A slice is called `saved` exactly when it was copied by its order's deadline.
 - **Covering the burst.** A capture needs each candidate's whole width and padding at every frequency, and no slice that's wholly outside those, allowing a sample for rounding.
-- **Grouping.** A candidate joins the nearest capture of its own source whose brightest is within both gaps of it, and on the same side of `min_milli_dm`. It opens a capture if none fits.
+- **Grouping.** A candidate joins the nearest capture whose brightest is within both gaps of it, and on the same side of `min_milli_dm`. The two must have the same source, or both have none. It opens a capture if none fits.
 - **Verdicts.** A capture is discounted exactly when its DM is below `min_milli_dm`, or more than `max_beams` beams count against it. A beam counts if it had a candidate that's as near as that to the capture's brightest, and at least half as bright.
 - **Strength.** A capture wants each slice as strongly as the brightest of its candidates that needs it, after its percent and discount. A new candidate can only weaken a capture by showing it to be in too many beams.
 - **Sources.** A candidate goes to the matching source with the highest percent, and then the lowest id. A source's open captures always have its latest percent. No place is given beyond its cap, and no slice is ordered just for capped captures.
@@ -105,7 +105,7 @@ The proofs trust the daemon's clock, and its word on each copy and on the memory
 
 - The formula for a burst's delay is tested against the textbook's.
 - Random nights compare every order, interrupt and report with a plain model ([tests/model.tests](tests/model.tests)). That and the plain tests cover the order among equal slices, the reason that a refusal gives, a retry's new serial, and the merging of a report's ranges.
-- Whole races check that weaker candidates or a held-back pulsar cost a lone strong burst no slices, and that a growing memory matches real buffers ([tests/harm.tests](tests/harm.tests)).
+- Random races compare what one strong burst saves alone and among weaker candidates or a held-back pulsar. Others check a growing memory against buffers that fill a sample at a time ([tests/harm.tests](tests/harm.tests)).
 - [tests.c](hosts/c/tests.c) calls the library from C, and checks over 4 million copies against the reports. Tests also check that old candidates and removed sources don't fill memory.
 - [loads.c](hosts/c/loads.c) times hard loads against easy ones, and `sh slow/loads.sh` runs them at full length.
 

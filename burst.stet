@@ -154,7 +154,8 @@ pub type Director {
   }
 
   // Nothing that was saved is ever struck off. Each `every method` claim is proved, one method at a
-  // time, though the C header lists them all as not proved.
+  // time, though the C header lists them all as not proved. They only cover methods, so any new
+  // function that edits a director has to be one.
   claim every method {
     every piece, fate in old @ledger { @ledger.get(piece) == fate }
   }
@@ -313,7 +314,7 @@ export fn Director.new(settings: Settings) -> Director {
   setup = Setup { receiver, antennas_per_disk, padding, grouping, screening, limits }
   memory = Memory { timing }
   var disks = List<Disk>(), first: Antenna = 0
-  for number, count in settings.antennas_per_disk {
+  for number, count in setup.antennas_per_disk {
     disks.push(Disk.new(number, memory, first, first + count))
     first += count
   }
